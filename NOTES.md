@@ -1,0 +1,43 @@
+# Notes
+
+## Open questions
+The brief is silent on these, so each has an answer for now.
+
+- **Does editing a review count as writing it?** Yes. A review is marked if it was written or edited within a year of a tie. Otherwise someone could take a job and then raise an old review, or edit a marked one to clear it.
+- **May a member delete a marked review and write another once the year is over?** Yes, and the new one is judged by its own date.
+- **May a moderator remove their own tie?** Yes, since a club may have only one moderator. The public log says that it was their own.
+- **Where does a product rank if all of its reviews are marked?** Nowhere. It has no independent rating, and is named as dropping out, apart from those that drop most.
+
+## Rules that always hold
+Who may do what:
+- A visitor can read every product, rating, review and tie, and the moderators' log. They can change nothing.
+- A member can also review products and declare ties, but only in their own name.
+- Only a moderator can list, change or remove makers and products.
+- Only a moderator can remove a tie, and nobody can change one.
+- Only its author can edit a review. Its author can delete it, and a moderator can take it down.
+- Only the member and the moderators can read a request to remove a tie.
+- Only moderators can see email addresses. An admin is a moderator who also gives out roles.
+
+Marks and ratings:
+- A review is marked if its author has a tie to the product's maker within a year of it, before or after. That covers all of the maker's products, whenever the tie was declared.
+- No other review is marked.
+- No marked review enters the independent rating, and every other review does.
+- A member has at most one review of each product.
+- Nobody can choose or erase the days on which a review was written and edited, or the day on which a tie was declared.
+
+The record:
+- Whenever a moderator removes a tie, takes down a review or changes who makes a product, that goes in the public log.
+- Nobody can change the log.
+- A product that has reviews can't be removed, and nor can a maker that has products or ties.
+
+## Other rules
+- A year is a calendar year, and the anniversary is within it. A year from February 29 is February 28, in either direction.
+- The days of reviews and declarations are those of UTC.
+- A tie may have a last day, as a job does. It then reaches from a year before its first day to a year after its last.
+- A tie's dates can be from 1970 up to a year from today, so a promised sample can be declared.
+- The same tie can't be declared twice, and a member can declare 50 in a day.
+- A rating is the plain average of 1 to 5 stars, rounded to two decimals, with a half going up. Products whose ratings read the same share a place, as in 1, 2, 2, 4.
+- Switches and keycaps are ranked together, and each kind can be ranked by itself.
+- Two makers can't have the same name, and nor can two of a maker's products, whatever the capitals or spacing.
+- The log leaves out a removed tie's note and a removed review's words.
+- A disabled member's reviews and ties stay, and still count.
