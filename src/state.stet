@@ -1,9 +1,12 @@
-// What the server saves, and the rules that it follows. Rows are held in memory, and each change is
-// synced to a log on disk before the reply is sent.
+// What the server saves. rules.stet says how it may change. Rows are held in memory, and each
+// change is synced to a log on disk before the reply is sent.
+part rules
+
 import unicode
 import server/members
 import server/saved_state
 import server/store
+import ../share/vocabulary { Category, Color }
 import ./roles { Role }
 
 // A form shows the message that follows each `where`.
@@ -11,15 +14,39 @@ pub type UserName = Text
   where not it.is_blank() and it.char_count() <= 100, "Enter a name of up to 100 characters."
 
 pub type Name = Text
-  where not unicode.trim(it).is_empty() and it.char_count() <= 60,
-    "Enter a name of up to 60 characters."
+  where not it.is_blank() and it.char_count() <= 60, "Enter a name of up to 60 characters."
+
+pub type Note = Text where it.char_count() <= 300, "Keep this to 300 characters."
+
+// ## The catalog
+
+// Names that differ only in capitals or spacing have the same key.
+pub fn name_key(name: Str) -> Text { unicode.name_key(name).words().list().join(" ") }
 
 pub data Maker { name: Name }
+pub data MakerIndexes { name: store.Index<Text> }
+
+pub MakerIndexes is store.Indexes<Text, Maker> {
+  fn add_keys(edit self, _id: Text, maker: Maker) { @name.add_unique(name_key(maker.name)) }
+}
+
+pub data Product { name: Name, maker_id: Text, category: Category, color: Color, summary: Note }
+pub data ProductIndexes { maker: store.Index<Text>, maker_and_name: store.Index<(Text, Text)> }
+
+pub ProductIndexes is store.Indexes<Text, Product> {
+  fn add_keys(edit self, _id: Text, product: Product) {
+    @maker.add(product.maker_id)
+    @maker_and_name.add_unique((product.maker_id, name_key(product.name)))
+  }
+}
+
+// ## The store
 
 pub type State {
   // By user id. Show these to others, and not email addresses.
   pub names: store.Table<Text, UserName> = store.Table(),
-  pub makers: store.Table<Text, Maker> = store.Table(),
+  pub makers: store.Table<Text, Maker, store.InMemory, MakerIndexes> = store.Table(),
+  pub products: store.Table<Text, Product, store.InMemory, ProductIndexes> = store.Table(),
 }
 
 pub State is store.Tables
@@ -31,27 +58,7 @@ pub const store_options: saved_state.Options = saved_state.Options {
   members: members.Options {
     token_transport: :cookie,
     names: :confirmed_emails,
-    // So that an admin who leaves can be removed by another. Any admin can then demote or disable
-    // the rest, so say that in your README.
+    // So that an admin who leaves can be removed by another.
     top_role: Role.admin.rank(),
   },
-}
-
-pub State is saved_state.Stored {
-  keeps_members = true
-  keeps_jobs = true
-  staff_role = Role.moderator.rank()  // The lowest rank for an export that takes `Staff`.
-
-  // This runs after every change, whichever mutation, job or sign-up made it. If a rule is broken,
-  // nothing is saved.
-  fn rules(before: State, after: State, edit tx: saved_state.Tx) {
-    State { names, makers } = after
-    is_moderator = tx.role >= Role.moderator.rank()
-
-    only_own_name = names.all_changes(before.names, (member_id, _, _) => member_id == tx.user_id)
-    tx.guard_rule("only a moderator can set someone else's name", only_own_name or is_moderator)
-
-    same_catalog = makers.all_changes(before.makers, (_, _, _) => false)
-    tx.guard_rule("only a moderator can change the catalog", same_catalog or is_moderator)
-  }
 }

@@ -4,7 +4,12 @@
 fn sample_state() -> State {
   var sample = State {}
   sample.makers.insert("acme", Maker { name: "Acme" })
+  sample.products.insert("red", switch_by("acme"))
   sample
+}
+
+fn switch_by(maker_id: Str, name: Name = "Red") -> Product {
+  Product { name, maker_id, category: :switch, color: :red, summary: "" }
 }
 
 // Returns whether the rules let this user make this edit. The moderator's id is "mod".
@@ -25,4 +30,10 @@ test "only a moderator can set someone else's name" {
 test "only a moderator can change the catalog" {
   (user, id) = (each("ann", "mod"), each("acme", "new"))
   expect is_allowed(user, db => db.makers.put(id, Maker { name: "Bolt" })) == (user == "mod")
+  expect is_allowed(user, db => db.products.put(id, switch_by("acme", "Blue"))) == (user == "mod")
+}
+
+test "every product has a maker" {
+  expect not is_allowed("mod", db => db.products.put("blue", switch_by("nobody")))
+  expect not is_allowed("mod", db => db.makers.remove("acme"))
 }

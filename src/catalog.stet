@@ -1,0 +1,94 @@
+// How moderators list the products and who makes them.
+import calls { Edit, Seen }
+import server/backend { Staff, Tx }
+import ../share/vocabulary { Category, Color }
+import ./access
+import ./makers { Named }
+import ./state { Maker, Name, name_key, Note, Product, State }
+
+// ## Makers
+
+export mutation add_maker(_: Staff, edit db: State, edit tx: Tx, name: Name) -> Text {
+  id = tx.new_id()
+  save_maker(edit db, id, name)
+  id
+}
+
+export mutation rename_maker(_: Staff, edit db: State, id: Text, name: Edit<Name>) -> Name {
+  new_name = name.over(access.maker(db, id).name)
+  save_maker(edit db, id, new_name)
+  new_name
+}
+
+fn save_maker(edit db: State, id: Str, name: Name) {
+  if db.makers.find(it => it.name, name_key(name)) is some((other_id, other)) and other_id != id {
+    fail calls.invalid("{other.name} is already listed.")
+  }
+
+  db.makers.put(id, Maker { name })
+}
+
+export mutation remove_maker(_: Staff, edit db: State, seen: Seen<Named>) {
+  id = seen.value.id
+  maker = access.maker(db, id)
+  seen.check_unchanged(Named { id, name: maker.name })
+  if db.products.count_by(it => it.maker, id) > 0 {
+    fail calls.invalid("{maker.name} has products, so it can't be removed.")
+  }
+
+  db.makers.remove(id)
+}
+
+// ## Products
+
+pub data Details {
+  name: Name,
+  maker_id: Text,
+  category: Category = :switch,
+  color: Color = :red,
+  summary: Note = "",
+}
+
+pub data Listing { key id: Text, details: Details }
+
+fn details_of(product: Product) -> Details {
+  Product { name, maker_id, category, color, summary } = product
+  Details { name, maker_id, category, color, summary }
+}
+
+// In alphabetical order.
+export query products(_: Staff, db: State) -> List<Listing> {
+  listings =
+    db.products.all().map(row => Listing { id: row.key(), details: details_of(row.value()) })
+  listings.sorted_by(listing => name_key(listing.details.name))
+}
+
+export mutation add_product(_: Staff, edit db: State, edit tx: Tx, details: Details) -> Text {
+  id = tx.new_id()
+  save_product(edit db, id, details)
+  id
+}
+
+export mutation edit_product(_: Staff, edit db: State, id: Text, change: Edit<Details>) -> Details {
+  details = change.over(details_of(access.product(db, id)))
+  save_product(edit db, id, details)
+  details
+}
+
+fn save_product(edit db: State, id: Str, details: Details) {
+  Details { name, maker_id, category, color, summary } = details
+  maker = access.maker(db, maker_id)
+  namesake = db.products.find(it => it.maker_and_name, (maker_id, name_key(name)))
+  if namesake is some((other_id, other)) and other_id != id {
+    fail calls.invalid("{maker.name} already has a product called {other.name}.")
+  }
+
+  db.products.put(id, Product { name, maker_id, category, color, summary })
+}
+
+export mutation remove_product(_: Staff, edit db: State, seen: Seen<Listing>) {
+  id = seen.value.id
+  product = access.product(db, id)
+  seen.check_unchanged(Listing { id, details: details_of(product) })
+  db.products.remove(id)
+}

@@ -1,0 +1,79 @@
+import server/scenarios { TestClient, anonymous }
+import ./account { joined, signed_in }
+import ./main { play }
+
+with scenarios
+
+// Lists a switch, and returns its id.
+pub fn listed(moderator: TestClient, maker_id: Str, name: Name) -> Text {
+  moderator.send(Server.catalog.add_product(Details { name, maker_id }))
+}
+
+pub fn listing(moderator: TestClient, id: Str) -> Listing {
+  moderator.send(Server.catalog.products()).first_where(it => it.id == id) else panic("not listed")
+}
+
+test "two makers can't have the same name, whatever the capitals or spacing" {
+  play(() => {
+    admin = signed_in("admin")
+    acme = admin.send(Server.catalog.add_maker("Acme Keys"))
+    bolt = admin.send(Server.catalog.add_maker("Bolt"))
+    expect admin.send(Server.catalog.add_maker(" acme  KEYS")) fails e
+      and e.message == "Acme Keys is already listed."
+    expect admin.send(Server.catalog.rename_maker(bolt, Edit.of("Bolt", "acme keys"))) fails e
+      and e.message == "Acme Keys is already listed."
+
+    _ = admin.send(Server.catalog.rename_maker(acme, Edit.of("Acme Keys", "acme keys")))
+    expect anonymous().send(Server.makers.list()).map(it => it.name) == ["acme keys", "Bolt"]
+  })
+}
+
+test "a product needs a listed maker, and a name that's new for that maker" {
+  play(() => {
+    admin = signed_in("admin")
+    acme = admin.send(Server.catalog.add_maker("Acme"))
+    _ = listed(admin, acme, "Red")
+    _ = listed(admin, admin.send(Server.catalog.add_maker("Bolt")), "Red")
+    expect listed(admin, acme, "RED") fails e
+      and e.message == "Acme already has a product called Red."
+    expect listed(admin, "nobody", "Blue") fails e and e.message == "That maker isn't listed."
+  })
+}
+
+test "a maker can be removed once its products have been" {
+  play(() => {
+    admin = signed_in("admin")
+    acme = admin.send(Server.catalog.add_maker("Acme"))
+    red = listed(admin, acme, "Red")
+    removing = Server.catalog.remove_maker(Seen.of(Named { id: acme, name: "Acme" }))
+    expect admin.send(removing) fails e
+      and e.message == "Acme has products, so it can't be removed."
+    admin.send(Server.catalog.remove_product(Seen.of(listing(admin, red))))
+    admin.send(removing)
+    expect admin.send(Server.makers.list()).is_empty()
+  })
+}
+
+test "a product isn't edited or removed from a screen that's out of date" {
+  play(() => {
+    admin = signed_in("admin")
+    seen = listing(admin, listed(admin, admin.send(Server.catalog.add_maker("Acme")), "Red"))
+    renaming = Edit.of(seen.details, Details { ..seen.details, name: "Ruby" })
+    _ = admin.send(Server.catalog.edit_product(seen.id, renaming))
+
+    recoloring = Edit.of(seen.details, Details { ..seen.details, color: :pink })
+    expect admin.send(Server.catalog.edit_product(seen.id, recoloring)) fails e
+      and e.code == "changed_elsewhere"
+    expect admin.send(Server.catalog.remove_product(Seen.of(seen))) fails e
+      and e.code == "changed_elsewhere"
+    expect listing(admin, seen.id).details == Details { ..seen.details, name: "Ruby" }
+  })
+}
+
+test "members and visitors can't list anything" {
+  play(() => {
+    adding = Server.catalog.add_maker("Acme")
+    expect joined("ann").send(adding) fails e and e.kind is :forbidden
+    expect anonymous().send(adding) fails e and e.kind is :signed_out
+  })
+}
