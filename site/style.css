@@ -28,6 +28,8 @@ h1 { font-weight: 750; letter-spacing: -0.02em }
 .logo svg { color: inherit }
 .account span { max-width: 10rem; overflow: hidden; text-overflow: ellipsis }
 
+.pictured { display: inline-flex; align-items: center; gap: 0.75rem }
+
 .sign-in { width: 100%; max-width: 24rem; margin-inline: auto }
 .signed-out { visibility: hidden }
 .sign-in-again { width: 26rem; border: 0; background: none; box-shadow: none }

@@ -1,3 +1,4 @@
+import test_tabs { css, open_tab }
 import server/scenarios { TestClient, anonymous }
 import ./account { joined, signed_in }
 import ./main { play }
@@ -75,5 +76,45 @@ test "members and visitors can't list anything" {
     adding = Server.catalog.add_maker("Acme")
     expect joined("ann").send(adding) fails e and e.kind is :forbidden
     expect anonymous().send(adding) fails e and e.kind is :signed_out
+  })
+}
+
+// ## Through the page
+
+test "a moderator lists a product, corrects it and removes it" with test_tabs {
+  play(() => {
+    tab = signed_in("admin").open_tab("/")
+    tab.click("Catalog")
+    expect tab.is_disabled("Add a product") and tab.is_visible("Add a maker first.")
+    tab.type("New maker", "Acme")
+    tab.click("Add maker")
+    tab.click("Add a product")
+    tab.type("Name", "Red")
+    tab.type("Maker", "Acme")
+    tab.click("Save product")
+    expect tab.texts(css("tbody td")) == ["Red", "Acme", "Switch", ""]
+
+    tab.click("Edit Red")
+    tab.type("Kind", "Keycaps")
+    tab.click("Save product")
+    tab.click("Rename Acme")
+    tab.type("Maker's name", "Apex")
+    tab.click("Save")
+    expect tab.texts(css("tbody td")) == ["Red", "Apex", "Keycaps", ""]
+
+    for name in ["Red", "Apex"] {
+      tab.click("Remove {name}")
+      tab.click("Remove")
+    }
+
+    expect tab.is_visible("Add a maker first.")
+  })
+}
+
+test "the catalog's screen is only for moderators" with test_tabs {
+  play(() => {
+    tab = joined("ann").open_tab("/catalog")
+    expect not tab.is_visible("Catalog") and not tab.is_visible("Add maker")
+    expect open_tab("/catalog").is_visible("Welcome back")
   })
 }

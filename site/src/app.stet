@@ -2,6 +2,7 @@
 import calls { CallError }
 import ./layout { FormLayout }
 import ./account_screen
+import ./catalog_screen
 import ./makers_screen
 import ./people_screen
 import ./reset_screens

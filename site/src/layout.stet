@@ -5,6 +5,7 @@ import router
 import widgets/dialog
 import widgets/menus
 import widgets/toasts
+import widgets/tooltips
 import ../../src/account { Me }
 import ./sign_in { SignInAgain }
 
@@ -29,6 +30,11 @@ view Layout(children: view()) {
         <a href="/" aria-current={if section() == "" { "page" }}>
           <Icon name={icons.factory}/>"Makers"
         </a>
+        if @me?.is_moderator == true {
+          <a href="/catalog" aria-current={if section() == "catalog" { "page" }}>
+            <Icon name={icons.package}/>"Catalog"
+          </a>
+        }
       </nav>
       <div class="row">
         if @me is some(me) {
@@ -41,6 +47,7 @@ view Layout(children: view()) {
     children()
     <dialog.ConfirmDialog/>
     <toasts.ToastList/>
+    <tooltips.Tooltips/>
   </div>
 
   // The last title wins, and the screen's may be private.

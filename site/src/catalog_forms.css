@@ -1,0 +1,2 @@
+.looks { align-items: end; flex-wrap: nowrap }
+.looks label { flex: 1 }
