@@ -3,7 +3,7 @@
 import calls
 import server/backend { User }
 import ./roles { Role }
-import ./state { Maker, Product, State }
+import ./state { Maker, Product, Review, State }
 
 pub fn is_moderator(user: User) -> Bool { user.role >= Role.moderator.rank() }
 
@@ -17,4 +17,16 @@ pub fn maker(db: State, id: Str) -> Maker {
 
 pub fn product(db: State, id: Str) -> Product {
   db.products.get(id) else fail calls.not_found("That product isn't listed.")
+}
+
+pub fn review(db: State, id: Str) -> Review {
+  db.reviews.get(id) else fail calls.not_found("That review has been removed.")
+}
+
+// ## What's a member's own
+
+pub fn own_review(db: State, user: User, id: Str) -> Review {
+  saved = review(db, id)
+  if saved.author_id != user.id { fail calls.forbidden("That isn't your review.") }
+  saved
 }

@@ -2,8 +2,10 @@ import server/access_test { Customer }
 import server/scenarios { anonymous }
 import server/two_worlds
 import ./account { joined, signed_in }
+import ./catalog { listed }
 import ./main { play }
 import ./people { invited }
+import ./reviews { change_stars, reviewed }
 
 // This fails if a user can see or change what's another's, or use what's only for staff. It finds
 // each export by itself, so keep it when you replace the example. If the app is meant to share
@@ -14,6 +16,7 @@ test "each route keeps users apart" with scenarios {
     :shared("/_calls/account/join"),
     :shared("/_calls/reset/*"),
     :shared("/_calls/makers/list"),
+    :shared_input("POST /_calls/reviews/write", "product_id"),
   ])
 }
 
@@ -30,6 +33,8 @@ test "only moderators can tell what a member's email address is" with scenarios 
       () => admin.post_call(Server.people.invite("Ann", "ann@example.com", :member)),
       () => admin.post_call(Server.people.invite("Ann", "amy@example.com", :member)),
     )
+    red = listed(admin, admin.send(Server.catalog.add_maker("Acme")), "Red")
+    change_stars(bo, reviewed(bo, red, 4), 5)
   })
 }
 
@@ -46,6 +51,9 @@ fn set_up_users(name: Str) -> Customer {
   expect signed_out.post("/_calls/sign_out", "").status() == 204
   ((clerk, _), (leaver, leaver_id)) =
     (invited("clerk-{name}", :moderator), invited("left-{name}", :moderator))
+  maker_id = admin.send(Server.catalog.add_maker("Maker {name}"))
+  _ = reviewed(user, listed(admin, maker_id, "Reviewed {name}"), 4, "A review by {name}")
+  _ = listed(admin, maker_id, "Unreviewed {name}")
   Customer {
     people: [user],
     staff: [copy admin, copy clerk],  // They may see every user's data.

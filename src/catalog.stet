@@ -90,5 +90,9 @@ export mutation remove_product(_: Staff, edit db: State, seen: Seen<Listing>) {
   id = seen.value.id
   product = access.product(db, id)
   seen.check_unchanged(Listing { id, details: details_of(product) })
+  if db.reviews.count_by(it => it.product, id) > 0 {
+    fail calls.invalid("{product.name} has reviews, so it can't be removed.")
+  }
+
   db.products.remove(id)
 }

@@ -1,4 +1,5 @@
 // Scenes run the real main on a simulated network, disk and clock.
+import time { Date }
 import server/scenarios
 import ./account { joined }  // so that stet eval has it
 
@@ -14,3 +15,5 @@ pub fn play(scene: fn()) {
 
   scenarios.run(main, settings: settings, scene)
 }
+
+pub fn day(text: Str) -> Date { Date.parse(text) else panic("that isn't a date") }

@@ -8,7 +8,8 @@ pub State is saved_state.Stored {
   staff_role = Role.moderator.rank()  // The lowest rank for an export that takes `Staff`.
 
   fn rules(before: State, after: State, edit tx: saved_state.Tx) {
-    State { names, makers, products } = after
+    State { names, makers, products, reviews } = after
+    today = time.date(tx.now)
     is_moderator = tx.role >= Role.moderator.rank()
 
     only_own_name = names.all_changes(before.names, (member_id, _, _) => member_id == tx.user_id)
@@ -17,11 +18,25 @@ pub State is saved_state.Stored {
     same_catalog = makers.all_changes(before.makers, (_, _, _) => false)
       and products.all_changes(before.products, (_, _, _) => false)
     tx.guard_rule("only a moderator can change the catalog", same_catalog or is_moderator)
+
+    only_own_reviews = reviews.all_old_rows(
+      before.reviews,
+      review => review.author_id == tx.user_id,
+    ) and reviews.all_new_values(before.reviews, review => review.author_id, id => id == tx.user_id)
+    tx.guard_rule("only its author can write, edit or delete a review", only_own_reviews)
+
+    reviews_are_dated = reviews.all_changes(before.reviews, (_, old_review, new_review) => {
+      review = new_review else return true
+      previous = old_review else return review.written_on == today and review.edited_on.is_empty()
+      is_edit_on(today, previous, review)
+    })
+
+    tx.guard_rule("a review keeps every day on which it was written or edited", reviews_are_dated)
   }
 
   // Nothing refers to a row that isn't there.
   fn invariants(before: State, after: State, edit checks: saved_state.Checks) {
-    State { makers, products, .. } = after
+    State { makers, products, reviews, .. } = after
 
     makers_exist = products.all_new_values(
       before.products,
@@ -33,5 +48,25 @@ pub State is saved_state.Stored {
       })
 
     checks.guard_rule("every product has a maker", makers_exist)
+
+    products_exist = reviews.all_new_values(
+      before.reviews,
+      review => review.product_id,
+      id => products.has(id),
+    )
+      and products.all_changes(before.products, (id, _, _) => {
+        products.has(id) or reviews.count_by(it => it.product, id) == 0
+      })
+
+    checks.guard_rule("every review has a product", products_exist)
   }
+}
+
+// An edit stays with its product, and adds today to the review's days unless that's one of them.
+fn is_edit_on(today: Date, previous: Review, edited: Review) -> Bool {
+  edited.product_id == previous.product_id
+    and edited.written_on == previous.written_on
+    and edited.has_day(today)
+    and previous.edited_on.all(day => edited.edited_on.has(day))
+    and edited.edited_on.all(day => day == today or previous.edited_on.has(day))
 }

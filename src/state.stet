@@ -2,6 +2,7 @@
 // change is synced to a log on disk before the reply is sent.
 part rules
 
+import time { Date }
 import unicode
 import server/members
 import server/saved_state
@@ -40,6 +41,41 @@ pub ProductIndexes is store.Indexes<Text, Product> {
   }
 }
 
+// ## Reviews
+
+pub type Stars = Int where 1 <= it <= 5, "Choose from 1 to 5 stars."
+
+pub type ReviewText = Text
+  where not it.is_blank() and it.char_count() <= 4_000,
+    "Say what you think, in up to 4,000 characters."
+
+// A review doesn't save whether it's marked. That's worked out from the ties whenever it's read.
+pub data Review {
+  product_id: Text,
+  author_id: Text,
+  stars: Stars,
+  text: ReviewText,
+  written_on: Date,
+  edited_on: List<Date> = [],  // each other day on which it was changed
+}
+
+// Whether it was written or edited on that day.
+pub fn Review.has_day(self, day: Date) -> Bool { @written_on == day or @edited_on.has(day) }
+
+pub data ReviewIndexes {
+  product: store.Index<Text>,
+  author: store.Index<Text>,
+  product_and_author: store.Index<(Text, Text)>,
+}
+
+pub ReviewIndexes is store.Indexes<Text, Review> {
+  fn add_keys(edit self, _id: Text, review: Review) {
+    @product.add(review.product_id)
+    @author.add(review.author_id)
+    @product_and_author.add_unique((review.product_id, review.author_id))
+  }
+}
+
 // ## The store
 
 pub type State {
@@ -47,6 +83,7 @@ pub type State {
   pub names: store.Table<Text, UserName> = store.Table(),
   pub makers: store.Table<Text, Maker, store.InMemory, MakerIndexes> = store.Table(),
   pub products: store.Table<Text, Product, store.InMemory, ProductIndexes> = store.Table(),
+  pub reviews: store.Table<Text, Review, store.InMemory, ReviewIndexes> = store.Table(),
 }
 
 pub State is store.Tables

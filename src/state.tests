@@ -1,11 +1,27 @@
 // These tests break each rule on purpose. The mutations never do, so nothing else would notice if a
 // rule were weakened or removed.
+import ./main { day }
 
+const today = "2027-03-01"
+
+// Acme makes Red, which Ann has reviewed.
 fn sample_state() -> State {
   var sample = State {}
   sample.makers.insert("acme", Maker { name: "Acme" })
   sample.products.insert("red", switch_by("acme"))
+  sample.reviews.insert("ann's", review_by("ann", "2026-01-01", ["2026-02-02"]))
   sample
+}
+
+fn review_by(author_id: Str, written: Str, edited: [Str] = []) -> Review {
+  Review {
+    product_id: "red",
+    author_id,
+    stars: 5,
+    text: "Nice.",
+    written_on: day(written),
+    edited_on: edited.map(day),
+  }
 }
 
 fn switch_by(maker_id: Str, name: Name = "Red") -> Product {
@@ -16,7 +32,7 @@ fn switch_by(maker_id: Str, name: Name = "Red") -> Product {
 fn is_allowed(user_id: Str, make_edit: fn(edit State)) -> Bool {
   before = sample_state()
   role = if user_id == "mod" { Role.moderator } else { Role.member }
-  var after = copy before, tx = saved_state.fake_tx(user_id, Moment.epoch(), role.rank())
+  var after = copy before, tx = saved_state.fake_tx(user_id, day(today).start_of_day(), role.rank())
   make_edit(edit after)
   saved_state.run_rules(before, after, edit tx)
   tx.broken_rule is none
@@ -36,4 +52,34 @@ test "only a moderator can change the catalog" {
 test "every product has a maker" {
   expect not is_allowed("mod", db => db.products.put("blue", switch_by("nobody")))
   expect not is_allowed("mod", db => db.makers.remove("acme"))
+}
+
+test "only its author can write, edit or delete a review" {
+  user = each("ann", "bo", "mod")
+  expect is_allowed(user, db => db.reviews.put("new", review_by("bo", today))) == (user == "bo")
+  edited = review_by("ann", "2026-01-01", ["2026-02-02", today])
+  expect is_allowed(user, db => db.reviews.put("ann's", edited)) == (user == "ann")
+  expect is_allowed(user, db => db.reviews.remove("ann's")) == (user == "ann")
+  expect not is_allowed(user, db => db.reviews.put("ann's", Review { ..edited, author_id: "bo" }))
+}
+
+test "a new review is dated today" {
+  misdated = each(review_by("bo", "2027-02-28"), review_by("bo", today, ["2020-01-01"]))
+  expect not is_allowed("bo", db => db.reviews.put("new", misdated))
+}
+
+test "an edit can't move, erase, make up or leave out a day" {
+  misdated = each(
+    review_by("ann", today, ["2026-02-02"]),
+    review_by("ann", "2026-01-01", [today]),
+    review_by("ann", "2026-01-01", ["2026-02-02", "2026-03-03", today]),
+    Review { ..review_by("ann", "2026-01-01", ["2026-02-02"]), stars: 1 },
+  )
+  expect not is_allowed("ann", db => db.reviews.put("ann's", misdated))
+}
+
+test "every review has a product" {
+  stray = Review { ..review_by("bo", today), product_id: "nothing" }
+  expect not is_allowed("bo", db => db.reviews.put("new", stray))
+  expect not is_allowed("mod", db => db.products.remove("red"))
 }
