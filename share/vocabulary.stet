@@ -20,3 +20,12 @@ pub table Color | label: Str | css: Literal {
   gray          | "Gray"     | "#9a9da3"
   black         | "Black"    | "#41434a"
 }
+
+pub table TieKind | label: Str {
+  sample          | "Free sample"
+  gift            | "Gift"
+  discount        | "Special discount"
+  paid_work       | "Paid work"
+  sponsorship     | "Sponsorship"
+  other           | "Other tie"
+}

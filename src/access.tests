@@ -6,6 +6,7 @@ import ./catalog { listed }
 import ./main { play }
 import ./people { invited }
 import ./reviews { change_stars, reviewed }
+import ./ties { declared }
 
 // This fails if a user can see or change what's another's, or use what's only for staff. It finds
 // each export by itself, so keep it when you replace the example. If the app is meant to share
@@ -17,6 +18,7 @@ test "each route keeps users apart" with scenarios {
     :shared("/_calls/reset/*"),
     :shared("/_calls/makers/list"),
     :shared_input("POST /_calls/reviews/write", "product_id"),
+    :shared_input("POST /_calls/ties/declare", "maker_id"),
   ])
 }
 
@@ -54,6 +56,7 @@ fn set_up_users(name: Str) -> Customer {
   maker_id = admin.send(Server.catalog.add_maker("Maker {name}"))
   _ = reviewed(user, listed(admin, maker_id, "Reviewed {name}"), 4, "A review by {name}")
   _ = listed(admin, maker_id, "Unreviewed {name}")
+  _ = declared(user, maker_id, "2027-01-01", note: "A sample for {name}")
   Customer {
     people: [user],
     staff: [copy admin, copy clerk],  // They may see every user's data.

@@ -36,6 +36,10 @@ export mutation remove_maker(_: Staff, edit db: State, seen: Seen<Named>) {
     fail calls.invalid("{maker.name} has products, so it can't be removed.")
   }
 
+  if db.ties.count_by(it => it.maker, id) > 0 {
+    fail calls.invalid("Members have ties to {maker.name}, so it can't be removed.")
+  }
+
   db.makers.remove(id)
 }
 

@@ -8,7 +8,7 @@ pub State is saved_state.Stored {
   staff_role = Role.moderator.rank()  // The lowest rank for an export that takes `Staff`.
 
   fn rules(before: State, after: State, edit tx: saved_state.Tx) {
-    State { names, makers, products, reviews } = after
+    State { names, makers, products, reviews, ties } = after
     today = time.date(tx.now)
     is_moderator = tx.role >= Role.moderator.rank()
 
@@ -32,22 +32,37 @@ pub State is saved_state.Stored {
     })
 
     tx.guard_rule("a review keeps every day on which it was written or edited", reviews_are_dated)
+
+    only_own_ties = ties.all_new_values(
+      before.ties,
+      tie => (tie.member_id, tie.declared_on),
+      declared => declared == (tx.user_id, today),
+    )
+    tx.guard_rule("a tie is declared by its own member, and dated that day", only_own_ties)
+
+    ties_stay = ties.all_changes(before.ties, (_, old_tie, new_tie) => {
+      old_tie is none or (new_tie is none and is_moderator)
+    })
+
+    tx.guard_rule("nobody can change a tie, and only a moderator can remove one", ties_stay)
   }
 
   // Nothing refers to a row that isn't there.
   fn invariants(before: State, after: State, edit checks: saved_state.Checks) {
-    State { makers, products, reviews, .. } = after
+    State { makers, products, reviews, ties, .. } = after
 
     makers_exist = products.all_new_values(
       before.products,
       product => product.maker_id,
       id => makers.has(id),
     )
+      and ties.all_new_values(before.ties, tie => tie.maker_id, id => makers.has(id))
       and makers.all_changes(before.makers, (id, _, _) => {
-        makers.has(id) or products.count_by(it => it.maker, id) == 0
+        makers.has(id)
+          or (products.count_by(it => it.maker, id) == 0 and ties.count_by(it => it.maker, id) == 0)
       })
 
-    checks.guard_rule("every product has a maker", makers_exist)
+    checks.guard_rule("every product and tie has a maker", makers_exist)
 
     products_exist = reviews.all_new_values(
       before.reviews,

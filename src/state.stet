@@ -7,7 +7,8 @@ import unicode
 import server/members
 import server/saved_state
 import server/store
-import ../share/vocabulary { Category, Color }
+import ../share/period { Period }
+import ../share/vocabulary { Category, Color, TieKind }
 import ./roles { Role }
 
 // A form shows the message that follows each `where`.
@@ -76,6 +77,26 @@ pub ReviewIndexes is store.Indexes<Text, Review> {
   }
 }
 
+// ## Ties
+
+pub data Tie {
+  member_id: Text,
+  maker_id: Text,
+  kind: TieKind,
+  period: Period,
+  note: Note,
+  declared_on: Date,
+}
+
+pub data TieIndexes { member: store.Index<Text>, maker: store.Index<Text> }
+
+pub TieIndexes is store.Indexes<Text, Tie> {
+  fn add_keys(edit self, _id: Text, tie: Tie) {
+    @member.add(tie.member_id)
+    @maker.add(tie.maker_id)
+  }
+}
+
 // ## The store
 
 pub type State {
@@ -84,6 +105,7 @@ pub type State {
   pub makers: store.Table<Text, Maker, store.InMemory, MakerIndexes> = store.Table(),
   pub products: store.Table<Text, Product, store.InMemory, ProductIndexes> = store.Table(),
   pub reviews: store.Table<Text, Review, store.InMemory, ReviewIndexes> = store.Table(),
+  pub ties: store.Table<Text, Tie, store.InMemory, TieIndexes> = store.Table(),
 }
 
 pub State is store.Tables

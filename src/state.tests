@@ -4,13 +4,20 @@ import ./main { day }
 
 const today = "2027-03-01"
 
-// Acme makes Red, which Ann has reviewed.
+// Acme makes Red, which Ann has reviewed. She has a tie to Cog, which makes nothing.
 fn sample_state() -> State {
   var sample = State {}
   sample.makers.insert("acme", Maker { name: "Acme" })
   sample.products.insert("red", switch_by("acme"))
   sample.reviews.insert("ann's", review_by("ann", "2026-01-01", ["2026-02-02"]))
+  sample.makers.insert("cog", Maker { name: "Cog" })
+  sample.ties.insert("tie", tie_of("ann", "2026-01-01"))
   sample
+}
+
+fn tie_of(member_id: Str, declared: Str) -> Tie {
+  period = Period { first: day("2025-05-05"), last: day("2025-05-05") }
+  Tie { member_id, maker_id: "cog", kind: :gift, period, note: "", declared_on: day(declared) }
 }
 
 fn review_by(author_id: Str, written: Str, edited: [Str] = []) -> Review {
@@ -49,9 +56,10 @@ test "only a moderator can change the catalog" {
   expect is_allowed(user, db => db.products.put(id, switch_by("acme", "Blue"))) == (user == "mod")
 }
 
-test "every product has a maker" {
+test "every product and tie has a maker" {
   expect not is_allowed("mod", db => db.products.put("blue", switch_by("nobody")))
-  expect not is_allowed("mod", db => db.makers.remove("acme"))
+  expect not is_allowed("mod", db => db.makers.remove(each("acme", "cog")))
+  expect not is_allowed("bo", db => db.ties.put("new", Tie { ..tie_of("bo", today), maker_id: "" }))
 }
 
 test "only its author can write, edit or delete a review" {
@@ -82,4 +90,20 @@ test "every review has a product" {
   stray = Review { ..review_by("bo", today), product_id: "nothing" }
   expect not is_allowed("bo", db => db.reviews.put("new", stray))
   expect not is_allowed("mod", db => db.products.remove("red"))
+}
+
+test "a tie is declared by its own member, and dated that day" {
+  user = each("ann", "bo", "mod")
+  expect is_allowed(user, db => db.ties.put("new", tie_of("bo", today))) == (user == "bo")
+  expect not is_allowed("bo", db => db.ties.put("new", tie_of("bo", "2027-02-28")))
+}
+
+test "nobody can change a tie, and only a moderator can remove one" {
+  user = each("ann", "bo", "mod")
+  expect not is_allowed(user, db => db.ties.put("tie", Tie {
+    ..tie_of("ann", "2026-01-01"),
+    maker_id: "acme",
+  }))
+
+  expect is_allowed(user, db => db.ties.remove("tie")) == (user == "mod")
 }

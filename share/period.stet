@@ -1,0 +1,15 @@
+// The days that a tie lasts, and the days on which it marks reviews.
+import time { Date }
+
+// It includes both of its ends.
+pub data Period { first: Date, last: Date } where @first <= @last
+
+pub fn Period.has(self, day: Date) -> Bool { @first <= day <= @last }
+
+// The period with a calendar year added on either side.
+pub fn Period.reach(self) -> Period {
+  Period {
+    first: @first.plus_months(-12) else Date { year: 0, month: 1, day: 1 },
+    last: @last.plus_months(12) else Date { year: 9999, month: 12, day: 31 },
+  }
+}
