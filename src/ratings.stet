@@ -46,3 +46,7 @@ pub fn tally(db: State, reviews: [Review], maker_id: Str) -> Tallies {
 
   tallies
 }
+
+pub fn of_product(db: State, product_id: Str, maker_id: Str) -> Tallies {
+  tally(db, db.reviews.all_with_key(it => it.product, product_id).values(), maker_id)
+}

@@ -1,0 +1,63 @@
+// The club that most scenes begin with. Its figures have been worked out by hand.
+import server/scenarios { TestClient, move_clock }
+import ./account { joined, signed_in }
+import ./catalog { Details, listed }
+import ./main { day }
+import ./reviews { reviewed }
+import ./ties { declared }
+
+pub data Club {
+  admin: TestClient,
+  ann: TestClient,
+  bo: TestClient,
+  cy: TestClient,
+  acme: Text,
+  bolt: Text,
+  red: Text,
+  blue: Text,
+  caps: Text,
+  silent: Text,
+  anns_tie: Text,
+}
+
+// Acme makes Red and Caps, and Bolt makes Blue, Silent and Unseen. Ann had a sample from Acme, and
+// Cy worked for Bolt. Bo's gift from Acme is too old to count. A * marks a review here.
+//
+//           Ann  Bo  Cy   All    Place   Independent  Place
+//   Silent           5*   5.00   1       none
+//   Red     5*   4   4    4.33   2       4.00         2
+//   Caps    5*   3        4.00   3       3.00         3
+//   Blue    4    5   2*   3.67   4       4.50         1
+//   Unseen
+pub fn club() -> Club {
+  (admin, ann, bo, cy) = (signed_in("admin"), joined("Ann"), joined("Bo"), joined("Cy"))
+  (acme, bolt) =
+    (admin.send(Server.catalog.add_maker("Acme")), admin.send(Server.catalog.add_maker("Bolt")))
+  (red, blue, silent) =
+    (listed(admin, acme, "Red"), listed(admin, bolt, "Blue"), listed(admin, bolt, "Silent"))
+  caps = admin.send(Server.catalog.add_product(Details {
+    name: "Caps",
+    maker_id: acme,
+    category: :keycaps,
+  }))
+
+  _ = listed(admin, bolt, "Unseen")
+
+  _ = (reviewed(ann, red, 5), reviewed(ann, caps, 5), reviewed(ann, blue, 4))
+  _ = (reviewed(bo, red, 4), reviewed(bo, caps, 3), reviewed(bo, blue, 5))
+  _ = (reviewed(cy, red, 4), reviewed(cy, silent, 5), reviewed(cy, blue, 2))
+
+  anns_tie = declared(ann, acme, "2027-01-15", note: "Ninety switches")
+  _ = declared(bo, acme, "2026-02-28", kind: :gift)
+  _ = declared(cy, bolt, "2025-06-01", until: "2026-03-01", kind: :paid_work)
+  Club { admin, ann, bo, cy, acme, bolt, red, blue, caps, silent, anns_tie }
+}
+
+// Moves the server's clock to noon on that day. Sessions end after a month, so sign in again.
+pub fn skip_to(date: Str) {
+  move_clock(day(date).start_of_day() + 12h - Moment.from_ms(scenarios.checkpoint().at))
+}
+
+pub fn id_of(member: TestClient) -> Text {
+  member.send(Server.account.me())?.id else panic("signed out")
+}
