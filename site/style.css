@@ -29,6 +29,23 @@ h1 { font-weight: 750; letter-spacing: -0.02em }
 .account span { max-width: 10rem; overflow: hidden; text-overflow: ellipsis }
 
 .pictured { display: inline-flex; align-items: center; gap: 0.75rem }
+.pictured hgroup { overflow-wrap: anywhere }
+
+.with-aside { display: grid; gap: 2rem; align-items: start }
+.with-aside > * { min-width: 0 }
+@media (min-width: 52rem) { .with-aside { grid-template-columns: 21rem 1fr } }
+
+.legend { display: flex; flex-wrap: wrap; gap: 0.25rem 1rem; color: var(--muted-foreground); font-size: 0.8125rem }
+.legend > span { display: inline-flex; align-items: center; gap: 0.4rem }
+.swatch { display: inline-block; width: 0.75rem; height: 0.75rem; border-radius: 3px }
+.swatch.independent { background: var(--independent) }
+/* The stripes tell the two apart for someone who can't see the colors. */
+.swatch.tied { background: repeating-linear-gradient(135deg, transparent 0 3px, #fff6 3px 5px) var(--tied) }
+
+/* Whatever says that a review is marked, or will be. */
+.mark { display: flex; gap: 0.6rem; padding: 0.6rem 0.8rem; border-radius: 8px; background: var(--tied-soft); font-size: 0.875rem }
+.mark > svg { flex: none; margin-top: 0.15rem; color: var(--tied-text) }
+.mark strong { color: var(--tied-text); font-weight: 600 }
 
 .sign-in { width: 100%; max-width: 24rem; margin-inline: auto }
 .signed-out { visibility: hidden }

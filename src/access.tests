@@ -17,6 +17,7 @@ test "each route keeps users apart" with scenarios {
     :shared("/_calls/account/join"),
     :shared("/_calls/reset/*"),
     :shared("/_calls/makers/list"),
+    :shared("/_calls/products/page"),
     :shared("/_calls/rankings/board"),
     :shared_input("POST /_calls/reviews/write", "product_id"),
     :shared_input("POST /_calls/ties/declare", "maker_id"),

@@ -6,6 +6,7 @@ import ./account_mail
 import ./catalog
 import ./makers
 import ./people
+import ./products
 import ./rankings
 import ./reset
 import ./reviews
@@ -25,6 +26,7 @@ pub fn add(edit router: backend.Router) {
   catalog.add_routes(edit router)
   makers.add_routes(edit router)
   people.add_routes(edit router)
+  products.add_routes(edit router)
   rankings.add_routes(edit router)
   reset.add_routes(edit router)
   reviews.add_routes(edit router)

@@ -5,6 +5,7 @@ import ./account_screen
 import ./catalog_screen
 import ./makers_screen
 import ./people_screen
+import ./product_screen
 import ./reset_screens
 import ./sign_in { SignInForm }
 

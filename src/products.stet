@@ -1,0 +1,18 @@
+// A product and its reviews, as anyone may see them.
+import ./access
+import ./rankings { Standing }
+import ./shown { ShownReview }
+import ./state { State }
+
+// The places are among all the products.
+pub data ProductPage { standing: Standing, summary: Text, reviews: List<ShownReview> }
+
+export query page(db: State, id: Text) -> ProductPage by anyone {
+  product = access.product(db, id)
+  ProductPage {
+    standing: rankings.standings(db, none).first_where(it => it.id == id)
+      else panic("every product has a standing"),
+    summary: product.summary,
+    reviews: shown.review_list(db, db.reviews.all_with_key(it => it.product, id).to_list()),
+  }
+}
