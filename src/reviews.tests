@@ -1,6 +1,8 @@
-import server/scenarios { TestClient, anonymous }
-import ./account { joined, signed_in }
+import test_tabs { css, open_tab }
+import server/scenarios { TestClient, anonymous, wait }
+import ./account { joined, sign_in_by_form, signed_in }
 import ./catalog { listed, listing }
+import ./club { club }
 import ./main { play }
 
 with scenarios
@@ -84,5 +86,81 @@ test "a caller who skips the page still can't give six stars" {
         .replace("ID", red)
       expect ann.post("/_calls/reviews/write", body).status() == status
     }
+  })
+}
+
+// ## Through the page
+
+test "a visitor signs in to write a review, and then edits and deletes it" with test_tabs {
+  play(() => {
+    tab = open_tab("/products/{club().silent}")
+    tab.click("Write a review")
+    sign_in_by_form(tab, "Bo", "a-password")
+    tab.type("What did you think?", "Mushy.")
+    tab.click("Publish")
+    expect tab.count(css(".field-error")) == 1 and tab.value("What did you think?") == "Mushy."
+    tab.click("2 stars")
+    tab.click("Publish")
+    expect tab.texts(css("dd.figure")) == ["3.50", "2.00"]
+
+    tab.click("Edit your review")
+    expect tab.is_checked("2 stars")
+    tab.click("3 stars")
+    tab.click("Publish")
+    expect tab.texts(css("dd.figure")) == ["4.00", "3.00"]
+    expect tab.texts(css(".words")) == ["Mushy.", plain_words]
+
+    tab.click("Edit your review")
+    tab.click("Delete review")
+    tab.click("Delete")
+    expect tab.texts(css("dd.figure")) == ["5.00", "–"] and tab.is_visible("Write a review")
+  })
+}
+
+test "the form warns just those whose review will be marked" with test_tabs {
+  play(() => {
+    it = club()
+    for (member, product, is_warned) in [
+      (it.ann, it.red, true),
+      (it.ann, it.blue, false),
+      (it.bo, it.red, false),
+    ] {
+      tab = member.open_tab("/products/{product}")
+      tab.click("Edit your review")
+      expect tab.is_visible(css("form .mark")) == is_warned
+    }
+  })
+}
+
+test "a review is published once, whatever the network does" with test_tabs {
+  play(() => {
+    tab = joined("ann").open_tab("/products/{red_switch()}")
+    tab.click("Write a review")
+    tab.click("4 stars")
+    tab.type("What did you think?", "Smooth.")
+    tab.set_network(
+      each(:lost_request(1), :lost_reply(1), :repeat(5s)),
+      only: "/_calls/reviews/write",
+    )
+    tab.click("Publish")
+    wait(45s)
+    expect tab.texts(css(".words")) == ["Smooth."] and tab.is_visible("Edit your review")
+    expect tab.count(css(".form-error")) == 0
+  })
+}
+
+test "an edit doesn't overwrite one from another device until the member says so" with test_tabs {
+  play(() => {
+    it = club()
+    editor = "/products/{it.red}?writing=true"
+    (laptop, phone) = (it.bo.open_tab(editor), it.bo.open_tab(editor, browser: "phone"))
+    laptop.type("What did you think?", "Scratchy.")
+    phone.type("What did you think?", "Smooth.")
+    laptop.click("Publish")
+    phone.click("Publish")
+    expect phone.has_text(css("form"), "This changed to “Scratchy.” while you were editing")
+    phone.click("Keep mine")
+    phone.click("Publish")
+    expect phone.texts(css(".words")) == [plain_words, "Smooth.", plain_words]
   })
 }

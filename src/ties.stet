@@ -1,7 +1,7 @@
 // How members declare their ties to makers. They can't change or remove one.
 import calls
 import time { Date }
-import server/backend { Tx, User }
+import server/backend { Now, Tx, User }
 import ../share/period { Period }
 import ../share/vocabulary { TieKind }
 import ./access
@@ -57,4 +57,10 @@ fn checked_period(first: Date, last: Date, today: Date) -> Period {
   }
 
   Period { first, last }
+}
+
+// Whether one of the member's ties would mark a review of this maker that they wrote today.
+export query reaches_today(user: User, db: State, now: Now, maker_id: Text) -> Bool {
+  own_ties = db.ties.all_with_key(it => it.member, user.id).values()
+  own_ties.any(tie => tie.maker_id == maker_id and tie.period.reach().has(time.date(now)))
 }

@@ -1,13 +1,20 @@
 // One product, with both of its ratings and its reviews.
+import icons { Icon }
+import ../../src/account
 import ../../src/products
 import ./layout { PageLayout }
 import ./part_picture { PartPicture }
 import ./rating_panel { RatingPanel }
+import ./review_form { ReviewForm }
 import ./review_list { ReviewList }
+import ./sign_in { SignInForm }
 
-view ProductScreen(id: Text) at "/products/{id}" in PageLayout {
+// A visitor who is sent to `writing` signs in first, and comes back to the form.
+view ProductScreen(id: Text, edit writing: Bool = false) at "/products/{id}" in PageLayout {
   live page = await Server.products.page(id)
   live product = @page.standing
+  live me = await Server.account.me()
+  live own_review = @page.reviews.first_where(review => review.author.id == @me?.id)?.content
 
   <title>"{@product.name} by {@product.maker.name}"</title>
   <header>
@@ -22,7 +29,17 @@ view ProductScreen(id: Text) at "/products/{id}" in PageLayout {
         </p>
       </hgroup>
     </div>
+    if not @writing {
+      <button class="primary" on.click={@writing = true}>
+        <Icon name={icons.pencil}/>
+        if @own_review is none { "Write a review" } else { "Edit your review" }
+      </button>
+    }
   </header>
+  if @writing and @me is none { <SignInForm/> }
+  if @writing and @me is not none {
+    <ReviewForm product={@product} saved={@own_review} on.close={@writing = false}/>
+  }
   if @page.reviews.is_empty() {
     <p class="empty">"Nobody has reviewed {@product.name} yet."</p>
   } else {
