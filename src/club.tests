@@ -1,4 +1,5 @@
 // The club that most scenes begin with. Its figures have been worked out by hand.
+import test_tabs { BrowserTab, css }
 import server/scenarios { TestClient, move_clock }
 import ./account { joined, signed_in }
 import ./catalog { Details, listed }
@@ -51,6 +52,31 @@ pub fn club() -> Club {
   _ = declared(bo, acme, "2026-02-28", kind: :gift)
   _ = declared(cy, bolt, "2025-06-01", until: "2026-03-01", kind: :paid_work)
   Club { admin, ann, bo, cy, acme, bolt, red, blue, caps, silent, anns_tie }
+}
+
+// The same club later on, when three products fall.
+//
+//           Ann  Bo  Cy  Admin  All    Place   Independent  Place
+//   Caps    5*   3   5*         4.33   1       3.00         4
+//   Red     5*   4   4*         4.33   1       4.00         2
+//   Silent  4    4   5*         4.33   1       4.00         2
+//   Blue    4    5   2*  4      3.75   4       4.33         1
+pub fn club_with_drops() -> Club {
+  it = club()
+  _ = (reviewed(it.ann, it.silent, 4), reviewed(it.bo, it.silent, 4))
+  _ = (reviewed(it.cy, it.caps, 5), reviewed(it.admin, it.blue, 4))
+  _ = declared(it.cy, it.acme, "2027-03-01")
+  it
+}
+
+// Each row of the screen's tables, with a bar between its cells.
+pub fn table_rows(tab: BrowserTab, within: Str = "main") -> List<Text> {
+  var rows = List<Text>()
+  for number in 1..=tab.count(css("{within} tbody tr")) {
+    rows.push(tab.texts(css("{within} tbody tr:nth-child({number}) td")).join(" | "))
+  }
+
+  rows
 }
 
 // Moves the server's clock to noon on that day. Sessions end after a month, so sign in again.

@@ -4,6 +4,6 @@ import ./main { play }
 
 test "a visitor is told that a new club has no makers" with scenarios, test_tabs {
   play(() => {
-    expect open_tab("/").is_visible("No makers have been listed yet.")
+    expect open_tab("/makers").is_visible("No makers have been listed yet.")
   })
 }

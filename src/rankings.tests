@@ -1,8 +1,9 @@
 import calls { Edit }
+import test_tabs { BrowserTab, css, open_tab }
 import server/scenarios { anonymous }
 import ./account { signed_in }
 import ./catalog { Details, listing }
-import ./club { club, skip_to }
+import ./club { club, club_with_drops, skip_to, table_rows }
 import ./main { play }
 import ./reviews { change_stars, reviewed }
 import ./ties { declared }
@@ -55,10 +56,7 @@ test "equal ratings share a place" {
 
 test "the longest fall comes first" {
   play(() => {
-    it = club()
-    _ = (reviewed(it.ann, it.silent, 4), reviewed(it.cy, it.caps, 5))
-    _ = (declared(it.cy, it.acme, "2027-03-01"), reviewed(it.bo, it.silent, 4))
-    _ = reviewed(it.admin, it.blue, 4)
+    _ = club_with_drops()
     expect ranking()[..4] == [
       "Caps 4.33 #1 / 3.00 #4",
       "Red 4.33 #1 / 4.00 #2",
@@ -101,5 +99,61 @@ test "the marks follow a product to its new maker" {
     moving = Edit.of(details, Details { ..details, maker_id: it.bolt })
     _ = it.admin.send(Server.catalog.edit_product(it.red, moving))
     expect ranking().has("Red 4.33 #2 / 4.50 #1")
+  })
+}
+
+// ## Through the page
+
+test "the table has every product's figures, and the totals add up" with test_tabs {
+  play(() => {
+    _ = club()
+    tab = open_tab("/")
+    expect tab.texts(css(".totals dd")) == ["9", "5", "4"]
+    expect table_rows(tab) == [
+      "Silent | Bolt | 1 of 1 | 5.00 #1 | – | – | Drops out",
+      "Red | Acme | 1 of 3 | 4.33 #2 | 4.00 #2 | −0.33 | Same",
+      "Caps | Acme | 1 of 2 | 4.00 #3 | 3.00 #3 | −1.00 | Same",
+      "Blue | Bolt | 1 of 3 | 3.67 #4 | 4.50 #1 | +0.83 | ↑ 3",
+      "Unseen | Bolt | No reviews | – | – | – | –",
+    ]
+    expect tab.is_visible("No product falls to a lower place.")
+    expect tab.texts(css(".dropouts"))
+      == ["Out of the ranking, with only marked reviews: Silent (was #1)"]
+  })
+}
+
+test "a kind is ranked by itself, but a search keeps the places" with test_tabs {
+  play(() => {
+    _ = club()
+    tab = open_tab("/")
+    tab.type("Search products or makers", "caps")
+    expect table_rows(tab) == ["Caps | Acme | 1 of 2 | 4.00 #3 | 3.00 #3 | −1.00 | Same"]
+    tab.type("Search products or makers", "")
+    tab.click(test_tabs.role(:tab, "Keycaps"))
+    expect table_rows(tab) == ["Caps | Acme | 1 of 2 | 4.00 #1 | 3.00 #1 | −1.00 | Same"]
+    expect tab.texts(css(".totals dd")) == ["2", "1", "1"]
+  })
+}
+
+test "the cards name the biggest drops, and lead to the product" with test_tabs {
+  play(() => {
+    caps = club_with_drops().caps
+    tab = open_tab("/")
+    expect tab.texts(css(".drop h3")) == ["Caps", "Red", "Silent"]
+    expect tab.texts(css(".drop .fall strong")) == ["↓3", "↓1", "↓1"]
+    expect tab.texts(css(".drop p"))[..2] == ["#1 → #4 · 4.33 → 3.00", "2 of 3 reviews marked"]
+    expect table_rows(tab)[0] == "Caps | Acme | 2 of 3 | 4.33 #1 | 3.00 #4 | −1.33 | ↓ 3"
+    expect not tab.is_visible(css(".dropouts"))
+    tab.click(css(".drop h3", text: "Caps"))
+    expect tab.address() == "/products/{caps}"
+  })
+}
+
+test "a new club's first screen tells its moderator where to begin" with test_tabs {
+  play(() => {
+    visitor = open_tab("/")
+    expect visitor.is_visible("Nothing has been listed here yet.")
+    expect not visitor.is_visible("List a product")
+    expect signed_in("admin").open_tab("/").is_visible("List a product")
   })
 }

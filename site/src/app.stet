@@ -6,6 +6,7 @@ import ./catalog_screen
 import ./makers_screen
 import ./people_screen
 import ./product_screen
+import ./rankings_screen
 import ./reset_screens
 import ./sign_in { SignInForm }
 
@@ -17,6 +18,6 @@ view ErrorPage(error: CallError) at else in FormLayout {
     <SignInForm/>
   } else {
     <h1>{error.message}</h1>
-    <a href="/">"Go to the first page"</a>
+    <a href="/">"Go to the rankings"</a>
   }
 }

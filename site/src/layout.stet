@@ -27,13 +27,10 @@ view Layout(children: view()) {
         "Who Got It Free"
       </a>
       <nav>
-        <a href="/" aria-current={if section() == "" { "page" }}>
-          <Icon name={icons.factory}/>"Makers"
-        </a>
+        <NavLink to="" icon={icons.trending_down} label="Rankings"/>
+        <NavLink to="makers" icon={icons.factory} label="Makers"/>
         if @me?.is_moderator == true {
-          <a href="/catalog" aria-current={if section() == "catalog" { "page" }}>
-            <Icon name={icons.package}/>"Catalog"
-          </a>
+          <NavLink to="catalog" icon={icons.package} label="Catalog"/>
         }
       </nav>
       <div class="row">
@@ -56,6 +53,12 @@ view Layout(children: view()) {
 
 // The first part of the address.
 fn section() -> Text { router.segments().first() else "" }
+
+view NavLink(to: Str, icon: icons.Drawing, label: Str) {
+  <a href="/{to}" aria-current={if section() == to { "page" }}>
+    <Icon name={icon}/>{label}
+  </a>
+}
 
 view AccountMenu(me: Me) {
   <menus.Menu class="ghost account" aria-label={me.name}>

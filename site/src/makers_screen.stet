@@ -2,7 +2,7 @@
 import ../../src/makers
 import ./layout { PageLayout }
 
-view MakersScreen() at "/" in PageLayout {
+view MakersScreen() at "/makers" in PageLayout {
   live everyone = await Server.makers.list()
 
   <title>"Makers"</title>
