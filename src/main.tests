@@ -1,7 +1,9 @@
 // Scenes run the real main on a simulated network, disk and clock.
 import time { Date }
 import server/scenarios
-import ./account { joined }  // so that stet eval has it
+
+import ./account { joined, signed_in }  // so that stet eval has it
+import ./showcase { showcase }          // so that stet eval has it
 
 // Starts the server and runs a scene. Put any settings that the server needs here, as in "LIMIT=5".
 pub fn play(scene: fn()) {

@@ -2,10 +2,11 @@ import calls { Edit }
 import test_tabs { BrowserTab, css, open_tab }
 import server/scenarios { anonymous }
 import ./account { signed_in }
-import ./catalog { Details, listing }
+import ./catalog { Details, listed, listing }
 import ./club { club, club_with_drops, skip_to, table_rows }
 import ./main { play }
 import ./reviews { change_stars, reviewed }
+import ./state { Name }
 import ./ties { declared }
 
 with scenarios
@@ -155,5 +156,33 @@ test "a new club's first screen tells its moderator where to begin" with test_ta
     expect visitor.is_visible("Nothing has been listed here yet.")
     expect not visitor.is_visible("List a product")
     expect signed_in("admin").open_tab("/").is_visible("List a product")
+  })
+}
+
+test "the chart joins each product's two places" with test_tabs {
+  play(() => {
+    _ = club()
+    tab = open_tab("/")
+    expect tab.texts(css(".left a")) == ["Silent", "Red", "Caps", "Blue"]
+    expect tab.texts(css(".left .rating")) == ["5.00", "4.33", "4.00", "3.67"]
+    expect tab.texts(css(".right a")) == ["Blue", "Red", "Caps", "Silent"]
+    expect tab.texts(css(".right .place")) == ["1", "2", "3", "–"]
+    expect tab.texts(css(".right .rating")) == ["4.50", "4.00", "3.00", "out"]
+    expect tab.attribute(css(".chart path.out"), "d") == "M0 5C50 5 50 35 100 35"
+    expect tab.attribute(css(".chart path.up"), "d") == "M0 35C50 35 50 5 100 5"
+    expect tab.count(css(".chart path.level")) == 2
+  })
+}
+
+test "the chart has the top ten of either ranking, and no others" with test_tabs {
+  play(() => {
+    it = club()
+    for letter in "ABCDEFGHIJK".chars {
+      _ = reviewed(it.ann, listed(it.admin, it.acme, Name.of("{letter}") else never), 5)
+    }
+
+    tab = open_tab("/")
+    expect tab.texts(css(".left a")).join(" ") == "A B C D E F G H I J Red Caps Blue"
+    expect tab.texts(css(".right a")).join(" ") == "Blue Red Caps A B C D E F G H I J"
   })
 }

@@ -6,6 +6,7 @@ import ../../src/account
 import ../../src/rankings { Board, Standing }
 import ./layout { PageLayout }
 import ./part_picture { PartPicture }
+import ./slope_chart { SlopeChart }
 import ./standings_table { StandingsTable }
 import ./wording { rating_text }
 
@@ -42,7 +43,17 @@ view RankingsScreen(edit kind: Category? = none) at "/" in PageLayout {
         }
       </div>
     } else {
-      if @board.standings.any(it => it.all.count > 0) { <Drops board={@board}/> }
+      if @board.standings.any(it => it.all.count > 0) {
+        <div class="with-aside">
+          <Drops board={@board}/>
+          <section class="stack">
+            <hgroup>
+              <h2>"The ranking, twice"</h2><p>"Follow a line to see where a product lands."</p>
+            </hgroup>
+            <SlopeChart standings={@board.standings}/>
+          </section>
+        </div>
+      }
       <section class="stack">
         <h2>"Every product"</h2>
         <StandingsTable standings={@board.standings}/>
