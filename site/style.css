@@ -28,7 +28,8 @@ h1 { font-weight: 750; letter-spacing: -0.02em }
 .logo svg { color: inherit }
 .account span { max-width: 10rem; overflow: hidden; text-overflow: ellipsis }
 
-.pictured { display: inline-flex; align-items: center; gap: 0.75rem }
+.pictured { display: inline-flex; align-items: center; gap: 0.75rem; vertical-align: middle }
+header > .pictured { flex: 1 1 18rem }
 .pictured hgroup { overflow-wrap: anywhere }
 
 .with-aside { display: grid; gap: 2rem; align-items: start }
@@ -45,6 +46,7 @@ h1 { font-weight: 750; letter-spacing: -0.02em }
 /* Whatever says that a review is marked, or will be. */
 .mark { display: flex; gap: 0.6rem; padding: 0.6rem 0.8rem; border-radius: 8px; background: var(--tied-soft); font-size: 0.875rem }
 .mark > svg { flex: none; margin-top: 0.15rem; color: var(--tied-text) }
+.mark p { max-width: none; margin: 0 }
 .mark strong { color: var(--tied-text); font-weight: 600 }
 
 .sign-in { width: 100%; max-width: 24rem; margin-inline: auto }

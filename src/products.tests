@@ -68,7 +68,7 @@ test "a mark names only the ties that reach it, and says which were declared lat
     tab = open_tab("/products/{it.silent}")
     expect tab.texts(css(".review small")) == ["Mar 1, 2027 · edited Mar 9, 2027", "Mar 1, 2027"]
     expect tab.texts(css(".mark p")) == [
-      "Free sample, Feb 2, 2027 · declared after the review, on Mar 9, 2027",
+      "Free sample, Feb 2, 2027 · declared later, on Mar 9, 2027",
       "Paid work, Jun 1, 2025 to Mar 1, 2026",
     ]
   })

@@ -30,7 +30,7 @@
 .drop:hover { border-color: var(--tied) }
 .drop > div:not(.fall) { flex: 1; min-width: 0 }
 .drop h3 { margin: 0; font-size: 1rem; overflow-wrap: anywhere }
-.drop p { color: var(--muted-foreground); font-size: 0.85rem }
+.drop p { margin: 0; color: var(--muted-foreground); font-size: 0.85rem }
 .fall { display: grid; color: var(--tied-text); text-align: center; line-height: 1.1 }
 .fall strong { font-size: 1.75rem; font-weight: 750 }
 .dropouts a { color: inherit }

@@ -8,4 +8,4 @@ h3 a:hover { text-decoration: underline }
 .stars { color: var(--independent); font-size: 1.15rem; letter-spacing: 1px; white-space: nowrap }
 .marked .stars { color: var(--tied) }
 .unlit { color: var(--accent) }
-.words { white-space: pre-line }
+.words { margin: 0; white-space: pre-line }

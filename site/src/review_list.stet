@@ -93,7 +93,7 @@ view Mark(review: ShownReview) {
           "{tie.kind.label}, {period_text(tie.period)}"
           if not tie.note.is_blank() { " · “{tie.note}”" }
           if tie.declared_on > review.written_on {
-            " · declared after the review, on {locale.date(tie.declared_on)}"
+            " · declared later, on {locale.date(tie.declared_on)}"
           }
         </p>
       }

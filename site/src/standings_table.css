@@ -1,5 +1,5 @@
 .row-link { color: inherit; font-weight: 600; text-decoration: none }
 .independent { color: var(--independent) }
-.place { display: inline-block; min-width: 1.75rem; color: var(--muted-foreground) }
+.place { display: inline-block; min-width: 1.75rem; margin-inline-start: 0.2rem; text-align: start; color: var(--muted-foreground) }
 .badge.down { background: var(--tied-soft); color: var(--tied-text) }
 .badge.up { background: var(--selected); color: var(--primary-text) }
