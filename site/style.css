@@ -30,6 +30,8 @@ h1 { font-weight: 750; letter-spacing: -0.02em }
 
 .pictured { display: inline-flex; align-items: center; gap: 0.75rem; vertical-align: middle }
 header > .pictured { flex: 1 1 18rem }
+.avatar.large { width: 3.5rem; height: 3.5rem; font-size: 1.4rem }
+dialog.roomy { width: 34rem }
 .pictured hgroup { overflow-wrap: anywhere }
 
 .with-aside { display: grid; gap: 2rem; align-items: start }

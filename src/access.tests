@@ -1,9 +1,10 @@
 import server/access_test { Customer }
-import server/scenarios { anonymous }
+import server/scenarios { TestClient, anonymous }
 import server/two_worlds
+import ../share/period { Period }
 import ./account { joined, signed_in }
 import ./catalog { listed }
-import ./main { play }
+import ./main { day, play }
 import ./people { invited }
 import ./reviews { change_stars, reviewed }
 import ./ties { declared }
@@ -18,6 +19,7 @@ test "each route keeps users apart" with scenarios {
     :shared("/_calls/reset/*"),
     :shared("/_calls/makers/list"),
     :shared("/_calls/products/page"),
+    :shared("/_calls/profiles/page"),
     :shared("/_calls/rankings/board"),
     :shared_input("POST /_calls/reviews/write", "product_id"),
     :shared_input("POST /_calls/ties/declare", "maker_id"),
@@ -37,9 +39,16 @@ test "only moderators can tell what a member's email address is" with scenarios 
       () => admin.post_call(Server.people.invite("Ann", "ann@example.com", :member)),
       () => admin.post_call(Server.people.invite("Ann", "amy@example.com", :member)),
     )
-    red = listed(admin, admin.send(Server.catalog.add_maker("Acme")), "Red")
-    change_stars(bo, reviewed(bo, red, 4), 5)
+    make_hard_calls(admin, bo)
   })
+}
+
+// These need arguments that agree with each other, which two_worlds can't make up.
+fn make_hard_calls(admin: TestClient, outsider: TestClient) {
+  acme = admin.send(Server.catalog.add_maker("Acme"))
+  change_stars(outsider, reviewed(outsider, listed(admin, acme, "Red"), 4), 5)
+  preview = Server.ties.preview(acme, Period { first: day("2027-01-01"), last: day("2027-01-01") })
+  _ = (outsider.post_call(preview), anonymous().post_call(preview))
 }
 
 // List what a lower role may use after `except`, so that a route that's added later is refused too.

@@ -7,6 +7,7 @@ import ./catalog
 import ./makers
 import ./people
 import ./products
+import ./profiles
 import ./rankings
 import ./reset
 import ./reviews
@@ -27,6 +28,7 @@ pub fn add(edit router: backend.Router) {
   makers.add_routes(edit router)
   people.add_routes(edit router)
   products.add_routes(edit router)
+  profiles.add_routes(edit router)
   rankings.add_routes(edit router)
   reset.add_routes(edit router)
   reviews.add_routes(edit router)

@@ -5,6 +5,7 @@ import server/backend { Now, Tx, User }
 import ../share/period { Period }
 import ../share/vocabulary { TieKind }
 import ./access
+import ./marks
 import ./state { Note, State, Tie }
 
 // Only a moderator can remove a tie, so this keeps one member from burying them in work.
@@ -63,4 +64,21 @@ fn checked_period(first: Date, last: Date, today: Date) -> Period {
 export query reaches_today(user: User, db: State, now: Now, maker_id: Text) -> Bool {
   own_ties = db.ties.all_with_key(it => it.member, user.id).values()
   own_ties.any(tie => tie.maker_id == maker_id and tie.period.reach().has(time.date(now)))
+}
+
+// The names of the products whose reviews such a tie would mark. Nothing is saved.
+export query preview(user: User, db: State, maker_id: Text, period: Period) -> List<Text> {
+  tie = Tie {
+    member_id: user.id,
+    maker_id,
+    kind: :other,
+    period,
+    note: "",
+    declared_on: period.first,
+  }
+
+  db.reviews.all_with_key(it => it.author, user.id).values().filter_map(review => {
+    product = access.product(db, review.product_id)
+    if marks.marks(tie, review, product.maker_id) { some(Text(product.name)) } else { none }
+  })
 }

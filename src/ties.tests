@@ -1,6 +1,8 @@
 import calls { Seen }
+import test_tabs { css }
 import server/scenarios { TestClient, anonymous, wait }
 import ./account { joined, signed_in }
+import ./club { club, table_rows }
 import ./main { day, play }
 import ./makers { Named }
 import ./catalog
@@ -66,5 +68,51 @@ test "a member can declare 50 ties in a day, and more on the next" {
     expect declared(ann, maker, "2027-01-01") fails e and e.message.contains("the rest tomorrow")
     wait(24h)
     _ = declared(ann, maker, "2027-01-01")
+  })
+}
+
+// ## Through the page
+
+test "a member sees what a tie will mark, and then declares it" with test_tabs {
+  play(() => {
+    it = club()
+    tab = it.bo.open_tab("/products/{it.caps}")
+    tab.click("Declare a tie")
+    tab.type("Kind of tie", "Paid work")
+    tab.type("Date", "2025-01-01")
+    expect tab.texts(css("form .mark"))
+      == ["This marks your Acme reviews from Jan 1, 2024 to Jan 1, 2026. You have none so far."]
+    tab.type("Until (if it lasted)", "2026-06-30")
+    expect tab.texts(css("form .mark")) == [
+      "This marks your Acme reviews from Jan 1, 2024 to Jun 30, 2027. So far that's Red and Caps.",
+    ]
+    expect tab.texts(css("dd.figure")) == ["4.00", "3.00"]
+
+    tab.click("Declare")
+    expect tab.texts(css("dd.figure")) == ["4.00", "–"]
+    tab.click("My ties")
+    expect tab.is_visible("3 reviews, 2 marked · 2 ties")
+  })
+}
+
+test "a mistaken date is explained, and a lost reply doesn't declare twice" with test_tabs {
+  play(() => {
+    _ = acme()
+    tab = joined("ann").open_tab("/")
+    tab.click("My ties")
+    tab.click("Declare a tie")
+    tab.type("Maker", "Acme")
+    tab.type("Kind of tie", "Gift")
+    tab.type("Date", "2072-01-01")
+    tab.click("Declare")
+    expect tab.texts(css(".field-error")) == ["That's over a year from now."]
+
+    tab.type("Date", "2027-01-01")
+    tab.set_network(:lost_reply(1), only: "/_calls/ties/declare")
+    tab.click("Declare")
+    wait(45s)
+    expect table_rows(tab)
+      == ["Acme | Gift | Jan 1, 2027 | Jan 1, 2026 to Jan 1, 2028 | Mar 1, 2027"]
+    expect not tab.is_visible(css("dialog"))
   })
 }

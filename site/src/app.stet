@@ -4,6 +4,7 @@ import ./layout { FormLayout }
 import ./account_screen
 import ./catalog_screen
 import ./makers_screen
+import ./member_screen
 import ./people_screen
 import ./product_screen
 import ./rankings_screen

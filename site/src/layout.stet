@@ -27,17 +27,20 @@ view Layout(children: view()) {
         "Who Got It Free"
       </a>
       <nav>
-        <NavLink to="" icon={icons.trending_down} label="Rankings"/>
-        <NavLink to="makers" icon={icons.factory} label="Makers"/>
+        <NavLink to="/" icon={icons.trending_down} label="Rankings"/>
+        <NavLink to="/makers" icon={icons.factory} label="Makers"/>
+        if @me is some(me) {
+          <NavLink to="/members/{me.id}" icon={icons.user} label="My ties"/>
+        }
         if @me?.is_moderator == true {
-          <NavLink to="catalog" icon={icons.package} label="Catalog"/>
+          <NavLink to="/catalog" icon={icons.package} label="Catalog"/>
         }
       </nav>
       <div class="row">
         if @me is some(me) {
           <AccountMenu me={me}/>
         } else {
-          if section() != "sign-in" { <a class="button" href="/sign-in">"Sign in"</a> }
+          if path() != "/sign-in" { <a class="button" href="/sign-in">"Sign in"</a> }
         }
       </div>
     </header>
@@ -51,11 +54,10 @@ view Layout(children: view()) {
   if Server.session_ended { <title>"Sign in again"</title> }
 }
 
-// The first part of the address.
-fn section() -> Text { router.segments().first() else "" }
+fn path() -> Text { "/" + router.segments().join("/") }
 
-view NavLink(to: Str, icon: icons.Drawing, label: Str) {
-  <a href="/{to}" aria-current={if section() == to { "page" }}>
+view NavLink(to: Href, icon: icons.Drawing, label: Str) {
+  <a href={to} aria-current={if path() == "{to}" { "page" }}>
     <Icon name={icon}/>{label}
   </a>
 }

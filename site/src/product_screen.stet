@@ -8,6 +8,7 @@ import ./rating_panel { RatingPanel }
 import ./review_form { ReviewForm }
 import ./review_list { ReviewList }
 import ./sign_in { SignInForm }
+import ./tie_form { DeclareButton }
 
 // A visitor who is sent to `writing` signs in first, and comes back to the form.
 view ProductScreen(id: Text, edit writing: Bool = false) at "/products/{id}" in PageLayout {
@@ -29,6 +30,7 @@ view ProductScreen(id: Text, edit writing: Bool = false) at "/products/{id}" in 
         </p>
       </hgroup>
     </div>
+    if @me is not none { <DeclareButton maker_id={@product.maker.id}/> }
     if not @writing {
       <button class="primary" on.click={@writing = true}>
         <Icon name={icons.pencil}/>

@@ -1,0 +1,3 @@
+a { color: inherit; font-weight: 600; text-decoration: none }
+a:hover { text-decoration: underline }
+small { display: block; color: var(--muted-foreground); overflow-wrap: anywhere }

@@ -1,0 +1,64 @@
+// Ties, to sort and search.
+import fields
+import locale
+import time { Date }
+import extra/data_table
+import ../../src/shown { ShownTie }
+import ./wording { period_text }
+
+data Row {
+  member: Text,
+  maker: Text,
+  kind: Text,
+  note: Text,
+  began: Date,
+  declared: Date,
+  tie: ShownTie,
+}
+
+Row is fields.Fields
+
+fn row_of(tie: ShownTie) -> Row {
+  Row {
+    member: tie.member.name,
+    maker: tie.maker.name,
+    kind: tie.kind.label,
+    note: tie.note,
+    began: tie.period.first,
+    declared: tie.declared_on,
+    tie,
+  }
+}
+
+// `without` names a column that would be the same in every row. A table that has them all also has
+// a search.
+pub view TieTable(ties: List<ShownTie>, without: Str = "") {
+  live columns = [
+    data_table.column("member", "Member"),
+    data_table.column("maker", "Maker"),
+    data_table.column("kind", "Tie", cell_class: "wrap", also_shows: ["note"]),
+    data_table.column("began", "When"),
+    data_table.column("reach", "Marks reviews from", has_data: false),
+    data_table.column("declared", "Declared"),
+  ].filter(column => column.field != without)
+  live table =
+    data_table.table(ties.map(row_of), row => row.tie.id, @columns, default_sort: "-began")
+
+  if without.is_empty() { <data_table.Search table={@table} label="Search ties"/> }
+  <data_table.Table table={@table} label="Ties" empty="There are no ties on record.">
+    view cell(row, field) {
+      match field {
+        "member" => <a href="/members/{row.tie.member.id}">{row.member}</a>
+        "maker" => <a href="/makers/{row.tie.maker.id}">{row.maker}</a>
+        "kind" => <div>
+          {row.kind}
+          if not row.note.is_blank() { <small>"“{row.note}”"</small> }
+        </div>
+        "began" => "{period_text(row.tie.period)}"
+        "reach" => <span class="muted">{period_text(row.tie.period.reach())}</span>
+        else => <span class="muted">{locale.date(row.declared)}</span>
+      }
+    }
+  </data_table.Table>
+  if @table.page_count > 1 { <data_table.Footer table={@table}/> }
+}
