@@ -2,6 +2,7 @@ import test_tabs { css, open_tab }
 import server/scenarios
 import ./club { club, id_of, table_rows }
 import ./main { play }
+import ./ties { declared }
 
 with scenarios, test_tabs
 
@@ -27,5 +28,27 @@ test "only a member's own screen offers to declare a tie" {
     tab = it.ann.open_tab(address)
     expect tab.is_visible("Admin has no ties on record.") and not tab.is_visible("Declare a tie")
     expect open_tab("/members/nobody").is_visible("There's no such member.")
+  })
+}
+
+// The timeline runs from 2026-01-01 to 2028-12-31, which is 1,095 days.
+test "the timeline puts each tie, its reach and its reviews at their dates" {
+  play(() => {
+    it = club()
+    _ = declared(it.ann, it.bolt, "2020-01-01")
+    tab = open_tab("/members/{id_of(it.ann)}")
+    expect tab.texts(css(".years span")) == ["2026", "2027", "2028"]
+    expect tab.texts(css(".timeline strong")) == ["Acme"]
+
+    // The sample came on day 379, and reaches from day 14 to day 744. The reviews are on day 424.
+    expect tab.attribute(css(".lane .tied"), "style") == "left: 34.5%; right: 65.5%;"
+    expect tab.attribute(css(".lane .reach"), "style") == "left: 1.25%; right: 32%;"
+    expect tab.attribute("Red, reviewed Mar 1, 2027", "style") == "left: 38.75%;"
+    expect tab.count(css(".lane .dot")) == 2 and tab.count(css(".lane .dot.marked")) == 2
+
+    // Bo's gift reaches to the day before his reviews, and back past the timeline's start.
+    tab.visit("/members/{id_of(it.bo)}")
+    expect tab.attribute(css(".lane .reach"), "style") == "left: 0%; right: 61.25%;"
+    expect tab.count(css(".lane .dot")) == 2 and tab.count(css(".lane .dot.marked")) == 0
   })
 }

@@ -6,6 +6,7 @@ import ./layout { PageLayout }
 import ./review_list { ReviewList }
 import ./tie_form { DeclareButton }
 import ./tie_table { TieTable }
+import ./timeline { Timeline }
 import ./wording { reviews_text }
 
 view MemberScreen(id: Text) at "/members/{id}" in PageLayout {
@@ -37,6 +38,7 @@ view MemberScreen(id: Text) at "/members/{id}" in PageLayout {
         }
       </p>
     } else {
+      <Timeline profile={@profile}/>
       <TieTable ties={@profile.ties} without="member"/>
     }
   </section>

@@ -1,0 +1,90 @@
+// A member's ties to each maker along the calendar, with their reviews of that maker's products.
+import locale
+import time { Date }
+import ../../share/period { Period }
+import ../../src/makers { Named }
+import ../../src/profiles { Profile }
+import ./wording { period_text }
+
+pub view Timeline(profile: Profile) {
+  live span = years_around(profile)
+  live ties = profile.ties.filter(tie => overlap(tie.period.reach(), @span) is not none)
+  live tied_makers = Map.of(@ties, tie => (tie.maker.id, tie.maker)).values()
+
+  if not @ties.is_empty() {
+    <figure class="card timeline" aria-label="Ties and reviews over time">
+      <div class="years">
+        for year in @span.first.year..=@span.last.year { <span>"{year}"</span> }
+      </div>
+      for maker in @tied_makers { <Lane profile={profile} maker={maker} span={@span}/> }
+      <figcaption class="legend">
+        <span><i class="swatch tied"></i>"Tie"</span>
+        <span><i class="swatch reach"></i>"A year on either side"</span>
+        <span><i class="dot marked"></i>"Marked review"</span>
+        <span><i class="dot"></i>"Independent review"</span>
+        <span><i class="today"></i>"Today"</span>
+      </figcaption>
+    </figure>
+  }
+}
+
+view Lane(profile: Profile, maker: Named, span: Period) {
+  <strong>{maker.name}</strong>
+  <div class="lane">
+    for tie in profile.ties if tie.maker.id == maker.id {
+      <Band class="reach" period={tie.period.reach()} span={span}/>
+      <Band
+        class="swatch tied"
+        period={tie.period}
+        span={span}
+        data-tip="{tie.kind.label}, {period_text(tie.period)}"
+      />
+    }
+    <i class="today" style.left="{percent(profile.today, span)}%"></i>
+    for review in profile.reviews if review.maker.id == maker.id key review.content.id {
+      for i, day in [review.written_on] + review.edited_on key i {
+        label =
+          "{review.product.name}, {if i == 0 { "reviewed" } else { "edited" }} {locale.date(day)}"
+        <a
+          class="dot"
+          class.marked={review.is_marked}
+          style.left="{percent(day, span)}%"
+          href="/products/{review.product.id}"
+          aria-label={label}
+          data-tip={label}
+        ></a>
+      }
+    }
+  </div>
+}
+
+view Band(period: Period, span: Period, ...i) {
+  if overlap(period, span) is some(part) {
+    <i
+      style.left="{percent(part.first, span)}%"
+      style.right="{100.0 - percent(part.last, span)}%"
+      ...
+    ></i>
+  }
+}
+
+// Whole years, from the one before the first review to the one after this.
+fn years_around(profile: Profile) -> Period {
+  earliest = profile.reviews.map(review => review.written_on).min() else profile.today
+  reach = Period { first: min(earliest, profile.today), last: profile.today }.reach()
+  Period {
+    first: Date { year: reach.first.year, month: 1, day: 1 },
+    last: Date { year: reach.last.year, month: 12, day: 31 },
+  }
+}
+
+fn overlap(a: Period, b: Period) -> Period? {
+  (first, last) = (max(a.first, b.first), min(a.last, b.last))
+  if first <= last { Period { first, last } } else { none }
+}
+
+// How far along the span a day is, to the nearest quarter of a percent.
+fn percent(day: Date, span: Period) -> F64 {
+  fraction = F64(time.days_between(span.first, day)) / F64(time.days_between(span.first, span.last))
+  (400.0 * fraction).round() / 4.0
+}
