@@ -32,6 +32,7 @@ h1 { font-weight: 750; letter-spacing: -0.02em }
 header > .pictured { flex: 1 1 18rem }
 .avatar.large { width: 3.5rem; height: 3.5rem; font-size: 1.4rem }
 dialog.roomy { width: 34rem }
+a.row-link { color: inherit; font-weight: 600; text-decoration: none }
 .pictured hgroup { overflow-wrap: anywhere }
 
 .with-aside { display: grid; gap: 2rem; align-items: start }

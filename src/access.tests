@@ -17,7 +17,8 @@ test "each route keeps users apart" with scenarios {
   access_test.run(play, set_up_users, [
     :shared("/_calls/account/join"),
     :shared("/_calls/reset/*"),
-    :shared("/_calls/makers/list"),
+    :shared("/_calls/makers/*"),
+    :shared("/_calls/ties/register"),
     :shared("/_calls/products/page"),
     :shared("/_calls/profiles/page"),
     :shared("/_calls/rankings/board"),

@@ -27,6 +27,10 @@ pub data Tallies { independent: Tally = Tally {}, tied: Tally = Tally {} }
 
 pub fn Tallies.all(self) -> Tally { @independent.plus(@tied) }
 
+pub fn Tallies.plus(self, other: Tallies) -> Tallies {
+  Tallies { independent: @independent.plus(other.independent), tied: @tied.plus(other.tied) }
+}
+
 // Adds up the reviews of a product by that maker.
 pub fn tally(db: State, reviews: [Review], maker_id: Str) -> Tallies {
   spec independent = reviews.filter(review => not should_be_marked(db, review, maker_id))

@@ -6,6 +6,7 @@ import ../share/period { Period }
 import ../share/vocabulary { TieKind }
 import ./access
 import ./marks
+import ./shown { ShownTie }
 import ./state { Note, State, Tie }
 
 // Only a moderator can remove a tie, so this keeps one member from burying them in work.
@@ -81,4 +82,8 @@ export query preview(user: User, db: State, maker_id: Text, period: Period) -> L
     product = access.product(db, review.product_id)
     if marks.marks(tie, review, product.maker_id) { some(Text(product.name)) } else { none }
   })
+}
+
+export query register(db: State) -> List<ShownTie> by anyone {
+  shown.tie_list(db, db.ties.all().to_list())
 }

@@ -1,5 +1,5 @@
 import calls { Seen }
-import test_tabs { css }
+import test_tabs { css, open_tab }
 import server/scenarios { TestClient, anonymous, wait }
 import ./account { joined, signed_in }
 import ./club { club, table_rows }
@@ -114,5 +114,16 @@ test "a mistaken date is explained, and a lost reply doesn't declare twice" with
     expect table_rows(tab)
       == ["Acme | Gift | Jan 1, 2027 | Jan 1, 2026 to Jan 1, 2028 | Mar 1, 2027"]
     expect not tab.is_visible(css("dialog"))
+  })
+}
+
+test "a visitor reads and searches every tie, with the latest first" with test_tabs {
+  play(() => {
+    _ = club()
+    tab = open_tab("/ties")
+    expect tab.texts(css("tbody a")) == ["Ann", "Acme", "Bo", "Acme", "Cy", "Bolt"]
+    expect not tab.is_visible("Declare a tie")
+    tab.type("Search ties", "ninety")
+    expect tab.texts(css("tbody a")) == ["Ann", "Acme"]
   })
 }

@@ -3,13 +3,14 @@ import calls { CallError }
 import ./layout { FormLayout }
 import ./account_screen
 import ./catalog_screen
-import ./makers_screen
+import ./maker_screens
 import ./member_screen
 import ./people_screen
 import ./product_screen
 import ./rankings_screen
 import ./reset_screens
 import ./sign_in { SignInForm }
+import ./ties_screen
 
 // This takes a screen's place if there's no such address, or if a query that the screen awaits is
 // refused.

@@ -29,6 +29,7 @@ view Layout(children: view()) {
       <nav>
         <NavLink to="/" icon={icons.trending_down} label="Rankings"/>
         <NavLink to="/makers" icon={icons.factory} label="Makers"/>
+        <NavLink to="/ties" icon={icons.gift} label="Ties"/>
         if @me is some(me) {
           <NavLink to="/members/{me.id}" icon={icons.user} label="My ties"/>
         }

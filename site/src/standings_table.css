@@ -1,4 +1,3 @@
-.row-link { color: inherit; font-weight: 600; text-decoration: none }
 .independent { color: var(--independent) }
 .place { display: inline-block; min-width: 1.75rem; margin-inline-start: 0.2rem; text-align: start; color: var(--muted-foreground) }
 .badge.down { background: var(--tied-soft); color: var(--tied-text) }

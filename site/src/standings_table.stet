@@ -37,7 +37,7 @@ fn rating_change(standing: Standing) -> Rating? {
   (try standing.independent.rating) - (try standing.all.rating)
 }
 
-pub view StandingsTable(standings: List<Standing>, has_search: Bool = true) {
+pub view StandingsTable(standings: List<Standing>, of_one_maker: Bool = false) {
   live columns = [
     data_table.column("name", "Product"),
     data_table.column("maker", "Maker"),
@@ -46,7 +46,7 @@ pub view StandingsTable(standings: List<Standing>, has_search: Bool = true) {
     data_table.column("independent", "Independent", searchable: false),
     data_table.column("change", "Change", searchable: false),
     data_table.column("places_lost", "Places", searchable: false),
-  ]
+  ].filter(column => not (of_one_maker and column.field == "maker"))
   live table = data_table.table(
     standings.map(row_of),
     row => row.standing.id,
@@ -54,7 +54,7 @@ pub view StandingsTable(standings: List<Standing>, has_search: Bool = true) {
     default_sort: "-rating",
   )
 
-  if has_search {
+  if not of_one_maker {
     <data_table.Search table={@table} label="Search products or makers"/>
   }
   <data_table.Table table={@table} label="Products" empty="No products have been listed yet.">

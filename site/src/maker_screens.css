@@ -1,0 +1,2 @@
+.tied { color: var(--tied-text) }
+.independent { color: var(--independent) }

@@ -1,0 +1,74 @@
+// Every maker side by side, and one maker's products and ties.
+import extra/data_table
+import ../../src/account
+import ../../src/makers { Summary }
+import ./layout { PageLayout }
+import ./standings_table { StandingsTable }
+import ./tie_form { DeclareButton }
+import ./tie_table { TieTable }
+import ./wording { rating_text }
+
+view MakersScreen() at "/makers" in PageLayout {
+  live summaries = await Server.makers.summaries()
+  live columns = [
+    data_table.column("name", "Maker"),
+    data_table.column("products", "Products"),
+    data_table.column("tied_members", "Members with ties"),
+    data_table.column("marked", "Marked reviews"),
+    data_table.column("marked_average", "Marked average"),
+    data_table.column("independent_average", "Independent average"),
+  ]
+  live table = data_table.table(@summaries, maker => maker.id, @columns)
+
+  <title>"Makers"</title>
+  <header>
+    <hgroup>
+      <h1>"Makers"</h1>
+      <p>"How members with ties rate each maker, next to how everyone else does."</p>
+    </hgroup>
+  </header>
+  <data_table.Table table={@table} label="Makers" empty="No makers have been listed yet.">
+    view cell(maker, field) {
+      match field {
+        "name" => <a class="row-link" href="/makers/{maker.id}">{maker.name}</a>
+        "marked" => "{maker.marked} of {maker.reviews}"
+        "marked_average" => <strong class="tied">{rating_text(maker.marked_average)}</strong>
+        "independent_average" => <strong class="independent">
+          {rating_text(maker.independent_average)}
+        </strong>
+        else => "{@table.cell_text(maker, field)}"
+      }
+    }
+  </data_table.Table>
+  if @table.page_count > 1 { <data_table.Footer table={@table}/> }
+}
+
+view MakerScreen(id: Text) at "/makers/{id}" in PageLayout {
+  live page = await Server.makers.page(id)
+  live me = await Server.account.me()
+
+  <title>{@page.summary.name}</title>
+  <header>
+    <hgroup>
+      <h1>{@page.summary.name}</h1><p>"A tie to this maker counts for all of its products."</p>
+    </hgroup>
+    if @me is not none { <DeclareButton maker_id={id}/> }
+  </header>
+  <Figures maker={@page.summary}/>
+  <section>
+    <h2>"Products"</h2><StandingsTable standings={@page.standings} of_one_maker={true}/>
+  </section>
+  <section><h2>"Members' ties"</h2><TieTable ties={@page.ties} without="maker"/></section>
+}
+
+view Figures(maker: Summary) {
+  <dl class="stats">
+    <div><dt>"Members with ties"</dt><dd>"{maker.tied_members}"</dd></div>
+    <div><dt>"Marked reviews"</dt><dd>"{maker.marked} of {maker.reviews}"</dd></div>
+    <div><dt>"Marked average"</dt><dd class="tied">{rating_text(maker.marked_average)}</dd></div>
+    <div>
+      <dt>"Independent average"</dt>
+      <dd class="independent">{rating_text(maker.independent_average)}</dd>
+    </div>
+  </dl>
+}

@@ -1,0 +1,23 @@
+// Every tie on record.
+import ../../src/account
+import ../../src/ties
+import ./layout { PageLayout }
+import ./tie_form { DeclareButton }
+import ./tie_table { TieTable }
+
+view TiesScreen() at "/ties" in PageLayout {
+  live register = await Server.ties.register()
+  live me = await Server.account.me()
+
+  <title>"Ties"</title>
+  <header>
+    <hgroup>
+      <h1>"Who got what"</h1>
+      <p>
+        "Every gift and job that members have declared. A tie isn't a fault, and declaring it is what keeps the ratings honest."
+      </p>
+    </hgroup>
+    if @me is not none { <DeclareButton class="primary"/> }
+  </header>
+  <TieTable ties={@register}/>
+}
