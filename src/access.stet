@@ -3,7 +3,7 @@
 import calls
 import server/backend { User }
 import ./roles { Role }
-import ./state { Maker, Product, Review, State }
+import ./state { Maker, Product, Review, State, Tie }
 
 pub fn is_moderator(user: User) -> Bool { user.role >= Role.moderator.rank() }
 
@@ -21,6 +21,10 @@ pub fn product(db: State, id: Str) -> Product {
 
 pub fn review(db: State, id: Str) -> Review {
   db.reviews.get(id) else fail calls.not_found("That review has been removed.")
+}
+
+pub fn tie(db: State, id: Str) -> Tie {
+  db.ties.get(id) else fail calls.not_found("That tie has been removed.")
 }
 
 // ## What's a member's own

@@ -19,6 +19,7 @@ test "each route keeps users apart" with scenarios {
     :shared("/_calls/reset/*"),
     :shared("/_calls/makers/*"),
     :shared("/_calls/ties/register"),
+    :shared("/_calls/moderation/log"),
     :shared("/_calls/products/page"),
     :shared("/_calls/profiles/page"),
     :shared("/_calls/rankings/board"),
@@ -72,7 +73,10 @@ fn set_up_users(name: Str) -> Customer {
   Customer {
     people: [user],
     staff: [copy admin, copy clerk],  // They may see every user's data.
-    staff_only: ["/_calls/people/*", "/_calls/catalog/*"],
+    staff_only: [
+      "/_calls/people/*", "/_calls/catalog/*", "/_calls/moderation/remove_tie",
+      "/_calls/moderation/take_down_review",
+    ],
     refused: [(signed_out, "/_calls/account/my_name"), (clerk, only_for_admins)],
     leavers: [(leaver, admin.new_call(Server.people.set_disabled(leaver_id, true)))],
   }

@@ -4,7 +4,8 @@ import server/backend { Staff, Tx }
 import ../share/vocabulary { Category, Color }
 import ./access
 import ./makers { Named }
-import ./state { Maker, Name, name_key, Note, Product, State }
+import ./moderation
+import ./state { ChangedMaker, Maker, Name, name_key, Note, Product, State }
 
 // ## Makers
 
@@ -73,9 +74,27 @@ export mutation add_product(_: Staff, edit db: State, edit tx: Tx, details: Deta
   id
 }
 
-export mutation edit_product(_: Staff, edit db: State, id: Text, change: Edit<Details>) -> Details {
-  details = change.over(details_of(access.product(db, id)))
+export mutation edit_product(
+  _: Staff,
+  edit db: State,
+  edit tx: Tx,
+  id: Text,
+  change: Edit<Details>,
+) -> Details {
+  previous = access.product(db, id)
+  details = change.over(details_of(previous))
   save_product(edit db, id, details)
+
+  // Its reviews are now marked by the ties to another maker.
+  if details.maker_id != previous.maker_id {
+    (from, to) = (access.maker(db, previous.maker_id).name, access.maker(db, details.maker_id).name)
+    moderation.record(edit db, edit tx, id, :changed_maker(ChangedMaker {
+      product: details.name,
+      from,
+      to,
+    }))
+  }
+
   details
 }
 

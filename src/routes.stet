@@ -5,6 +5,7 @@ import ./account
 import ./account_mail
 import ./catalog
 import ./makers
+import ./moderation
 import ./people
 import ./products
 import ./profiles
@@ -26,6 +27,7 @@ pub fn add(edit router: backend.Router) {
   account.add_routes(edit router)
   catalog.add_routes(edit router)
   makers.add_routes(edit router)
+  moderation.add_routes(edit router)
   people.add_routes(edit router)
   products.add_routes(edit router)
   profiles.add_routes(edit router)

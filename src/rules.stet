@@ -8,7 +8,7 @@ pub State is saved_state.Stored {
   staff_role = Role.moderator.rank()  // The lowest rank for an export that takes `Staff`.
 
   fn rules(before: State, after: State, edit tx: saved_state.Tx) {
-    State { names, makers, products, reviews, ties } = after
+    State { names, makers, products, reviews, ties, log } = after
     today = time.date(tx.now)
     is_moderator = tx.role >= Role.moderator.rank()
 
@@ -19,11 +19,16 @@ pub State is saved_state.Stored {
       and products.all_changes(before.products, (_, _, _) => false)
     tx.guard_rule("only a moderator can change the catalog", same_catalog or is_moderator)
 
-    only_own_reviews = reviews.all_old_rows(
-      before.reviews,
-      review => review.author_id == tx.user_id,
-    ) and reviews.all_new_values(before.reviews, review => review.author_id, id => id == tx.user_id)
-    tx.guard_rule("only its author can write, edit or delete a review", only_own_reviews)
+    only_own_reviews = reviews.all_changes(before.reviews, (id, old_review, new_review) => {
+      if new_review is none and is_moderator and is_logged(before, after, id) { return true }
+      (old_review is none or old_review?.author_id == tx.user_id)
+        and (new_review is none or new_review?.author_id == tx.user_id)
+    })
+
+    tx.guard_rule(
+      "a review is its author's, unless a moderator takes it down and logs that",
+      only_own_reviews,
+    )
 
     reviews_are_dated = reviews.all_changes(before.reviews, (_, old_review, new_review) => {
       review = new_review else return true
@@ -45,6 +50,26 @@ pub State is saved_state.Stored {
     })
 
     tx.guard_rule("nobody can change a tie, and only a moderator can remove one", ties_stay)
+
+    changes_are_logged = ties.all_changes(
+      before.ties,
+      (id, _, tie) => tie is not none or is_logged(before, after, id),
+    )
+      and products.all_changes(before.products, (id, old_product, new_product) => {
+        (some(previous), some(product)) = (old_product, new_product) else return true
+        previous.maker_id == product.maker_id or is_logged(before, after, id)
+      })
+
+    tx.guard_rule("removing a tie or changing a product's maker is logged", changes_are_logged)
+
+    log_only_grows = log.all_changes(before.log, (_, old_entry, new_entry) => {
+      old_entry is none
+        and is_moderator
+        and new_entry?.moderator_id == tx.user_id
+        and new_entry?.on == today
+    })
+
+    tx.guard_rule("the log is only added to, by a moderator in their own name", log_only_grows)
   }
 
   // Nothing refers to a row that isn't there.
@@ -75,6 +100,10 @@ pub State is saved_state.Stored {
 
     checks.guard_rule("every review has a product", products_exist)
   }
+}
+
+fn is_logged(before: State, after: State, subject_id: Str) -> Bool {
+  after.log.count_under(subject_id) > before.log.count_under(subject_id)
 }
 
 // An edit stays with its product, and adds today to the review's days unless that's one of them.

@@ -20,6 +20,9 @@ pub type Name = Text
 
 pub type Note = Text where it.char_count() <= 300, "Keep this to 300 characters."
 
+pub type Reason = Text
+  where not it.is_blank() and it.char_count() <= 300, "Give a reason, in up to 300 characters."
+
 // ## The catalog
 
 // Names that differ only in capitals or spacing have the same key.
@@ -97,6 +100,20 @@ pub TieIndexes is store.Indexes<Text, Tie> {
   }
 }
 
+// ## The moderators' log
+// All of it is public. It has the names of makers and products, since those may be removed later.
+
+pub data LogEntry { moderator_id: Text, on: Date, action: Action }
+
+pub type Action =
+  | removed_tie(RemovedTie)
+  | removed_review(RemovedReview)
+  | changed_maker(ChangedMaker)
+
+pub data RemovedTie { member_id: Text, maker: Text, kind: TieKind, period: Period, reason: Reason }
+pub data RemovedReview { member_id: Text, product: Text, stars: Stars, reason: Reason }
+pub data ChangedMaker { product: Text, from: Text, to: Text }
+
 // ## The store
 
 pub type State {
@@ -106,6 +123,9 @@ pub type State {
   pub products: store.Table<Text, Product, store.InMemory, ProductIndexes> = store.Table(),
   pub reviews: store.Table<Text, Review, store.InMemory, ReviewIndexes> = store.Table(),
   pub ties: store.Table<Text, Tie, store.InMemory, TieIndexes> = store.Table(),
+
+  // By the id of the tie, the review or the product, and then by the entry's own.
+  pub log: store.Table<(Text, Text), LogEntry> = store.Table(),
 }
 
 pub State is store.Tables

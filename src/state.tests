@@ -12,7 +12,21 @@ fn sample_state() -> State {
   sample.reviews.insert("ann's", review_by("ann", "2026-01-01", ["2026-02-02"]))
   sample.makers.insert("cog", Maker { name: "Cog" })
   sample.ties.insert("tie", tie_of("ann", "2026-01-01"))
+  sample.log.insert(("old tie", "1"), entry_by("mod", "2026-01-01"))
   sample
+}
+
+fn entry_by(moderator_id: Str, on: Str = today) -> LogEntry {
+  action = Action.changed_maker(ChangedMaker { product: "Red", from: "Acme", to: "Cog" })
+  LogEntry { moderator_id, on: day(on), action }
+}
+
+// Whether the rules allow the edit, when the user also logs something about `subject_id`.
+fn is_allowed_if_logged(user_id: Str, subject_id: Str, make_edit: fn(edit State)) -> Bool {
+  is_allowed(user_id, db => {
+    make_edit(edit db)
+    db.log.put((subject_id, "new"), entry_by(user_id))
+  })
 }
 
 fn tie_of(member_id: Str, declared: Str) -> Tie {
@@ -105,5 +119,27 @@ test "nobody can change a tie, and only a moderator can remove one" {
     maker_id: "acme",
   }))
 
-  expect is_allowed(user, db => db.ties.remove("tie")) == (user == "mod")
+  expect is_allowed_if_logged(user, "tie", db => db.ties.remove("tie")) == (user == "mod")
+  expect not is_allowed(user, db => db.ties.remove("tie"))
+}
+
+test "a moderator can take down a review if they log that, and can't edit it even so" {
+  expect is_allowed_if_logged("mod", "ann's", db => db.reviews.remove("ann's"))
+  expect not is_allowed_if_logged("bo", "ann's", db => db.reviews.remove("ann's"))
+  edited = review_by("ann", "2026-01-01", ["2026-02-02", today])
+  expect not is_allowed_if_logged("mod", "ann's", db => db.reviews.put("ann's", edited))
+}
+
+test "removing a tie or changing a product's maker is logged" {
+  expect not is_allowed_if_logged("mod", "something else", db => db.ties.remove("tie"))
+  expect not is_allowed("mod", db => db.products.put("red", switch_by("cog")))
+  expect is_allowed_if_logged("mod", "red", db => db.products.put("red", switch_by("cog")))
+}
+
+test "the log is only added to, by a moderator in their own name" {
+  expect not is_allowed("mod", db => db.log.remove(("old tie", "1")))
+  expect not is_allowed("mod", db => db.log.put(("old tie", "1"), entry_by("mod")))
+  expect not is_allowed("ann", db => db.log.put(("tie", "2"), entry_by("ann")))
+  forged = each(entry_by("ann"), entry_by("mod", "2020-01-01"))
+  expect not is_allowed("mod", db => db.log.put(("tie", "2"), forged))
 }

@@ -1,0 +1,78 @@
+import calls { Edit }
+import server/scenarios { anonymous }
+import ./catalog { Details, listing }
+import ./club { club }
+import ./main { play }
+import ./people { invited }
+import ./rankings { ranking }
+import ./reviews { change_stars, reviewed }
+import ./state { ChangedMaker }
+import ./ties { declared }
+import ./products
+
+with scenarios
+
+fn log_size() -> Int { anonymous().send(Server.moderation.log()).size }
+
+test "only a moderator can remove a tie, and its reviews then count again" {
+  play(() => {
+    it = club()
+    removing = Server.moderation.remove_tie(it.anns_tie, "She paid for them.")
+    for member in [it.ann, it.bo] {
+      expect member.send(removing) fails e and e.kind is :forbidden
+    }
+
+    expect anonymous().send(removing) fails e and e.kind is :signed_out
+    expect ranking().has("Red 4.33 #2 / 4.00 #2") and log_size() == 0
+
+    invited("mo", :moderator).0.send(removing)
+    expect ranking()[1..3] == ["Red 4.33 #2 / 4.33 #2", "Caps 4.00 #3 / 4.00 #3"]
+    expect it.admin.send(removing) fails e and e.message == "That tie has been removed."
+    expect log_size() == 1
+  })
+}
+
+test "a review stays marked while another tie reaches it" {
+  play(() => {
+    it = club()
+    _ = declared(it.ann, it.acme, "2027-02-20", kind: :gift)
+    it.admin.send(Server.moderation.remove_tie(it.anns_tie, "It was a gift."))
+    expect ranking().has("Red 4.33 #2 / 4.00 #2")
+  })
+}
+
+test "a moderator can take down a review, but only as they saw it" {
+  play(() => {
+    it = club()
+    review = reviewed(it.bo, it.silent, 1)
+    change_stars(it.bo, review, 3)
+    expect it.admin.send(Server.moderation.take_down_review(Seen.of(review), "Spam.")) fails e
+      and e.code == "changed_elsewhere"
+
+    current = anonymous().send(Server.products.page(it.silent)).reviews[0].content
+    taking_down = Server.moderation.take_down_review(Seen.of(current), "Spam.")
+    expect it.ann.send(taking_down) fails e and e.kind is :forbidden
+    it.admin.send(taking_down)
+    expect ranking().has("Silent 5.00 #1 / none") and log_size() == 1
+  })
+}
+
+test "changing who makes a product is logged, and changing its color isn't" {
+  play(() => {
+    it = club()
+    first = listing(it.admin, it.red).details
+    pink = it.admin.send(Server.catalog.edit_product(it.red, Edit.of(first, Details {
+      ..first,
+      color: :pink,
+    })))
+
+    expect log_size() == 0
+    _ = it.admin.send(Server.catalog.edit_product(it.red, Edit.of(pink, Details {
+      ..pink,
+      maker_id: it.bolt,
+    })))
+
+    expect anonymous().send(Server.moderation.log()).map(entry => entry.action)
+      == [Action.changed_maker(ChangedMaker { product: "Red", from: "Acme", to: "Bolt" })]
+  })
+}
