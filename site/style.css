@@ -31,6 +31,8 @@ h1 { font-weight: 750; letter-spacing: -0.02em }
 .pictured { display: inline-flex; align-items: center; gap: 0.75rem; vertical-align: middle }
 header > .pictured { flex: 1 1 18rem }
 .avatar.large { width: 3.5rem; height: 3.5rem; font-size: 1.4rem }
+/* It may be opened from a table's cell, whose text it would otherwise inherit. */
+dialog.asking { text-align: start; white-space: normal }
 dialog.roomy { width: 34rem }
 a.row-link { color: inherit; font-weight: 600; text-decoration: none }
 .pictured hgroup { overflow-wrap: anywhere }

@@ -1,4 +1,5 @@
 import calls { Edit }
+import test_tabs { css, open_tab }
 import server/scenarios { anonymous }
 import ./catalog { Details, listing }
 import ./club { club }
@@ -74,5 +75,53 @@ test "changing who makes a product is logged, and changing its color isn't" {
 
     expect anonymous().send(Server.moderation.log()).map(entry => entry.action)
       == [Action.changed_maker(ChangedMaker { product: "Red", from: "Acme", to: "Bolt" })]
+  })
+}
+
+// ## Through the page
+
+test "a moderator removes ties and a review, and a visitor reads why" with test_tabs {
+  play(() => {
+    it = club()
+    _ = declared(it.admin, it.bolt, "2027-02-02", kind: :gift)
+    tab = it.admin.open_tab("/ties")
+    for (whose, reason) in [
+      ("Ann's tie to Acme", "She paid."),
+      ("Admin's tie to Bolt", "A slip."),
+    ] {
+      tab.click("Remove {whose}")
+      tab.type("Reason", " ")
+      tab.click("Remove the tie")
+      expect tab.is_visible("Give a reason, in up to 300 characters.")
+      tab.type("Reason", reason)
+      tab.click("Remove the tie")
+    }
+
+    expect tab.texts(css("tbody a")) == ["Bo", "Acme", "Cy", "Bolt"]
+    tab.visit("/products/{it.red}")
+    tab.click("Take down Bo's review of Red")
+    tab.type("Reason", "Wrong product.")
+    tab.click("Take it down")
+    expect tab.texts(css("dd.figure")) == ["4.50", "4.50"]
+
+    visitor = open_tab("/ties")
+    visitor.click("Moderators' log")
+    expect visitor.texts(css("main li p")) == [
+      "Admin took down Bo's 4-star review of Red",
+      "Admin removed their own tie to Bolt",
+      "Admin removed Ann's tie to Acme",
+    ]
+    expect visitor.texts(css("main li small"))[2] == "Free sample, Jan 15, 2027 · “She paid.”"
+    expect not anonymous().post_call(Server.moderation.log()).contains("Ninety")
+  })
+}
+
+test "a member isn't offered the moderators' buttons" with test_tabs {
+  play(() => {
+    it = club()
+    tab = it.ann.open_tab("/")
+    tab.click("My ties")
+    expect tab.count(css("tbody tr")) == 1 and not tab.is_visible("Remove Ann's tie to Acme")
+    expect tab.count(css(".review")) == 3 and tab.count(css(".review button")) == 0
   })
 }

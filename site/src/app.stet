@@ -3,6 +3,7 @@ import calls { CallError }
 import ./layout { FormLayout }
 import ./account_screen
 import ./catalog_screen
+import ./log_screen
 import ./maker_screens
 import ./member_screen
 import ./people_screen

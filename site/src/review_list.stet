@@ -4,7 +4,9 @@ import icons { Icon }
 import locale
 import extra/data_table/pagination { Pagination }
 import widgets/tabs
+import ../../src/account
 import ../../src/shown { ShownReview }
+import ./moderator_buttons { TakeDownButton }
 import ./wording { period_text }
 
 const page_size = 20
@@ -23,6 +25,8 @@ fn chosen(reviews: [ShownReview], choice: Choice) -> List<ShownReview> {
 pub view ReviewList(reviews: List<ShownReview>, by_product: Bool = false) {
   var choice = Choice.every_review
   var wanted_page = 1
+  live me = Server.account.me()
+  live is_moderator = (@me else none)?.is_moderator == true
   live pages = chosen(reviews, @choice).chunks(page_size).map(page => page.map(it => it))
   live page = min(@wanted_page, @pages.size)
 
@@ -39,7 +43,7 @@ pub view ReviewList(reviews: List<ShownReview>, by_product: Bool = false) {
     <tabs.Panel id="reviews" class="stack">
       if @pages.get(@page - 1) is some(on_page) {
         for review in on_page key review.content.id {
-          <ReviewCard review={review} by_product={by_product}/>
+          <ReviewCard review={review} by_product={by_product} is_moderator={@is_moderator}/>
         }
       } else {
         <p class="empty">{@choice.if_empty}</p>
@@ -51,7 +55,7 @@ pub view ReviewList(reviews: List<ShownReview>, by_product: Bool = false) {
   </div>
 }
 
-view ReviewCard(review: ShownReview, by_product: Bool) {
+view ReviewCard(review: ShownReview, by_product: Bool, is_moderator: Bool) {
   live stars = review.content.opinion.stars
 
   <article class="card review" class.marked={review.is_marked}>
@@ -80,6 +84,7 @@ view ReviewCard(review: ShownReview, by_product: Bool) {
     </div>
     <p class="words">{review.content.opinion.text}</p>
     if review.is_marked { <Mark review={review}/> }
+    if is_moderator { <div><TakeDownButton review={review}/></div> }
   </article>
 }
 

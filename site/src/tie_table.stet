@@ -3,7 +3,9 @@ import fields
 import locale
 import time { Date }
 import extra/data_table
+import ../../src/account
 import ../../src/shown { ShownTie }
+import ./moderator_buttons { RemoveTieButton }
 import ./wording { period_text }
 
 data Row {
@@ -33,6 +35,8 @@ fn row_of(tie: ShownTie) -> Row {
 // `without` names a column that would be the same in every row. A table that has them all also has
 // a search.
 pub view TieTable(ties: List<ShownTie>, without: Str = "") {
+  live me = Server.account.me()
+  live is_moderator = (@me else none)?.is_moderator == true
   live columns = [
     data_table.column("member", "Member"),
     data_table.column("maker", "Maker"),
@@ -40,7 +44,8 @@ pub view TieTable(ties: List<ShownTie>, without: Str = "") {
     data_table.column("began", "When"),
     data_table.column("reach", "Marks reviews from", has_data: false),
     data_table.column("declared", "Declared"),
-  ].filter(column => column.field != without)
+    data_table.actions_column("Actions", width: 100),
+  ].filter(column => column.field != without and (@is_moderator or not column.is_actions))
   live table =
     data_table.table(ties.map(row_of), row => row.tie.id, @columns, default_sort: "-began")
 
@@ -56,6 +61,7 @@ pub view TieTable(ties: List<ShownTie>, without: Str = "") {
         </div>
         "began" => "{period_text(row.tie.period)}"
         "reach" => <span class="muted">{period_text(row.tie.period.reach())}</span>
+        "actions" => <RemoveTieButton tie={row.tie}/>
         else => <span class="muted">{locale.date(row.declared)}</span>
       }
     }

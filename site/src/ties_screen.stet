@@ -17,6 +17,7 @@ view TiesScreen() at "/ties" in PageLayout {
         "Every gift and job that members have declared. A tie isn't a fault, and declaring it is what keeps the ratings honest."
       </p>
     </hgroup>
+    <a class="button" href="/log">"Moderators' log"</a>
     if @me is not none { <DeclareButton class="primary"/> }
   </header>
   <TieTable ties={@register}/>

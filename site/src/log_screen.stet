@@ -1,0 +1,61 @@
+// The public log of what moderators have done to the ratings.
+import icons { Icon }
+import locale
+import ../../src/moderation { ShownEntry }
+import ./layout { PageLayout }
+import ./wording { period_text }
+
+view LogScreen() at "/log" in PageLayout {
+  live entries = await Server.moderation.log()
+
+  <title>"Moderators' log"</title>
+  <header>
+    <hgroup>
+      <h1>"Moderators' log"</h1>
+      <p>
+        "Removing a tie or a review, or changing who makes a product, can move a rating. So each is recorded here, for good."
+      </p>
+    </hgroup>
+  </header>
+  if @entries.is_empty() {
+    <p class="empty">"The moderators haven't done any of those things."</p>
+  }
+  <ul class="list">
+    for entry in @entries { <Entry entry={entry}/> }
+  </ul>
+}
+
+view Entry(entry: ShownEntry) {
+  live who = entry.moderator.name
+  live whose = if entry.member?.id == entry.moderator.id {
+    "their own"
+  } else {
+    "{entry.member?.name else ""}'s"
+  }
+
+  <li>
+    match entry.action {
+      :removed_tie(tie) => {
+        <Icon name={icons.unlink}/>
+        <div>
+          <p>"{@who} removed {@whose} tie to {tie.maker}"</p>
+          <small>"{tie.kind.label}, {period_text(tie.period)} · “{tie.reason}”"</small>
+        </div>
+      }
+      :removed_review(review) => {
+        <Icon name={icons.message_square_off}/>
+        <div>
+          <p>"{@who} took down {@whose} {review.stars}-star review of {review.product}"</p>
+          <small>"“{review.reason}”"</small>
+        </div>
+      }
+      :changed_maker(change) => {
+        <Icon name={icons.factory}/>
+        <div>
+          <p>"{@who} changed the maker of {change.product} from {change.from} to {change.to}"</p>
+        </div>
+      }
+    }
+    <span class="muted">{locale.date(entry.on)}</span>
+  </li>
+}
