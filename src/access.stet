@@ -2,8 +2,9 @@
 // test the user themselves.
 import calls
 import server/backend { User }
+import server/private_rows { Private }
 import ./roles { Role }
-import ./state { Maker, Product, Review, State, Tie }
+import ./state { Maker, Product, Request, Review, State, Tie }
 
 pub fn is_moderator(user: User) -> Bool { user.role >= Role.moderator.rank() }
 
@@ -33,4 +34,22 @@ pub fn own_review(db: State, user: User, id: Str) -> Review {
   saved = review(db, id)
   if saved.author_id != user.id { fail calls.forbidden("That isn't your review.") }
   saved
+}
+
+pub fn own_tie(db: State, user: User, id: Str) -> Tie {
+  saved = tie(db, id)
+  if saved.member_id != user.id { fail calls.forbidden("That isn't your tie.") }
+  saved
+}
+
+// Returns none unless the request is the user's own, or they're a moderator.
+pub fn request(user: User, stored: Private<Request>) -> read Request? {
+  from stored
+
+  claim if result is not none {
+    stored.owner == user.id or user.role >= Role.moderator.rank()
+  }
+
+  if stored.owner != user.id and not is_moderator(user) { return none }
+  stored.read(private_rows.read_as(stored.owner))
 }

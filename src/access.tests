@@ -8,6 +8,7 @@ import ./main { day, play }
 import ./people { invited }
 import ./reviews { change_stars, reviewed }
 import ./ties { declared }
+import ./requests
 
 // This fails if a user can see or change what's another's, or use what's only for staff. It finds
 // each export by itself, so keep it when you replace the example. If the app is meant to share
@@ -45,6 +46,20 @@ test "only moderators can tell what a member's email address is" with scenarios 
   })
 }
 
+test "other members can't tell that someone has asked to remove a tie" with scenarios {
+  set_time_limit(5m)
+  two_worlds.run(play, worlds => {
+    (admin, ann, bo) = (signed_in("admin"), joined("ann"), joined("bo"))
+    tie = declared(ann, admin.send(Server.catalog.add_maker("Bolt")), "2027-01-01")
+    _ = worlds.secretly(
+      owner: ann,
+      outsiders: [bo, anonymous()],
+      () => ann.post_call(Server.requests.ask(tie, "I signed an NDA.")),
+    )
+    make_hard_calls(admin, bo)
+  })
+}
+
 // These need arguments that agree with each other, which two_worlds can't make up.
 fn make_hard_calls(admin: TestClient, outsider: TestClient) {
   acme = admin.send(Server.catalog.add_maker("Acme"))
@@ -70,12 +85,14 @@ fn set_up_users(name: Str) -> Customer {
   _ = reviewed(user, listed(admin, maker_id, "Reviewed {name}"), 4, "A review by {name}")
   _ = listed(admin, maker_id, "Unreviewed {name}")
   _ = declared(user, maker_id, "2027-01-01", note: "A sample for {name}")
+  mistake = declared(user, maker_id, "2026-01-01")
+  user.send(Server.requests.ask(mistake, "A slip by {name}"))
   Customer {
     people: [user],
     staff: [copy admin, copy clerk],  // They may see every user's data.
     staff_only: [
       "/_calls/people/*", "/_calls/catalog/*", "/_calls/moderation/remove_tie",
-      "/_calls/moderation/take_down_review",
+      "/_calls/moderation/take_down_review", "/_calls/requests/waiting", "/_calls/requests/decline",
     ],
     refused: [(signed_out, "/_calls/account/my_name"), (clerk, only_for_admins)],
     leavers: [(leaver, admin.new_call(Server.people.set_disabled(leaver_id, true)))],

@@ -12,6 +12,7 @@ import ./state { Action, LogEntry, Reason, RemovedReview, RemovedTie, State }
 export mutation remove_tie(_: Staff, edit db: State, edit tx: Tx, id: Text, reason: Reason) {
   tie = access.tie(db, id)
   db.ties.remove(id)
+  db.requests.remove(id)
   action = Action.removed_tie(RemovedTie {
     member_id: tie.member_id,
     maker: access.maker(db, tie.maker_id).name,

@@ -10,6 +10,7 @@ import ./people
 import ./products
 import ./profiles
 import ./rankings
+import ./requests
 import ./reset
 import ./reviews
 import ./state { database }
@@ -32,6 +33,7 @@ pub fn add(edit router: backend.Router) {
   products.add_routes(edit router)
   profiles.add_routes(edit router)
   rankings.add_routes(edit router)
+  requests.add_routes(edit router)
   reset.add_routes(edit router)
   reviews.add_routes(edit router)
   ties.add_routes(edit router)

@@ -8,7 +8,7 @@ pub State is saved_state.Stored {
   staff_role = Role.moderator.rank()  // The lowest rank for an export that takes `Staff`.
 
   fn rules(before: State, after: State, edit tx: saved_state.Tx) {
-    State { names, makers, products, reviews, ties, log } = after
+    State { names, makers, products, reviews, ties, requests, log } = after
     today = time.date(tx.now)
     is_moderator = tx.role >= Role.moderator.rank()
 
@@ -51,6 +51,14 @@ pub State is saved_state.Stored {
 
     tx.guard_rule("nobody can change a tie, and only a moderator can remove one", ties_stay)
 
+    only_own_requests = requests.all_changes(before.requests, (tie_id, _, new_request) => {
+      member_id = before.ties.get(tie_id)?.member_id
+      (is_moderator or member_id == tx.user_id)
+        and (new_request is none or new_request?.owner == member_id)
+    })
+
+    tx.guard_rule("a request is between the tie's member and the moderators", only_own_requests)
+
     changes_are_logged = ties.all_changes(
       before.ties,
       (id, _, tie) => tie is not none or is_logged(before, after, id),
@@ -74,7 +82,7 @@ pub State is saved_state.Stored {
 
   // Nothing refers to a row that isn't there.
   fn invariants(before: State, after: State, edit checks: saved_state.Checks) {
-    State { makers, products, reviews, ties, .. } = after
+    State { makers, products, reviews, ties, requests, .. } = after
 
     makers_exist = products.all_new_values(
       before.products,
@@ -99,6 +107,12 @@ pub State is saved_state.Stored {
       })
 
     checks.guard_rule("every review has a product", products_exist)
+
+    ties_exist = requests.all_changes(
+      before.requests,
+      (id, _, request) => request is none or ties.has(id),
+    ) and ties.all_changes(before.ties, (id, _, _) => ties.has(id) or not requests.has(id))
+    checks.guard_rule("every request has a tie", ties_exist)
   }
 }
 

@@ -5,6 +5,7 @@ part rules
 import time { Date }
 import unicode
 import server/members
+import server/private_rows { Private }
 import server/saved_state
 import server/store
 import ../share/period { Period }
@@ -100,6 +101,9 @@ pub TieIndexes is store.Indexes<Text, Tie> {
   }
 }
 
+// A member's plea to remove their tie. `answer` is why a moderator kept it.
+pub data Request { reason: Reason, answer: Reason? = none }
+
 // ## The moderators' log
 // All of it is public. It has the names of makers and products, since those may be removed later.
 
@@ -123,6 +127,7 @@ pub type State {
   pub products: store.Table<Text, Product, store.InMemory, ProductIndexes> = store.Table(),
   pub reviews: store.Table<Text, Review, store.InMemory, ReviewIndexes> = store.Table(),
   pub ties: store.Table<Text, Tie, store.InMemory, TieIndexes> = store.Table(),
+  pub requests: store.Table<Text, Private<Request>> = store.Table(),  // by tie id
 
   // By the id of the tie, the review or the product, and then by the entry's own.
   pub log: store.Table<(Text, Text), LogEntry> = store.Table(),

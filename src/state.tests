@@ -143,3 +143,18 @@ test "the log is only added to, by a moderator in their own name" {
   forged = each(entry_by("ann"), entry_by("mod", "2020-01-01"))
   expect not is_allowed("mod", db => db.log.put(("tie", "2"), forged))
 }
+
+fn request_by(owner: Str) -> Private<Request> { Private(owner, Request { reason: "A slip." }) }
+
+test "a request is between the tie's member and the moderators" {
+  user = each("ann", "bo", "mod")
+  expect is_allowed(user, db => db.requests.put("tie", request_by("ann"))) == (user != "bo")
+  expect not is_allowed(user, db => db.requests.put("tie", request_by("bo")))
+}
+
+test "every request has a tie" {
+  expect not is_allowed_if_logged("mod", "tie", db => {
+    db.requests.put("tie", request_by("ann"))
+    db.ties.remove("tie")
+  })
+}

@@ -112,7 +112,7 @@ test "a mistaken date is explained, and a lost reply doesn't declare twice" with
     tab.click("Declare")
     wait(45s)
     expect table_rows(tab)
-      == ["Acme | Gift | Jan 1, 2027 | Jan 1, 2026 to Jan 1, 2028 | Mar 1, 2027"]
+      == ["Acme | Gift | Jan 1, 2027 | Jan 1, 2026 to Jan 1, 2028 | Mar 1, 2027 | Mistake?"]
     expect not tab.is_visible(css("dialog"))
   })
 }

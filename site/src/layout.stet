@@ -7,6 +7,7 @@ import widgets/menus
 import widgets/toasts
 import widgets/tooltips
 import ../../src/account { Me }
+import ./request_list { WaitingCount }
 import ./sign_in { SignInAgain }
 
 // Goes around every screen.
@@ -29,7 +30,9 @@ view Layout(children: view()) {
       <nav>
         <NavLink to="/" icon={icons.trending_down} label="Rankings"/>
         <NavLink to="/makers" icon={icons.factory} label="Makers"/>
-        <NavLink to="/ties" icon={icons.gift} label="Ties"/>
+        <NavLink to="/ties" icon={icons.gift} label="Ties">
+          if @me?.is_moderator == true { <WaitingCount/> }
+        </NavLink>
         if @me is some(me) {
           <NavLink to="/members/{me.id}" icon={icons.user} label="My ties"/>
         }
@@ -57,9 +60,10 @@ view Layout(children: view()) {
 
 fn path() -> Text { "/" + router.segments().join("/") }
 
-view NavLink(to: Href, icon: icons.Drawing, label: Str) {
+view NavLink(to: Href, icon: icons.Drawing, label: Str, children: view()) {
   <a href={to} aria-current={if path() == "{to}" { "page" }}>
     <Icon name={icon}/>{label}
+    children()
   </a>
 }
 

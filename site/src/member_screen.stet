@@ -3,6 +3,7 @@ import avatar { Avatar }
 import ../../src/account
 import ../../src/profiles
 import ./layout { PageLayout }
+import ./request_list { OwnRequests }
 import ./review_list { ReviewList }
 import ./tie_form { DeclareButton }
 import ./tie_table { TieTable }
@@ -40,6 +41,7 @@ view MemberScreen(id: Text) at "/members/{id}" in PageLayout {
     } else {
       <Timeline profile={@profile}/>
       <TieTable ties={@profile.ties} without="member"/>
+      if @me?.id == id { <OwnRequests/> }
     }
   </section>
   <section>

@@ -6,6 +6,7 @@ import extra/data_table
 import ../../src/account
 import ../../src/shown { ShownTie }
 import ./moderator_buttons { RemoveTieButton }
+import ./request_list { AskButton }
 import ./wording { period_text }
 
 data Row {
@@ -37,6 +38,8 @@ fn row_of(tie: ShownTie) -> Row {
 pub view TieTable(ties: List<ShownTie>, without: Str = "") {
   live me = Server.account.me()
   live is_moderator = (@me else none)?.is_moderator == true
+  live my_id = (@me else none)?.id
+  live has_buttons = @is_moderator or ties.any(tie => tie.member.id == @my_id)
   live columns = [
     data_table.column("member", "Member"),
     data_table.column("maker", "Maker"),
@@ -45,7 +48,7 @@ pub view TieTable(ties: List<ShownTie>, without: Str = "") {
     data_table.column("reach", "Marks reviews from", has_data: false),
     data_table.column("declared", "Declared"),
     data_table.actions_column("Actions", width: 100),
-  ].filter(column => column.field != without and (@is_moderator or not column.is_actions))
+  ].filter(column => column.field != without and (@has_buttons or not column.is_actions))
   live table =
     data_table.table(ties.map(row_of), row => row.tie.id, @columns, default_sort: "-began")
 
@@ -61,7 +64,11 @@ pub view TieTable(ties: List<ShownTie>, without: Str = "") {
         </div>
         "began" => "{period_text(row.tie.period)}"
         "reach" => <span class="muted">{period_text(row.tie.period.reach())}</span>
-        "actions" => <RemoveTieButton tie={row.tie}/>
+        "actions" => if @is_moderator {
+          <RemoveTieButton tie={row.tie}/>
+        } else if row.tie.member.id == @my_id {
+          <AskButton tie={row.tie}/>
+        }
         else => <span class="muted">{locale.date(row.declared)}</span>
       }
     }

@@ -2,6 +2,7 @@
 import ../../src/account
 import ../../src/ties
 import ./layout { PageLayout }
+import ./request_list { WaitingRequests }
 import ./tie_form { DeclareButton }
 import ./tie_table { TieTable }
 
@@ -20,5 +21,6 @@ view TiesScreen() at "/ties" in PageLayout {
     <a class="button" href="/log">"Moderators' log"</a>
     if @me is not none { <DeclareButton class="primary"/> }
   </header>
+  if @me?.is_moderator == true { <WaitingRequests/> }
   <TieTable ties={@register}/>
 }
