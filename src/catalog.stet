@@ -11,22 +11,22 @@ import ./state { ChangedMaker, Maker, Name, name_key, Note, Product, State }
 
 export mutation add_maker(_: Staff, edit db: State, edit tx: Tx, name: Name) -> Text {
   id = tx.new_id()
-  save_maker(edit db, id, name)
+  db.makers.insert(id, checked_maker(db, id, name))
   id
 }
 
 export mutation rename_maker(_: Staff, edit db: State, id: Text, name: Edit<Name>) -> Name {
   new_name = name.over(access.maker(db, id).name)
-  save_maker(edit db, id, new_name)
+  db.makers.put(id, checked_maker(db, id, new_name))
   new_name
 }
 
-fn save_maker(edit db: State, id: Str, name: Name) {
+fn checked_maker(db: State, id: Str, name: Name) -> Maker {
   if db.makers.find(it => it.name, name_key(name)) is some((other_id, other)) and other_id != id {
     fail calls.invalid("{other.name} is already listed.")
   }
 
-  db.makers.put(id, Maker { name })
+  Maker { name }
 }
 
 export mutation remove_maker(_: Staff, edit db: State, seen: Seen<Named>) {
@@ -70,7 +70,7 @@ export query products(_: Staff, db: State) -> List<Listing> {
 
 export mutation add_product(_: Staff, edit db: State, edit tx: Tx, details: Details) -> Text {
   id = tx.new_id()
-  save_product(edit db, id, details)
+  db.products.insert(id, checked_product(db, id, details))
   id
 }
 
@@ -83,7 +83,7 @@ export mutation edit_product(
 ) -> Details {
   previous = access.product(db, id)
   details = change.over(details_of(previous))
-  save_product(edit db, id, details)
+  db.products.put(id, checked_product(db, id, details))
 
   // Its reviews are now marked by the ties to another maker.
   if details.maker_id != previous.maker_id {
@@ -98,7 +98,7 @@ export mutation edit_product(
   details
 }
 
-fn save_product(edit db: State, id: Str, details: Details) {
+fn checked_product(db: State, id: Str, details: Details) -> Product {
   Details { name, maker_id, category, color, summary } = details
   maker = access.maker(db, maker_id)
   namesake = db.products.find(it => it.maker_and_name, (maker_id, name_key(name)))
@@ -106,7 +106,7 @@ fn save_product(edit db: State, id: Str, details: Details) {
     fail calls.invalid("{maker.name} already has a product called {other.name}.")
   }
 
-  db.products.put(id, Product { name, maker_id, category, color, summary })
+  Product { name, maker_id, category, color, summary }
 }
 
 export mutation remove_product(_: Staff, edit db: State, seen: Seen<Listing>) {

@@ -53,7 +53,7 @@ export mutation change(
   if opinion.stars == review.stars and opinion.text == review.text { return opinion }
 
   today = time.date(tx.now)
-  if not review.has_day(today) { review.edited_on.push(today) }
+  if review.written_on != today and not review.edited_on.has(today) { review.edited_on.push(today) }
   review.stars = opinion.stars
   review.text = opinion.text
   db.reviews.put(id, review)

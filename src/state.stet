@@ -64,9 +64,6 @@ pub data Review {
   edited_on: List<Date> = [],  // each other day on which it was changed
 }
 
-// Whether it was written or edited on that day.
-pub fn Review.has_day(self, day: Date) -> Bool { @written_on == day or @edited_on.has(day) }
-
 pub data ReviewIndexes {
   product: store.Index<Text>,
   author: store.Index<Text>,
