@@ -1,0 +1,100 @@
+// Several people acting at once, and a server that stops partway.
+import calls { Seen }
+import tasks
+import server/scenarios { Call, anonymous, kill, power_loss, start }
+import ./catalog { listed, listing }
+import ./club { club }
+import ./main { day, play }
+import ./makers { Named }
+import ./moderation
+import ./people { invited }
+import ./rankings { ranking }
+import ./requests
+import ./reviews { Opinion }
+import ./ties { Declaration }
+import ./products
+
+with scenarios
+
+// Sends the calls at the same time, and returns which of them worked. None may break the server.
+fn race(sent: [Call]) -> List<Bool> {
+  statuses = tasks.map_index(sent.size, i => sent[i].send().status())
+  expect statuses.all(status => status < 500)
+  statuses.map(status => status < 300)
+}
+
+fn gift_from(maker_id: Str) -> Declaration {
+  Declaration { maker_id, kind: :gift, first_day: day("2027-02-01") }
+}
+
+const praise = Opinion { stars: 5, text: "Lovely." }
+
+test "a review that's sent twice while its tie is being declared is saved once, and marked" {
+  play(() => {
+    it = club()
+    simulate(only: [], () => {
+      writing = it.bo.new_call(Server.reviews.write(it.silent, praise))
+      worked = race([writing, writing, it.bo.new_call(Server.ties.declare(gift_from(it.bolt)))])
+      expect worked[0] != worked[1] and worked[2]
+      silent = anonymous().send(Server.products.page(it.silent)).standing
+      expect silent.all.count == 2 and silent.independent.count == 0
+    })
+  })
+}
+
+test "two moderators remove a tie while its member asks them to, and it's logged once" {
+  play(() => {
+    (it, (mo, _)) = (club(), invited("mo", :moderator))
+    simulate(only: [], () => {
+      removing = Server.moderation.remove_tie(it.anns_tie, "She paid.")
+      asking = Server.requests.ask(it.anns_tie, "I paid.")
+      worked = race([it.admin.new_call(removing), mo.new_call(removing), it.ann.new_call(asking)])
+      expect worked[0] != worked[1]
+      expect mo.send(Server.moderation.log()).size == 1
+        and mo.send(Server.requests.waiting()).is_empty()
+    })
+  })
+}
+
+test "a product or a maker is either removed or used, and never both" {
+  play(() => {
+    it = club()
+    (green, cog) =
+      (listed(it.admin, it.acme, "Green"), it.admin.send(Server.catalog.add_maker("Cog")))
+    seen = Seen.of(listing(it.admin, green))
+    simulate(only: [], () => {
+      worked = race([
+        it.admin.new_call(Server.catalog.remove_product(seen)),
+        it.ann.new_call(Server.reviews.write(green, praise)),
+        it.admin.new_call(Server.catalog.remove_maker(Seen.of(Named { id: cog, name: "Cog" }))),
+        it.bo.new_call(Server.ties.declare(gift_from(cog))),
+      ])
+      expect worked[0] != worked[1] and worked[2] != worked[3]
+    })
+  })
+}
+
+test "a tie is removed and logged together, even if the server crashes or its disk fails" {
+  play(() => {
+    it = club()
+    removing = Server.moderation.remove_tie(it.anns_tie, "She paid.")
+    same_call = it.admin.with_header("idempotency-key", "removal")
+    _ = simulate(() => same_call.post_call(removing))
+    expect anonymous().send(Server.ties.register()).size
+        + anonymous().send(Server.moderation.log()).size
+      == 3
+    same_call.send(removing)
+    expect anonymous().send(Server.moderation.log()).size == 1
+      and ranking().has("Red 4.33 #2 / 4.33 #2")
+  })
+}
+
+test "the ranking is the same after a restart or a power cut" {
+  play(() => {
+    _ = club()
+    before = ranking()
+    if each(true, false) { kill() } else { power_loss() }
+    start([])
+    expect ranking() == before
+  })
+}
