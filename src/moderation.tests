@@ -116,6 +116,19 @@ test "a moderator removes ties and a review, and a visitor reads why" with test_
   })
 }
 
+test "a moderator is warned that a new maker is logged, and then it is" with test_tabs {
+  play(() => {
+    tab = club().admin.open_tab("/catalog")
+    tab.click("Edit Red")
+    expect not tab.is_visible(css("dialog .alert"))
+    tab.type("Maker", "Bolt")
+    expect tab.has_text(css("dialog .alert"), "goes in the public log")
+    tab.click("Save product")
+    tab.visit("/log")
+    expect tab.texts(css("main li p")) == ["Admin changed the maker of Red from Acme to Bolt"]
+  })
+}
+
 test "a member isn't offered the moderators' buttons" with test_tabs {
   play(() => {
     it = club()

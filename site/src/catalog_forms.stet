@@ -67,6 +67,11 @@ pub view ProductDialog(listing: Listing?, all_makers: List<Named>, on.close) {
           for maker in all_makers { <option value={maker.id}>{maker.name}</option> }
         </select>
       </label>
+      if listing is some(saved) and @draft.maker_id.value() != saved.details.maker_id {
+        <p class="alert warning">
+          "A new maker changes which reviews are marked, so this goes in the public log."
+        </p>
+      }
       <div class="row looks">
         <label>
           "Kind"

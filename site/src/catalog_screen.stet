@@ -90,14 +90,16 @@ view ProductButtons(listing: Listing, on.edit) {
   live decision = calls.deciding_on(listing)
   live name = listing.details.name
 
-  <IconButton label="Edit {@name}" icon={icons.pencil} on.click={on.edit()}/>
-  <IconButton
-    label="Remove {@name}"
-    icon={icons.trash_2}
-    on.click={
-      if await confirm_removal(@name) { await Server.catalog.remove_product(@decision.seen) }
-    }
-  />
+  <span class="buttons">
+    <IconButton label="Edit {@name}" icon={icons.pencil} on.click={on.edit()}/>
+    <IconButton
+      label="Remove {@name}"
+      icon={icons.trash_2}
+      on.click={
+        if await confirm_removal(@name) { await Server.catalog.remove_product(@decision.seen) }
+      }
+    />
+  </span>
 }
 
 view MakerRow(maker: Named) {

@@ -41,12 +41,13 @@ view Lane(profile: Profile, maker: Named, span: Period) {
       />
     }
     <i class="today" style.left="{percent(profile.today, span)}%"></i>
-    for review in profile.reviews if review.maker.id == maker.id key review.content.id {
+    for number, review in profile.reviews.filter(it => it.maker.id == maker.id)
+        key review.content.id {
       for i, day in [review.written_on] + review.edited_on key i {
         label =
           "{review.product.name}, {if i == 0 { "reviewed" } else { "edited" }} {locale.date(day)}"
         <a
-          class="dot"
+          class="dot row-{number % 3}"
           class.marked={review.is_marked}
           style.left="{percent(day, span)}%"
           href="/products/{review.product.id}"
