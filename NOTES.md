@@ -40,4 +40,7 @@ The record:
 - Switches and keycaps are ranked together, and each kind can be ranked by itself.
 - Two makers can't have the same name, and nor can two of a maker's products, whatever the capitals or spacing.
 - The log leaves out a removed tie's note and a removed review's words.
+- A review that's taken down is gone for good, but its author may write another.
+- A member whose request is turned down may ask again. The tie keeps marking reviews while they wait.
+- Two members may have the same name.
 - A disabled member's reviews and ties stay, and still count.
