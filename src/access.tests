@@ -49,7 +49,7 @@ test "only moderators can tell what a member's email address is" with scenarios 
 test "other members can't tell that someone has asked to remove a tie" with scenarios {
   set_time_limit(5m)
   two_worlds.run(play, worlds => {
-    (admin, ann, bo) = (signed_in("admin"), joined("ann"), joined("bo"))
+    (admin, ann, bo) = (signed_in("admin"), joined("ann"), invited("bo").0)
     tie = declared(ann, admin.send(Server.catalog.add_maker("Bolt")), "2027-01-01")
     _ = worlds.secretly(
       owner: ann,

@@ -138,3 +138,20 @@ test "a member isn't offered the moderators' buttons" with test_tabs {
     expect tab.count(css(".review")) == 3 and tab.count(css(".review button")) == 0
   })
 }
+
+test "an author who is editing a review as it's taken down keeps their words, and is told"
+    with test_tabs {
+  play(() => {
+    it = club()
+    review = reviewed(it.bo, it.silent, 1)
+    tab = it.bo.open_tab("/products/{it.silent}?writing=true")
+    tab.type("What did you think?", "On second thoughts, fine.")
+    tab.set_network(:late_request(5s), only: "/_calls/reviews/change")
+    tab.click("Publish")
+    it.admin.send(Server.moderation.take_down_review(Seen.of(review), "Rude."))
+    scenarios.wait(20s)
+    expect tab.has_text(css("body"), "That review has been removed.")
+    expect tab.value("What did you think?") == "On second thoughts, fine."
+    expect ranking().has("Silent 5.00 #1 / none")
+  })
+}

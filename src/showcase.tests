@@ -1,10 +1,13 @@
 // A club with a few years of made-up history, to look at:
 //
 //     echo 'showcase(); open_tab("/").screenshot("home")' | stet eval src/main.stet
+import test_tabs { css, open_tab }
+import server/scenarios
 import ../share/vocabulary { Category, Color, TieKind }
 import ./account { joined, signed_in }
 import ./catalog { Details }
 import ./club { skip_to }
+import ./main { play }
 import ./reviews { reviewed }
 import ./state { Name, Note, ReviewText, Stars }
 import ./ties { declared }
@@ -96,4 +99,14 @@ fn review_parts(name: Str, column: Int, parts: [Part], ids: Map<Text, Text>) {
     stars = Stars.of(part.stars[column].to_digit(10) else continue) else never
     _ = reviewed(member, ids[part.title], stars, words[stars - 1])
   }
+}
+
+test "ties that are all declared at the end mark the years of reviews before them"
+    with scenarios, test_tabs {
+  play(() => {
+    _ = showcase()
+    tab = open_tab("/")
+    expect tab.texts(css(".totals dd")) == ["52", "38", "14"]
+    expect tab.texts(css(".drop h3")) == ["Comet Linear", "Nebula Silent"]
+  })
 }
