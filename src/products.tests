@@ -17,6 +17,8 @@ test "a visitor sees both ratings, and which review is marked and why" {
     expect tab.texts(css(".review h3")) == ["Cy", "Bo", "Ann"]
     expect tab.texts(css(".mark p")) == ["Free sample, Jan 15, 2027 · “Ninety switches”"]
     expect tab.attribute(css(".marked .stars"), "aria-label") == "5 out of 5 stars"
+    expect tab.texts(css(".stars")) == ["★★★★★", "★★★★★", "★★★★★"]
+    expect tab.texts(css(".stars .unlit")) == ["★", "★", ""]
 
     tab.click("Independent (2)")
     expect tab.texts(css(".review h3")) == ["Cy", "Bo"]

@@ -44,6 +44,7 @@ test "the timeline puts each tie, its reach and its reviews at their dates" {
     expect tab.attribute(css(".lane .tied"), "style") == "left: 34.5%; right: 65.5%;"
     expect tab.attribute(css(".lane .reach"), "style") == "left: 1.25%; right: 32%;"
     expect tab.attribute("Red, reviewed Mar 1, 2027", "style") == "left: 38.75%;"
+    expect tab.attribute(css(".lane .today"), "style") == "left: 38.75%;"
     expect tab.count(css(".lane .dot")) == 2 and tab.count(css(".lane .dot.marked")) == 2
 
     // Bo's gift reaches to the day before his reviews, and back past the timeline's start.

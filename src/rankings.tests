@@ -145,6 +145,7 @@ test "the cards name the biggest drops, and lead to the product" with test_tabs 
     expect tab.texts(css(".drop p"))[..2] == ["#1 → #4 · 4.33 → 3.00", "2 of 3 reviews marked"]
     expect table_rows(tab)[0] == "Caps | Acme | 2 of 3 | 4.33 #1 | 3.00 #4 | −1.33 | ↓ 3"
     expect not tab.is_visible(css(".dropouts"))
+    expect tab.texts(css(".left .down a")) == ["Caps", "Red", "Silent"]
     tab.click(css(".drop h3", text: "Caps"))
     expect tab.address() == "/products/{caps}"
   })
@@ -184,5 +185,21 @@ test "the chart has the top ten of either ranking, and no others" with test_tabs
     tab = open_tab("/")
     expect tab.texts(css(".left a")).join(" ") == "A B C D E F G H I J Red Caps Blue"
     expect tab.texts(css(".right a")).join(" ") == "Blue Red Caps A B C D E F G H I J"
+  })
+}
+
+test "each column sorts by its own figure, and blanks go last" with test_tabs {
+  play(() => {
+    _ = club()
+    tab = open_tab("/")
+    for (column, order) in [
+      ("Independent", "Caps Red Blue Silent Unseen"),
+      ("Change", "Caps Red Blue Silent Unseen"),
+      ("Places", "Blue Red Caps Silent Unseen"),
+      ("Everyone", "Blue Caps Red Silent Unseen"),
+    ] {
+      tab.click(css("th button", text: column))
+      expect tab.texts(css("tbody a")).join(" ") == order
+    }
   })
 }
