@@ -80,3 +80,13 @@ test "nobody joins without the code that was mailed to their address" with scena
     expect anonymous().send(Server.account.sign_in("bo@example.com", "a-password")) fails _
   })
 }
+
+test "a visitor joins, and comes back to the rankings as a member" with scenarios, test_tabs {
+  play(() => {
+    tab = open_tab("/")
+    expect not tab.is_visible("My ties")
+    tab.click("Sign in")
+    join_by_form(tab, "ann")
+    expect tab.address() == "/" and tab.is_visible("My ties") and not tab.is_visible("Catalog")
+  })
+}
