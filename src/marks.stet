@@ -22,6 +22,12 @@ pub fn is_marked(db: State, review: Review, maker_id: Str) -> Bool {
 
 // ## The rule, in the brief's terms
 
+// The maker is whoever the catalog now says makes the review's product.
+pub spec fn is_tied(db: State, review: Review) -> Bool {
+  db.products.row(review.product_id) is some(product)
+    and should_be_marked(db, review, product.maker_id)
+}
+
 // The day on which the tie was declared plays no part.
 pub spec fn should_be_marked(db: State, review: Review, maker_id: Str) -> Bool {
   any id: Text {

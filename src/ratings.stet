@@ -1,5 +1,6 @@
 // A product's rating, with and without its marked reviews.
-import ./marks { is_marked, should_be_marked }
+import ./lookups
+import ./marks { is_marked, is_tied, should_be_marked }
 import ./state { Review, State }
 
 // An average number of stars.
@@ -25,7 +26,12 @@ pub fn Tally.rating(self) -> Rating? {
 
 pub data Tallies { independent: Tally = Tally {}, tied: Tally = Tally {} }
 
-pub fn Tallies.all(self) -> Tally { @independent.plus(@tied) }
+pub fn Tallies.all(self) -> Tally {
+  claim result.count == @independent.count + @tied.count
+  claim result.stars == @independent.stars + @tied.stars
+
+  @independent.plus(@tied)
+}
 
 pub fn Tallies.plus(self, other: Tallies) -> Tallies {
   Tallies { independent: @independent.plus(other.independent), tied: @tied.plus(other.tied) }
@@ -52,5 +58,42 @@ pub fn tally(db: State, reviews: [Review], maker_id: Str) -> Tallies {
 }
 
 pub fn of_product(db: State, product_id: Str, maker_id: Str) -> Tallies {
-  tally(db, db.reviews.all_with_key(it => it.product, product_id).values(), maker_id)
+  proved require db.products.row(product_id) is some(product) and product.maker_id == maker_id
+  claim result.independent.is_of(counted(db, product_id, :independent))
+  claim result.tied.is_of(counted(db, product_id, :marked))
+  claim result.add_up_to(counted(db, product_id, :all))
+
+  reviews = lookups.reviews_of(db, product_id).map(row => row.1)
+  proof filter_same(
+    reviews,
+    review => not should_be_marked(db, review, maker_id),
+    review => not is_tied(db, review),
+  )
+  proof filter_sum(reviews, review => is_tied(db, review), review => Int(review.stars))
+  tally(db, reviews, maker_id)
 }
+
+// ## What the figures should be, from the saved rows alone
+
+pub type Counting = all | independent | marked
+
+// The reviews that go into one of a product's ratings.
+pub spec fn counted(db: State, product_id: Str, counting: Counting) -> [Review] {
+  reviews = db.reviews.entries().filter(row => row.1.product_id == product_id).map(row => row.1)
+  match counting {
+    :all => reviews
+    :independent => reviews.filter(review => not is_tied(db, review))
+    :marked => reviews.filter(review => is_tied(db, review))
+  }
+}
+
+pub spec fn Tally.is_of(self, reviews: [Review]) -> Bool {
+  @count == reviews.size and @stars == stars_of(reviews)
+}
+
+pub spec fn Tallies.add_up_to(self, reviews: [Review]) -> Bool {
+  @independent.count + @tied.count == reviews.size
+    and @independent.stars + @tied.stars == stars_of(reviews)
+}
+
+pub spec fn stars_of(reviews: [Review]) -> Int { reviews.sum(review => Int(review.stars)) }

@@ -1,0 +1,27 @@
+// Finds rows by their indexes. Each lookup is proved to give just the rows that a search of the
+// whole table would, in the order of their ids.
+import ./state { Review, State }
+
+pub fn reviews_of(db: State, product_id: Str) -> List<(Text, Review)> {
+  claim identical(result, db.reviews.entries().filter(row => row.1.product_id == product_id))
+
+  found = db.reviews.all_with_key(it => it.product, product_id).to_list()
+  proof have_the_same_rows(found, db.reviews.entries(), row => row.1.product_id == product_id)
+  found
+}
+
+proof fn have_the_same_rows<V: Exact>(
+  found: [(Text, V)],
+  table: [(Text, V)],
+  is_wanted: fn((Text, V)) -> Bool,
+) {
+  require found.strictly_sorted((a, b) => a.0 < b.0), table.strictly_sorted((a, b) => a.0 < b.0)
+  require every row in found { is_wanted(row) and table.has(row) }
+  require every row in table {
+    if is_wanted(row) { found.has(row) }
+  }
+
+  claim identical(found, table.filter(is_wanted))
+
+  same_members_sorted(found, table.filter(is_wanted), (a, b) => a.0 < b.0)
+}
