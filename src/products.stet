@@ -8,6 +8,10 @@ import ./state { State }
 pub data ProductPage { standing: Standing, summary: Text, reviews: List<ShownReview> }
 
 export query page(db: State, id: Text) -> ProductPage by anyone {
+  claim if succeeds {
+    result.standing.id == id and result.standing.is_right(db, none)
+  }
+
   product = access.product(db, id)
   ProductPage {
     standing: rankings.standings(db, none).first_where(it => it.id == id)

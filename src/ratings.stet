@@ -16,6 +16,7 @@ pub fn Tally.plus(self, other: Tally) -> Tally {
 // The average, to the nearest hundredth. A half goes up.
 pub fn Tally.rating(self) -> Rating? {
   claim (result is none) == (@count <= 0)
+  claim result?.units == hundredths(@stars, @count)
   claim if result is some(rating) and @stars >= 0 {
     (2 * rating.units - 1) * @count <= 200 * @stars < (2 * rating.units + 1) * @count
   }
@@ -97,3 +98,35 @@ pub spec fn Tallies.add_up_to(self, reviews: [Review]) -> Bool {
 }
 
 pub spec fn stars_of(reviews: [Review]) -> Int { reviews.sum(review => Int(review.stars)) }
+
+// The plain average, in hundredths of a star.
+pub spec fn average(reviews: [Review]) -> Int? { hundredths(stars_of(reviews), reviews.size) }
+
+pub spec fn hundredths(stars: Int, count: Int) -> Int? {
+  if count > 0 { some((200 * stars + count) / (2 * count)) } else { none }
+}
+
+// ## The harm
+
+// No independent rating has a review that was written within 365 days of a favor from the maker.
+pub proof fn no_favor_is_counted(db: State, product_id: Str, tie_id: Str, review: Review) {
+  claim if db.ties.row(tie_id) is some(tie)
+      and db.products.row(product_id)?.maker_id == tie.maker_id
+      and review.author_id == tie.member_id
+      and tie.period.first.day_number() - 365 <= review.written_on.day_number()
+      and review.written_on.day_number() <= tie.period.last.day_number() + 365 {
+    not counted(db, product_id, :independent).has(review)
+  }
+
+  if db.ties.row(tie_id) is some(tie) { marks.no_favor_is_missed(tie, review) }
+}
+
+// A member who has no tie to the maker is never left out.
+pub proof fn no_stranger_is_left_out(db: State, review_id: Str) {
+  claim if db.reviews.row(review_id) is some(review) and every (_, tie) in db.ties.entries() {
+    tie.member_id != review.author_id
+      or tie.maker_id != db.products.row(review.product_id)?.maker_id
+  } {
+    counted(db, review.product_id, :independent).has(review)
+  }
+}

@@ -160,6 +160,12 @@ fn is_logged(before: State, after: State, subject_id: Str) -> Bool {
 // ## References
 // One can be broken from either end, by saving a row or by removing what it refers to.
 
+pub spec fn State.has_every_maker(self) -> Bool {
+  every id: Text {
+    if @products.row(id) is some(product) { @makers.row(product.maker_id) is not none }
+  }
+}
+
 fn makers_exist(before: State, after: State) -> Bool {
   State { makers, products, ties, .. } = after
   products.all_new_values(before.products, product => product.maker_id, id => makers.has(id))
