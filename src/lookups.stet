@@ -1,12 +1,20 @@
 // Finds rows by their indexes. Each lookup is proved to give just the rows that a search of the
 // whole table would, in the order of their ids.
-import ./state { Review, State }
+import ./state { Product, Review, State }
 
 pub fn reviews_of(db: State, product_id: Str) -> List<(Text, Review)> {
   claim identical(result, db.reviews.entries().filter(row => row.1.product_id == product_id))
 
   found = db.reviews.all_with_key(it => it.product, product_id).to_list()
   proof have_the_same_rows(found, db.reviews.entries(), row => row.1.product_id == product_id)
+  found
+}
+
+pub fn products_by(db: State, maker_id: Str) -> List<(Text, Product)> {
+  claim identical(result, db.products.entries().filter(row => row.1.maker_id == maker_id))
+
+  found = db.products.all_with_key(it => it.maker, maker_id).to_list()
+  proof have_the_same_rows(found, db.products.entries(), row => row.1.maker_id == maker_id)
   found
 }
 

@@ -1,10 +1,11 @@
 // The makers, as anyone may see them.
 import fields
 import ./access
+import ./lookups
 import ./rankings { Standing }
-import ./ratings { Rating, Tallies }
+import ./ratings { average, counted, Counting, Rating, Tallies }
 import ./shown { ShownTie }
-import ./state { name_key, State }
+import ./state { name_key, Product, Review, State }
 
 pub data Named { key id: Text, name: Text }
 
@@ -14,7 +15,9 @@ pub fn named(db: State, id: Str) -> Named { Named { id, name: access.maker(db, i
 export query list(db: State) -> List<Named> by anyone { alphabetical(db) }
 
 fn alphabetical(db: State) -> List<Named> {
-  makers = db.makers.all().map(row => Named { id: row.key(), name: row.value().name })
+  claim is_permutation(result.map(it => it.id), db.makers.entries().map(row => row.0))
+
+  makers = db.makers.all().to_list().map(((id, maker)) => Named { id, name: maker.name })
   makers.sorted_by(maker => name_key(maker.name))
 }
 
@@ -33,18 +36,31 @@ pub data Summary {
 pub Summary is fields.Fields
 
 export query summaries(db: State) -> List<Summary> by anyone {
+  claim succeeds and is_permutation(result.map(it => it.id), db.makers.entries().map(row => row.0))
+  claim succeeds and every it in result { it.is_right(db) }
+
   alphabetical(db).map(maker => summary(db, maker))
 }
 
 fn summary(db: State, maker: Named) -> Summary {
-  product_ids = db.products.all_with_key(it => it.maker, maker.id).keys()
+  claim result.id == maker.id and result.is_right(db)
+
+  products = lookups.products_by(db, maker.id)
   var total = Tallies {}
-  for id in product_ids { total = total.plus(ratings.of_product(db, id, maker.id)) }
+  for i, (id, _) in products {
+    invariant total.independent.is_of(
+      products[..i].flat_map(row => counted(db, row.0, :independent))
+    )
+    invariant total.tied.is_of(products[..i].flat_map(row => counted(db, row.0, :marked)))
+    invariant total.add_up_to(products[..i].flat_map(row => counted(db, row.0, :all)))
+
+    total = total.plus(ratings.of_product(db, id, maker.id))
+  }
 
   Summary {
     id: maker.id,
     name: maker.name,
-    products: product_ids.size,
+    products: products.size,
     tied_members: Set.of(
       db.ties.all_with_key(it => it.maker, maker.id).map(row => row.value().member_id)
     ).size,
@@ -59,9 +75,57 @@ fn summary(db: State, maker: Named) -> Summary {
 pub data MakerPage { summary: Summary, standings: List<Standing>, ties: List<ShownTie> }
 
 export query page(db: State, id: Text) -> MakerPage by anyone {
+  claim if succeeds { result.summary.id == id and result.summary.is_right(db) }
+  claim if succeeds {
+    is_permutation(result.standings.map(it => it.id), products_of(db, id).map(row => row.0))
+      and every it in result.standings { it.is_right(db, none) }
+  }
+
+  maker = named(db, id)
+  ranked = rankings.standings(db, none)
+  proof { own_standings(db, id, ranked) }
   MakerPage {
-    summary: summary(db, named(db, id)),
-    standings: rankings.standings(db, none).filter(standing => standing.maker.id == id),
+    summary: summary(db, maker),
+    standings: ranked.filter(standing => standing.maker.id == id),
     ties: shown.tie_list(db, db.ties.all_with_key(it => it.maker, id).to_list()),
   }
+}
+
+// ## What a summary should be, from the saved rows alone
+
+spec fn Summary.is_right(self, db: State) -> Bool {
+  @products == products_of(db, @id).size
+    and @reviews == reviews_of(db, @id, :all).size
+    and @marked == reviews_of(db, @id, :marked).size
+    and @marked_average?.units == average(reviews_of(db, @id, :marked))
+    and @independent_average?.units == average(reviews_of(db, @id, :independent))
+}
+
+spec fn products_of(db: State, maker_id: Str) -> [(Text, Product)] {
+  db.products.entries().filter(row => row.1.maker_id == maker_id)
+}
+
+spec fn reviews_of(db: State, maker_id: Str, counting: Counting) -> [Review] {
+  products_of(db, maker_id).flat_map(row => counted(db, row.0, counting))
+}
+
+proof fn own_standings(db: State, maker_id: Str, ranked: [Standing]) {
+  require rankings.is_ranking(ranked, db, none)
+  claim is_permutation(
+    ranked.filter(it => it.maker.id == maker_id).map(it => it.id),
+    products_of(db, maker_id).map(row => row.0),
+  )
+
+  (ranked_ids, listed_ids) = (ranked.map(it => it.id), db.products.entries().map(row => row.0))
+  filter_all(db.products.entries(), _ => true)
+  prove is_permutation(ranked_ids, listed_ids)
+  permutation_filter(ranked_ids, listed_ids, id => db.products.row(id)?.maker_id == maker_id)
+  prove identical(
+    ranked.filter(it => it.maker.id == maker_id).map(it => it.id),
+    ranked_ids.filter(id => db.products.row(id)?.maker_id == maker_id),
+  )
+  prove identical(
+    products_of(db, maker_id).map(row => row.0),
+    listed_ids.filter(id => db.products.row(id)?.maker_id == maker_id),
+  )
 }
