@@ -1,12 +1,28 @@
 // Finds rows by their indexes. Each lookup is proved to give just the rows that a search of the
 // whole table would, in the order of their ids.
-import ./state { Product, Review, State }
+import ./state { Product, Review, State, Tie }
 
 pub fn reviews_of(db: State, product_id: Str) -> List<(Text, Review)> {
   claim identical(result, db.reviews.entries().filter(row => row.1.product_id == product_id))
 
   found = db.reviews.all_with_key(it => it.product, product_id).to_list()
   proof have_the_same_rows(found, db.reviews.entries(), row => row.1.product_id == product_id)
+  found
+}
+
+pub fn reviews_by(db: State, member_id: Str) -> List<(Text, Review)> {
+  claim identical(result, db.reviews.entries().filter(row => row.1.author_id == member_id))
+
+  found = db.reviews.all_with_key(it => it.author, member_id).to_list()
+  proof have_the_same_rows(found, db.reviews.entries(), row => row.1.author_id == member_id)
+  found
+}
+
+pub fn ties_of(db: State, member_id: Str) -> List<(Text, Tie)> {
+  claim identical(result, db.ties.entries().filter(row => row.1.member_id == member_id))
+
+  found = db.ties.all_with_key(it => it.member, member_id).to_list()
+  proof have_the_same_rows(found, db.ties.entries(), row => row.1.member_id == member_id)
   found
 }
 
@@ -18,7 +34,7 @@ pub fn products_by(db: State, maker_id: Str) -> List<(Text, Product)> {
   found
 }
 
-proof fn have_the_same_rows<V: Exact>(
+pub proof fn have_the_same_rows<V: Exact>(
   found: [(Text, V)],
   table: [(Text, V)],
   is_wanted: fn((Text, V)) -> Bool,

@@ -1,6 +1,7 @@
 // Which reviews are marked. Nothing here is saved, so a tie that's declared late marks the reviews
 // that came before it, and a tie that's removed marks nothing.
 import time { Date }
+import ./lookups
 import ./state { Review, State, Tie }
 
 // Whether this tie marks this review of a product by that maker.
@@ -20,6 +21,20 @@ pub fn is_marked(db: State, review: Review, maker_id: Str) -> Bool {
   authors_ties.any(tie => marks(tie, review, maker_id))
 }
 
+pub fn marking_ties(db: State, review: Review, maker_id: Str) -> List<(Text, Tie)> {
+  claim identical(result, db.ties.entries().filter(row => should_mark(row.1, review, maker_id)))
+  claim result.is_empty() == not should_be_marked(db, review, maker_id)
+
+  authors_ties = lookups.ties_of(db, review.author_id)
+  found = authors_ties.filter(row => marks(row.1, review, maker_id))
+  proof lookups.have_the_same_rows(
+    found,
+    db.ties.entries(),
+    row => should_mark(row.1, review, maker_id),
+  )
+  found
+}
+
 // ## The rule, in the brief's terms
 
 // The maker is whoever the catalog now says makes the review's product.
@@ -35,7 +50,7 @@ pub spec fn should_be_marked(db: State, review: Review, maker_id: Str) -> Bool {
   }
 }
 
-spec fn should_mark(tie: Tie, review: Review, maker_id: Str) -> Bool {
+pub spec fn should_mark(tie: Tie, review: Review, maker_id: Str) -> Bool {
   tie.member_id == review.author_id
     and tie.maker_id == maker_id
     and (is_within_a_year(tie, review.written_on)

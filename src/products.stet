@@ -1,7 +1,9 @@
 // A product and its reviews, as anyone may see them.
 import ./access
+import ./lookups
 import ./rankings { Standing }
-import ./shown { ShownReview }
+import ./ratings
+import ./shown { are_shown, ShownReview }
 import ./state { State }
 
 // The places are among all the products.
@@ -17,6 +19,6 @@ export query page(db: State, id: Text) -> ProductPage by anyone {
     standing: rankings.standings(db, none).first_where(it => it.id == id)
       else panic("every product has a standing"),
     summary: product.summary,
-    reviews: shown.review_list(db, db.reviews.all_with_key(it => it.product, id).to_list()),
+    reviews: shown.review_list(db, lookups.reviews_of(db, id)),
   }
 }

@@ -2,16 +2,21 @@
 import calls
 import time { Date }
 import server/backend { Now }
-import ./shown { ShownReview, ShownTie }
+import ./lookups
+import ./shown { are_shown, ShownReview, ShownTie }
 import ./state { State }
 
 pub data Profile { name: Text, ties: List<ShownTie>, reviews: List<ShownReview>, today: Date }
 
 export query page(db: State, now: Now, id: Text) -> Profile by anyone {
+  claim if succeeds {
+    are_shown(result.reviews, db, db.reviews.entries().filter(row => row.1.author_id == id))
+  }
+
   Profile {
     name: db.names.get(id) else fail calls.not_found("There's no such member."),
-    ties: shown.tie_list(db, db.ties.all_with_key(it => it.member, id).to_list()),
-    reviews: shown.review_list(db, db.reviews.all_with_key(it => it.author, id).to_list()),
+    ties: shown.tie_list(db, lookups.ties_of(db, id)),
+    reviews: shown.review_list(db, lookups.reviews_by(db, id)),
     today: time.date(now),
   }
 }

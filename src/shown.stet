@@ -4,7 +4,7 @@ import ../share/period { Period }
 import ../share/vocabulary { TieKind }
 import ./access
 import ./makers { Named }
-import ./marks
+import ./marks { is_tied, should_mark }
 import ./reviews { ReviewContent }
 import ./state { Review, State, Tie }
 
@@ -45,17 +45,24 @@ pub fn tie(db: State, id: Str, saved: Tie) -> ShownTie {
 
 // The most recent tie comes first.
 pub fn tie_list(db: State, rows: [(Text, Tie)]) -> List<ShownTie> {
+  claim if succeeds {
+    is_permutation(result.map(it => it.id), rows.map(row => row.0))
+  }
+
   rows.map(((id, saved)) => tie(db, id, saved)).sorted_by(it => it.period.first).reversed()
 }
 
 // The newest review comes first.
 pub fn review_list(db: State, rows: [(Text, Review)]) -> List<ShownReview> {
+  claim if succeeds { are_shown(result, db, rows) }
+
   rows.map(((id, saved)) => review(db, id, saved)).reversed()
 }
 
 fn review(db: State, id: Str, saved: Review) -> ShownReview {
+  claim if succeeds { result.shows(db, id, saved) }
+
   product = access.product(db, saved.product_id)
-  authors_ties = db.ties.all_with_key(it => it.member, saved.author_id).to_list()
   ShownReview {
     content: reviews.content_of(id, saved),
     author: member(db, saved.author_id),
@@ -64,9 +71,27 @@ fn review(db: State, id: Str, saved: Review) -> ShownReview {
     written_on: saved.written_on,
     edited_on: saved.edited_on,
     is_marked: marks.is_marked(db, saved, product.maker_id),
-    marked_by: tie_list(
-      db,
-      authors_ties.filter(row => marks.marks(row.1, saved, product.maker_id)),
-    ),
+    marked_by: tie_list(db, marks.marking_ties(db, saved, product.maker_id)),
   }
+}
+
+// ## What should be shown of a review
+
+pub spec fn are_shown(list: [ShownReview], db: State, rows: [(Text, Review)]) -> Bool {
+  list.size == rows.size
+    and every i, (id, saved) in rows { list[rows.size - 1 - i].shows(db, id, saved) }
+}
+
+// It's shown as marked just when the independent rating leaves it out, with the ties that do that.
+spec fn ShownReview.shows(self, db: State, id: Str, saved: Review) -> Bool {
+  @content.id == id
+    and @content.opinion.stars == saved.stars
+    and @author.id == saved.author_id
+    and db.products.row(saved.product_id)?.maker_id == @maker.id
+    and @is_marked == is_tied(db, saved)
+    and @is_marked == not @marked_by.is_empty()
+    and is_permutation(
+      @marked_by.map(it => it.id),
+      db.ties.entries().filter(row => should_mark(row.1, saved, @maker.id)).map(row => row.0),
+    )
 }
