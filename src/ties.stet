@@ -5,9 +5,10 @@ import server/backend { Now, Tx, User }
 import ../share/period { Period }
 import ../share/vocabulary { TieKind }
 import ./access
-import ./marks
+import ./lookups
+import ./marks { is_tied, should_be_marked, should_mark }
 import ./shown { ShownTie }
-import ./state { Note, State, Tie }
+import ./state { Note, Review, State, Tie }
 
 // Only a moderator can remove a tie, so this keeps one member from burying them in work.
 const max_ties_a_day = 50
@@ -22,6 +23,22 @@ pub data Declaration {
 }
 
 export mutation declare(user: User, edit db: State, edit tx: Tx, declaration: Declaration) -> Text {
+  claim if succeeds {
+    db.ties.row(result) is some(tie)
+      and tie.member_id == tx.user_id
+      and tie.maker_id == declaration.maker_id
+      and tie.kind == declaration.kind
+      and tie.period.first == declaration.first_day
+      and tie.period.last == (declaration.last_day else declaration.first_day)
+  }
+
+  // It marks the reviews that it reaches, however old they are, and changes no other mark.
+  claim if succeeds and db.ties.row(result) is some(tie) {
+    every review: Review {
+      is_tied(db, review) == (is_tied(old db, review) or would_mark(old db, tie, review))
+    }
+  }
+
   Declaration { maker_id, kind, first_day, last_day, note } = declaration
   _ = access.maker(db, maker_id)
   today = time.date(tx.now)
@@ -63,12 +80,47 @@ fn checked_period(first: Date, last: Date, today: Date) -> Period {
 
 // Whether one of the member's ties would mark a review of this maker that they wrote today.
 export query reaches_today(user: User, db: State, now: Now, maker_id: Text) -> Bool {
-  own_ties = db.ties.all_with_key(it => it.member, user.id).values()
-  own_ties.any(tie => tie.maker_id == maker_id and tie.period.reach().has(time.date(now)))
+  claim every review: Review {
+    if review.author_id == user.id
+        and review.written_on == time.date(now)
+        and review.edited_on.is_empty() {
+      succeeds and result == should_be_marked(db, review, maker_id)
+    }
+  }
+
+  // The form gives the same warning before an edit.
+  claim every review: Review {
+    if succeeds
+        and result
+        and review.author_id == user.id
+        and review.edited_on.has(time.date(now)) {
+      should_be_marked(db, review, maker_id)
+    }
+  }
+
+  written_today = Review {
+    product_id: "",
+    author_id: user.id,
+    stars: 5,
+    text: "Not saved.",
+    written_on: time.date(now),
+  }
+
+  marks.is_marked(db, written_today, maker_id)
 }
 
 // The names of the products whose reviews such a tie would mark. Nothing is saved.
 export query preview(user: User, db: State, maker_id: Text, period: Period) -> List<Text> {
+  claim succeeds and every declared: Tie {
+    if declared.member_id == user.id
+        and declared.maker_id == maker_id
+        and declared.period == period {
+      result == db.reviews.entries()
+        .filter(row => would_mark(db, declared, row.1))
+        .map(row => db.products.row(row.1.product_id)?.name else "")
+    }
+  }
+
   tie = Tie {
     member_id: user.id,
     maker_id,
@@ -78,10 +130,16 @@ export query preview(user: User, db: State, maker_id: Text, period: Period) -> L
     declared_on: period.first,
   }
 
-  db.reviews.all_with_key(it => it.author, user.id).values().filter_map(review => {
-    product = access.product(db, review.product_id)
-    if marks.marks(tie, review, product.maker_id) { some(Text(product.name)) } else { none }
+  marked = lookups.reviews_by(db, user.id).filter(row => {
+    db.products.get(row.1.product_id) is some(product) and marks.marks(tie, row.1, product.maker_id)
   })
+
+  proof lookups.have_the_same_rows(marked, db.reviews.entries(), row => would_mark(db, tie, row.1))
+  marked.map(row => Text(access.product(db, row.1.product_id).name))
+}
+
+spec fn would_mark(db: State, tie: Tie, review: Review) -> Bool {
+  db.products.row(review.product_id) is some(product) and should_mark(tie, review, product.maker_id)
 }
 
 export query register(db: State) -> List<ShownTie> by anyone {
