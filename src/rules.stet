@@ -66,6 +66,10 @@ pub State is saved_state.Stored {
       log_only_grows(before, after, actor),
     )
     proved require kept_log
+
+    kept_truth =
+      tx.keeps_rule("a log entry says just what its change did", log_is_true(before, after))
+    proved require kept_truth
   }
 
   // Nothing refers to a row that isn't there.
@@ -92,7 +96,12 @@ fn catalog_is_moderated(before: State, after: State, actor: Actor) -> Bool {
 
 fn reviews_are_own(before: State, after: State, actor: Actor) -> Bool {
   after.reviews.all_changes(before.reviews, (id, old_review, new_review) => {
-    if new_review is none and actor.is_moderator and is_logged(before, after, id) { return true }
+    if new_review is none
+        and actor.is_moderator
+        and is_logged(before, after, id, action => action is :removed_review(_)) {
+      return true
+    }
+
     (old_review is none or old_review?.author_id == actor.id)
       and (new_review is none or new_review?.author_id == actor.id)
   })
@@ -125,7 +134,10 @@ fn ties_are_own(before: State, after: State, actor: Actor) -> Bool {
 
 fn ties_stay(before: State, after: State, actor: Actor) -> Bool {
   after.ties.all_changes(before.ties, (id, old_tie, new_tie) => {
-    old_tie is none or (new_tie is none and actor.is_moderator and is_logged(before, after, id))
+    old_tie is none
+      or (new_tie is none
+        and actor.is_moderator
+        and is_logged(before, after, id, action => action is :removed_tie(_)))
   })
 }
 
@@ -142,7 +154,8 @@ fn requests_are_own(before: State, after: State, actor: Actor) -> Bool {
 fn new_makers_are_logged(before: State, after: State) -> Bool {
   after.products.all_changes(before.products, (id, old_product, new_product) => {
     (some(previous), some(product)) = (old_product, new_product) else return true
-    previous.maker_id == product.maker_id or is_logged(before, after, id)
+    previous.maker_id == product.maker_id
+      or is_logged(before, after, id, action => action is :changed_maker(_))
   })
 }
 
@@ -153,8 +166,42 @@ fn log_only_grows(before: State, after: State, actor: Actor) -> Bool {
   })
 }
 
-fn is_logged(before: State, after: State, subject_id: Str) -> Bool {
-  after.log.count_under(subject_id) > before.log.count_under(subject_id)
+// Whether this change adds an entry of that kind. `log_is_true` sees to what the entry says.
+fn is_logged(before: State, after: State, subject_id: Str, is_kind: fn(Action) -> Bool) -> Bool {
+  after.log.all()
+    .under(subject_id)
+    .to_list()
+    .any(((key, entry)) => not before.log.has(key) and is_kind(entry.action))
+}
+
+fn log_is_true(before: State, after: State) -> Bool {
+  after.log.all_changes(before.log, (key, _, new_entry) => {
+    entry = new_entry else return true
+    has_happened(before, after, key.0, entry.action)
+  })
+}
+
+// Whether this change did to that tie, review or product just what the action says.
+fn has_happened(before: State, after: State, id: Str, action: Action) -> Bool {
+  match action {
+    :removed_tie(logged) => before.ties.get(id) is some(tie)
+      and not after.ties.has(id)
+      and logged.member_id == tie.member_id
+      and logged.kind == tie.kind
+      and logged.period == tie.period
+      and before.makers.get(tie.maker_id)?.name == logged.maker
+    :removed_review(logged) => before.reviews.get(id) is some(review)
+      and not after.reviews.has(id)
+      and logged.member_id == review.author_id
+      and logged.stars == review.stars
+      and before.products.get(review.product_id)?.name == logged.product
+    :changed_maker(logged) => before.products.get(id) is some(previous)
+      and after.products.get(id) is some(product)
+      and product.maker_id != previous.maker_id
+      and logged.product == product.name
+      and before.makers.get(previous.maker_id)?.name == logged.from
+      and after.makers.get(product.maker_id)?.name == logged.to
+  }
 }
 
 // ## References

@@ -16,16 +16,33 @@ fn sample_state() -> State {
   sample
 }
 
-fn entry_by(moderator_id: Str, on: Str = today) -> LogEntry {
-  action = Action.changed_maker(ChangedMaker { product: "Red", from: "Acme", to: "Cog" })
+// What the log should say about removing Ann's tie or her review, or about moving Red to Cog.
+const anns_tie = RemovedTie {
+  member_id: "ann",
+  maker: "Cog",
+  kind: :gift,
+  period: tie_of("ann", today).period,
+  reason: "A slip.",
+}
+
+const anns_review = RemovedReview { member_id: "ann", product: "Red", stars: 5, reason: "Spam." }
+const move_to_cog = ChangedMaker { product: "Red", from: "Acme", to: "Cog" }
+
+table true_action(subject_id: Str) -> Action {
+  "tie"   => :removed_tie(anns_tie)
+  "ann's" => :removed_review(anns_review)
+  else    => :changed_maker(move_to_cog)
+}
+
+fn entry_by(moderator_id: Str, on: Str = today, action: Action = true_action("tie")) -> LogEntry {
   LogEntry { moderator_id, on: day(on), action }
 }
 
-// Whether the rules allow the edit, when the user also logs something about `subject_id`.
+// Whether the rules allow the edit, when the user also logs what befits `subject_id`.
 fn is_allowed_if_logged(user_id: Str, subject_id: Str, make_edit: fn(edit State)) -> Bool {
   is_allowed(user_id, db => {
     make_edit(edit db)
-    db.log.put((subject_id, "new"), entry_by(user_id))
+    db.log.put((subject_id, "new"), entry_by(user_id, action: true_action(subject_id)))
   })
 }
 
@@ -49,14 +66,18 @@ fn switch_by(maker_id: Str, name: Name = "Red") -> Product {
   Product { name, maker_id, category: :switch, color: :red, summary: "" }
 }
 
-// Returns whether the rules let this user make this edit. The moderator's id is "mod".
 fn is_allowed(user_id: Str, make_edit: fn(edit State)) -> Bool {
+  broken_rule(user_id, make_edit) is none
+}
+
+// The first rule that this user would break by this edit. The moderator's id is "mod".
+fn broken_rule(user_id: Str, make_edit: fn(edit State)) -> Text? {
   before = sample_state()
   role = if user_id == "mod" { Role.moderator } else { Role.member }
   var after = copy before, tx = saved_state.fake_tx(user_id, day(today).start_of_day(), role.rank())
   make_edit(edit after)
   saved_state.run_rules(before, after, edit tx)
-  tx.broken_rule is none
+  tx.broken_rule.map(broken => "{broken.text()}")
 }
 
 test "only a moderator can set someone else's name" {
@@ -127,21 +148,91 @@ test "a moderator can take down a review if they log that, and can't edit it eve
   expect is_allowed_if_logged("mod", "ann's", db => db.reviews.remove("ann's"))
   expect not is_allowed_if_logged("bo", "ann's", db => db.reviews.remove("ann's"))
   edited = review_by("ann", "2026-01-01", ["2026-02-02", today])
-  expect not is_allowed_if_logged("mod", "ann's", db => db.reviews.put("ann's", edited))
+  expect broken_rule("mod", db => {
+    db.reviews.put("ann's", edited)
+    db.log.put(("ann's", "new"), entry_by("mod", action: true_action("ann's")))
+  }) == "a review is its author's, unless a moderator takes it down and logs that"
 }
 
 test "removing a tie or changing a product's maker is logged" {
-  expect not is_allowed_if_logged("mod", "something else", db => db.ties.remove("tie"))
+  expect broken_rule("mod", db => {
+    db.ties.remove("tie")
+    db.log.put(("something else", "new"), entry_by("mod"))
+  }) == "nobody can change a tie, and only a moderator can remove one and log that"
+
   expect not is_allowed("mod", db => db.products.put("red", switch_by("cog")))
   expect is_allowed_if_logged("mod", "red", db => db.products.put("red", switch_by("cog")))
 }
 
 test "the log is only added to, by a moderator in their own name" {
-  expect not is_allowed("mod", db => db.log.remove(("old tie", "1")))
-  expect not is_allowed("mod", db => db.log.put(("old tie", "1"), entry_by("mod")))
-  expect not is_allowed("ann", db => db.log.put(("tie", "2"), entry_by("ann")))
+  rule = "the log is only added to, by a moderator in their own name"
+  expect broken_rule("mod", db => db.log.remove(("old tie", "1"))) == rule
+  expect broken_rule("mod", db => db.log.put(("old tie", "1"), entry_by("mod"))) == rule
+  expect broken_rule("ann", db => db.log.put(("tie", "2"), entry_by("ann"))) == rule
   forged = each(entry_by("ann"), entry_by("mod", "2020-01-01"))
-  expect not is_allowed("mod", db => db.log.put(("tie", "2"), forged))
+  expect broken_rule("mod", db => db.log.put(("tie", "2"), forged)) == rule
+}
+
+// Removes the tie or the review, or moves the product.
+fn moderate(edit db: State, subject_id: Str) {
+  match subject_id {
+    "tie" => db.ties.remove("tie")
+    "ann's" => db.reviews.remove("ann's")
+    else => db.products.put("red", switch_by("cog"))
+  }
+}
+
+test "an entry of another kind doesn't do" {
+  (subject, logged) = (each("tie", "ann's", "red"), each("tie", "ann's", "red"))
+  broken = broken_rule("mod", db => {
+    moderate(edit db, subject)
+    db.log.put((subject, "new"), entry_by("mod", action: true_action(logged)))
+  })
+
+  expect (broken is none) == (subject == logged)
+  expect broken != truth  // It's refused for what's missing, even before that rule is tried.
+}
+
+test "an earlier entry doesn't do for a second change of maker" {
+  var before = sample_state()
+  before.log.insert(("red", "1"), entry_by("mod", action: true_action("red")))
+  var after = copy before
+  moderate(edit after, "red")
+  expect not new_makers_are_logged(before, after)
+}
+
+const truth = "a log entry says just what its change did"
+
+test "an entry can't get any of its facts wrong" {
+  (subject, action) = each(
+    ("tie", Action.removed_tie(RemovedTie { ..anns_tie, member_id: "bo" })),
+    ("tie", Action.removed_tie(RemovedTie { ..anns_tie, maker: "Acme" })),
+    ("tie", Action.removed_tie(RemovedTie { ..anns_tie, kind: :paid_work })),
+    ("tie", Action.removed_tie(RemovedTie { ..anns_tie, period: anns_tie.period.reach() })),
+    ("ann's", Action.removed_review(RemovedReview { ..anns_review, member_id: "bo" })),
+    ("ann's", Action.removed_review(RemovedReview { ..anns_review, product: "Blue" })),
+    ("ann's", Action.removed_review(RemovedReview { ..anns_review, stars: 1 })),
+    ("red", Action.changed_maker(ChangedMaker { ..move_to_cog, product: "Blue" })),
+    ("red", Action.changed_maker(ChangedMaker { ..move_to_cog, from: "Cog" })),
+    ("red", Action.changed_maker(ChangedMaker { ..move_to_cog, to: "Acme" })),
+  )
+
+  expect broken_rule("mod", db => {
+    moderate(edit db, subject)
+    db.log.put((subject, "new"), entry_by("mod", action: action))
+  }) == truth
+}
+
+test "an entry can't tell of something that didn't happen" {
+  (subject, action) = each(
+    ("tie", true_action("tie")),
+    ("ann's", true_action("ann's")),
+    ("red", Action.changed_maker(ChangedMaker { ..move_to_cog, to: "Acme" })),
+    ("nothing", true_action("tie")),
+  )
+
+  expect broken_rule("mod", db => db.log.put((subject, "new"), entry_by("mod", action: action)))
+    == truth
 }
 
 fn request_by(owner: Str) -> Private<Request> { Private(owner, Request { reason: "A slip." }) }
