@@ -24,7 +24,7 @@ pub data Board { standings: List<Standing>, drops: List<Standing> }
 
 // Ranks one category, or else everything.
 export query board(db: State, category: Category?) -> Board by anyone {
-  claim if db.has_every_maker() { succeeds }
+  claim if db.is_whole() { succeeds }
   claim if succeeds { is_ranking(result.standings, db, category) }
   claim if succeeds { are_the_drops(result.drops, result.standings) }
 
@@ -34,7 +34,7 @@ export query board(db: State, category: Category?) -> Board by anyone {
 }
 
 pub fn standings(db: State, category: Category?) -> List<Standing> {
-  claim if db.has_every_maker() { succeeds }
+  claim if db.is_whole() { succeeds }
   claim if succeeds { is_ranking(result, db, category) }
 
   products = db.products.all()

@@ -15,14 +15,14 @@ pub fn content_of(id: Str, review: Review) -> ReviewContent {
 }
 
 export mutation write(
-  user: User,
+  _: User,
   edit db: State,
   edit tx: Tx,
   product_id: Text,
   opinion: Opinion,
 ) -> Text {
   product = access.product(db, product_id)
-  if db.reviews.find(it => it.product_and_author, (product_id, user.id)) is not none {
+  if db.reviews.find(it => it.product_and_author, (product_id, tx.user_id)) is not none {
     fail calls.invalid("You've already reviewed {product.name}. You can edit that review.")
   }
 

@@ -16,10 +16,15 @@ pub State is saved_state.Stored {
       today: time.date(tx.now),
     }
 
-    tx.guard_rule(
+    // A visitor's id is "", which the rules below would take for a member's. This is only checked,
+    // since a proof doesn't know that a member has any other id.
+    tx.guard_rule("a visitor can change nothing", actor.id != "" or is_unchanged(before, after))
+
+    kept_names = tx.keeps_rule(
       "only a moderator can set someone else's name",
       names_are_own(before, after, actor),
     )
+    proved require kept_names
 
     kept_catalog = tx.keeps_rule(
       "only a moderator can change the catalog",
@@ -72,11 +77,27 @@ pub State is saved_state.Stored {
     proved require kept_truth
   }
 
-  // Nothing refers to a row that isn't there.
+  // These are true of all the rows, so a new release also tests the ones that it starts with.
   fn invariants(before: State, after: State, edit checks: saved_state.Checks) {
-    checks.guard_rule("every product and tie has a maker", makers_exist(before, after))
-    checks.guard_rule("every review has a product", products_exist(before, after))
-    checks.guard_rule("every request has a tie", ties_exist(before, after))
+    (has_makers, has_products) = (makers_exist(before, after), products_exist(before, after))
+    kept_makers = checks.keeps_rule("every product and tie has a maker", has_makers)
+    proved require kept_makers
+
+    kept_products = checks.keeps_rule("every review has a product", has_products)
+    proved require kept_products
+
+    kept_ties = checks.keeps_rule("every request has a tie", ties_exist(before, after))
+    proved require kept_ties
+
+    kept_votes = checks.keeps_rule(
+      "a member has at most one review of a product",
+      reviews_are_single(before, after),
+    )
+    proved require kept_votes
+
+    proved require if before.is_whole() and checks.have_passed() and has_makers and has_products {
+      after.is_whole()
+    }
   }
 }
 
@@ -84,6 +105,17 @@ pub State is saved_state.Stored {
 data Actor { id: Text, is_moderator: Bool, today: Date }
 
 // ## Who may change what
+
+fn is_unchanged(before: State, after: State) -> Bool {
+  State { names, makers, products, reviews, ties, requests, log } = after
+  names.all_changes(before.names, (_, _, _) => false)
+    and makers.all_changes(before.makers, (_, _, _) => false)
+    and products.all_changes(before.products, (_, _, _) => false)
+    and reviews.all_changes(before.reviews, (_, _, _) => false)
+    and ties.all_changes(before.ties, (_, _, _) => false)
+    and requests.all_changes(before.requests, (_, _, _) => false)
+    and log.all_changes(before.log, (_, _, _) => false)
+}
 
 fn names_are_own(before: State, after: State, actor: Actor) -> Bool {
   after.names.all_changes(before.names, (id, _, _) => id == actor.id or actor.is_moderator)
@@ -123,6 +155,14 @@ fn is_edit_on(today: Date, previous: Review, edited: Review) -> Bool {
     and (edited.written_on == today or edited.edited_on.has(today))
     and previous.edited_on.all(day => edited.edited_on.has(day))
     and edited.edited_on.all(day => day == today or previous.edited_on.has(day))
+}
+
+fn reviews_are_single(before: State, after: State) -> Bool {
+  after.reviews.all_new_values(
+    before.reviews,
+    review => (review.product_id, review.author_id),
+    key => after.reviews.count_by(it => it.product_and_author, key) <= 1,
+  )
 }
 
 fn ties_are_own(before: State, after: State, actor: Actor) -> Bool {
@@ -207,11 +247,20 @@ fn has_happened(before: State, after: State, id: Str, action: Action) -> Bool {
 // ## References
 // One can be broken from either end, by saving a row or by removing what it refers to.
 
-pub spec fn State.has_every_maker(self) -> Bool {
-  every id: Text {
+// Nothing refers to a row that isn't there. The screens rely on this to find a name for each id.
+pub spec fn State.is_whole(self) -> Bool {
+  (every id: Text {
     if @products.row(id) is some(product) { @makers.row(product.maker_id) is not none }
-  }
+  })
+    and (every id: Text {
+      if @ties.row(id) is some(tie) { @makers.row(tie.maker_id) is not none }
+    })
+    and every id: Text {
+      if @reviews.row(id) is some(review) { @products.row(review.product_id) is not none }
+    }
 }
+
+pub proof fn new_state_is_whole() { claim State {}.is_whole() }
 
 fn makers_exist(before: State, after: State) -> Bool {
   State { makers, products, ties, .. } = after

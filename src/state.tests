@@ -80,6 +80,14 @@ fn broken_rule(user_id: Str, make_edit: fn(edit State)) -> Text? {
   tx.broken_rule.map(broken => "{broken.text()}")
 }
 
+test "a visitor can change nothing, even in their own empty name" {
+  rule = "a visitor can change nothing"
+  expect broken_rule("", db => db.names.put("", "Nobody")) == rule
+  expect broken_rule("", db => db.reviews.put("new", review_by("", today))) == rule
+  expect broken_rule("", db => db.ties.put("new", tie_of("", today))) == rule
+  expect is_allowed("", _ => {})
+}
+
 test "only a moderator can set someone else's name" {
   expect is_allowed(each("ann", "mod"), db => db.names.put("ann", "Ann"))
   expect not is_allowed("bo", db => db.names.put("ann", "Ann"))
@@ -104,6 +112,17 @@ test "only its author can write, edit or delete a review" {
   expect is_allowed(user, db => db.reviews.put("ann's", edited)) == (user == "ann")
   expect is_allowed(user, db => db.reviews.remove("ann's")) == (user == "ann")
   expect not is_allowed(user, db => db.reviews.put("ann's", Review { ..edited, author_id: "bo" }))
+}
+
+test "a member has at most one review of a product" {
+  expect broken_rule("ann", db => db.reviews.put("second", review_by("ann", today)))
+    == "a member has at most one review of a product"
+}
+
+test "an edit can't move a review to another product" {
+  edited = review_by("ann", "2026-01-01", ["2026-02-02", today])
+  expect broken_rule("ann", db => db.reviews.put("ann's", Review { ..edited, product_id: "blue" }))
+    == "a review keeps every day on which it was written or edited"
 }
 
 test "a new review is dated today" {
