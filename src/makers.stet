@@ -75,6 +75,7 @@ fn summary(db: State, maker: Named) -> Summary {
 pub data MakerPage { summary: Summary, standings: List<Standing>, ties: List<ShownTie> }
 
 export query page(db: State, id: Text) -> MakerPage by anyone {
+  claim if db.is_whole() { succeeds == (db.makers.row(id) is not none) }
   claim if succeeds { result.summary.id == id and result.summary.is_right(db) }
   claim if succeeds {
     is_permutation(result.standings.map(it => it.id), products_of(db, id).map(row => row.0))

@@ -10,6 +10,11 @@ import ./state { Action, LogEntry, Reason, RemovedReview, RemovedTie, State }
 
 // A tie never changes, so its id is all that the moderator has to have seen.
 export mutation remove_tie(_: Staff, edit db: State, edit tx: Tx, id: Text, reason: Reason) {
+  claim if (old db).is_whole() { succeeds == (old db.ties.row(id) is not none) }
+  claim if succeeds {
+    db.ties.row(id) is none and db.ties.differs_only_at(old db.ties, id)
+  }
+
   tie = access.tie(db, id)
   db.ties.remove(id)
   db.requests.remove(id)

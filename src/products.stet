@@ -10,6 +10,7 @@ import ./state { State }
 pub data ProductPage { standing: Standing, summary: Text, reviews: List<ShownReview> }
 
 export query page(db: State, id: Text) -> ProductPage by anyone {
+  claim if db.is_whole() { succeeds == (db.products.row(id) is not none) }
   claim if succeeds {
     result.standing.id == id and result.standing.is_right(db, none)
   }

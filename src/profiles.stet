@@ -9,6 +9,7 @@ import ./state { State }
 pub data Profile { name: Text, ties: List<ShownTie>, reviews: List<ShownReview>, today: Date }
 
 export query page(db: State, now: Now, id: Text) -> Profile by anyone {
+  claim if db.is_whole() { succeeds == (db.names.row(id) is not none) }
   claim if succeeds {
     are_shown(result.reviews, db, db.reviews.entries().filter(row => row.1.author_id == id))
   }

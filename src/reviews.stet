@@ -3,6 +3,7 @@ import calls { Edit, Seen }
 import time
 import server/backend { Tx, User }
 import ./access
+import ./marks { is_tied }
 import ./state { Review, ReviewText, Stars, State }
 
 pub data Opinion { stars: Stars, text: ReviewText }
@@ -21,6 +22,19 @@ export mutation write(
   product_id: Text,
   opinion: Opinion,
 ) -> Text {
+  spec is_first = every (_, other) in (old db).reviews.entries() {
+    other.product_id != product_id or other.author_id != (old tx).user_id
+  }
+
+  claim succeeds == (db.products.row(product_id) is not none and is_first)
+  claim if succeeds {
+    db.reviews.differs_only_at(old db.reviews, result)
+      and db.reviews.row(result) is some(review)
+      and review.product_id == product_id
+      and review.stars == opinion.stars
+      and review.text == opinion.text
+  }
+
   product = access.product(db, product_id)
   if db.reviews.find(it => it.product_and_author, (product_id, tx.user_id)) is not none {
     fail calls.invalid("You've already reviewed {product.name}. You can edit that review.")
@@ -46,6 +60,18 @@ export mutation change(
   id: Text,
   change: Edit<Opinion>,
 ) -> Opinion {
+  claim if succeeds {
+    db.reviews.differs_only_at(old db.reviews, id)
+      and db.reviews.row(id) is some(review)
+      and review.stars == result.stars
+      and review.text == result.text
+  }
+
+  // Nobody can edit their way out of a mark.
+  claim if old db.reviews.row(id) is some(before) and is_tied(old db, before) {
+    db.reviews.row(id) is some(after) and is_tied(db, after)
+  }
+
   var review = access.own_review(db, user, id)
   opinion = change.over(content_of(id, review).opinion)
 

@@ -54,12 +54,18 @@ pub fn tie_list(db: State, rows: [(Text, Tie)]) -> List<ShownTie> {
 
 // The newest review comes first.
 pub fn review_list(db: State, rows: [(Text, Review)]) -> List<ShownReview> {
+  claim if db.is_whole()
+      and every (_, saved) in rows { db.products.row(saved.product_id) is not none } {
+    succeeds
+  }
+
   claim if succeeds { are_shown(result, db, rows) }
 
   rows.map(((id, saved)) => review(db, id, saved)).reversed()
 }
 
 fn review(db: State, id: Str, saved: Review) -> ShownReview {
+  claim if db.is_whole() and db.products.row(saved.product_id) is not none { succeeds }
   claim if succeeds { result.shows(db, id, saved) }
 
   product = access.product(db, saved.product_id)

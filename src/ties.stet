@@ -23,6 +23,23 @@ pub data Declaration {
 }
 
 export mutation declare(user: User, edit db: State, edit tx: Tx, declaration: Declaration) -> Text {
+  // Its dates may be any from 1970 to today. Only a repeat or the day's limit stands in its way.
+  claim if db.makers.row(declaration.maker_id) is not none
+      and declaration.first_day.year >= 1970
+      and declaration.first_day
+        <= (declaration.last_day else declaration.first_day)
+        <= time.date(tx.now)
+      and (old db).ties.entries()
+          .count(row => row.1.member_id == user.id and row.1.declared_on == time.date(tx.now))
+        < 50
+      and every (_, other) in (old db).ties.entries() {
+        other.member_id != user.id
+          or other.maker_id != declaration.maker_id
+          or other.period.first != declaration.first_day
+      } {
+    succeeds
+  }
+
   claim if succeeds {
     db.ties.row(result) is some(tie)
       and tie.member_id == tx.user_id
@@ -45,7 +62,7 @@ export mutation declare(user: User, edit db: State, edit tx: Tx, declaration: De
   period = checked_period(first_day, last_day else first_day, today)
   tie = Tie { member_id: tx.user_id, maker_id, kind, period, note, declared_on: today }
 
-  earlier = db.ties.all_with_key(it => it.member, user.id).values()
+  earlier = lookups.ties_of(db, user.id).map(row => row.1)
   if earlier.any(other => tie == Tie { ..other, declared_on: today }) {
     fail calls.invalid("You've already declared that tie.")
   }
