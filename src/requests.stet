@@ -4,13 +4,14 @@ import calls { Seen }
 import server/backend { Staff, User }
 import server/private_rows { Private }
 import ./access
+import ./lookups
 import ./shown { ShownTie }
 import ./state { Reason, Request, State }
 
 pub data ShownRequest { tie: ShownTie, reason: Reason, answer: Reason? }
 
 export query mine(user: User, db: State) -> List<ShownRequest> {
-  db.ties.all_with_key(it => it.member, user.id).keys().filter_map(id => request(db, user, id))
+  lookups.ties_of(db, user.id).map(((id, _)) => request(db, user, id)).filter_map(it => it)
 }
 
 export query waiting(staff: Staff, db: State) -> List<ShownRequest> {
