@@ -23,6 +23,16 @@ test "a tie marks its anniversaries, and not a day further" {
   expect not marks(tie, review_on("ann", each("2026-06-14", "2028-06-16")), "acme")
 }
 
+test "the year is counted from the tie, even around a leap day" {
+  leap_tie = tie_on("ann", "acme", "2028-02-29")
+  expect marks(leap_tie, review_on("ann", each("2027-02-28", "2029-02-28")), "acme")
+  expect not marks(leap_tie, review_on("ann", each("2027-02-27", "2029-03-01")), "acme")
+
+  leap_review = review_on("ann", "2028-02-29")
+  expect marks(tie_on("ann", "acme", each("2027-03-01", "2029-02-28")), leap_review, "acme")
+  expect not marks(tie_on("ann", "acme", each("2027-02-28", "2029-03-01")), leap_review, "acme")
+}
+
 test "a job marks all of its time, and a year on either side" {
   job = tie_on("ann", "acme", "2024-01-10", last: "2029-10-01")
   expect marks(job, review_on("ann", each("2023-01-10", "2027-01-01", "2030-10-01")), "acme")

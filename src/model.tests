@@ -1,18 +1,28 @@
-// Compares the ranking with a slow, plain version that's written from the brief, and shares no code
-// with it.
+// Compares what visitors get with a slow, plain version that's written from the brief, and shares
+// no code with it.
 import time { Date }
 import ../share/period { Period }
+import ../share/vocabulary { Category }
+import ./makers
+import ./products
 import ./rankings
+import ./shown { ShownReview }
 import ./state { Maker, Name, Product, Review, Stars, State, Tie }
 
-type Who = ann | bo | cy
+type Who = ann | bo | cy | di
 
-table Part | title: Name | maker: Text {
-  red      | "Red"       | "acme"
-  blue     | "Blue"      | "acme"
-  caps     | "Caps"      | "bolt"
-  clicky   | "Clicky"    | "bolt"
+// Their ids aren't in the order of their names, and both kinds have several makers.
+table Part | title: Name | maker: Text | category: Category {
+  red      | "Red"       | "acme"      | :switch
+  blue     | "Blue"      | "acme"      | :switch
+  caps     | "Caps"      | "bolt"      | :keycaps
+  clicky   | "Clicky"    | "bolt"      | :switch
+  tall     | "artisan"   | "acme"      | :keycaps
+  flat     | "Wafer"     | "cog"       | :keycaps
+  heavy    | "Anvil"     | "cog"       | :switch
 }
+
+const maker_ids: List<Text> = ["acme", "bolt", "cog", "dud"]  // Dud makes nothing.
 
 // With so few days, many pairs are exactly a year apart, or a year and a day.
 data Day { year: Year, day: DayOfJune }
@@ -30,57 +40,139 @@ fn ends(favor: Favor) -> (Day, Day) {
   if number(other) < number(favor.on) { (other, favor.on) } else { (favor.on, other) }
 }
 
-fn is_independent(review: Written, favors: [Favor]) -> Bool {
-  for favor in favors {
-    if favor.who != review.who or favor.part.maker != review.part.maker { continue }
-    (first, last) = ends(favor)
-    for day in [review.on, review.edited else review.on] {
-      if number(first) - 100 <= number(day) <= number(last) + 100 { return false }
+// ## The plain version
+
+fn is_marked_by(review: Written, favor: Favor) -> Bool {
+  (first, last) = ends(favor)
+  favor.who == review.who
+    and favor.part.maker == review.part.maker
+    and [review.on, review.edited else review.on].any(
+      day => number(first) - 100 <= number(day) <= number(last) + 100
+    )
+}
+
+fn independent(reviews: [Written], favors: [Favor]) -> List<Written> {
+  reviews.filter(review => not favors.any(favor => is_marked_by(review, favor)))
+}
+
+fn hundredths(reviews: [Written]) -> Int? {
+  if reviews.is_empty() { return none }
+  (100.0 * F64(reviews.sum(review => Int(review.stars))) / F64(reviews.size)).round().to_int()
+}
+
+fn rating(reviews: [Written], part: Part) -> Int? {
+  hundredths(reviews.filter(review => review.part == part))
+}
+
+fn place(reviews: [Written], part: Part, rivals: [Part]) -> Int? {
+  best_first = rivals.filter_map(other => rating(reviews, other)).sorted().reversed()
+  1 + (try best_first.find(try rating(reviews, part)))
+}
+
+fn places_lost(reviews: [Written], favors: [Favor], part: Part, rivals: [Part]) -> Int? {
+  (try place(independent(reviews, favors), part, rivals)) - (try place(reviews, part, rivals))
+}
+
+// ## Comparing them
+
+test "a club agrees with the plain version" (drafts: List<Written>, favors: List<Favor>) {
+  expect_agreement(drafts, favors)
+}
+
+// Generated lists are mostly short, and products only overtake each other in a busy club.
+test "a busy club agrees with the plain version" (drafts: [Written; 40], favors: [Favor; 5]) {
+  expect_agreement(drafts, favors)
+}
+
+fn expect_agreement(drafts: [Written], favors: [Favor]) {
+  reviews = Map.of(drafts, review => ((review.who, review.part), review)).values()
+  db = saved(reviews, favors)
+  for category in [none, some(Category.switch), some(Category.keycaps)] {
+    expect_board(db, category, reviews, favors)
+  }
+
+  expect_makers(db, reviews, favors)
+  for part in Part.all {
+    page = products.page(db, part.name)
+    expect rankings.board(db, none).standings.has(page.standing)
+    expect_marks(page.reviews, reviews.filter(review => review.part == part), favors)
+  }
+}
+
+fn expect_board(db: State, category: Category?, reviews: [Written], favors: [Favor]) {
+  board = rankings.board(db, category)
+  rivals = Part.all.filter(part => (category else part.category) == part.category)
+  best_first = rivals.sorted_by(part => (-(rating(reviews, part) else 0), part.title.lower_ascii()))
+  expect board.standings.map(it => it.id) == best_first.map(part => Text(part.name))
+
+  for i, part in best_first {
+    standing = board.standings[i]
+    expect standing.maker.id == part.maker
+    expect standing.places_lost == places_lost(reviews, favors, part, rivals)
+    for (score, counted) in [
+      (standing.all, reviews),
+      (standing.independent, independent(reviews, favors)),
+    ] {
+      expect score.count == counted.count(review => review.part == part)
+      expect score.rating?.units == rating(counted, part)
+      expect score.place == place(counted, part, rivals)
     }
   }
 
-  true
+  // Equal falls stay in the ranking's order.
+  var drops = List<Text>()
+  for fall in reverse 1..rivals.size {
+    for part in best_first {
+      if places_lost(reviews, favors, part, rivals) == fall { drops.push(part.name) }
+    }
+  }
+
+  expect board.drops.map(it => it.id) == drops
 }
 
-fn hundredths(reviews: [Written], part: Part) -> Int? {
-  stars = reviews.filter(review => review.part == part).map(review => Int(review.stars))
-  if stars.is_empty() {
-    none
-  } else {
-    (100.0 * F64(stars.sum()) / F64(stars.size)).round().to_int()
+fn expect_makers(db: State, reviews: [Written], favors: [Favor]) {
+  summaries = makers.summaries(db)
+  expect summaries.map(it => it.id) == maker_ids
+  for summary in summaries {
+    own = reviews.filter(review => review.part.maker == summary.id)
+    marked = own.filter(review => not independent(own, favors).has(review))
+    expect summary.products == Part.all.count(part => part.maker == summary.id)
+    expect (summary.reviews, summary.marked) == (own.size, marked.size)
+    expect summary.marked_average?.units == hundredths(marked)
+    expect summary.independent_average?.units == hundredths(independent(own, favors))
+    expect summary.tied_members
+      == Who.all.count(who => favors.any(it => it.who == who and it.part.maker == summary.id))
+
+    page = makers.page(db, summary.id)
+    expect page.summary == summary
+    expect page.standings
+      == rankings.board(db, none).standings.filter(it => it.maker.id == summary.id)
+    expect page.ties.size == favors.count(favor => favor.part.maker == summary.id)
   }
 }
 
-fn place(reviews: [Written], part: Part) -> Int? {
-  best_first = Part.all.filter_map(other => hundredths(reviews, other)).sorted().reversed()
-  1 + (try best_first.find(try hundredths(reviews, part)))
-}
-
-test "the ranking agrees with the plain version" (drafts: List<Written>, favors: List<Favor>) {
-  everyones = Map.of(drafts, review => ((review.who, review.part), review)).values()
-  independent = everyones.filter(review => is_independent(review, favors))
-
-  standings = rankings.standings(saved(everyones, favors), none)
-  expect standings.size == Part.all.size
-  for standing in standings {
-    part = Part.from_name(standing.id) else never
-    for (score, reviews) in [(standing.all, everyones), (standing.independent, independent)] {
-      expect score.count == reviews.count(review => review.part == part)
-      expect score.rating?.units == hundredths(reviews, part)
-      expect score.place == place(reviews, part)
+fn expect_marks(shown: [ShownReview], reviews: [Written], favors: [Favor]) {
+  expect shown.size == reviews.size
+  for review in reviews {
+    card = shown.first_where(it => it.author.id == review.who.name) else panic("it isn't shown")
+    var tie_ids = List<Text>()
+    for i, favor in favors {
+      if is_marked_by(review, favor) { tie_ids.push("{i}") }
     }
+
+    expect card.is_marked == not tie_ids.is_empty()
+    expect card.marked_by.map(tie => tie.id).sorted() == tie_ids.sorted()
   }
 }
 
 fn saved(reviews: [Written], favors: [Favor]) -> State {
   var db = State {}
-  db.makers.put("acme", Maker { name: "Acme" })
-  db.makers.put("bolt", Maker { name: "Bolt" })
+  for id in maker_ids { db.makers.put(id, Maker { name: Name.of(id) else never }) }
   for part in Part.all {
     db.products.put(part.name, Product {
       name: part.title,
       maker_id: part.maker,
-      category: :switch,
+      category: part.category,
       color: :red,
       summary: "",
     })
