@@ -1,0 +1,202 @@
+// Plays generated histories on the real server, and after each step compares what a visitor reads
+// with a plain record. That covers what the proofs take as given: who is calling, what day it is,
+// and what's read back after a crash.
+import calls { Edit, Seen }
+import time { Date }
+import server/scenarios { Call, TestClient, anonymous, kill, start }
+import ./account { joined, signed_in }
+import ./catalog { Details, listed, listing }
+import ./club { skip_to }
+import ./main { play }
+import ./reviews { Opinion, ReviewContent }
+import ./state { Stars }
+import ./ties { Declaration }
+import ./moderation
+import ./products
+
+type Who = ann | bo | admin
+type Part = red | blue
+type Firm = acme | bolt
+
+// A tie's day is given from today, so that many are a year from a review, or a year and a day.
+type Offset = Int where -1 <= it <= 1
+
+// A `Pick` chooses among the reviews or the ties that there are.
+type Pick = Int where 0 <= it <= 3
+
+type Step =
+  | write(Who, Part, Stars)
+  | change(Who, Pick, Stars)
+  | delete(Who, Pick)
+  | take_down(Who, Pick)
+  | declare(Who, Firm, years: Offset, days: Offset)
+  | remove_tie(Who, Pick)
+  | change_maker(Who, Part, Firm)
+  | next_day
+  | next_year
+  | crash
+
+// Every day is in June, and is written as a number in which a year is 100.
+data PlainReview { id: Text, who: Who, part: Part, stars: Stars, days: List<Int> }
+data PlainTie { id: Text, who: Who, firm: Firm, day: Int }
+
+data World {
+  today: Int = 2027_05,
+  clients: List<TestClient>,
+  firm_ids: List<Text>,
+  part_ids: List<Text>,
+  makers: List<Firm> = [:acme, :acme],
+  reviews: List<PlainReview> = [],
+  ties: List<PlainTie> = [],
+  log_size: Int = 0,
+}
+
+fn date(day: Int) -> Date { Date.of(day / 100, 6, day % 100) else never }
+fn opinion(stars: Stars) -> Opinion { Opinion { stars, text: "Words." } }
+
+fn PlainReview.seen(self) -> Seen<ReviewContent> {
+  Seen.of(ReviewContent { id: @id, opinion: opinion(@stars) })
+}
+
+fn picked(size: Int, pick: Pick) -> Int? {
+  if size > 0 { some(pick % size) } else { none }
+}
+
+test "the server agrees with a plain record, whatever happens" (steps: [Step; 20]) with scenarios {
+  set_time_limit(2m)
+  play(() => {
+    (_, _, admin) = (joined("ann"), joined("bo"), signed_in("admin"))
+    firm_ids = [
+      admin.send(Server.catalog.add_maker("Acme")),
+      admin.send(Server.catalog.add_maker("Bolt")),
+    ]
+    part_ids = [listed(admin, firm_ids[0], "Red"), listed(admin, firm_ids[0], "Blue")]
+    var world = World { clients: [], firm_ids, part_ids }
+    world.move_on(0)
+
+    // So that most later steps have something to act on.
+    world.play_step(:write(:ann, :red, 5))
+    world.play_step(:write(:bo, :red, 2))
+    for step in steps {
+      world.play_step(step)
+      world.expect_agreement()
+    }
+  })
+}
+
+fn World.move_on(edit self, days: Int) {
+  @today += days
+  skip_to("{date(@today)}")
+  @clients = Who.all.map(who => signed_in(who.name))
+}
+
+// Expects the call to work if it's allowed, and otherwise to be refused. Returns whether it was.
+fn works(call: Call, is_allowed: Bool) -> Bool {
+  status = call.send().status()
+  expect if is_allowed { status < 300 } else { 400 <= status < 500 }
+  is_allowed
+}
+
+fn World.play_step(edit self, step: Step) {
+  match step {
+    :write(who, part, stars) => {
+      (client, writing) =
+        (@clients[Int(who)], Server.reviews.write(@part_ids[Int(part)], opinion(stars)))
+      if @reviews.any(it => it.who == who and it.part == part) {
+        expect client.send(writing) fails e and e.kind is :invalid
+      } else {
+        @reviews.push(PlainReview { id: client.send(writing), who, part, stars, days: [@today] })
+      }
+    }
+    :change(who, pick, stars) => {
+      edit review = @reviews[picked(@reviews.size, pick) else return]
+      changing = Server.reviews.change(review.id, Edit.of(opinion(review.stars), opinion(stars)))
+      if works(@clients[Int(who)].new_call(changing), review.who == who) and stars != review.stars {
+        review.stars = stars
+        review.days.push(@today)
+      }
+    }
+    :delete(who, pick) => {
+      at = picked(@reviews.size, pick) else return
+      deleting = Server.reviews.delete(@reviews[at].seen())
+      if works(@clients[Int(who)].new_call(deleting), @reviews[at].who == who) {
+        @reviews.remove(at)
+      }
+    }
+    :take_down(who, pick) => {
+      at = picked(@reviews.size, pick) else return
+      taking_down = Server.moderation.take_down_review(@reviews[at].seen(), "Spam.")
+      if works(@clients[Int(who)].new_call(taking_down), who is :admin) {
+        @reviews.remove(at)
+        @log_size += 1
+      }
+    }
+    :declare(who, firm, years, days) => {
+      (client, day) = (@clients[Int(who)], @today + 100 * years + days)
+      declaring = Server.ties.declare(Declaration {
+        maker_id: @firm_ids[Int(firm)],
+        kind: :gift,
+        first_day: date(day),
+      })
+
+      if day > @today + 100
+          or @ties.any(it => it.who == who and it.firm == firm and it.day == day) {
+        expect client.send(declaring) fails e and e.kind is :invalid
+      } else {
+        @ties.push(PlainTie { id: client.send(declaring), who, firm, day })
+      }
+    }
+    :remove_tie(who, pick) => {
+      at = picked(@ties.size, pick) else return
+      removing = Server.moderation.remove_tie(@ties[at].id, "A slip.")
+      if works(@clients[Int(who)].new_call(removing), who is :admin) {
+        @ties.remove(at)
+        @log_size += 1
+      }
+    }
+    :change_maker(who, part, firm) => {
+      shown = listing(@clients[Int(Who.admin)], @part_ids[Int(part)])
+      moved = Details { ..shown.details, maker_id: @firm_ids[Int(firm)] }
+      moving = Server.catalog.edit_product(shown.id, Edit.of(shown.details, moved))
+      if works(@clients[Int(who)].new_call(moving), who is :admin) and @makers[Int(part)] != firm {
+        @makers[Int(part)] = firm
+        @log_size += 1
+      }
+    }
+    :next_day => @move_on(1)
+    :next_year => @move_on(100)
+    :crash => {
+      kill()
+      start([])
+    }
+  }
+}
+
+fn World.has_tie(self, who: Who, firm: Firm, day: Int) -> Bool {
+  @ties.any(tie => tie.who == who and tie.firm == firm and (tie.day - day).abs() <= 100)
+}
+
+fn World.is_marked(self, review: PlainReview) -> Bool {
+  review.days.any(day => @has_tie(review.who, @makers[Int(review.part)], day))
+}
+
+fn World.expect_agreement(self) {
+  visitor = anonymous()
+  expect visitor.send(Server.moderation.log()).size == @log_size
+  expect visitor.send(Server.ties.register()).map(it => it.id).sorted()
+    == @ties.map(it => it.id).sorted()
+
+  for part in Part.all {
+    page = visitor.send(Server.products.page(@part_ids[Int(part)]))
+    own = @reviews.filter(review => review.part == part).reversed()
+    expect page.reviews.map(it => (it.content.id, it.content.opinion.stars, it.is_marked))
+      == own.map(it => (it.id, it.stars, @is_marked(it)))
+    expect page.standing.all.count == own.size
+    expect page.standing.independent.count == own.count(review => not @is_marked(review))
+  }
+
+  for who in Who.all {
+    warning = Server.ties.reaches_today(@firm_ids[Int(Firm.acme)])
+    expect @clients[Int(who)].send(warning) == @has_tie(who, :acme, @today)
+  }
+}
