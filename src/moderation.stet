@@ -15,6 +15,14 @@ export mutation remove_tie(_: Staff, edit db: State, edit tx: Tx, id: Text, reas
     db.ties.row(id) is none and db.ties.differs_only_at(old db.ties, id)
   }
 
+  claim if succeeds {
+    any entry_id: Text {
+      old db.log.row((id, entry_id)) is none
+        and db.log.row((id, entry_id))?.action is some(:removed_tie(logged))
+        and logged.reason == reason
+    }
+  }
+
   tie = access.tie(db, id)
   db.ties.remove(id)
   db.requests.remove(id)
