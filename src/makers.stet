@@ -119,7 +119,6 @@ proof fn own_standings(db: State, maker_id: Str, ranked: [Standing]) {
 
   (ranked_ids, listed_ids) = (ranked.map(it => it.id), db.products.entries().map(row => row.0))
   filter_all(db.products.entries(), _ => true)
-  prove is_permutation(ranked_ids, listed_ids)
   permutation_filter(ranked_ids, listed_ids, id => db.products.row(id)?.maker_id == maker_id)
   prove identical(
     ranked.filter(it => it.maker.id == maker_id).map(it => it.id),

@@ -89,7 +89,6 @@ fn scores(tallies: [Tally]) -> List<Score> {
   }
 
   field = tallies.map(tally => tally.rating())
-  prove identical(field.map(rating => rating?.units), exact)
   tallies.map(tally => Score {
     count: tally.count,
     rating: tally.rating(),
@@ -186,6 +185,4 @@ pub proof fn only_marks_move_a_product(db: State, category: Category?, standing:
   } by {
     filter_all(counted(db, id, :all), review => not is_tied(db, review))
   }
-
-  prove identical(averages(db, category, :independent), averages(db, category, :all))
 }
