@@ -34,6 +34,7 @@ pub fn products_by(db: State, maker_id: Str) -> List<(Text, Product)> {
   found
 }
 
+// Two lists in the order of their ids are the same if they have the same rows.
 pub proof fn have_the_same_rows<V: Exact>(
   found: [(Text, V)],
   table: [(Text, V)],

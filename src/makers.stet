@@ -110,6 +110,7 @@ spec fn reviews_of(db: State, maker_id: Str, counting: Counting) -> [Review] {
   products_of(db, maker_id).flat_map(row => counted(db, row.0, counting))
 }
 
+// The ranking has each product once, so the maker's part of it has each of theirs once.
 proof fn own_standings(db: State, maker_id: Str, ranked: [Standing]) {
   require rankings.is_ranking(ranked, db, none)
   claim is_permutation(

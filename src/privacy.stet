@@ -2,6 +2,7 @@
 // there is one. Nothing calls this code.
 import server/backend { Now, User }
 import server/private_rows { Private }
+import ../share/period { Period }
 import ../share/vocabulary { Category }
 import ./account
 import ./makers
@@ -12,7 +13,6 @@ import ./rankings
 import ./requests
 import ./state { Request, State }
 import ./ties
-import ../share/period
 
 // Every query that reads the tables and isn't just for moderators. Add a case for each new one.
 pub type Query =
@@ -25,12 +25,13 @@ pub type Query =
   | summaries
   | maker(Text)
   | register
-  | preview(Text, period.Period)
+  | preview(Text, Period)
   | reaches_today(Text)
   | log
   | my_requests
 
-// Making, answering or removing a request changes no reply to a visitor or to another member.
+// Making, answering or removing a request changes no reply to a visitor or to another member. A
+// visitor is refused the queries that need a user before those run.
 pub fn request_changes_no_reply(
   edit db: State,
   viewer: User?,

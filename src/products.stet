@@ -2,7 +2,7 @@
 import ./access
 import ./lookups
 import ./rankings { Standing }
-import ./ratings
+import ./ratings { hundredths }
 import ./shown { are_shown, ShownReview }
 import ./state { State }
 
@@ -15,11 +15,22 @@ export query page(db: State, id: Text) -> ProductPage by anyone {
     result.standing.id == id and result.standing.is_right(db, none)
   }
 
-  product = access.product(db, id)
-  ProductPage {
-    standing: rankings.standings(db, none).first_where(it => it.id == id)
-      else panic("every product has a standing"),
-    summary: product.summary,
-    reviews: shown.review_list(db, lookups.reviews_of(db, id)),
+  claim if succeeds {
+    are_shown(result.reviews, db, db.reviews.entries().filter(row => row.1.product_id == id))
   }
+
+  // A visitor who adds up the reviews that are shown with no mark gets the independent rating.
+  claim if succeeds {
+    stars = shown.unmarked_stars(result.reviews)
+    result.standing.independent.count == stars.size
+      and result.standing.independent.rating?.units == hundredths(stars.sum(), stars.size)
+  }
+
+  product = access.product(db, id)
+  standing = rankings.standings(db, none).first_where(it => it.id == id)
+    else panic("every product has a standing")
+  rows = lookups.reviews_of(db, id)
+  reviews = shown.review_list(db, rows)
+  proof shown.unmarked_are_independent(reviews, db, rows)
+  ProductPage { standing, summary: product.summary, reviews }
 }

@@ -44,6 +44,7 @@ pub fn standings(db: State, category: Category?) -> List<Standing> {
   all_scores = scores(tallies.map(it => it.all()))
   independent_scores = scores(tallies.map(it => it.independent))
 
+  // The tallies give each entrant's true average, and so the scores give its true place.
   prove identical(products, entrants(db, category))
   prove identical(
     tallies.map(it => it.all()).map(it => hundredths(it.stars, it.count)),

@@ -58,6 +58,7 @@ pub fn tally(db: State, reviews: [Review], maker_id: Str) -> Tallies {
   tallies
 }
 
+// Adds up every saved review of the product. `maker_id` has to be its maker's.
 pub fn of_product(db: State, product_id: Str, maker_id: Str) -> Tallies {
   proved require db.products.row(product_id) is some(product) and product.maker_id == maker_id
   claim result.independent.is_of(counted(db, product_id, :independent))

@@ -5,6 +5,7 @@ import ../share/vocabulary { TieKind }
 import ./access
 import ./makers { Named }
 import ./marks { is_tied, should_mark }
+import ./ratings
 import ./reviews { ReviewContent }
 import ./state { Review, State, Tie }
 
@@ -100,4 +101,24 @@ spec fn ShownReview.shows(self, db: State, id: Str, saved: Review) -> Bool {
       @marked_by.map(it => it.id),
       db.ties.entries().filter(row => should_mark(row.1, saved, @maker.id)).map(row => row.0),
     )
+}
+
+pub spec fn unmarked_stars(list: [ShownReview]) -> [Int] {
+  list.filter(it => not it.is_marked).map(it => Int(it.content.opinion.stars))
+}
+
+pub proof fn unmarked_are_independent(list: [ShownReview], db: State, rows: [(Text, Review)]) {
+  require are_shown(list, db, rows)
+
+  spec independent = rows.map(row => row.1).filter(saved => not is_tied(db, saved))
+  claim unmarked_stars(list).size == independent.size
+  claim unmarked_stars(list).sum() == ratings.stars_of(independent)
+
+  // The first that's shown is the last row.
+  if rows.size > 0 {
+    (rest, earlier) = (list[1..], rows[..rows.size - 1])
+    prove list[0].shows(db, rows[rows.size - 1].0, rows[rows.size - 1].1)
+    prove every i, (id, saved) in earlier { rest[earlier.size - 1 - i].shows(db, id, saved) }
+    unmarked_are_independent(rest, db, earlier)
+  }
 }
