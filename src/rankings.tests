@@ -3,11 +3,13 @@ import test_tabs { BrowserTab, css, open_tab }
 import server/scenarios { anonymous }
 import ./account { signed_in }
 import ./catalog { Details, listed, listing }
-import ./club { club, club_with_drops, skip_to, table_rows }
+import ./club { club, club_with_drops, id_of, skip_to, table_rows }
 import ./main { play }
 import ./reviews { change_stars, reviewed }
 import ./state { Name }
 import ./ties { declared }
+import ./people
+import ./profiles
 
 with scenarios
 
@@ -100,6 +102,27 @@ test "the marks follow a product to its new maker" {
     moving = Edit.of(details, Details { ..details, maker_id: it.bolt })
     _ = it.admin.send(Server.catalog.edit_product(it.red, moving))
     expect ranking().has("Red 4.33 #2 / 4.50 #1")
+  })
+}
+
+test "a product with no marked review falls if another rises past it" {
+  play(() => {
+    it = club()
+    plain = listed(it.admin, it.bolt, "Plain")
+    _ = (reviewed(it.ann, plain, 5), reviewed(it.bo, plain, 4), reviewed(it.admin, plain, 4))
+    _ = reviewed(it.bo, it.silent, 1)
+    expect ranking().has("Plain 4.33 #1 / 4.33 #2") and drops().has("Plain 1")
+  })
+}
+
+test "a disabled member's reviews and ties stay, and still count" {
+  play(() => {
+    it = club()
+    (before, ann_id) = (ranking(), id_of(it.ann))
+    it.admin.send(Server.people.set_disabled(ann_id, true))
+    profile = anonymous().send(Server.profiles.page(ann_id))
+    expect ranking() == before and profile.name == "Ann" and profile.ties.size == 1
+    expect profile.reviews.map(review => review.is_marked) == [false, true, true]
   })
 }
 

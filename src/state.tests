@@ -163,6 +163,13 @@ test "nobody can change a tie, and only a moderator can remove one" {
   expect not is_allowed(user, db => db.ties.remove("tie"))
 }
 
+test "a member can't escape a tie by declaring another over it" {
+  expect broken_rule("ann", db => db.ties.put("tie", Tie {
+    ..tie_of("ann", today),
+    maker_id: "acme",
+  })) == "nobody can change a tie, and only a moderator can remove one and log that"
+}
+
 test "a moderator can take down a review if they log that, and can't edit it even so" {
   expect is_allowed_if_logged("mod", "ann's", db => db.reviews.remove("ann's"))
   expect not is_allowed_if_logged("bo", "ann's", db => db.reviews.remove("ann's"))
@@ -267,4 +274,22 @@ test "every request has a tie" {
     db.requests.put("tie", request_by("ann"))
     db.ties.remove("tie")
   })
+}
+
+test "a release doesn't start on a request that has no tie" {
+  var stored = sample_state()
+  stored.requests.put("tie", request_by("ann"))
+  expect ties_exist(State {}, stored)
+  stored.requests.put("gone", request_by("ann"))
+  expect not ties_exist(State {}, stored)
+}
+
+test "a tie can't be removed and leave its request behind" {
+  var before = sample_state()
+  before.requests.put("tie", request_by("ann"))
+  var after = copy before
+  after.ties.remove("tie")
+  expect not ties_exist(before, after)
+  after.requests.remove("tie")
+  expect ties_exist(before, after)
 }
