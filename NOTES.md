@@ -27,16 +27,17 @@ Marks and ratings:
 
 The record:
 - Whenever a moderator removes a tie, takes down a review or changes who makes a product, that goes in the public log.
-- Nobody can change the log.
+- Each entry in the log says just what was done, and nobody can change the log.
 - A product that has reviews can't be removed, and nor can a maker that has products or ties.
 
 ## Other rules
-- A year is a calendar year, and the anniversary is within it. A year from February 29 is February 28, in either direction.
+- A year is a calendar year, counted from the tie, and the anniversary is within it. A year from a tie on February 29 is February 28, in either direction. A tie on February 28 doesn't reach the next year's February 29.
 - The days of reviews and declarations are those of UTC.
 - A tie may have a last day, as a job does. It then reaches from a year before its first day to a year after its last.
 - A tie's dates can be from 1970 up to a year from today, so a promised sample can be declared.
 - The same tie can't be declared twice, and a member can declare 50 in a day.
 - A rating is the plain average of 1 to 5 stars, rounded to two decimals, with a half going up. Products whose ratings read the same share a place, as in 1, 2, 2, 4.
+- A product can fall with no marked review of its own, if another rises past it. Products that share a place are listed by name, and equal falls in the ranking's order.
 - Switches and keycaps are ranked together, and each kind can be ranked by itself.
 - Two makers can't have the same name, and nor can two of a maker's products, whatever the capitals or spacing.
 - The log leaves out a removed tie's note and a removed review's words.

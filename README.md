@@ -13,24 +13,54 @@ Open http://127.0.0.1:8081, sign in, and list some makers and products under Cat
 The admin is the first moderator, and names others under People. Moderators can invite and disable members. Admins can also demote or disable each other.
 
 ## What's proved
-`stet prove` shows these for every input. It takes the word of Stet's store for how rows are kept.
+`stet prove` shows these for any saved rows and any input.
 
-- A review is marked exactly when its author has a tie to the maker within a calendar year of a day on which it was written or edited, whenever the tie was declared. A review that's written within 365 days of a tie is never missed, and no tie marks an unedited one that's over 366 days away.
-- Of the reviews that it's given, the independent rating counts every unmarked one and no other, and the overall rating counts them all. An average is right to the nearest hundredth. Finding a product's reviews and its maker, and getting each figure to the screen, are only tested.
-- No mutation, including one that's added later, can:
-  - declare a tie or write a review in someone else's name, or date the declaration or the review any day but today;
-  - change a tie, or remove one unless a moderator does it and adds a log entry for it;
-  - edit someone else's review, erase one of a review's days, or remove someone else's review unless a moderator does it and adds a log entry;
-  - let anyone but a moderator change the catalog, or change a product's maker with no log entry;
-  - change or remove a log entry. What an entry says is only tested.
-- The one function that can open a request to remove a tie does so only for its owner or a moderator. That others can't tell that it exists is only tested.
+**Marks**
+- A review is marked exactly when its author has a tie to the product's maker within a calendar year of a day on which it was written or edited, whenever the tie was declared. Editing a review never clears its mark.
+- A review that's written within 365 days of a tie never enters the independent rating. A member with no tie to the maker is never left out of it, and no tie marks an unedited review that's over 366 days away.
+- A product's screen and a member's are sent all of their reviews. Each is shown as marked just when the independent rating leaves it out, with just the ties that mark it. The unmarked ones on a product's screen add up to its independent rating.
+- The review form's warning is given just when a new review would be marked. A tie's preview names just the products whose reviews that tie would mark, and declaring it changes no other mark.
+
+**The figures that visitors are sent**
+- A product's overall rating is the average of all its reviews, and its independent rating is that of just the unmarked ones, to the nearest hundredth. That holds in the ranking, on its own screen and on its maker's.
+- The ranking has each product once, or each of the chosen kind, with the best first. A product's place is one more than the number that are rated higher.
+- The drops are just the products whose independent place is worse, with the longest fall first. If no review is marked, nothing falls or rises.
+- A maker's counts of products, reviews and marked reviews, and its two averages, cover all of its products and no others.
+
+**Changes.** No mutation, including one that's added later, can:
+- declare a tie or write a review in someone else's name, or date the declaration or the review any day but today;
+- change a tie, or remove one unless a moderator does it and logs it;
+- edit someone else's review, erase one of a review's days, or remove someone else's review unless a moderator does it and logs it;
+- let anyone but a moderator change the catalog or someone else's name, or change a product's maker without logging it;
+- change or remove a log entry, or add one that's untrue. An entry has the moderator, the day, and the member, maker, product, dates or stars of what that same change removed or moved;
+- give a member two reviews of a product, or leave a row that refers to a missing product, maker or tie.
+
+**Valid requests are accepted**
+- The ranking, and the screen of any listed product, maker or member, is never refused.
+- A member's first review of a listed product is saved with their stars and words.
+- A tie to a listed maker, with dates from 1970 to today, is saved with those dates. That leaves out a member who has declared 50 that day, or has a tie to that maker from the same first day.
+- A moderator can remove any tie, and no other tie goes with it.
+
+**Privacy.** A request to remove a tie, and its answer, make no difference to any query's reply or refusal, for a visitor or for another member. That covers the queries that are listed in src/privacy.stet, which today is all that read the tables and aren't just for moderators. The one function that can open a request does so only for its owner or a moderator.
+
+### Where the proofs stop
+- They end at what the server's queries return. Nothing in site/ is proved.
+- They take the word of Stet's libraries for how rows are kept and indexed, who is calling, their role, and what day it is.
+- They say nothing of a call that panics, or of how long one takes.
+- The rules about changes don't cover rows that another release saved.
+
+## What's checked as it runs
+- That a visitor changes nothing. A change that broke this, or any of the proved rules about changes, wouldn't be saved.
+- That no two makers have the same name, and no two of a maker's products.
+- A new release doesn't start on rows that refer to something missing, or that have two reviews of a product by one member.
 
 ## What's only tested
-- The places, the biggest drops and the makers' averages. The ratings and places are also compared with a plain version, on generated clubs.
-- That members and moderators can do what they should, and get a clear refusal otherwise.
 - Every screen's figures, lists and drawings, against answers that were worked out by hand.
+- The order of products that share a place or fall equally far, and a maker's count of members with ties. These and the proved figures are compared with a plain version, on generated clubs.
+- The lists of ties, the log as it's shown, and the names, words and dates that are shown with a review or a tie.
+- That the other things that members and moderators should be able to do work, such as editing a review or declaring a promised sample, and that they get a clear refusal otherwise. Generated histories are also played on the real server, against a plain record.
+- That only moderators can see email addresses, only admins give out roles, and no mutation's reply gives away a request.
 - People acting at once, screens that are out of date, lost replies, crashes and restarts.
-- That a member has one review of a product, and that nothing refers to a removed product, maker or tie. The store also checks those on every change.
 
 Nothing can find a tie that nobody declares, or a member with two accounts.
 
@@ -39,6 +69,7 @@ Nothing can find a tie that nobody declares, or a member with two accounts.
 ## Reading the code
 - src/state.stet has the saved data, src/rules.stet how it may change, and src/access.stet who may see what.
 - src/marks.stet, src/ratings.stet and src/rankings.stet are the heart of it. Marks aren't saved, but worked out from the ties at each read. With 500 products and 18,000 reviews, a ranking took 75 ms.
+- The claims are on the functions that they're about, and each file ends with the spec functions that say what's right. src/lookups.stet ties the indexes to the rows.
 - site/src/ is the page, and share/ is what both sides use.
 - src/club.tests has the club that most tests begin with, and src/showcase.tests a larger one for screenshots.
 
