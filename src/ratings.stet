@@ -39,7 +39,8 @@ pub fn Tallies.plus(self, other: Tallies) -> Tallies {
 }
 
 // Adds up the reviews of a product by that maker.
-pub fn tally(db: State, reviews: [Review], maker_id: Str) -> Tallies {
+pub fn tally(db: State, rows: [(Text, Review)], maker_id: Str) -> Tallies {
+  spec reviews = rows.map(row => row.1)
   spec independent = reviews.filter(review => not should_be_marked(db, review, maker_id))
   claim result.independent.count == independent.size
   claim result.independent.stars == independent.sum(review => Int(review.stars))
@@ -49,7 +50,7 @@ pub fn tally(db: State, reviews: [Review], maker_id: Str) -> Tallies {
   claim result.independent.stars + result.tied.stars == reviews.sum(review => Int(review.stars))
 
   var tallies = Tallies {}
-  for review in reviews {
+  for (_, review) in rows {
     edit side = if is_marked(db, review, maker_id) { tallies.tied } else { tallies.independent }
     side.count += 1
     side.stars += review.stars
@@ -65,14 +66,15 @@ pub fn of_product(db: State, product_id: Str, maker_id: Str) -> Tallies {
   claim result.tied.is_of(counted(db, product_id, :marked))
   claim result.add_up_to(counted(db, product_id, :all))
 
-  reviews = lookups.reviews_of(db, product_id).map(row => row.1)
+  rows = lookups.reviews_of(db, product_id)
+  spec reviews = rows.map(row => row.1)
   proof filter_same(
     reviews,
     review => not should_be_marked(db, review, maker_id),
     review => not is_tied(db, review),
   )
   proof filter_sum(reviews, review => is_tied(db, review), review => Int(review.stars))
-  tally(db, reviews, maker_id)
+  tally(db, rows, maker_id)
 }
 
 // ## What the figures should be, from the saved rows alone
