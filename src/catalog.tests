@@ -29,6 +29,20 @@ test "two makers can't have the same name, whatever the capitals or spacing" {
   })
 }
 
+test "a name that's pasted with an odd space or an invisible mark is still the same name" {
+  play(() => {
+    admin = signed_in("admin")
+    acme = admin.send(Server.catalog.add_maker("Acme Keys"))
+    _ = listed(admin, acme, "Acme Keys")
+    pasted: Name =
+      each("Acme\u{a0}Keys", "Acme\u{3000}Keys", "Acme Keys\u{200b}", "Ac\u{ad}me Keys")
+    expect admin.send(Server.catalog.add_maker(pasted)) fails e
+      and e.message == "Acme Keys is already listed."
+    expect listed(admin, acme, pasted) fails e
+      and e.message == "Acme Keys already has a product called Acme Keys."
+  })
+}
+
 test "a product needs a listed maker, and a name that's new for that maker" {
   play(() => {
     admin = signed_in("admin")
