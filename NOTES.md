@@ -39,7 +39,7 @@ The record:
 - A rating is the plain average of 1 to 5 stars, rounded to two decimals, with a half going up. Products whose ratings read the same share a place, as in 1, 2, 2, 4.
 - A product can fall with no marked review of its own, if another rises past it. Products that share a place are listed by name, and equal falls in the ranking's order.
 - Switches and keycaps are ranked together, and each kind can be ranked by itself.
-- Two makers can't have the same name, and nor can two of a maker's products, whatever the capitals or spacing.
+- Two makers can't have the same name, and nor can two of a maker's products, whatever the capitals, the kind and number of spaces, or any invisible characters.
 - The log leaves out a removed tie's note and a removed review's words.
 - A review that's taken down is gone for good, but its author may write another.
 - A member whose request is turned down may ask again. The tie keeps marking reviews while they wait.

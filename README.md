@@ -52,7 +52,7 @@ The admin is the first moderator, and names others under People. Moderators can 
 ## What's checked as it runs
 - That a visitor changes nothing. A change that broke this, or any of the proved rules about changes, wouldn't be saved.
 - That no two makers have the same name, and no two of a maker's products.
-- A new release doesn't start on rows that refer to something missing, or that have two reviews of a product by one member.
+- A new release doesn't start on rows that refer to something missing, that have two reviews of a product by one member, or that have such a pair of names. Rename one of the pair in the release that's running.
 
 ## What's only tested
 - Every screen's figures, lists and drawings, against answers that were worked out by hand.

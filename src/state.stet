@@ -26,8 +26,11 @@ pub type Reason = Text
 
 // ## The catalog
 
-// Names that differ only in capitals or spacing have the same key.
-pub fn name_key(name: Str) -> Text { unicode.name_key(name).words().list().join(" ") }
+// Names that differ only in capitals, spacing or invisible characters have the same key.
+pub fn name_key(name: Str) -> Text {
+  visible = unicode.split_where(name, unicode.is_default_ignorable).join("")
+  unicode.words(unicode.name_key(visible)).join(" ")
+}
 
 pub data Maker { name: Name }
 pub data MakerIndexes { name: store.Index<Text> }
