@@ -35,7 +35,9 @@ header > .pictured { flex: 1 1 18rem }
 dialog.asking { text-align: start; white-space: normal }
 dialog.roomy { width: 34rem }
 a.row-link { color: inherit; font-weight: 600; text-decoration: none }
-.pictured hgroup { overflow-wrap: anywhere }
+hgroup, .mark { overflow-wrap: anywhere }
+/* A column is as wide as its longest cell, so one long name would push the others off the screen. */
+td .name { display: inline-block; width: max-content; max-width: 11rem; overflow-wrap: anywhere; white-space: normal }
 
 .with-aside { display: grid; gap: 2rem; align-items: start }
 .with-aside > * { min-width: 0 }

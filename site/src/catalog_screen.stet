@@ -76,8 +76,9 @@ view ProductTable(listings: List<Listing>, all_makers: List<Named>, on.edit: Tex
             color={row.listing.details.color}
             size={26}
           />
-          {row.name}
+          <span class="name">{row.name}</span>
         </span>
+        "maker" => <span class="name">{row.maker}</span>
         "actions" => <ProductButtons listing={row.listing} on.edit={on.edit(row.listing.id)}/>
         else => "{@table.cell_text(row, field)}"
       }

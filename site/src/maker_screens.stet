@@ -30,7 +30,7 @@ view MakersScreen() at "/makers" in PageLayout {
   <data_table.Table table={@table} label="Makers" empty="No makers have been listed yet.">
     view cell(maker, field) {
       match field {
-        "name" => <a class="row-link" href="/makers/{maker.id}">{maker.name}</a>
+        "name" => <a class="row-link name" href="/makers/{maker.id}">{maker.name}</a>
         "marked" => "{maker.marked} of {maker.reviews}"
         "marked_average" => <strong class="tied">{rating_text(maker.marked_average)}</strong>
         "independent_average" => <strong class="independent">

@@ -62,8 +62,9 @@ pub view StandingsTable(standings: List<Standing>, of_one_maker: Bool = false) {
       match field {
         "name" => <a class="row-link pictured" href="/products/{row.standing.id}">
           <PartPicture category={row.standing.category} color={row.standing.color} size={26}/>
-          {row.name}
+          <span class="name">{row.name}</span>
         </a>
+        "maker" => <span class="name">{row.maker}</span>
         "marked" => if row.rating is none {
           <span class="muted">"No reviews"</span>
         } else {

@@ -56,8 +56,8 @@ pub view TieTable(ties: List<ShownTie>, without: Str = "") {
   <data_table.Table table={@table} label="Ties" empty="There are no ties on record.">
     view cell(row, field) {
       match field {
-        "member" => <a href="/members/{row.tie.member.id}">{row.member}</a>
-        "maker" => <a href="/makers/{row.tie.maker.id}">{row.maker}</a>
+        "member" => <a class="name" href="/members/{row.tie.member.id}">{row.member}</a>
+        "maker" => <a class="name" href="/makers/{row.tie.maker.id}">{row.maker}</a>
         "kind" => <div>
           {row.kind}
           if not row.note.is_blank() { <small>"“{row.note}”"</small> }
