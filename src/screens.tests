@@ -60,3 +60,12 @@ test "every screen fits the window, however long what's typed" {
     expect too_wide == []
   })
 }
+
+// U+202E is invisible, and has a browser draw the rest of the paragraph backward.
+test "a member's name can't turn the log's words backward" {
+  play(() => {
+    (it, eve) = (club(), joined("eve", shown_as: "Eve\u{202e}"))
+    it.admin.send(Server.moderation.remove_tie(declared(eve, it.acme, "2027-02-01"), "A slip."))
+    expect open_tab("/log").texts(css("main li p")) == ["Admin removed Eve's tie to Acme"]
+  })
+}
