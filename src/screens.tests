@@ -2,7 +2,7 @@
 import test_tabs { css, open_tab }
 import server/scenarios { TestClient }
 import ./account { joined }
-import ./catalog { Details }
+import ./catalog { Details, listed }
 import ./club { club, id_of }
 import ./main { play }
 import ./reviews { reviewed }
@@ -67,5 +67,36 @@ test "a member's name can't turn the log's words backward" {
     (it, eve) = (club(), joined("eve", shown_as: "Eve\u{202e}"))
     it.admin.send(Server.moderation.remove_tie(declared(eve, it.acme, "2027-02-01"), "A slip."))
     expect open_tab("/log").texts(css("main li p")) == ["Admin removed Eve's tie to Acme"]
+  })
+}
+
+// These hold to the end of the paragraph. The marks that only affect their neighbors are left out.
+const direction_codes = "\u{202a}\u{202b}\u{202c}\u{202d}\u{202e}\u{2066}\u{2067}\u{2068}\u{2069}"
+
+// Names and notes are the texts that the screens put in the middle of a sentence.
+test "no name or note brings a change of direction to any screen" {
+  play(() => {
+    it = club()
+    typed = Name.of("Eve{direction_codes}דנה") else never
+    eve = joined("eve", shown_as: typed)
+    _ = reviewed(eve, it.red, 5)
+    eve.send(
+      Server.requests.ask(declared(eve, it.acme, "2027-02-01", note: Note(typed)), "A slip.")
+    )
+    it.admin.send(Server.moderation.remove_tie(declared(eve, it.acme, "2027-02-02"), "A slip."))
+
+    tab = it.admin.open_tab("/")
+    own: List<Text> = ["/makers/{it.acme}", "/products/{it.red}", "/members/{id_of(eve)}"]
+    for address in own + ["/ties", "/log", "/people"] {
+      tab.visit(address)
+      expect tab.screen().contains("Eveדנה")
+      for code in direction_codes.chars { expect not tab.screen().contains("{code}") }
+    }
+
+    for code in direction_codes.chars {
+      name = Name.of("Cog{code}") else never
+      expect it.admin.send(Server.catalog.add_maker(name)) fails e and e.kind is :invalid
+      expect listed(it.admin, it.acme, name) fails e and e.kind is :invalid
+    }
   })
 }
