@@ -44,4 +44,5 @@ The record:
 - A review that's taken down is gone for good, but its author may write another.
 - A member whose request is turned down may ask again. The tie keeps marking reviews while they wait.
 - Two members may have the same name.
+- The invisible characters that change a paragraph's direction are left out of a member's name and a tie's note, and refused in a maker's or a product's name.
 - A disabled member's reviews and ties stay, and still count.

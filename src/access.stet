@@ -3,6 +3,7 @@
 import calls
 import server/backend { User }
 import server/private_rows { Private }
+import ./direction
 import ./roles { Role }
 import ./state { Maker, Product, Request, Review, State, Tie }
 
@@ -10,7 +11,9 @@ pub fn is_moderator(user: User) -> Bool { user.role >= Role.moderator.rank() }
 
 // ## What anyone may read
 
-pub fn name_of(db: State, member_id: Str) -> Text { db.names.get(member_id) else "" }
+pub fn name_of(db: State, member_id: Str) -> Text {
+  direction.without_codes(db.names.get(member_id) else "")
+}
 
 pub fn maker(db: State, id: Str) -> Maker {
   db.makers.get(id) else fail calls.not_found("That maker isn't listed.")

@@ -3,9 +3,17 @@ import calls { Edit, Seen }
 import server/backend { Staff, Tx }
 import ../share/vocabulary { Category, Color }
 import ./access
+import ./direction
 import ./makers { Named }
 import ./moderation
 import ./state { ChangedMaker, Maker, Name, name_key, Note, Product, State }
+
+// The log copies these names, and can't be corrected.
+fn check_direction(name: Str) {
+  if direction.without_codes(name) != name {
+    fail calls.invalid("That name has a hidden change of direction. Type it in again.")
+  }
+}
 
 // ## Makers
 
@@ -22,6 +30,7 @@ export mutation rename_maker(_: Staff, edit db: State, id: Text, name: Edit<Name
 }
 
 fn checked_maker(db: State, id: Str, name: Name) -> Maker {
+  check_direction(name)
   if db.makers.find(it => it.name, name_key(name)) is some((other_id, other)) and other_id != id {
     fail calls.invalid("{other.name} is already listed.")
   }
@@ -100,6 +109,7 @@ export mutation edit_product(
 
 fn checked_product(db: State, id: Str, details: Details) -> Product {
   Details { name, maker_id, category, color, summary } = details
+  check_direction(name)
   maker = access.maker(db, maker_id)
   namesake = db.products.find(it => it.maker_and_name, (maker_id, name_key(name)))
   if namesake is some((other_id, other)) and other_id != id {

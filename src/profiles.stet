@@ -2,6 +2,7 @@
 import calls
 import time { Date }
 import server/backend { Now }
+import ./access
 import ./lookups
 import ./shown { are_shown, ShownReview, ShownTie }
 import ./state { State }
@@ -14,8 +15,9 @@ export query page(db: State, now: Now, id: Text) -> Profile by anyone {
     are_shown(result.reviews, db, db.reviews.entries().filter(row => row.1.author_id == id))
   }
 
+  if not db.names.has(id) { fail calls.not_found("There's no such member.") }
   Profile {
-    name: db.names.get(id) else fail calls.not_found("There's no such member."),
+    name: access.name_of(db, id),
     ties: shown.tie_list(db, lookups.ties_of(db, id)),
     reviews: shown.review_list(db, lookups.reviews_by(db, id)),
     today: time.date(now),

@@ -3,6 +3,7 @@ import time { Date }
 import ../share/period { Period }
 import ../share/vocabulary { TieKind }
 import ./access
+import ./direction
 import ./makers { Named }
 import ./marks { is_tied, should_mark }
 import ./ratings
@@ -39,13 +40,14 @@ pub fn tie(db: State, id: Str, saved: Tie) -> ShownTie {
     maker: makers.named(db, saved.maker_id),
     kind: saved.kind,
     period: saved.period,
-    note: saved.note,
+    note: direction.without_codes(saved.note),
     declared_on: saved.declared_on,
   }
 }
 
 // The most recent tie comes first.
 pub fn tie_list(db: State, rows: [(Text, Tie)]) -> List<ShownTie> {
+  claim if every (_, saved) in rows { db.makers.row(saved.maker_id) is not none } { succeeds }
   claim if succeeds {
     is_permutation(result.map(it => it.id), rows.map(row => row.0))
   }
