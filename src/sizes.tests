@@ -2,6 +2,8 @@
 // costs has to grow with those rows, and not with their reviews times their ties.
 import sim
 import ./marks { review_on, tie_on }
+import ./makers
+import ./products
 import ./rankings
 import ./state { Maker, Name, Product, Review, State, Tie }
 
@@ -35,11 +37,35 @@ fn club_of(reviews: Int, ties: Int) -> State {
   db
 }
 
-// Every row that's read is copied, so the bytes that a query allocates stand for its work.
-fn ranking_cost(db: State) -> Int {
-  sim.bytes_allocated(() => { _ = rankings.board(db, none) })
+test "a week of one member's ties doesn't make the ranking ten times the work" {
+  expect cost(:ranking, club_of(100, 350)) < 10 * cost(:ranking, club_of(100, 1))
 }
 
-test "a week of one member's ties doesn't make the ranking ten times the work" {
-  expect ranking_cost(club_of(100, 350)) < 10 * ranking_cost(club_of(100, 1))
+// The queries that work out marks.
+type Screen = ranking | product | maker | every_maker
+
+// Every row that's read is copied, so the bytes that a query allocates stand for its work.
+fn cost(screen: Screen, db: State) -> Int {
+  sim.bytes_allocated(() => {
+    match screen {
+      :ranking => _ = rankings.board(db, none)
+      :product => _ = products.page(db, "0")
+      :maker => _ = makers.page(db, "acme")
+      :every_maker => _ = makers.summaries(db)
+    }
+  })
+}
+
+type Reviews = Int where 1 <= it <= catalog_size
+type Ties = Int where 1 <= it <= 200
+
+test "reviews and ties together cost little more than they do apart" (
+  reviews: Reviews,
+  ties: Ties,
+) {
+  (together, just_reviews, just_ties) =
+    (club_of(reviews, ties), club_of(reviews, 1), club_of(1, ties))
+  for screen in Screen.all {
+    expect cost(screen, together) <= 2 * (cost(screen, just_reviews) + cost(screen, just_ties))
+  }
 }
