@@ -4,6 +4,7 @@ import ./access
 import ./lookups
 import ./rankings { Standing }
 import ./ratings { average, counted, Counting, Rating, Tallies }
+import ./reaches { Reaches }
 import ./shown { ShownTie }
 import ./state { name_key, Product, Review, State }
 
@@ -39,10 +40,12 @@ export query summaries(db: State) -> List<Summary> by anyone {
   claim succeeds and is_permutation(result.map(it => it.id), db.makers.entries().map(row => row.0))
   claim succeeds and every it in result { it.is_right(db) }
 
-  alphabetical(db).map(maker => summary(db, maker))
+  reaches = Reaches.of(db)
+  alphabetical(db).map(maker => summary(db, reaches, maker))
 }
 
-fn summary(db: State, maker: Named) -> Summary {
+fn summary(db: State, reaches: Reaches, maker: Named) -> Summary {
+  proved require reaches.are_of(db)
   claim result.id == maker.id and result.is_right(db)
 
   products = lookups.products_by(db, maker.id)
@@ -54,7 +57,7 @@ fn summary(db: State, maker: Named) -> Summary {
     invariant total.tied.is_of(products[..i].flat_map(row => counted(db, row.0, :marked)))
     invariant total.add_up_to(products[..i].flat_map(row => counted(db, row.0, :all)))
 
-    total = total.plus(ratings.of_product(db, id, maker.id))
+    total = total.plus(ratings.of_product(db, reaches, id, maker.id))
   }
 
   Summary {
@@ -86,7 +89,7 @@ export query page(db: State, id: Text) -> MakerPage by anyone {
   ranked = rankings.standings(db, none)
   proof { own_standings(db, id, ranked) }
   MakerPage {
-    summary: summary(db, maker),
+    summary: summary(db, Reaches.of(db), maker),
     standings: ranked.filter(standing => standing.maker.id == id),
     ties: shown.tie_list(db, db.ties.all_with_key(it => it.maker, id).to_list()),
   }

@@ -3,6 +3,7 @@ import ../share/vocabulary { Category, Color }
 import ./makers { Named }
 import ./marks { is_tied }
 import ./ratings { average, counted, Counting, hundredths, Rating, Tallies, Tally }
+import ./reaches { Reaches }
 import ./state { name_key, Product, State }
 
 // With no reviews, there's no rating and no place.
@@ -40,7 +41,8 @@ pub fn standings(db: State, category: Category?) -> List<Standing> {
   products = db.products.all()
     .to_list()
     .filter(((_, product)) => category is none or product.category == category)
-  tallies = products.map(((id, product)) => ratings.of_product(db, id, product.maker_id))
+  reaches = Reaches.of(db)
+  tallies = products.map(((id, product)) => ratings.of_product(db, reaches, id, product.maker_id))
   all_scores = scores(tallies.map(it => it.all()))
   independent_scores = scores(tallies.map(it => it.independent))
 

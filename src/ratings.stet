@@ -1,6 +1,7 @@
 // A product's rating, with and without its marked reviews.
 import ./lookups
-import ./marks { is_marked, is_tied, should_be_marked }
+import ./marks { is_tied }
+import ./reaches { Reaches }
 import ./state { Review, State }
 
 // An average number of stars.
@@ -39,9 +40,9 @@ pub fn Tallies.plus(self, other: Tallies) -> Tallies {
 }
 
 // Adds up the reviews of a product by that maker.
-pub fn tally(db: State, rows: [(Text, Review)], maker_id: Str) -> Tallies {
+fn tally(reaches: Reaches, rows: [(Text, Review)], maker_id: Str) -> Tallies {
   spec reviews = rows.map(row => row.1)
-  spec independent = reviews.filter(review => not should_be_marked(db, review, maker_id))
+  spec independent = reviews.filter(review => not reaches.mark(review, maker_id))
   claim result.independent.count == independent.size
   claim result.independent.stars == independent.sum(review => Int(review.stars))
 
@@ -51,7 +52,7 @@ pub fn tally(db: State, rows: [(Text, Review)], maker_id: Str) -> Tallies {
 
   var tallies = Tallies {}
   for (_, review) in rows {
-    edit side = if is_marked(db, review, maker_id) { tallies.tied } else { tallies.independent }
+    edit side = if reaches.mark(review, maker_id) { tallies.tied } else { tallies.independent }
     side.count += 1
     side.stars += review.stars
   }
@@ -60,7 +61,8 @@ pub fn tally(db: State, rows: [(Text, Review)], maker_id: Str) -> Tallies {
 }
 
 // Adds up every saved review of the product. `maker_id` has to be its maker's.
-pub fn of_product(db: State, product_id: Str, maker_id: Str) -> Tallies {
+pub fn of_product(db: State, reaches: Reaches, product_id: Str, maker_id: Str) -> Tallies {
+  proved require reaches.are_of(db)
   proved require db.products.row(product_id) is some(product) and product.maker_id == maker_id
   claim result.independent.is_of(counted(db, product_id, :independent))
   claim result.tied.is_of(counted(db, product_id, :marked))
@@ -70,11 +72,11 @@ pub fn of_product(db: State, product_id: Str, maker_id: Str) -> Tallies {
   spec reviews = rows.map(row => row.1)
   proof filter_same(
     reviews,
-    review => not should_be_marked(db, review, maker_id),
+    review => not reaches.mark(review, maker_id),
     review => not is_tied(db, review),
   )
   proof filter_sum(reviews, review => is_tied(db, review), review => Int(review.stars))
-  tally(db, rows, maker_id)
+  tally(reaches, rows, maker_id)
 }
 
 // ## What the figures should be, from the saved rows alone
