@@ -1,9 +1,11 @@
 // One member can review every product, and declare 50 ties every day. What a visitor's query then
 // costs has to grow with those rows, and not with their reviews times their ties.
 import sim
+import server/backend { Now }
 import ./marks { review_on, tie_on }
 import ./makers
 import ./products
+import ./profiles
 import ./rankings
 import ./state { Maker, Name, Product, Review, State, Tie }
 
@@ -39,6 +41,12 @@ fn club_of(reviews: Int, ties: Int) -> State {
 
 test "a week of one member's ties doesn't make the ranking ten times the work" {
   expect cost(:ranking, club_of(100, 350)) < 10 * cost(:ranking, club_of(100, 1))
+}
+
+test "a member's screen isn't sent all of their ties again with each review" {
+  profile = profiles.page(club_of(100, 50), Now(Moment.from_ms(0)), "ann")
+  expect profile.ties.size == 50 and profile.reviews.all(review => review.is_marked)
+  expect profile.reviews.sum(review => review.marked_by.size) <= 500
 }
 
 // The queries that work out marks.
