@@ -12,6 +12,8 @@ import ./state { Maker, Name, Product, Review, State, Tie }
 // Acme makes this many products.
 const catalog_size = 100
 
+const now = Now(Moment.from_ms(0))
+
 // Ann has reviewed so many of them, and has so many ties to Acme.
 fn club_of(reviews: Int, ties: Int) -> State {
   var db = State {}
@@ -44,13 +46,13 @@ test "a week of one member's ties doesn't make the ranking ten times the work" {
 }
 
 test "a member's screen isn't sent all of their ties again with each review" {
-  profile = profiles.page(club_of(100, 50), Now(Moment.from_ms(0)), "ann")
+  profile = profiles.page(club_of(100, 50), now, "ann")
   expect profile.ties.size == 50 and profile.reviews.all(review => review.is_marked)
   expect profile.reviews.sum(review => review.marked_by.size) <= 500
 }
 
 // The queries that work out marks.
-type Screen = ranking | product | maker | every_maker
+type Screen = ranking | product | maker | every_maker | member
 
 // Every row that's read is copied, so the bytes that a query allocates stand for its work.
 fn cost(screen: Screen, db: State) -> Int {
@@ -60,6 +62,7 @@ fn cost(screen: Screen, db: State) -> Int {
       :product => _ = products.page(db, "0")
       :maker => _ = makers.page(db, "acme")
       :every_maker => _ = makers.summaries(db)
+      :member => _ = profiles.page(db, now, "ann")
     }
   })
 }
