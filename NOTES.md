@@ -35,6 +35,7 @@ The record:
 - The days of reviews and declarations are those of UTC.
 - A tie may have a last day, as a job does. It then reaches from a year before its first day to a year after its last.
 - A tie's dates can be from 1970 up to a year from today, so a promised sample can be declared.
+- A mark names the first five of its ties to be declared, and counts the rest, which are on the member's screen.
 - The same tie can't be declared twice, and a member can declare 50 in a day.
 - A rating is the plain average of 1 to 5 stars, rounded to two decimals, with a half going up. Products whose ratings read the same share a place, as in 1, 2, 2, 4.
 - A product can fall with no marked review of its own, if another rises past it. Products that share a place are listed by name, and equal falls in the ranking's order.

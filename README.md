@@ -18,7 +18,7 @@ The admin is the first moderator, and names others under People. Moderators can 
 **Marks**
 - A review is marked exactly when its author has a tie to the product's maker within a calendar year of a day on which it was written or edited, whenever the tie was declared. Editing a review never clears its mark.
 - A review that's written within 365 days of a tie never enters the independent rating. A member with no tie to the maker is never left out of it, and no tie marks an unedited review that's over 366 days away.
-- A product's screen and a member's are sent all of their reviews. Each is shown as marked just when the independent rating leaves it out, with just the ties that mark it. The unmarked ones on a product's screen add up to its independent rating.
+- A product's screen and a member's are sent all of their reviews. Each is shown as marked just when the independent rating leaves it out, with just the ties that mark it, or the first five and a count of the rest. The unmarked ones on a product's screen add up to its independent rating.
 - The review form's warning is given just when a new review would be marked. A tie's preview names just the products whose reviews that tie would mark, and declaring it changes no other mark.
 
 **The figures that visitors are sent**

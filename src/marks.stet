@@ -1,17 +1,15 @@
 // Which reviews are marked. Nothing here is saved, so a tie that's declared late marks the reviews
 // that came before it, and a tie that's removed marks nothing.
 import time { Date }
-import ./lookups
 import ./state { Review, State, Tie }
 
 // Whether this tie marks this review of a product by that maker.
 pub fn marks(tie: Tie, review: Review, maker_id: Str) -> Bool {
   claim result == should_mark(tie, review, maker_id)
 
+  if tie.member_id != review.author_id or tie.maker_id != maker_id { return false }
   reach = tie.period.reach()
-  tie.member_id == review.author_id
-    and tie.maker_id == maker_id
-    and (reach.has(review.written_on) or review.edited_on.any(day => reach.has(day)))
+  reach.has(review.written_on) or review.edited_on.any(day => reach.has(day))
 }
 
 pub fn is_marked(db: State, review: Review, maker_id: Str) -> Bool {
@@ -21,17 +19,23 @@ pub fn is_marked(db: State, review: Review, maker_id: Str) -> Bool {
   authors_ties.any(tie => marks(tie, review, maker_id))
 }
 
-pub fn marking_ties(db: State, review: Review, maker_id: Str) -> List<(Text, Tie)> {
-  claim identical(result, db.ties.entries().filter(row => should_mark(row.1, review, maker_id)))
-  claim result.is_empty() == not should_be_marked(db, review, maker_id)
+// A member may have any number of ties, and each of their reviews would repeat them all.
+const max_named_ties = 5
 
-  authors_ties = lookups.ties_of(db, review.author_id)
-  found = authors_ties.filter(row => marks(row.1, review, maker_id))
-  proof lookups.have_the_same_rows(
-    found,
-    db.ties.entries(),
-    row => should_mark(row.1, review, maker_id),
-  )
+// How many ties mark a review, and the first few of them to be declared.
+pub data Marking { count: Int = 0, named: List<(Text, Tie)> = [] }
+
+pub fn marking(authors_ties: [(Text, Tie)], review: Review, maker_id: Str) -> Marking {
+  spec all = authors_ties.filter(row => should_mark(row.1, review, maker_id))
+  claim result.count == all.size and identical(result.named, all[..min(all.size, 5)])
+
+  var found = Marking {}
+  for row in authors_ties {
+    if not marks(row.1, review, maker_id) { continue }
+    if found.count < max_named_ties { found.named.push(row) }
+    found.count += 1
+  }
+
   found
 }
 

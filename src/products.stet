@@ -1,6 +1,5 @@
 // A product and its reviews, as anyone may see them.
 import ./access
-import ./lookups
 import ./rankings { Standing }
 import ./ratings { hundredths }
 import ./shown { are_shown, ShownReview }
@@ -29,8 +28,8 @@ export query page(db: State, id: Text) -> ProductPage by anyone {
   product = access.product(db, id)
   standing = rankings.standings(db, none).first_where(it => it.id == id)
     else panic("every product has a standing")
-  rows = lookups.reviews_of(db, id)
-  reviews = shown.review_list(db, rows)
+  reviews = shown.reviews_of(db, id)
+  spec rows = db.reviews.entries().filter(row => row.1.product_id == id)
   proof shown.unmarked_are_independent(reviews, db, rows)
   ProductPage { standing, summary: product.summary, reviews }
 }

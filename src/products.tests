@@ -76,6 +76,28 @@ test "a mark names only the ties that reach it, and says which were declared lat
   })
 }
 
+test "a mark names the first five ties to be declared, and leads to the rest" {
+  play(() => {
+    it = club()
+    for month in 1..=4 { _ = declared(it.ann, it.acme, "2026-0{month + 3}-01") }
+    tab = open_tab("/products/{it.red}")
+    expect tab.count(css(".mark p")) == 5 and tab.count(css(".mark a")) == 0
+
+    _ = (declared(it.ann, it.acme, "2027-02-01"), declared(it.ann, it.acme, "2020-01-01"))
+    tab.reload()
+    expect tab.texts(css(".mark p")) == [
+      "Free sample, Jan 15, 2027 · “Ninety switches”",
+      "Free sample, Jul 1, 2026",
+      "Free sample, Jun 1, 2026",
+      "Free sample, May 1, 2026",
+      "Free sample, Apr 1, 2026",
+      "And 1 more tie",
+    ]
+    tab.click("And 1 more tie")
+    expect tab.is_visible("3 reviews, 2 marked · 7 ties")
+  })
+}
+
 test "an open screen follows a tie that someone else declares" {
   play(() => {
     it = club()

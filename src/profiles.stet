@@ -19,7 +19,7 @@ export query page(db: State, now: Now, id: Text) -> Profile by anyone {
   Profile {
     name: access.name_of(db, id),
     ties: shown.tie_list(db, lookups.ties_of(db, id)),
-    reviews: shown.review_list(db, lookups.reviews_by(db, id)),
+    reviews: shown.reviews_by(db, id),
     today: time.date(now),
   }
 }

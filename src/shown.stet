@@ -4,6 +4,7 @@ import ../share/period { Period }
 import ../share/vocabulary { TieKind }
 import ./access
 import ./direction
+import ./lookups
 import ./makers { Named }
 import ./marks { is_tied, should_mark }
 import ./ratings
@@ -29,6 +30,7 @@ pub data ShownReview {
   edited_on: List<Date>,
   is_marked: Bool,
   marked_by: List<ShownTie>,
+  more_ties: Int,  // how many others mark it too
 }
 
 pub fn member(db: State, id: Str) -> Named { Named { id, name: access.name_of(db, id) } }
@@ -56,22 +58,38 @@ pub fn tie_list(db: State, rows: [(Text, Tie)]) -> List<ShownTie> {
 }
 
 // The newest review comes first.
-pub fn review_list(db: State, rows: [(Text, Review)]) -> List<ShownReview> {
-  claim if db.is_whole()
-      and every (_, saved) in rows { db.products.row(saved.product_id) is not none } {
-    succeeds
+pub fn reviews_of(db: State, product_id: Str) -> List<ShownReview> {
+  claim if db.is_whole() { succeeds }
+  claim if succeeds {
+    are_shown(result, db, db.reviews.entries().filter(row => row.1.product_id == product_id))
   }
 
-  claim if succeeds { are_shown(result, db, rows) }
-
-  rows.map(((id, saved)) => review(db, id, saved)).reversed()
+  lookups.reviews_of(db, product_id)
+    .map(((id, saved)) => review(db, id, saved, lookups.ties_of(db, saved.author_id)))
+    .reversed()
 }
 
-fn review(db: State, id: Str, saved: Review) -> ShownReview {
+// The newest review comes first.
+pub fn reviews_by(db: State, member_id: Str) -> List<ShownReview> {
+  claim if db.is_whole() { succeeds }
+  claim if succeeds {
+    are_shown(result, db, db.reviews.entries().filter(row => row.1.author_id == member_id))
+  }
+
+  ties = lookups.ties_of(db, member_id)
+  lookups.reviews_by(db, member_id).map(((id, saved)) => review(db, id, saved, ties)).reversed()
+}
+
+fn review(db: State, id: Str, saved: Review, authors_ties: [(Text, Tie)]) -> ShownReview {
+  proved require identical(
+    authors_ties,
+    db.ties.entries().filter(row => row.1.member_id == saved.author_id),
+  )
   claim if db.is_whole() and db.products.row(saved.product_id) is not none { succeeds }
   claim if succeeds { result.shows(db, id, saved) }
 
   product = access.product(db, saved.product_id)
+  marking = marks.marking(authors_ties, saved, product.maker_id)
   ShownReview {
     content: reviews.content_of(id, saved),
     author: member(db, saved.author_id),
@@ -79,8 +97,9 @@ fn review(db: State, id: Str, saved: Review) -> ShownReview {
     maker: makers.named(db, product.maker_id),
     written_on: saved.written_on,
     edited_on: saved.edited_on,
-    is_marked: marks.is_marked(db, saved, product.maker_id),
-    marked_by: tie_list(db, marks.marking_ties(db, saved, product.maker_id)),
+    is_marked: marking.count > 0,
+    marked_by: tie_list(db, marking.named),
+    more_ties: marking.count - marking.named.size,
   }
 }
 
@@ -91,18 +110,18 @@ pub spec fn are_shown(list: [ShownReview], db: State, rows: [(Text, Review)]) ->
     and every i, (id, saved) in rows { list[rows.size - 1 - i].shows(db, id, saved) }
 }
 
-// It's shown as marked just when the independent rating leaves it out, with the ties that do that.
+// It's shown as marked just when the independent rating leaves it out. The first five ties that do
+// that are named, and the rest are counted.
 spec fn ShownReview.shows(self, db: State, id: Str, saved: Review) -> Bool {
+  ties = db.ties.entries().filter(row => should_mark(row.1, saved, @maker.id))
   @content.id == id
     and @content.opinion.stars == saved.stars
     and @author.id == saved.author_id
     and db.products.row(saved.product_id)?.maker_id == @maker.id
     and @is_marked == is_tied(db, saved)
     and @is_marked == not @marked_by.is_empty()
-    and is_permutation(
-      @marked_by.map(it => it.id),
-      db.ties.entries().filter(row => should_mark(row.1, saved, @maker.id)).map(row => row.0),
-    )
+    and is_permutation(@marked_by.map(it => it.id), ties[..min(ties.size, 5)].map(row => row.0))
+    and @marked_by.size + @more_ties == ties.size
 }
 
 pub spec fn unmarked_stars(list: [ShownReview]) -> [Int] {

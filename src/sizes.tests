@@ -74,8 +74,8 @@ test "reviews and ties together cost little more than they do apart" (
   reviews: Reviews,
   ties: Ties,
 ) {
-  (together, just_reviews, just_ties) =
-    (club_of(reviews, ties), club_of(reviews, 1), club_of(1, ties))
+  (together, just_ties) = (club_of(reviews, ties), club_of(1, ties))
+  just_reviews = club_of(reviews, min(ties, 5))  // A review is shown with up to five.
   for screen in Screen.all {
     expect cost(screen, together) <= 2 * (cost(screen, just_reviews) + cost(screen, just_ties))
   }

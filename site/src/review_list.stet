@@ -102,6 +102,13 @@ view Mark(review: ShownReview) {
           }
         </p>
       }
+      if review.more_ties > 0 {
+        <p>
+          <a href="/members/{review.author.id}">
+            "And {review.more_ties.with_noun("more tie", "more ties")}"
+          </a>
+        </p>
+      }
     </div>
   </div>
 }
