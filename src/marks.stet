@@ -61,7 +61,7 @@ pub spec fn should_mark(tie: Tie, review: Review, maker_id: Str) -> Bool {
       or any day in review.edited_on { is_within_a_year(tie, day) })
 }
 
-spec fn is_within_a_year(tie: Tie, day: Date) -> Bool {
+pub spec fn is_within_a_year(tie: Tie, day: Date) -> Bool {
   anniversary(tie.period.first, -1) <= (day.year, day.month, day.day)
     and (day.year, day.month, day.day) <= anniversary(tie.period.last, 1)
 }

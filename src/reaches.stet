@@ -2,7 +2,7 @@
 // works these out once, so that it doesn't read a member's ties again for each of their reviews.
 import time { Date }
 import ../share/period { Period }
-import ./marks { should_be_marked }
+import ./marks { is_within_a_year, should_be_marked, should_mark }
 import ./state { Review, State }
 
 // Periods that overlap are merged. Each is two years or more, so a list stays short.
@@ -12,8 +12,25 @@ pub fn Reaches.of(db: State) -> Reaches {
   claim result.are_of(db)
 
   var reaches = Reaches {}
-  for (_, tie) in db.ties.all().to_list() {
+  ties = db.ties.all().to_list()
+  for i, (_, tie) in ties {
+    invariant every member_id: Text, maker_id: Text, day: Date {
+      reaches.have(member_id, maker_id, day) == any (_, done) in ties[..i] {
+        done.member_id == member_id and done.maker_id == maker_id and is_within_a_year(done, day)
+      }
+    }
+
     reaches.add(tie.member_id, tie.maker_id, tie.period.reach())
+  }
+
+  prove every review: Review, maker_id: Text {
+    reaches.mark(review, maker_id) == any (_, tie) in ties { should_mark(tie, review, maker_id) }
+  }
+
+  prove every review: Review, maker_id: Text {
+    reaches.mark(review, maker_id) == should_be_marked(db, review, maker_id)
+  } by {
+    marked_by_a_row(db, review, maker_id)
   }
 
   reaches
@@ -32,8 +49,18 @@ pub spec fn Reaches.are_of(self, db: State) -> Bool {
 }
 
 fn Reaches.add(edit self, member_id: Text, maker_id: Text, reach: Period) {
+  claim every member: Text, maker: Text, day: Date {
+    @have(member, maker, day)
+      == ((old self).have(member, maker, day)
+        or (member == member_id and maker == maker_id and reach.has(day)))
+  }
+
   key = (member_id, maker_id)
   @by_member_and_maker[key] = merged(@by_member_and_maker.get(key) else [], reach)
+}
+
+spec fn Reaches.have(self, member_id: Text, maker_id: Text, day: Date) -> Bool {
+  @by_member_and_maker.get((member_id, maker_id)) is some(periods) and covers(periods, day)
 }
 
 fn covers(periods: [Period], day: Date) -> Bool { periods.any(period => period.has(day)) }
@@ -44,7 +71,11 @@ fn merged(periods: [Period], added: Period) -> List<Period> {
   }
 
   var joined = added, apart = List<Period>()
-  for period in periods {
+  for i, period in periods {
+    invariant every day: Date {
+      (covers(apart, day) or joined.has(day)) == (covers(periods[..i], day) or added.has(day))
+    }
+
     if period.last < joined.first or joined.last < period.first {
       apart.push(period)
     } else {
@@ -56,4 +87,9 @@ fn merged(periods: [Period], added: Period) -> List<Period> {
   }
 
   apart + [joined]
+}
+
+proof fn marked_by_a_row(db: State, review: Review, maker_id: Str) {
+  claim should_be_marked(db, review, maker_id)
+    == any (_, tie) in db.ties.entries() { should_mark(tie, review, maker_id) }
 }

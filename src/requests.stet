@@ -6,33 +6,41 @@ import server/private_rows { Private }
 import ./access
 import ./lookups
 import ./shown { ShownTie }
-import ./state { Reason, Request, State }
+import ./state { Reason, Request, State, Tie }
 
 pub data ShownRequest { tie: ShownTie, reason: Reason, answer: Reason? }
 
 export query mine(user: User, db: State) -> List<ShownRequest> {
-  lookups.ties_of(db, user.id).map(((id, _)) => request(db, user, id)).filter_map(it => it)
+  readable(db, user, lookups.ties_of(db, user.id))
 }
 
 export query waiting(staff: Staff, db: State) -> List<ShownRequest> {
-  user = User.of_staff(staff)
-  db.requests.all().keys().filter_map(id => request(db, user, id)).filter(it => it.answer is none)
+  rows = db.requests.all().keys().map(id => (id, access.tie(db, id)))
+  readable(db, User.of_staff(staff), rows).filter(it => it.answer is none)
 }
 
-fn request(db: State, user: User, tie_id: Str) -> ShownRequest? {
-  stored = try db.requests.get(tie_id)
-  saved = try access.request(user, stored)
-  ShownRequest {
-    tie: shown.tie(db, tie_id, access.tie(db, tie_id)),
-    reason: saved.reason,
-    answer: saved.answer,
+// The requests about these ties. They're fetched by themselves, so that privacy.stet can tell which
+// ones are read.
+fn readable(db: State, user: User, rows: [(Text, Tie)]) -> List<ShownRequest> {
+  stored = rows.map(row => db.requests.get(row.0))
+  opened(user, rows.map(((id, tie)) => shown.tie(db, id, tie)), stored)
+}
+
+fn opened(user: User, ties: [ShownTie], stored: [Private<Request>?]) -> List<ShownRequest> {
+  var found = List<ShownRequest>()
+  for i, tie in ties {
+    row = stored[i] else continue
+    saved = access.request(user, row) else continue
+    found.push(ShownRequest { tie, reason: saved.reason, answer: saved.answer })
   }
+
+  found
 }
 
 // They may ask again once they've been turned down.
 export mutation ask(user: User, edit db: State, tie_id: Text, reason: Reason) {
   tie = access.own_tie(db, user, tie_id)
-  if request(db, user, tie_id) is some(earlier) and earlier.answer is none {
+  if readable(db, user, [(tie_id, tie)]).any(earlier => earlier.answer is none) {
     fail calls.invalid("You've already asked, and the moderators haven't answered yet.")
   }
 
@@ -43,7 +51,7 @@ export mutation ask(user: User, edit db: State, tie_id: Text, reason: Reason) {
 export mutation decline(staff: Staff, edit db: State, seen: Seen<ShownRequest>, answer: Reason) {
   tie_id = seen.value.tie.id
   tie = access.tie(db, tie_id)
-  current = request(db, User.of_staff(staff), tie_id)
+  current = readable(db, User.of_staff(staff), [(tie_id, tie)]).first()
     else fail calls.not_found("Nobody has asked about that tie.")
   seen.check_unchanged(current)
   db.requests.put(tie_id, Private(tie.member_id, Request { reason: current.reason, answer }))

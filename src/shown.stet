@@ -89,6 +89,11 @@ fn review(db: State, id: Str, saved: Review, authors_ties: [(Text, Tie)]) -> Sho
   claim if succeeds { result.shows(db, id, saved) }
 
   product = access.product(db, saved.product_id)
+  proof lookups.have_the_same_rows(
+    authors_ties.filter(row => should_mark(row.1, saved, product.maker_id)),
+    db.ties.entries(),
+    row => should_mark(row.1, saved, product.maker_id),
+  )
   marking = marks.marking(authors_ties, saved, product.maker_id)
   ShownReview {
     content: reviews.content_of(id, saved),
