@@ -24,10 +24,6 @@ pub fn Reaches.of(db: State) -> Reaches {
   }
 
   prove every review: Review, maker_id: Text {
-    reaches.mark(review, maker_id) == any (_, tie) in ties { should_mark(tie, review, maker_id) }
-  }
-
-  prove every review: Review, maker_id: Text {
     reaches.mark(review, maker_id) == should_be_marked(db, review, maker_id)
   } by {
     marked_by_a_row(db, review, maker_id)
