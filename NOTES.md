@@ -1,12 +1,16 @@
 # Notes
 
 ## Open questions
-The brief is silent on these, so each has an answer for now.
+The brief is silent on these, so each has an answer for now. The first five let a rating be swayed, so please decide them before a release.
 
+- **How is a job that hasn't ended declared?** With a last day up to a year ahead, and then again later. If "Until" is left blank it counts as one day, so today's review by someone who has worked there since 2023 is independent. The form shows the dates that it will mark, but doesn't suggest this. The alternative is a "still going" choice, with a way to end it.
+- **May a member delete a review at any time?** Yes, and nothing records it. So they can delete a marked review once the year is over and post the same words, which then count as independent. Someone who takes a job can also delete their old 1-star review, or edit it so that it's left out. The alternative is to keep a deleted review's days for its replacement, and to log deletions.
+- **Should renaming a maker or a product be logged?** It isn't, and an entry has only the names of that moment. So a moderator can rename Red to "Typo", change its maker, which clears its marks, and rename it back, and the log never mentions Red. A maker can be renamed around a tie's removal in the same way. The alternative is to log renames, or to link each entry to its product and maker.
+- **May a moderator remove their own tie?** Yes, since a club may have only one moderator. The public log says that it was their own. The alternative is to need another moderator, where there is one.
+- **May anyone join, under any name?** Yes, even as "Admin", and the log shows only names. A disabled member's reviews and ties still count, and have to be removed one at a time. One account can add 50 ties a day, which after a year makes the list of ties 10 MB or more. The alternatives are invitations only (share/joining.stet), unique names, and a way to remove all that an account has posted.
+- **Where does a product rank if all of its reviews are marked?** Nowhere. It has no independent rating, and is named as dropping out, apart from those that drop most. Those below it move up, which hides as many places of their own fall: one that another has passed can read "Same". The alternative is to count falls among just the products that have both ratings.
+- **Is a product with no marked review a drop, if another rises past it?** Yes, and it can be named under "Biggest drops". The alternative is to name only products that have a marked review.
 - **Does editing a review count as writing it?** Yes. A review is marked if it was written or edited within a year of a tie. Otherwise someone could take a job and then raise an old review, or edit a marked one to clear it.
-- **May a member delete a marked review and write another once the year is over?** Yes, and the new one is judged by its own date.
-- **May a moderator remove their own tie?** Yes, since a club may have only one moderator. The public log says that it was their own.
-- **Where does a product rank if all of its reviews are marked?** Nowhere. It has no independent rating, and is named as dropping out, apart from those that drop most.
 
 ## Rules that always hold
 Who may do what:
@@ -27,7 +31,7 @@ Marks and ratings:
 
 The record:
 - Whenever a moderator removes a tie, takes down a review or changes who makes a product, that goes in the public log.
-- Each entry in the log says just what was done, and nobody can change the log.
+- Each entry in the log says just what was done, by the names of that moment, and nobody can change the log.
 - A product that has reviews can't be removed, and nor can a maker that has products or ties.
 
 ## Other rules
@@ -38,12 +42,10 @@ The record:
 - A mark names the first five of its ties to be declared, and counts the rest, which are on the member's screen.
 - The same tie can't be declared twice, and a member can declare 50 in a day.
 - A rating is the plain average of 1 to 5 stars, rounded to two decimals, with a half going up. Products whose ratings read the same share a place, as in 1, 2, 2, 4.
-- A product can fall with no marked review of its own, if another rises past it. Products that share a place are listed by name, and equal falls in the ranking's order.
+- Products that share a place are listed by name, and equal falls in the ranking's order.
 - Switches and keycaps are ranked together, and each kind can be ranked by itself.
 - Two makers can't have the same name, and nor can two of a maker's products, whatever the capitals, the kind and number of spaces, or any invisible characters.
 - The log leaves out a removed tie's note and a removed review's words.
 - A review that's taken down is gone for good, but its author may write another.
 - A member whose request is turned down may ask again. The tie keeps marking reviews while they wait.
-- Two members may have the same name.
 - The invisible characters that change a paragraph's direction are left out of a member's name and a tie's note, and refused in a maker's or a product's name.
-- A disabled member's reviews and ties stay, and still count.

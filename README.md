@@ -13,13 +13,13 @@ Open http://127.0.0.1:8081, sign in, and list some makers and products under Cat
 The admin is the first moderator, and names others under People. Moderators can invite and disable members. Admins can also demote or disable each other.
 
 ## What's proved
-`stet prove` shows these for any saved rows and any input.
+`stet prove` shows these for any input, and any saved rows that a release will start on.
 
 **Marks**
-- A review is marked exactly when its author has a tie to the product's maker within a calendar year of a day on which it was written or edited, whenever the tie was declared. Editing a review never clears its mark.
+- A review is marked exactly when its author has a tie to the product's maker within a calendar year of a day on which it was written or edited, whenever the tie was declared. Editing a review never clears its mark, but one that's deleted and written again is a new review.
 - A review that's written within 365 days of a tie never enters the independent rating. A member with no tie to the maker is never left out of it, and no tie marks an unedited review that's over 366 days away.
 - A product's screen and a member's are sent all of their reviews. Each is shown as marked just when the independent rating leaves it out, with just the ties that mark it, or the first five and a count of the rest. The unmarked ones on a product's screen add up to its independent rating.
-- The review form's warning is given just when a new review would be marked. A tie's preview names just the products whose reviews that tie would mark, and declaring it changes no other mark.
+- The server tells the review form to warn just when a new review would be marked. A tie's preview names just the products whose reviews that tie would mark, and declaring it changes no other mark.
 
 **The figures that visitors are sent**
 - A product's overall rating is the average of all its reviews, and its independent rating is that of just the unmarked ones, to the nearest hundredth. That holds in the ranking, on its own screen and on its maker's.
@@ -32,7 +32,7 @@ The admin is the first moderator, and names others under People. Moderators can 
 - change a tie, or remove one unless a moderator does it and logs it;
 - edit someone else's review, erase one of a review's days, or remove someone else's review unless a moderator does it and logs it;
 - let anyone but a moderator change the catalog or someone else's name, or change a product's maker without logging it;
-- change or remove a log entry, or add one that's untrue. An entry has the moderator, the day, and the member, maker, product, dates or stars of what that same change removed or moved;
+- change or remove a log entry, or add one that's untrue. An entry has the moderator, the day, and the member, maker, product, dates or stars of what that same change removed or moved. Makers and products go by their names at that moment, and renaming one isn't logged;
 - give a member two reviews of a product, or leave a row that refers to a missing product, maker or tie.
 
 **Valid requests are accepted**
@@ -59,7 +59,10 @@ The admin is the first moderator, and names others under People. Moderators can 
 - The order of products that share a place or fall equally far, and a maker's count of members with ties. These and the proved figures are compared with a plain version, on generated clubs.
 - The lists of ties, the log as it's shown, and the names, words and dates that are shown with a review or a tie.
 - That the other things that members and moderators should be able to do work, such as editing a review or declaring a promised sample, and that they get a clear refusal otherwise. Generated histories are also played on the real server, against a plain record.
-- That only moderators can see email addresses, only admins give out roles, and no mutation's reply gives away a request.
+- That only moderators can see email addresses, and only admins give out roles.
+- That one member's reviews and ties don't multiply what a query has to read or send. Their own screen still compares each review with each tie, which took 0.1 s for 500 reviews and a year of 50 ties a day.
+- That no name or note turns a screen's words backward, and that the longest of each fits a desktop's window and a phone's. The tests of what fits need Chromium.
+- That no mutation's reply gives away a request, and no query that's missing from src/privacy.stet. src/access.tests finds each by itself.
 - People acting at once, screens that are out of date, lost replies, crashes and restarts.
 
 Nothing can find a tie that nobody declares, or a member with two accounts.
@@ -68,7 +71,7 @@ Nothing can find a tie that nobody declares, or a member with two accounts.
 
 ## Reading the code
 - src/state.stet has the saved data, src/rules.stet how it may change, and src/access.stet who may see what.
-- src/marks.stet, src/ratings.stet and src/rankings.stet are the heart of it. Marks aren't saved, but worked out from the ties at each read. With 500 products and 18,000 reviews, a ranking took 75 ms.
+- src/marks.stet, src/ratings.stet and src/rankings.stet are the heart of it. Marks aren't saved, but worked out from the ties at each read, and src/reaches.stet does that for many reviews at once. With 500 products, 10,000 reviews and 1,000 ties, a ranking took 7 ms.
 - The claims are on the functions that they're about, and each file ends with the spec functions that say what's right. src/lookups.stet ties the indexes to the rows.
 - site/src/ is the page, and share/ is what both sides use.
 - src/club.tests has the club that most tests begin with, and src/showcase.tests a larger one for screenshots.
