@@ -63,6 +63,7 @@ The admin is the first moderator, and names others under People. Moderators can 
 - That one member's reviews and ties don't multiply what a query has to read or send. Their own screen still compares each review with each tie, which took 0.1 s for 500 reviews and a year of 50 ties a day.
 - That no name or note turns a screen's words backward, and that the longest of each fits a desktop's window and a phone's. The tests of what fits need Chromium.
 - That no mutation's reply gives away a request, and no query that's missing from src/privacy.stet. src/access.tests finds each by itself.
+- That a data folder which an earlier release saved still opens, with the same marks and ratings (test/old_data.py, which needs Python).
 - People acting at once, screens that are out of date, lost replies, crashes and restarts.
 
 Nothing can find a tie that nobody declares, or a member with two accounts.

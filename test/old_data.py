@@ -1,0 +1,84 @@
+#!/usr/bin/env python3
+# Starts the built server on a data folder that the release of saved/0002 wrote, on 2027-01-09.
+# Acme makes Red and Green, and Bolt makes Blue. Two of the members are called Ann.
+#
+#          Ann  Other Ann  Bo
+#   Red    5*   2          4    Ann had a sample. Bo's job with Acme was saved as one day.
+#   Blue   3               5*   Bo worked for Bolt until 2026-03-01.
+import json, os, pathlib, subprocess, time, urllib.request, uuid
+
+
+def new_client():
+    opener = urllib.request.build_opener(urllib.request.HTTPCookieProcessor())
+
+    def call(export, **arguments):
+        headers = {"content-type": "application/json", "idempotency-key": str(uuid.uuid4())}
+        address = f"{os.environ['URL']}/_calls/{export}"
+        request = urllib.request.Request(address, json.dumps(arguments).encode(), headers)
+        return json.load(opener.open(request, timeout=30))
+
+    return call
+
+
+def signed_in(name):
+    call = new_client()
+    call("account/sign_in", email=f"{name}@example.com", password="a-password")
+    return call
+
+
+def expect(found, wanted):
+    assert found == wanted, f"found {found}, and not {wanted}"
+
+
+def wait_for(server):
+    for _ in range(600):
+        assert server.poll() is None, "the server didn't start"
+        try:
+            return urllib.request.urlopen(f"{os.environ['URL']}/healthz")
+        except OSError:
+            time.sleep(0.1)
+
+
+def check():
+    visitor = new_client()
+    red, green, blue = (
+        next(it for it in visitor("rankings/board")["standings"] if it["name"] == name)
+        for name in ["Red", "Green", "Blue"]
+    )
+    for product, ratings, marks in [
+        (red, (3.67, 3.0), [False, False, True]),
+        (blue, (4.0, 3.0), [True, False]),
+    ]:
+        expect((product["all"]["rating"], product["independent"]["rating"]), ratings)
+        reviews = visitor("products/page", id=product["id"])["reviews"]
+        expect([review["is_marked"] for review in reviews], marks)
+
+    expect([tie["period"] for tie in visitor("ties/register")], [
+        {"first": "2026-12-15", "last": "2026-12-15"},
+        {"first": "2025-06-01", "last": "2026-03-01"},
+        {"first": "2023-05-01", "last": "2023-05-01"},
+    ])
+
+    took_down, removed = (entry["action"] for entry in visitor("moderation/log"))
+    expect(took_down["removed_review"]["product"], "Green")
+    expect(removed["removed_tie"]["period"], {"first": "2026-01-01", "last": "2026-06-30"})
+
+    anns = [signed_in("ann"), signed_in("ann2")]
+    expect([request["answer"] for request in anns[0]("requests/mine")], ["Show a receipt."])
+    for ann in anns:
+        ann("reviews/write", product_id=green["id"], opinion={"stars": 4, "text": "It types."})
+
+    reviews = visitor("products/page", id=green["id"])["reviews"]
+    expect([review["author"]["name"] for review in reviews], ["Ann", "Ann"])
+
+
+os.mkdir("data", 0o700)
+archive = pathlib.Path(__file__).parent / "fixtures/saved-0002.tar.gz"
+subprocess.run(["tar", "xzf", archive, "-C", "data"], check=True)
+server = subprocess.Popen([os.environ["PROGRAM"]], env={**os.environ, "DATA_THERE": "1"})
+try:
+    wait_for(server)
+    check()
+finally:
+    server.terminate()
+    server.wait()
