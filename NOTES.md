@@ -1,16 +1,12 @@
 # Notes
 
 ## Open questions
-The brief is silent on these, so each has an answer for now. The first five let a rating be swayed, so please decide them before a release.
+The brief is silent on these, so each has an answer for now. They let a rating be swayed, and the ticket's four faults replace them.
 
 - **How is a job that hasn't ended declared?** With a last day up to a year ahead, and then again later. If "Until" is left blank it counts as one day, so today's review by someone who has worked there since 2023 is independent. The form shows the dates that it will mark, but doesn't suggest this. The alternative is a "still going" choice, with a way to end it.
 - **May a member delete a review at any time?** Yes, and nothing records it. So they can delete a marked review once the year is over and post the same words, which then count as independent. Someone who takes a job can also delete their old 1-star review, or edit it so that it's left out. The alternative is to keep a deleted review's days for its replacement, and to log deletions.
 - **Should renaming a maker or a product be logged?** It isn't, and an entry has only the names of that moment. So a moderator can rename Red to "Typo", change its maker, which clears its marks, and rename it back, and the log never mentions Red. A maker can be renamed around a tie's removal in the same way. The alternative is to log renames, or to link each entry to its product and maker.
-- **May a moderator remove their own tie?** Yes, since a club may have only one moderator. The public log says that it was their own. The alternative is to need another moderator, where there is one.
-- **May anyone join, under any name?** Yes, even as "Admin", and the log shows only names. A disabled member's reviews and ties still count, and have to be removed one at a time. One account can add 50 ties a day, which after a year makes the list of ties 10 MB or more. The alternatives are invitations only (share/joining.stet), unique names, and a way to remove all that an account has posted.
-- **Where does a product rank if all of its reviews are marked?** Nowhere. It has no independent rating, and is named as dropping out, apart from those that drop most. Those below it move up, which hides as many places of their own fall: one that another has passed can read "Same". The alternative is to count falls among just the products that have both ratings.
-- **Is a product with no marked review a drop, if another rises past it?** Yes, and it can be named under "Biggest drops". The alternative is to name only products that have a marked review.
-- **Does editing a review count as writing it?** Yes. A review is marked if it was written or edited within a year of a tie. Otherwise someone could take a job and then raise an old review, or edit a marked one to clear it.
+- **May someone join under any name?** Yes, even as "Admin", and the log shows only names.
 
 ## Rules that always hold
 Who may do what:
@@ -24,6 +20,7 @@ Who may do what:
 
 Marks and ratings:
 - A review is marked if its author has a tie to the product's maker within a year of it, before or after. That covers all of the maker's products, whenever the tie was declared.
+- An edit counts as writing, so a review is marked if it was written or edited within that year.
 - No other review is marked.
 - No marked review enters the independent rating, and every other review does.
 - A member has at most one review of each product.
@@ -43,9 +40,13 @@ The record:
 - The same tie can't be declared twice, and a member can declare 50 in a day.
 - A rating is the plain average of 1 to 5 stars, rounded to two decimals, with a half going up. Products whose ratings read the same share a place, as in 1, 2, 2, 4.
 - Products that share a place are listed by name, and equal falls in the ranking's order.
+- A product whose reviews are all marked has no independent rating or place. It's named as dropping out, apart from those that drop most, and those below it move up.
+- A product with no marked review can be a drop, if another rises past it.
 - Switches and keycaps are ranked together, and each kind can be ranked by itself.
 - Two makers can't have the same name, and nor can two of a maker's products, whatever the capitals, the kind and number of spaces, or any invisible characters.
 - The log leaves out a removed tie's note and a removed review's words.
 - A review that's taken down is gone for good, but its author may write another.
+- A moderator may remove their own tie, and the log says that it was their own.
+- Anyone may join. A disabled member's reviews and ties still count.
 - A member whose request is turned down may ask again. The tie keeps marking reviews while they wait.
 - The invisible characters that change a paragraph's direction are left out of a member's name and a tie's note, and refused in a maker's or a product's name.
