@@ -2,7 +2,7 @@ import calls { Seen }
 import test_tabs { css, open_tab }
 import server/scenarios { TestClient, anonymous, wait }
 import ./account { joined, signed_in }
-import ./club { club, table_rows }
+import ./club { club, id_of, table_rows }
 import ./main { day, play }
 import ./makers { Named }
 import ./catalog
@@ -92,6 +92,39 @@ test "a member sees what a tie will mark, and then declares it" with test_tabs {
     expect tab.texts(css("dd.figure")) == ["4.00", "–"]
     tab.click("My ties")
     expect tab.is_visible("3 reviews, 2 marked · 2 ties")
+  })
+}
+
+test "someone who still works for a maker isn't independent" with test_tabs {
+  play(() => {
+    it = club()
+    tab = it.bo.open_tab("/products/{it.red}")
+    tab.click("Declare a tie")
+    tab.type("Kind of tie", "Paid work")
+    tab.type("Date", "2023-05-01")
+    tab.click("Declare")
+    expect anonymous().send(Server.ties.register()).size == 3
+    expect tab.count(css(".field-error")) == 1 and not tab.is_visible(css("form .mark"))
+
+    tab.type("How long", "Still going")
+    expect tab.texts(css("form .mark"))
+      == ["This marks your Acme reviews from May 1, 2022, with no end. So far that's Red and Caps."]
+    tab.click("Declare")
+    expect tab.texts(css("dl.independent dd"))[..2] == ["4.00", "1 review"]
+    expect tab.texts(css("dd.figure")) == ["4.33", "4.00"] and tab.is_visible("All (3)")
+
+    visitor = open_tab("/products/{it.caps}")
+    expect visitor.texts(css("dd.figure")) == ["4.00", "–"]
+    for product in [it.red, it.caps] {
+      visitor.visit("/products/{product}")
+      expect visitor.texts(css(".mark p"))[0] == "Paid work, May 1, 2023, still going"
+    }
+
+    for address in ["/ties", "/members/{id_of(it.bo)}", "/makers/{it.acme}"] {
+      visitor.visit(address)
+      row = "Paid work | May 1, 2023, still going | May 1, 2022, with no end | Mar 1, 2027"
+      expect table_rows(visitor).count(found => found.ends_with(row)) == 1
+    }
   })
 }
 
