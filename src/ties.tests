@@ -5,7 +5,8 @@ import ./account { joined, signed_in }
 import ./club { club, id_of, table_rows }
 import ./main { day, play }
 import ./makers { Named }
-import ./catalog
+import ./catalog { listed }
+import ./reviews { reviewed }
 
 with scenarios
 
@@ -125,6 +126,37 @@ test "someone who still works for a maker isn't independent" with test_tabs {
       row = "Paid work | May 1, 2023, still going | May 1, 2022, with no end | Mar 1, 2027"
       expect table_rows(visitor).count(found => found.ends_with(row)) == 1
     }
+  })
+}
+
+// What a member can say about a tie from May 1, 2023, and the dates that should then be shown.
+table Answer  | choice: Str    | dates: Str {
+  nothing     | ""             | "May 1, 2023"
+  one_day     | "One day"      | "May 1, 2023"
+  until       | "Until a date" | "May 1, 2023 to Jun 30, 2026"
+  still_going | "Still going"  | "May 1, 2023, still going"
+}
+
+test "a tie lasts as long as its member says, and a job's length is never guessed" with test_tabs {
+  (kind, answer) = (TieKind.all[each(0..TieKind.all.size)], Answer.all[each(0..Answer.all.size)])
+  set_time_limit(2m)
+  play(() => {
+    ann = joined("ann")
+    _ = reviewed(ann, listed(signed_in("admin"), acme(), "Red"), 5)
+    tab = ann.open_tab("/members/{id_of(ann)}")
+    tab.click("Declare a tie")
+    tab.type("Maker", "Acme")
+    tab.type("Kind of tie", "Gift")  // What's assumed of a gift mustn't carry over to a job.
+    tab.type("Kind of tie", kind.label)
+    tab.type("Date", "2023-05-01")
+    if answer is not :nothing { tab.type("How long", answer.choice) }
+    if answer is :until { tab.type("Until", "2026-06-30") }
+    tab.click("Declare")
+
+    is_refused = answer is :nothing and kind is :paid_work | :sponsorship
+    expect tab.texts(css("tbody td:nth-child(3)")).join("")
+      == if is_refused { "" } else { answer.dates }
+    expect tab.is_visible("Marked (1)") == (answer is :until | :still_going)
   })
 }
 
