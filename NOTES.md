@@ -3,7 +3,6 @@
 ## Open questions
 The brief is silent on these, so each has an answer for now. They let a rating be swayed, and the ticket's four faults replace them.
 
-- **How is a job that hasn't ended declared?** With a last day up to a year ahead, and then again later. If "Until" is left blank it counts as one day, so today's review by someone who has worked there since 2023 is independent. The form shows the dates that it will mark, but doesn't suggest this. The alternative is a "still going" choice, with a way to end it.
 - **May a member delete a review at any time?** Yes, and nothing records it. So they can delete a marked review once the year is over and post the same words, which then count as independent. Someone who takes a job can also delete their old 1-star review, or edit it so that it's left out. The alternative is to keep a deleted review's days for its replacement, and to log deletions.
 - **Should renaming a maker or a product be logged?** It isn't, and an entry has only the names of that moment. So a moderator can rename Red to "Typo", change its maker, which clears its marks, and rename it back, and the log never mentions Red. A maker can be renamed around a tie's removal in the same way. The alternative is to log renames, or to link each entry to its product and maker.
 - **May someone join under any name?** Yes, even as "Admin", and the log shows only names.
@@ -34,7 +33,8 @@ The record:
 ## Other rules
 - A year is a calendar year, counted from the tie, and the anniversary is within it. A year from a tie on February 29 is February 28, in either direction. A tie on February 28 doesn't reach the next year's February 29.
 - The days of reviews and declarations are those of UTC.
-- A tie may have a last day, as a job does. It then reaches from a year before its first day to a year after its last.
+- A tie is for one day, until a date, or still going. The form suggests one day, but for paid work and sponsorship the member has to choose.
+- A tie reaches from a year before its first day to a year after its last. One that's still going begins today or earlier, reaches on with no end, and is shown everywhere as still going.
 - A tie's dates can be from 1970 up to a year from today, so a promised sample can be declared.
 - A mark names the first five of its ties to be declared, and counts the rest, which are on the member's screen.
 - The same tie can't be declared twice, and a member can declare 50 in a day.

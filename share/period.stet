@@ -1,15 +1,18 @@
 // The days that a tie lasts, and the days on which it marks reviews.
 import time { Date }
 
-// It includes both of its ends.
-pub data Period { first: Date, last: Date } where @first <= @last
+// It includes both of its ends. A tie that's still going has no last day.
+pub data Period { first: Date, last: Date? } where @first <= (@last else @first)
 
-pub fn Period.has(self, day: Date) -> Bool { @first <= day <= @last }
+// The days from one to another, including both.
+pub data Span { first: Date, last: Date } where @first <= @last
 
-// The period with a calendar year added on either side.
-pub fn Period.reach(self) -> Period {
-  Period {
+pub fn Span.has(self, day: Date) -> Bool { @first <= day <= @last }
+
+// The period with a calendar year added on either side. With no end, it takes every later day.
+pub fn Period.reach(self) -> Span {
+  Span {
     first: @first.plus_months(-12) else Date { year: 0, month: 1, day: 1 },
-    last: @last.plus_months(12) else Date { year: 9999, month: 12, day: 31 },
+    last: @last?.plus_months(12) else Date { year: 9999, month: 12, day: 31 },
   }
 }

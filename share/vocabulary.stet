@@ -21,11 +21,12 @@ pub table Color | label: Str | css: Literal {
   black         | "Black"    | "#41434a"
 }
 
-pub table TieKind | label: Str {
-  sample          | "Free sample"
-  gift            | "Gift"
-  discount        | "Special discount"
-  paid_work       | "Paid work"
-  sponsorship     | "Sponsorship"
-  other           | "Other tie"
+// For a job, the member has to say how long it lasted. The form takes the others for one day.
+pub table TieKind | label: Str         | is_job: Bool {
+  sample          | "Free sample"      | false
+  gift            | "Gift"             | false
+  discount        | "Special discount" | false
+  paid_work       | "Paid work"        | true
+  sponsorship     | "Sponsorship"      | true
+  other           | "Other tie"        | false
 }

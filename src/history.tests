@@ -137,6 +137,7 @@ fn World.play_step(edit self, step: Step) {
         maker_id: @firm_ids[Int(firm)],
         kind: :gift,
         first_day: date(day),
+        length: :one_day,
       })
 
       if day > @today + 100

@@ -63,7 +63,7 @@ pub spec fn should_mark(tie: Tie, review: Review, maker_id: Str) -> Bool {
 
 pub spec fn is_within_a_year(tie: Tie, day: Date) -> Bool {
   anniversary(tie.period.first, -1) <= (day.year, day.month, day.day)
-    and (day.year, day.month, day.day) <= anniversary(tie.period.last, 1)
+    and if tie.period.last is some(last) { (day.year, day.month, day.day) <= anniversary(last, 1) }
 }
 
 // The year before or after a leap year has no February 29.
@@ -73,22 +73,29 @@ spec fn anniversary(day: Date, years: Int) -> (Int, Int, Int) {
 
 // ## The harm, in days and without the calendar
 
+// How long after the tie's end a day is. No day is after a tie that's still going.
+pub spec fn days_after(tie: Tie, day: Date) -> Int {
+  day.day_number() - (tie.period.last else day).day_number()
+}
+
 pub proof fn no_favor_is_missed(tie: Tie, review: Review) {
   claim if review.author_id == tie.member_id
       and tie.period.first.day_number() - 365 <= review.written_on.day_number()
-      and review.written_on.day_number() <= tie.period.last.day_number() + 365 {
+      and days_after(tie, review.written_on) <= 365 {
     marks(tie, review, tie.maker_id)
   }
 
   // The reach has 365 days on each side, unless the calendar ends there.
   (period, reach) = (tie.period, tie.period.reach())
   prove period.first.year == 0 or reach.first.day_number() <= period.first.day_number() - 365
-  prove period.last.year == 9999 or reach.last.day_number() >= period.last.day_number() + 365
+  prove if period.last is some(last) {
+    last.year == 9999 or reach.last.day_number() >= last.day_number() + 365
+  }
 }
 
 pub proof fn nobody_is_marked_forever(tie: Tie, review: Review, maker_id: Str) {
   claim if review.edited_on.is_empty() and marks(tie, review, maker_id) {
     tie.period.first.day_number() - 366 <= review.written_on.day_number()
-      and review.written_on.day_number() <= tie.period.last.day_number() + 366
+      and days_after(tie, review.written_on) <= 366
   }
 }

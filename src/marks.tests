@@ -39,6 +39,16 @@ test "a job marks all of its time, and a year on either side" {
   expect not marks(job, review_on("ann", each("2023-01-09", "2030-10-02")), "acme")
 }
 
+test "a tie that's still going marks from a year before it, with no end" {
+  job = Tie {
+    ..tie_on("ann", "acme", "2024-01-10"),
+    period: Period { first: day("2024-01-10"), last: none },
+  }
+
+  expect marks(job, review_on("ann", each("2023-01-10", "2027-01-01", "9999-12-31")), "acme")
+  expect not marks(job, review_on("ann", "2023-01-09"), "acme")
+}
+
 test "a tie marks neither another member nor another maker" {
   tie = tie_on("ann", "acme", "2027-06-15")
   expect not marks(tie, review_on("bo", "2027-06-15"), "acme")

@@ -30,13 +30,14 @@ type Year = Int where 2025 <= it <= 2029
 type DayOfJune = Int where 14 <= it <= 16
 
 data Written { who: Who, part: Part, stars: Stars, on: Day, edited: Day? }
-data Favor { who: Who, part: Part, on: Day, until: Day? }
+data Favor { who: Who, part: Part, on: Day, lasting: Lasting }
+type Lasting = one_day | until(Day) | still_going
 
 // Days can be compared as these numbers, in which a year is 100.
 fn number(day: Day) -> Int { day.year * 100 + day.day }
 
 fn ends(favor: Favor) -> (Day, Day) {
-  other = favor.until else favor.on
+  other = if favor.lasting is :until(day) { day } else { favor.on }
   if number(other) < number(favor.on) { (other, favor.on) } else { (favor.on, other) }
 }
 
@@ -47,7 +48,8 @@ fn is_marked_by(review: Written, favor: Favor) -> Bool {
   favor.who == review.who
     and favor.part.maker == review.part.maker
     and [review.on, review.edited else review.on].any(
-      day => number(first) - 100 <= number(day) <= number(last) + 100
+      day => number(first) - 100 <= number(day)
+        and (favor.lasting is :still_going or number(day) <= number(last) + 100)
     )
 }
 
@@ -197,7 +199,10 @@ fn saved(reviews: [Written], favors: [Favor]) -> State {
       member_id: favor.who.name,
       maker_id: favor.part.maker,
       kind: :gift,
-      period: Period { first: date(first), last: date(last) },
+      period: Period {
+        first: date(first),
+        last: if favor.lasting is :still_going { none } else { some(date(last)) },
+      },
       note: "",
       declared_on: Date { year: 2035, month: 1, day: 1 },
     })

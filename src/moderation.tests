@@ -8,7 +8,7 @@ import ./people { invited }
 import ./rankings { ranking }
 import ./reviews { change_stars, reviewed }
 import ./state { ChangedMaker }
-import ./ties { declared }
+import ./ties { declared, hired }
 import ./products
 
 with scenarios
@@ -113,6 +113,15 @@ test "a moderator removes ties and a review, and a visitor reads why" with test_
     ]
     expect visitor.texts(css("main li small"))[2] == "Free sample, Jan 15, 2027 · “She paid.”"
     expect not anonymous().post_call(Server.moderation.log()).contains("Ninety")
+  })
+}
+
+test "a tie that's removed while it's still going is logged as that" with test_tabs {
+  play(() => {
+    it = club()
+    it.admin.send(Server.moderation.remove_tie(hired(it.bo, it.bolt, "2023-05-01"), "A slip."))
+    expect open_tab("/log").texts(css("main li small"))
+      == ["Paid work, May 1, 2023, still going · “A slip.”"]
   })
 }
 

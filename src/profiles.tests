@@ -2,7 +2,7 @@ import test_tabs { css, open_tab }
 import server/scenarios
 import ./club { club, id_of, table_rows }
 import ./main { play }
-import ./ties { declared }
+import ./ties { declared, hired }
 
 with scenarios, test_tabs
 
@@ -51,5 +51,16 @@ test "the timeline puts each tie, its reach and its reviews at their dates" {
     tab.visit("/members/{id_of(it.bo)}")
     expect tab.attribute(css(".lane .reach"), "style") == "left: 0%; right: 61.25%;"
     expect tab.count(css(".lane .dot")) == 2 and tab.count(css(".lane .dot.marked")) == 0
+  })
+}
+
+test "a tie that's still going runs to the end of the timeline" {
+  play(() => {
+    it = club()
+    _ = hired(it.admin, it.bolt, "2027-01-15")
+    tab = open_tab("/members/{id_of(it.admin)}")
+    expect tab.attribute(css(".lane .tied"), "style") == "left: 34.5%; right: 0%;"
+    expect tab.attribute(css(".lane .tied"), "data-tip") == "Paid work, Jan 15, 2027, still going"
+    expect tab.attribute(css(".lane .reach"), "style") == "left: 1.25%; right: 0%;"
   })
 }

@@ -119,7 +119,7 @@ pub proof fn no_favor_is_counted(db: State, product_id: Str, tie_id: Str, review
       and db.products.row(product_id)?.maker_id == tie.maker_id
       and review.author_id == tie.member_id
       and tie.period.first.day_number() - 365 <= review.written_on.day_number()
-      and review.written_on.day_number() <= tie.period.last.day_number() + 365 {
+      and marks.days_after(tie, review.written_on) <= 365 {
     not counted(db, product_id, :independent).has(review)
   }
 

@@ -1,12 +1,12 @@
 // The days on which each member's reviews of each maker are marked. A query that rates products
 // works these out once, so that it doesn't read a member's ties again for each of their reviews.
 import time { Date }
-import ../share/period { Period }
+import ../share/period { Span }
 import ./marks { is_within_a_year, should_be_marked, should_mark }
 import ./state { Review, State }
 
-// Periods that overlap are merged. Each is two years or more, so a list stays short.
-pub type Reaches { by_member_and_maker: Map<(Text, Text), List<Period>> = Map() }
+// Spans that overlap are merged. Each is two years or more, so a list stays short.
+pub type Reaches { by_member_and_maker: Map<(Text, Text), List<Span>> = Map() }
 
 pub fn Reaches.of(db: State) -> Reaches {
   claim result.are_of(db)
@@ -34,8 +34,8 @@ pub fn Reaches.of(db: State) -> Reaches {
 
 // Whether this review of a product by that maker is marked.
 pub fn Reaches.mark(self, review: Review, maker_id: Str) -> Bool {
-  periods = @by_member_and_maker.get((review.author_id, Text(maker_id))) else return false
-  covers(periods, review.written_on) or review.edited_on.any(day => covers(periods, day))
+  spans = @by_member_and_maker.get((review.author_id, Text(maker_id))) else return false
+  covers(spans, review.written_on) or review.edited_on.any(day => covers(spans, day))
 }
 
 pub spec fn Reaches.are_of(self, db: State) -> Bool {
@@ -44,7 +44,7 @@ pub spec fn Reaches.are_of(self, db: State) -> Bool {
   }
 }
 
-fn Reaches.add(edit self, member_id: Text, maker_id: Text, reach: Period) {
+fn Reaches.add(edit self, member_id: Text, maker_id: Text, reach: Span) {
   claim every member: Text, maker: Text, day: Date {
     @have(member, maker, day)
       == ((old self).have(member, maker, day)
@@ -56,29 +56,26 @@ fn Reaches.add(edit self, member_id: Text, maker_id: Text, reach: Period) {
 }
 
 spec fn Reaches.have(self, member_id: Text, maker_id: Text, day: Date) -> Bool {
-  @by_member_and_maker.get((member_id, maker_id)) is some(periods) and covers(periods, day)
+  @by_member_and_maker.get((member_id, maker_id)) is some(spans) and covers(spans, day)
 }
 
-fn covers(periods: [Period], day: Date) -> Bool { periods.any(period => period.has(day)) }
+fn covers(spans: [Span], day: Date) -> Bool { spans.any(span => span.has(day)) }
 
-fn merged(periods: [Period], added: Period) -> List<Period> {
+fn merged(spans: [Span], added: Span) -> List<Span> {
   claim every day: Date {
-    covers(result, day) == (covers(periods, day) or added.has(day))
+    covers(result, day) == (covers(spans, day) or added.has(day))
   }
 
-  var joined = added, apart = List<Period>()
-  for i, period in periods {
+  var joined = added, apart = List<Span>()
+  for i, span in spans {
     invariant every day: Date {
-      (covers(apart, day) or joined.has(day)) == (covers(periods[..i], day) or added.has(day))
+      (covers(apart, day) or joined.has(day)) == (covers(spans[..i], day) or added.has(day))
     }
 
-    if period.last < joined.first or joined.last < period.first {
-      apart.push(period)
+    if span.last < joined.first or joined.last < span.first {
+      apart.push(span)
     } else {
-      joined = Period {
-        first: min(period.first, joined.first),
-        last: max(period.last, joined.last),
-      }
+      joined = Span { first: min(span.first, joined.first), last: max(span.last, joined.last) }
     }
   }
 

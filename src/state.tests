@@ -234,7 +234,13 @@ test "an entry can't get any of its facts wrong" {
     ("tie", Action.removed_tie(RemovedTie { ..anns_tie, member_id: "bo" })),
     ("tie", Action.removed_tie(RemovedTie { ..anns_tie, maker: "Acme" })),
     ("tie", Action.removed_tie(RemovedTie { ..anns_tie, kind: :paid_work })),
-    ("tie", Action.removed_tie(RemovedTie { ..anns_tie, period: anns_tie.period.reach() })),
+    (
+      "tie",
+      Action.removed_tie(RemovedTie {
+        ..anns_tie,
+        period: Period { ..anns_tie.period, last: none },
+      }),
+    ),
     ("ann's", Action.removed_review(RemovedReview { ..anns_review, member_id: "bo" })),
     ("ann's", Action.removed_review(RemovedReview { ..anns_review, product: "Blue" })),
     ("ann's", Action.removed_review(RemovedReview { ..anns_review, stars: 1 })),

@@ -13,12 +13,14 @@ import ./state { Note, Review, State, Tie }
 // Only a moderator can remove a tie, so this keeps one member from burying them in work.
 const max_ties_a_day = 50
 
-// `last_day` is for a tie that lasts, such as a job.
+pub type Length = one_day | until(Date) | still_going
+
+// `length` has no default, since a job that's taken for one day would mark too little.
 pub data Declaration {
   maker_id: Text,
   kind: TieKind,
   first_day: Date,
-  last_day: Date? = none,
+  length: Length,
   note: Note = "",
 }
 
@@ -27,7 +29,7 @@ export mutation declare(user: User, edit db: State, edit tx: Tx, declaration: De
   claim if db.makers.row(declaration.maker_id) is not none
       and declaration.first_day.year >= 1970
       and declaration.first_day
-        <= (declaration.last_day else declaration.first_day)
+        <= (declaration.last_day() else declaration.first_day)
         <= time.date(tx.now)
       and (old db).ties.entries()
           .count(row => row.1.member_id == user.id and row.1.declared_on == time.date(tx.now))
@@ -46,7 +48,7 @@ export mutation declare(user: User, edit db: State, edit tx: Tx, declaration: De
       and tie.maker_id == declaration.maker_id
       and tie.kind == declaration.kind
       and tie.period.first == declaration.first_day
-      and tie.period.last == (declaration.last_day else declaration.first_day)
+      and tie.period.last == declaration.last_day()
   }
 
   // It marks the reviews that it reaches, however old they are, and changes no other mark.
@@ -56,10 +58,10 @@ export mutation declare(user: User, edit db: State, edit tx: Tx, declaration: De
     }
   }
 
-  Declaration { maker_id, kind, first_day, last_day, note } = declaration
+  Declaration { maker_id, kind, first_day, length, note } = declaration
   _ = access.maker(db, maker_id)
   today = time.date(tx.now)
-  period = checked_period(first_day, last_day else first_day, today)
+  period = checked_period(first_day, length, today)
   tie = Tie { member_id: tx.user_id, maker_id, kind, period, note, declared_on: today }
 
   earlier = lookups.ties_of(db, user.id).map(row => row.1)
@@ -77,19 +79,29 @@ export mutation declare(user: User, edit db: State, edit tx: Tx, declaration: De
 }
 
 // The limits catch a mistyped year, which the member couldn't take back.
-fn checked_period(first: Date, last: Date, today: Date) -> Period {
+fn checked_period(first: Date, length: Length, today: Date) -> Period {
   latest = Period { first: today, last: today }.reach().last
   if first.year < 1970 { fail calls.invalid("Check the year.", field: "first_day") }
   if first > latest {
     fail calls.invalid("That's over a year from now.", field: "first_day")
   }
 
+  if length is :still_going and first > today {
+    fail calls.invalid("A tie that's still going has to have begun.", field: "first_day")
+  }
+
+  last = match length {
+    :one_day => first
+    :until(day) => day
+    :still_going => return Period { first, last: none }
+  }
+
   if last > latest {
-    fail calls.invalid("That's over a year from now.", field: "last_day")
+    fail calls.invalid("That's over a year from now.", field: "length.until")
   }
 
   if last < first {
-    fail calls.invalid("A tie can't end before it begins.", field: "last_day")
+    fail calls.invalid("A tie can't end before it begins.", field: "length.until")
   }
 
   Period { first, last }
@@ -153,6 +165,14 @@ export query preview(user: User, db: State, maker_id: Text, period: Period) -> L
 
   proof lookups.have_the_same_rows(marked, db.reviews.entries(), row => would_mark(db, tie, row.1))
   marked.map(row => Text(access.product(db, row.1.product_id).name))
+}
+
+spec fn Declaration.last_day(self) -> Date? {
+  match @length {
+    :one_day => some(@first_day)
+    :until(day) => some(day)
+    :still_going => none
+  }
 }
 
 spec fn would_mark(db: State, tie: Tie, review: Review) -> Bool {

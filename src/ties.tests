@@ -19,7 +19,13 @@ pub fn declared(
   kind: TieKind = :sample,
   note: Note = "",
 ) -> Text {
-  declaration = Declaration { maker_id, kind, first_day: day(on), last_day: until.map(day), note }
+  length = if until is some(last) { Length.until(day(last)) } else { Length.one_day }
+  member.send(Server.ties.declare(Declaration { maker_id, kind, first_day: day(on), length, note }))
+}
+
+// Declares paid work that's still going, and returns its id.
+pub fn hired(member: TestClient, maker_id: Str, on: Str) -> Text {
+  declaration = Declaration { maker_id, kind: :paid_work, first_day: day(on), length: :still_going }
   member.send(Server.ties.declare(declaration))
 }
 
@@ -32,9 +38,31 @@ test "a tie can be from 1970 up to a year from today" {
     _ = declared(ann, maker, "2028-03-01")
     expect declared(ann, maker, "1969-12-31") fails e and e.message == "Check the year."
     expect declared(ann, maker, "2028-03-02") fails e and e.field == "first_day"
-    expect declared(ann, maker, "2027-01-01", until: "9999-12-31") fails e and e.field == "last_day"
+    expect declared(ann, maker, "2027-01-01", until: "9999-12-31") fails e
+      and e.field == "length.until"
     expect declared(ann, maker, "2027-01-02", until: "2027-01-01") fails e
       and e.message == "A tie can't end before it begins."
+  })
+}
+
+test "a tie that's still going begins today or earlier" {
+  play(() => {
+    (maker, ann) = (acme(), joined("ann"))
+    _ = hired(ann, maker, "2027-03-01")
+    expect hired(ann, maker, "2027-03-02") fails e and e.field == "first_day"
+    expect hired(ann, maker, "1969-12-31") fails e and e.message == "Check the year."
+  })
+}
+
+test "a caller who skips the page still has to say how long a job lasted" {
+  play(() => {
+    (maker, ann) = (acme(), joined("ann"))
+    for (length, status) in [("", 400), (`,"length":null`, 400), (`,"length":"still_going"`, 200)] {
+      body = `{"declaration":{"maker_id":"ID","kind":"paid_work","first_day":"2023-05-01"LENGTH}}`
+        .replace("LENGTH", length)
+        .replace("ID", maker)
+      expect ann.post("/_calls/ties/declare", body).status() == status
+    }
   })
 }
 
@@ -81,9 +109,14 @@ test "a member sees what a tie will mark, and then declares it" with test_tabs {
     tab.click("Declare a tie")
     tab.type("Kind of tie", "Paid work")
     tab.type("Date", "2025-01-01")
+    tab.type("How long", "One day")
     expect tab.texts(css("form .mark"))
       == ["This marks your Acme reviews from Jan 1, 2024 to Jan 1, 2026. You have none so far."]
-    tab.type("Until (if it lasted)", "2026-06-30")
+    tab.type("How long", "Until a date")
+    tab.type("Until", "2024-06-30")
+    tab.click("Declare")
+    expect tab.texts(css(".field-error")) == ["A tie can't end before it begins."]
+    tab.type("Until", "2026-06-30")
     expect tab.texts(css("form .mark")) == [
       "This marks your Acme reviews from Jan 1, 2024 to Jun 30, 2027. So far that's Red and Caps.",
     ]

@@ -24,7 +24,7 @@ fn race(sent: [Call]) -> List<Bool> {
 }
 
 fn gift_from(maker_id: Str) -> Declaration {
-  Declaration { maker_id, kind: :gift, first_day: day("2027-02-01") }
+  Declaration { maker_id, kind: :gift, first_day: day("2027-02-01"), length: :one_day }
 }
 
 const praise = Opinion { stars: 5, text: "Lovely." }

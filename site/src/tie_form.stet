@@ -2,14 +2,15 @@
 import editing { Draft }
 import icons { Icon }
 import locale
+import time { Date }
 import widgets/dialog
 import widgets/toasts
 import ../../share/period { Period }
 import ../../share/vocabulary { TieKind }
 import ../../src/makers { Named }
-import ../../src/ties { Declaration }
+import ../../src/ties { Declaration, Length }
 import ./layout { Field }
-import ./wording { period_text }
+import ./wording { reach_text }
 
 // The form starts with `maker_id` chosen.
 pub view DeclareButton(maker_id: Text? = none, ...button) {
@@ -38,6 +39,15 @@ view TieForm(choices: List<Named>, maker_id: Text?, on.close) {
     .preset((edit new) => if maker_id is some(id) { new.maker_id.set(id) })
   live maker = choices.first_where(it => it.id == @draft.maker_id.value())
 
+  // One day is suggested for anything but a job, and mustn't carry over to one.
+  fn suggest_length() {
+    if @draft.kind.value()?.is_job == true {
+      if @draft.length.one_day.is_on() { @draft.length = Draft<Length>.blank() }
+    } else if @draft.length.text().is_empty() {
+      @draft.length.set(:one_day)
+    }
+  }
+
   <form
     edits={edit @draft}
     key={1}
@@ -61,23 +71,36 @@ view TieForm(choices: List<Named>, maker_id: Text?, on.close) {
       <div>
         <label>
           "Kind of tie"
-          <select value={edit @draft.kind} required>
+          <select value={edit @draft.kind} required on.change={suggest_length()}>
             <option value="">"Choose a kind"</option>
             for kind in TieKind.all { <option value={kind.name}>{kind.label}</option> }
           </select>
         </label>
       </div>
       <Field label="Date" type="date" value={edit @draft.first_day} required/>
-      <Field label="Until (if it lasted)" type="date" value={edit @draft.last_day}/>
+      <div>
+        <label>
+          "How long"
+          <select value={edit @draft.length} required>
+            <option value="">"Choose how long"</option>
+            <option value="one_day">"One day"</option>
+            <option value="until">"Until a date"</option>
+            <option value="still_going">"Still going"</option>
+          </select>
+        </label>
+      </div>
+      if @draft.length.until.is_on() {
+        <Field label="Until" type="date" value={edit @draft.length.until} required/>
+      }
     </div>
     <Field
       label="Note (optional)"
       value={edit @draft.note}
       placeholder="A pack of 90, for a sound test"
     />
-    if @maker is some(maker) and @draft.first_day.value() is some(first) {
-      last = @draft.last_day.value() else first
-      if first <= last { <Preview maker={maker} period={Period { first, last }}/> }
+    if @maker is some(maker)
+        and period_of(@draft.first_day.value(), @draft.length.value()) is some(period) {
+      <Preview maker={maker} period={period}/>
     }
     <p class="muted">
       "Ties are public, and only a moderator can remove one. If the maker isn't listed, ask a moderator to add it."
@@ -89,13 +112,23 @@ view TieForm(choices: List<Named>, maker_id: Text?, on.close) {
   </form>
 }
 
+// This is none until the form has dates that make sense.
+fn period_of(first_day: Date?, length: Length?) -> Period? {
+  first = try first_day
+  match try length {
+    :one_day => Period { first, last: first }
+    :until(last) => if first <= last { Period { first, last } } else { none }
+    :still_going => Period { first, last: none }
+  }
+}
+
 view Preview(maker: Named, period: Period) {
   live products = Server.ties.preview(maker.id, period)
 
   <div class="mark" role="status">
     <Icon name={icons.gift}/>
     <p>
-      "This marks your {maker.name} reviews from {period_text(period.reach())}. "
+      "This marks your {maker.name} reviews from {reach_text(period)}. "
       if @products is some(names) {
         <strong>
           if names.is_empty() {

@@ -7,7 +7,7 @@ import ../../src/account
 import ../../src/shown { ShownTie }
 import ./moderator_buttons { RemoveTieButton }
 import ./request_list { AskButton }
-import ./wording { period_text }
+import ./wording { period_text, reach_text }
 
 data Row {
   member: Text,
@@ -63,7 +63,7 @@ pub view TieTable(ties: List<ShownTie>, without: Str = "") {
           if not row.note.is_blank() { <small>"“{row.note}”"</small> }
         </div>
         "began" => "{period_text(row.tie.period)}"
-        "reach" => <span class="muted">{period_text(row.tie.period.reach())}</span>
+        "reach" => <span class="muted">{reach_text(row.tie.period)}</span>
         "actions" => if @is_moderator {
           <RemoveTieButton tie={row.tie}/>
         } else if row.tie.member.id == @my_id {

@@ -1,7 +1,7 @@
 // A member's ties to each maker along the calendar, with their reviews of that maker's products.
 import locale
 import time { Date }
-import ../../share/period { Period }
+import ../../share/period { Period, Span }
 import ../../src/makers { Named }
 import ../../src/profiles { Profile }
 import ./wording { period_text }
@@ -28,14 +28,14 @@ pub view Timeline(profile: Profile) {
   }
 }
 
-view Lane(profile: Profile, maker: Named, span: Period) {
+view Lane(profile: Profile, maker: Named, span: Span) {
   <strong>{maker.name}</strong>
   <div class="lane">
     for tie in profile.ties if tie.maker.id == maker.id {
-      <Band class="reach" period={tie.period.reach()} span={span}/>
+      <Band class="reach" days={tie.period.reach()} span={span}/>
       <Band
         class="swatch tied"
-        period={tie.period}
+        days={days_of(tie.period)}
         span={span}
         data-tip="{tie.kind.label}, {period_text(tie.period)}"
       />
@@ -59,8 +59,13 @@ view Lane(profile: Profile, maker: Named, span: Period) {
   </div>
 }
 
-view Band(period: Period, span: Period, ...i) {
-  if overlap(period, span) is some(part) {
+// A tie that's still going runs off the end of the timeline, as its reach does.
+fn days_of(period: Period) -> Span {
+  Span { first: period.first, last: period.last else period.reach().last }
+}
+
+view Band(days: Span, span: Span, ...i) {
+  if overlap(days, span) is some(part) {
     <i
       style.left="{percent(part.first, span)}%"
       style.right="{100.0 - percent(part.last, span)}%"
@@ -70,22 +75,22 @@ view Band(period: Period, span: Period, ...i) {
 }
 
 // Whole years, from the one before the first review to the one after this.
-fn years_around(profile: Profile) -> Period {
+fn years_around(profile: Profile) -> Span {
   earliest = profile.reviews.map(review => review.written_on).min() else profile.today
   reach = Period { first: min(earliest, profile.today), last: profile.today }.reach()
-  Period {
+  Span {
     first: Date { year: reach.first.year, month: 1, day: 1 },
     last: Date { year: reach.last.year, month: 12, day: 31 },
   }
 }
 
-fn overlap(a: Period, b: Period) -> Period? {
+fn overlap(a: Span, b: Span) -> Span? {
   (first, last) = (max(a.first, b.first), min(a.last, b.last))
-  if first <= last { Period { first, last } } else { none }
+  if first <= last { Span { first, last } } else { none }
 }
 
 // How far along the span a day is, to the nearest quarter of a percent.
-fn percent(day: Date, span: Period) -> F64 {
+fn percent(day: Date, span: Span) -> F64 {
   fraction = F64(time.days_between(span.first, day)) / F64(time.days_between(span.first, span.last))
   (400.0 * fraction).round() / 4.0
 }

@@ -15,6 +15,14 @@ pub fn change_text(change: Rating) -> Text {
 }
 
 pub fn period_text(period: Period) -> Text {
-  if period.first == period.last { return locale.date(period.first) }
-  "{locale.date(period.first)} to {locale.date(period.last)}"
+  last = period.last else return "{locale.date(period.first)}, still going"
+  if period.first == last { return locale.date(last) }
+  "{locale.date(period.first)} to {locale.date(last)}"
+}
+
+// The days on which a tie marks reviews.
+pub fn reach_text(period: Period) -> Text {
+  reach = period.reach()
+  if period.last is none { return "{locale.date(reach.first)}, with no end" }
+  "{locale.date(reach.first)} to {locale.date(reach.last)}"
 }
