@@ -12,7 +12,7 @@ Who may do what:
 - A visitor can read every product, rating, review and tie, and the moderators' log. They can change nothing.
 - A member can also review products and declare ties, but only in their own name.
 - Only a moderator can list, change or remove makers and products.
-- Only a moderator can remove a tie, and nobody can change one.
+- Only a moderator can remove a tie. Its member alone can end one that's still going, once, and today becomes its last day. Nobody can change a tie in any other way.
 - Only its author can edit a review. Its author can delete it, and a moderator can take it down.
 - Only the member and the moderators can read a request to remove a tie.
 - Only moderators can see email addresses. An admin is a moderator who also gives out roles.
@@ -35,6 +35,7 @@ The record:
 - The days of reviews and declarations are those of UTC.
 - A tie is for one day, until a date, or still going. The form suggests one day, but for paid work and sponsorship the member has to choose.
 - A tie reaches from a year before its first day to a year after its last. One that's still going begins today or earlier, reaches on with no end, and is shown everywhere as still going.
+- Ending a tie isn't logged. A tie that was declared with its dates can't be ended, even if its last day is still to come.
 - A tie's dates can be from 1970 up to a year from today, so a promised sample can be declared.
 - A mark names the first five of its ties to be declared, and counts the rest, which are on the member's screen.
 - The same tie can't be declared twice, and a member can declare 50 in a day.

@@ -7,7 +7,7 @@ import ./catalog { listed }
 import ./main { day, play }
 import ./people { invited }
 import ./reviews { change_stars, reviewed }
-import ./ties { declared }
+import ./ties { declared, hired }
 import ./requests
 
 // This fails if a user can see or change what's another's, or use what's only for staff. It finds
@@ -85,6 +85,7 @@ fn set_up_users(name: Str) -> Customer {
   _ = reviewed(user, listed(admin, maker_id, "Reviewed {name}"), 4, "A review by {name}")
   _ = listed(admin, maker_id, "Unreviewed {name}")
   _ = declared(user, maker_id, "2027-01-01", note: "A sample for {name}")
+  _ = hired(user, maker_id, "2023-05-01")
   mistake = declared(user, maker_id, "2026-01-01")
   user.send(Server.requests.ask(mistake, "A slip by {name}"))
   Customer {

@@ -10,7 +10,7 @@ import ./club { skip_to }
 import ./main { play }
 import ./reviews { Opinion, ReviewContent }
 import ./state { Stars }
-import ./ties { Declaration }
+import ./ties { Declaration, Length }
 import ./moderation
 import ./products
 
@@ -30,6 +30,8 @@ type Step =
   | delete(Who, Pick)
   | take_down(Who, Pick)
   | declare(Who, Firm, years: Offset, days: Offset)
+  | hire(Who, Firm, years: Offset, days: Offset)
+  | end_tie(Who, Pick)
   | remove_tie(Who, Pick)
   | change_maker(Who, Part, Firm)
   | next_day
@@ -38,7 +40,7 @@ type Step =
 
 // Every day is in June, and is written as a number in which a year is 100.
 data PlainReview { id: Text, who: Who, part: Part, stars: Stars, days: List<Int> }
-data PlainTie { id: Text, who: Who, firm: Firm, day: Int }
+data PlainTie { id: Text, who: Who, firm: Firm, first: Int, last: Int? }
 
 data World {
   today: Int = 2027_05,
@@ -131,21 +133,12 @@ fn World.play_step(edit self, step: Step) {
         @log_size += 1
       }
     }
-    :declare(who, firm, years, days) => {
-      (client, day) = (@clients[Int(who)], @today + 100 * years + days)
-      declaring = Server.ties.declare(Declaration {
-        maker_id: @firm_ids[Int(firm)],
-        kind: :gift,
-        first_day: date(day),
-        length: :one_day,
-      })
-
-      if day > @today + 100
-          or @ties.any(it => it.who == who and it.firm == firm and it.day == day) {
-        expect client.send(declaring) fails e and e.kind is :invalid
-      } else {
-        @ties.push(PlainTie { id: client.send(declaring), who, firm, day })
-      }
+    :declare(who, firm, years, days) => @declare(who, firm, @today + 100 * years + days, :one_day)
+    :hire(who, firm, years, days) => @declare(who, firm, @today + 100 * years + days, :still_going)
+    :end_tie(who, pick) => {
+      edit tie = @ties[picked(@ties.size, pick) else return]
+      ending = @clients[Int(who)].new_call(Server.ties.end(tie.id))
+      if works(ending, tie.who == who and tie.last is none) { tie.last = @today }
     }
     :remove_tie(who, pick) => {
       at = picked(@ties.size, pick) else return
@@ -173,8 +166,31 @@ fn World.play_step(edit self, step: Step) {
   }
 }
 
+fn World.declare(edit self, who: Who, firm: Firm, first: Int, length: Length) {
+  last = if length is :one_day { some(first) } else { none }
+  latest = if length is :one_day { @today + 100 } else { @today }
+  client = @clients[Int(who)]
+  declaring = Server.ties.declare(Declaration {
+    maker_id: @firm_ids[Int(firm)],
+    kind: :gift,
+    first_day: date(first),
+    length,
+  })
+
+  if first > latest
+      or @ties.any(it => (it.who, it.firm, it.first, it.last) == (who, firm, first, last)) {
+    expect client.send(declaring) fails e and e.kind is :invalid
+  } else {
+    @ties.push(PlainTie { id: client.send(declaring), who, firm, first, last })
+  }
+}
+
 fn World.has_tie(self, who: Who, firm: Firm, day: Int) -> Bool {
-  @ties.any(tie => tie.who == who and tie.firm == firm and (tie.day - day).abs() <= 100)
+  @ties.any(
+    tie => tie.who == who
+      and tie.firm == firm
+      and tie.first - 100 <= day <= (tie.last else day) + 100
+  )
 }
 
 fn World.is_marked(self, review: PlainReview) -> Bool {
@@ -184,8 +200,10 @@ fn World.is_marked(self, review: PlainReview) -> Bool {
 fn World.expect_agreement(self) {
   visitor = anonymous()
   expect visitor.send(Server.moderation.log()).size == @log_size
-  expect visitor.send(Server.ties.register()).map(it => it.id).sorted()
-    == @ties.map(it => it.id).sorted()
+  expect visitor.send(Server.ties.register())
+      .map(it => (it.id, it.period.last))
+      .sorted_by(it => it.0)
+    == @ties.map(it => (it.id, it.last.map(date))).sorted_by(it => it.0)
 
   for part in Part.all {
     page = visitor.send(Server.products.page(@part_ids[Int(part)]))

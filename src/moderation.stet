@@ -8,7 +8,8 @@ import ./reviews { ReviewContent }
 import ./shown
 import ./state { Action, LogEntry, Reason, RemovedReview, RemovedTie, State }
 
-// A tie never changes, so its id is all that the moderator has to have seen.
+// A tie can only be ended, which is no reason to keep it. So its id is all that the moderator has
+// to have seen.
 export mutation remove_tie(_: Staff, edit db: State, edit tx: Tx, id: Text, reason: Reason) {
   claim if (old db).is_whole() { succeeds == (old db.ties.row(id) is not none) }
   claim if succeeds {

@@ -45,13 +45,13 @@ pub State is saved_state.Stored {
     proved require kept_days
 
     kept_declarers = tx.keeps_rule(
-      "a tie is declared by its own member, and dated that day",
+      "a tie is declared by its own member, dated that day, and only still going if it has begun",
       ties_are_own(before, after, actor),
     )
     proved require kept_declarers
 
     kept_ties = tx.keeps_rule(
-      "nobody can change a tie, and only a moderator can remove one and log that",
+      "a tie stays as it is, unless its member ends it, or a moderator removes it and logs that",
       ties_stay(before, after, actor),
     )
     proved require kept_ties
@@ -166,19 +166,31 @@ fn reviews_are_single(before: State, after: State) -> Bool {
 }
 
 fn ties_are_own(before: State, after: State, actor: Actor) -> Bool {
-  after.ties.all_changes(before.ties, (_, _, new_tie) => {
-    tie = new_tie else return true
-    tie.member_id == actor.id and tie.declared_on == actor.today
+  after.ties.all_changes(before.ties, (_, old_tie, new_tie) => {
+    (none, some(tie)) = (old_tie, new_tie) else return true
+    tie.member_id == actor.id
+      and tie.declared_on == actor.today
+      and (tie.period.last is not none or tie.period.first <= actor.today)
   })
 }
 
 fn ties_stay(before: State, after: State, actor: Actor) -> Bool {
   after.ties.all_changes(before.ties, (id, old_tie, new_tie) => {
-    old_tie is none
-      or (new_tie is none
-        and actor.is_moderator
-        and is_logged(before, after, id, action => action is :removed_tie(_)))
+    previous = old_tie else return true
+    if new_tie is some(tie) {
+      return previous.member_id == actor.id and is_ended_on(actor.today, previous, tie)
+    }
+
+    actor.is_moderator and is_logged(before, after, id, action => action is :removed_tie(_))
   })
+}
+
+// A tie that was still going gets today as its last day, and nothing else about it changes.
+fn is_ended_on(today: Date, previous: Tie, ended: Tie) -> Bool {
+  previous.period.last is none
+    and ended.period.last == today
+    and ended.period.first == previous.period.first
+    and ended == Tie { ..previous, period: ended.period }
 }
 
 fn requests_are_own(before: State, after: State, actor: Actor) -> Bool {

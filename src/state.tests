@@ -4,7 +4,7 @@ import ./main { day }
 
 const today = "2027-03-01"
 
-// Acme makes Red, which Ann has reviewed. She has a tie to Cog, which makes nothing.
+// Acme makes Red, which Ann has reviewed. She has two ties to Cog, which makes nothing.
 fn sample_state() -> State {
   var sample = State {}
   sample.makers.insert("acme", Maker { name: "Acme" })
@@ -12,6 +12,7 @@ fn sample_state() -> State {
   sample.reviews.insert("ann's", review_by("ann", "2026-01-01", ["2026-02-02"]))
   sample.makers.insert("cog", Maker { name: "Cog" })
   sample.ties.insert("tie", tie_of("ann", "2026-01-01"))
+  sample.ties.insert("job", job_until(none))
   sample.log.insert(("old tie", "1"), entry_by("mod", "2026-01-01"))
   sample
 }
@@ -152,7 +153,40 @@ test "a tie is declared by its own member, and dated that day" {
   expect not is_allowed("bo", db => db.ties.put("new", tie_of("bo", "2027-02-28")))
 }
 
-test "nobody can change a tie, and only a moderator can remove one" {
+test "a tie isn't declared as still going before it has begun" {
+  first = each(today, "2027-03-02")
+  job = Tie { ..tie_of("bo", today), period: Period { first: day(first), last: none } }
+  expect is_allowed("bo", db => db.ties.put("new", job)) == (first == today)
+}
+
+const ties_stay_rule =
+  "a tie stays as it is, unless its member ends it, or a moderator removes it and logs that"
+
+fn job_until(last: Str?, first: Str = "2023-05-01") -> Tie {
+  Tie { ..tie_of("ann", "2026-01-01"), period: Period { first: day(first), last: last.map(day) } }
+}
+
+test "only its member can end a tie, only today, and only if it's still going" {
+  user = each("ann", "bo", "mod")
+  expect is_allowed(user, db => db.ties.put("job", job_until(today))) == (user == "ann")
+  for changed in [
+    job_until("2027-02-28"),
+    job_until("2027-03-02"),
+    job_until(today, first: "2024-05-01"),
+    job_until(none, first: "2024-05-01"),
+    Tie { ..job_until(today), maker_id: "acme" },
+    Tie { ..job_until(today), note: "Unpaid." },
+    Tie { ..job_until(today), member_id: "bo" },
+  ] {
+    expect broken_rule(user, db => db.ties.put("job", changed)) == ties_stay_rule
+  }
+
+  for dated in [job_until(today, first: "2025-05-05"), job_until(none, first: "2025-05-05")] {
+    expect broken_rule(user, db => db.ties.put("tie", dated)) == ties_stay_rule
+  }
+}
+
+test "nobody can move a tie, and only a moderator can remove one" {
   user = each("ann", "bo", "mod")
   expect not is_allowed(user, db => db.ties.put("tie", Tie {
     ..tie_of("ann", "2026-01-01"),
@@ -167,7 +201,7 @@ test "a member can't escape a tie by declaring another over it" {
   expect broken_rule("ann", db => db.ties.put("tie", Tie {
     ..tie_of("ann", today),
     maker_id: "acme",
-  })) == "nobody can change a tie, and only a moderator can remove one and log that"
+  })) == ties_stay_rule
 }
 
 test "a moderator can take down a review if they log that, and can't edit it even so" {
@@ -184,7 +218,7 @@ test "removing a tie or changing a product's maker is logged" {
   expect broken_rule("mod", db => {
     db.ties.remove("tie")
     db.log.put(("something else", "new"), entry_by("mod"))
-  }) == "nobody can change a tie, and only a moderator can remove one and log that"
+  }) == ties_stay_rule
 
   expect not is_allowed("mod", db => db.products.put("red", switch_by("cog")))
   expect is_allowed_if_logged("mod", "red", db => db.products.put("red", switch_by("cog")))

@@ -1,4 +1,5 @@
-// How members declare their ties to makers. They can't change or remove one.
+// How members declare their ties to makers. They can end one that's still going, but can't
+// otherwise change or remove it.
 import calls
 import time { Date }
 import server/backend { Now, Tx, User }
@@ -105,6 +106,28 @@ fn checked_period(first: Date, length: Length, today: Date) -> Period {
   }
 
   Period { first, last }
+}
+
+// Makes today the last day of a tie that's still going.
+export mutation end(user: User, edit db: State, edit tx: Tx, id: Text) {
+  spec today = time.date((old tx).now)
+  claim succeeds
+    == (old db.ties.row(id) is some(tie)
+      and tie.member_id == user.id
+      and tie.period.last is none
+      and tie.period.first <= today)
+  claim if succeeds {
+    db.ties.differs_only_at(old db.ties, id) and db.ties.row(id)?.period.last == today
+  }
+
+  var ended = access.own_tie(db, user, id)
+  if ended.period.last is not none { fail calls.invalid("That tie already has a last day.") }
+  (first, last) = (ended.period.first, time.date(tx.now))
+
+  // The server's clock has been set back since it was declared.
+  if last < first { fail calls.invalid("A tie can't end before it begins.") }
+  ended.period = Period { first, last }
+  db.ties.put(id, ended)
 }
 
 // Whether one of the member's ties would mark a review of this maker that they wrote today.

@@ -2,10 +2,12 @@ import calls { Seen }
 import test_tabs { css, open_tab }
 import server/scenarios { TestClient, anonymous, wait }
 import ./account { joined, signed_in }
-import ./club { club, id_of, table_rows }
+import ./club { club, id_of, skip_to, table_rows }
 import ./main { day, play }
 import ./makers { Named }
 import ./catalog { listed }
+import ./moderation
+import ./products
 import ./reviews { reviewed }
 
 with scenarios
@@ -100,7 +102,60 @@ test "a member can declare 50 ties in a day, and more on the next" {
   })
 }
 
+fn is_marked_by(member: TestClient, product_id: Str) -> Bool {
+  (author, page) = (id_of(member), anonymous().send(Server.products.page(product_id)))
+  (page.reviews.first_where(it => it.author.id == author) else panic("no review")).is_marked
+}
+
+test "its member alone ends a tie, once, and it then reaches for another year" {
+  play(() => {
+    it = club()
+    (green, gray) = (listed(it.admin, it.acme, "Green"), listed(it.admin, it.acme, "Gray"))
+    job = hired(it.bo, it.acme, "2023-05-01")
+    skip_to("2030-06-10")
+    (bo, ending) = (signed_in("Bo"), Server.ties.end(job))
+    for other in [signed_in("Ann"), signed_in("admin")] {
+      expect other.send(ending) fails e and e.message == "That isn't your tie."
+    }
+
+    expect anonymous().send(ending) fails e and e.kind is :signed_out
+    bo.send(ending)
+    expect anonymous().send(Server.ties.register()).first_where(tie => tie.id == job)?.period
+      == Period { first: day("2023-05-01"), last: day("2030-06-10") }
+    expect is_marked_by(bo, it.red) and is_marked_by(bo, it.caps)
+    expect anonymous().send(Server.moderation.log()).is_empty()
+
+    for id in [job, declared(bo, it.bolt, "2030-01-01", until: "2030-12-31")] {
+      expect bo.send(Server.ties.end(id)) fails e
+        and e.message == "That tie already has a last day."
+    }
+
+    for (date, product, is_marked) in [("2031-06-10", green, true), ("2031-06-11", gray, false)] {
+      skip_to(date)
+      later = signed_in("Bo")
+      _ = reviewed(later, product, 5)
+      expect is_marked_by(later, product) == is_marked
+    }
+  })
+}
+
 // ## Through the page
+
+test "only its member is offered to end a tie, even if they're a moderator" with test_tabs {
+  play(() => {
+    it = club()
+    (member, other) = if each(true, false) { (it.bo, it.admin) } else { (it.admin, it.bo) }
+    _ = hired(member, it.acme, "2023-05-01")
+    expect not other.open_tab("/ties", browser: "other").is_visible("End your tie to Acme")
+    tab = member.open_tab("/ties")
+    tab.click("End your tie to Acme")
+    tab.set_network(:lost_reply(1), only: "/_calls/ties/end")
+    tab.click("End it today")
+    wait(45s)
+    expect table_rows(tab)[3].contains("May 1, 2023 to Mar 1, 2027 | May 1, 2022 to Mar 1, 2028")
+    expect not tab.is_visible("End your tie to Acme") and not tab.screen().contains("already")
+  })
+}
 
 test "a member sees what a tie will mark, and then declares it" with test_tabs {
   play(() => {

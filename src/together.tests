@@ -11,7 +11,7 @@ import ./people { invited }
 import ./rankings { ranking }
 import ./requests
 import ./reviews { Opinion }
-import ./ties { Declaration }
+import ./ties { Declaration, hired }
 import ./products
 
 with scenarios
@@ -52,6 +52,21 @@ test "two moderators remove a tie while its member asks them to, and it's logged
       expect worked[0] != worked[1]
       expect mo.send(Server.moderation.log()).size == 1
         and mo.send(Server.requests.waiting()).is_empty()
+    })
+  })
+}
+
+test "a tie that's ended twice while it's being removed is logged with the dates that it had" {
+  play(() => {
+    it = club()
+    job = hired(it.bo, it.acme, "2023-05-01")
+    simulate(only: [], () => {
+      ending = it.bo.new_call(Server.ties.end(job))
+      worked =
+        race([ending, ending, it.admin.new_call(Server.moderation.remove_tie(job, "A slip."))])
+      expect worked[2] and not (worked[0] and worked[1])
+      expect anonymous().send(Server.moderation.log())[0].action is :removed_tie(logged)
+        and (logged.period.last is not none) == (worked[0] or worked[1])
     })
   })
 }

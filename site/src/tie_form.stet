@@ -1,4 +1,5 @@
-// Where a member declares a tie. They can't take it back, so the form first says what it will mark.
+// Where a member declares a tie or ends one. They can't take either back, so each first says what
+// it will mark.
 import editing { Draft }
 import icons { Icon }
 import locale
@@ -8,9 +9,10 @@ import widgets/toasts
 import ../../share/period { Period }
 import ../../share/vocabulary { TieKind }
 import ../../src/makers { Named }
+import ../../src/shown { ShownTie }
 import ../../src/ties { Declaration, Length }
 import ./layout { Field }
-import ./wording { reach_text }
+import ./wording { period_text, reach_text }
 
 // The form starts with `maker_id` chosen.
 pub view DeclareButton(maker_id: Text? = none, ...button) {
@@ -140,4 +142,21 @@ view Preview(maker: Named, period: Period) {
       }
     </p>
   </div>
+}
+
+pub view EndButton(tie: ShownTie) {
+  live title = "End your tie to {tie.maker.name}"
+
+  <button
+    class="small"
+    aria-label={@title}
+    on.click={
+      detail = "{tie.kind.label}, {period_text(tie.period)}. Today becomes its last day, and it marks what you write for another year. This can't be undone."
+      if await dialog.confirm("{@title}?", detail: detail, accept: "End it today") {
+        await Server.ties.end(tie.id)
+      }
+    }
+  >
+    "End"
+  </button>
 }

@@ -7,6 +7,7 @@ import ../../src/account
 import ../../src/shown { ShownTie }
 import ./moderator_buttons { RemoveTieButton }
 import ./request_list { AskButton }
+import ./tie_form { EndButton }
 import ./wording { period_text, reach_text }
 
 data Row {
@@ -64,11 +65,15 @@ pub view TieTable(ties: List<ShownTie>, without: Str = "") {
         </div>
         "began" => "{period_text(row.tie.period)}"
         "reach" => <span class="muted">{reach_text(row.tie.period)}</span>
-        "actions" => if @is_moderator {
-          <RemoveTieButton tie={row.tie}/>
-        } else if row.tie.member.id == @my_id {
-          <AskButton tie={row.tie}/>
-        }
+        "actions" => <div class="buttons">
+          is_mine = row.tie.member.id == @my_id
+          if is_mine and row.tie.period.last is none { <EndButton tie={row.tie}/> }
+          if @is_moderator {
+            <RemoveTieButton tie={row.tie}/>
+          } else if is_mine {
+            <AskButton tie={row.tie}/>
+          }
+        </div>
         else => <span class="muted">{locale.date(row.declared)}</span>
       }
     }
