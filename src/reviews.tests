@@ -1,9 +1,11 @@
 import test_tabs { css, open_tab }
-import server/scenarios { TestClient, anonymous, wait }
+import server/scenarios { TestClient, anonymous, kill, start, wait }
 import ./account { joined, sign_in_by_form, signed_in }
 import ./catalog { listed, listing }
-import ./club { club }
+import ./club { club, id_of, skip_to }
 import ./main { play }
+import ./moderation
+import ./products
 
 with scenarios
 
@@ -23,6 +25,11 @@ pub fn reviewed(
 pub fn change_stars(member: TestClient, review: ReviewContent, stars: Stars) {
   changed = Opinion { ..review.opinion, stars }
   _ = member.send(Server.reviews.change(review.id, Edit.of(review.opinion, changed)))
+}
+
+fn own_review(member: TestClient, product_id: Str) -> Seen<ReviewContent> {
+  (author, page) = (id_of(member), member.send(Server.products.page(product_id)))
+  Seen.of((page.reviews.first_where(it => it.author.id == author) else panic("no review")).content)
 }
 
 fn red_switch() -> Text {
@@ -129,6 +136,39 @@ test "the form warns just those whose review will be marked" with test_tabs {
       tab.click("Edit your review")
       expect tab.is_visible(css("form .mark")) == is_warned
     }
+  })
+}
+
+test "a marked review that's removed and written again after the year is still marked"
+    with test_tabs {
+  play(() => {
+    (it, is_taken_down) = (club(), each(false, true))
+    skip_to("2028-01-16")
+    ann = signed_in("Ann")
+    first = own_review(ann, it.caps)
+    if is_taken_down {
+      signed_in("admin").send(Server.moderation.take_down_review(first, "Rude."))
+    } else {
+      ann.send(Server.reviews.delete(first))
+    }
+
+    expect anonymous().send(Server.moderation.log()).is_empty() == not is_taken_down
+    kill()
+    start([])
+    tab = ann.open_tab("/products/{it.caps}")
+    expect tab.texts(css("dd.figure")) == ["3.00", "3.00"] and tab.is_visible("All (1)")
+
+    tab.click("Write a review")
+    expect tab.value("What did you think?") == ""
+    warning = tab.texts(css("form .mark")).join("")
+    tab.click("5 stars")
+    tab.type("What did you think?", "Still lovely.")
+    tab.click("Publish")
+    expect tab.texts(css("dd.figure")) == ["4.00", "3.00"]
+    expect tab.is_visible("All (2)") and tab.is_visible("Independent (1)")
+    expect warning.contains("it will be marked")
+    expect tab.texts(css(".review.marked h3")) == ["Ann"]
+    expect tab.texts(css(".review small")) == ["Mar 1, 2027", "Mar 1, 2027 · edited Jan 16, 2028"]
   })
 }
 
