@@ -39,7 +39,7 @@ type Step =
   | crash
 
 // Every day is in June, and is written as a number in which a year is 100.
-data PlainReview { id: Text, who: Who, part: Part, stars: Stars, days: List<Int> }
+data PlainReview { id: Text, who: Who, part: Part, stars: Stars }
 data PlainTie { id: Text, who: Who, firm: Firm, first: Int, last: Int? }
 
 data World {
@@ -49,6 +49,7 @@ data World {
   part_ids: List<Text>,
   makers: List<Firm> = [:acme, :acme],
   reviews: List<PlainReview> = [],
+  writings: List<(Who, Part, Int)> = [],  // each day on which anyone wrote, whatever came of it
   ties: List<PlainTie> = [],
   log_size: Int = 0,
 }
@@ -67,23 +68,57 @@ fn picked(size: Int, pick: Pick) -> Int? {
 test "the server agrees with a plain record, whatever happens" (steps: [Step; 20]) with scenarios {
   set_time_limit(2m)
   play(() => {
-    (_, _, admin) = (joined("ann"), joined("bo"), signed_in("admin"))
-    firm_ids = [
-      admin.send(Server.catalog.add_maker("Acme")),
-      admin.send(Server.catalog.add_maker("Bolt")),
-    ]
-    part_ids = [listed(admin, firm_ids[0], "Red"), listed(admin, firm_ids[0], "Blue")]
-    var world = World { clients: [], firm_ids, part_ids }
-    world.move_on(0)
-
-    // So that most later steps have something to act on.
-    world.play_step(:write(:ann, :red, 5))
-    world.play_step(:write(:bo, :red, 2))
+    var world = new_world()
     for step in steps {
       world.play_step(step)
       world.expect_agreement()
     }
   })
+}
+
+// All that can happen to Ann's review of Red while no moderator removes a tie or changes a maker.
+type Dodge = write(Stars) | change(Stars) | delete | take_down | end_tie | next_year | crash
+
+// This doesn't ask the plain record what's marked.
+test "nothing that a member does clears their mark" (is_hired: Bool, dodges: [Dodge; 8])
+    with scenarios {
+  set_time_limit(2m)
+  play(() => {
+    var world = new_world()
+    world.play_step(if is_hired { :hire(:ann, :acme, 0, 0) } else { :declare(:ann, :acme, 0, 0) })
+    for dodge in dodges[..] + [Dodge.write(5)] {
+      pick = Pick.of(world.reviews.find_where(it => it.who is :ann) else 0) else never
+      world.play_step(match dodge {
+        :write(stars) => :write(:ann, :red, stars)
+        :change(stars) => :change(:ann, pick, stars)
+        :delete => :delete(:ann, pick)
+        :take_down => :take_down(:admin, pick)
+        :end_tie => :end_tie(:ann, 0)
+        :next_year => :next_year
+        :crash => :crash
+      })
+
+      page = anonymous().send(Server.products.page(world.part_ids[Int(Part.red)]))
+      expect page.reviews.all(it => it.is_marked == (it.author.name == "ann"))
+      expect page.standing.independent.count == world.reviews.count(it => it.who is :bo)
+    }
+  })
+}
+
+fn new_world() -> World {
+  (_, _, admin) = (joined("ann"), joined("bo"), signed_in("admin"))
+  firm_ids = [
+    admin.send(Server.catalog.add_maker("Acme")),
+    admin.send(Server.catalog.add_maker("Bolt")),
+  ]
+  part_ids = [listed(admin, firm_ids[0], "Red"), listed(admin, firm_ids[0], "Blue")]
+  var world = World { clients: [], firm_ids, part_ids }
+  world.move_on(0)
+
+  // So that most later steps have something to act on.
+  world.play_step(:write(:ann, :red, 5))
+  world.play_step(:write(:bo, :red, 2))
+  world
 }
 
 fn World.move_on(edit self, days: Int) {
@@ -107,7 +142,8 @@ fn World.play_step(edit self, step: Step) {
       if @reviews.any(it => it.who == who and it.part == part) {
         expect client.send(writing) fails e and e.kind is :invalid
       } else {
-        @reviews.push(PlainReview { id: client.send(writing), who, part, stars, days: [@today] })
+        @reviews.push(PlainReview { id: client.send(writing), who, part, stars })
+        @writings.push((who, part, @today))
       }
     }
     :change(who, pick, stars) => {
@@ -115,7 +151,7 @@ fn World.play_step(edit self, step: Step) {
       changing = Server.reviews.change(review.id, Edit.of(opinion(review.stars), opinion(stars)))
       if works(@clients[Int(who)].new_call(changing), review.who == who) and stars != review.stars {
         review.stars = stars
-        review.days.push(@today)
+        @writings.push((who, review.part, @today))
       }
     }
     :delete(who, pick) => {
@@ -193,8 +229,12 @@ fn World.has_tie(self, who: Who, firm: Firm, day: Int) -> Bool {
   )
 }
 
+fn World.days_of(self, who: Who, part: Part) -> List<Int> {
+  Set.of(@writings.filter(it => (it.0, it.1) == (who, part)).map(it => it.2)).into_list()
+}
+
 fn World.is_marked(self, review: PlainReview) -> Bool {
-  review.days.any(day => @has_tie(review.who, @makers[Int(review.part)], day))
+  @days_of(review.who, review.part).any(day => @has_tie(review.who, @makers[Int(review.part)], day))
 }
 
 fn World.expect_agreement(self) {
@@ -207,7 +247,14 @@ fn World.expect_agreement(self) {
 
   for part in Part.all {
     page = visitor.send(Server.products.page(@part_ids[Int(part)]))
-    own = @reviews.filter(review => review.part == part).reversed()
+
+    // A review that's written again keeps its place, as one that's edited does.
+    own = @reviews
+      .filter(review => review.part == part)
+      .sorted_by(review => @writings.find_where(it => (it.0, it.1) == (review.who, part)) else 0)
+      .reversed()
+    expect page.reviews.map(it => [it.written_on] + it.edited_on)
+      == own.map(it => @days_of(it.who, part).map(date))
     expect page.reviews.map(it => (it.content.id, it.content.opinion.stars, it.is_marked))
       == own.map(it => (it.id, it.stars, @is_marked(it)))
     expect page.standing.all.count == own.size
