@@ -3,7 +3,6 @@
 ## Open questions
 The brief is silent on these, so each has an answer for now. They let a rating be swayed, and the ticket's four faults replace them.
 
-- **May a member delete a review at any time?** Yes, and nothing records it. So they can delete a marked review once the year is over and post the same words, which then count as independent. Someone who takes a job can also delete their old 1-star review, or edit it so that it's left out. The alternative is to keep a deleted review's days for its replacement, and to log deletions.
 - **Should renaming a maker or a product be logged?** It isn't, and an entry has only the names of that moment. So a moderator can rename Red to "Typo", change its maker, which clears its marks, and rename it back, and the log never mentions Red. A maker can be renamed around a tie's removal in the same way. The alternative is to log renames, or to link each entry to its product and maker.
 - **May someone join under any name?** Yes, even as "Admin", and the log shows only names.
 
@@ -13,7 +12,7 @@ Who may do what:
 - A member can also review products and declare ties, but only in their own name.
 - Only a moderator can list, change or remove makers and products.
 - Only a moderator can remove a tie. Its member alone can end one that's still going, once, and today becomes its last day. Nobody can change a tie in any other way.
-- Only its author can edit a review. Its author can delete it, and a moderator can take it down.
+- Only its author can edit a review. Its author can delete it at any time, unlogged, and a moderator can take it down.
 - Only the member and the moderators can read a request to remove a tie.
 - Only moderators can see email addresses. An admin is a moderator who also gives out roles.
 
@@ -22,7 +21,10 @@ Marks and ratings:
 - An edit counts as writing, so a review is marked if it was written or edited within that year.
 - No other review is marked.
 - No marked review enters the independent rating, and every other review does.
+- Nothing that an ordinary member does, in any number of steps, turns their marked review of a product into an independent one.
 - A member has at most one review of each product.
+- Their new review of a product keeps every day on which their earlier ones were written or edited, whether those were deleted or taken down. It's dated and marked as an edit would be.
+- A removed review's stars and words go. Until its author writes again, no screen or figure shows a trace of it, apart from a takedown's entry in the log and the warning on their own form.
 - Nobody can choose or erase the days on which a review was written and edited, or the day on which a tie was declared.
 
 The record:
@@ -46,7 +48,8 @@ The record:
 - Switches and keycaps are ranked together, and each kind can be ranked by itself.
 - Two makers can't have the same name, and nor can two of a maker's products, whatever the capitals, the kind and number of spaces, or any invisible characters.
 - The log leaves out a removed tie's note and a removed review's words.
-- A review that's taken down is gone for good, but its author may write another.
+- The author of a review that's taken down may write another. One that's written again has its old place in the lists.
+- A product whose reviews are all gone can be removed, and their days go with it. Listing it again makes a new product.
 - A moderator may remove their own tie, and the log says that it was their own.
 - Anyone may join. A disabled member's reviews and ties still count.
 - A member whose request is turned down may ask again. The tie keeps marking reviews while they wait.

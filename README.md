@@ -2,6 +2,8 @@
 
 A keyboard club's reviews of switches and keycaps. Members declare their gifts and jobs from makers, and any review within a year of such a tie is marked, even if the tie is declared later. Visitors see each product's rating with and without the marked reviews, and which products drop most in the ranking.
 
+A review that's deleted or taken down leaves only its days, which its author's next review of that product takes over, so posting it again doesn't clear a mark. Reviews that were removed before this rule came in (saved/0004) left nothing, and their authors start afresh.
+
 Only a moderator can remove a tie. A member who declared one by mistake can ask them to, in private, and each removal goes in a public log. NOTES.md has all the rules.
 
 ## Starting it

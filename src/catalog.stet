@@ -128,4 +128,5 @@ export mutation remove_product(_: Staff, edit db: State, seen: Seen<Listing>) {
   }
 
   db.products.remove(id)
+  _ = db.kept_days.remove_range(:under(id))
 }

@@ -262,7 +262,9 @@ fn World.expect_agreement(self) {
   }
 
   for who in Who.all {
-    warning = Server.ties.reaches_today(@firm_ids[Int(Firm.acme)])
-    expect @clients[Int(who)].send(warning) == @has_tie(who, :acme, @today)
+    is_removed = not @reviews.any(it => it.who == who and it.part is :red)
+    days = if is_removed { @days_of(who, :red) + [@today] } else { [@today] }
+    warning = @clients[Int(who)].send(Server.reviews.warning(@part_ids[Int(Part.red)]))
+    expect (warning is not none) == days.any(day => @has_tie(who, @makers[Int(Part.red)], day))
   }
 }

@@ -48,7 +48,7 @@ export mutation take_down_review(
   id = seen.value.id
   review = access.review(db, id)
   seen.check_unchanged(reviews.content_of(id, review))
-  db.reviews.remove(id)
+  reviews.remove(edit db, id, review)
   action = Action.removed_review(RemovedReview {
     member_id: review.author_id,
     product: access.product(db, review.product_id).name,

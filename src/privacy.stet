@@ -11,6 +11,7 @@ import ./products
 import ./profiles
 import ./rankings
 import ./requests
+import ./reviews
 import ./state { Request, State }
 import ./ties
 
@@ -26,7 +27,7 @@ pub type Query =
   | maker(Text)
   | register
   | preview(Text, Period)
-  | reaches_today(Text)
+  | warning(Text)
   | log
   | my_requests
 
@@ -59,10 +60,9 @@ pub fn request_changes_no_reply(
     (:my_name, some(user)) => agree(before, db, it => account.my_name(user, it))
     (:preview(id, period), some(user)) =>
       agree(before, db, it => ties.preview(user, it, id, period))
-    (:reaches_today(id), some(user)) =>
-      agree(before, db, it => ties.reaches_today(user, it, now, id))
+    (:warning(id), some(user)) => agree(before, db, it => reviews.warning(user, it, now, id))
     (:my_requests, some(user)) => agree(before, db, it => requests.mine(user, it))
-    (:my_name | :preview(_, _) | :reaches_today(_) | :my_requests, none) => proof_only(true)
+    (:my_name | :preview(_, _) | :warning(_) | :my_requests, none) => proof_only(true)
   }
 }
 

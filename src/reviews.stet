@@ -1,10 +1,10 @@
 // How members write, edit and delete their reviews.
 import calls { Edit, Seen }
-import time
-import server/backend { Tx, User }
+import time { Date }
+import server/backend { Now, Tx, User }
 import ./access
 import ./marks { is_tied }
-import ./state { Review, ReviewText, Stars, State }
+import ./state { KeptDays, Review, ReviewText, Stars, State }
 
 pub data Opinion { stars: Stars, text: ReviewText }
 
@@ -33,6 +33,7 @@ export mutation write(
       and review.product_id == product_id
       and review.stars == opinion.stars
       and review.text == opinion.text
+      and has_every_day(old db, review, time.date(tx.now))
   }
 
   product = access.product(db, product_id)
@@ -40,17 +41,65 @@ export mutation write(
     fail calls.invalid("You've already reviewed {product.name}. You can edit that review.")
   }
 
-  id = tx.new_id()
-  Opinion { stars, text } = opinion
-  db.reviews.insert(id, Review {
-    product_id,
-    author_id: tx.user_id,
-    stars,
-    text,
-    written_on: time.date(tx.now),
-  })
-
+  key = (product_id, tx.user_id)
+  id = db.kept_days.get(key)?.review_id else tx.new_id()
+  db.reviews.insert(id, new_review(db, product_id, tx.user_id, opinion, time.date(tx.now)))
+  db.kept_days.remove(key)
   id
+}
+
+fn new_review(
+  db: State,
+  product_id: Text,
+  author_id: Text,
+  opinion: Opinion,
+  today: Date,
+) -> Review {
+  Opinion { stars, text } = opinion
+  var review = Review { product_id, author_id, stars, text, written_on: today }
+  if db.kept_days.get((product_id, author_id)) is some(kept) {
+    review.written_on = kept.written_on
+    review.edited_on = kept.edited_on
+    add_day(edit review, today)
+  }
+
+  review
+}
+
+fn add_day(edit review: Review, day: Date) {
+  if review.written_on != day and not review.edited_on.has(day) { review.edited_on.push(day) }
+}
+
+pub type Warning = tie_near_today | tie_near_earlier_review
+
+// Why a review of this product that the member wrote today would be marked, if it would.
+export query warning(user: User, db: State, now: Now, product_id: Text) -> Warning? {
+  claim succeeds == (db.products.row(product_id) is not none)
+  claim every review: Review {
+    if succeeds
+        and review.product_id == product_id
+        and review.author_id == user.id
+        and has_every_day(db, review, time.date(now)) {
+      (result is not none) == is_tied(db, review)
+    }
+  }
+
+  // The form gives the same warning before an edit.
+  claim every review: Review {
+    if succeeds
+        and result == some(:tie_near_today)
+        and review.product_id == product_id
+        and review.author_id == user.id
+        and review.edited_on.has(time.date(now)) {
+      is_tied(db, review)
+    }
+  }
+
+  (maker_id, today) = (access.product(db, product_id).maker_id, time.date(now))
+  next = new_review(db, product_id, user.id, Opinion { stars: 5, text: "Not saved." }, today)
+  if not marks.is_marked(db, next, maker_id) { return none }
+  just_today = Review { ..next, written_on: today, edited_on: [] }
+  if marks.is_marked(db, just_today, maker_id) { :tie_near_today } else { :tie_near_earlier_review }
 }
 
 export mutation change(
@@ -78,8 +127,7 @@ export mutation change(
   // A new day can get a review marked, so saving the form as it was mustn't add one.
   if opinion.stars == review.stars and opinion.text == review.text { return opinion }
 
-  today = time.date(tx.now)
-  if review.written_on != today and not review.edited_on.has(today) { review.edited_on.push(today) }
+  add_day(edit review, time.date(tx.now))
   review.stars = opinion.stars
   review.text = opinion.text
   db.reviews.put(id, review)
@@ -88,6 +136,26 @@ export mutation change(
 
 export mutation delete(user: User, edit db: State, seen: Seen<ReviewContent>) {
   id = seen.value.id
-  seen.check_unchanged(content_of(id, access.own_review(db, user, id)))
+  review = access.own_review(db, user, id)
+  seen.check_unchanged(content_of(id, review))
+  remove(edit db, id, review)
+}
+
+// Its stars and words go, and its days are kept.
+pub fn remove(edit db: State, id: Text, review: Review) {
+  Review { product_id, author_id, written_on, edited_on, .. } = review
   db.reviews.remove(id)
+  db.kept_days.insert((product_id, author_id), KeptDays { review_id: id, written_on, edited_on })
+}
+
+// ## How a new review should be dated
+
+// It has today and each day of its author's earlier reviews of the product, and no other.
+spec fn has_every_day(db: State, review: Review, today: Date) -> Bool {
+  kept = db.kept_days.row((review.product_id, review.author_id))
+    else return review.written_on == today and review.edited_on.is_empty()
+  review.written_on == kept.written_on and every day: Date {
+    (day == review.written_on or review.edited_on.has(day))
+      == (day == today or day == kept.written_on or kept.edited_on.has(day))
+  }
 }

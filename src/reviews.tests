@@ -1,9 +1,12 @@
-import test_tabs { css, open_tab }
+import test_tabs { BrowserTab, css, open_tab }
 import server/scenarios { TestClient, anonymous, kill, start, wait }
+import ../share/period { Period }
 import ./account { joined, sign_in_by_form, signed_in }
 import ./catalog { listed, listing }
 import ./club { club, id_of, skip_to }
-import ./main { play }
+import ./main { day, play }
+import ./rankings { ranking }
+import ./ties { declared }
 import ./moderation
 import ./products
 
@@ -82,6 +85,46 @@ test "a product can't be removed while it has reviews, or reviewed once it's rem
     admin.send(removing)
     expect reviewed(ann, red, 5) fails e and e.message == "That product isn't listed."
   })
+}
+
+test "a review that's written again is marked by a tie that's declared for its first day" {
+  play(() => {
+    it = club()
+    skip_to("2029-01-01")
+    (ann, cy, admin) = (signed_in("Ann"), signed_in("Cy"), signed_in("admin"))
+    sample_day = day("2027-02-01")
+    previewing = Server.ties.preview(it.bolt, Period { first: sample_day, last: sample_day })
+    ann.send(Server.reviews.delete(own_review(ann, it.blue)))
+    expect ann.send(previewing).is_empty() and ann.send(Server.reviews.warning(it.blue)) is none
+    _ = reviewed(ann, it.blue, 4)
+    expect ranking().has("Blue 3.67 #4 / 4.50 #1") and ann.send(previewing) == ["Blue"]
+
+    _ = declared(ann, it.bolt, "2027-02-01")
+    expect ranking().has("Blue 3.67 #4 / 5.00 #1")
+    expect ann.send(Server.products.page(it.blue)).standing.independent.count == 1
+
+    cy.send(Server.reviews.delete(own_review(cy, it.silent)))
+    admin.send(Server.catalog.remove_product(Seen.of(listing(admin, it.silent))))
+    expect ranking().size == 4
+  })
+}
+
+test "a deleted review leaves no trace on any screen" with test_tabs {
+  play(() => {
+    it = club()
+    tab = each(anonymous(), it.admin, it.ann).open_tab("/")
+    own: List<Text> = ["/products/{it.silent}", "/makers/{it.bolt}", "/members/{id_of(it.ann)}"]
+    addresses = own + ["/", "/makers", "/ties", "/log"]
+    _ = declared(it.ann, it.bolt, "2027-02-01")
+    before = addresses.map(address => screen_at(tab, address))
+    it.ann.send(Server.reviews.delete(Seen.of(reviewed(it.ann, it.silent, 1))))
+    expect addresses.map(address => screen_at(tab, address)) == before
+  })
+}
+
+fn screen_at(tab: BrowserTab, address: Str) -> Text {
+  tab.visit(address)
+  tab.screen()
 }
 
 test "a caller who skips the page still can't give six stars" {
@@ -166,7 +209,7 @@ test "a marked review that's removed and written again after the year is still m
     tab.click("Publish")
     expect tab.texts(css("dd.figure")) == ["4.00", "3.00"]
     expect tab.is_visible("All (2)") and tab.is_visible("Independent (1)")
-    expect warning.contains("it will be marked")
+    expect warning.contains("your earlier review of Caps. If you publish this, it will be marked")
     expect tab.texts(css(".review.marked h3")) == ["Ann"]
     expect tab.texts(css(".review small")) == ["Mar 1, 2027", "Mar 1, 2027 · edited Jan 16, 2028"]
   })

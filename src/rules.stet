@@ -9,7 +9,17 @@ pub State is saved_state.Stored {
 
   fn rules(before: State, after: State, edit tx: saved_state.Tx) {
     // A new table won't compile until it's listed here, which is a reminder to give it a rule.
-    State { names: _, makers: _, products: _, reviews: _, ties: _, requests: _, log: _ } = after
+    State {
+      names: _,
+      makers: _,
+      products: _,
+      reviews: _,
+      kept_days: _,
+      ties: _,
+      requests: _,
+      log: _,
+    } = after
+
     actor = Actor {
       id: tx.user_id,
       is_moderator: tx.role >= Role.moderator.rank(),
@@ -43,6 +53,12 @@ pub State is saved_state.Stored {
       reviews_are_dated(before, after, actor),
     )
     proved require kept_days
+
+    kept_earlier_days = tx.keeps_rule(
+      "a removed review's days are kept, until its author writes again or its product goes",
+      days_are_kept(before, after),
+    )
+    proved require kept_earlier_days
 
     kept_declarers = tx.keeps_rule(
       "a tie is declared by its own member, dated that day, and only still going if it has begun",
@@ -95,6 +111,12 @@ pub State is saved_state.Stored {
     )
     proved require kept_votes
 
+    kept_waiting = checks.keeps_rule(
+      "days are only kept for a listed product that their author has no review of",
+      kept_days_are_waiting(before, after),
+    )
+    proved require kept_waiting
+
     proved require if before.is_whole() and checks.have_passed() and has_makers and has_products {
       after.is_whole()
     }
@@ -107,11 +129,12 @@ data Actor { id: Text, is_moderator: Bool, today: Date }
 // ## Who may change what
 
 fn is_unchanged(before: State, after: State) -> Bool {
-  State { names, makers, products, reviews, ties, requests, log } = after
+  State { names, makers, products, reviews, kept_days, ties, requests, log } = after
   names.all_changes(before.names, (_, _, _) => false)
     and makers.all_changes(before.makers, (_, _, _) => false)
     and products.all_changes(before.products, (_, _, _) => false)
     and reviews.all_changes(before.reviews, (_, _, _) => false)
+    and kept_days.all_changes(before.kept_days, (_, _, _) => false)
     and ties.all_changes(before.ties, (_, _, _) => false)
     and requests.all_changes(before.requests, (_, _, _) => false)
     and log.all_changes(before.log, (_, _, _) => false)
@@ -142,19 +165,46 @@ fn reviews_are_own(before: State, after: State, actor: Actor) -> Bool {
 fn reviews_are_dated(before: State, after: State, actor: Actor) -> Bool {
   after.reviews.all_changes(before.reviews, (_, old_review, new_review) => {
     review = new_review else return true
-    previous =
-      old_review else return review.written_on == actor.today and review.edited_on.is_empty()
-    is_edit_on(actor.today, previous, review)
+    if old_review is some(previous) {
+      return review.product_id == previous.product_id
+        and is_edit_on(actor.today, previous.written_on, previous.edited_on, review)
+    }
+
+    kept = before.kept_days.get((review.product_id, review.author_id))
+      else return review.written_on == actor.today and review.edited_on.is_empty()
+    is_edit_on(actor.today, kept.written_on, kept.edited_on, review)
   })
 }
 
-// An edit stays with its product, and adds today to the review's days unless that's one of them.
-fn is_edit_on(today: Date, previous: Review, edited: Review) -> Bool {
-  edited.product_id == previous.product_id
-    and edited.written_on == previous.written_on
+// An edit adds today to the days that the review had, unless that's one of them.
+fn is_edit_on(today: Date, written_on: Date, edited_on: [Date], edited: Review) -> Bool {
+  edited.written_on == written_on
     and (edited.written_on == today or edited.edited_on.has(today))
-    and previous.edited_on.all(day => edited.edited_on.has(day))
-    and edited.edited_on.all(day => day == today or previous.edited_on.has(day))
+    and edited_on.all(day => edited.edited_on.has(day))
+    and edited.edited_on.all(day => day == today or edited_on.has(day))
+}
+
+// Each review that goes leaves its days, and nothing else adds any. `reviews_are_dated` sees that
+// the next review takes them.
+fn days_are_kept(before: State, after: State) -> Bool {
+  after.reviews.all_changes(before.reviews, (id, old_review, new_review) => {
+    (some(review), none) = (old_review, new_review) else return true
+    after.kept_days.get((review.product_id, review.author_id))
+      == KeptDays { review_id: id, written_on: review.written_on, edited_on: review.edited_on }
+  })
+    and after.kept_days.all_changes(before.kept_days, (key, old_kept, new_kept) => {
+      match (old_kept, new_kept) {
+        (none, some(kept)) =>
+          is_review_of(before, kept.review_id, key) and not after.reviews.has(kept.review_id)
+        (some(kept), none) => not after.products.has(key.0)
+          or (is_review_of(after, kept.review_id, key) and not before.reviews.has(kept.review_id))
+        else => false
+      }
+    })
+}
+
+fn is_review_of(db: State, id: Str, product_and_author: (Text, Text)) -> Bool {
+  db.reviews.get(id) is some(review) and (review.product_id, review.author_id) == product_and_author
 }
 
 fn reviews_are_single(before: State, after: State) -> Bool {
@@ -290,6 +340,21 @@ fn products_exist(before: State, after: State) -> Bool {
     and products.all_changes(before.products, (id, _, _) => {
       products.has(id) or reviews.count_by(it => it.product, id) == 0
     })
+}
+
+// A review beside its author's kept days would be one that had escaped them.
+fn kept_days_are_waiting(before: State, after: State) -> Bool {
+  State { products, reviews, kept_days, .. } = after
+  kept_days.all_changes(before.kept_days, (key, _, kept) => kept is none or products.has(key.0))
+    and products.all_changes(
+      before.products,
+      (id, _, _) => products.has(id) or kept_days.count_under(id) == 0,
+    )
+    and reviews.all_new_values(
+      before.reviews,
+      review => (review.product_id, review.author_id),
+      key => not kept_days.has(key),
+    )
 }
 
 fn ties_exist(before: State, after: State) -> Bool {

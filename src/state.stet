@@ -67,6 +67,10 @@ pub data Review {
   edited_on: List<Date> = [],  // each other day on which it was changed
 }
 
+// All that's left of a review that was deleted or taken down. If its author writes another, that
+// takes over the id and the days, so it's listed and marked as an edit would be.
+pub data KeptDays { review_id: Text, written_on: Date, edited_on: List<Date> }
+
 pub data ReviewIndexes {
   product: store.Index<Text>,
   author: store.Index<Text>,
@@ -126,6 +130,7 @@ pub type State {
   pub makers: store.Table<Text, Maker, store.InMemory, MakerIndexes> = store.Table(),
   pub products: store.Table<Text, Product, store.InMemory, ProductIndexes> = store.Table(),
   pub reviews: store.Table<Text, Review, store.InMemory, ReviewIndexes> = store.Table(),
+  pub kept_days: store.Table<(Text, Text), KeptDays> = store.Table(),  // by product and author
   pub ties: store.Table<Text, Tie, store.InMemory, TieIndexes> = store.Table(),
   pub requests: store.Table<Text, Private<Request>> = store.Table(),  // by tie id
 

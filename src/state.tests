@@ -4,12 +4,14 @@ import ./main { day }
 
 const today = "2027-03-01"
 
-// Acme makes Red, which Ann has reviewed. She has two ties to Cog, which makes nothing.
+// Acme makes Red, which Ann has reviewed, and Cy once did. Ann has two ties to Cog, which makes
+// nothing.
 fn sample_state() -> State {
   var sample = State {}
   sample.makers.insert("acme", Maker { name: "Acme" })
   sample.products.insert("red", switch_by("acme"))
   sample.reviews.insert("ann's", review_by("ann", "2026-01-01", ["2026-02-02"]))
+  sample.kept_days.insert(("red", "cy"), cys_days)
   sample.makers.insert("cog", Maker { name: "Cog" })
   sample.ties.insert("tie", tie_of("ann", "2026-01-01"))
   sample.ties.insert("job", job_until(none))
@@ -63,6 +65,19 @@ fn review_by(author_id: Str, written: Str, edited: [Str] = []) -> Review {
   }
 }
 
+const anns_days = KeptDays {
+  review_id: "ann's",
+  written_on: day("2026-01-01"),
+  edited_on: [day("2026-02-02")],
+}
+
+const cys_days = KeptDays { ..anns_days, review_id: "cy's" }
+
+fn remove_anns(edit db: State, kept: KeptDays = anns_days) {
+  db.reviews.remove("ann's")
+  db.kept_days.put(("red", "ann"), kept)
+}
+
 fn switch_by(maker_id: Str, name: Name = "Red") -> Product {
   Product { name, maker_id, category: :switch, color: :red, summary: "" }
 }
@@ -111,7 +126,7 @@ test "only its author can write, edit or delete a review" {
   expect is_allowed(user, db => db.reviews.put("new", review_by("bo", today))) == (user == "bo")
   edited = review_by("ann", "2026-01-01", ["2026-02-02", today])
   expect is_allowed(user, db => db.reviews.put("ann's", edited)) == (user == "ann")
-  expect is_allowed(user, db => db.reviews.remove("ann's")) == (user == "ann")
+  expect is_allowed(user, db => remove_anns(edit db)) == (user == "ann")
   expect not is_allowed(user, db => db.reviews.put("ann's", Review { ..edited, author_id: "bo" }))
 }
 
@@ -139,6 +154,60 @@ test "an edit can't move, erase, make up or leave out a day" {
     Review { ..review_by("ann", "2026-01-01", ["2026-02-02"]), stars: 1 },
   )
   expect not is_allowed("ann", db => db.reviews.put("ann's", misdated))
+}
+
+const keeping =
+  "a removed review's days are kept, until its author writes again or its product goes"
+
+test "a review can't be removed without leaving just its days" {
+  expect broken_rule("ann", db => db.reviews.remove("ann's")) == keeping
+  wrong =
+    each(KeptDays { ..anns_days, written_on: day(today) }, KeptDays { ..anns_days, edited_on: [] })
+  expect broken_rule("ann", db => remove_anns(edit db, kept: wrong)) == keeping
+}
+
+test "kept days can't be erased, changed or made up" {
+  user = each("cy", "mod")
+  expect broken_rule(user, db => db.kept_days.remove(("red", "cy"))) == keeping
+  expect broken_rule(user, db => db.kept_days.put(("red", "cy"), KeptDays {
+    ..cys_days,
+    edited_on: [],
+  })) == keeping
+
+  expect broken_rule(user, db => db.kept_days.put(("red", each("ann", "bo")), anns_days)) == keeping
+}
+
+test "a review that's written again takes over the kept days, and adds today" {
+  (again, is_right) = each(
+    (review_by("cy", "2026-01-01", ["2026-02-02", today]), true),
+    (review_by("cy", "2026-01-01", ["2026-02-02"]), false),
+    (review_by("cy", "2026-01-01", [today]), false),
+    (review_by("cy", today), false),
+  )
+
+  expect not is_allowed("cy", db => db.reviews.put("cy's", again))
+  expect is_allowed("cy", db => {
+    db.reviews.put("cy's", again)
+    db.kept_days.remove(("red", "cy"))
+  }) == is_right
+}
+
+test "a review can't be replaced by a fresh one in a single change" {
+  keeps_days = each(true, false)
+  expect not is_allowed("ann", db => {
+    if keeps_days { remove_anns(edit db) } else { db.reviews.remove("ann's") }
+    db.reviews.put("fresh", review_by("ann", today))
+  })
+}
+
+test "a product can't be removed and leave kept days behind" {
+  var before = sample_state()
+  before.reviews.remove("ann's")
+  var after = copy before
+  after.products.remove("red")
+  expect not kept_days_are_waiting(before, after) and not kept_days_are_waiting(State {}, after)
+  after.kept_days.remove(("red", "cy"))
+  expect kept_days_are_waiting(before, after) and days_are_kept(before, after)
 }
 
 test "every review has a product" {
@@ -205,8 +274,8 @@ test "a member can't escape a tie by declaring another over it" {
 }
 
 test "a moderator can take down a review if they log that, and can't edit it even so" {
-  expect is_allowed_if_logged("mod", "ann's", db => db.reviews.remove("ann's"))
-  expect not is_allowed_if_logged("bo", "ann's", db => db.reviews.remove("ann's"))
+  expect is_allowed_if_logged("mod", "ann's", db => remove_anns(edit db))
+  expect not is_allowed_if_logged("bo", "ann's", db => remove_anns(edit db))
   edited = review_by("ann", "2026-01-01", ["2026-02-02", today])
   expect broken_rule("mod", db => {
     db.reviews.put("ann's", edited)
@@ -237,7 +306,7 @@ test "the log is only added to, by a moderator in their own name" {
 fn moderate(edit db: State, subject_id: Str) {
   match subject_id {
     "tie" => db.ties.remove("tie")
-    "ann's" => db.reviews.remove("ann's")
+    "ann's" => remove_anns(edit db)
     else => db.products.put("red", switch_by("cog"))
   }
 }

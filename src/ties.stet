@@ -2,12 +2,12 @@
 // otherwise change or remove it.
 import calls
 import time { Date }
-import server/backend { Now, Tx, User }
+import server/backend { Tx, User }
 import ../share/period { Period }
 import ../share/vocabulary { TieKind }
 import ./access
 import ./lookups
-import ./marks { is_tied, should_be_marked, should_mark }
+import ./marks { is_tied, should_mark }
 import ./shown { ShownTie }
 import ./state { Note, Review, State, Tie }
 
@@ -128,37 +128,6 @@ export mutation end(user: User, edit db: State, edit tx: Tx, id: Text) {
   if last < first { fail calls.invalid("A tie can't end before it begins.") }
   ended.period = Period { first, last }
   db.ties.put(id, ended)
-}
-
-// Whether one of the member's ties would mark a review of this maker that they wrote today.
-export query reaches_today(user: User, db: State, now: Now, maker_id: Text) -> Bool {
-  claim every review: Review {
-    if review.author_id == user.id
-        and review.written_on == time.date(now)
-        and review.edited_on.is_empty() {
-      succeeds and result == should_be_marked(db, review, maker_id)
-    }
-  }
-
-  // The form gives the same warning before an edit.
-  claim every review: Review {
-    if succeeds
-        and result
-        and review.author_id == user.id
-        and review.edited_on.has(time.date(now)) {
-      should_be_marked(db, review, maker_id)
-    }
-  }
-
-  written_today = Review {
-    product_id: "",
-    author_id: user.id,
-    stars: 5,
-    text: "Not saved.",
-    written_on: time.date(now),
-  }
-
-  marks.is_marked(db, written_today, maker_id)
 }
 
 // The names of the products whose reviews such a tie would mark. Nothing is saved.

@@ -6,12 +6,11 @@ import widgets/dialog
 import widgets/toasts
 import ../../src/rankings { Standing }
 import ../../src/reviews { ReviewContent }
-import ../../src/ties
 
 // `saved` is none for a new review.
 pub view ReviewForm(product: Standing, saved: ReviewContent?, on.close) {
   var draft = Draft.of(saved?.opinion)
-  live is_tied = Server.ties.reaches_today(product.maker.id)
+  live warning = Server.reviews.warning(product.id)
 
   <form
     class="card"
@@ -56,11 +55,16 @@ pub view ReviewForm(product: Standing, saved: ReviewContent?, on.close) {
         ></textarea>
       </label>
     </div>
-    if @is_tied == true {
+    if @warning is some(some(warning)) {
       <div class="mark">
         <Icon name={icons.gift}/>
         <p>
-          "You have a tie to {product.maker.name} within a year of today. If you publish this, it will be marked, and left out of the independent rating."
+          "You have a tie to {product.maker.name} within a year of "
+          match warning {
+            :tie_near_today => "today"
+            :tie_near_earlier_review => "your earlier review of {product.name}"
+          }
+          ". If you publish this, it will be marked, and left out of the independent rating."
         </p>
       </div>
     }
