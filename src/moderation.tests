@@ -2,7 +2,7 @@ import calls { Edit }
 import test_tabs { css, open_tab }
 import server/scenarios { anonymous }
 import ./catalog { Details, listing }
-import ./club { club }
+import ./club { Club, club }
 import ./main { play }
 import ./people { invited }
 import ./rankings { ranking }
@@ -136,6 +136,42 @@ test "a moderator is warned that a new maker is logged, and then it is" with tes
     tab.visit("/log")
     expect tab.texts(css("main li p")) == ["Admin changed the maker of Red from Acme to Bolt"]
   })
+}
+
+test "a moderator can't hide a change of maker by renaming the product" with test_tabs {
+  play(() => {
+    it = club()
+    edit_red(it, red => Details { ..red, name: "Typo" })
+    edit_red(it, red => Details { ..red, maker_id: it.bolt })
+    edit_red(it, red => Details { ..red, name: "Red" })
+    tab = open_tab("/log")
+    expect tab.texts(css("main li p")) == [
+      "Admin renamed Bolt's Typo to Red",
+      "Admin changed the maker of Typo from Acme to Bolt",
+      "Admin renamed Acme's Red to Typo",
+    ]
+    expect tab.texts(css("main li > span")) == ["Mar 1, 2027", "Mar 1, 2027", "Mar 1, 2027"]
+
+    _ = it.admin.send(Server.catalog.rename_maker(it.acme, Edit.of("Acme", "ACME")))
+    _ = it.admin.send(Server.catalog.rename_maker(it.acme, Edit.of("ACME", "ACME")))
+    edit_red(it, red => red)
+    edit_red(it, red => Details { ..red, color: :pink })
+    expect log_size() == 4
+
+    edit_red(it, red => Details { ..red, name: "Ruby", maker_id: it.acme })
+    tab.reload()
+    expect log_size() == 6
+      and tab.texts(css("main li p"))[..3] == [
+        "Admin changed the maker of Ruby from Bolt to ACME",
+        "Admin renamed Bolt's Red to Ruby",
+        "Admin renamed the maker Acme to ACME",
+      ]
+  })
+}
+
+fn edit_red(it: Club, change: fn(Details) -> Details) {
+  saved = listing(it.admin, it.red).details
+  _ = it.admin.send(Server.catalog.edit_product(it.red, Edit.of(saved, change(saved))))
 }
 
 test "a member isn't offered the moderators' buttons" with test_tabs {
