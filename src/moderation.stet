@@ -59,7 +59,7 @@ export mutation take_down_review(
   record(edit db, edit tx, id, action)
 }
 
-// `subject_id` is that of the tie, the review or the product.
+// `subject_id` is that of the tie, the review, the product or the maker.
 pub fn record(edit db: State, edit tx: Tx, subject_id: Str, action: Action) {
   db.log.insert((subject_id, tx.new_id()), LogEntry {
     moderator_id: tx.user_id,
@@ -80,7 +80,7 @@ export query log(db: State) -> List<ShownEntry> by anyone {
     member: match entry.action {
       :removed_tie(removed) => shown.member(db, removed.member_id)
       :removed_review(removed) => shown.member(db, removed.member_id)
-      :changed_maker(_) => none
+      :changed_maker(_) | :renamed_maker(_) | :renamed_product(_) => none
     },
     action: entry.action,
   })

@@ -82,6 +82,10 @@ pub State is saved_state.Stored {
       tx.keeps_rule("changing a product's maker is logged", new_makers_are_logged(before, after))
     proved require kept_makers
 
+    kept_renames =
+      tx.keeps_rule("renaming a maker or a product is logged", renames_are_logged(before, after))
+    proved require kept_renames
+
     kept_log = tx.keeps_rule(
       "the log is only added to, by a moderator in their own name",
       log_only_grows(before, after, actor),
@@ -261,6 +265,19 @@ fn new_makers_are_logged(before: State, after: State) -> Bool {
   })
 }
 
+fn renames_are_logged(before: State, after: State) -> Bool {
+  after.makers.all_changes(before.makers, (id, old_maker, new_maker) => {
+    (some(previous), some(maker)) = (old_maker, new_maker) else return true
+    previous.name == maker.name
+      or is_logged(before, after, id, action => action is :renamed_maker(_))
+  })
+    and after.products.all_changes(before.products, (id, old_product, new_product) => {
+      (some(previous), some(product)) = (old_product, new_product) else return true
+      previous.name == product.name
+        or is_logged(before, after, id, action => action is :renamed_product(_))
+    })
+}
+
 fn log_only_grows(before: State, after: State, actor: Actor) -> Bool {
   after.log.all_changes(before.log, (_, old_entry, new_entry) => {
     (none, some(entry)) = (old_entry, new_entry) else return false
@@ -283,7 +300,7 @@ fn log_is_true(before: State, after: State) -> Bool {
   })
 }
 
-// Whether this change did to that tie, review or product just what the action says.
+// Whether this change did to that tie, review, product or maker just what the action says.
 fn has_happened(before: State, after: State, id: Str, action: Action) -> Bool {
   match action {
     :removed_tie(logged) => before.ties.get(id) is some(tie)
@@ -303,6 +320,14 @@ fn has_happened(before: State, after: State, id: Str, action: Action) -> Bool {
       and logged.product == product.name
       and before.makers.get(previous.maker_id)?.name == logged.from
       and after.makers.get(product.maker_id)?.name == logged.to
+    :renamed_maker(logged) => logged.from != logged.to
+      and before.makers.get(id)?.name == logged.from
+      and after.makers.get(id)?.name == logged.to
+    :renamed_product(logged) => before.products.get(id) is some(previous)
+      and logged.from != logged.to
+      and logged.from == previous.name
+      and after.products.get(id)?.name == logged.to
+      and before.makers.get(previous.maker_id)?.name == logged.maker
   }
 }
 

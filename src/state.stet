@@ -117,10 +117,16 @@ pub type Action =
   | removed_tie(RemovedTie)
   | removed_review(RemovedReview)
   | changed_maker(ChangedMaker)
+  | renamed_maker(RenamedMaker)
+  | renamed_product(RenamedProduct)
 
 pub data RemovedTie { member_id: Text, maker: Text, kind: TieKind, period: Period, reason: Reason }
 pub data RemovedReview { member_id: Text, product: Text, stars: Stars, reason: Reason }
 pub data ChangedMaker { product: Text, from: Text, to: Text }
+pub data RenamedMaker { from: Text, to: Text }
+
+// If one edit changes the maker too, the rename comes first, and so has the old maker.
+pub data RenamedProduct { maker: Text, from: Text, to: Text }
 
 // ## The store
 
@@ -134,7 +140,7 @@ pub type State {
   pub ties: store.Table<Text, Tie, store.InMemory, TieIndexes> = store.Table(),
   pub requests: store.Table<Text, Private<Request>> = store.Table(),  // by tie id
 
-  // By the id of the tie, the review or the product, and then by the entry's own.
+  // By the id of the tie, the review, the product or the maker, and then by the entry's own.
   pub log: store.Table<(Text, Text), LogEntry> = store.Table(),
 }
 

@@ -110,9 +110,12 @@ test "only a moderator can set someone else's name" {
 }
 
 test "only a moderator can change the catalog" {
-  (user, id) = (each("ann", "mod"), each("acme", "new"))
-  expect is_allowed(user, db => db.makers.put(id, Maker { name: "Bolt" })) == (user == "mod")
-  expect is_allowed(user, db => db.products.put(id, switch_by("acme", "Blue"))) == (user == "mod")
+  user = each("ann", "mod")
+  refusal = if user == "mod" { none } else { some("only a moderator can change the catalog") }
+  expect broken_rule(user, db => db.makers.put("new", Maker { name: "Bolt" })) == refusal
+  expect broken_rule(user, db => db.products.put("new", switch_by("acme", "Blue"))) == refusal
+  subject = each("acme", "red")
+  expect broken_rule(user, db => rename(edit db, user, subject, true_rename(subject))) == refusal
 }
 
 test "every product and tie has a maker" {
@@ -368,6 +371,48 @@ test "an entry can't tell of something that didn't happen" {
 
   expect broken_rule("mod", db => db.log.put((subject, "new"), entry_by("mod", action: action)))
     == truth
+}
+
+const acme_to_apex = RenamedMaker { from: "Acme", to: "Apex" }
+const red_to_ruby = RenamedProduct { maker: "Acme", from: "Red", to: "Ruby" }
+
+table true_rename(subject_id: Str) -> Action {
+  "acme" => :renamed_maker(acme_to_apex)
+  else   => :renamed_product(red_to_ruby)
+}
+
+fn rename(edit db: State, user_id: Str, subject_id: Str, logged: Action?) {
+  if subject_id == "acme" {
+    db.makers.put("acme", Maker { name: "Apex" })
+  } else {
+    db.products.put("red", switch_by("acme", "Ruby"))
+  }
+
+  if logged is some(action) {
+    db.log.put((subject_id, "new"), entry_by(user_id, action: action))
+  }
+}
+
+test "renaming a maker or a product is logged, even if only its capitals change" {
+  rule = "renaming a maker or a product is logged"
+  expect broken_rule("mod", db => db.makers.put("acme", Maker { name: "ACME" })) == rule
+  expect broken_rule("mod", db => db.products.put("red", switch_by("acme", "RED"))) == rule
+  logged = each(none, some(true_action("red")), some(true_rename("acme")))
+  expect broken_rule("mod", db => rename(edit db, "mod", "red", logged)) == rule
+}
+
+test "a rename's entry can't get a name wrong, or tell of one that didn't happen" {
+  (subject, action) = each(
+    ("acme", Action.renamed_maker(RenamedMaker { ..acme_to_apex, from: "Cog" })),
+    ("acme", Action.renamed_maker(RenamedMaker { ..acme_to_apex, to: "Cog" })),
+    ("red", Action.renamed_product(RenamedProduct { ..red_to_ruby, maker: "Cog" })),
+    ("red", Action.renamed_product(RenamedProduct { ..red_to_ruby, from: "Blue" })),
+    ("red", Action.renamed_product(RenamedProduct { ..red_to_ruby, to: "Blue" })),
+  )
+
+  expect broken_rule("mod", db => rename(edit db, "mod", subject, action)) == truth
+  idle = entry_by("mod", action: true_rename(subject))
+  expect broken_rule("mod", db => db.log.put((subject, "new"), idle)) == truth
 }
 
 fn request_by(owner: Str) -> Private<Request> { Private(owner, Request { reason: "A slip." }) }

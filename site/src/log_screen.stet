@@ -55,6 +55,14 @@ view Entry(entry: ShownEntry) {
           <p>"{@who} changed the maker of {change.product} from {change.from} to {change.to}"</p>
         </div>
       }
+      :renamed_maker(rename) => {
+        <Icon name={icons.pencil}/>
+        <div><p>"{@who} renamed the maker {rename.from} to {rename.to}"</p></div>
+      }
+      :renamed_product(rename) => {
+        <Icon name={icons.pencil}/>
+        <div><p>"{@who} renamed {rename.maker}'s {rename.from} to {rename.to}"</p></div>
+      }
     }
     <span class="muted">{locale.date(entry.on)}</span>
   </li>
