@@ -3,7 +3,6 @@
 ## Open questions
 The brief is silent on these, so each has an answer for now. They let a rating be swayed, and the ticket's four faults replace them.
 
-- **Should renaming a maker or a product be logged?** It isn't, and an entry has only the names of that moment. So a moderator can rename Red to "Typo", change its maker, which clears its marks, and rename it back, and the log never mentions Red. A maker can be renamed around a tie's removal in the same way. The alternative is to log renames, or to link each entry to its product and maker.
 - **May someone join under any name?** Yes, even as "Admin", and the log shows only names.
 
 ## Rules that always hold
@@ -29,6 +28,7 @@ Marks and ratings:
 
 The record:
 - Whenever a moderator removes a tie, takes down a review or changes who makes a product, that goes in the public log.
+- No maker or product changes its name without a true entry in the public log. It has the moderator, the day and both names, and a product's also names its maker. No reason is asked for.
 - Each entry in the log says just what was done, by the names of that moment, and nobody can change the log.
 - A product that has reviews can't be removed, and nor can a maker that has products or ties.
 
@@ -47,6 +47,7 @@ The record:
 - A product with no marked review can be a drop, if another rises past it.
 - Switches and keycaps are ranked together, and each kind can be ranked by itself.
 - Two makers can't have the same name, and nor can two of a maker's products, whatever the capitals, the kind and number of spaces, or any invisible characters.
+- Any change to a name is a rename, even of its capitals. An edit that also changes the product's maker is logged as the rename, under the old maker, and then the change of maker.
 - The log leaves out a removed tie's note and a removed review's words.
 - The author of a review that's taken down may write another. One that's written again has its old place in the lists.
 - A product whose reviews are all gone can be removed, and their days go with it. Listing it again makes a new product.

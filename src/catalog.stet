@@ -6,7 +6,9 @@ import ./access
 import ./direction
 import ./makers { Named }
 import ./moderation
-import ./state { ChangedMaker, Maker, Name, name_key, Note, Product, State }
+import ./state {
+  ChangedMaker, Maker, Name, name_key, Note, Product, RenamedMaker, RenamedProduct, State,
+}
 
 // The log copies these names, and can't be corrected.
 fn check_direction(name: Str) {
@@ -23,9 +25,23 @@ export mutation add_maker(_: Staff, edit db: State, edit tx: Tx, name: Name) -> 
   id
 }
 
-export mutation rename_maker(_: Staff, edit db: State, id: Text, name: Edit<Name>) -> Name {
-  new_name = name.over(access.maker(db, id).name)
+export mutation rename_maker(
+  _: Staff,
+  edit db: State,
+  edit tx: Tx,
+  id: Text,
+  name: Edit<Name>,
+) -> Name {
+  old_name = access.maker(db, id).name
+  new_name = name.over(old_name)
   db.makers.put(id, checked_maker(db, id, new_name))
+  if new_name != old_name {
+    moderation.record(edit db, edit tx, id, :renamed_maker(RenamedMaker {
+      from: old_name,
+      to: new_name,
+    }))
+  }
+
   new_name
 }
 
@@ -93,6 +109,14 @@ export mutation edit_product(
   previous = access.product(db, id)
   details = change.over(details_of(previous))
   db.products.put(id, checked_product(db, id, details))
+
+  if details.name != previous.name {
+    moderation.record(edit db, edit tx, id, :renamed_product(RenamedProduct {
+      maker: access.maker(db, previous.maker_id).name,
+      from: previous.name,
+      to: details.name,
+    }))
+  }
 
   // Its reviews are now marked by the ties to another maker.
   if details.maker_id != previous.maker_id {

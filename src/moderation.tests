@@ -125,6 +125,19 @@ test "a tie that's removed while it's still going is logged as that" with test_t
   })
 }
 
+test "a moderator is warned that a new name is logged" with test_tabs {
+  play(() => {
+    (tab, warning) = (club().admin.open_tab("/catalog"), "A new name goes in the public log.")
+    tab.click("Rename Acme")
+    expect tab.is_visible(warning)
+    tab.click("Cancel")
+    tab.click("Edit Red")
+    expect not tab.is_visible(warning)
+    tab.type("Name", "Ruby")
+    expect tab.is_visible(warning)
+  })
+}
+
 test "a moderator is warned that a new maker is logged, and then it is" with test_tabs {
   play(() => {
     tab = club().admin.open_tab("/catalog")

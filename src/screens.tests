@@ -1,4 +1,5 @@
 // What one person types mustn't spoil a screen for everyone else.
+import calls { Edit }
 import test_tabs { css, open_tab }
 import server/scenarios { TestClient }
 import ./account { joined }
@@ -29,8 +30,15 @@ fn club_that_types(typed: fn(Int) -> Text) -> (TestClient, List<Text>) {
   (it, member) = (club(), joined("typist", shown_as: typed(100)))
   name = Name.of(typed(60)) else never
   (note, reason) = (Note.of(typed(300)) else never, Reason.of(typed(300)) else never)
-  maker_id = it.admin.send(Server.catalog.add_maker(name))
-  product = it.admin.send(Server.catalog.add_product(Details { name, maker_id, summary: note }))
+  maker_id = it.admin.send(Server.catalog.add_maker("Cog"))
+  _ = it.admin.send(Server.catalog.rename_maker(maker_id, Edit.of("Cog", name)))
+  details = Details { name: "Gear", maker_id, summary: note }
+  product = it.admin.send(Server.catalog.add_product(details))
+  _ = it.admin.send(Server.catalog.edit_product(product, Edit.of(details, Details {
+    ..details,
+    name,
+  })))
+
   _ = reviewed(member, product, 5, ReviewText.of(typed(4_000)) else never)
   member.send(Server.requests.ask(declared(member, maker_id, "2027-02-01", note: note), reason))
   it.admin.send(Server.moderation.remove_tie(declared(member, maker_id, "2027-02-02"), reason))

@@ -36,6 +36,7 @@ pub view RenameMakerForm(maker: Named, on.close) {
     <div><input aria-label="Maker's name" value={edit @draft} required autofocus/></div>
     <button>"Save"</button>
     <button type="button" class="ghost" on.click={on.close()}>"Cancel"</button>
+    <small class="muted">"A new name goes in the public log."</small>
   </form>
 }
 
@@ -60,6 +61,9 @@ pub view ProductDialog(listing: Listing?, all_makers: List<Named>, on.close) {
     >
       <h2>{@heading}</h2>
       <Field label="Name" value={edit @draft.name} required autofocus/>
+      if listing is some(saved) and @draft.name.text() != saved.details.name {
+        <p class="alert warning">"A new name goes in the public log."</p>
+      }
       <label>
         "Maker"
         <select value={edit @draft.maker_id} required>

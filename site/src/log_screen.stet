@@ -13,7 +13,7 @@ view LogScreen() at "/log" in PageLayout {
     <hgroup>
       <h1>"Moderators' log"</h1>
       <p>
-        "Removing a tie or a review, or changing who makes a product, can move a rating. So each is recorded here, for good."
+        "Removing a tie or a review, or changing who makes a product, can move a rating, and a new name could hide that. So each is recorded here, for good."
       </p>
     </hgroup>
   </header>
