@@ -1,6 +1,7 @@
 import test_tabs { open_tab }
 import server/scenarios { TestClient, anonymous, checkpoint }
 import ./account { mailed_code, signed_in }
+import ./club { club }
 import ./main { play }
 import ./people
 import ./reset
@@ -56,5 +57,32 @@ test "an admin can disable another, even the first, but not themselves" with sce
     ann.send(Server.people.set_disabled(id_of(ann, "admin"), true))
     expect first.send(Server.people.list()) fails e and e.kind is :signed_out
     expect ann.send(Server.people.set_disabled(ann_id, true)) fails e and e.kind is :forbidden
+  })
+}
+
+test "nobody is invited under another account's name" with scenarios {
+  play(() => {
+    (admin, since) = (club().admin, checkpoint())
+    expect admin.send(Server.people.invite(" BO ", "di@example.com", :member)) fails e
+      and e.field == "name"
+      and e.message == "Someone already has that name. Choose another."
+    scenarios.wait(1m)
+    expect admin.send(Server.people.list()).size == 4
+    expect since.outgoing_calls("MAIL di@example.com").is_empty()
+  })
+}
+
+test "an invitation holds its name, and can be sent again under it" with scenarios {
+  play(() => {
+    admin = signed_in("admin")
+    admin.send(Server.people.invite("Di", "di@example.com", :member))
+    admin.send(Server.people.invite("Di", "di@example.com", :member))
+    expect admin.send(Server.people.invite("Admin", "di@example.com", :member)) fails _
+
+    namesake = Server.people.invite("Di", "other@example.com", :member)
+    expect admin.send(namesake) fails _
+    admin.send(Server.people.withdraw(id_of(admin, "di")))
+    admin.send(namesake)
+    expect admin.send(Server.people.list()).map(it => it.name).sorted() == ["Admin", "Di"]
   })
 }
