@@ -23,6 +23,7 @@ pub State is saved_state.Stored {
     actor = Actor {
       id: tx.user_id,
       is_moderator: tx.role >= Role.moderator.rank(),
+      is_admin: tx.role >= Role.admin.rank(),
       today: time.date(tx.now),
     }
 
@@ -35,6 +36,10 @@ pub State is saved_state.Stored {
       names_are_own(before, after, actor),
     )
     proved require kept_names
+
+    kept_apart =
+      tx.keeps_rule("nobody takes another account's name", new_names_are_free(before, after, actor))
+    proved require kept_apart
 
     kept_catalog = tx.keeps_rule(
       "only a moderator can change the catalog",
@@ -128,7 +133,7 @@ pub State is saved_state.Stored {
 }
 
 // Who is making the change, and when.
-data Actor { id: Text, is_moderator: Bool, today: Date }
+data Actor { id: Text, is_moderator: Bool, is_admin: Bool, today: Date }
 
 // ## Who may change what
 
@@ -146,6 +151,16 @@ fn is_unchanged(before: State, after: State) -> Bool {
 
 fn names_are_own(before: State, after: State, actor: Actor) -> Bool {
   after.names.all_changes(before.names, (id, _, _) => id == actor.id or actor.is_moderator)
+}
+
+// Only an admin who is added by the settings gives themselves their first name as an admin.
+fn new_names_are_free(before: State, after: State, actor: Actor) -> Bool {
+  after.names.all_changes(before.names, (id, old_name, new_name) => {
+    name = new_name else return true
+    (old_name is some(previous) and name_key(previous) == name_key(name))
+      or (old_name is none and id == actor.id and actor.is_admin)
+      or after.names.count_by(it => it.name, name_key(name)) <= 1
+  })
 }
 
 fn catalog_is_moderated(before: State, after: State, actor: Actor) -> Bool {

@@ -24,13 +24,20 @@ pub type Note = Text where it.char_count() <= 300, "Keep this to 300 characters.
 pub type Reason = Text
   where not it.is_blank() and it.char_count() <= 300, "Give a reason, in up to 300 characters."
 
-// ## The catalog
-
 // Names that differ only in capitals, spacing or invisible characters have the same key.
 pub fn name_key(name: Str) -> Text {
   visible = unicode.split_where(name, unicode.is_default_ignorable).join("")
   unicode.words(unicode.name_key(visible)).join(" ")
 }
+
+// The index isn't unique, since namesakes that an earlier release saved have to stay.
+pub data NameIndexes { name: store.Index<Text> }
+
+pub NameIndexes is store.Indexes<Text, UserName> {
+  fn add_keys(edit self, _id: Text, name: UserName) { @name.add(name_key(name)) }
+}
+
+// ## The catalog
 
 pub data Maker { name: Name }
 pub data MakerIndexes { name: store.Index<Text> }
@@ -132,7 +139,7 @@ pub data RenamedProduct { maker: Text, from: Text, to: Text }
 
 pub type State {
   // By user id. Show these to others, and not email addresses.
-  pub names: store.Table<Text, UserName> = store.Table(),
+  pub names: store.Table<Text, UserName, store.InMemory, NameIndexes> = store.Table(),
   pub makers: store.Table<Text, Maker, store.InMemory, MakerIndexes> = store.Table(),
   pub products: store.Table<Text, Product, store.InMemory, ProductIndexes> = store.Table(),
   pub reviews: store.Table<Text, Review, store.InMemory, ReviewIndexes> = store.Table(),

@@ -8,6 +8,7 @@ const today = "2027-03-01"
 // nothing.
 fn sample_state() -> State {
   var sample = State {}
+  sample.names.insert("cy", "Cy")
   sample.makers.insert("acme", Maker { name: "Acme" })
   sample.products.insert("red", switch_by("acme"))
   sample.reviews.insert("ann's", review_by("ann", "2026-01-01", ["2026-02-02"]))
@@ -86,10 +87,16 @@ fn is_allowed(user_id: Str, make_edit: fn(edit State)) -> Bool {
   broken_rule(user_id, make_edit) is none
 }
 
-// The first rule that this user would break by this edit. The moderator's id is "mod".
+// The first rule that this user would break by this edit. The moderator's id is "mod", and the
+// admin's is "admin".
 fn broken_rule(user_id: Str, make_edit: fn(edit State)) -> Text? {
   before = sample_state()
-  role = if user_id == "mod" { Role.moderator } else { Role.member }
+  role = match user_id {
+    "mod" => Role.moderator
+    "admin" => Role.admin
+    else => Role.member
+  }
+
   var after = copy before, tx = saved_state.fake_tx(user_id, day(today).start_of_day(), role.rank())
   make_edit(edit after)
   saved_state.run_rules(before, after, edit tx)
@@ -107,6 +114,13 @@ test "a visitor can change nothing, even in their own empty name" {
 test "only a moderator can set someone else's name" {
   expect is_allowed(each("ann", "mod"), db => db.names.put("ann", "Ann"))
   expect not is_allowed("bo", db => db.names.put("ann", "Ann"))
+}
+
+test "nobody takes another account's name, but an admin who is added by the settings" {
+  (user, name) = (each("ann", "mod", "admin"), UserName.of(each("Cy", " cY\u{200b}")) else never)
+  refusal = if user == "admin" { none } else { some("nobody takes another account's name") }
+  expect broken_rule(user, db => db.names.put(user, name)) == refusal
+  expect is_allowed(user, db => db.names.put(user, "Cy K"))
 }
 
 test "only a moderator can change the catalog" {
