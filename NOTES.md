@@ -1,9 +1,7 @@
 # Notes
 
 ## Open questions
-The brief is silent on these, so each has an answer for now. They let a rating be swayed, and the ticket's four faults replace them.
-
-- **May someone join under any name?** Yes, even as "Admin", and the log shows only names.
+There are none.
 
 ## Rules that always hold
 Who may do what:
@@ -13,6 +11,7 @@ Who may do what:
 - Only a moderator can remove a tie. Its member alone can end one that's still going, once, and today becomes its last day. Nobody can change a tie in any other way.
 - Only its author can edit a review. Its author can delete it at any time, unlogged, and a moderator can take it down.
 - Only the member and the moderators can read a request to remove a tie.
+- Nobody can join or be invited under another account's name, compared as the catalog's names are. An admin who is added by the settings is never refused, and namesakes that are already saved stay.
 - Only moderators can see email addresses. An admin is a moderator who also gives out roles.
 
 Marks and ratings:
@@ -53,5 +52,6 @@ The record:
 - A product whose reviews are all gone can be removed, and their days go with it. Listing it again makes a new product.
 - A moderator may remove their own tie, and the log says that it was their own.
 - Anyone may join. A disabled member's reviews and ties still count.
+- A name is taken from the moment of an invitation until that's withdrawn, and stays taken if its member is disabled. Someone who joins learns that when they enter their code, which then still works.
 - A member whose request is turned down may ask again. The tie keeps marking reviews while they wait.
 - The invisible characters that change a paragraph's direction are left out of a member's name and a tie's note, and refused in a maker's or a product's name.

@@ -1,11 +1,12 @@
 // Joining, signing in, and a user's own account.
 import calls
+import error
 import server/backend { Password, Session, User }
 import ../share/joining { anyone_may_join }
 import ./access
 import ./account_mail
 import ./roles { Role }
-import ./state { database, State }
+import ./state { database, name_key, State }
 
 pub type UserName = state.UserName
 
@@ -41,8 +42,22 @@ export mutation join(
   if not anyone_may_join { fail calls.forbidden("You need an invitation to join.") }
   account_mail.check_can_send()
   backend.sign_up_with_code(edit session, email, password, code, database, (draft, user) => {
-    draft.state.names.insert(user.id, name)
+    give_name(edit draft.state, user.id, name)
   })
+}
+
+// Someone who is invited again may keep their name, even if they have a namesake.
+pub fn give_name(edit db: State, id: Str, name: UserName) {
+  key = name_key(name)
+  is_own = db.names.get(id) is some(own) and name_key(own) == key
+  if not is_own and db.names.count_by(it => it.name, key) > 0 {
+    fail error.with_field(
+      error.bad_request("Someone already has that name. Choose another."),
+      "name",
+    )
+  }
+
+  db.names.put(id, name)
 }
 
 export mutation sign_in(edit session: Session, email: Text, password: Password) by anyone {

@@ -6,16 +6,20 @@ import ./account { joined, signed_in }  // so that stet eval has it
 import ./showcase { showcase }          // so that stet eval has it
 
 // Starts the server and runs a scene. Put any settings that the server needs here, as in "LIMIT=5".
-pub fn play(scene: fn()) {
-  settings: [Str] = [
-    "ADMIN_EMAIL=admin@example.com",
-    "ADMIN_PASSWORD=a-password",
+pub fn play(scene: fn()) { play_with(admin_settings, scene) }
+
+pub const admin_settings: List<Text> = [
+  "ADMIN_EMAIL=admin@example.com", "ADMIN_PASSWORD=a-password",
+]
+
+pub fn play_with(more_settings: [Text], scene: fn()) {
+  settings: List<Text> = [
     "SMTP={scenarios.mail_relay_address("smtp")}",
     "MAIL_FROM=app@example.com",
     "SITE_URL=https://app.example",
   ]
 
-  scenarios.run(main, settings: settings, scene)
+  scenarios.run(main, settings: settings + more_settings, scene)
 }
 
 pub fn day(text: Str) -> Date { Date.parse(text) else panic("that isn't a date") }

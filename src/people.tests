@@ -1,8 +1,8 @@
 import test_tabs { open_tab }
 import server/scenarios { TestClient, anonymous, checkpoint }
-import ./account { mailed_code, signed_in }
+import ./account { joined, mailed_code, signed_in }
 import ./club { club }
-import ./main { play }
+import ./main { admin_settings, play, play_with }
 import ./people
 import ./reset
 import ./roles { Role }
@@ -84,5 +84,19 @@ test "an invitation holds its name, and can be sent again under it" with scenari
     admin.send(Server.people.withdraw(id_of(admin, "di")))
     admin.send(namesake)
     expect admin.send(Server.people.list()).map(it => it.name).sorted() == ["Admin", "Di"]
+  })
+}
+
+test "an admin who is added by the settings isn't refused, and both namesakes carry on"
+    with scenarios {
+  play_with([], () => {
+    _ = joined("eve", shown_as: "Admin")
+    for _ in 0..2 {
+      scenarios.kill()
+      scenarios.start(admin_settings)
+      for name in ["admin", "eve"] {
+        expect signed_in(name).send(Server.account.my_name()) == "Admin"
+      }
+    }
   })
 }

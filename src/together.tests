@@ -1,7 +1,8 @@
 // Several people acting at once, and a server that stops partway.
 import calls { Seen }
 import tasks
-import server/scenarios { Call, anonymous, kill, power_loss, start }
+import server/scenarios { Call, anonymous, checkpoint, kill, power_loss, start }
+import ./account { mailed_code }
 import ./catalog { listed, listing }
 import ./club { club }
 import ./main { day, play }
@@ -85,6 +86,22 @@ test "a product or a maker is either removed or used, and never both" {
         it.bo.new_call(Server.ties.declare(gift_from(cog))),
       ])
       expect worked[0] != worked[1] and worked[2] != worked[3]
+    })
+  })
+}
+
+test "of those who take a name at the same time, one gets it" {
+  play(() => {
+    (admin, since) = (club().admin, checkpoint())
+    anonymous().send(Server.account.join("Di", "di@example.com", "a-password", none))
+    joining = Server.account.join("Di", "di@example.com", "a-password", mailed_code("di", since))
+    simulate(only: [], () => {
+      worked = race([
+        anonymous().new_call(joining),
+        admin.new_call(Server.people.invite("DI", "ed@example.com", :member)),
+        admin.new_call(Server.people.invite("di", "flo@example.com", :member)),
+      ])
+      expect worked.count(it => it) == 1 and admin.send(Server.people.list()).size == 5
     })
   })
 }
