@@ -22,7 +22,11 @@ pub fn add_first_admin() {
     "ADMIN_PASSWORD",
     database,
     Role.admin.rank(),
-    (draft, admin) => { draft.state.names.insert(admin.id, "Admin") },
+    (draft, admin) => {
+      // The rules only let an admin share a name, and a proof doesn't know who this change is for.
+      if draft.tx.role < Role.admin.rank() { panic("the admin is added as an admin") }
+      draft.state.names.insert(admin.id, "Admin")
+    },
   )
 }
 

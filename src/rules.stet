@@ -302,10 +302,10 @@ fn log_only_grows(before: State, after: State, actor: Actor) -> Bool {
 
 // Whether this change adds an entry of that kind. `log_is_true` sees to what the entry says.
 fn is_logged(before: State, after: State, subject_id: Str, is_kind: fn(Action) -> Bool) -> Bool {
-  after.log.all()
-    .under(subject_id)
-    .to_list()
-    .any(((key, entry)) => not before.log.has(key) and is_kind(entry.action))
+  not after.log.all_changes(before.log, (key, old_entry, new_entry) => {
+    (none, some(entry)) = (old_entry, new_entry) else return true
+    key.0 != subject_id or not is_kind(entry.action)
+  })
 }
 
 fn log_is_true(before: State, after: State) -> Bool {
