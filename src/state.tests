@@ -116,6 +116,11 @@ test "only a moderator can set someone else's name" {
   expect not is_allowed("bo", db => db.names.put("ann", "Ann"))
 }
 
+test "nobody changes another member's name once they've joined" {
+  name = UserName.of(each("Zed", "CY")) else never
+  expect not is_allowed(each("admin", "mod", "bo"), db => db.names.put("cy", name))
+}
+
 test "nobody takes another account's name, but an admin who is added by the settings" {
   (user, name) = (each("ann", "mod", "admin"), UserName.of(each("Cy", " cY\u{200b}")) else never)
   refusal = if user == "admin" { none } else { some("nobody takes another account's name") }
