@@ -12,6 +12,7 @@ Who may do what:
 - Only its author can edit a review. Its author can delete it at any time, unlogged, and a moderator can take it down.
 - Only the member and the moderators can read a request to remove a tie.
 - Nobody can join or be invited under another account's name, compared as the catalog's names are. An admin who is added by the settings is never refused, and namesakes that are already saved stay.
+- Nobody changes another member's name once they've joined. Until then, a moderator can invite them again under a new one.
 - Only moderators can see email addresses. An admin is a moderator who also gives out roles.
 
 Marks and ratings:

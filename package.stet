@@ -9,6 +9,8 @@ limits src/main.stet
   may edit ($DATA or data) including $MORE_DATA
   // That call would let a change off the proofs in src/rules.stet.
   nobody may use saved_state.Tx.skip_proof
+  // Clearing a password makes its member an invitee again, whom a moderator could then rename.
+  nobody may use members.set_password
 
 // The sites that the page may load from or send to. It checks each address against this as it runs (stet doc NEEDS, Pages).
 limits site

@@ -68,6 +68,7 @@ Invitation is backend.Change {
     if @role is not :member { roles.check_at_least(staff.role, :admin) }
     member = password_reset.invite(edit tx, @email, members.as_staff(staff), database)
     members.set_role(edit tx, member.id, @role.rank(), members.as_staff(staff), database)
+    if tx.members.get(member.id)?.invited != true { panic("only an invitee is invited again") }
     account.give_name(edit db, member.id, @name)
   }
 }
@@ -75,6 +76,7 @@ Invitation is backend.Change {
 // Removes someone who hasn't accepted, which ends their link and frees their address.
 export mutation withdraw(staff: Staff, edit db: State, edit tx: Tx, id: Text) {
   members.withdraw_invitation(edit tx, id, members.as_staff(staff), database)
+  if tx.members.get(id) is not none { panic("a withdrawn invitee has no account") }
   db.names.remove(id)
 }
 

@@ -72,6 +72,14 @@ test "nobody is invited under another account's name" with scenarios {
   })
 }
 
+test "inviting someone who has joined doesn't rename them" with scenarios {
+  play(() => {
+    it = club()
+    expect it.admin.send(Server.people.invite("Zed", "ann@example.com", :member)) fails _
+    expect it.ann.send(Server.account.my_name()) == "Ann"
+  })
+}
+
 test "an invitation holds its name, and can be sent again under it" with scenarios {
   play(() => {
     admin = signed_in("admin")

@@ -32,8 +32,8 @@ pub State is saved_state.Stored {
     tx.guard_rule("a visitor can change nothing", actor.id != "" or is_unchanged(before, after))
 
     kept_names = tx.keeps_rule(
-      "only a moderator can set someone else's name",
-      names_are_own(before, after, actor),
+      "a name is its member's, though a moderator can set an invitee's",
+      names_are_own(before, after, actor, id => tx.members.get(id)),
     )
     proved require kept_names
 
@@ -149,8 +149,18 @@ fn is_unchanged(before: State, after: State) -> Bool {
     and log.all_changes(before.log, (_, _, _) => false)
 }
 
-fn names_are_own(before: State, after: State, actor: Actor) -> Bool {
-  after.names.all_changes(before.names, (id, _, _) => id == actor.id or actor.is_moderator)
+// `account_of` gives an account as this change leaves it. A withdrawn invitee's has gone.
+fn names_are_own(
+  before: State,
+  after: State,
+  actor: Actor,
+  account_of: fn(Str) -> members.Member?,
+) -> Bool {
+  after.names.all_changes(before.names, (id, _, new_name) => {
+    if id == actor.id { return true }
+    account = account_of(id)
+    actor.is_moderator and if new_name is none { account is none } else { account?.invited == true }
+  })
 }
 
 // Only an admin who is added by the settings gives themselves their first name as an admin.

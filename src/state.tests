@@ -111,9 +111,19 @@ test "a visitor can change nothing, even in their own empty name" {
   expect is_allowed("", _ => {})
 }
 
-test "only a moderator can set someone else's name" {
-  expect is_allowed(each("ann", "mod"), db => db.names.put("ann", "Ann"))
+test "only a moderator can set someone else's name, and only until they've joined" {
+  expect is_allowed("ann", db => db.names.put("ann", "Ann"))
   expect not is_allowed("bo", db => db.names.put("ann", "Ann"))
+
+  (is_moderator, is_invited) = (each(false, true), each(false, true))
+  actor = Actor { id: "bo", is_moderator, is_admin: is_moderator, today: day(today) }
+  cy = members.Member { id: "cy", name: "cy@example.com", role: 0, invited: is_invited }
+  var renamed = sample_state(), nameless = sample_state()
+  renamed.names.put("cy", "Zed")
+  nameless.names.remove("cy")
+  expect names_are_own(sample_state(), renamed, actor, _ => cy) == (is_moderator and is_invited)
+  expect not names_are_own(sample_state(), nameless, actor, _ => cy)
+  expect names_are_own(sample_state(), nameless, actor, _ => none) == is_moderator
 }
 
 test "nobody changes another member's name once they've joined" {
