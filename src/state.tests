@@ -90,15 +90,20 @@ fn is_allowed(user_id: Str, make_edit: fn(edit State)) -> Bool {
 // The first rule that this user would break by this edit. The moderator's id is "mod", and the
 // admin's is "admin".
 fn broken_rule(user_id: Str, make_edit: fn(edit State)) -> Text? {
-  before = sample_state()
+  var after = sample_state()
+  before = copy after
+  make_edit(edit after)
+  rule_broken_by(user_id, before, after)
+}
+
+fn rule_broken_by(user_id: Str, before: State, after: State) -> Text? {
   role = match user_id {
     "mod" => Role.moderator
     "admin" => Role.admin
     else => Role.member
   }
 
-  var after = copy before, tx = saved_state.fake_tx(user_id, day(today).start_of_day(), role.rank())
-  make_edit(edit after)
+  var tx = saved_state.fake_tx(user_id, day(today).start_of_day(), role.rank())
   saved_state.run_rules(before, after, edit tx)
   tx.broken_rule.map(broken => "{broken.text()}")
 }
@@ -450,6 +455,26 @@ test "a request is between the tie's member and the moderators" {
   user = each("ann", "bo", "mod")
   expect is_allowed(user, db => db.requests.put("tie", request_by("ann"))) == (user != "bo")
   expect not is_allowed(user, db => db.requests.put("tie", request_by("bo")))
+}
+
+// Whether the user may save this as Ann's request, in place of the one that she has.
+fn may_save(user_id: Str, saved: Request?, request: Request) -> Bool {
+  var before = sample_state()
+  if saved is some(row) { before.requests.put("tie", Private("ann", row)) }
+  var after = copy before
+  after.requests.put("tie", Private("ann", request))
+  rule_broken_by(user_id, before, after) is none
+}
+
+const asked = Request { reason: "A mistake" }
+const answered = Request { ..asked, answer: "Agreed" }
+
+test "a moderator can't make up a member's request" {
+  expect not may_save(each("mod", "admin"), none, asked)
+}
+
+test "a member can't answer their own request" {
+  expect not may_save("ann", each(none, some(asked)), answered)
 }
 
 test "every request has a tie" {
