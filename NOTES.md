@@ -10,7 +10,7 @@ Who may do what:
 - Only a moderator can list, change or remove makers and products.
 - Only a moderator can remove a tie. Its member alone can end one that's still going, once, and today becomes its last day. Nobody can change a tie in any other way.
 - Only its author can edit a review. Its author can delete it at any time, unlogged, and a moderator can take it down.
-- Only the member and the moderators can read a request to remove a tie.
+- Only the member and the moderators can read a request to remove a tie. Only the member writes its reason, and only a moderator writes its answer. Asking again clears the old answer.
 - Nobody can join or be invited under another account's name, compared as the catalog's names are. An admin who is added by the settings is never refused, and namesakes that are already saved stay.
 - Nobody changes another member's name once they've joined. Until then, a moderator can invite them again under a new one.
 - Only moderators can see email addresses. An admin is a moderator who also gives out roles.

@@ -18,8 +18,9 @@ import ./privacy  // so that its claim is proved
 import ./routes
 import ./state { database }
 
-// Only access.request can look inside a request to remove a tie.
-claim never uses private_rows.read_as except [access.request]
+// Only access.request can look inside a request to remove a tie, apart from the rules, which send
+// nothing to anyone.
+claim never uses private_rows.read_as except [access.request, state.State.rules]
 
 fn main() {
   system.private_file_modes()  // so that this machine's other users can't read what it saves

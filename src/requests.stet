@@ -51,8 +51,13 @@ export mutation ask(user: User, edit db: State, tie_id: Text, reason: Reason) {
 export mutation decline(staff: Staff, edit db: State, seen: Seen<ShownRequest>, answer: Reason) {
   tie_id = seen.value.tie.id
   tie = access.tie(db, tie_id)
-  current = readable(db, User.of_staff(staff), [(tie_id, tie)]).first()
-    else fail calls.not_found("Nobody has asked about that tie.")
-  seen.check_unchanged(current)
+  stored = db.requests.get(tie_id) else fail calls.not_found("Nobody has asked about that tie.")
+  current = access.request(User.of_staff(staff), stored) else panic("moderators can read requests")
+  seen.check_unchanged(ShownRequest {
+    tie: shown.tie(db, tie_id, tie),
+    reason: current.reason,
+    answer: current.answer,
+  })
+
   db.requests.put(tie_id, Private(tie.member_id, Request { reason: current.reason, answer }))
 }

@@ -83,6 +83,22 @@ pub State is saved_state.Stored {
     )
     proved require kept_requests
 
+    // This is opened here and not in a helper, which a query could then use (see main.stet).
+    kept_writers = tx.keeps_rule(
+      "only its member writes a request's reason, and only a moderator its answer",
+      after.requests.all_changes(before.requests, (_, old_row, new_row) => {
+        row = new_row else return true
+        request = row.read(private_rows.read_as(row.owner)) else never
+        if request.answer is none { return row.owner == actor.id }
+
+        // An answer goes with the reason that it answers, so a new reason clears it.
+        actor.is_moderator
+          and old_row is some(asked)
+          and asked.read(private_rows.read_as(asked.owner))?.reason == request.reason
+      }),
+    )
+    proved require kept_writers
+
     kept_makers =
       tx.keeps_rule("changing a product's maker is logged", new_makers_are_logged(before, after))
     proved require kept_makers

@@ -453,7 +453,7 @@ fn request_by(owner: Str) -> Private<Request> { Private(owner, Request { reason:
 
 test "a request is between the tie's member and the moderators" {
   user = each("ann", "bo", "mod")
-  expect is_allowed(user, db => db.requests.put("tie", request_by("ann"))) == (user != "bo")
+  expect is_allowed(user, db => db.requests.put("tie", request_by("ann"))) == (user == "ann")
   expect not is_allowed(user, db => db.requests.put("tie", request_by("bo")))
 }
 
@@ -477,11 +477,31 @@ test "a member can't answer their own request" {
   expect not may_save("ann", each(none, some(asked)), answered)
 }
 
+test "only its member writes a request's reason, and only a moderator its answer" {
+  reworded = Request { ..answered, reason: "I lied." }
+  (saved, request, writer) = each<(Request?, Request, Text)>(
+    (none, asked, "ann"),
+    (some(asked), answered, "mod"),
+    (some(answered), Request { ..answered, answer: "No." }, "mod"),
+    (some(answered), asked, "ann"),
+    (some(answered), Request { reason: "Really." }, "ann"),
+    (some(asked), Request { reason: "Really." }, "ann"),
+    (none, answered, "nobody"),
+    (some(asked), reworded, "nobody"),
+    (some(answered), reworded, "nobody"),
+  )
+
+  user = each("ann", "bo", "mod")
+  expect may_save(user, saved, request) == (user == writer)
+}
+
 test "every request has a tie" {
-  expect not is_allowed_if_logged("mod", "tie", db => {
-    db.requests.put("tie", request_by("ann"))
-    db.ties.remove("tie")
-  })
+  var before = sample_state()
+  before.requests.put("tie", request_by("ann"))
+  var after = copy before
+  after.ties.remove("tie")
+  after.log.put(("tie", "new"), entry_by("mod"))
+  expect rule_broken_by("mod", before, after) == "every request has a tie"
 }
 
 test "a release doesn't start on a request that has no tie" {
