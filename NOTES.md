@@ -37,7 +37,7 @@ The record:
 - The days of reviews and declarations are those of UTC.
 - A tie is for one day, until a date, or still going. The form suggests one day, but for paid work and sponsorship the member has to choose.
 - A tie reaches from a year before its first day to a year after its last. One that's still going begins today or earlier, reaches on with no end, and is shown everywhere as still going.
-- Ending a tie isn't logged. A tie that was declared with its dates can't be ended, even if its last day is still to come.
+- Ending a tie isn't logged. A tie that was declared with its dates can't be ended, even if its last day is still to come. Nor can one be while the server's clock is so far behind that its reach would stop short of the member's reviews of that maker.
 - A tie's dates can be from 1970 up to a year from today, so a promised sample can be declared.
 - A mark names the first five of its ties to be declared, and counts the rest, which are on the member's screen.
 - The same tie can't be declared twice, and a member can declare 50 in a day.

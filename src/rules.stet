@@ -116,6 +116,13 @@ pub State is saved_state.Stored {
     kept_truth =
       tx.keeps_rule("a log entry says just what its change did", log_is_true(before, after))
     proved require kept_truth
+
+    // The harm that those are there to stop. It's proved by itself, and isn't checked as it runs.
+    if not tx.skips_proof {
+      proved require if not actor.is_moderator {
+        marks_last(before, after)
+      }
+    }
   }
 
   // These are true of all the rows, so a new release also tests the ones that it starts with.

@@ -1,6 +1,7 @@
 // What the server saves. rules.stet says how it may change. Rows are held in memory, and each
 // change is synced to a log on disk before the reply is sent.
 part rules
+part lasting_marks
 
 import time { Date }
 import unicode
@@ -10,6 +11,7 @@ import server/saved_state
 import server/store
 import ../share/period { Period }
 import ../share/vocabulary { Category, Color, TieKind }
+import ./marks { is_tied }
 import ./roles { Role }
 
 // A form shows the message that follows each `where`.

@@ -111,23 +111,42 @@ fn checked_period(first: Date, length: Length, today: Date) -> Period {
 // Makes today the last day of a tie that's still going.
 export mutation end(user: User, edit db: State, edit tx: Tx, id: Text) {
   spec today = time.date((old tx).now)
-  claim succeeds
-    == (old db.ties.row(id) is some(tie)
+  claim if old db.ties.row(id) is some(tie)
       and tie.member_id == user.id
       and tie.period.last is none
-      and tie.period.first <= today)
+      and tie.period.first <= today
+      and not has_written_after(old db, tie, today) {
+    succeeds
+  }
+
   claim if succeeds {
     db.ties.differs_only_at(old db.ties, id) and db.ties.row(id)?.period.last == today
   }
 
   var ended = access.own_tie(db, user, id)
   if ended.period.last is not none { fail calls.invalid("That tie already has a last day.") }
-  (first, last) = (ended.period.first, time.date(tx.now))
 
-  // The server's clock has been set back since it was declared.
-  if last < first { fail calls.invalid("A tie can't end before it begins.") }
+  // These only happen if the server's clock has been set back. The second would clear a mark.
+  (first, last) = (ended.period.first, time.date(tx.now))
+  if last < first or has_written_after(db, ended, Period { first, last }.reach().last) {
+    fail calls.invalid("The server's date is behind, so that tie can't be ended yet.")
+  }
+
   ended.period = Period { first, last }
   db.ties.put(id, ended)
+}
+
+// Whether the tie's member has written about one of its maker's products after that day.
+fn has_written_after(db: State, tie: Tie, day: Date) -> Bool {
+  lookups.reviews_by(db, tie.member_id).any(((_, review)) => {
+    db.products.get(review.product_id)?.maker_id == tie.maker_id
+      and (review.written_on > day or review.edited_on.any(edited => edited > day))
+  })
+    or db.kept_days.all().to_list().any((((product_id, author_id), kept)) => {
+      author_id == tie.member_id
+        and db.products.get(product_id)?.maker_id == tie.maker_id
+        and (kept.written_on > day or kept.edited_on.any(edited => edited > day))
+    })
 }
 
 // The names of the products whose reviews such a tie would mark. Nothing is saved.

@@ -139,6 +139,23 @@ test "its member alone ends a tie, once, and it then reaches for another year" {
   })
 }
 
+test "a clock that has been set back doesn't let a member end a tie to clear a mark" {
+  play(() => {
+    (maker, ann) = (acme(), joined("ann"))
+    (red, job) = (listed(signed_in("admin"), maker, "Red"), hired(ann, maker, "2023-05-01"))
+    review = reviewed(ann, red, 5)
+    if each(false, true) { ann.send(Server.reviews.delete(Seen.of(review))) }
+    for date in ["2023-04-30", "2026-02-28"] {
+      skip_to(date)
+      expect signed_in("ann").send(Server.ties.end(job)) fails e
+        and e.message.contains("date is behind")
+    }
+
+    skip_to("2026-03-01")
+    signed_in("ann").send(Server.ties.end(job))
+  })
+}
+
 // ## Through the page
 
 test "only its member is offered to end a tie, even if they're a moderator" with test_tabs {
