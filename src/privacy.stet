@@ -1,5 +1,5 @@
 // Proves that no query tells an outsider anything about a request to remove a tie, not even that
-// there is one. Nothing calls this code.
+// there is one, or shows a trace of a review that's been removed. Nothing calls this code.
 import server/backend { Now, User }
 import server/private_rows { Private }
 import ../share/period { Period }
@@ -12,7 +12,7 @@ import ./profiles
 import ./rankings
 import ./requests
 import ./reviews
-import ./state { Request, State }
+import ./state { KeptDays, Request, State }
 import ./ties
 
 // Every query that reads the tables and isn't just for moderators. Add a case for each new one.
@@ -47,6 +47,29 @@ pub fn request_changes_no_reply(
 
   before = copy db
   if request is some(row) { db.requests.put(tie_id, row) } else { db.requests.remove(tie_id) }
+  replies_agree(before, db, viewer, now, query)
+}
+
+// A removed review's days change no reply, apart from the warning on its author's own form.
+pub fn kept_days_change_no_reply(
+  edit db: State,
+  viewer: User?,
+  now: Now,
+  query: Query,
+  key: (Text, Text),
+  kept: KeptDays,
+) -> ProofOnly<Bool> fails nothing {
+  claim result
+
+  if query is :warning(_) and viewer?.id == key.1 { return proof_only(true) }
+
+  before = copy db
+  db.kept_days.put(key, kept)
+  replies_agree(before, db, viewer, now, query)
+}
+
+fn replies_agree(before: State, db: State, viewer: User?, now: Now, query: Query) -> ProofOnly<Bool>
+    fails nothing {
   match (query, viewer) {
     (:me, _) => agree(before, db, it => account.me(viewer, it))
     (:board(category), _) => agree(before, db, it => rankings.board(it, category))

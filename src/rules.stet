@@ -119,9 +119,7 @@ pub State is saved_state.Stored {
 
     // The harm that those are there to stop. It's proved by itself, and isn't checked as it runs.
     if not tx.skips_proof {
-      proved require if not actor.is_moderator {
-        marks_last(before, after)
-      }
+      proved require if not actor.is_moderator { marks_last(before, after) }
     }
   }
 
