@@ -115,7 +115,10 @@ export mutation end(user: User, edit db: State, edit tx: Tx, id: Text) {
       and tie.member_id == user.id
       and tie.period.last is none
       and tie.period.first <= today
-      and not has_written_after(old db, tie, today) {
+      and (every (_, it) in db.reviews.entries() { are_all_by(today, it.written_on, it.edited_on) })
+      and every (_, it) in db.kept_days.entries() {
+        are_all_by(today, it.written_on, it.edited_on)
+      } {
     succeeds
   }
 
@@ -176,6 +179,10 @@ export query preview(user: User, db: State, maker_id: Text, period: Period) -> L
 
   proof lookups.have_the_same_rows(marked, db.reviews.entries(), row => would_mark(db, tie, row.1))
   marked.map(row => Text(access.product(db, row.1.product_id).name))
+}
+
+spec fn are_all_by(today: Date, written_on: Date, edited_on: [Date]) -> Bool {
+  written_on <= today and every day in edited_on { day <= today }
 }
 
 spec fn Declaration.last_day(self) -> Date? {
