@@ -1,7 +1,10 @@
 # Notes
 
 ## Open questions
-There are none.
+The ticket is silent on these, so each has an answer for now.
+
+- **May a stranger be "Admin" before there is one?** Yes, on a server that starts with no settings, since only another account's name is refused. The admin who is added later then has a namesake. The alternative is to reserve that name.
+- **How does a member correct a job that was saved as one day?** They declare it again as still going, and may ask for the old tie to be removed. Saved ties keep their dates, so until they do, their later reviews stay independent, and nothing prompts them.
 
 ## Rules that always hold
 Who may do what:
