@@ -27,12 +27,13 @@ Marks and ratings:
 - A member has at most one review of each product.
 - Their new review of a product keeps every day on which their earlier ones were written or edited, whether those were deleted or taken down. It's dated and marked as an edit would be.
 - A removed review's stars and words go. Until its author writes again, no screen or figure shows a trace of it, apart from a takedown's entry in the log and the warning on their own form.
-- Nobody can choose or erase the days on which a review was written and edited, or the day on which a tie was declared.
+- Nobody can choose or erase the days on which a review of a listed product was written and edited, or the day on which a tie was declared.
 
 The record:
 - Whenever a moderator removes a tie, takes down a review or changes who makes a product, that goes in the public log.
 - No maker or product changes its name without a true entry in the public log. It has the moderator, the day and both names, and a product's also names its maker. No reason is asked for.
 - Each entry in the log says just what was done, by the names of that moment, and nobody can change the log.
+- Everything that an earlier release saved still opens, with the same marks and ratings.
 - A product that has reviews can't be removed, and nor can a maker that has products or ties.
 
 ## Other rules

@@ -68,6 +68,8 @@ Invitation is backend.Change {
     if @role is not :member { roles.check_at_least(staff.role, :admin) }
     member = password_reset.invite(edit tx, @email, members.as_staff(staff), database)
     members.set_role(edit tx, member.id, @role.rank(), members.as_staff(staff), database)
+
+    // The library sees to this, but the proof of the rule on names needs to be told.
     if tx.members.get(member.id)?.invited != true { panic("only an invitee is invited again") }
     account.give_name(edit db, member.id, @name)
   }

@@ -144,7 +144,7 @@ export mutation delete(user: User, edit db: State, seen: Seen<ReviewContent>) {
 // Its stars and words go, and its days are kept.
 pub fn remove(edit db: State, id: Text, review: Review) {
   Review { product_id, author_id, written_on, edited_on, .. } = review
-  _ = access.product(db, product_id)
+  _ = access.product(db, product_id)  // so that a proof knows that the days have a product
   db.reviews.remove(id)
   db.kept_days.insert((product_id, author_id), KeptDays { review_id: id, written_on, edited_on })
 }
