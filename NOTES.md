@@ -3,14 +3,14 @@
 ## Open questions
 The ticket is silent on these, so each has an answer for now.
 
-- **May a stranger be "Admin" before there is one?** Yes, on a server that starts with no settings, since only another account's name is refused. The admin who is added later then has a namesake. The alternative is to reserve that name.
-- **How does a member correct a job that was saved as one day?** They declare it again as still going, and may ask for the old tie to be removed. Saved ties keep their dates, so until they do, their later reviews stay independent, and nothing prompts them.
+- **In what order does a mark list its five ties?** By company, in the order that the first of each was declared, and within a company the most recent first. The ticket's case 4 puts Acme's older tie before Bolt's, and marks have always put the most recent first, so this keeps both. The alternative is the order of declaring throughout, which would reorder today's marks.
+- **Which reviews go on a partner's row of a timeline?** All of the member's reviews of the products that it's a partner in, whatever its dates, as on a maker's row. Each is drawn as marked if any company's tie marks it. The alternative is to draw only what that company's ties mark.
 
 ## Rules that always hold
 Who may do what:
 - A visitor can read every product, rating, review and tie, and the moderators' log. They can change nothing.
 - A member can also review products and declare ties, but only in their own name.
-- Only a moderator can list, change or remove makers and products.
+- Only a moderator can list, change or remove makers and products, or add, change or remove a product's partners.
 - Only a moderator can remove a tie. Its member alone can end one that's still going, once, and today becomes its last day. Nobody can change a tie in any other way.
 - Only its author can edit a review. Its author can delete it at any time, unlogged, and a moderator can take it down.
 - Only the member and the moderators can read a request to remove a tie. Only the member writes its reason, and only a moderator writes its answer. Asking again clears the old answer.
@@ -20,9 +20,10 @@ Who may do what:
 
 Marks and ratings:
 - A review is marked if its author has a tie to the product's maker within a year of it, before or after. That covers all of the maker's products, whenever the tie was declared.
-- An edit counts as writing, so a review is marked if it was written or edited within that year.
+- It's also marked if its author has a tie to one of the product's partners, and one and the same day of the review is in both the tie's reach and the partner's, whenever either was recorded. That doesn't spread to the maker's other products, or through a partner's own partners.
+- An edit counts as writing, so a review's days are all those on which it was written or edited.
 - No other review is marked.
-- No marked review enters the independent rating, and every other review does.
+- No marked review enters the independent rating, and every other review does. A review counts once, however many ties mark it.
 - Nothing that an ordinary member does, in any number of steps, turns their marked review of a product into an independent one.
 - A member has at most one review of each product.
 - Their new review of a product keeps every day on which their earlier ones were written or edited, whether those were deleted or taken down. It's dated and marked as an edit would be.
@@ -32,18 +33,28 @@ Marks and ratings:
 The record:
 - Whenever a moderator removes a tie, takes down a review or changes who makes a product, that goes in the public log.
 - No maker or product changes its name without a true entry in the public log. It has the moderator, the day and both names, and a product's also names its maker. No reason is asked for.
+- No listed product gains, changes or loses a partner without a true entry in the public log. It has the moderator, the day, the product and its maker, the partner, and its role and dates before and after. A change or a removal also has a reason.
 - Each entry in the log says just what was done, by the names of that moment, and nobody can change the log.
 - Everything that an earlier release saved still opens, with the same marks and ratings.
-- A product that has reviews can't be removed, and nor can a maker that has products or ties.
+- A product that has reviews can't be removed, and nor can a maker that has products or ties, or is a partner.
+- A product has one maker and up to 20 partners. Each is another listed maker, once at most, with one role: vendor, factory or designer. So a product's maker can't be changed to one of its partners.
 
 ## Other rules
 - A year is a calendar year, counted from the tie, and the anniversary is within it. A year from a tie on February 29 is February 28, in either direction. A tie on February 28 doesn't reach the next year's February 29.
 - The days of reviews and declarations are those of UTC.
 - A tie is for one day, until a date, or still going. The form suggests one day, but for paid work and sponsorship the member has to choose.
 - A tie reaches from a year before its first day to a year after its last. One that's still going begins today or earlier, reaches on with no end, and is shown everywhere as still going.
-- Ending a tie isn't logged. A tie that was declared with its dates can't be ended, even if its last day is still to come. Nor can one be while the server's clock is so far behind that its reach would stop short of the member's reviews of that maker.
+- Ending a tie isn't logged. A tie that was declared with its dates can't be ended, even if its last day is still to come. Nor can one be while the server's clock is so far behind that its reach would stop short of the member's reviews of a product that the company makes or is a partner in.
+- A job that was saved as one day keeps its dates, and nothing prompts its member. To correct it, they declare it again as still going, and may ask for the old tie to be removed.
 - A tie's dates can be from 1970 up to a year from today, so a promised sample can be declared.
-- A mark names the first five of its ties to be declared, and counts the rest, which are on the member's screen.
+- A partner may have a first day, a last day, both or neither, from 1970 up to a year from today, and the last isn't before the first. It reaches a year on either side, counted as a tie does, and a missing day leaves that side open.
+- Before a moderator adds, changes or removes a partner, they're told how many reviews would become marked, and how many independent. That leaves out a review that another company's tie marks anyway, and a removed review's days.
+- Adding a partner asks for no reason. Saving one as it was needs none, and logs nothing.
+- A mark names the first five of its ties to be declared, across all companies, each with its company and that company's role. It counts the rest, which are on the member's screen.
+- The review form's warning names one company: that of the first tie to be declared that would mark today, or else an earlier review's day.
+- A product's screen lists its partners in alphabetical order.
+- A maker's counts and averages cover just the products that it makes, whichever company's tie marked a review. Those that it's a partner in are counted and listed apart, each with the reviews that ties to this company mark, even if another's do too.
+- The ranking's chart shows how many reviews each rating rests on.
 - The same tie can't be declared twice, and a member can declare 50 in a day.
 - A rating is the plain average of 1 to 5 stars, rounded to two decimals, with a half going up. Products whose ratings read the same share a place, as in 1, 2, 2, 4.
 - Products that share a place are listed by name, and equal falls in the ranking's order.
@@ -54,9 +65,10 @@ The record:
 - Any change to a name is a rename, even of its capitals. An edit that also changes the product's maker is logged as the rename, under the old maker, and then the change of maker.
 - The log leaves out a removed tie's note and a removed review's words.
 - The author of a review that's taken down may write another. One that's written again has its old place in the lists.
-- A product whose reviews are all gone can be removed, and their days go with it. Listing it again makes a new product.
+- A product whose reviews are all gone can be removed, and their days and its partners go with it, unlogged. Listing it again makes a new product.
 - A moderator may remove their own tie, and the log says that it was their own.
 - Anyone may join. A disabled member's reviews and ties still count.
+- On a server that has no admin yet, a stranger may join as "Admin". The admin who is added later then has a namesake.
 - A name is taken from the moment of an invitation until that's withdrawn, and stays taken if its member is disabled. Someone who joins learns that when they enter their code, which then still works.
 - A member whose request is turned down may ask again. The tie keeps marking reviews while they wait.
 - The invisible characters that change a paragraph's direction are left out of a member's name and a tie's note, and refused in a maker's or a product's name.
