@@ -1,11 +1,15 @@
 #!/usr/bin/env python3
-# Starts the built server on a data folder that the release of saved/0002 wrote, on 2027-01-09.
+# Starts the built server on data folders that earlier releases wrote, on 2027-01-09.
 # Acme makes Red and Green, and Bolt makes Blue. Two of the members are called Ann.
 #
 #          Ann  Other Ann  Bo
 #   Red    5*   2          4    Ann had a sample. Bo's job with Acme was saved as one day.
 #   Blue   3               5*   Bo worked for Bolt until 2026-03-01.
-import json, os, pathlib, subprocess, time, urllib.request, uuid
+#
+# That's the folder of saved/0002, and the release of saved/0006 went on from it. The other Ann
+# declared a job with Acme that's still going, and Ann reviewed Green and deleted that. The admin
+# listed Quay and renamed it Dock, and Bo declared a sample from Dock.
+import json, os, pathlib, shutil, subprocess, time, urllib.request, uuid
 
 
 def new_client():
@@ -39,19 +43,21 @@ def wait_for(server):
             time.sleep(0.1)
 
 
-def check():
-    visitor = new_client()
-    red, green, blue = (
-        next(it for it in visitor("rankings/board")["standings"] if it["name"] == name)
-        for name in ["Red", "Green", "Blue"]
-    )
-    for product, ratings, marks in [
-        (red, (3.67, 3.0), [False, False, True]),
-        (blue, (4.0, 3.0), [True, False]),
-    ]:
-        expect((product["all"]["rating"], product["independent"]["rating"]), ratings)
-        reviews = visitor("products/page", id=product["id"])["reviews"]
-        expect([review["is_marked"] for review in reviews], marks)
+def standing(name):
+    return next(it for it in new_client()("rankings/board")["standings"] if it["name"] == name)
+
+
+def expect_figures(name, ratings, marks):
+    product = standing(name)
+    expect((product["all"]["rating"], product["independent"]["rating"]), ratings)
+    reviews = new_client()("products/page", id=product["id"])["reviews"]
+    expect([review["is_marked"] for review in reviews], marks)
+
+
+def check_0002():
+    visitor, green = new_client(), standing("Green")
+    expect_figures("Red", (3.67, 3.0), [False, False, True])
+    expect_figures("Blue", (4.0, 3.0), [True, False])
 
     expect([tie["period"] for tie in visitor("ties/register")], [
         {"first": "2026-12-15", "last": "2026-12-15"},
@@ -72,13 +78,34 @@ def check():
     expect([review["author"]["name"] for review in reviews], ["Ann", "Ann"])
 
 
-os.mkdir("data", 0o700)
-archive = pathlib.Path(__file__).parent / "fixtures/saved-0002.tar.gz"
-subprocess.run(["tar", "xzf", archive, "-C", "data"], check=True)
-server = subprocess.Popen([os.environ["PROGRAM"]], env={**os.environ, "DATA_THERE": "1"})
-try:
-    wait_for(server)
-    check()
-finally:
-    server.terminate()
-    server.wait()
+def check_0006():
+    visitor, green = new_client(), standing("Green")
+    expect_figures("Red", (3.67, 4.0), [False, True, True])
+    expect_figures("Blue", (4.0, 3.0), [True, False])
+    expect([tie["period"] for tie in visitor("ties/register")][3], {"first": "2024-05-01"})
+
+    renamed, took_down, removed = (entry["action"] for entry in visitor("moderation/log"))
+    expect(renamed["renamed_maker"], {"from": "Quay", "to": "Dock"})
+    expect(took_down["removed_review"]["product"], "Green")
+    expect(removed["removed_tie"]["maker"], "Acme")
+
+    # Only the kept days can give her new review the deleted one's id.
+    opinion = {"stars": 4, "text": "It types."}
+    review_id = signed_in("ann")("reviews/write", product_id=green["id"], opinion=opinion)
+    expect(review_id, "06649c8bbcc15810cef27dc72b9f142d")
+    review = visitor("products/page", id=green["id"])["reviews"][0]
+    expect((review["written_on"], review["is_marked"]), ("2027-01-09", True))
+
+
+for fixture, check in [("saved-0002", check_0002), ("saved-0006", check_0006)]:
+    shutil.rmtree("data", ignore_errors=True)
+    os.mkdir("data", 0o700)
+    archive = pathlib.Path(__file__).parent / f"fixtures/{fixture}.tar.gz"
+    subprocess.run(["tar", "xzf", archive, "-C", "data"], check=True)
+    server = subprocess.Popen([os.environ["PROGRAM"]], env={**os.environ, "DATA_THERE": "1"})
+    try:
+        wait_for(server)
+        check()
+    finally:
+        server.terminate()
+        server.wait()
