@@ -21,6 +21,15 @@ pub table Color | label: Str | css: Literal {
   black         | "Black"    | "#41434a"
 }
 
+// What a company other than its maker has to do with a product.
+pub table PartnerRole | label: Str {
+  vendor              | "Vendor"
+  factory             | "Factory"
+  designer            | "Designer"
+}
+
+pub const max_partners = 20
+
 // For a job, the member has to say how long it lasted. The form takes the others for one day.
 pub table TieKind | label: Str         | is_job: Bool {
   sample          | "Free sample"      | false

@@ -62,6 +62,10 @@ export mutation remove_maker(_: Staff, edit db: State, seen: Seen<Named>) {
     fail calls.invalid("{maker.name} has products, so it can't be removed.")
   }
 
+  if db.products.count_by(it => it.partner, id) > 0 {
+    fail calls.invalid("{maker.name} is a partner in a product, so it can't be removed.")
+  }
+
   if db.ties.count_by(it => it.maker, id) > 0 {
     fail calls.invalid("Members have ties to {maker.name}, so it can't be removed.")
   }
@@ -82,7 +86,7 @@ pub data Details {
 pub data Listing { key id: Text, details: Details }
 
 fn details_of(product: Product) -> Details {
-  Product { name, maker_id, category, color, summary } = product
+  Product { name, maker_id, category, color, summary, partners: _ } = product
   Details { name, maker_id, category, color, summary }
 }
 
@@ -140,7 +144,12 @@ fn checked_product(db: State, id: Str, details: Details) -> Product {
     fail calls.invalid("{maker.name} already has a product called {other.name}.")
   }
 
-  Product { name, maker_id, category, color, summary }
+  partners = db.products.get(id)?.partners else Map()
+  if partners.has(maker_id) {
+    fail calls.invalid("{maker.name} is a partner in this product, so it can't be its maker too.")
+  }
+
+  Product { name, maker_id, category, color, summary, partners }
 }
 
 export mutation remove_product(_: Staff, edit db: State, seen: Seen<Listing>) {

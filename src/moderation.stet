@@ -80,7 +80,7 @@ export query log(db: State) -> List<ShownEntry> by anyone {
     member: match entry.action {
       :removed_tie(removed) => shown.member(db, removed.member_id)
       :removed_review(removed) => shown.member(db, removed.member_id)
-      :changed_maker(_) | :renamed_maker(_) | :renamed_product(_) => none
+      :changed_maker(_) | :renamed_maker(_) | :renamed_product(_) | :changed_partner(_) => none
     },
     action: entry.action,
   })

@@ -103,6 +103,12 @@ pub State is saved_state.Stored {
       tx.keeps_rule("changing a product's maker is logged", new_makers_are_logged(before, after))
     proved require kept_makers
 
+    kept_partners = tx.keeps_rule(
+      "adding a partner is logged, and so is changing or removing one, with a reason",
+      partners_are_logged(before, after),
+    )
+    proved require kept_partners
+
     kept_renames =
       tx.keeps_rule("renaming a maker or a product is logged", renames_are_logged(before, after))
     proved require kept_renames
@@ -129,6 +135,10 @@ pub State is saved_state.Stored {
     kept_makers = checks.keeps_rule("every product and tie has a maker", has_makers)
     proved require kept_makers
 
+    has_partners = partners_exist(before, after)
+    kept_partners = checks.keeps_rule("every partner is a listed maker", has_partners)
+    proved require kept_partners
+
     kept_products = checks.keeps_rule("every review has a product", has_products)
     proved require kept_products
 
@@ -147,7 +157,11 @@ pub State is saved_state.Stored {
     )
     proved require kept_waiting
 
-    proved require if before.is_whole() and checks.have_passed() and has_makers and has_products {
+    proved require if before.is_whole()
+        and checks.have_passed()
+        and has_makers
+        and has_partners
+        and has_products {
       after.is_whole()
     }
   }
@@ -311,6 +325,24 @@ fn new_makers_are_logged(before: State, after: State) -> Bool {
   })
 }
 
+// A product that's removed takes its partners with it.
+fn partners_are_logged(before: State, after: State) -> Bool {
+  after.products.all_changes(before.products, (id, old_product, new_product) => {
+    product = new_product else return true
+    earlier = old_product?.partners else Map()
+    earlier.all((partner_id, terms) => {
+      product.partners.get(partner_id) == terms or is_logged(before, after, id, action => {
+        action is :changed_partner(it) and it.partner_id == partner_id and it.reason is not none
+      })
+    })
+      and product.partners.all((partner_id, _) => {
+        earlier.has(partner_id) or is_logged(before, after, id, action => {
+          action is :changed_partner(it) and it.partner_id == partner_id
+        })
+      })
+  })
+}
+
 fn renames_are_logged(before: State, after: State) -> Bool {
   after.makers.all_changes(before.makers, (id, old_maker, new_maker) => {
     (some(previous), some(maker)) = (old_maker, new_maker) else return true
@@ -374,6 +406,13 @@ fn has_happened(before: State, after: State, id: Str, action: Action) -> Bool {
       and logged.from == previous.name
       and after.products.get(id)?.name == logged.to
       and before.makers.get(previous.maker_id)?.name == logged.maker
+    :changed_partner(logged) => after.products.get(id) is some(product)
+      and logged.product == product.name
+      and after.makers.get(product.maker_id)?.name == logged.maker
+      and after.makers.get(logged.partner_id)?.name == logged.partner
+      and logged.from != logged.to
+      and logged.from == before.products.get(id)?.partners.get(logged.partner_id)
+      and logged.to == product.partners.get(logged.partner_id)
   }
 }
 
@@ -385,6 +424,11 @@ pub spec fn State.is_whole(self) -> Bool {
   (every id: Text {
     if @products.row(id) is some(product) { @makers.row(product.maker_id) is not none }
   })
+    and (every id: Text, partner_id: Text {
+      if @products.row(id) is some(product) and product.partners.has(partner_id) {
+        @makers.row(partner_id) is not none
+      }
+    })
     and (every id: Text {
       if @ties.row(id) is some(tie) { @makers.row(tie.maker_id) is not none }
     })
@@ -403,6 +447,18 @@ fn makers_exist(before: State, after: State) -> Bool {
       makers.has(id)
         or (products.count_by(it => it.maker, id) == 0 and ties.count_by(it => it.maker, id) == 0)
     })
+}
+
+fn partners_exist(before: State, after: State) -> Bool {
+  State { makers, products, .. } = after
+  products.all_changes(before.products, (_, old_product, new_product) => {
+    product = new_product else return true
+    product.partners.all((id, _) => makers.has(id) or old_product?.partners.has(id) == true)
+  })
+    and makers.all_changes(
+      before.makers,
+      (id, _, _) => makers.has(id) or products.count_by(it => it.partner, id) == 0,
+    )
 }
 
 fn products_exist(before: State, after: State) -> Bool {

@@ -10,7 +10,7 @@ import server/private_rows { Private }
 import server/saved_state
 import server/store
 import ../share/period { Period }
-import ../share/vocabulary { Category, Color, TieKind }
+import ../share/vocabulary { Category, Color, max_partners, PartnerRole, TieKind }
 import ./marks { is_tied }
 import ./roles { Role }
 
@@ -48,13 +48,31 @@ pub MakerIndexes is store.Indexes<Text, Maker> {
   fn add_keys(edit self, _id: Text, maker: Maker) { @name.add_unique(name_key(maker.name)) }
 }
 
-pub data Product { name: Name, maker_id: Text, category: Category, color: Color, summary: Note }
-pub data ProductIndexes { maker: store.Index<Text>, maker_and_name: store.Index<(Text, Text)> }
+// What a partner does for a product, and when. A missing day leaves that side open.
+pub data Terms { role: PartnerRole, first: Date? = none, last: Date? = none }
+  where @first is not some(day) or day <= (@last else day),
+    "The last day can't be before the first."
+
+pub data Product {
+  name: Name,
+  maker_id: Text,
+  category: Category,
+  color: Color,
+  summary: Note,
+  partners: Map<Text, Terms> = Map(),  // by their ids among the makers
+} where @partners.size <= max_partners and not @partners.has(@maker_id)
+
+pub data ProductIndexes {
+  maker: store.Index<Text>,
+  maker_and_name: store.Index<(Text, Text)>,
+  partner: store.Index<Text>,
+}
 
 pub ProductIndexes is store.Indexes<Text, Product> {
   fn add_keys(edit self, _id: Text, product: Product) {
     @maker.add(product.maker_id)
     @maker_and_name.add_unique((product.maker_id, name_key(product.name)))
+    for partner_id, _ in product.partners { @partner.add(partner_id) }
   }
 }
 
@@ -128,6 +146,7 @@ pub type Action =
   | changed_maker(ChangedMaker)
   | renamed_maker(RenamedMaker)
   | renamed_product(RenamedProduct)
+  | changed_partner(ChangedPartner)
 
 pub data RemovedTie { member_id: Text, maker: Text, kind: TieKind, period: Period, reason: Reason }
 pub data RemovedReview { member_id: Text, product: Text, stars: Stars, reason: Reason }
@@ -136,6 +155,17 @@ pub data RenamedMaker { from: Text, to: Text }
 
 // If one edit changes the maker too, the rename comes first, and so has the old maker.
 pub data RenamedProduct { maker: Text, from: Text, to: Text }
+
+// `from` is none if the partner was added, and `to` is none if it was removed.
+pub data ChangedPartner {
+  product: Text,
+  maker: Text,
+  partner_id: Text,
+  partner: Text,
+  from: Terms?,
+  to: Terms?,
+  reason: Reason?,
+}
 
 // ## The store
 

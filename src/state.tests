@@ -449,6 +449,101 @@ test "a rename's entry can't get a name wrong, or tell of one that didn't happen
   expect broken_rule("mod", db => db.log.put((subject, "new"), idle)) == truth
 }
 
+// ## Partners
+
+const as_vendor = Terms { role: :vendor }
+const as_factory = Terms { role: :factory, last: day(today) }
+
+const partners_rule =
+  "adding a partner is logged, and so is changing or removing one, with a reason"
+
+// Dock and Etch are listed too, and Dock is Red's partner on these terms.
+fn with_dock(terms: Terms?) -> State {
+  var db = sample_state(), red = switch_by("acme")
+  db.makers.insert("dock", Maker { name: "Dock" })
+  db.makers.insert("etch", Maker { name: "Etch" })
+  if terms is some(it) { red.partners["dock"] = it }
+  db.products.put("red", red)
+  db
+}
+
+fn docks_change(from: Terms?, to: Terms?) -> ChangedPartner {
+  ChangedPartner {
+    product: "Red",
+    maker: "Acme",
+    partner_id: "dock",
+    partner: "Dock",
+    from,
+    to,
+    reason: "A slip.",
+  }
+}
+
+fn broken_by_dock(user_id: Str, from: Terms?, to: Terms?, logged: ChangedPartner?) -> Text? {
+  before = with_dock(from)
+  var after = copy before
+  after.products.put("red", with_dock(to).products.get("red") else never)
+  if logged is some(it) {
+    after.log.put(("red", "new"), entry_by(user_id, action: :changed_partner(it)))
+  }
+
+  rule_broken_by(user_id, before, after)
+}
+
+const dock_steps: List<(Terms?, Terms?)> = [
+  (none, as_vendor),
+  (as_vendor, as_factory),
+  (as_vendor, Terms { role: :vendor, first: day(today) }),
+  (as_factory, none),
+]
+
+test "only a moderator adds, changes or removes a partner, and only with an entry in the log" {
+  for (from, to) in dock_steps {
+    logged = docks_change(from, to)
+    expect broken_by_dock("mod", from, to, logged) is none
+    expect broken_by_dock("ann", from, to, logged) == "only a moderator can change the catalog"
+    expect broken_by_dock("mod", from, to, none) == partners_rule
+    expect broken_by_dock("mod", from, to, ChangedPartner { ..logged, partner_id: "etch" })
+      == partners_rule
+    expect broken_by_dock("mod", from, to, ChangedPartner { ..logged, reason: none })
+      == if from is none { none } else { some(partners_rule) }
+  }
+}
+
+test "a product can't be listed with a partner that isn't logged" {
+  var blue = switch_by("acme", "Blue")
+  blue.partners["cog"] = as_vendor
+  expect broken_rule("mod", db => db.products.put("blue", blue)) == partners_rule
+}
+
+test "a partner's entry can't get a fact wrong, or tell of a change that didn't happen" {
+  right = docks_change(as_vendor, as_factory)
+  for wrong in [
+    ChangedPartner { ..right, product: "Blue" },
+    ChangedPartner { ..right, maker: "Cog" },
+    ChangedPartner { ..right, partner: "Etch" },
+    ChangedPartner { ..right, from: none },
+    ChangedPartner { ..right, from: Terms { role: :designer } },
+    ChangedPartner { ..right, to: none },
+    ChangedPartner { ..right, to: Terms { role: :factory } },
+  ] {
+    expect broken_by_dock("mod", as_vendor, as_factory, wrong) == truth
+  }
+
+  idle = each(right, docks_change(as_vendor, as_vendor))
+  expect broken_by_dock("mod", as_vendor, as_vendor, idle) == truth
+}
+
+test "every partner is a listed maker" {
+  before = with_dock(as_vendor)
+  var after = copy before
+  after.makers.remove("dock")
+  expect rule_broken_by("mod", before, after) == "every partner is a listed maker"
+  expect partners_exist(State {}, before) and not partners_exist(State {}, after)
+}
+
+// ## Requests
+
 fn request_by(owner: Str) -> Private<Request> { Private(owner, Request { reason: "A slip." }) }
 
 test "a request is between the tie's member and the moderators" {

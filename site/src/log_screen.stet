@@ -2,8 +2,9 @@
 import icons { Icon }
 import locale
 import ../../src/moderation { ShownEntry }
+import ../../src/state { ChangedPartner }
 import ./layout { PageLayout }
-import ./wording { period_text }
+import ./wording { period_text, terms_text }
 
 view LogScreen() at "/log" in PageLayout {
   live entries = await Server.moderation.log()
@@ -13,7 +14,7 @@ view LogScreen() at "/log" in PageLayout {
     <hgroup>
       <h1>"Moderators' log"</h1>
       <p>
-        "Removing a tie or a review, or changing who makes a product, can move a rating, and a new name could hide that. So each is recorded here, for good."
+        "Removing a tie or a review, or changing a product's maker or partners, can move a rating, and a new name could hide that. So each is recorded here, for good."
       </p>
     </hgroup>
   </header>
@@ -63,7 +64,29 @@ view Entry(entry: ShownEntry) {
         <Icon name={icons.pencil}/>
         <div><p>"{@who} renamed {rename.maker}'s {rename.from} to {rename.to}"</p></div>
       }
+      :changed_partner(change) => {
+        <Icon name={icons.handshake}/>
+        <PartnerEntry who={@who} change={change}/>
+      }
     }
     <span class="muted">{locale.date(entry.on)}</span>
   </li>
+}
+
+view PartnerEntry(who: Str, change: ChangedPartner) {
+  live verb = if change.from is none {
+    "added"
+  } else if change.to is none {
+    "removed"
+  } else {
+    "changed"
+  }
+
+  <div>
+    <p>"{who} {@verb} {change.partner} as a partner in {change.maker}'s {change.product}"</p>
+    <small>
+      {[change.from, change.to].filter_map(terms => terms.map(terms_text)).join(" → ")}
+      if change.reason is some(reason) { " · “{reason}”" }
+    </small>
+  </div>
 }

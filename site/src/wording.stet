@@ -2,6 +2,7 @@
 import locale
 import ../../share/period { Period }
 import ../../src/ratings { Rating }
+import ../../src/state { Terms }
 
 pub fn rating_text(rating: Rating?) -> Text {
   if rating is some(known) { "{known}" } else { "–" }
@@ -25,4 +26,16 @@ pub fn reach_text(period: Period) -> Text {
   reach = period.reach()
   if period.last is none { return "{locale.date(reach.first)}, with no end" }
   "{locale.date(reach.first)} to {locale.date(reach.last)}"
+}
+
+// A partner's role and dates.
+pub fn terms_text(terms: Terms) -> Text {
+  dates = match (terms.first, terms.last) {
+    (none, none) => "with no dates"
+    (some(first), none) => "from {locale.date(first)}"
+    (none, some(last)) => "until {locale.date(last)}"
+    (some(first), some(last)) => "{locale.date(first)} to {locale.date(last)}"
+  }
+
+  "{terms.role.label}, {dates}"
 }
