@@ -5,7 +5,7 @@ import server/backend { User }
 import server/private_rows { Private }
 import ./direction
 import ./roles { Role }
-import ./state { Maker, Product, Request, Review, State, Tie }
+import ./state { Maker, Product, Request, Review, State, Terms, Tie }
 
 pub fn is_moderator(user: User) -> Bool { user.role >= Role.moderator.rank() }
 
@@ -21,6 +21,10 @@ pub fn maker(db: State, id: Str) -> Maker {
 
 pub fn product(db: State, id: Str) -> Product {
   db.products.get(id) else fail calls.not_found("That product isn't listed.")
+}
+
+pub fn partner(db: State, product_id: Str, partner_id: Str) -> Terms {
+  product(db, product_id).partners.get(partner_id) else fail calls.not_found("That partner has been removed.")
 }
 
 pub fn review(db: State, id: Str) -> Review {

@@ -5,6 +5,7 @@ import ../share/period { Period }
 import ./account { joined, signed_in }
 import ./catalog { listed }
 import ./main { day, play }
+import ./partners { as_vendor }
 import ./people { invited }
 import ./reviews { change_stars, reviewed }
 import ./ties { declared, hired }
@@ -83,7 +84,8 @@ fn set_up_users(name: Str) -> Customer {
     (invited("clerk-{name}", :moderator), invited("left-{name}", :moderator))
   maker_id = admin.send(Server.catalog.add_maker("Maker {name}"))
   _ = reviewed(user, listed(admin, maker_id, "Reviewed {name}"), 4, "A review by {name}")
-  _ = listed(admin, maker_id, "Unreviewed {name}")
+  shop_id = admin.send(Server.catalog.add_maker("Shop {name}"))
+  admin.send(Server.partners.add(listed(admin, maker_id, "Unreviewed {name}"), shop_id, as_vendor))
   _ = declared(user, maker_id, "2027-01-01", note: "A sample for {name}")
   _ = hired(user, maker_id, "2023-05-01")
   mistake = declared(user, maker_id, "2026-01-01")
@@ -92,7 +94,7 @@ fn set_up_users(name: Str) -> Customer {
     people: [user],
     staff: [copy admin, copy clerk],  // They may see every user's data.
     staff_only: [
-      "/_calls/people/*", "/_calls/catalog/*", "/_calls/moderation/remove_tie",
+      "/_calls/people/*", "/_calls/catalog/*", "/_calls/partners/*", "/_calls/moderation/remove_tie",
       "/_calls/moderation/take_down_review", "/_calls/requests/waiting", "/_calls/requests/decline",
     ],
     refused: [(signed_out, "/_calls/account/my_name"), (clerk, only_for_admins)],

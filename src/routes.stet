@@ -6,6 +6,7 @@ import ./account_mail
 import ./catalog
 import ./makers
 import ./moderation
+import ./partners
 import ./people
 import ./products
 import ./profiles
@@ -29,6 +30,7 @@ pub fn add(edit router: backend.Router) {
   catalog.add_routes(edit router)
   makers.add_routes(edit router)
   moderation.add_routes(edit router)
+  partners.add_routes(edit router)
   people.add_routes(edit router)
   products.add_routes(edit router)
   profiles.add_routes(edit router)

@@ -1,0 +1,121 @@
+// A product's vendors, factories and designers, and how moderators change them.
+import calls { Edit, Seen }
+import time { Date }
+import server/backend { Staff, Tx }
+import ../share/period { Period }
+import ../share/vocabulary { max_partners }
+import ./access
+import ./makers { Named }
+import ./moderation
+import ./state { ChangedPartner, name_key, Product, Reason, State, Terms }
+
+pub data ShownPartner { product_id: Text, company: Named, terms: Terms }
+
+// In alphabetical order.
+pub fn of_product(db: State, product_id: Str, product: Product) -> List<ShownPartner> {
+  product.partners
+    .map((id, terms) => ShownPartner { product_id, company: makers.named(db, id), terms })
+    .sorted_by(it => name_key(it.company.name))
+}
+
+export mutation add(
+  _: Staff,
+  edit db: State,
+  edit tx: Tx,
+  product_id: Text,
+  partner_id: Text,
+  terms: Terms,
+) {
+  product = access.product(db, product_id)
+  if product.partners.has(partner_id) {
+    fail calls.invalid(
+      "{access.maker(db, partner_id).name} is already a partner in {product.name}."
+    )
+  }
+
+  check_dates(terms, time.date(tx.now))
+  save(edit db, edit tx, product_id, partner_id, terms, none)
+}
+
+export mutation change(
+  _: Staff,
+  edit db: State,
+  edit tx: Tx,
+  product_id: Text,
+  partner_id: Text,
+  change: Edit<Terms>,
+  reason: Reason?,
+) -> Terms {
+  previous = access.partner(db, product_id, partner_id)
+  terms = change.over(previous)
+  if terms == previous { return terms }
+
+  check_dates(terms, time.date(tx.now))
+  if reason is none {
+    fail calls.invalid("Give a reason for the change.", field: "reason")
+  }
+
+  save(edit db, edit tx, product_id, partner_id, terms, reason)
+  terms
+}
+
+export mutation remove(
+  _: Staff,
+  edit db: State,
+  edit tx: Tx,
+  seen: Seen<ShownPartner>,
+  reason: Reason,
+) {
+  (product_id, partner_id) = (seen.value.product_id, seen.value.company.id)
+  terms = access.partner(db, product_id, partner_id)
+  seen.check_unchanged(ShownPartner { product_id, company: makers.named(db, partner_id), terms })
+  save(edit db, edit tx, product_id, partner_id, none, reason)
+}
+
+fn check_dates(terms: Terms, today: Date) {
+  latest = Period { first: today, last: today }.reach().last
+  for (field, given) in [("first", terms.first), ("last", terms.last)] {
+    day = given else continue
+    if day.year < 1970 { fail calls.invalid("Check the year.", field: field) }
+    if day > latest {
+      fail calls.invalid("That's over a year from now.", field: field)
+    }
+  }
+}
+
+fn save(
+  edit db: State,
+  edit tx: Tx,
+  product_id: Str,
+  partner_id: Str,
+  terms: Terms?,
+  reason: Reason?,
+) {
+  product = access.product(db, product_id)
+  db.products.put(product_id, with_partner(db, product, partner_id, terms))
+  moderation.record(edit db, edit tx, product_id, :changed_partner(ChangedPartner {
+    product: product.name,
+    maker: access.maker(db, product.maker_id).name,
+    partner_id,
+    partner: access.maker(db, partner_id).name,
+    from: product.partners.get(partner_id),
+    to: terms,
+    reason,
+  }))
+}
+
+// The product with that partner on these terms, or without it if there are none.
+fn with_partner(db: State, product: Product, partner_id: Str, terms: Terms?) -> Product {
+  company = access.maker(db, partner_id)
+  if partner_id == product.maker_id {
+    fail calls.invalid("{company.name} makes {product.name}, so it can't be its partner too.")
+  }
+
+  var partners = product.partners
+  if terms is some(it) { partners[partner_id] = it } else { _ = partners.swap_remove(partner_id) }
+  if partners.size > max_partners {
+    fail calls.invalid("{product.name} already has {max_partners} partners.")
+  }
+
+  Product { ..product, partners }
+}

@@ -1,0 +1,247 @@
+import test_tabs { css, open_tab }
+import server/scenarios { anonymous }
+import ./catalog { Details, listing }
+import ./club { Club, club }
+import ./main { day, play }
+import ./state { Name }
+import ./ties { declared }
+import ./products
+
+with scenarios
+
+pub const as_vendor = Terms { role: :vendor }
+
+// The usual club, and Dock, which makes nothing. Bo has had a sample from it.
+pub fn club_with_dock() -> (Club, Text) {
+  it = club()
+  dock = it.admin.send(Server.catalog.add_maker("Dock"))
+  _ = declared(it.bo, dock, "2027-02-01")
+  (it, dock)
+}
+
+// The same, once Dock is a vendor of Blue.
+pub fn club_with_vendor() -> (Club, Text) {
+  (it, dock) = club_with_dock()
+  it.admin.send(Server.partners.add(it.blue, dock, as_vendor))
+  (it, dock)
+}
+
+pub fn vendor_for(first: Str? = none, last: Str? = none) -> Terms {
+  Terms { role: :vendor, first: first.map(day), last: last.map(day) }
+}
+
+pub fn partners_of(product_id: Str) -> List<ShownPartner> {
+  anonymous().send(Server.products.page(product_id)).partners
+}
+
+// What the log says about partners, with the newest first.
+pub fn logged() -> List<ChangedPartner> {
+  anonymous()
+    .send(Server.moderation.log())
+    .filter_map(entry => if entry.action is :changed_partner(it) { some(it) } else { none })
+}
+
+fn log_size() -> Int { anonymous().send(Server.moderation.log()).size }
+
+test "only a moderator adds, changes or removes a partner" {
+  play(() => {
+    (it, dock) = club_with_vendor()
+    seen = Seen.of(partners_of(it.blue)[0])
+    changing =
+      Server.partners.change(it.blue, dock, Edit.of(as_vendor, vendor_for("2027-01-01")), "Why.")
+    for (client, kind) in [
+      (it.ann, calls.CallErrorKind.forbidden),
+      (anonymous(), calls.CallErrorKind.signed_out),
+    ] {
+      expect client.send(Server.partners.add(it.red, dock, as_vendor)) fails e and e.kind == kind
+      expect client.send(changing) fails e and e.kind == kind
+      expect client.send(Server.partners.remove(seen, "Why.")) fails e and e.kind == kind
+    }
+
+    expect partners_of(it.blue) == [seen.value] and partners_of(it.red).is_empty()
+    expect logged() == [
+      ChangedPartner {
+        product: "Blue",
+        maker: "Bolt",
+        partner_id: dock,
+        partner: "Dock",
+        from: none,
+        to: as_vendor,
+        reason: none,
+      },
+    ]
+  })
+}
+
+test "a company is a product's partner once at most, and never its maker too" {
+  play(() => {
+    (it, dock) = club_with_vendor()
+    expect it.admin.send(Server.partners.add(it.blue, dock, Terms { role: :designer })) fails e
+      and e.message == "Dock is already a partner in Blue."
+    expect it.admin.send(Server.partners.add(it.blue, it.bolt, as_vendor)) fails e
+      and e.message == "Bolt makes Blue, so it can't be its partner too."
+    details = listing(it.admin, it.blue).details
+    moving = Edit.of(details, Details { ..details, name: "Navy", maker_id: dock })
+    expect it.admin.send(Server.catalog.edit_product(it.blue, moving)) fails e
+      and e.message == "Dock is a partner in this product, so it can't be its maker too."
+    expect it.admin.send(Server.partners.add(it.blue, "nobody", as_vendor)) fails e
+      and e.kind is :not_found
+    expect it.admin.send(Server.partners.add("nothing", dock, as_vendor)) fails e
+      and e.kind is :not_found
+    expect log_size() == 1 and partners_of(it.blue).map(partner => partner.terms) == [as_vendor]
+  })
+}
+
+test "a product keeps its partners when it's renamed or changes its maker" {
+  play(() => {
+    (it, _) = club_with_vendor()
+    (details, before) = (listing(it.admin, it.blue).details, partners_of(it.blue))
+    moving = Edit.of(details, Details { ..details, name: "Navy", maker_id: it.acme })
+    _ = it.admin.send(Server.catalog.edit_product(it.blue, moving))
+    expect partners_of(it.blue) == before and logged().map(entry => entry.product) == ["Blue"]
+  })
+}
+
+test "a partner can't be removed from the makers until its product has gone" {
+  play(() => {
+    it = club()
+    etch = it.admin.send(Server.catalog.add_maker("Etch"))
+    unseen = it.admin.send(Server.catalog.products())
+        .first_where(row => row.details.name == "Unseen")
+      else never
+    it.admin.send(Server.partners.add(unseen.id, etch, Terms { role: :designer }))
+    removing = Server.catalog.remove_maker(Seen.of(Named { id: etch, name: "Etch" }))
+    expect it.admin.send(removing) fails e
+      and e.message == "Etch is a partner in a product, so it can't be removed."
+    it.admin.send(Server.catalog.remove_product(Seen.of(unseen)))
+    it.admin.send(removing)
+    expect log_size() == 1
+      and logged().map(entry => (entry.product, entry.partner)) == [("Unseen", "Etch")]
+  })
+}
+
+test "a product takes a 20th partner, and refuses a 21st" {
+  play(() => {
+    (it, dock) = club_with_vendor()
+    shops = List.filled_by(
+      20,
+      i => it.admin.send(Server.catalog.add_maker(Name.of("shop {99 - i}") else never)),
+    )
+    for shop in shops[..19] { it.admin.send(Server.partners.add(it.blue, shop, as_vendor)) }
+    adding = Server.partners.add(it.blue, shops[19], as_vendor)
+    expect it.admin.send(adding) fails e and e.message == "Blue already has 20 partners."
+    expect log_size() == 20
+    expect partners_of(it.blue).map(partner => partner.company.name)[..3]
+      == ["Dock", "shop 81", "shop 82"]
+
+    // A full list can still be changed, and a removal makes room.
+    _ = it.admin.send(
+      Server.partners.change(it.blue, dock, Edit.of(as_vendor, Terms { role: :factory }), "Why.")
+    )
+    it.admin.send(Server.partners.remove(Seen.of(partners_of(it.blue)[0]), "Why."))
+    it.admin.send(adding)
+  })
+}
+
+test "a partner's days are from 1970 to a year from today" {
+  play(() => {
+    (it, dock) = club_with_vendor()
+    for (terms, field, message) in [
+      (vendor_for(first: "2028-03-02"), "first", "That's over a year from now."),
+      (vendor_for(last: "2028-03-02"), "last", "That's over a year from now."),
+      (vendor_for(first: "1969-12-31"), "first", "Check the year."),
+      (vendor_for(last: "1969-12-31"), "last", "Check the year."),
+    ] {
+      expect it.admin.send(Server.partners.add(it.red, dock, terms)) fails e
+        and e.field == field
+        and e.message == message
+      expect it.admin.send(
+        Server.partners.change(it.blue, dock, Edit.of(as_vendor, terms), "Why.")
+      ) fails e
+        and e.field == field
+        and e.message == message
+    }
+
+    it.admin.send(Server.partners.add(it.red, dock, vendor_for("1970-01-01", "2028-03-01")))
+    it.admin.send(Server.partners.add(it.caps, dock, vendor_for("2028-03-01", "2028-03-01")))
+    expect log_size() == 3
+  })
+}
+
+// A page can't send either of these, since they don't fit their types.
+test "a last day before the first is refused, and so is a removal with no reason" {
+  play(() => {
+    (it, dock) = club_with_vendor()
+    admin = it.admin.with_header("idempotency-key", "raw")
+    terms = `{"role": "vendor", "first": "2027-01-02", "last": "2027-01-01"}`
+    added = admin.post(
+      "/_calls/partners/add",
+      "\{\"product_id\": \"{it.red}\", \"partner_id\": \"{dock}\", \"terms\": {terms}}",
+    )
+    expect added.status() == 400 and added.body.contains("The last day can't be before the first.")
+
+    company = "\{\"id\": \"{dock}\", \"name\": \"Dock\"}"
+    seen =
+      "\{\"product_id\": \"{it.blue}\", \"company\": {company}, \"terms\": \{\"role\": \"vendor\"}}"
+    removed = admin.post("/_calls/partners/remove", "\{\"seen\": {seen}, \"reason\": \" \"}")
+    expect removed.status() == 400 and removed.body.contains("Give a reason")
+    expect log_size() == 1
+  })
+}
+
+test "a change needs a reason, and saving a partner as it was logs nothing" {
+  play(() => {
+    (it, dock) = club_with_vendor()
+    as_factory = Terms { role: :factory }
+    expect it.admin.send(
+      Server.partners.change(it.blue, dock, Edit.of(as_vendor, as_factory), none)
+    ) fails e and e.field == "reason"
+    reason: Reason? = each(none, some("Why."))
+    _ = it.admin.send(Server.partners.change(it.blue, dock, Edit.of(as_vendor, as_vendor), reason))
+    expect log_size() == 1 and partners_of(it.blue)[0].terms == as_vendor
+  })
+}
+
+test "a partner isn't changed or removed from a screen that's out of date" {
+  play(() => {
+    (it, dock) = club_with_vendor()
+    removing = Server.partners.remove(Seen.of(partners_of(it.blue)[0]), "Why.")
+    changing =
+      Server.partners.change(it.blue, dock, Edit.of(as_vendor, Terms { role: :designer }), "Why.")
+    _ = it.admin.send(
+      Server.partners.change(it.blue, dock, Edit.of(as_vendor, Terms { role: :factory }), "Why.")
+    )
+    expect it.admin.send(changing) fails e and e.code == "changed_elsewhere"
+    expect it.admin.send(removing) fails e and e.code == "changed_elsewhere"
+
+    it.admin.send(Server.partners.remove(Seen.of(partners_of(it.blue)[0]), "Why."))
+    expect it.admin.send(changing) fails e and e.message == "That partner has been removed."
+    expect it.admin.send(removing) fails e and e.message == "That partner has been removed."
+    expect log_size() == 3
+  })
+}
+
+test "the log shows a partner's role and dates, before and after" with test_tabs {
+  play(() => {
+    (it, dock) = club_with_dock()
+    (first, second) = (
+      vendor_for(last: "2026-02-28"),
+      Terms { ..vendor_for("2025-01-01", "2026-03-01"), role: :factory },
+    )
+    it.admin.send(Server.partners.add(it.blue, dock, first))
+    _ = it.admin.send(Server.partners.change(it.blue, dock, Edit.of(first, second), "A slip"))
+    it.admin.send(Server.partners.remove(Seen.of(partners_of(it.blue)[0]), "Wrong product"))
+    tab = open_tab("/log")
+    expect tab.texts(css("main li p")) == [
+      "Admin removed Dock as a partner in Bolt's Blue",
+      "Admin changed Dock as a partner in Bolt's Blue",
+      "Admin added Dock as a partner in Bolt's Blue",
+    ]
+    expect tab.texts(css("main li small")) == [
+      "Factory, Jan 1, 2025 to Mar 1, 2026 · “Wrong product”",
+      "Vendor, until Feb 28, 2026 → Factory, Jan 1, 2025 to Mar 1, 2026 · “A slip”",
+      "Vendor, until Feb 28, 2026",
+    ]
+    expect tab.texts(css("main li > .muted")) == ["Mar 1, 2027", "Mar 1, 2027", "Mar 1, 2027"]
+  })
+}
