@@ -24,7 +24,8 @@ pub fn product(db: State, id: Str) -> Product {
 }
 
 pub fn partner(db: State, product_id: Str, partner_id: Str) -> Terms {
-  product(db, product_id).partners.get(partner_id) else fail calls.not_found("That partner has been removed.")
+  product(db, product_id).partners.get(partner_id)
+    else fail calls.not_found("That partner has been removed.")
 }
 
 pub fn review(db: State, id: Str) -> Review {

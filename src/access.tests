@@ -94,8 +94,9 @@ fn set_up_users(name: Str) -> Customer {
     people: [user],
     staff: [copy admin, copy clerk],  // They may see every user's data.
     staff_only: [
-      "/_calls/people/*", "/_calls/catalog/*", "/_calls/partners/*", "/_calls/moderation/remove_tie",
-      "/_calls/moderation/take_down_review", "/_calls/requests/waiting", "/_calls/requests/decline",
+      "/_calls/people/*", "/_calls/catalog/*", "/_calls/partners/*",
+      "/_calls/moderation/remove_tie", "/_calls/moderation/take_down_review",
+      "/_calls/requests/waiting", "/_calls/requests/decline",
     ],
     refused: [(signed_out, "/_calls/account/my_name"), (clerk, only_for_admins)],
     leavers: [(leaver, admin.new_call(Server.people.set_disabled(leaver_id, true)))],

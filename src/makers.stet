@@ -50,14 +50,14 @@ fn summary(db: State, reaches: Reaches, maker: Named) -> Summary {
 
   products = lookups.products_by(db, maker.id)
   var total = Tallies {}
-  for i, (id, _) in products {
+  for i, (id, product) in products {
     invariant total.independent.is_of(
       products[..i].flat_map(row => counted(db, row.0, :independent))
     )
     invariant total.tied.is_of(products[..i].flat_map(row => counted(db, row.0, :marked)))
     invariant total.add_up_to(products[..i].flat_map(row => counted(db, row.0, :all)))
 
-    total = total.plus(ratings.of_product(db, reaches, id, maker.id))
+    total = total.plus(ratings.of_product(db, reaches, id, product))
   }
 
   Summary {

@@ -1,22 +1,37 @@
 // Which reviews are marked. Nothing here is saved, so a tie that's declared late marks the reviews
 // that came before it, and a tie that's removed marks nothing.
 import time { Date }
-import ./state { Review, State, Tie }
+import ../share/period { reach_between, Span }
+import ./state { Product, Review, State, Terms, Tie }
 
-// Whether this tie marks this review of a product by that maker.
-pub fn marks(tie: Tie, review: Review, maker_id: Str) -> Bool {
-  claim result == should_mark(tie, review, maker_id)
+// The days on which a tie to this company counts for the product. For its maker, that's all of
+// them.
+pub fn company_reach(product: Product, company_id: Str) -> Span? {
+  claim every day: Date {
+    (result is some(span) and span.has(day)) == counts_on(product, company_id, day)
+  }
 
-  if tie.member_id != review.author_id or tie.maker_id != maker_id { return false }
-  reach = tie.period.reach()
-  reach.has(review.written_on) or review.edited_on.any(day => reach.has(day))
+  if company_id == product.maker_id { return reach_between(none, none) }
+  terms = try product.partners.get(company_id)
+  reach_between(terms.first, terms.last)
 }
 
-pub fn is_marked(db: State, review: Review, maker_id: Str) -> Bool {
-  claim result == should_be_marked(db, review, maker_id)
+// Whether this tie marks this review of that product.
+pub fn marks(tie: Tie, review: Review, product: Product) -> Bool {
+  claim result == should_mark(tie, review, product)
+
+  if tie.member_id != review.author_id { return false }
+  companys = company_reach(product, tie.maker_id) else return false
+  ties = tie.period.reach()
+  (ties.has(review.written_on) and companys.has(review.written_on))
+    or review.edited_on.any(day => ties.has(day) and companys.has(day))
+}
+
+pub fn is_marked(db: State, review: Review, product: Product) -> Bool {
+  claim result == should_be_marked(db, review, product)
 
   authors_ties = db.ties.all_with_key(it => it.member, review.author_id).values()
-  authors_ties.any(tie => marks(tie, review, maker_id))
+  authors_ties.any(tie => marks(tie, review, product))
 }
 
 // A member may have any number of ties, and each of their reviews would repeat them all.
@@ -25,13 +40,13 @@ const max_named_ties = 5
 // How many ties mark a review, and the first few of them to be declared.
 pub data Marking { count: Int = 0, named: List<(Text, Tie)> = [] }
 
-pub fn marking(authors_ties: [(Text, Tie)], review: Review, maker_id: Str) -> Marking {
-  spec all = authors_ties.filter(row => should_mark(row.1, review, maker_id))
+pub fn marking(authors_ties: [(Text, Tie)], review: Review, product: Product) -> Marking {
+  spec all = authors_ties.filter(row => should_mark(row.1, review, product))
   claim result.count == all.size and identical(result.named, all[..min(all.size, 5)])
 
   var found = Marking {}
   for row in authors_ties {
-    if not marks(row.1, review, maker_id) { continue }
+    if not marks(row.1, review, product) { continue }
     if found.count < max_named_ties { found.named.push(row) }
     found.count += 1
   }
@@ -41,24 +56,37 @@ pub fn marking(authors_ties: [(Text, Tie)], review: Review, maker_id: Str) -> Ma
 
 // ## The rule, in the brief's terms
 
-// The maker is whoever the catalog now says makes the review's product.
+// The maker and the partners are whoever the catalog now says that they are.
 pub spec fn is_tied(db: State, review: Review) -> Bool {
-  db.products.row(review.product_id) is some(product)
-    and should_be_marked(db, review, product.maker_id)
+  db.products.row(review.product_id) is some(product) and should_be_marked(db, review, product)
 }
 
 // The day on which the tie was declared plays no part.
-pub spec fn should_be_marked(db: State, review: Review, maker_id: Str) -> Bool {
+pub spec fn should_be_marked(db: State, review: Review, product: Product) -> Bool {
   any id: Text {
-    db.ties.row(id) is some(tie) and should_mark(tie, review, maker_id)
+    db.ties.row(id) is some(tie) and should_mark(tie, review, product)
   }
 }
 
-pub spec fn should_mark(tie: Tie, review: Review, maker_id: Str) -> Bool {
+pub spec fn should_mark(tie: Tie, review: Review, product: Product) -> Bool {
   tie.member_id == review.author_id
-    and tie.maker_id == maker_id
-    and (is_within_a_year(tie, review.written_on)
-      or any day in review.edited_on { is_within_a_year(tie, day) })
+    and (marks_day(tie, product, review.written_on)
+      or any day in review.edited_on { marks_day(tie, product, day) })
+}
+
+// One and the same day has to be in both reaches.
+spec fn marks_day(tie: Tie, product: Product, day: Date) -> Bool {
+  is_within_a_year(tie, day) and counts_on(product, tie.maker_id, day)
+}
+
+pub spec fn counts_on(product: Product, company_id: Str, day: Date) -> Bool {
+  company_id == product.maker_id
+    or (product.partners.get(company_id) is some(terms) and is_within_a_year_of(terms, day))
+}
+
+spec fn is_within_a_year_of(terms: Terms, day: Date) -> Bool {
+  (if terms.first is some(first) { anniversary(first, -1) <= (day.year, day.month, day.day) })
+    and if terms.last is some(last) { (day.year, day.month, day.day) <= anniversary(last, 1) }
 }
 
 pub spec fn is_within_a_year(tie: Tie, day: Date) -> Bool {
@@ -78,11 +106,12 @@ pub spec fn days_after(tie: Tie, day: Date) -> Int {
   day.day_number() - (tie.period.last else day).day_number()
 }
 
-pub proof fn no_favor_is_missed(tie: Tie, review: Review) {
+pub proof fn no_favor_is_missed(tie: Tie, review: Review, product: Product) {
   claim if review.author_id == tie.member_id
+      and product.maker_id == tie.maker_id
       and tie.period.first.day_number() - 365 <= review.written_on.day_number()
       and days_after(tie, review.written_on) <= 365 {
-    marks(tie, review, tie.maker_id)
+    marks(tie, review, product)
   }
 
   // The reach has 365 days on each side, unless the calendar ends there.
@@ -93,8 +122,8 @@ pub proof fn no_favor_is_missed(tie: Tie, review: Review) {
   }
 }
 
-pub proof fn nobody_is_marked_forever(tie: Tie, review: Review, maker_id: Str) {
-  claim if review.edited_on.is_empty() and marks(tie, review, maker_id) {
+pub proof fn nobody_is_marked_forever(tie: Tie, review: Review, product: Product) {
+  claim if review.edited_on.is_empty() and marks(tie, review, product) {
     tie.period.first.day_number() - 366 <= review.written_on.day_number()
       and days_after(tie, review.written_on) <= 366
   }

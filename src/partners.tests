@@ -1,10 +1,13 @@
 import test_tabs { css, open_tab }
 import server/scenarios { anonymous }
+import ./account { signed_in }
 import ./catalog { Details, listing }
-import ./club { Club, club }
+import ./club { Club, club, skip_to }
 import ./main { day, play }
+import ./rankings { ranking }
+import ./reviews { change_stars, reviewed }
 import ./state { Name }
-import ./ties { declared }
+import ./ties { declared, hired }
 import ./products
 
 with scenarios
@@ -220,6 +223,113 @@ test "a partner isn't changed or removed from a screen that's out of date" {
     expect log_size() == 3
   })
 }
+
+// ## Marks
+
+// Whose reviews of the product are marked, with the newest first.
+pub fn marked(product_id: Str) -> List<Text> {
+  reviews = anonymous().send(Server.products.page(product_id)).reviews
+  reviews.filter(review => review.is_marked).map(review => review.author.name)
+}
+
+fn on(date: Str) -> Period { Period { first: day(date), last: day(date) } }
+
+test "a sample from a product's vendor marks that product's review, and no other" {
+  play(() => {
+    (it, dock) = club_with_dock()
+    _ = reviewed(it.bo, it.silent, 5)
+    expect ranking().has("Blue 3.67 #4 / 4.50 #2")
+    it.admin.send(Server.partners.add(it.blue, dock, as_vendor))
+    expect marked(it.blue) == ["Cy", "Bo"] and marked(it.silent) == ["Cy"]
+    expect ranking().has("Blue 3.67 #4 / 4.00 #2")
+  })
+}
+
+test "a tie doesn't spread through a partner's own partners" {
+  play(() => {
+    (it, _) = club_with_vendor()
+    it.admin.send(Server.partners.add(it.red, it.bolt, Terms { role: :factory }))
+    expect marked(it.red) == ["Cy", "Ann"]
+  })
+}
+
+test "a tie to a product's factory marks it, and a review that two ties mark counts once" {
+  play(() => {
+    (it, _) = club_with_dock()
+    it.admin.send(Server.partners.add(it.red, it.bolt, Terms { role: :factory }))
+    expect marked(it.red) == ["Cy", "Ann"] and ranking().has("Red 4.33 #2 / 4.00 #2")
+
+    expect it.cy.send(Server.reviews.warning(it.caps)) is none
+    _ = reviewed(it.cy, it.caps, 3)
+    expect marked(it.caps) == ["Ann"]
+
+    expect it.ann.send(Server.ties.preview(it.bolt, on("2027-02-10"))) == ["Red", "Blue"]
+    _ = declared(it.ann, it.bolt, "2027-02-10", kind: :gift)
+    red = anonymous().send(Server.products.page(it.red)).standing
+    blue = anonymous().send(Server.products.page(it.blue)).standing
+    expect (red.all.count, red.independent.count) == (3, 1)
+    expect blue.independent.count == 1 and blue.independent.rating == 5.00
+  })
+}
+
+test "a partner's dates decide whether it reaches a review" {
+  play(() => {
+    (it, dock) = club_with_dock()
+    (early, later) = (vendor_for(last: "2026-02-28"), vendor_for(last: "2026-03-01"))
+    it.admin.send(Server.partners.add(it.blue, dock, early))
+    expect ranking().has("Blue 3.67 #4 / 4.50 #1")
+
+    _ = it.admin.send(Server.partners.change(it.blue, dock, Edit.of(early, later), "A day out"))
+    _ = it.admin.send(Server.partners.change(it.blue, dock, Edit.of(later, later), "Again"))
+    expect marked(it.blue) == ["Cy", "Bo"]
+    expect logged().map(entry => (entry.from, entry.to))
+      == [(some(early), some(later)), (none, some(early))]
+
+    promised = vendor_for(first: "2028-03-01")
+    _ = it.admin.send(Server.partners.change(it.blue, dock, Edit.of(later, promised), "Next year"))
+    expect marked(it.blue) == ["Cy", "Bo"]
+  })
+}
+
+test "a review with one day in the tie's reach and another in the partner's stays independent" {
+  play(() => {
+    (it, dock) = club_with_dock()
+    skip_to("2028-07-01")
+    (admin, bo) = (signed_in("admin"), signed_in("Bo"))
+    admin.send(Server.partners.add(it.blue, dock, vendor_for(first: "2029-06-01")))
+    expect bo.send(Server.reviews.warning(it.blue)) is none
+    change_stars(bo, bo.send(Server.products.page(it.blue)).reviews[1].content, 3)
+    blue = anonymous().send(Server.products.page(it.blue)).standing.independent
+    expect blue.count == 2 and blue.rating == 3.50 and marked(it.blue) == ["Cy"]
+
+    expect bo.send(Server.ties.preview(dock, on("2027-02-01"))).is_empty()
+    expect bo.send(Server.ties.preview(dock, on("2028-07-01"))) == ["Blue"]
+    _ = declared(bo, dock, "2028-07-01", kind: :gift)
+    after = anonymous().send(Server.products.page(it.blue)).standing.independent
+    expect after.count == 1 and after.rating == 4.00 and marked(it.blue) == ["Cy", "Bo"]
+  })
+}
+
+test "a clock that's set back doesn't let a member end a tie to a partner and clear a mark" {
+  play(() => {
+    (it, dock) = club_with_vendor()
+    it.admin.send(Server.partners.add(it.silent, dock, as_vendor))
+    job = hired(it.ann, dock, "2023-05-01")
+    skip_to("2030-01-01")
+    review = reviewed(signed_in("Ann"), it.silent, 5)
+    if each(false, true) {
+      signed_in("Ann").send(Server.reviews.delete(Seen.of(review)))
+    }
+
+    skip_to("2028-12-31")
+    expect signed_in("Ann").send(Server.ties.end(job)) fails e
+      and e.message == "The server's date is behind, so that tie can't be ended yet."
+    skip_to("2029-01-01")
+    signed_in("Ann").send(Server.ties.end(job))
+  })
+}
+
+// ## The log
 
 test "the log shows a partner's role and dates, before and after" with test_tabs {
   play(() => {

@@ -7,7 +7,12 @@ import ./shown { are_shown, ShownReview }
 import ./state { State }
 
 // The places are among all the products.
-pub data ProductPage { standing: Standing, summary: Text, partners: List<ShownPartner>, reviews: List<ShownReview> }
+pub data ProductPage {
+  standing: Standing,
+  summary: Text,
+  partners: List<ShownPartner>,
+  reviews: List<ShownReview>,
+}
 
 export query page(db: State, id: Text) -> ProductPage by anyone {
   claim if db.is_whole() { succeeds == (db.products.row(id) is not none) }
@@ -32,5 +37,10 @@ export query page(db: State, id: Text) -> ProductPage by anyone {
   reviews = shown.reviews_of(db, id)
   spec rows = db.reviews.entries().filter(row => row.1.product_id == id)
   proof shown.unmarked_are_independent(reviews, db, rows)
-  ProductPage { standing, summary: product.summary, partners: partners.of_product(db, id, product), reviews }
+  ProductPage {
+    standing,
+    summary: product.summary,
+    partners: partners.of_product(db, id, product),
+    reviews,
+  }
 }

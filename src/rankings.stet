@@ -42,7 +42,7 @@ pub fn standings(db: State, category: Category?) -> List<Standing> {
     .to_list()
     .filter(((_, product)) => category is none or product.category == category)
   reaches = Reaches.of(db)
-  tallies = products.map(((id, product)) => ratings.of_product(db, reaches, id, product.maker_id))
+  tallies = products.map(((id, product)) => ratings.of_product(db, reaches, id, product))
   all_scores = scores(tallies.map(it => it.all()))
   independent_scores = scores(tallies.map(it => it.independent))
 

@@ -2,7 +2,7 @@
 import ./lookups
 import ./marks { is_tied }
 import ./reaches { Reaches }
-import ./state { Review, State }
+import ./state { Product, Review, State }
 
 // An average number of stars.
 pub type Rating = Decimal(2)
@@ -39,10 +39,10 @@ pub fn Tallies.plus(self, other: Tallies) -> Tallies {
   Tallies { independent: @independent.plus(other.independent), tied: @tied.plus(other.tied) }
 }
 
-// Adds up the reviews of a product by that maker.
-fn tally(reaches: Reaches, rows: [(Text, Review)], maker_id: Str) -> Tallies {
+// Adds up the reviews of that product.
+fn tally(reaches: Reaches, rows: [(Text, Review)], product: Product) -> Tallies {
   spec reviews = rows.map(row => row.1)
-  spec independent = reviews.filter(review => not reaches.mark(review, maker_id))
+  spec independent = reviews.filter(review => not reaches.mark(review, product))
   claim result.independent.count == independent.size
   claim result.independent.stars == independent.sum(review => Int(review.stars))
 
@@ -52,7 +52,7 @@ fn tally(reaches: Reaches, rows: [(Text, Review)], maker_id: Str) -> Tallies {
 
   var tallies = Tallies {}
   for (_, review) in rows {
-    edit side = if reaches.mark(review, maker_id) { tallies.tied } else { tallies.independent }
+    edit side = if reaches.mark(review, product) { tallies.tied } else { tallies.independent }
     side.count += 1
     side.stars += review.stars
   }
@@ -60,10 +60,10 @@ fn tally(reaches: Reaches, rows: [(Text, Review)], maker_id: Str) -> Tallies {
   tallies
 }
 
-// Adds up every saved review of the product. `maker_id` has to be its maker's.
-pub fn of_product(db: State, reaches: Reaches, product_id: Str, maker_id: Str) -> Tallies {
+// Adds up every saved review of the product.
+pub fn of_product(db: State, reaches: Reaches, product_id: Str, product: Product) -> Tallies {
   proved require reaches.are_of(db)
-  proved require db.products.row(product_id) is some(product) and product.maker_id == maker_id
+  proved require db.products.row(product_id) is some(saved) and identical(saved, product)
   claim result.independent.is_of(counted(db, product_id, :independent))
   claim result.tied.is_of(counted(db, product_id, :marked))
   claim result.add_up_to(counted(db, product_id, :all))
@@ -72,11 +72,11 @@ pub fn of_product(db: State, reaches: Reaches, product_id: Str, maker_id: Str) -
   spec reviews = rows.map(row => row.1)
   proof filter_same(
     reviews,
-    review => not reaches.mark(review, maker_id),
+    review => not reaches.mark(review, product),
     review => not is_tied(db, review),
   )
   proof filter_sum(reviews, review => is_tied(db, review), review => Int(review.stars))
-  tally(reaches, rows, maker_id)
+  tally(reaches, rows, product)
 }
 
 // ## What the figures should be, from the saved rows alone
@@ -123,14 +123,17 @@ pub proof fn no_favor_is_counted(db: State, product_id: Str, tie_id: Str, review
     not counted(db, product_id, :independent).has(review)
   }
 
-  if db.ties.row(tie_id) is some(tie) { marks.no_favor_is_missed(tie, review) }
+  if db.ties.row(tie_id) is some(tie) and db.products.row(product_id) is some(product) {
+    marks.no_favor_is_missed(tie, review, product)
+  }
 }
 
-// A member who has no tie to the maker is never left out.
+// A member who has no tie to the maker or to a partner is never left out.
 pub proof fn no_stranger_is_left_out(db: State, review_id: Str) {
   claim if db.reviews.row(review_id) is some(review) and every (_, tie) in db.ties.entries() {
     tie.member_id != review.author_id
-      or tie.maker_id != db.products.row(review.product_id)?.maker_id
+      or (tie.maker_id != db.products.row(review.product_id)?.maker_id
+        and db.products.row(review.product_id)?.partners.has(tie.maker_id) != true)
   } {
     counted(db, review.product_id, :independent).has(review)
   }

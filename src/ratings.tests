@@ -1,4 +1,4 @@
-import ./marks { review_on, tie_on }
+import ./marks { by, review_on, tie_on }
 
 expect Tally {}.rating() is none
 expect Tally { count: 3, stars: 13 }.rating() == some(4.33)
@@ -10,7 +10,7 @@ test "a review with two ties is left out once" {
   db.ties.insert("1", tie_on("ann", "acme", "2027-01-01"))
   db.ties.insert("2", tie_on("ann", "acme", "2027-02-01"))
   reviews = [review_on("ann", "2027-03-01"), Review { ..review_on("bo", "2027-03-01"), stars: 2 }]
-  tallies = tally(Reaches.of(db), reviews.map(review => (review.author_id, review)), "acme")
+  tallies = tally(Reaches.of(db), reviews.map(review => (review.author_id, review)), by("acme"))
   expect tallies.independent == Tally { count: 1, stars: 2 }
   expect tallies.all() == Tally { count: 2, stars: 7 }
 }

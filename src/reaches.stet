@@ -1,9 +1,9 @@
-// The days on which each member's reviews of each maker are marked. A query that rates products
+// The days on which each member's ties to each company reach. A query that rates products
 // works these out once, so that it doesn't read a member's ties again for each of their reviews.
 import time { Date }
 import ../share/period { Span }
 import ./marks { is_within_a_year, should_be_marked, should_mark }
-import ./state { Review, State }
+import ./state { Product, Review, State }
 
 // Spans that overlap are merged. Each is two years or more, so a list stays short.
 pub type Reaches { by_member_and_maker: Map<(Text, Text), List<Span>> = Map() }
@@ -23,24 +23,32 @@ pub fn Reaches.of(db: State) -> Reaches {
     reaches.add(tie.member_id, tie.maker_id, tie.period.reach())
   }
 
-  prove every review: Review, maker_id: Text {
-    reaches.mark(review, maker_id) == should_be_marked(db, review, maker_id)
+  prove every review: Review, product: Product {
+    reaches.mark(review, product) == should_be_marked(db, review, product)
   } by {
-    marked_by_a_row(db, review, maker_id)
+    marked_by_a_row(db, review, product)
   }
 
   reaches
 }
 
-// Whether this review of a product by that maker is marked.
-pub fn Reaches.mark(self, review: Review, maker_id: Str) -> Bool {
-  spans = @by_member_and_maker.get((review.author_id, Text(maker_id))) else return false
-  covers(spans, review.written_on) or review.edited_on.any(day => covers(spans, day))
+// Whether this review of that product is marked.
+pub fn Reaches.mark(self, review: Review, product: Product) -> Bool {
+  @mark_through(review, product, product.maker_id)
+    or product.partners.any((id, _) => @mark_through(review, product, id))
+}
+
+// Whether a tie to this one company marks it.
+pub fn Reaches.mark_through(self, review: Review, product: Product, company_id: Str) -> Bool {
+  spans = @by_member_and_maker.get((review.author_id, Text(company_id))) else return false
+  companys = marks.company_reach(product, company_id) else return false
+  (covers(spans, review.written_on) and companys.has(review.written_on))
+    or review.edited_on.any(day => covers(spans, day) and companys.has(day))
 }
 
 pub spec fn Reaches.are_of(self, db: State) -> Bool {
-  every review: Review, maker_id: Text {
-    @mark(review, maker_id) == should_be_marked(db, review, maker_id)
+  every review: Review, product: Product {
+    @mark(review, product) == should_be_marked(db, review, product)
   }
 }
 
@@ -82,7 +90,7 @@ fn merged(spans: [Span], added: Span) -> List<Span> {
   apart + [joined]
 }
 
-proof fn marked_by_a_row(db: State, review: Review, maker_id: Str) {
-  claim should_be_marked(db, review, maker_id)
-    == any (_, tie) in db.ties.entries() { should_mark(tie, review, maker_id) }
+proof fn marked_by_a_row(db: State, review: Review, product: Product) {
+  claim should_be_marked(db, review, product)
+    == any (_, tie) in db.ties.entries() { should_mark(tie, review, product) }
 }

@@ -1,4 +1,4 @@
-import ./marks { review_on, tie_on }
+import ./marks { by, review_on, tie_on }
 
 test "a tie that bridges two others joins them, and a gap stays unmarked" {
   var db = State {}
@@ -8,6 +8,9 @@ test "a tie that bridges two others joins them, and a gap stays unmarked" {
 
   reaches = Reaches.of(db)
   expect reaches.by_member_and_maker.values().map(spans => spans.size) == [2]
-  expect reaches.mark(review_on("ann", each("2019-06-15", "2025-06-15", "2029-06-15")), "acme")
-  expect not reaches.mark(review_on("ann", each("2019-06-14", "2025-06-16", "2029-06-14")), "acme")
+  expect reaches.mark(review_on("ann", each("2019-06-15", "2025-06-15", "2029-06-15")), by("acme"))
+  expect not reaches.mark(
+    review_on("ann", each("2019-06-14", "2025-06-16", "2029-06-14")),
+    by("acme"),
+  )
 }

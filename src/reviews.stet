@@ -95,11 +95,11 @@ export query warning(user: User, db: State, now: Now, product_id: Text) -> Warni
     }
   }
 
-  (maker_id, today) = (access.product(db, product_id).maker_id, time.date(now))
+  (product, today) = (access.product(db, product_id), time.date(now))
   next = new_review(db, product_id, user.id, Opinion { stars: 5, text: "Not saved." }, today)
-  if not marks.is_marked(db, next, maker_id) { return none }
+  if not marks.is_marked(db, next, product) { return none }
   just_today = Review { ..next, written_on: today, edited_on: [] }
-  if marks.is_marked(db, just_today, maker_id) { :tie_near_today } else { :tie_near_earlier_review }
+  if marks.is_marked(db, just_today, product) { :tie_near_today } else { :tie_near_earlier_review }
 }
 
 export mutation change(

@@ -90,11 +90,11 @@ fn review(db: State, id: Str, saved: Review, authors_ties: [(Text, Tie)]) -> Sho
 
   product = access.product(db, saved.product_id)
   proof lookups.have_the_same_rows(
-    authors_ties.filter(row => should_mark(row.1, saved, product.maker_id)),
+    authors_ties.filter(row => should_mark(row.1, saved, product)),
     db.ties.entries(),
-    row => should_mark(row.1, saved, product.maker_id),
+    row => should_mark(row.1, saved, product),
   )
-  marking = marks.marking(authors_ties, saved, product.maker_id)
+  marking = marks.marking(authors_ties, saved, product)
   ShownReview {
     content: reviews.content_of(id, saved),
     author: member(db, saved.author_id),
@@ -118,11 +118,12 @@ pub spec fn are_shown(list: [ShownReview], db: State, rows: [(Text, Review)]) ->
 // It's shown as marked just when the independent rating leaves it out. The first five ties that do
 // that are named, and the rest are counted.
 spec fn ShownReview.shows(self, db: State, id: Str, saved: Review) -> Bool {
-  ties = db.ties.entries().filter(row => should_mark(row.1, saved, @maker.id))
+  product = db.products.row(saved.product_id) else return false
+  ties = db.ties.entries().filter(row => should_mark(row.1, saved, product))
   @content.id == id
     and @content.opinion.stars == saved.stars
     and @author.id == saved.author_id
-    and db.products.row(saved.product_id)?.maker_id == @maker.id
+    and product.maker_id == @maker.id
     and @is_marked == is_tied(db, saved)
     and @is_marked == not @marked_by.is_empty()
     and is_permutation(@marked_by.map(it => it.id), ties[..min(ties.size, 5)].map(row => row.0))

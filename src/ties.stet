@@ -139,17 +139,22 @@ export mutation end(user: User, edit db: State, edit tx: Tx, id: Text) {
   db.ties.put(id, ended)
 }
 
-// Whether the tie's member has written about one of its maker's products after that day.
+// Whether the tie's member has written about one of its company's products after that day.
 fn has_written_after(db: State, tie: Tie, day: Date) -> Bool {
   lookups.reviews_by(db, tie.member_id).any(((_, review)) => {
-    db.products.get(review.product_id)?.maker_id == tie.maker_id
+    has_part_in(db, review.product_id, tie.maker_id)
       and (review.written_on > day or review.edited_on.any(edited => edited > day))
   })
     or db.kept_days.all().to_list().any((((product_id, author_id), kept)) => {
       author_id == tie.member_id
-        and db.products.get(product_id)?.maker_id == tie.maker_id
+        and has_part_in(db, product_id, tie.maker_id)
         and (kept.written_on > day or kept.edited_on.any(edited => edited > day))
     })
+}
+
+fn has_part_in(db: State, product_id: Str, company_id: Str) -> Bool {
+  db.products.get(product_id) is some(product)
+    and (product.maker_id == company_id or product.partners.has(company_id))
 }
 
 // The names of the products whose reviews such a tie would mark. Nothing is saved.
@@ -174,7 +179,7 @@ export query preview(user: User, db: State, maker_id: Text, period: Period) -> L
   }
 
   marked = lookups.reviews_by(db, user.id).filter(row => {
-    db.products.get(row.1.product_id) is some(product) and marks.marks(tie, row.1, product.maker_id)
+    db.products.get(row.1.product_id) is some(product) and marks.marks(tie, row.1, product)
   })
 
   proof lookups.have_the_same_rows(marked, db.reviews.entries(), row => would_mark(db, tie, row.1))
@@ -194,7 +199,7 @@ spec fn Declaration.last_day(self) -> Date? {
 }
 
 spec fn would_mark(db: State, tie: Tie, review: Review) -> Bool {
-  db.products.row(review.product_id) is some(product) and should_mark(tie, review, product.maker_id)
+  db.products.row(review.product_id) is some(product) and should_mark(tie, review, product)
 }
 
 export query register(db: State) -> List<ShownTie> by anyone {
