@@ -27,11 +27,15 @@ pub fn marks(tie: Tie, review: Review, product: Product) -> Bool {
     or review.edited_on.any(day => ties.has(day) and companys.has(day))
 }
 
-pub fn is_marked(db: State, review: Review, product: Product) -> Bool {
-  claim result == should_be_marked(db, review, product)
+// The first to be declared of the ties that mark it.
+pub fn first_tie(db: State, review: Review, product: Product) -> Tie? {
+  claim (result is not none) == should_be_marked(db, review, product)
+  claim if result is some(tie) {
+    should_mark(tie, review, product) and any id: Text { db.ties.row(id) == tie }
+  }
 
   authors_ties = db.ties.all_with_key(it => it.member, review.author_id).values()
-  authors_ties.any(tie => marks(tie, review, product))
+  authors_ties.first_where(tie => marks(tie, review, product))
 }
 
 // A member may have any number of ties, and each of their reviews would repeat them all.

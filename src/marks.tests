@@ -77,8 +77,8 @@ test "one tie among several is enough, and the gap between two isn't marked" {
   var db = State {}
   db.ties.insert("1", tie_on("ann", "acme", "2020-01-01"))
   db.ties.insert("2", tie_on("ann", "acme", "2030-01-01"))
-  expect is_marked(db, review_on("ann", each("2020-06-01", "2029-06-01")), by("acme"))
-  expect not is_marked(db, review_on("ann", "2025-01-01"), by("acme"))
+  expect first_tie(db, review_on("ann", each("2020-06-01", "2029-06-01")), by("acme")) is not none
+  expect first_tie(db, review_on("ann", "2025-01-01"), by("acme")) is none
 }
 
 // ## Partners

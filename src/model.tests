@@ -164,7 +164,7 @@ fn expect_marks(shown: [ShownReview], reviews: [Written], favors: [Favor]) {
 
     expect card.is_marked == not tie_ids.is_empty()
     named = min(tie_ids.size, 5)
-    expect card.marked_by.map(tie => tie.id).sorted() == tie_ids.sorted()[..named]
+    expect card.marked_by.map(it => it.tie.id).sorted() == tie_ids.sorted()[..named]
     expect card.more_ties == tie_ids.size - named
   }
 }

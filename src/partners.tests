@@ -5,7 +5,7 @@ import ./catalog { Details, listing }
 import ./club { Club, club, skip_to }
 import ./main { day, play }
 import ./rankings { ranking }
-import ./reviews { change_stars, reviewed }
+import ./reviews { change_stars, reviewed, Warning }
 import ./state { Name }
 import ./ties { declared, hired }
 import ./products
@@ -326,6 +326,87 @@ test "a clock that's set back doesn't let a member end a tie to a partner and cl
       and e.message == "The server's date is behind, so that tie can't be ended yet."
     skip_to("2029-01-01")
     signed_in("Ann").send(Server.ties.end(job))
+  })
+}
+
+// ## What a mark and a warning say
+
+test "a mark names a vendor as that, and doesn't name the maker" with test_tabs {
+  play(() => {
+    tab = open_tab("/products/{club_with_vendor().0.blue}")
+    expect tab.texts(css(".mark strong")) == [
+      "Tied to Bolt, so it's left out of the independent rating",
+      "Tied to Dock, so it's left out of the independent rating",
+    ]
+    expect tab.texts(css(".mark p"))[1] == "Dock (vendor) · Free sample, Feb 1, 2027"
+    expect tab.texts(css("dl.all dd")) == ["3.67", "3 reviews", "#4 overall"]
+    expect tab.texts(css("dl.independent dd")) == ["4.00", "1 review", "#1 overall"]
+  })
+}
+
+test "a mark names the first five ties across all companies, a company at a time" with test_tabs {
+  play(() => {
+    (it, dock) = club_with_dock()
+    it.admin.send(Server.partners.add(it.red, it.bolt, Terms { role: :factory }))
+    _ = declared(it.ann, it.bolt, "2027-02-10", kind: :gift)
+    tab = open_tab("/products/{it.red}")
+    expect tab.texts(css(".review:last-child .mark p")) == [
+      "Acme (maker) · Free sample, Jan 15, 2027 · “Ninety switches”",
+      "Bolt (factory) · Gift, Feb 10, 2027",
+    ]
+
+    for (company, date) in [
+      (dock, "01-01"),
+      (it.bolt, "02-20"),
+      (it.acme, "01-02"),
+      (dock, "02-28"),
+      (it.acme, "03-01"),
+    ] {
+      _ = declared(it.ann, company, "2027-{date}")
+    }
+
+    it.admin.send(Server.partners.add(it.red, dock, Terms { role: :designer }))
+    tab.reload()
+    expect tab.is_visible(
+      "Tied to Acme, Bolt, and Dock, so it's left out of the independent rating"
+    )
+    expect tab.texts(css(".review:last-child .mark p")) == [
+      "Acme (maker) · Free sample, Jan 15, 2027 · “Ninety switches”",
+      "Acme (maker) · Free sample, Jan 2, 2027",
+      "Bolt (factory) · Free sample, Feb 20, 2027",
+      "Bolt (factory) · Gift, Feb 10, 2027",
+      "Dock (designer) · Free sample, Jan 1, 2027",
+      "And 2 more ties",
+    ]
+  })
+}
+
+test "the review form's warning names the partner, and the tie form says that partners count"
+    with test_tabs {
+  play(() => {
+    (it, _) = club_with_vendor()
+    tab = it.bo.open_tab("/products/{it.blue}")
+    tab.click("Edit your review")
+    expect tab.texts(css("form .mark")) == [
+      "You have a tie to Dock (vendor) within a year of today. If you publish this, it will be marked, and left out of the independent rating.",
+    ]
+    tab.click("Declare a tie")
+    expect tab.screen().contains("Vendors, factories and designers count too.")
+  })
+}
+
+test "the warning names a company whose tie reaches today, before one that only reached an earlier review" {
+  play(() => {
+    (it, dock) = club_with_vendor()
+    it.cy.send(
+      Server.reviews.delete(Seen.of(it.cy.send(Server.products.page(it.blue)).reviews[0].content))
+    )
+    skip_to("2027-03-02")
+    expect it.cy.send(Server.reviews.warning(it.blue))
+      == Warning { cause: :tie_near_earlier_review, company: "Bolt", role: none }
+    _ = declared(it.cy, dock, "2028-03-02")
+    expect it.cy.send(Server.reviews.warning(it.blue))
+      == Warning { cause: :tie_near_today, company: "Dock", role: :vendor }
   })
 }
 

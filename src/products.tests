@@ -15,7 +15,8 @@ test "a visitor sees both ratings, and which review is marked and why" {
     expect tab.texts(css("dl.independent dd")) == ["4.00", "2 reviews", "#2 overall"]
     expect tab.is_visible("Without 1 marked review, its rating falls by 0.33.")
     expect tab.texts(css(".review h3")) == ["Cy", "Bo", "Ann"]
-    expect tab.texts(css(".mark p")) == ["Free sample, Jan 15, 2027 · “Ninety switches”"]
+    expect tab.texts(css(".mark p"))
+      == ["Acme (maker) · Free sample, Jan 15, 2027 · “Ninety switches”"]
     expect tab.attribute(css(".marked .stars"), "aria-label") == "5 out of 5 stars"
     expect tab.texts(css(".stars")) == ["★★★★★", "★★★★★", "★★★★★"]
     expect tab.texts(css(".stars .unlit")) == ["★", "★", ""]
@@ -49,7 +50,7 @@ test "a rating may rise without its marked reviews, or be left with none" {
     tab = open_tab("/products/{it.blue}")
     expect tab.is_visible("Without 1 marked review, its rating rises by 0.83.")
     expect tab.texts(css("dl.independent dd")) == ["4.50", "2 reviews", "#1 overall"]
-    expect tab.texts(css(".mark p")) == ["Paid work, Jun 1, 2025 to Mar 1, 2026"]
+    expect tab.texts(css(".mark p")) == ["Bolt (maker) · Paid work, Jun 1, 2025 to Mar 1, 2026"]
 
     tab.visit("/products/{it.silent}")
     expect tab.texts(css("dl.independent dd")) == ["–", "0 reviews", "Not ranked"]
@@ -70,8 +71,8 @@ test "a mark names only the ties that reach it, and says which were declared lat
     tab = open_tab("/products/{it.silent}")
     expect tab.texts(css(".review small")) == ["Mar 1, 2027 · edited Mar 9, 2027", "Mar 1, 2027"]
     expect tab.texts(css(".mark p")) == [
-      "Free sample, Feb 2, 2027 · declared later, on Mar 9, 2027",
-      "Paid work, Jun 1, 2025 to Mar 1, 2026",
+      "Bolt (maker) · Free sample, Feb 2, 2027 · declared later, on Mar 9, 2027",
+      "Bolt (maker) · Paid work, Jun 1, 2025 to Mar 1, 2026",
     ]
   })
 }
@@ -86,11 +87,11 @@ test "a mark names the first five ties to be declared, and leads to the rest" {
     _ = (declared(it.ann, it.acme, "2027-02-01"), declared(it.ann, it.acme, "2020-01-01"))
     tab.reload()
     expect tab.texts(css(".mark p")) == [
-      "Free sample, Jan 15, 2027 · “Ninety switches”",
-      "Free sample, Jul 1, 2026",
-      "Free sample, Jun 1, 2026",
-      "Free sample, May 1, 2026",
-      "Free sample, Apr 1, 2026",
+      "Acme (maker) · Free sample, Jan 15, 2027 · “Ninety switches”",
+      "Acme (maker) · Free sample, Jul 1, 2026",
+      "Acme (maker) · Free sample, Jun 1, 2026",
+      "Acme (maker) · Free sample, May 1, 2026",
+      "Acme (maker) · Free sample, Apr 1, 2026",
       "And 1 more tie",
     ]
     tab.click("And 1 more tie")

@@ -2,6 +2,7 @@
 import calls { Edit, Seen }
 import time { Date }
 import server/backend { Now, Tx, User }
+import ../share/vocabulary { PartnerRole }
 import ./access
 import ./marks { is_tied }
 import ./state { KeptDays, Review, ReviewText, Stars, State }
@@ -70,11 +71,14 @@ fn add_day(edit review: Review, day: Date) {
   if review.written_on != day and not review.edited_on.has(day) { review.edited_on.push(day) }
 }
 
-pub type Warning = tie_near_today | tie_near_earlier_review
+pub type Cause = tie_near_today | tie_near_earlier_review
+
+// `role` is none if the company is the product's maker.
+pub data Warning { cause: Cause, company: Text, role: PartnerRole? }
 
 // Why a review of this product that the member wrote today would be marked, if it would.
 export query warning(user: User, db: State, now: Now, product_id: Text) -> Warning? {
-  claim succeeds == (db.products.row(product_id) is not none)
+  claim if db.is_whole() { succeeds == (db.products.row(product_id) is not none) }
   claim every review: Review {
     if succeeds
         and review.product_id == product_id
@@ -87,7 +91,7 @@ export query warning(user: User, db: State, now: Now, product_id: Text) -> Warni
   // The form gives the same warning before an edit.
   claim every review: Review {
     if succeeds
-        and result == some(:tie_near_today)
+        and result?.cause == some(:tie_near_today)
         and review.product_id == product_id
         and review.author_id == user.id
         and review.edited_on.has(time.date(now)) {
@@ -97,9 +101,14 @@ export query warning(user: User, db: State, now: Now, product_id: Text) -> Warni
 
   (product, today) = (access.product(db, product_id), time.date(now))
   next = new_review(db, product_id, user.id, Opinion { stars: 5, text: "Not saved." }, today)
-  if not marks.is_marked(db, next, product) { return none }
-  just_today = Review { ..next, written_on: today, edited_on: [] }
-  if marks.is_marked(db, just_today, product) { :tie_near_today } else { :tie_near_earlier_review }
+  on_any_day = try marks.first_tie(db, next, product)
+  on_today = marks.first_tie(db, Review { ..next, written_on: today, edited_on: [] }, product)
+  company_id = (on_today else on_any_day).maker_id
+  Warning {
+    cause: if on_today is none { :tie_near_earlier_review } else { :tie_near_today },
+    company: access.maker(db, company_id).name,
+    role: product.partners.get(company_id)?.role,
+  }
 }
 
 export mutation change(

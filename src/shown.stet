@@ -1,7 +1,7 @@
 // Reviews and ties, as anyone may see them.
 import time { Date }
 import ../share/period { Period }
-import ../share/vocabulary { TieKind }
+import ../share/vocabulary { PartnerRole, TieKind }
 import ./access
 import ./direction
 import ./lookups
@@ -9,7 +9,7 @@ import ./makers { Named }
 import ./marks { is_tied, should_mark }
 import ./ratings
 import ./reviews { ReviewContent }
-import ./state { Review, State, Tie }
+import ./state { Product, Review, State, Tie }
 
 pub data ShownTie {
   key id: Text,
@@ -21,6 +21,9 @@ pub data ShownTie {
   declared_on: Date,
 }
 
+// `role` is none if the tie is to the product's maker.
+pub data MarkingTie { tie: ShownTie, role: PartnerRole? }
+
 pub data ShownReview {
   content: ReviewContent,
   author: Named,
@@ -29,7 +32,7 @@ pub data ShownReview {
   written_on: Date,
   edited_on: List<Date>,
   is_marked: Bool,
-  marked_by: List<ShownTie>,
+  marked_by: List<MarkingTie>,
   more_ties: Int,  // how many others mark it too
 }
 
@@ -103,9 +106,16 @@ fn review(db: State, id: Str, saved: Review, authors_ties: [(Text, Tie)]) -> Sho
     written_on: saved.written_on,
     edited_on: saved.edited_on,
     is_marked: marking.count > 0,
-    marked_by: tie_list(db, marking.named),
+    marked_by: by_company(db, product, marking.named),
     more_ties: marking.count - marking.named.size,
   }
+}
+
+// The companies come in the order of the rows, and each one's most recent tie comes first.
+fn by_company(db: State, product: Product, rows: [(Text, Tie)]) -> List<MarkingTie> {
+  tie_list(db, rows)
+    .sorted_by(it => rows.find_where(row => row.1.maker_id == it.maker.id) else never)
+    .map(it => MarkingTie { tie: it, role: product.partners.get(it.maker.id)?.role })
 }
 
 // ## What should be shown of a review
@@ -116,7 +126,7 @@ pub spec fn are_shown(list: [ShownReview], db: State, rows: [(Text, Review)]) ->
 }
 
 // It's shown as marked just when the independent rating leaves it out. The first five ties that do
-// that are named, and the rest are counted.
+// that are named, each with its company's role, and the rest are counted.
 spec fn ShownReview.shows(self, db: State, id: Str, saved: Review) -> Bool {
   product = db.products.row(saved.product_id) else return false
   ties = db.ties.entries().filter(row => should_mark(row.1, saved, product))
@@ -126,8 +136,12 @@ spec fn ShownReview.shows(self, db: State, id: Str, saved: Review) -> Bool {
     and product.maker_id == @maker.id
     and @is_marked == is_tied(db, saved)
     and @is_marked == not @marked_by.is_empty()
-    and is_permutation(@marked_by.map(it => it.id), ties[..min(ties.size, 5)].map(row => row.0))
+    and is_permutation(@marked_by.map(it => it.tie.id), ties[..min(ties.size, 5)].map(row => row.0))
     and @marked_by.size + @more_ties == ties.size
+    and every it in @marked_by {
+      db.ties.row(it.tie.id)?.maker_id == it.tie.maker.id
+        and it.role == product.partners.get(it.tie.maker.id)?.role
+    }
 }
 
 pub spec fn unmarked_stars(list: [ShownReview]) -> [Int] {

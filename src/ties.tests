@@ -223,7 +223,8 @@ test "someone who still works for a maker isn't independent" with test_tabs {
     expect visitor.texts(css("dd.figure")) == ["4.00", "–"]
     for product in [it.red, it.caps] {
       visitor.visit("/products/{product}")
-      expect visitor.texts(css(".mark p"))[0] == "Paid work, May 1, 2023, still going"
+      expect visitor.texts(css(".mark p"))[0]
+        == "Acme (maker) · Paid work, May 1, 2023, still going"
     }
 
     for address in ["/ties", "/members/{id_of(it.bo)}", "/makers/{it.acme}"] {

@@ -6,6 +6,7 @@ import widgets/dialog
 import widgets/toasts
 import ../../src/rankings { Standing }
 import ../../src/reviews { ReviewContent }
+import ./wording { company_text }
 
 // `saved` is none for a new review.
 pub view ReviewForm(product: Standing, saved: ReviewContent?, on.close) {
@@ -59,8 +60,8 @@ pub view ReviewForm(product: Standing, saved: ReviewContent?, on.close) {
       <div class="mark">
         <Icon name={icons.gift}/>
         <p>
-          "You have a tie to {product.maker.name} within a year of "
-          match warning {
+          "You have a tie to {company_text(warning.company, warning.role)} within a year of "
+          match warning.cause {
             :tie_near_today => "today"
             :tie_near_earlier_review => "your earlier review of {product.name}"
           }

@@ -7,7 +7,7 @@ import widgets/tabs
 import ../../src/account
 import ../../src/shown { ShownReview }
 import ./moderator_buttons { TakeDownButton }
-import ./wording { period_text }
+import ./wording { company_text, period_text }
 
 const page_size = 20
 
@@ -89,13 +89,18 @@ view ReviewCard(review: ShownReview, by_product: Bool, is_moderator: Bool) {
 }
 
 view Mark(review: ShownReview) {
+  live companies = Set.of(review.marked_by.map(it => it.tie.maker.name)).into_list()
+
   <div class="mark">
     <Icon name={icons.gift}/>
     <div>
-      <strong>"Tied to {review.maker.name}, so it's left out of the independent rating"</strong>
-      for tie in review.marked_by {
+      <strong>
+        "Tied to {locale.list(@companies)}, so it's left out of the independent rating"
+      </strong>
+      for marking in review.marked_by key marking.tie.id {
+        tie = marking.tie
         <p>
-          "{tie.kind.label}, {period_text(tie.period)}"
+          "{company_text(tie.maker.name, marking.role)} · {tie.kind.label}, {period_text(tie.period)}"
           if not tie.note.is_blank() { " · “{tie.note}”" }
           if tie.declared_on > review.written_on {
             " · declared later, on {locale.date(tie.declared_on)}"

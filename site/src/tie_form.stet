@@ -60,6 +60,9 @@ view TieForm(choices: List<Named>, maker_id: Text?, on.close) {
     }
   >
     <h2>"Declare a tie"</h2>
+    <p class="muted">
+      "Vendors, factories and designers count too. A tie to one marks your reviews of the products that list it as a partner, within a year of its dates there."
+    </p>
     <div class="pair">
       <div>
         <label>
@@ -105,7 +108,7 @@ view TieForm(choices: List<Named>, maker_id: Text?, on.close) {
       <Preview maker={maker} period={period}/>
     }
     <p class="muted">
-      "Ties are public, and only a moderator can remove one. If the maker isn't listed, ask a moderator to add it."
+      "Ties are public, and only a moderator can remove one. If the company isn't listed, ask a moderator to add it."
     </p>
     <footer>
       <button type="button" on.click={on.close()}>"Cancel"</button>

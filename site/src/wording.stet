@@ -1,6 +1,7 @@
 // How the screens write figures and dates.
 import locale
 import ../../share/period { Period }
+import ../../share/vocabulary { PartnerRole }
 import ../../src/ratings { Rating }
 import ../../src/state { Terms }
 
@@ -39,3 +40,6 @@ pub fn terms_text(terms: Terms) -> Text {
 
   "{terms.role.label}, {dates}"
 }
+
+// A company and what it does for a product. It has no partner's role if it's the maker.
+pub fn company_text(name: Str, role: PartnerRole?) -> Text { "{name} ({role?.name else "maker"})" }
