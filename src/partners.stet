@@ -5,8 +5,10 @@ import server/backend { Staff, Tx }
 import ../share/period { Period }
 import ../share/vocabulary { max_partners }
 import ./access
+import ./lookups
 import ./makers { Named }
 import ./moderation
+import ./reaches { Reaches }
 import ./state { ChangedPartner, name_key, Product, Reason, State, Terms }
 
 pub data ShownPartner { product_id: Text, company: Named, terms: Terms }
@@ -70,6 +72,26 @@ export mutation remove(
   terms = access.partner(db, product_id, partner_id)
   seen.check_unchanged(ShownPartner { product_id, company: makers.named(db, partner_id), terms })
   save(edit db, edit tx, product_id, partner_id, none, reason)
+}
+
+// How many of a product's reviews would become marked, and how many would become independent.
+pub data Effect { marked: Int, cleared: Int }
+
+// What saving the partner on these terms would do, or removing it if there are none.
+export query effect(
+  _: Staff,
+  db: State,
+  product_id: Text,
+  partner_id: Text,
+  terms: Terms?,
+) -> Effect {
+  product = access.product(db, product_id)
+  changed = with_partner(db, product, partner_id, terms)
+  (reaches, rows) = (Reaches.of(db), lookups.reviews_of(db, product_id))
+  Effect {
+    marked: rows.count(row => reaches.mark(row.1, changed) and not reaches.mark(row.1, product)),
+    cleared: rows.count(row => reaches.mark(row.1, product) and not reaches.mark(row.1, changed)),
+  }
 }
 
 fn check_dates(terms: Terms, today: Date) {

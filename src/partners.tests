@@ -1,5 +1,5 @@
-import test_tabs { css, open_tab }
-import server/scenarios { anonymous }
+import test_tabs { BrowserTab, css, open_tab }
+import server/scenarios { anonymous, kill, start }
 import ./account { signed_in }
 import ./catalog { Details, listing }
 import ./club { Club, club, skip_to }
@@ -407,6 +407,161 @@ test "the warning names a company whose tie reaches today, before one that only 
     _ = declared(it.cy, dock, "2028-03-02")
     expect it.cy.send(Server.reviews.warning(it.blue))
       == Warning { cause: :tie_near_today, company: "Dock", role: :vendor }
+  })
+}
+
+// ## What a moderator is told first
+
+test "the counts leave out a review that another tie marks anyway" {
+  play(() => {
+    (it, dock) = club_with_dock()
+    _ = (declared(it.cy, dock, "2027-02-01"), declared(it.bo, dock, "2027-02-02"))
+    expect it.admin.send(Server.partners.effect(it.blue, dock, as_vendor))
+      == Effect { marked: 1, cleared: 0 }
+    expect it.admin.send(Server.partners.effect(it.red, dock, as_vendor))
+      == Effect { marked: 2, cleared: 0 }
+    it.admin.send(Server.partners.add(it.blue, dock, as_vendor))
+    expect it.admin.send(Server.partners.effect(it.blue, dock, none))
+      == Effect { marked: 0, cleared: 1 }
+    expect it.admin.send(Server.partners.effect(it.blue, dock, Terms { role: :factory }))
+      == Effect { marked: 0, cleared: 0 }
+    expect it.ann.send(Server.partners.effect(it.blue, dock, none)) fails e and e.kind is :forbidden
+  })
+}
+
+test "one change of dates can mark one review and clear another" {
+  play(() => {
+    (it, dock) = club_with_dock()
+    _ = hired(it.admin, dock, "2027-01-01")
+    it.admin.send(Server.partners.add(it.blue, dock, vendor_for(last: "2027-01-01")))
+    skip_to("2029-01-01")
+    admin = signed_in("admin")
+    _ = reviewed(admin, it.blue, 5)
+    expect admin.send(Server.partners.effect(it.blue, dock, vendor_for(first: "2029-01-01")))
+      == Effect { marked: 1, cleared: 1 }
+  })
+}
+
+// ## A moderator's forms
+
+fn told(tab: BrowserTab) -> List<Text> { tab.texts(css("dialog .mark strong")) }
+
+test "a moderator is told what a partner marks, and adds it, and a visitor follows its link"
+    with test_tabs {
+  play(() => {
+    (it, dock) = club_with_dock()
+    visitor = open_tab("/products/{it.blue}")
+    expect not visitor.is_visible("Partners")
+
+    tab = it.admin.open_tab("/catalog")
+    tab.click("Blue")
+    tab.click("Add a partner")
+    expect tab.texts(css("dialog option"))[..3] == ["Choose a company", "Acme", "Dock"]
+    tab.type("Company", "Dock")
+    tab.type("Role", "Vendor")
+    expect told(tab) == ["This newly marks 1 review, and clears 0."] and logged().is_empty()
+    tab.click("Save partner")
+    expect marked(it.blue) == ["Cy", "Bo"]
+      and logged().size == 1
+      and not tab.is_visible(css("dialog"))
+
+    it.admin.send(Server.partners.add(it.blue, it.acme, Terms {
+      role: :factory,
+      first: day("2020-05-01"),
+    }))
+
+    for reader in [visitor, it.ann.open_tab("/products/{it.blue}")] {
+      reader.reload()
+      expect reader.texts(css(".partners a")) == ["Acme", "Dock"]
+      expect reader.texts(css(".partners small"))
+        == ["Factory, from May 1, 2020", "Vendor, with no dates"]
+      expect reader.count(css(".partners button")) == 0
+      reader.click("Dock")
+      expect reader.address() == "/makers/{dock}"
+    }
+  })
+}
+
+test "a moderator changes a partner's dates in its form" with test_tabs {
+  play(() => {
+    (it, dock) = club_with_dock()
+    it.admin.send(Server.partners.add(it.blue, dock, vendor_for(last: "2026-02-28")))
+    tab = it.admin.open_tab("/products/{it.blue}")
+    tab.click("Change Dock")
+    tab.click("Save partner")
+    expect log_size() == 1 and not tab.is_visible(css("dialog"))
+
+    tab.click("Change Dock")
+    tab.type("Last day (optional)", "2026-03-01")
+    expect told(tab) == ["This newly marks 1 review, and clears 0."]
+    tab.click("Save partner")
+    expect tab.is_visible("Give a reason for the change.")
+    tab.type("Reason", "A day out")
+    tab.click("Save partner")
+    expect tab.texts(css(".partners small")) == ["Vendor, until Mar 1, 2026"]
+
+    tab.click("Change Dock")
+    tab.type("Reason", "Next year")
+    tab.type("First day (optional)", "2028-03-02")
+    tab.click("Save partner")
+    expect tab.is_visible("The last day can't be before the first.")
+    tab.type("Last day (optional)", "")
+    tab.click("Save partner")
+    expect tab.is_visible("That's over a year from now.")
+    tab.type("First day (optional)", "2028-03-01")
+    expect told(tab) == ["This newly marks 0 reviews, and clears 0."]
+    tab.click("Save partner")
+    expect tab.texts(css(".partners small")) == ["Vendor, from Mar 1, 2028"]
+    expect logged().map(entry => entry.reason else "") == ["Next year", "A day out", ""]
+  })
+}
+
+test "a partner can't be saved until the moderator has its counts" with test_tabs {
+  play(() => {
+    (it, _) = club_with_vendor()
+    tab = it.admin.open_tab("/products/{it.blue}")
+    tab.set_network(:offline)
+    tab.click("Remove Dock")
+    expect tab.is_disabled("Remove partner") and told(tab).is_empty()
+    tab.set_network(:ok)
+    expect scenarios.becomes_true(30s, () => not tab.is_disabled("Remove partner"))
+    expect told(tab) == ["This newly marks 0 reviews, and clears 1."]
+  })
+}
+
+test "writing again doesn't escape a partner's mark, and removing the partner clears it"
+    with test_tabs {
+  play(() => {
+    (it, dock) = club_with_vendor()
+    skip_to("2028-02-02")
+    (admin, bo) = (signed_in("admin"), signed_in("Bo"))
+    bo.send(
+      Server.reviews.delete(Seen.of(bo.send(Server.products.page(it.blue)).reviews[1].content))
+    )
+    expect admin.send(Server.partners.effect(it.blue, dock, none))
+      == Effect { marked: 0, cleared: 0 }
+
+    form = bo.open_tab("/products/{it.blue}")
+    form.click("Write a review")
+    expect form.texts(css("form .mark"))[0]
+      .starts_with("You have a tie to Dock (vendor) within a year of your earlier review of Blue.")
+    _ = reviewed(bo, it.blue, 5)
+    expect marked(it.blue) == ["Cy", "Bo"]
+
+    tab = admin.open_tab("/products/{it.blue}")
+    tab.click("Remove Dock")
+    expect told(tab) == ["This newly marks 0 reviews, and clears 1."]
+    tab.click("Remove partner")
+    expect partners_of(it.blue).size == 1
+    tab.type("Reason", "Wrong product")
+    tab.click("Remove partner")
+    expect tab.texts(css("dl.independent dd"))[..2] == ["4.50", "2 reviews"]
+    expect not tab.is_visible(css("dialog"))
+
+    kill()
+    start([])
+    expect logged().map(entry => (entry.from, entry.to, entry.reason else ""))
+      == [(some(as_vendor), none, "Wrong product"), (none, some(as_vendor), "")]
   })
 }
 

@@ -7,7 +7,7 @@ import widgets/dialog
 import ../../src/catalog { Listing }
 import ../../src/makers { Named }
 import ./catalog_forms { NewMakerForm, ProductDialog, RenameMakerForm }
-import ./layout { PageLayout }
+import ./layout { IconButton, PageLayout }
 import ./part_picture { PartPicture }
 
 view CatalogScreen() at "/catalog" in PageLayout {
@@ -18,7 +18,12 @@ view CatalogScreen() at "/catalog" in PageLayout {
 
   <title>"Catalog"</title>
   <header>
-    <hgroup><h1>"Catalog"</h1><p>"What members can review, and who makes it."</p></hgroup>
+    <hgroup>
+      <h1>"Catalog"</h1>
+      <p>
+        "What members can review, and who makes it. A product's partners are on its own screen."
+      </p>
+    </hgroup>
     <button class="primary" disabled={@all_makers.is_empty()} on.click={@is_adding = true}>
       <Icon name={icons.plus}/>
       "Add a product"
@@ -70,14 +75,14 @@ view ProductTable(listings: List<Listing>, all_makers: List<Named>, on.edit: Tex
   <data_table.Table table={@table} label="Products" empty={@hint}>
     view cell(row, field) {
       match field {
-        "name" => <span class="pictured">
+        "name" => <a class="row-link pictured" href="/products/{row.listing.id}">
           <PartPicture
             category={row.listing.details.category}
             color={row.listing.details.color}
             size={26}
           />
           <span class="name">{row.name}</span>
-        </span>
+        </a>
         "maker" => <span class="name">{row.maker}</span>
         "actions" => <ProductButtons listing={row.listing} on.edit={on.edit(row.listing.id)}/>
         else => "{@table.cell_text(row, field)}"
@@ -126,10 +131,4 @@ view MakerRow(maker: Named) {
 
 fn confirm_removal(name: Str) -> Bool {
   await dialog.confirm("Remove {name} from the catalog?", accept: "Remove", is_destructive: true)
-}
-
-view IconButton(label: Str, icon: icons.Drawing, ...button) {
-  <button class="ghost icon small" aria-label={label} data-tip={label} ...>
-    <Icon name={icon}/>
-  </button>
 }

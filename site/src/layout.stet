@@ -86,3 +86,9 @@ pub view FormLayout(children: view()) in Layout { <main class="flow narrow">chil
 // An input and its label. If what's typed is refused, Stet puts the reason after the label, inside
 // the div.
 pub view Field(label: Str, ...input) {<div><label>{label} <input .../></label></div>}
+
+pub view IconButton(label: Str, icon: icons.Drawing, ...button) {
+  <button class="ghost icon small" aria-label={label} data-tip={label} ...>
+    <Icon name={icon}/>
+  </button>
+}

@@ -1,9 +1,10 @@
-// One product, with both of its ratings and its reviews.
+// One product, with both of its ratings, its partners and its reviews.
 import icons { Icon }
 import ../../src/account
 import ../../src/products
 import ./layout { PageLayout }
 import ./part_picture { PartPicture }
+import ./partner_list { PartnerList }
 import ./rating_panel { RatingPanel }
 import ./review_form { ReviewForm }
 import ./review_list { ReviewList }
@@ -15,6 +16,7 @@ view ProductScreen(id: Text, edit writing: Bool = false) at "/products/{id}" in 
   live page = await Server.products.page(id)
   live product = @page.standing
   live me = await Server.account.me()
+  live is_moderator = @me?.is_moderator == true
   live own_review = @page.reviews.first_where(review => review.author.id == @me?.id)?.content
 
   <title>"{@product.name} by {@product.maker.name}"</title>
@@ -44,9 +46,13 @@ view ProductScreen(id: Text, edit writing: Bool = false) at "/products/{id}" in 
   }
   if @page.reviews.is_empty() {
     <p class="empty">"Nobody has reviewed {@product.name} yet."</p>
+    <PartnerList product={@product} partners={@page.partners} is_moderator={@is_moderator}/>
   } else {
     <div class="with-aside">
-      <RatingPanel standing={@product} reviews={@page.reviews}/>
+      <div class="stack">
+        <RatingPanel standing={@product} reviews={@page.reviews}/>
+        <PartnerList product={@product} partners={@page.partners} is_moderator={@is_moderator}/>
+      </div>
       <ReviewList reviews={@page.reviews}/>
     </div>
   }
