@@ -1,5 +1,6 @@
 // The makers, as anyone may see them.
 import fields
+import ../share/vocabulary { PartnerRole }
 import ./access
 import ./lookups
 import ./rankings { Standing }
@@ -22,11 +23,12 @@ fn alphabetical(db: State) -> List<Named> {
   makers.sorted_by(maker => name_key(maker.name))
 }
 
-// The averages are of reviews, across all of the maker's products.
+// The averages are of reviews, across all of the products that it makes.
 pub data Summary {
   key id: Text,
   name: Text,
   products: Int,
+  partner_products: Int,  // Their reviews are in none of these figures.
   tied_members: Int,
   reviews: Int,
   marked: Int,
@@ -64,6 +66,7 @@ fn summary(db: State, reaches: Reaches, maker: Named) -> Summary {
     id: maker.id,
     name: maker.name,
     products: products.size,
+    partner_products: db.products.count_by(it => it.partner, maker.id),
     tied_members: Set.of(
       db.ties.all_with_key(it => it.maker, maker.id).map(row => row.value().member_id)
     ).size,
@@ -74,8 +77,16 @@ fn summary(db: State, reaches: Reaches, maker: Named) -> Summary {
   }
 }
 
+// `marked` counts the reviews that a tie to this partner marks, even if another's does too.
+pub data Partnership { standing: Standing, role: PartnerRole, marked: Int }
+
 // The places are among every maker's products.
-pub data MakerPage { summary: Summary, standings: List<Standing>, ties: List<ShownTie> }
+pub data MakerPage {
+  summary: Summary,
+  standings: List<Standing>,
+  partnerships: List<Partnership>,
+  ties: List<ShownTie>,
+}
 
 export query page(db: State, id: Text) -> MakerPage by anyone {
   claim if db.is_whole() { succeeds == (db.makers.row(id) is not none) }
@@ -87,11 +98,25 @@ export query page(db: State, id: Text) -> MakerPage by anyone {
 
   maker = named(db, id)
   ranked = rankings.standings(db, none)
+  reaches = Reaches.of(db)
   proof { own_standings(db, id, ranked) }
   MakerPage {
-    summary: summary(db, Reaches.of(db), maker),
+    summary: summary(db, reaches, maker),
     standings: ranked.filter(standing => standing.maker.id == id),
+    partnerships: ranked
+      .filter(standing => db.products.get(standing.id)?.partners.has(id) == true)
+      .map(standing => partnership(db, reaches, standing, id)),
     ties: shown.tie_list(db, db.ties.all_with_key(it => it.maker, id).to_list()),
+  }
+}
+
+fn partnership(db: State, reaches: Reaches, standing: Standing, partner_id: Str) -> Partnership {
+  product = access.product(db, standing.id)
+  Partnership {
+    standing,
+    role: access.partner(db, standing.id, partner_id).role,
+    marked: lookups.reviews_of(db, standing.id)
+      .count(row => reaches.mark_through(row.1, product, partner_id)),
   }
 }
 

@@ -3,6 +3,7 @@ import extra/data_table
 import ../../src/account
 import ../../src/makers { Summary }
 import ./layout { PageLayout }
+import ./partnership_table { PartnershipTable }
 import ./standings_table { StandingsTable }
 import ./tie_form { DeclareButton }
 import ./tie_table { TieTable }
@@ -13,6 +14,7 @@ view MakersScreen() at "/makers" in PageLayout {
   live columns = [
     data_table.column("name", "Maker"),
     data_table.column("products", "Products"),
+    data_table.column("partner_products", "Partner in"),
     data_table.column("tied_members", "Members with ties"),
     data_table.column("marked", "Marked reviews"),
     data_table.column("marked_average", "Marked average"),
@@ -50,7 +52,10 @@ view MakerScreen(id: Text) at "/makers/{id}" in PageLayout {
   <title>{@page.summary.name}</title>
   <header>
     <hgroup>
-      <h1>{@page.summary.name}</h1><p>"A tie to this maker counts for all of its products."</p>
+      <h1>{@page.summary.name}</h1>
+      <p>
+        "A tie to this company counts for all of its products, and for those that it's a partner in."
+      </p>
     </hgroup>
     if @me is not none { <DeclareButton maker_id={id}/> }
   </header>
@@ -58,6 +63,17 @@ view MakerScreen(id: Text) at "/makers/{id}" in PageLayout {
   <section>
     <h2>"Products"</h2><StandingsTable standings={@page.standings} of_one_maker={true}/>
   </section>
+  if not @page.partnerships.is_empty() {
+    <section>
+      <hgroup>
+        <h2>"Partner in"</h2>
+        <p>
+          "Other makers' products that it sells, builds or designs. The figures above leave these out."
+        </p>
+      </hgroup>
+      <PartnershipTable partnerships={@page.partnerships}/>
+    </section>
+  }
   <section><h2>"Members' ties"</h2><TieTable ties={@page.ties} without="maker"/></section>
 }
 

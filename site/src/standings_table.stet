@@ -83,7 +83,7 @@ pub view StandingsTable(standings: List<Standing>, of_one_maker: Bool = false) {
   if @table.page_count > 1 { <data_table.Footer table={@table}/> }
 }
 
-view ScoreCell(score: Score) {
+pub view ScoreCell(score: Score) {
   <strong>{rating_text(score.rating)}</strong>
   " "
   <small class="place">

@@ -1,0 +1,1 @@
+.independent { color: var(--independent) }

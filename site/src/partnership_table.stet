@@ -1,0 +1,73 @@
+// The products that a company is a partner in, with both of their ratings.
+import fields
+import extra/data_table
+import ../../src/makers { Partnership }
+import ../../src/rankings { Standing }
+import ../../src/ratings { Rating }
+import ./part_picture { PartPicture }
+import ./standings_table { ScoreCell }
+
+data Row {
+  name: Text,
+  maker: Text,
+  role: Text,
+  marked: Int,
+  rating: Rating?,
+  independent: Rating?,
+  standing: Standing,
+}
+
+Row is fields.Fields
+
+fn row_of(partnership: Partnership) -> Row {
+  Partnership { standing, role, marked } = partnership
+  Row {
+    name: standing.name,
+    maker: standing.maker.name,
+    role: role.label,
+    marked,
+    rating: standing.all.rating,
+    independent: standing.independent.rating,
+    standing,
+  }
+}
+
+pub view PartnershipTable(partnerships: List<Partnership>) {
+  live columns = [
+    data_table.column("name", "Product"),
+    data_table.column("maker", "Maker"),
+    data_table.column("role", "Role"),
+    data_table.column("marked", "Marked by its ties"),
+    data_table.column("rating", "Everyone"),
+    data_table.column("independent", "Independent"),
+  ]
+  live table = data_table.table(
+    partnerships.map(row_of),
+    row => row.standing.id,
+    @columns,
+    default_sort: "-rating",
+  )
+
+  <data_table.Table table={@table} label="Partner in">
+    view cell(row, field) {
+      match field {
+        "name" => <a class="row-link pictured" href="/products/{row.standing.id}">
+          <PartPicture category={row.standing.category} color={row.standing.color} size={26}/>
+          <span class="name">{row.name}</span>
+        </a>
+        "maker" => <span class="name">{row.maker}</span>
+        "marked" => if row.rating is none {
+          <span class="muted">"No reviews"</span>
+        } else {
+          "{row.marked} of {row.standing.all.count}"
+        }
+        "rating" => <ScoreCell score={row.standing.all}/>
+        "independent" => <span class="independent">
+          <ScoreCell score={row.standing.independent}/>
+        </span>
+        else => "{@table.cell_text(row, field)}"
+      }
+    }
+  </data_table.Table>
+  if @table.page_count > 1 { <data_table.Footer table={@table}/> }
+}
