@@ -4,10 +4,18 @@ import time { Date }
 import server/backend { Now }
 import ./access
 import ./lookups
+import ./makers
+import ./partners { ShownPartner }
 import ./shown { are_shown, ShownReview, ShownTie }
 import ./state { State }
 
-pub data Profile { name: Text, ties: List<ShownTie>, reviews: List<ShownReview>, today: Date }
+pub data Profile {
+  name: Text,
+  ties: List<ShownTie>,
+  reviews: List<ShownReview>,
+  tied_partners: List<ShownPartner>,  // of the products that they've reviewed
+  today: Date,
+}
 
 export query page(db: State, now: Now, id: Text) -> Profile by anyone {
   claim if db.is_whole() { succeeds == (db.names.row(id) is not none) }
@@ -16,10 +24,19 @@ export query page(db: State, now: Now, id: Text) -> Profile by anyone {
   }
 
   if not db.names.has(id) { fail calls.not_found("There's no such member.") }
+  (ties, reviews) = (shown.tie_list(db, lookups.ties_of(db, id)), shown.reviews_by(db, id))
+  companies = Set.of(ties.map(tie => tie.maker.id))
   Profile {
     name: access.name_of(db, id),
-    ties: shown.tie_list(db, lookups.ties_of(db, id)),
-    reviews: shown.reviews_by(db, id),
+    tied_partners: reviews.flat_map(review => partners_among(db, review.product.id, companies)),
+    ties,
+    reviews,
     today: time.date(now),
   }
+}
+
+fn partners_among(db: State, product_id: Text, companies: Set<Text>) -> List<ShownPartner> {
+  access.product(db, product_id).partners
+    .filter((id, _) => companies.has(id))
+    .map((id, terms) => ShownPartner { product_id, company: makers.named(db, id), terms })
 }

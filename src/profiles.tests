@@ -2,6 +2,7 @@ import test_tabs { css, open_tab }
 import server/scenarios
 import ./club { club, id_of, table_rows }
 import ./main { play }
+import ./partners { as_vendor, club_with_vendor, vendor_for }
 import ./ties { declared, hired }
 
 with scenarios, test_tabs
@@ -62,5 +63,25 @@ test "a tie that's still going runs to the end of the timeline" {
     expect tab.attribute(css(".lane .tied"), "style") == "left: 34.5%; right: 0%;"
     expect tab.attribute(css(".lane .tied"), "data-tip") == "Paid work, Jan 15, 2027, still going"
     expect tab.attribute(css(".lane .reach"), "style") == "left: 1.25%; right: 0%;"
+  })
+}
+
+test "a partner's row of the timeline has the reviews of the products that it's a partner in" {
+  play(() => {
+    (it, dock) = club_with_vendor()
+    tab = open_tab("/members/{id_of(it.bo)}")
+    expect tab.texts(css(".timeline strong")) == ["Dock", "Acme"]
+    (on_dock, on_acme) = (".timeline > :nth-child(3) .dot", ".timeline > :nth-child(5) .dot")
+    expect tab.count(css(on_dock)) == 1 and tab.count(css(on_acme)) == 2
+    expect tab.attribute(css("{on_dock}.marked"), "aria-label")
+      == "Blue, reviewed Mar 1, 2027 · Vendor, with no dates"
+
+    // Red is then on both rows. Dock sold it too long ago to mark it, and Bo has no tie to Bolt.
+    it.admin.send(Server.partners.add(it.red, dock, vendor_for(last: "2020-01-01")))
+    it.admin.send(Server.partners.add(it.caps, it.bolt, as_vendor))
+    tab.reload()
+    expect tab.count(css(on_dock)) == 2 and tab.count(css(on_acme)) == 2
+    expect tab.attribute(css("{on_dock}:not(.marked)"), "aria-label")
+      == "Red, reviewed Mar 1, 2027 · Vendor, until Jan 1, 2020"
   })
 }

@@ -1,10 +1,11 @@
-// A member's ties to each maker along the calendar, with their reviews of that maker's products.
+// A member's ties to each company along the calendar, with their reviews of the products that it
+// makes or is a partner in.
 import locale
 import time { Date }
 import ../../share/period { Period, Span }
 import ../../src/makers { Named }
 import ../../src/profiles { Profile }
-import ./wording { period_text }
+import ./wording { period_text, terms_text }
 
 pub view Timeline(profile: Profile) {
   live span = years_around(profile)
@@ -29,6 +30,13 @@ pub view Timeline(profile: Profile) {
 }
 
 view Lane(profile: Profile, maker: Named, span: Span) {
+  live partnerships = Map.of(
+    profile.tied_partners.filter(it => it.company.id == maker.id),
+    it => (it.product_id, it.terms),
+  )
+  live reviews =
+    profile.reviews.filter(it => it.maker.id == maker.id or @partnerships.has(it.product.id))
+
   <strong>{maker.name}</strong>
   <div class="lane">
     for tie in profile.ties if tie.maker.id == maker.id {
@@ -41,11 +49,15 @@ view Lane(profile: Profile, maker: Named, span: Span) {
       />
     }
     <i class="today" style.left="{percent(profile.today, span)}%"></i>
-    for number, review in profile.reviews.filter(it => it.maker.id == maker.id)
-        key review.content.id {
+    for number, review in @reviews key review.content.id {
+      // A partner's dates may be why a review inside the tie's reach isn't marked.
+      part = if @partnerships.get(review.product.id) is some(terms) {
+        " · {terms_text(terms)}"
+      } else {
+        ""
+      }
       for i, day in [review.written_on] + review.edited_on key i {
-        label =
-          "{review.product.name}, {if i == 0 { "reviewed" } else { "edited" }} {locale.date(day)}"
+        label = "{review.product.name}, {if i == 0 { "reviewed" } else { "edited" }} {locale.date(day)}{part}"
         <a
           class="dot row-{number % 3}"
           class.marked={review.is_marked}
