@@ -5,6 +5,7 @@ import ./account { signed_in }
 import ./catalog { Details, listed, listing }
 import ./club { club, club_with_drops, id_of, skip_to, table_rows }
 import ./main { play }
+import ./partners { club_with_vendor }
 import ./reviews { change_stars, reviewed }
 import ./state { Name }
 import ./ties { declared }
@@ -195,6 +196,21 @@ test "the chart joins each product's two places" with test_tabs {
     expect tab.attribute(css(".chart path.out"), "d") == "M0 5C50 5 50 35 100 35"
     expect tab.attribute(css(".chart path.up"), "d") == "M0 35C50 35 50 5 100 5"
     expect tab.count(css(".chart path.level")) == 2
+  })
+}
+
+test "the chart shows how many reviews each rating rests on, on a phone too" with test_tabs {
+  play(() => {
+    _ = club_with_vendor()
+    tab = open_tab("/")
+    expect tab.texts(css(".left a")) == ["Silent", "Red", "Caps", "Blue"]
+    expect tab.texts(css(".left .count")) == ["1 review", "3 reviews", "2 reviews", "3 reviews"]
+    expect tab.texts(css(".right a")) == ["Red", "Blue", "Caps", "Silent"]
+    expect tab.texts(css(".right .place")) == ["1", "1", "3", "–"]
+    expect tab.texts(css(".right .count")) == ["2 reviews", "1 review", "1 review", "0 reviews"]
+
+    tab.resize(390, 800)
+    expect tab.bounding_boxes(css(".chart .count")).count(box => box.width > 0.0) == 8
   })
 }
 

@@ -4,8 +4,10 @@ h3.independent { grid-column: 3; color: var(--independent) }
 ol { margin: 0; padding: 0; list-style: none }
 
 /* The rows all have one height, which is how the lines find them. */
-li { display: flex; align-items: center; gap: 0.5rem; height: 2.1rem; margin: 0; font-size: 0.9rem }
-li a { flex: 1; overflow: hidden; color: inherit; text-decoration: none; text-overflow: ellipsis; white-space: nowrap }
+li { display: flex; align-items: center; gap: 0.5rem; height: 2.6rem; margin: 0; font-size: 0.9rem }
+li > div { display: grid; flex: 1; min-width: 0; line-height: 1.2 }
+.count { color: var(--muted-foreground); font-size: 0.75rem }
+li a { overflow: hidden; color: inherit; text-decoration: none; text-overflow: ellipsis; white-space: nowrap }
 li.hovered a { text-decoration: underline }
 .place { flex: none; width: 1.5rem; border-radius: 5px; background: var(--secondary); box-shadow: 0 2px #0002; font-size: 0.75rem; font-weight: 650; line-height: 1.3rem; text-align: center }
 .rating { color: var(--muted-foreground); font-variant-numeric: tabular-nums }

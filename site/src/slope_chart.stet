@@ -1,6 +1,6 @@
 // The top of the two rankings side by side, with a line from each product to itself.
 import ../../src/rankings { Score, Standing }
-import ./wording { rating_text }
+import ./wording { rating_text, reviews_text }
 
 // A product is drawn if it's among this many at the top of either ranking.
 const top = 10
@@ -48,7 +48,10 @@ view Entry(standing: Standing, score: Score, edit hovered: Text?) {
     <span class="place">
       if score.place is some(place) { "{place}" } else { "–" }
     </span>
-    <a href="/products/{standing.id}">{standing.name}</a>
+    <div>
+      <a href="/products/{standing.id}">{standing.name}</a>
+      <small class="count">{reviews_text(score.count)}</small>
+    </div>
     <span class="rating">
       if score.rating is none { "out" } else { {rating_text(score.rating)} }
     </span>
