@@ -9,9 +9,10 @@ import ./catalog { Details, listed, listing }
 import ./club { skip_to }
 import ./main { play }
 import ./reviews { Opinion, ReviewContent }
-import ./state { Stars }
+import ./state { Stars, Terms }
 import ./ties { Declaration, Length }
 import ./moderation
+import ./partners { Effect, partners_of }
 import ./products
 
 type Who = ann | bo | admin
@@ -20,6 +21,8 @@ type Firm = acme | bolt
 
 // A tie's day is given from today, so that many are a year from a review, or a year and a day.
 type Offset = Int where -1 <= it <= 1
+
+data Distance { years: Offset, days: Offset }
 
 // A `Pick` chooses among the reviews or the ties that there are.
 type Pick = Int where 0 <= it <= 3
@@ -34,6 +37,8 @@ type Step =
   | end_tie(Who, Pick)
   | remove_tie(Who, Pick)
   | change_maker(Who, Part, Firm)
+  | set_partner(Who, Part, first: Distance?, last: Distance?)
+  | remove_partner(Who, Part)
   | next_day
   | next_year
   | crash
@@ -42,12 +47,16 @@ type Step =
 data PlainReview { id: Text, who: Who, part: Part, stars: Stars }
 data PlainTie { id: Text, who: Who, firm: Firm, first: Int, last: Int? }
 
+// With two firms, a part's partner can only be the one that doesn't make it.
+data PlainPartner { first: Int?, last: Int? }
+
 data World {
   today: Int = 2027_05,
   clients: List<TestClient>,
   firm_ids: List<Text>,
   part_ids: List<Text>,
   makers: List<Firm> = [:acme, :acme],
+  partners: List<PlainPartner?> = [none, none],
   reviews: List<PlainReview> = [],
   writings: List<(Who, Part, Int)> = [],  // each day on which anyone wrote, whatever came of it
   ties: List<PlainTie> = [],
@@ -76,16 +85,42 @@ test "the server agrees with a plain record, whatever happens" (steps: [Step; 20
   })
 }
 
-// All that can happen to Ann's review of Red while no moderator removes a tie or changes a maker.
+// Few of those histories get as far as a partner whose dates decide a mark, so these begin with
+// one.
+test "the server agrees with a plain record, once there's a partner" (
+  last: Distance,
+  steps: [Step; 12],
+) with scenarios {
+  set_time_limit(2m)
+  play(() => {
+    var world = new_world()
+    opening = [
+      Step.hire(:ann, :bolt, 0, 0),
+      :declare(:bo, :bolt, 0, 0),
+      :set_partner(:admin, :red, none, last),
+    ]
+    for step in opening[..] + steps[..] {
+      world.play_step(step)
+      world.expect_agreement()
+    }
+  })
+}
+
+// All that can happen to Ann's review of Red while no moderator removes a tie or changes the
+// catalog.
 type Dodge = write(Stars) | change(Stars) | delete | take_down | end_tie | next_year | crash
 
 // This doesn't ask the plain record what's marked.
-test "nothing that a member does clears their mark" (is_hired: Bool, dodges: [Dodge; 8])
+test "nothing that a member does clears their mark" (is_hired: Bool, firm: Firm, dodges: [Dodge; 8])
     with scenarios {
   set_time_limit(2m)
   play(() => {
     var world = new_world()
-    world.play_step(if is_hired { :hire(:ann, :acme, 0, 0) } else { :declare(:ann, :acme, 0, 0) })
+    if firm is :bolt {
+      world.play_step(:set_partner(:admin, :red, none, Distance { years: 0, days: 0 }))
+    }
+
+    world.play_step(if is_hired { :hire(:ann, firm, 0, 0) } else { :declare(:ann, firm, 0, 0) })
     for dodge in dodges[..] + [Dodge.write(5)] {
       pick = Pick.of(world.reviews.find_where(it => it.who is :ann) else 0) else never
       world.play_step(match dodge {
@@ -188,10 +223,28 @@ fn World.play_step(edit self, step: Step) {
       shown = listing(@clients[Int(Who.admin)], @part_ids[Int(part)])
       moved = Details { ..shown.details, maker_id: @firm_ids[Int(firm)] }
       moving = Server.catalog.edit_product(shown.id, Edit.of(shown.details, moved))
-      if works(@clients[Int(who)].new_call(moving), who is :admin) and @makers[Int(part)] != firm {
+      is_partner = @partners[Int(part)] is not none and firm == @other_firm(part)
+      if works(@clients[Int(who)].new_call(moving), who is :admin and not is_partner)
+          and @makers[Int(part)] != firm {
         @makers[Int(part)] = firm
         @log_size += 1
       }
+    }
+    :set_partner(who, part, first, last) => {
+      (a, b) = (first.map(it => @day_at(it)), last.map(it => @day_at(it)))
+      is_backward = a is some(from) and b is some(to) and to < from
+      @set_partner(
+        who,
+        part,
+        if is_backward {
+          PlainPartner { first: b, last: a }
+        } else {
+          PlainPartner { first: a, last: b }
+        },
+      )
+    }
+    :remove_partner(who, part) => if @partners[Int(part)] is not none {
+      @set_partner(who, part, none)
     }
     :next_day => @move_on(1)
     :next_year => @move_on(100)
@@ -221,6 +274,48 @@ fn World.declare(edit self, who: Who, firm: Firm, first: Int, length: Length) {
   }
 }
 
+fn World.day_at(self, distance: Distance) -> Int { @today + 100 * distance.years + distance.days }
+
+fn World.other_firm(self, part: Part) -> Firm {
+  if @makers[Int(part)] is :acme { :bolt } else { :acme }
+}
+
+fn terms_of(partner: PlainPartner) -> Terms {
+  Terms { role: :vendor, first: partner.first.map(date), last: partner.last.map(date) }
+}
+
+// Adds, changes or removes it, and expects what the admin was told beforehand to come true.
+fn World.set_partner(edit self, who: Who, part: Part, partner: PlainPartner?) {
+  (client, part_id, firm_id) =
+    (@clients[Int(who)], @part_ids[Int(part)], @firm_ids[Int(@other_firm(part))])
+  (previous, terms) = (@partners[Int(part)].map(terms_of), partner.map(terms_of))
+  told = @clients[Int(Who.admin)].send(Server.partners.effect(part_id, firm_id, terms))
+  call = match (previous, terms) {
+    (none, some(to)) => client.new_call(Server.partners.add(part_id, firm_id, to))
+    (some(from), some(to)) =>
+      client.new_call(Server.partners.change(part_id, firm_id, Edit.of(from, to), "Why."))
+    (_, none) => client.new_call(Server.partners.remove(Seen.of(partners_of(part_id)[0]), "Why."))
+  }
+
+  is_in_time = [partner?.first, partner?.last].all(day => (day else 0) <= @today + 100)
+  if not works(call, who is :admin and is_in_time) { return }
+
+  were_marked = @reviews.filter(review => @is_marked(review))
+  @partners[Int(part)] = partner
+  if terms != previous { @log_size += 1 }
+  expect told == Effect {
+    marked: @reviews.count(review => @is_marked(review) and not were_marked.has(review)),
+    cleared: were_marked.count(review => not @is_marked(review)),
+  }
+}
+
+fn World.marks_day(self, who: Who, part: Part, day: Int) -> Bool {
+  @has_tie(who, @makers[Int(part)], day)
+    or (@partners[Int(part)] is some(partner)
+      and (partner.first else day) - 100 <= day <= (partner.last else day) + 100
+      and @has_tie(who, @other_firm(part), day))
+}
+
 fn World.has_tie(self, who: Who, firm: Firm, day: Int) -> Bool {
   @ties.any(
     tie => tie.who == who
@@ -234,7 +329,7 @@ fn World.days_of(self, who: Who, part: Part) -> List<Int> {
 }
 
 fn World.is_marked(self, review: PlainReview) -> Bool {
-  @days_of(review.who, review.part).any(day => @has_tie(review.who, @makers[Int(review.part)], day))
+  @days_of(review.who, review.part).any(day => @marks_day(review.who, review.part, day))
 }
 
 fn World.expect_agreement(self) {
@@ -257,6 +352,7 @@ fn World.expect_agreement(self) {
       == own.map(it => @days_of(it.who, part).map(date))
     expect page.reviews.map(it => (it.content.id, it.content.opinion.stars, it.is_marked))
       == own.map(it => (it.id, it.stars, @is_marked(it)))
+    expect page.partners.first()?.terms == @partners[Int(part)].map(terms_of)
     expect page.standing.all.count == own.size
     expect page.standing.independent.count == own.count(review => not @is_marked(review))
   }
@@ -265,6 +361,6 @@ fn World.expect_agreement(self) {
     is_removed = not @reviews.any(it => it.who == who and it.part is :red)
     days = if is_removed { @days_of(who, :red) + [@today] } else { [@today] }
     warning = @clients[Int(who)].send(Server.reviews.warning(@part_ids[Int(Part.red)]))
-    expect (warning is not none) == days.any(day => @has_tie(who, @makers[Int(Part.red)], day))
+    expect (warning is not none) == days.any(day => @marks_day(who, :red, day))
   }
 }
