@@ -1,13 +1,16 @@
+import calls { Edit, Seen }
 import server/access_test { Customer }
 import server/scenarios { TestClient, anonymous }
 import server/two_worlds
 import ../share/period { Period }
 import ./account { joined, signed_in }
-import ./catalog { listed }
+import ./catalog { listed, listing }
+import ./club { id_of }
 import ./main { day, play }
-import ./partners { as_vendor }
+import ./partners { as_vendor, partners_of, vendor_for }
 import ./people { invited }
 import ./reviews { change_stars, reviewed }
+import ./state { Terms }
 import ./ties { declared, hired }
 import ./requests
 
@@ -64,7 +67,18 @@ test "other members can't tell that someone has asked to remove a tie" with scen
 // These need arguments that agree with each other, which two_worlds can't make up.
 fn make_hard_calls(admin: TestClient, outsider: TestClient) {
   acme = admin.send(Server.catalog.add_maker("Acme"))
-  change_stars(outsider, reviewed(outsider, listed(admin, acme, "Red"), 4), 5)
+  (red, dock) = (listed(admin, acme, "Red"), admin.send(Server.catalog.add_maker("Dock")))
+  change_stars(outsider, reviewed(outsider, red, 4), 5)
+  admin.send(Server.partners.add(red, dock, as_vendor))
+  for client in [outsider, anonymous()] {
+    _ = client.post_call(Server.partners.effect(red, dock, none))
+    _ = client.post_call(Server.partners.add(red, dock, as_vendor))
+    _ = client.post_call(Server.partners.change(red, dock, Edit.of(as_vendor, as_vendor), none))
+    _ = client.post_call(Server.partners.remove(Seen.of(partners_of(red)[0]), "Why."))
+    _ = client.post_call(Server.catalog.remove_product(Seen.of(listing(admin, red))))
+    _ = client.post_call(Server.people.set_role(id_of(outsider), :moderator))
+  }
+
   preview = Server.ties.preview(acme, Period { first: day("2027-01-01"), last: day("2027-01-01") })
   _ = (outsider.post_call(preview), anonymous().post_call(preview))
 }
@@ -85,7 +99,10 @@ fn set_up_users(name: Str) -> Customer {
   maker_id = admin.send(Server.catalog.add_maker("Maker {name}"))
   _ = reviewed(user, listed(admin, maker_id, "Reviewed {name}"), 4, "A review by {name}")
   shop_id = admin.send(Server.catalog.add_maker("Shop {name}"))
-  admin.send(Server.partners.add(listed(admin, maker_id, "Unreviewed {name}"), shop_id, as_vendor))
+  unreviewed = listed(admin, maker_id, "Unreviewed {name}")
+  (was, now) = (as_vendor, Terms { ..vendor_for("2026-01-01", "2027-01-01"), role: :factory })
+  admin.send(Server.partners.add(unreviewed, shop_id, was))
+  _ = admin.send(Server.partners.change(unreviewed, shop_id, Edit.of(was, now), "A slip."))
   _ = declared(user, maker_id, "2027-01-01", note: "A sample for {name}")
   _ = hired(user, maker_id, "2023-05-01")
   mistake = declared(user, maker_id, "2026-01-01")

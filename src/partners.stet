@@ -85,6 +85,10 @@ export query effect(
   partner_id: Text,
   terms: Terms?,
 ) -> Effect {
+  effect_of(db, product_id, partner_id, terms)
+}
+
+pub fn effect_of(db: State, product_id: Str, partner_id: Str, terms: Terms?) -> Effect {
   product = access.product(db, product_id)
   changed = with_partner(db, product, partner_id, terms)
   (reaches, rows) = (Reaches.of(db), lookups.reviews_of(db, product_id))

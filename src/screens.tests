@@ -6,8 +6,9 @@ import ./account { joined }
 import ./catalog { Details, listed }
 import ./club { club, id_of }
 import ./main { play }
+import ./partners { as_vendor, vendor_for }
 import ./reviews { reviewed }
-import ./state { Name, Note, Reason, ReviewText }
+import ./state { Name, Note, Reason, ReviewText, Terms }
 import ./ties { declared }
 import ./moderation
 import ./requests
@@ -43,7 +44,19 @@ fn club_that_types(typed: fn(Int) -> Text) -> (TestClient, List<Text>) {
   member.send(Server.requests.ask(declared(member, maker_id, "2027-02-01", note: note), reason))
   it.admin.send(Server.moderation.remove_tie(declared(member, maker_id, "2027-02-02"), reason))
 
-  own = ["/makers/{maker_id}", "/products/{product}", "/members/{id_of(member)}"]
+  // The maker is also a partner in another's product, which has as long a name.
+  sold = listed(it.admin, it.acme, name)
+  terms = Terms { ..vendor_for("2026-11-30", "2027-11-30"), role: :designer }
+  it.admin.send(Server.partners.add(sold, maker_id, as_vendor))
+  _ = it.admin.send(Server.partners.change(sold, maker_id, Edit.of(as_vendor, terms), reason))
+  _ = reviewed(member, sold, 5)
+
+  own = [
+    "/products/{sold}",
+    "/makers/{maker_id}",
+    "/products/{product}",
+    "/members/{id_of(member)}",
+  ]
   (it.admin, own + ["/", "/makers", "/ties", "/log", "/catalog", "/people"])
 }
 

@@ -4,21 +4,26 @@ import sim
 import server/backend { Now }
 import ./marks { review_on, tie_on }
 import ./makers
+import ./partners
 import ./products
 import ./profiles
 import ./rankings
-import ./state { Maker, Name, Product, Review, State, Tie }
+import ./state { Maker, Name, Product, Review, State, Terms, Tie }
 
 // Acme makes this many products.
 const catalog_size = 100
 
 const now = Now(Moment.from_ms(0))
 
-// Ann has reviewed so many of them, and has so many ties to Acme.
-fn club_of(reviews: Int, ties: Int) -> State {
+// Ann has reviewed so many of them, and has so many ties to Acme, or else to Dock, which sells
+// them.
+fn club_of(reviews: Int, ties: Int, tied_to: Str = "acme") -> State {
   var db = State {}
   db.names.insert("ann", "Ann")
   db.makers.insert("acme", Maker { name: "Acme" })
+  db.makers.insert("dock", Maker { name: "Dock" })
+  var sellers = Map<Text, Terms>()
+  if tied_to == "dock" { sellers["dock"] = Terms { role: :vendor } }
   for i in 0..catalog_size {
     name = Name.of("{i}") else never
     db.products.insert("{i}", Product {
@@ -27,6 +32,7 @@ fn club_of(reviews: Int, ties: Int) -> State {
       category: :switch,
       color: :red,
       summary: "",
+      partners: sellers,
     })
   }
 
@@ -35,24 +41,26 @@ fn club_of(reviews: Int, ties: Int) -> State {
   }
 
   for i in 0..ties {
-    db.ties.insert("{i}", Tie { ..tie_on("ann", "acme", "2027-01-01"), note: "Ninety switches" })
+    db.ties.insert("{i}", Tie { ..tie_on("ann", tied_to, "2027-01-01"), note: "Ninety switches" })
   }
 
   db
 }
 
 test "a week of one member's ties doesn't make the ranking ten times the work" {
-  expect cost(:ranking, club_of(100, 350)) < 10 * cost(:ranking, club_of(100, 1))
+  tied_to = each("acme", "dock")
+  expect cost(:ranking, club_of(100, 350, tied_to)) < 10 * cost(:ranking, club_of(100, 1, tied_to))
 }
 
 test "a member's screen isn't sent all of their ties again with each review" {
-  profile = profiles.page(club_of(100, 50), now, "ann")
+  profile = profiles.page(club_of(100, 50, each("acme", "dock")), now, "ann")
   expect profile.ties.size == 50 and profile.reviews.all(review => review.is_marked)
   expect profile.reviews.sum(review => review.marked_by.size) <= 500
+    and profile.tied_partners.size <= 100
 }
 
 // The queries that work out marks.
-type Screen = ranking | product | maker | every_maker | member
+type Screen = ranking | product | maker | partner | every_maker | member | effect
 
 // Every row that's read is copied, so the bytes that a query allocates stand for its work.
 fn cost(screen: Screen, db: State) -> Int {
@@ -61,8 +69,10 @@ fn cost(screen: Screen, db: State) -> Int {
       :ranking => _ = rankings.board(db, none)
       :product => _ = products.page(db, "0")
       :maker => _ = makers.page(db, "acme")
+      :partner => _ = makers.page(db, "dock")
       :every_maker => _ = makers.summaries(db)
       :member => _ = profiles.page(db, now, "ann")
+      :effect => _ = partners.effect_of(db, "0", "dock", none)
     }
   })
 }
@@ -74,8 +84,9 @@ test "reviews and ties together cost little more than they do apart" (
   reviews: Reviews,
   ties: Ties,
 ) {
-  (together, just_ties) = (club_of(reviews, ties), club_of(1, ties))
-  just_reviews = club_of(reviews, min(ties, 5))  // A review is shown with up to five.
+  tied_to = each("acme", "dock")
+  (together, just_ties) = (club_of(reviews, ties, tied_to), club_of(1, ties, tied_to))
+  just_reviews = club_of(reviews, min(ties, 5), tied_to)  // A review is shown with up to five.
   for screen in Screen.all {
     expect cost(screen, together) <= 2 * (cost(screen, just_reviews) + cost(screen, just_ties))
   }

@@ -1,17 +1,19 @@
 // Several people acting at once, and a server that stops partway.
-import calls { Seen }
+import calls { Edit, Seen }
 import tasks
 import server/scenarios { Call, anonymous, checkpoint, kill, power_loss, start }
 import ./account { mailed_code }
-import ./catalog { listed, listing }
+import ./catalog { Details, listed, listing }
 import ./club { club }
 import ./main { day, play }
 import ./makers { Named }
 import ./moderation
+import ./partners { as_vendor, club_with_dock, logged, marked, partners_of }
 import ./people { invited }
 import ./rankings { ranking }
 import ./requests
 import ./reviews { Opinion }
+import ./state { Name }
 import ./ties { Declaration, hired }
 import ./products
 
@@ -87,6 +89,63 @@ test "a product or a maker is either removed or used, and never both" {
       ])
       expect worked[0] != worked[1] and worked[2] != worked[3]
     })
+  })
+}
+
+test "a company that's added twice, made the maker and removed at once ends up as just one of those" {
+  play(() => {
+    (it, (mo, _)) = (club(), invited("mo", :moderator))
+    cog = it.admin.send(Server.catalog.add_maker("Cog"))
+    details = listing(it.admin, it.blue).details
+    simulate(only: [], () => {
+      adding = Server.partners.add(it.blue, cog, as_vendor)
+      worked = race([
+        it.admin.new_call(adding),
+        mo.new_call(adding),
+        mo.new_call(Server.catalog.edit_product(it.blue, Edit.of(details, Details {
+          ..details,
+          maker_id: cog,
+        }))),
+        it.admin.new_call(Server.catalog.remove_maker(Seen.of(Named { id: cog, name: "Cog" }))),
+      ])
+      expect worked.count(did => did) == 1
+      added = worked[..2].count(did => did)
+      expect partners_of(it.blue).size == added and logged().size == added
+    })
+  })
+}
+
+test "two moderators add a 20th partner while the product is edited, and it keeps just one of them" {
+  play(() => {
+    (it, (mo, _)) = (club(), invited("mo", :moderator))
+    shops =
+      List.filled_by(21, i => mo.send(Server.catalog.add_maker(Name.of("Shop {i}") else never)))
+    for shop in shops[..19] { mo.send(Server.partners.add(it.blue, shop, as_vendor)) }
+    details = listing(it.admin, it.blue).details
+    simulate(only: [], () => {
+      worked = race([
+        it.admin.new_call(Server.partners.add(it.blue, shops[19], as_vendor)),
+        mo.new_call(Server.partners.add(it.blue, shops[20], as_vendor)),
+        mo.new_call(Server.catalog.edit_product(it.blue, Edit.of(details, Details {
+          ..details,
+          color: :blue,
+        }))),
+      ])
+      expect worked[0] != worked[1] and worked[2]
+      expect partners_of(it.blue).size == 20 and logged().size == 20
+    })
+  })
+}
+
+test "a partner is added and logged together, even if the server crashes or its disk fails" {
+  play(() => {
+    (it, dock) = club_with_dock()
+    adding = Server.partners.add(it.blue, dock, as_vendor)
+    same_call = it.admin.with_header("idempotency-key", "adding")
+    _ = simulate(() => same_call.post_call(adding))
+    expect partners_of(it.blue).size == logged().size
+    same_call.send(adding)
+    expect logged().size == 1 and marked(it.blue) == ["Cy", "Bo"]
   })
 }
 

@@ -19,7 +19,7 @@ def new_client():
         headers = {"content-type": "application/json", "idempotency-key": str(uuid.uuid4())}
         address = f"{os.environ['URL']}/_calls/{export}"
         request = urllib.request.Request(address, json.dumps(arguments).encode(), headers)
-        return json.load(opener.open(request, timeout=30))
+        return json.loads(opener.open(request, timeout=30).read() or "null")
 
     return call
 
@@ -95,6 +95,14 @@ def check_0006():
     expect(review_id, "06649c8bbcc15810cef27dc72b9f142d")
     review = visitor("products/page", id=green["id"])["reviews"][0]
     expect((review["written_on"], review["is_marked"]), ("2027-01-09", True))
+
+    pages = [visitor("products/page", id=standing(name)["id"]) for name in ["Red", "Green", "Blue"]]
+    expect([page["partners"] for page in pages], [[], [], []])
+    dock = next(it["id"] for it in visitor("makers/list") if it["name"] == "Dock")
+    red = standing("Red")["id"]
+    signed_in("admin")("partners/add", product_id=red, partner_id=dock, terms={"role": "vendor"})
+    expect([review["is_marked"] for review in visitor("products/page", id=red)["reviews"]], [True] * 3)
+    expect(visitor("moderation/log")[0]["action"]["changed_partner"]["partner"], "Dock")
 
 
 for fixture, check in [("saved-0002", check_0002), ("saved-0006", check_0006)]:
