@@ -34,6 +34,17 @@ pub fn products_by(db: State, maker_id: Str) -> List<(Text, Product)> {
   found
 }
 
+// The ids of the products that the company is a partner in.
+pub fn partnered_by(db: State, partner_id: Str) -> List<Text> {
+  spec wanted =
+    db.products.entries().filter(row => row.1.partners.has(partner_id)).map(row => row.0)
+  claim identical(result, wanted)
+
+  found = db.products.all_with_key(it => it.partner, partner_id).keys()
+  proof same_members_sorted(found, wanted, (a, b) => a < b)
+  found
+}
+
 // Two lists in the order of their ids are the same if they have the same rows.
 pub proof fn have_the_same_rows<V: Exact>(
   found: [(Text, V)],
@@ -41,9 +52,14 @@ pub proof fn have_the_same_rows<V: Exact>(
   is_wanted: fn((Text, V)) -> Bool,
 ) {
   require found.strictly_sorted((a, b) => a.0 < b.0), table.strictly_sorted((a, b) => a.0 < b.0)
-  require every row in found { is_wanted(row) and table.has(row) }
+  require every row in found {
+    is_wanted(row) and any other in table { identical(other, row) }
+  }
+
   require every row in table {
-    if is_wanted(row) { found.has(row) }
+    if is_wanted(row) {
+      any other in found { identical(other, row) }
+    }
   }
 
   claim identical(found, table.filter(is_wanted))

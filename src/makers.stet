@@ -3,6 +3,7 @@ import fields
 import ../share/vocabulary { PartnerRole }
 import ./access
 import ./lookups
+import ./marks { should_be_marked_through }
 import ./rankings { Standing }
 import ./ratings { average, counted, Counting, Rating, Tallies }
 import ./reaches { Reaches }
@@ -66,7 +67,7 @@ fn summary(db: State, reaches: Reaches, maker: Named) -> Summary {
     id: maker.id,
     name: maker.name,
     products: products.size,
-    partner_products: db.products.count_by(it => it.partner, maker.id),
+    partner_products: lookups.partnered_by(db, maker.id).size,
     tied_members: Set.of(
       db.ties.all_with_key(it => it.maker, maker.id).map(row => row.value().member_id)
     ).size,
@@ -96,21 +97,54 @@ export query page(db: State, id: Text) -> MakerPage by anyone {
       and every it in result.standings { it.is_right(db, none) }
   }
 
+  claim if succeeds {
+    is_permutation(
+      result.partnerships.map(it => it.standing.id),
+      partnered_by(db, id).map(row => row.0),
+    ) and every it in result.partnerships { it.is_right(db, id) }
+  }
+
   maker = named(db, id)
   ranked = rankings.standings(db, none)
   reaches = Reaches.of(db)
-  proof { own_standings(db, id, ranked) }
+  proof own_standings(db, ranked, product => product.maker_id == id)
+  proof filter_same(
+    ranked,
+    it => it.maker.id == id,
+    it => db.products.row(it.id) is some(product) and product.maker_id == id,
+  )
   MakerPage {
     summary: summary(db, reaches, maker),
     standings: ranked.filter(standing => standing.maker.id == id),
-    partnerships: ranked
-      .filter(standing => db.products.get(standing.id)?.partners.has(id) == true)
-      .map(standing => partnership(db, reaches, standing, id)),
+    partnerships: partnerships(db, reaches, ranked, id),
     ties: shown.tie_list(db, db.ties.all_with_key(it => it.maker, id).to_list()),
   }
 }
 
+fn partnerships(
+  db: State,
+  reaches: Reaches,
+  ranked: [Standing],
+  partner_id: Str,
+) -> List<Partnership> {
+  proved require reaches.are_of(db), rankings.is_ranking(ranked, db, none)
+  claim succeeds and every it in result { it.is_right(db, partner_id) }
+  claim succeeds
+    and is_permutation(
+      result.map(it => it.standing.id),
+      partnered_by(db, partner_id).map(row => row.0),
+    )
+
+  own = ranked.filter(standing => db.products.get(standing.id)?.partners.has(partner_id) == true)
+  proof own_standings(db, ranked, product => product.partners.has(partner_id))
+  own.map(standing => partnership(db, reaches, standing, partner_id))
+}
+
 fn partnership(db: State, reaches: Reaches, standing: Standing, partner_id: Str) -> Partnership {
+  proved require reaches.are_of(db), standing.is_right(db, none)
+  proved require db.products.row(standing.id)?.partners.has(partner_id) == true
+  claim succeeds and result.standing.id == standing.id and result.is_right(db, partner_id)
+
   product = access.product(db, standing.id)
   Partnership {
     standing,
@@ -124,6 +158,7 @@ fn partnership(db: State, reaches: Reaches, standing: Standing, partner_id: Str)
 
 spec fn Summary.is_right(self, db: State) -> Bool {
   @products == products_of(db, @id).size
+    and @partner_products == partnered_by(db, @id).size
     and @reviews == reviews_of(db, @id, :all).size
     and @marked == reviews_of(db, @id, :marked).size
     and @marked_average?.units == average(reviews_of(db, @id, :marked))
@@ -134,27 +169,45 @@ spec fn products_of(db: State, maker_id: Str) -> [(Text, Product)] {
   db.products.entries().filter(row => row.1.maker_id == maker_id)
 }
 
+spec fn partnered_by(db: State, partner_id: Str) -> [(Text, Product)] {
+  db.products.entries().filter(row => row.1.partners.has(partner_id))
+}
+
+spec fn Partnership.is_right(self, db: State, partner_id: Str) -> Bool {
+  db.products.row(@standing.id) is some(product)
+    and @standing.is_right(db, none)
+    and product.partners.get(partner_id)?.role == @role
+    and @marked == counted(db, @standing.id, :all)
+      .count(review => should_be_marked_through(db, review, product, partner_id))
+}
+
 spec fn reviews_of(db: State, maker_id: Str, counting: Counting) -> [Review] {
   products_of(db, maker_id).flat_map(row => counted(db, row.0, counting))
 }
 
-// The ranking has each product once, so the maker's part of it has each of theirs once.
-proof fn own_standings(db: State, maker_id: Str, ranked: [Standing]) {
+// The ranking has each product once, so a company's part of it has each of theirs once.
+proof fn own_standings(db: State, ranked: [Standing], is_own: fn(Product) -> Bool) {
   require rankings.is_ranking(ranked, db, none)
-  claim is_permutation(
-    ranked.filter(it => it.maker.id == maker_id).map(it => it.id),
-    products_of(db, maker_id).map(row => row.0),
-  )
+
+  spec shown_ids = ranked
+    .filter(it => db.products.row(it.id) is some(product) and is_own(product))
+    .map(it => it.id)
+  spec own_ids = db.products.entries().filter(row => is_own(row.1)).map(row => row.0)
+  claim is_permutation(shown_ids, own_ids)
 
   (ranked_ids, listed_ids) = (ranked.map(it => it.id), db.products.entries().map(row => row.0))
   filter_all(db.products.entries(), _ => true)
-  permutation_filter(ranked_ids, listed_ids, id => db.products.row(id)?.maker_id == maker_id)
-  prove identical(
-    ranked.filter(it => it.maker.id == maker_id).map(it => it.id),
-    ranked_ids.filter(id => db.products.row(id)?.maker_id == maker_id),
+  permutation_filter(
+    ranked_ids,
+    listed_ids,
+    id => db.products.row(id) is some(product) and is_own(product),
   )
   prove identical(
-    products_of(db, maker_id).map(row => row.0),
-    listed_ids.filter(id => db.products.row(id)?.maker_id == maker_id),
+    shown_ids,
+    ranked_ids.filter(id => db.products.row(id) is some(product) and is_own(product)),
+  )
+  prove identical(
+    own_ids,
+    listed_ids.filter(id => db.products.row(id) is some(product) and is_own(product)),
   )
 }

@@ -72,6 +72,20 @@ pub spec fn should_be_marked(db: State, review: Review, product: Product) -> Boo
   }
 }
 
+// The same, by a tie to this one company.
+pub spec fn should_be_marked_through(
+  db: State,
+  review: Review,
+  product: Product,
+  company_id: Str,
+) -> Bool {
+  any id: Text {
+    db.ties.row(id) is some(tie)
+      and tie.maker_id == company_id
+      and should_mark(tie, review, product)
+  }
+}
+
 pub spec fn should_mark(tie: Tie, review: Review, product: Product) -> Bool {
   tie.member_id == review.author_id
     and (marks_day(tie, product, review.written_on)
@@ -99,7 +113,7 @@ pub spec fn is_within_a_year(tie: Tie, day: Date) -> Bool {
 }
 
 // The year before or after a leap year has no February 29.
-spec fn anniversary(day: Date, years: Int) -> (Int, Int, Int) {
+pub spec fn anniversary(day: Date, years: Int) -> (Int, Int, Int) {
   (day.year + years, day.month, if day.month == 2 and day.day == 29 { 28 } else { day.day })
 }
 
@@ -131,4 +145,42 @@ pub proof fn nobody_is_marked_forever(tie: Tie, review: Review, product: Product
     tie.period.first.day_number() - 366 <= review.written_on.day_number()
       and days_after(tie, review.written_on) <= 366
   }
+}
+
+// How far a day is outside a partner's dates. A missing day is never passed.
+pub spec fn days_outside(terms: Terms, day: Date) -> Int {
+  max(
+    (terms.first else day).day_number() - day.day_number(),
+    day.day_number() - (terms.last else day).day_number(),
+  )
+}
+
+// For a review that's written within 365 days of its dates, a partner is as good as the maker.
+pub proof fn no_partners_favor_is_missed(tie: Tie, review: Review, product: Product, terms: Terms) {
+  claim if review.author_id == tie.member_id
+      and product.partners.get(tie.maker_id) == terms
+      and days_outside(terms, review.written_on) <= 365
+      and tie.period.first.day_number() - 365 <= review.written_on.day_number()
+      and days_after(tie, review.written_on) <= 365 {
+    marks(tie, review, product)
+  }
+
+  a_year_has_365_days(tie.period.first, review.written_on)
+  if tie.period.last is some(last) { a_year_has_365_days(last, review.written_on) }
+  if terms.first is some(first) { a_year_has_365_days(first, review.written_on) }
+  if terms.last is some(last) { a_year_has_365_days(last, review.written_on) }
+}
+
+proof fn a_year_has_365_days(end: Date, day: Date) {
+  claim if end.day_number() - 365 <= day.day_number() {
+    anniversary(end, -1) <= (day.year, day.month, day.day)
+  }
+
+  claim if day.day_number() <= end.day_number() + 365 {
+    (day.year, day.month, day.day) <= anniversary(end, 1)
+  }
+
+  reach = reach_between(end, end)
+  prove end.year == 0 or reach.first.day_number() <= end.day_number() - 365
+  prove end.year == 9999 or reach.last.day_number() >= end.day_number() + 365
 }

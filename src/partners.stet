@@ -7,14 +7,19 @@ import ../share/vocabulary { max_partners }
 import ./access
 import ./lookups
 import ./makers { Named }
+import ./marks { is_tied }
 import ./moderation
+import ./ratings { counted }
 import ./reaches { Reaches }
-import ./state { ChangedPartner, name_key, Product, Reason, State, Terms }
+import ./state { ChangedPartner, name_key, Product, Reason, Review, State, Terms }
 
 pub data ShownPartner { product_id: Text, company: Named, terms: Terms }
 
 // In alphabetical order.
 pub fn of_product(db: State, product_id: Str, product: Product) -> List<ShownPartner> {
+  claim if every id, _ in product.partners { db.makers.row(id) is not none } { succeeds }
+  claim if succeeds { are_shown(result, product) }
+
   product.partners
     .map((id, terms) => ShownPartner { product_id, company: makers.named(db, id), terms })
     .sorted_by(it => name_key(it.company.name))
@@ -28,6 +33,23 @@ export mutation add(
   partner_id: Text,
   terms: Terms,
 ) {
+  claim if (old db).is_whole() {
+    succeeds
+      == (old db.products.row(product_id) is some(it)
+        and db.makers.row(partner_id) is not none
+        and partner_id != it.maker_id
+        and not it.partners.has(partner_id)
+        and it.partners.size < 20
+        and are_in_time(terms, time.date(tx.now)))
+  }
+
+  claim if succeeds { is_saved(old db, db, product_id, partner_id, terms) }
+
+  // A new partner never brings a review back into the independent rating.
+  claim every review: Review {
+    if succeeds and is_tied(old db, review) { is_tied(db, review) }
+  }
+
   product = access.product(db, product_id)
   if product.partners.has(partner_id) {
     fail calls.invalid(
@@ -48,6 +70,11 @@ export mutation change(
   change: Edit<Terms>,
   reason: Reason?,
 ) -> Terms {
+  claim if succeeds { is_saved(old db, db, product_id, partner_id, result) }
+  claim if succeeds and old db.products.row(product_id)?.partners.get(partner_id) != result {
+    are_in_time(result, time.date(tx.now))
+  }
+
   previous = access.partner(db, product_id, partner_id)
   terms = change.over(previous)
   if terms == previous { return terms }
@@ -68,6 +95,10 @@ export mutation remove(
   seen: Seen<ShownPartner>,
   reason: Reason,
 ) {
+  claim if succeeds {
+    is_saved(old db, db, seen.value.product_id, seen.value.company.id, none)
+  }
+
   (product_id, partner_id) = (seen.value.product_id, seen.value.company.id)
   terms = access.partner(db, product_id, partner_id)
   seen.check_unchanged(ShownPartner { product_id, company: makers.named(db, partner_id), terms })
@@ -85,13 +116,31 @@ export query effect(
   partner_id: Text,
   terms: Terms?,
 ) -> Effect {
+  claim every after: State {
+    if succeeds and is_saved(db, after, product_id, partner_id, terms) {
+      result.is_between(db, after, product_id)
+    }
+  }
+
   effect_of(db, product_id, partner_id, terms)
 }
 
 pub fn effect_of(db: State, product_id: Str, partner_id: Str, terms: Terms?) -> Effect {
+  claim every after: State {
+    if succeeds and is_saved(db, after, product_id, partner_id, terms) {
+      result.is_between(db, after, product_id)
+    }
+  }
+
   product = access.product(db, product_id)
   changed = with_partner(db, product, partner_id, terms)
   (reaches, rows) = (Reaches.of(db), lookups.reviews_of(db, product_id))
+  prove every after: State, review: Review {
+    if is_saved(db, after, product_id, partner_id, terms) and review.product_id == product_id {
+      is_tied(after, review) == reaches.mark(review, changed)
+    }
+  }
+
   Effect {
     marked: rows.count(row => reaches.mark(row.1, changed) and not reaches.mark(row.1, product)),
     cleared: rows.count(row => reaches.mark(row.1, product) and not reaches.mark(row.1, changed)),
@@ -144,4 +193,47 @@ fn with_partner(db: State, product: Product, partner_id: Str, terms: Terms?) -> 
   }
 
   Product { ..product, partners }
+}
+
+// ## What should be shown, saved and foretold
+
+// The list has each of the product's partners once, with its role and dates.
+pub spec fn are_shown(list: [ShownPartner], product: Product) -> Bool {
+  is_permutation(list.map(it => it.company.id), product.partners.keys())
+    and every it in list { product.partners.get(it.company.id) == it.terms }
+}
+
+// That partner now has these terms, or has gone if there are none. Nothing else that decides a mark
+// has changed.
+spec fn is_saved(
+  before: State,
+  after: State,
+  product_id: Str,
+  partner_id: Str,
+  terms: Terms?,
+) -> Bool {
+  identical(after.ties, before.ties)
+    and identical(after.reviews, before.reviews)
+    and after.products.differs_only_at(before.products, product_id)
+    and before.products.row(product_id) is some(was)
+    and after.products.row(product_id) is some(now)
+    and now.maker_id == was.maker_id
+    and every id: Text {
+      now.partners.get(id) == if id == partner_id { terms } else { was.partners.get(id) }
+    }
+}
+
+spec fn Effect.is_between(self, before: State, after: State, product_id: Str) -> Bool {
+  reviews = counted(before, product_id, :all)
+  @marked == reviews.count(review => not is_tied(before, review) and is_tied(after, review))
+    and @cleared == reviews.count(review => is_tied(before, review) and not is_tied(after, review))
+}
+
+spec fn are_in_time(terms: Terms, today: Date) -> Bool {
+  (if terms.first is some(day) { is_in_time(day, today) })
+    and if terms.last is some(day) { is_in_time(day, today) }
+}
+
+spec fn is_in_time(day: Date, today: Date) -> Bool {
+  1970 <= day.year and (day.year, day.month, day.day) <= marks.anniversary(today, 1)
 }

@@ -24,6 +24,10 @@ export query page(db: State, id: Text) -> ProductPage by anyone {
     are_shown(result.reviews, db, db.reviews.entries().filter(row => row.1.product_id == id))
   }
 
+  claim if succeeds {
+    db.products.row(id) is some(saved) and partners.are_shown(result.partners, saved)
+  }
+
   // A visitor who adds up the reviews that are shown with no mark gets the independent rating.
   claim if succeeds {
     stars = shown.unmarked_stars(result.reviews)

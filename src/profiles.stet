@@ -26,16 +26,17 @@ export query page(db: State, now: Now, id: Text) -> Profile by anyone {
   if not db.names.has(id) { fail calls.not_found("There's no such member.") }
   (ties, reviews) = (shown.tie_list(db, lookups.ties_of(db, id)), shown.reviews_by(db, id))
   companies = Set.of(ties.map(tie => tie.maker.id))
-  Profile {
-    name: access.name_of(db, id),
-    tied_partners: reviews.flat_map(review => partners_among(db, review.product.id, companies)),
-    ties,
-    reviews,
-    today: time.date(now),
+  var tied_partners = List<ShownPartner>()
+  for review in reviews {
+    tied_partners += partners_among(db, review.product.id, companies)
   }
+
+  Profile { name: access.name_of(db, id), ties, reviews, tied_partners, today: time.date(now) }
 }
 
 fn partners_among(db: State, product_id: Text, companies: Set<Text>) -> List<ShownPartner> {
+  claim if db.is_whole() and db.products.row(product_id) is not none { succeeds }
+
   access.product(db, product_id).partners
     .filter((id, _) => companies.has(id))
     .map((id, terms) => ShownPartner { product_id, company: makers.named(db, id), terms })

@@ -128,6 +128,24 @@ pub proof fn no_favor_is_counted(db: State, product_id: Str, tie_id: Str, review
   }
 }
 
+// Nor one that was written within 365 days of a favor from a partner, and of that partner's dates.
+pub proof fn no_partners_favor_is_counted(db: State, product_id: Str, tie_id: Str, review: Review) {
+  claim if db.ties.row(tie_id) is some(tie)
+      and db.products.row(product_id)?.partners.get(tie.maker_id) is some(terms)
+      and review.author_id == tie.member_id
+      and marks.days_outside(terms, review.written_on) <= 365
+      and tie.period.first.day_number() - 365 <= review.written_on.day_number()
+      and marks.days_after(tie, review.written_on) <= 365 {
+    not counted(db, product_id, :independent).has(review)
+  }
+
+  if db.ties.row(tie_id) is some(tie)
+      and db.products.row(product_id) is some(product)
+      and product.partners.get(tie.maker_id) is some(terms) {
+    marks.no_partners_favor_is_missed(tie, review, product, terms)
+  }
+}
+
 // A member who has no tie to the maker or to a partner is never left out.
 pub proof fn no_stranger_is_left_out(db: State, review_id: Str) {
   claim if db.reviews.row(review_id) is some(review) and every (_, tie) in db.ties.entries() {

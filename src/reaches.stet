@@ -2,7 +2,7 @@
 // works these out once, so that it doesn't read a member's ties again for each of their reviews.
 import time { Date }
 import ../share/period { Span }
-import ./marks { is_within_a_year, should_be_marked, should_mark }
+import ./marks { is_within_a_year, should_be_marked, should_be_marked_through, counts_on }
 import ./state { Product, Review, State }
 
 // Spans that overlap are merged. Each is two years or more, so a list stays short.
@@ -23,10 +23,17 @@ pub fn Reaches.of(db: State) -> Reaches {
     reaches.add(tie.member_id, tie.maker_id, tie.period.reach())
   }
 
+  prove reaches.have_the_days_of(db)
+  prove every review: Review, product: Product, id: Text {
+    reaches.mark_through(review, product, id) == should_be_marked_through(db, review, product, id)
+  } by {
+    marked_by_a_row(reaches, db, review, product, id)
+  }
+
   prove every review: Review, product: Product {
     reaches.mark(review, product) == should_be_marked(db, review, product)
   } by {
-    marked_by_a_row(db, review, product)
+    marked_by_a_company(reaches, db, review, product)
   }
 
   reaches
@@ -40,6 +47,13 @@ pub fn Reaches.mark(self, review: Review, product: Product) -> Bool {
 
 // Whether a tie to this one company marks it.
 pub fn Reaches.mark_through(self, review: Review, product: Product, company_id: Str) -> Bool {
+  claim result
+    == ((@have(review.author_id, Text(company_id), review.written_on)
+        and counts_on(product, company_id, review.written_on))
+      or any day in review.edited_on {
+        @have(review.author_id, Text(company_id), day) and counts_on(product, company_id, day)
+      })
+
   spans = @by_member_and_maker.get((review.author_id, Text(company_id))) else return false
   companys = marks.company_reach(product, company_id) else return false
   (covers(spans, review.written_on) and companys.has(review.written_on))
@@ -47,9 +61,12 @@ pub fn Reaches.mark_through(self, review: Review, product: Product, company_id: 
 }
 
 pub spec fn Reaches.are_of(self, db: State) -> Bool {
-  every review: Review, product: Product {
+  (every review: Review, product: Product {
     @mark(review, product) == should_be_marked(db, review, product)
-  }
+  })
+    and every review: Review, product: Product, id: Text {
+      @mark_through(review, product, id) == should_be_marked_through(db, review, product, id)
+    }
 }
 
 fn Reaches.add(edit self, member_id: Text, maker_id: Text, reach: Span) {
@@ -90,7 +107,29 @@ fn merged(spans: [Span], added: Span) -> List<Span> {
   apart + [joined]
 }
 
-proof fn marked_by_a_row(db: State, review: Review, product: Product) {
-  claim should_be_marked(db, review, product)
-    == any (_, tie) in db.ties.entries() { should_mark(tie, review, product) }
+spec fn Reaches.have_the_days_of(self, db: State) -> Bool {
+  every member_id: Text, maker_id: Text, day: Date {
+    @have(member_id, maker_id, day) == any (_, tie) in db.ties.entries() {
+      tie.member_id == member_id and tie.maker_id == maker_id and is_within_a_year(tie, day)
+    }
+  }
+}
+
+proof fn marked_by_a_row(reaches: Reaches, db: State, review: Review, product: Product, id: Text) {
+  require reaches.have_the_days_of(db)
+  claim reaches.mark_through(review, product, id)
+    == should_be_marked_through(db, review, product, id)
+
+  prove should_be_marked_through(db, review, product, id) == any (_, tie) in db.ties.entries() {
+    tie.maker_id == id and marks.should_mark(tie, review, product)
+  }
+}
+
+// Only the maker and the partners can mark it.
+proof fn marked_by_a_company(reaches: Reaches, db: State, review: Review, product: Product) {
+  require every id: Text {
+    reaches.mark_through(review, product, id) == should_be_marked_through(db, review, product, id)
+  }
+
+  claim reaches.mark(review, product) == should_be_marked(db, review, product)
 }

@@ -57,6 +57,12 @@ pub fn tie_list(db: State, rows: [(Text, Tie)]) -> List<ShownTie> {
     is_permutation(result.map(it => it.id), rows.map(row => row.0))
   }
 
+  claim if succeeds {
+    every it in result {
+      any (id, saved) in rows { id == it.id and saved.maker_id == it.maker.id }
+    }
+  }
+
   rows.map(((id, saved)) => tie(db, id, saved)).sorted_by(it => it.period.first).reversed()
 }
 
@@ -113,9 +119,24 @@ fn review(db: State, id: Str, saved: Review, authors_ties: [(Text, Tie)]) -> Sho
 
 // The companies come in the order of the rows, and each one's most recent tie comes first.
 fn by_company(db: State, product: Product, rows: [(Text, Tie)]) -> List<MarkingTie> {
-  tie_list(db, rows)
+  claim if every (_, saved) in rows { db.makers.row(saved.maker_id) is not none } { succeeds }
+  claim if succeeds {
+    is_permutation(result.map(it => it.tie.id), rows.map(row => row.0))
+  }
+
+  claim if succeeds {
+    every it in result {
+      it.role == product.partners.get(it.tie.maker.id)?.role
+        and any (id, saved) in rows { id == it.tie.id and saved.maker_id == it.tie.maker.id }
+    }
+  }
+
+  grouped = tie_list(db, rows)
     .sorted_by(it => rows.find_where(row => row.1.maker_id == it.maker.id) else never)
-    .map(it => MarkingTie { tie: it, role: product.partners.get(it.maker.id)?.role })
+  prove is_permutation(grouped.map(it => it.id), rows.map(row => row.0))
+  named = grouped.map(it => MarkingTie { tie: it, role: product.partners.get(it.maker.id)?.role })
+  prove identical(named.map(it => it.tie.id), grouped.map(it => it.id))
+  named
 }
 
 // ## What should be shown of a review
@@ -133,6 +154,7 @@ spec fn ShownReview.shows(self, db: State, id: Str, saved: Review) -> Bool {
   @content.id == id
     and @content.opinion.stars == saved.stars
     and @author.id == saved.author_id
+    and @product.id == saved.product_id
     and product.maker_id == @maker.id
     and @is_marked == is_tied(db, saved)
     and @is_marked == not @marked_by.is_empty()

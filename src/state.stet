@@ -70,6 +70,19 @@ pub data ProductIndexes {
 
 pub ProductIndexes is store.Indexes<Text, Product> {
   fn add_keys(edit self, _id: Text, product: Product) {
+    claim every id: Text {
+      @maker.has(id) == (old @maker.has(id) or id == product.maker_id)
+    }
+
+    claim every key: (Text, Text) {
+      @maker_and_name.has(key)
+        == (old @maker_and_name.has(key) or key == (product.maker_id, name_key(product.name)))
+    }
+
+    claim every id: Text {
+      @partner.has(id) == (old @partner.has(id) or product.partners.has(id))
+    }
+
     @maker.add(product.maker_id)
     @maker_and_name.add_unique((product.maker_id, name_key(product.name)))
     for partner_id, _ in product.partners { @partner.add(partner_id) }
