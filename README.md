@@ -2,15 +2,17 @@
 
 A keyboard club's reviews of switches and keycaps. Members declare their gifts and jobs from makers, including those that are still going, and any review within a year of such a tie is marked, even if the tie is declared later. Visitors see each product's rating with and without the marked reviews, and which products drop most in the ranking.
 
+A product can also have partners: its vendors, factory and designers, each with optional dates. A tie to one marks reviews of just that product, within a year of those dates.
+
 A review that's deleted or taken down leaves only its days, which its author's next review of that product takes over, so posting it again doesn't clear a mark. Reviews that were removed before this rule came in (saved/0004) left nothing, and their authors start afresh.
 
-Only a moderator can remove a tie. A member who declared one by mistake can ask them to, in private, and each removal goes in a public log, as does each rename of a maker or a product. NOTES.md has all the rules.
+Only a moderator can remove a tie. A member who declared one by mistake can ask them to, in private, and each removal goes in a public log, as does each rename of a maker or a product, and each change to a product's partners. NOTES.md has all the rules.
 
 ## Starting it
 
     ADMIN_EMAIL=you@example.com ADMIN_PASSWORD=… stet run --watch
 
-Open http://127.0.0.1:8081, sign in, and list some makers and products under Catalog. It also starts with no settings, but then has no moderator. Anyone can join, with a code that's mailed to them, and `stet run` prints the mail. This needs Node 22.15 or later.
+Open http://127.0.0.1:8081, sign in, and list some makers and products under Catalog. Add a product's partners on its own screen. It also starts with no settings, but then has no moderator. Anyone can join, with a code that's mailed to them, and `stet run` prints the mail. This needs Node 22.15 or later.
 
 The admin is the first moderator, and names others under People. Moderators can invite and disable members. Admins can also demote or disable each other.
 
@@ -18,17 +20,19 @@ The admin is the first moderator, and names others under People. Moderators can 
 `stet prove` shows these for any input, and any saved rows that a release will start on.
 
 **Marks**
-- A review is marked exactly when its author has a tie to the product's maker within a calendar year of a day on which it was written or edited, whenever the tie was declared. A tie that's still going has no end to its reach.
+- A review is marked exactly when its author has a tie to the product's maker or to one of its partners, within a calendar year of a day on which it was written or edited, whenever the tie was declared. For a partner, that same day has to be within a year of its dates too. A tie that's still going has no end to its reach, and a partner's missing day leaves that side open.
 - No change by an ordinary member, in any number of steps, turns their marked review of a product into an independent one. That includes editing it, deleting it and writing again, and ending the tie, and any mutation that's added later.
-- A review that's written within 365 days of a tie never enters the independent rating. A member with no tie to the maker is never left out of it, and no tie marks an unedited review that's over 366 days away.
-- A product's screen and a member's are sent all of their reviews. Each is shown as marked just when the independent rating leaves it out, with just the ties that mark it, or the first five and a count of the rest. The unmarked ones on a product's screen add up to its independent rating.
+- A review that's written within 365 days of a tie to the maker never enters the independent rating. Nor does one within 365 days of both a tie to a partner and that partner's dates. A member with no tie to the maker or a partner is never left out of it, and no tie marks an unedited review that's over 366 days away.
+- A product's screen and a member's are sent all of their reviews. Each is shown as marked just when the independent rating leaves it out, with just the ties that mark it, or the first five and a count of the rest. Each of those comes with its own company, and that company's role. The unmarked ones on a product's screen add up to its independent rating.
 - The server tells the review form to warn just when a new review would be marked, counting the days of any earlier one. A tie's preview names just the products whose reviews that tie would mark, and declaring it changes no other mark.
+- The counts that a moderator is sent before adding, changing or removing a partner are just the reviews that this would newly mark and would clear, if nothing else changed meanwhile. Saving it changes no other partner or product, and adding one never clears a mark.
 
 **The figures that visitors are sent**
 - A product's overall rating is the average of all its reviews, and its independent rating is that of just the unmarked ones, to the nearest hundredth. That holds in the ranking, on its own screen and on its maker's.
 - The ranking has each product once, or each of the chosen kind, with the best first. A product's place is one more than the number that are rated higher.
 - The drops are just the products whose independent place is worse, with the longest fall first. If no review is marked, nothing falls or rises.
-- A maker's counts of products, reviews and marked reviews, and its two averages, cover all of its products and no others.
+- A maker's counts of products, reviews and marked reviews, and its two averages, cover all of the products that it makes and no others.
+- A product's screen is sent each of its partners once, with its role and dates. A company's is sent each product that it's a partner in once, with its role, both ratings, and the number of reviews that ties to it mark. The list of makers has the number of those products.
 
 **Changes.** No mutation, including one that's added later, can:
 - declare a tie or write a review in someone else's name, date a declaration any day but today, or declare a tie as still going before it has begun;
@@ -36,11 +40,12 @@ The admin is the first moderator, and names others under People. Moderators can 
 - change a tie, unless its member ends one that's still going, as of today, or remove one unless a moderator does it and logs it;
 - edit someone else's review, erase one of a review's days, or remove someone else's review unless a moderator does it and logs it;
 - let anyone but a moderator change the catalog, or rename a maker or a product or change a product's maker without logging it;
+- add, change or remove a listed product's partner unless a moderator does it and logs it, with a reason for a change or a removal;
 - set someone else's name, unless a moderator does it for an invitee who hasn't accepted, or remove it while they have an account;
 - give anyone another account's name, apart from an admin's own first name, which is how the settings add one;
 - let anyone but a tie's member write a request's reason, or anyone but a moderator write its answer, or keep an answer under a new reason;
-- change or remove a log entry, or add one that's untrue. An entry has the moderator, the day, and the member, maker, product, dates, stars or names of what that same change removed, moved or renamed. Makers and products go by their names at that moment;
-- give a member two reviews of a product, or leave a row that refers to a missing product, maker or tie.
+- change or remove a log entry, or add one that's untrue. An entry has the moderator, the day, and the member, maker, product, dates, stars or names of what that same change removed, moved or renamed. A partner's has the product, its maker, and the partner's role and dates before and after, which have to differ. Makers and products go by their names at that moment;
+- give a member two reviews of a product, or leave a row that refers to a missing product, maker, partner or tie.
 
 **Valid requests are accepted**
 - The ranking, and the screen of any listed product, maker or member, is never refused.
@@ -48,6 +53,7 @@ The admin is the first moderator, and names others under People. Moderators can 
 - A tie to a listed maker, with dates from 1970 to today, is saved with those dates, or as still going. That leaves out a member who has declared 50 that day, or has a tie to that maker from the same first day.
 - A member can end their tie that's still going, unless the server's clock has been set back to before its first day or a review's.
 - A moderator can remove any tie, and no other tie goes with it.
+- A moderator's new partner is saved just when it and the product are listed, it isn't the product's maker or already its partner, the product has fewer than 20, and its dates are from 1970 to a year from today. A change keeps to those dates too.
 
 **Privacy.** A request to remove a tie, and its answer, make no difference to any query's reply or refusal, for a visitor or for another member. Nor do a removed review's days, for anyone, apart from the warning on its author's own form. That covers the queries that are listed in src/privacy.stet, which today is all that read the tables and aren't just for moderators. Apart from the rules about changes, one function can open a request, and does so only for its owner or a moderator.
 
@@ -59,21 +65,23 @@ The admin is the first moderator, and names others under People. Moderators can 
 
 ## What's checked as it runs
 - That a visitor changes nothing. A change that broke this, or any of the proved rules under Changes, wouldn't be saved.
+- That a product has at most 20 partners and its maker isn't one, and that a partner's last day isn't before its first. Those are part of the saved types.
 - That no two makers have the same name, and no two of a maker's products.
 - A new release doesn't start on rows that refer to something missing, that have two reviews of a product by one member, counting a removed one's days, or that have such a pair of names. Rename one of the pair in the release that's running. Members who share a name don't stop it.
 
 ## What's only tested
 - Every screen's figures, lists and drawings, against answers that were worked out by hand.
 - The order of products that share a place or fall equally far, and a maker's count of members with ties. These and the proved figures are compared with a plain version, on generated clubs.
-- The lists of ties, the log as it's shown, and the names, words and dates that are shown with a review or a tie.
-- That the other things that members and moderators should be able to do work, such as editing a review or declaring a promised sample, and that they get a clear refusal otherwise. Generated histories are also played on the real server, against a plain record.
+- The lists of ties, the log as it's shown, and the names, words and dates that are shown with a review or a tie. So too the order of a mark's ties and of a product's partners, the company that a warning names, and which reviews are on a partner's row of a timeline.
+- That the other things that members and moderators should be able to do work, such as editing a review, declaring a promised sample, or changing or removing a partner, and that they get a clear refusal otherwise. Generated histories are also played on the real server, against a plain record.
+- That a partner's form shows its counts before it can be sent, and that the log has the reason that was typed.
 - That the form makes a member choose how long a job lasted. The server refuses a declaration that doesn't say.
 - Which names count as the same, and that an admin who is added by the settings is never refused.
 - That only moderators can see email addresses, and only admins give out roles.
-- That one member's reviews and ties don't multiply what a query has to read or send. Their own screen still compares each review with each tie, which took 0.1 s for 500 reviews and a year of 50 ties a day.
+- That one member's reviews and ties don't multiply what a query has to read or send. Their own screen still compares each review with each tie, which took 0.1 s for 500 reviews and a year of 50 ties a day, or 0.15 s if those are to a partner.
 - That no name or note turns a screen's words backward, and that the longest of each fits a desktop's window and a phone's. The tests of what fits need Chromium.
 - That no mutation's reply gives away a request, and no query that's missing from src/privacy.stet. src/access.tests finds each by itself.
-- That a data folder which an earlier release saved still opens, with the same marks and ratings (test/old_data.py, which needs Python).
+- That data folders which two earlier releases saved still open, with the same marks and ratings (test/old_data.py, which needs Python).
 - People acting at once, screens that are out of date, lost replies, crashes and restarts.
 
 Nothing can find a tie that nobody declares, or a member with two accounts.
@@ -82,7 +90,8 @@ Nothing can find a tie that nobody declares, or a member with two accounts.
 
 ## Reading the code
 - src/state.stet has the saved data, src/rules.stet how it may change, src/lasting_marks.stet what it means that a mark lasts, and src/access.stet who may see what.
-- src/marks.stet, src/ratings.stet and src/rankings.stet are the heart of it. Marks aren't saved, but worked out from the ties at each read, and src/reaches.stet does that for many reviews at once. With 500 products, 10,000 reviews and 1,000 ties, a ranking took 7 ms.
+- src/marks.stet, src/ratings.stet and src/rankings.stet are the heart of it. Marks aren't saved, but worked out from the ties at each read, and src/reaches.stet does that for many reviews at once. With 500 products, 10,000 reviews and 1,000 ties, a ranking took 13 ms, or 23 ms with 20 partners on every product.
+- src/partners.stet is how moderators change a product's partners, which are saved in its own row.
 - The claims are on the functions that they're about, and each file ends with the spec functions that say what's right. src/lookups.stet ties the indexes to the rows.
 - site/src/ is the page, and share/ is what both sides use.
 - src/club.tests has the club that most tests begin with, and src/showcase.tests a larger one for screenshots.
