@@ -21,10 +21,10 @@ pub fn marks(tie: Tie, review: Review, product: Product) -> Bool {
   claim result == should_mark(tie, review, product)
 
   if tie.member_id != review.author_id { return false }
-  companys = company_reach(product, tie.maker_id) else return false
-  ties = tie.period.reach()
-  (ties.has(review.written_on) and companys.has(review.written_on))
-    or review.edited_on.any(day => ties.has(day) and companys.has(day))
+  company_days = company_reach(product, tie.maker_id) else return false
+  tie_days = tie.period.reach()
+  (tie_days.has(review.written_on) and company_days.has(review.written_on))
+    or review.edited_on.any(day => tie_days.has(day) and company_days.has(day))
 }
 
 // The first to be declared of the ties that mark it.

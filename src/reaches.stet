@@ -55,9 +55,9 @@ pub fn Reaches.mark_through(self, review: Review, product: Product, company_id: 
       })
 
   spans = @by_member_and_maker.get((review.author_id, Text(company_id))) else return false
-  companys = marks.company_reach(product, company_id) else return false
-  (covers(spans, review.written_on) and companys.has(review.written_on))
-    or review.edited_on.any(day => covers(spans, day) and companys.has(day))
+  company_days = marks.company_reach(product, company_id) else return false
+  (covers(spans, review.written_on) and company_days.has(review.written_on))
+    or review.edited_on.any(day => covers(spans, day) and company_days.has(day))
 }
 
 pub spec fn Reaches.are_of(self, db: State) -> Bool {
