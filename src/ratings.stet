@@ -155,4 +155,13 @@ pub proof fn no_stranger_is_left_out(db: State, review_id: Str) {
   } {
     counted(db, review.product_id, :independent).has(review)
   }
+
+  review = db.reviews.row(review_id) else return
+  prove counted(db, review.product_id, :all).has(review)
+  prove if is_tied(db, review) {
+    any (_, tie) in db.ties.entries() {
+      db.products.row(review.product_id) is some(product)
+        and marks.should_mark(tie, review, product)
+    }
+  }
 }
