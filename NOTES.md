@@ -1,17 +1,16 @@
 # Notes
 
 ## Open questions
-The ticket is silent on these, so each has an answer for now.
-
-- **In what order does a mark list its five ties?** By company, in the order that the first of each was declared, and within a company the most recent first. The ticket's case 4 puts Acme's older tie before Bolt's, and marks have always put the most recent first, so this keeps both. The alternative is the order of declaring throughout, which would reorder today's marks.
-- **Which reviews go on a partner's row of a timeline?** All of the member's reviews of the products that it's a partner in, whatever its dates, as on a maker's row. Each is drawn as marked if any company's tie marks it. The alternative is to draw only what that company's ties mark.
+- **May a member give a last day that would clear a mark?** For now, no. Say that Bo reviewed Blue in March 2027, and then ends his job with a day in 2025. The ticket would save that day, but his review would become independent, and nothing that a member does may clear a mark. That rule wins, so just those days are refused. If the day is true, he can declare the tie again with its real dates, and ask a moderator to remove the first. The alternative is to save the day, which lets a member clear their own marks, unlogged.
+- **Does a removed review count for that?** For now, yes, or he could delete it, end the job and post it again. So the refusal is one more trace of a removed review. Only its author sees it, and it names no review or product.
 
 ## Rules that always hold
 Who may do what:
 - A visitor can read every product, rating, review and tie, and the moderators' log. They can change nothing.
 - A member can also review products and declare ties, but only in their own name.
 - Only a moderator can list, change or remove makers and products, or add, change or remove a product's partners.
-- Only a moderator can remove a tie. Its member alone can end one that's still going, once, and today becomes its last day. Nobody can change a tie in any other way.
+- Only a moderator can remove a tie. Its member alone can end one that's still going, once, and nothing but its last day changes. Nobody can change a tie in any other way.
+- The last day that's saved is the one that the member gave, and is never before the first day or after the day of ending.
 - Only its author can edit a review. Its author can delete it at any time, unlogged, and a moderator can take it down.
 - Only the member and the moderators can read a request to remove a tie. Only the member writes its reason, and only a moderator writes its answer. Asking again clears the old answer.
 - Nobody can join or be invited under another account's name, compared as the catalog's names are. An admin who is added by the settings is never refused, and namesakes that are already saved stay.
@@ -27,7 +26,7 @@ Marks and ratings:
 - Nothing that an ordinary member does, in any number of steps, turns their marked review of a product into an independent one.
 - A member has at most one review of each product.
 - Their new review of a product keeps every day on which their earlier ones were written or edited, whether those were deleted or taken down. It's dated and marked as an edit would be.
-- A removed review's stars and words go. Until its author writes again, no screen or figure shows a trace of it, apart from a takedown's entry in the log and the warning on their own form.
+- A removed review's stars and words go. Until its author writes again, no screen or figure shows a trace of it, apart from a takedown's entry in the log, the warning on their own form, and a refusal when they end a tie.
 - Nobody can choose or erase the days on which a review of a listed product was written and edited, or the day on which a tie was declared.
 
 The record:
@@ -44,6 +43,8 @@ The record:
 - The days of reviews and declarations are those of UTC.
 - A tie is for one day, until a date, or still going. The form suggests one day, but for paid work and sponsorship the member has to choose.
 - A tie reaches from a year before its first day to a year after its last. One that's still going begins today or earlier, reaches on with no end, and is shown everywhere as still going.
+- The form for ending a tie asks for its last day, and suggests today, by the server's clock. If the day is missing or refused, the form says why, and the tie is still going.
+- A last day is refused if one of the member's marked reviews would then be marked by no tie, counting a removed review's days. It's accepted if another tie marks that review, or if this one still reaches another of its days.
 - Ending a tie isn't logged. A tie that was declared with its dates can't be ended, even if its last day is still to come. Nor can one be while the server's clock is so far behind that its reach would stop short of the member's reviews of a product that the company makes or is a partner in.
 - A job that was saved as one day keeps its dates, and nothing prompts its member. To correct it, they declare it again as still going, and may ask for the old tie to be removed.
 - A tie's dates can be from 1970 up to a year from today, so a promised sample can be declared.
@@ -51,13 +52,16 @@ The record:
 - Before a moderator adds, changes or removes a partner, they're told how many reviews would become marked, and how many independent. That leaves out a review that another company's tie marks anyway, and a removed review's days.
 - Adding a partner asks for no reason. Saving one as it was needs none, and logs nothing.
 - A mark names the first five of its ties to be declared, across all companies, each with its company and that company's role. It counts the rest, which are on the member's screen.
+- A mark lists its ties by company, in the order that the first of each was declared, and within a company the most recent first.
+- A partner's row on a timeline has all of the member's reviews of the products that it's a partner in, whatever its dates. Each is drawn as marked if any company's tie marks it.
 - The review form's warning names one company: that of the first tie to be declared that would mark today, or else an earlier review's day.
 - A product's screen lists its partners in alphabetical order.
 - A maker's counts and averages cover just the products that it makes, whichever company's tie marked a review. Those that it's a partner in are counted and listed apart, each with the reviews that ties to this company mark, even if another's do too.
+- The screen of a company that's a partner but makes nothing begins with the products that it's a partner in. Of a maker's figures, it has only the count of members with ties, and it has no table of its own products.
 - The ranking's chart shows how many reviews each rating rests on.
 - The same tie can't be declared twice, and a member can declare 50 in a day.
 - A rating is the plain average of 1 to 5 stars, rounded to two decimals, with a half going up. Products whose ratings read the same share a place, as in 1, 2, 2, 4.
-- Products that share a place are listed by name, and equal falls in the ranking's order.
+- Products that share a place are listed by name, and equal falls in the ranking's order. But in the chart's independent column, those that share a place keep their order from the other column.
 - A product whose reviews are all marked has no independent rating or place. It's named as dropping out, apart from those that drop most, and those below it move up.
 - A product with no marked review can be a drop, if another rises past it.
 - Switches and keycaps are ranked together, and each kind can be ranked by itself.
