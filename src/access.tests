@@ -105,6 +105,7 @@ fn set_up_users(name: Str) -> Customer {
   _ = admin.send(Server.partners.change(unreviewed, shop_id, Edit.of(was, now), "A slip."))
   _ = declared(user, maker_id, "2027-01-01", note: "A sample for {name}")
   _ = hired(user, maker_id, "2023-05-01")
+  user.send(Server.ties.end(hired(user, maker_id, "2024-05-01"), day("2027-02-01")))
   mistake = declared(user, maker_id, "2026-01-01")
   user.send(Server.requests.ask(mistake, "A slip by {name}"))
   Customer {

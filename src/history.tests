@@ -208,7 +208,7 @@ fn World.play_step(edit self, step: Step) {
     :hire(who, firm, years, days) => @declare(who, firm, @today + 100 * years + days, :still_going)
     :end_tie(who, pick) => {
       edit tie = @ties[picked(@ties.size, pick) else return]
-      ending = @clients[Int(who)].new_call(Server.ties.end(tie.id))
+      ending = @clients[Int(who)].new_call(Server.ties.end(tie.id, date(@today)))
       if works(ending, tie.who == who and tie.last is none) { tie.last = @today }
     }
     :remove_tie(who, pick) => {

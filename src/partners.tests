@@ -322,10 +322,10 @@ test "a clock that's set back doesn't let a member end a tie to a partner and cl
     }
 
     skip_to("2028-12-31")
-    expect signed_in("Ann").send(Server.ties.end(job)) fails e
+    expect signed_in("Ann").send(Server.ties.end(job, day("2028-12-31"))) fails e
       and e.message == "The server's date is behind, so that tie can't be ended yet."
     skip_to("2029-01-01")
-    signed_in("Ann").send(Server.ties.end(job))
+    signed_in("Ann").send(Server.ties.end(job, day("2029-01-01")))
   })
 }
 

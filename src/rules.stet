@@ -292,17 +292,18 @@ fn ties_stay(before: State, after: State, actor: Actor) -> Bool {
   after.ties.all_changes(before.ties, (id, old_tie, new_tie) => {
     previous = old_tie else return true
     if new_tie is some(tie) {
-      return previous.member_id == actor.id and is_ended_on(actor.today, previous, tie)
+      return previous.member_id == actor.id and is_ended_by(actor.today, previous, tie)
     }
 
     actor.is_moderator and is_logged(before, after, id, action => action is :removed_tie(_))
   })
 }
 
-// A tie that was still going gets today as its last day, and nothing else about it changes.
-fn is_ended_on(today: Date, previous: Tie, ended: Tie) -> Bool {
+// A tie that was still going gets a last day, today or earlier, and nothing else about it changes.
+fn is_ended_by(today: Date, previous: Tie, ended: Tie) -> Bool {
   previous.period.last is none
-    and ended.period.last == today
+    and ended.period.last is some(last)
+    and last <= today
     and ended.period.first == previous.period.first
     and ended == Tie { ..previous, period: ended.period }
 }

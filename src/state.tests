@@ -272,17 +272,21 @@ fn job_until(last: Str?, first: Str = "2023-05-01") -> Tie {
   Tie { ..tie_of("ann", "2026-01-01"), period: Period { first: day(first), last: last.map(day) } }
 }
 
-test "only its member can end a tie, only today, and only if it's still going" {
+test "only its member can end a tie, only with today or an earlier day, and only if it's still going" {
   user = each("ann", "bo", "mod")
-  expect is_allowed(user, db => db.ties.put("job", job_until(today))) == (user == "ann")
+  for last in [today, "2027-02-28", "2023-05-01"] {
+    expect is_allowed(user, db => db.ties.put("job", job_until(last))) == (user == "ann")
+  }
+
   for changed in [
-    job_until("2027-02-28"),
     job_until("2027-03-02"),
     job_until(today, first: "2024-05-01"),
     job_until(none, first: "2024-05-01"),
     Tie { ..job_until(today), maker_id: "acme" },
     Tie { ..job_until(today), note: "Unpaid." },
     Tie { ..job_until(today), member_id: "bo" },
+    Tie { ..job_until(today), kind: :other },
+    Tie { ..job_until(today), declared_on: day(today) },
   ] {
     expect broken_rule(user, db => db.ties.put("job", changed)) == ties_stay_rule
   }

@@ -2,12 +2,13 @@
 // otherwise change or remove it.
 import calls
 import time { Date }
-import server/backend { Tx, User }
+import server/backend { Now, Tx, User }
 import ../share/period { Period }
 import ../share/vocabulary { TieKind }
 import ./access
 import ./lookups
 import ./marks { is_tied, should_mark }
+import ./reaches { Reaches }
 import ./shown { ShownTie }
 import ./state { Note, Review, State, Tie }
 
@@ -108,48 +109,86 @@ fn checked_period(first: Date, length: Length, today: Date) -> Period {
   Period { first, last }
 }
 
-// Makes today the last day of a tie that's still going.
-export mutation end(user: User, edit db: State, edit tx: Tx, id: Text) {
-  spec today = time.date((old tx).now)
+// The server's today, since a device's own clock and zone may give another.
+export query suggested_last_day(_: User, now: Now) -> Date { time.date(now) }
+
+// Gives a last day to a tie that's still going.
+export mutation end(user: User, edit db: State, edit tx: Tx, id: Text, last_day: Date) {
+  spec ending_day = time.date((old tx).now)
   claim if old db.ties.row(id) is some(tie)
       and tie.member_id == user.id
       and tie.period.last is none
-      and tie.period.first <= today
-      and (every (_, it) in db.reviews.entries() { are_all_by(today, it.written_on, it.edited_on) })
+      and tie.period.first <= ending_day
+      and last_day == ending_day
+      and (every (_, it) in db.reviews.entries() {
+        are_all_by(ending_day, it.written_on, it.edited_on)
+      })
       and every (_, it) in db.kept_days.entries() {
-        are_all_by(today, it.written_on, it.edited_on)
+        are_all_by(ending_day, it.written_on, it.edited_on)
       } {
     succeeds
   }
 
   claim if succeeds {
-    db.ties.differs_only_at(old db.ties, id) and db.ties.row(id)?.period.last == today
+    db.ties.differs_only_at(old db.ties, id) and db.ties.row(id)?.period.last == last_day
   }
 
-  var ended = access.own_tie(db, user, id)
-  if ended.period.last is not none { fail calls.invalid("That tie already has a last day.") }
+  tie = access.own_tie(db, user, id)
+  if tie.period.last is not none { fail calls.invalid("That tie already has a last day.") }
 
-  // These only happen if the server's clock has been set back. The second would clear a mark.
-  (first, last) = (ended.period.first, time.date(tx.now))
-  if last < first or has_written_after(db, ended, Period { first, last }.reach().last) {
+  // These only happen if the server's clock has been set back.
+  (first, today) = (tie.period.first, time.date(tx.now))
+  written = written_by(db, user.id)
+  if today < first or is_any_after(db, written, tie, Period { first, last: today }.reach().last) {
     fail calls.invalid("The server's date is behind, so that tie can't be ended yet.")
   }
 
-  ended.period = Period { first, last }
-  db.ties.put(id, ended)
+  if last_day > today {
+    fail calls.invalid("A tie can't end after today, in UTC.", field: "last_day")
+  }
+
+  if last_day < first {
+    fail calls.invalid("A tie can't end before it begins.", field: "last_day")
+  }
+
+  db.ties.put(id, Tie { ..tie, period: Period { first, last: last_day } })
+  if has_lost_a_mark(db, written, tie) { fail calls.invalid(clears_a_mark, field: "last_day") }
 }
 
-// Whether the tie's member has written about one of its company's products after that day.
-fn has_written_after(db: State, tie: Tie, day: Date) -> Bool {
-  lookups.reviews_by(db, tie.member_id).any(((_, review)) => {
+// This names no review, since it may be one that has been removed.
+const clears_a_mark = "That day would clear the mark on something that you've written, which only a moderator can do. If it's the real day, declare the tie again with its dates, and ask for this one to be removed."
+
+// The member's reviews, and a stand-in for each that was removed, since writing it again would
+// bring back its days.
+fn written_by(db: State, member_id: Str) -> List<Review> {
+  removed = db.kept_days.all().to_list().filter(row => row.0.1 == member_id)
+  lookups.reviews_by(db, member_id).map(row => row.1)
+    + removed.map((((product_id, author_id), kept)) => Review {
+      product_id,
+      author_id,
+      stars: 5,
+      text: "Gone.",
+      written_on: kept.written_on,
+      edited_on: kept.edited_on,
+    })
+}
+
+// Whether that tie, as it was, marked one of these that no tie marks now.
+fn has_lost_a_mark(db: State, written: [Review], earlier: Tie) -> Bool {
+  reaches = Reaches.of(db)
+  written.any(review => {
+    db.products.get(review.product_id) is some(product)
+      and marks.marks(earlier, review, product)
+      and not reaches.mark(review, product)
+  })
+}
+
+// Whether one of these is about a product of the tie's company, and was written after that day.
+fn is_any_after(db: State, written: [Review], tie: Tie, day: Date) -> Bool {
+  written.any(review => {
     has_part_in(db, review.product_id, tie.maker_id)
       and (review.written_on > day or review.edited_on.any(edited => edited > day))
   })
-    or db.kept_days.all().to_list().any((((product_id, author_id), kept)) => {
-      author_id == tie.member_id
-        and has_part_in(db, product_id, tie.maker_id)
-        and (kept.written_on > day or kept.edited_on.any(edited => edited > day))
-    })
 }
 
 fn has_part_in(db: State, product_id: Str, company_id: Str) -> Bool {

@@ -113,7 +113,7 @@ test "its member alone ends a tie, once, and it then reaches for another year" {
     (green, gray) = (listed(it.admin, it.acme, "Green"), listed(it.admin, it.acme, "Gray"))
     job = hired(it.bo, it.acme, "2023-05-01")
     skip_to("2030-06-10")
-    (bo, ending) = (signed_in("Bo"), Server.ties.end(job))
+    (bo, ending) = (signed_in("Bo"), Server.ties.end(job, day("2030-06-10")))
     for other in [signed_in("Ann"), signed_in("admin")] {
       expect other.send(ending) fails e and e.message == "That isn't your tie."
     }
@@ -126,7 +126,7 @@ test "its member alone ends a tie, once, and it then reaches for another year" {
     expect anonymous().send(Server.moderation.log()).is_empty()
 
     for id in [job, declared(bo, it.bolt, "2030-01-01", until: "2030-12-31")] {
-      expect bo.send(Server.ties.end(id)) fails e
+      expect bo.send(Server.ties.end(id, day("2030-06-10"))) fails e
         and e.message == "That tie already has a last day."
     }
 
@@ -147,12 +147,12 @@ test "a clock that has been set back doesn't let a member end a tie to clear a m
     if each(false, true) { ann.send(Server.reviews.delete(Seen.of(review))) }
     for date in ["2023-04-30", "2026-02-28"] {
       skip_to(date)
-      expect signed_in("ann").send(Server.ties.end(job)) fails e
+      expect signed_in("ann").send(Server.ties.end(job, day(date))) fails e
         and e.message.contains("date is behind")
     }
 
     skip_to("2026-03-01")
-    signed_in("ann").send(Server.ties.end(job))
+    signed_in("ann").send(Server.ties.end(job, day("2026-03-01")))
   })
 }
 
@@ -167,7 +167,7 @@ test "only its member is offered to end a tie, even if they're a moderator" with
     tab = member.open_tab("/ties")
     tab.click("End your tie to Acme")
     tab.set_network(:lost_reply(1), only: "/_calls/ties/end")
-    tab.click("End it today")
+    tab.click("End the tie")
     wait(45s)
     expect table_rows(tab)[3].contains("May 1, 2023 to Mar 1, 2027 | May 1, 2022 to Mar 1, 2028")
     expect not tab.is_visible("End your tie to Acme") and not tab.screen().contains("already")

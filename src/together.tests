@@ -64,7 +64,7 @@ test "a tie that's ended twice while it's being removed is logged with the dates
     it = club()
     job = hired(it.bo, it.acme, "2023-05-01")
     simulate(only: [], () => {
-      ending = it.bo.new_call(Server.ties.end(job))
+      ending = it.bo.new_call(Server.ties.end(job, day("2027-03-01")))
       worked =
         race([ending, ending, it.admin.new_call(Server.moderation.remove_tie(job, "A slip."))])
       expect worked[2] and not (worked[0] and worked[1])

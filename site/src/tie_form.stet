@@ -147,19 +147,44 @@ view Preview(maker: Named, period: Period) {
   </div>
 }
 
+// If the tie is ended in another tab, the button goes, but an open form stays to say why it's
+// refused.
 pub view EndButton(tie: ShownTie) {
+  var is_open = false
   live title = "End your tie to {tie.maker.name}"
 
-  <button
-    class="small"
-    aria-label={@title}
-    on.click={
-      detail = "{tie.kind.label}, {period_text(tie.period)}. Today becomes its last day, and it marks what you write for another year. This can't be undone."
-      if await dialog.confirm("{@title}?", detail: detail, accept: "End it today") {
-        await Server.ties.end(tie.id)
-      }
+  if tie.period.last is none {
+    <button class="small" aria-label={@title} on.click={@is_open = true}>"End"</button>
+  }
+  if @is_open {
+    <EndDialog tie={tie} title={@title} on.close={@is_open = false}/>
+  }
+}
+
+view EndDialog(tie: ShownTie, title: Str, on.close) {
+  live suggested = Server.ties.suggested_last_day()
+
+  <dialog.Dialog aria-label={title} class="asking" on.close={on.close()}>
+    if @suggested is some(today) {
+      // allow(unchecked-edit): it only suggests today, and a tie can only be ended once.
+      <form
+        on.submit={
+          await Server.ties.end(tie.id, form)
+          on.close()
+        }
+      >
+        <h2>{title}</h2>
+        <p class="muted">
+          "{tie.kind.label}, {period_text(tie.period)}. It marks what you write until a year after its last day. This can't be undone."
+        </p>
+        <Field label="Last day" name="last_day" type="date" value={today} required autofocus/>
+        <footer>
+          <button type="button" on.click={on.close()}>"Cancel"</button>
+          <button class="primary">"End the tie"</button>
+        </footer>
+      </form>
+    } else {
+      <p class="muted">{@suggested.failure?.message else "Loading…"}</p>
     }
-  >
-    "End"
-  </button>
+  </dialog.Dialog>
 }

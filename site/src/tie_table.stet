@@ -67,7 +67,7 @@ pub view TieTable(ties: List<ShownTie>, without: Str = "") {
         "reach" => <span class="muted">{reach_text(row.tie.period)}</span>
         "actions" => <div class="buttons">
           is_mine = row.tie.member.id == @my_id
-          if is_mine and row.tie.period.last is none { <EndButton tie={row.tie}/> }
+          if is_mine { <EndButton tie={row.tie}/> }
           if @is_moderator {
             <RemoveTieButton tie={row.tie}/>
           } else if is_mine {
