@@ -34,7 +34,7 @@ type Step =
   | take_down(Who, Pick)
   | declare(Who, Firm, years: Offset, days: Offset)
   | hire(Who, Firm, years: Offset, days: Offset)
-  | end_tie(Who, Pick)
+  | end_tie(Who, Pick, last: Distance)
   | remove_tie(Who, Pick)
   | change_maker(Who, Part, Firm)
   | set_partner(Who, Part, first: Distance?, last: Distance?)
@@ -106,9 +106,40 @@ test "the server agrees with a plain record, once there's a partner" (
   })
 }
 
+// Nor do many get to a last day that decides one. Here Ann has two jobs to end, which began just
+// over a year ago, and she tries that after every step.
+test "the server agrees with a plain record about which last days it takes" (
+  firms: [Firm; 2],
+  is_deleted: Bool,
+  rounds: [(Step, Pick, Offset); 5],
+) with scenarios {
+  set_time_limit(2m)
+  play(() => {
+    var world = new_world()
+    world.play_step(:set_partner(:admin, :red, none, none))
+    for i, firm in firms {
+      world.declare(:ann, firm, world.today - 102 - i, :still_going)
+    }
+
+    if is_deleted { world.play_step(:delete(:ann, 0)) }
+    for (step, pick, days) in rounds {
+      world.play_step(step)
+      world.play_step(:end_tie(:ann, pick, Distance { years: -1, days }))
+      world.expect_agreement()
+    }
+  })
+}
+
 // All that can happen to Ann's review of Red while no moderator removes a tie or changes the
 // catalog.
-type Dodge = write(Stars) | change(Stars) | delete | take_down | end_tie | next_year | crash
+type Dodge =
+  | write(Stars)
+  | change(Stars)
+  | delete
+  | take_down
+  | end_tie(Distance)
+  | next_year
+  | crash
 
 // This doesn't ask the plain record what's marked.
 test "nothing that a member does clears their mark" (is_hired: Bool, firm: Firm, dodges: [Dodge; 8])
@@ -120,7 +151,7 @@ test "nothing that a member does clears their mark" (is_hired: Bool, firm: Firm,
       world.play_step(:set_partner(:admin, :red, none, Distance { years: 0, days: 0 }))
     }
 
-    world.play_step(if is_hired { :hire(:ann, firm, 0, 0) } else { :declare(:ann, firm, 0, 0) })
+    world.play_step(if is_hired { :hire(:ann, firm, -1, -1) } else { :declare(:ann, firm, 0, 0) })
     for dodge in dodges[..] + [Dodge.write(5)] {
       pick = Pick.of(world.reviews.find_where(it => it.who is :ann) else 0) else never
       world.play_step(match dodge {
@@ -128,7 +159,7 @@ test "nothing that a member does clears their mark" (is_hired: Bool, firm: Firm,
         :change(stars) => :change(:ann, pick, stars)
         :delete => :delete(:ann, pick)
         :take_down => :take_down(:admin, pick)
-        :end_tie => :end_tie(:ann, 0)
+        :end_tie(last) => :end_tie(:ann, 0, last)
         :next_year => :next_year
         :crash => :crash
       })
@@ -206,11 +237,7 @@ fn World.play_step(edit self, step: Step) {
     }
     :declare(who, firm, years, days) => @declare(who, firm, @today + 100 * years + days, :one_day)
     :hire(who, firm, years, days) => @declare(who, firm, @today + 100 * years + days, :still_going)
-    :end_tie(who, pick) => {
-      edit tie = @ties[picked(@ties.size, pick) else return]
-      ending = @clients[Int(who)].new_call(Server.ties.end(tie.id, date(@today)))
-      if works(ending, tie.who == who and tie.last is none) { tie.last = @today }
-    }
+    :end_tie(who, pick, last) => @end_tie(who, picked(@ties.size, pick) else return, @day_at(last))
     :remove_tie(who, pick) => {
       at = picked(@ties.size, pick) else return
       removing = Server.moderation.remove_tie(@ties[at].id, "A slip.")
@@ -272,6 +299,23 @@ fn World.declare(edit self, who: Who, firm: Firm, first: Int, length: Length) {
   } else {
     @ties.push(PlainTie { id: client.send(declaring), who, firm, first, last })
   }
+}
+
+// Any day from the first to today will do, unless a mark would go, even a removed review's.
+fn World.end_tie(edit self, who: Who, at: Int, last: Int) {
+  (tie, were_marked) = (copy @ties[at], @marked_writers())
+  @ties[at].last = last
+  is_allowed = tie.who == who
+    and tie.last is none
+    and tie.first <= last <= @today
+    and @marked_writers() == were_marked
+  if not works(@clients[Int(who)].new_call(Server.ties.end(tie.id, date(last))), is_allowed) {
+    @ties[at] = tie
+  }
+}
+
+fn World.marked_writers(self) -> Set<(Who, Part)> {
+  Set.of(@writings.filter(it => @marks_day(it.0, it.1, it.2)).map(it => (it.0, it.1)))
 }
 
 fn World.day_at(self, distance: Distance) -> Int { @today + 100 * distance.years + distance.days }

@@ -74,6 +74,29 @@ test "a tie that's ended twice while it's being removed is logged with the dates
   })
 }
 
+test "of two last days that are sent at once, the one that's accepted is saved" {
+  play(() => {
+    it = club()
+    (job, days) = (hired(it.bo, it.bolt, "2025-01-01"), [day("2027-02-01"), day("2027-02-15")])
+    simulate(only: [], () => {
+      worked = race(days.map(last => it.bo.new_call(Server.ties.end(job, last))))
+      saved = anonymous().send(Server.ties.register()).first_where(tie => tie.id == job)
+      expect worked[0] != worked[1] and saved?.period.last == days[if worked[0] { 0 } else { 1 }]
+    })
+  })
+}
+
+test "two jobs that each keep a review marked can't both be ended long ago, even at once" {
+  play(() => {
+    it = club()
+    jobs = [hired(it.bo, it.bolt, "2024-01-01"), hired(it.bo, it.bolt, "2025-01-01")]
+    simulate(only: [], () => {
+      worked = race(jobs.map(job => it.bo.new_call(Server.ties.end(job, day("2025-06-30")))))
+      expect worked[0] != worked[1] and marked(it.blue) == ["Cy", "Bo"]
+    })
+  })
+}
+
 test "a product or a maker is either removed or used, and never both" {
   play(() => {
     it = club()

@@ -104,6 +104,17 @@ def check_0006():
     expect([review["is_marked"] for review in visitor("products/page", id=red)["reviews"]], [True] * 3)
     expect(visitor("moderation/log")[0]["action"]["changed_partner"]["partner"], "Dock")
 
+    # The other Ann's job can be given any last day that still reaches her review of Red.
+    job, ann = visitor("ties/register")[3], signed_in("ann2")
+    try:
+        ann("ties/end", id=job["id"], last_day="2026-01-08")
+        assert False, "that cleared a mark"
+    except urllib.error.HTTPError as refusal:
+        expect(json.load(refusal)["field"], "last_day")
+
+    ann("ties/end", id=job["id"], last_day="2026-01-09")
+    expect(visitor("ties/register")[3], {**job, "period": {**job["period"], "last": "2026-01-09"}})
+
 
 for fixture, check in [("saved-0002", check_0002), ("saved-0006", check_0006)]:
     shutil.rmtree("data", ignore_errors=True)
