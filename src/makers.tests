@@ -2,9 +2,11 @@ import test_tabs { css, open_tab }
 import server/scenarios
 import ./club { club, table_rows }
 import ./main { day, play }
-import ./partners { club_with_vendor }
+import ./partners { as_vendor, club_with_vendor }
+import ./reviews { reviewed }
 import ./state { Terms }
-import ./ties { declared }
+import ./ties { declared, hired }
+import ./catalog
 
 with scenarios, test_tabs
 
@@ -47,7 +49,7 @@ test "a review that a vendor's tie marks is in its maker's figures, and not in t
     ]
 
     tab.visit("/makers/{dock}")
-    expect tab.texts(css(".stats dd")) == ["1", "0 of 0", "–", "–"]
+    expect tab.texts(css(".stats dd")) == ["1"]
     expect table_rows(tab, within: "table[aria-label='Partner in']")
       == ["Blue | Bolt | Vendor | 1 of 3 | 3.67 #4 | 4.00 #1"]
   })
@@ -69,5 +71,51 @@ test "a partner's screen counts each review that its ties mark once, even if the
       "Caps | Acme | Designer | 0 of 2 | 4.00 #3 | 3.00 #2",
     ]
     expect tab.texts(css("table[aria-label=Products] a")) == ["Silent", "Blue", "Unseen"]
+    expect tab.texts(css("main h2")) == ["Products", "Partner in", "Members' ties"]
+    expect tab.count(css(".stats dd")) == 4 and tab.screen().contains("The figures above")
+  })
+}
+
+test "a company that's only a partner begins with those products, which a phone shows at once" {
+  play(() => {
+    it = club()
+    _ = hired(it.bo, it.bolt, "2025-01-01")
+    dock = it.admin.send(Server.catalog.add_maker("Dock"))
+    it.admin.send(Server.partners.add(it.caps, dock, as_vendor))
+    it.cy.send(Server.ties.end(hired(it.cy, dock, "2024-01-01"), day("2027-01-31")))
+    _ = reviewed(it.cy, it.caps, 4)
+
+    // A member's screen also has a button above them.
+    tab = if each(true, false) {
+      it.cy.open_tab("/makers/{dock}")
+    } else {
+      open_tab("/makers/{dock}")
+    }
+
+    expect tab.texts(css("main :is(h2, dt, dd)"))
+      == ["Partner in", "Members' ties", "Members with ties", "1"]
+    expect tab.count(css("table")) == 2 and not tab.screen().contains("The figures above")
+    expect table_rows(tab, within: "table[aria-label='Partner in']")
+      == ["Caps | Acme | Vendor | 1 of 3 | 4.00 #3 | 3.00 #3"]
+
+    // On a phone, the links to other screens lie over the foot of the window.
+    tab.resize(390, 800)
+    row = tab.bounding_box(css("table[aria-label='Partner in'] tbody tr"))
+    expect row.y + row.height <= tab.bounding_box(css(".shell > header nav")).y <= 800.0
+  })
+}
+
+test "a company that's no partner has all of a maker's figures, even if it makes nothing" {
+  play(() => {
+    (it, _) = club_with_vendor()
+    cog = it.admin.send(Server.catalog.add_maker("Cog"))
+    (id, figures) = if each(true, false) {
+      (it.acme, "2 | 2 of 5 | 5.00 | 3.67")
+    } else {
+      (cog, "0 | 0 of 0 | – | –")
+    }
+
+    tab = open_tab("/makers/{id}")
+    expect tab.texts(css("main :is(h2, dd)")).join(" | ") == "{figures} | Products | Members' ties"
   })
 }

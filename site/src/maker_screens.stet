@@ -48,6 +48,7 @@ view MakersScreen() at "/makers" in PageLayout {
 view MakerScreen(id: Text) at "/makers/{id}" in PageLayout {
   live page = await Server.makers.page(id)
   live me = await Server.account.me()
+  live is_only_a_partner = @page.standings.is_empty() and not @page.partnerships.is_empty()
 
   <title>{@page.summary.name}</title>
   <header>
@@ -59,27 +60,38 @@ view MakerScreen(id: Text) at "/makers/{id}" in PageLayout {
     </hgroup>
     if @me is not none { <DeclareButton maker_id={id}/> }
   </header>
-  <Figures maker={@page.summary}/>
-  <section>
-    <h2>"Products"</h2><StandingsTable standings={@page.standings} of_one_maker={true}/>
-  </section>
+  if not @is_only_a_partner {
+    <Figures maker={@page.summary}/>
+    <section>
+      <h2>"Products"</h2><StandingsTable standings={@page.standings} of_one_maker={true}/>
+    </section>
+  }
   if not @page.partnerships.is_empty() {
     <section>
       <hgroup>
         <h2>"Partner in"</h2>
         <p>
-          "Other makers' products that it sells, builds or designs. The figures above leave these out."
+          "Other makers' products that it sells, builds or designs."
+          if not @is_only_a_partner { " The figures above leave these out." }
         </p>
       </hgroup>
       <PartnershipTable partnerships={@page.partnerships}/>
     </section>
   }
-  <section><h2>"Members' ties"</h2><TieTable ties={@page.ties} without="maker"/></section>
+  <section>
+    <h2>"Members' ties"</h2>
+    if @is_only_a_partner { <dl class="stats"><TiedMembers maker={@page.summary}/></dl> }
+    <TieTable ties={@page.ties} without="maker"/>
+  </section>
+}
+
+view TiedMembers(maker: Summary) {
+  <div><dt>"Members with ties"</dt><dd>"{maker.tied_members}"</dd></div>
 }
 
 view Figures(maker: Summary) {
   <dl class="stats">
-    <div><dt>"Members with ties"</dt><dd>"{maker.tied_members}"</dd></div>
+    <TiedMembers maker={maker}/>
     <div><dt>"Marked reviews"</dt><dd>"{maker.marked} of {maker.reviews}"</dd></div>
     <div><dt>"Marked average"</dt><dd class="tied">{rating_text(maker.marked_average)}</dd></div>
     <div>
