@@ -9,6 +9,7 @@ import ./products
 import ./profiles
 import ./rankings
 import ./state { Maker, Name, Product, Review, State, Terms, Tie }
+import ./ties { has_lost_a_mark }
 
 // Acme makes this many products.
 const catalog_size = 100
@@ -59,8 +60,8 @@ test "a member's screen isn't sent all of their ties again with each review" {
     and profile.tied_partners.size <= 100
 }
 
-// The queries that work out marks.
-type Screen = ranking | product | maker | partner | every_maker | member | effect
+// The queries that work out marks, and the check before a tie is ended.
+type Screen = ranking | product | maker | partner | every_maker | member | effect | ending
 
 // Every row that's read is copied, so the bytes that a query allocates stand for its work.
 fn cost(screen: Screen, db: State) -> Int {
@@ -73,6 +74,7 @@ fn cost(screen: Screen, db: State) -> Int {
       :every_maker => _ = makers.summaries(db)
       :member => _ = profiles.page(db, now, "ann")
       :effect => _ = partners.effect_of(db, "0", "dock", none)
+      :ending => _ = has_lost_a_mark(db, db.reviews.all().values(), db.ties.get("0") else never)
     }
   })
 }

@@ -174,7 +174,7 @@ fn written_by(db: State, member_id: Str) -> List<Review> {
 }
 
 // Whether that tie, as it was, marked one of these that no tie marks now.
-fn has_lost_a_mark(db: State, written: [Review], earlier: Tie) -> Bool {
+pub fn has_lost_a_mark(db: State, written: [Review], earlier: Tie) -> Bool {
   reaches = Reaches.of(db)
   written.any(review => {
     db.products.get(review.product_id) is some(product)
