@@ -21,7 +21,7 @@ spec fn has_lasting_mark(db: State, key: (Text, Text)) -> Bool {
     and if db.kept_days.row(key) is some(kept) { is_tied(db, with_days(key, kept)) }
 }
 
-spec fn with_days(key: (Text, Text), kept: KeptDays) -> Review {
+pub spec fn with_days(key: (Text, Text), kept: KeptDays) -> Review {
   Review {
     product_id: key.0,
     author_id: key.1,

@@ -115,22 +115,29 @@ export query suggested_last_day(_: User, now: Now) -> Date { time.date(now) }
 // Gives a last day to a tie that's still going.
 export mutation end(user: User, edit db: State, edit tx: Tx, id: Text, last_day: Date) {
   spec ending_day = time.date((old tx).now)
+
+  // Today is always accepted, and so is any earlier day of the tie that clears no mark.
   claim if old db.ties.row(id) is some(tie)
       and tie.member_id == user.id
       and tie.period.last is none
-      and tie.period.first <= ending_day
-      and last_day == ending_day
-      and (every (_, it) in db.reviews.entries() {
-        are_all_by(ending_day, it.written_on, it.edited_on)
-      })
-      and every (_, it) in db.kept_days.entries() {
-        are_all_by(ending_day, it.written_on, it.edited_on)
-      } {
+      and tie.period.first <= last_day <= ending_day
+      and is_all_written_by(old db, ending_day)
+      and (last_day == ending_day or all_stay_marked(old db, id, last_day)) {
     succeeds
   }
 
   claim if succeeds {
-    db.ties.differs_only_at(old db.ties, id) and db.ties.row(id)?.period.last == last_day
+    db.ties.differs_only_at(old db.ties, id)
+      and old db.ties.row(id) is some(tie)
+      and tie.member_id == user.id
+      and tie.period.last is none
+      and tie.period.first <= last_day <= ending_day
+      and db.ties.row(id) == ended_on(last_day, tie)
+  }
+
+  // Whatever the day, and even for a moderator, no review gains or loses a mark.
+  claim if succeeds {
+    every (_, review) in db.reviews.entries() { is_tied(db, review) == is_tied(old db, review) }
   }
 
   tie = access.own_tie(db, user, id)
@@ -152,6 +159,18 @@ export mutation end(user: User, edit db: State, edit tx: Tx, id: Text, last_day:
   }
 
   db.ties.put(id, Tie { ..tie, period: Period { first, last: last_day } })
+
+  // The only marks that can have gone are this tie's.
+  prove every review: Review {
+    is_tied(old db, review) == (is_tied(db, review) or would_mark(db, tie, review))
+  }
+
+  prove every review: Review {
+    if would_mark(db, tie, review) and stays_marked(old db, id, last_day, review) {
+      is_tied(db, review)
+    }
+  }
+
   if has_lost_a_mark(db, written, tie) { fail calls.invalid(clears_a_mark, field: "last_day") }
 }
 
@@ -161,6 +180,19 @@ const clears_a_mark = "That day would clear the mark on something that you've wr
 // The member's reviews, and a stand-in for each that was removed, since writing it again would
 // bring back its days.
 fn written_by(db: State, member_id: Str) -> List<Review> {
+  claim every (_, review) in db.reviews.entries() {
+    if review.author_id == member_id { result.has(review) }
+  }
+
+  claim every (key, kept) in db.kept_days.entries() {
+    if key.1 == member_id { result.has(state.with_days(key, kept)) }
+  }
+
+  claim every review in result {
+    (any (_, saved) in db.reviews.entries() { review == saved })
+      or any (key, kept) in db.kept_days.entries() { review == state.with_days(key, kept) }
+  }
+
   removed = db.kept_days.all().to_list().filter(row => row.0.1 == member_id)
   lookups.reviews_by(db, member_id).map(row => row.1)
     + removed.map((((product_id, author_id), kept)) => Review {
@@ -175,6 +207,9 @@ fn written_by(db: State, member_id: Str) -> List<Review> {
 
 // Whether that tie, as it was, marked one of these that no tie marks now.
 pub fn has_lost_a_mark(db: State, written: [Review], earlier: Tie) -> Bool {
+  claim result
+    == any review in written { would_mark(db, earlier, review) and not is_tied(db, review) }
+
   reaches = Reaches.of(db)
   written.any(review => {
     db.products.get(review.product_id) is some(product)
@@ -223,6 +258,34 @@ export query preview(user: User, db: State, maker_id: Text, period: Period) -> L
 
   proof lookups.have_the_same_rows(marked, db.reviews.entries(), row => would_mark(db, tie, row.1))
   marked.map(row => Text(access.product(db, row.1.product_id).name))
+}
+
+spec fn ended_on(last_day: Date, tie: Tie) -> Tie {
+  Tie { ..tie, period: Period { first: tie.period.first, last: max(tie.period.first, last_day) } }
+}
+
+// With that last day for the tie, each marked review would still be, and so would a removed one's
+// days.
+spec fn all_stay_marked(db: State, id: Text, last_day: Date) -> Bool {
+  (every (_, review) in db.reviews.entries() { stays_marked(db, id, last_day, review) })
+    and every (key, kept) in db.kept_days.entries() {
+      stays_marked(db, id, last_day, state.with_days(key, kept))
+    }
+}
+
+spec fn stays_marked(db: State, id: Text, last_day: Date, review: Review) -> Bool {
+  if is_tied(db, review) {
+    any tie_id: Text {
+      db.ties.row(tie_id) is some(tie)
+        and would_mark(db, if tie_id == id { ended_on(last_day, tie) } else { tie }, review)
+    }
+  }
+}
+
+// This is only false if the server's clock has been set back.
+spec fn is_all_written_by(db: State, today: Date) -> Bool {
+  (every (_, it) in db.reviews.entries() { are_all_by(today, it.written_on, it.edited_on) })
+    and every (_, it) in db.kept_days.entries() { are_all_by(today, it.written_on, it.edited_on) }
 }
 
 spec fn are_all_by(today: Date, written_on: Date, edited_on: [Date]) -> Bool {

@@ -80,7 +80,9 @@ view MakerScreen(id: Text) at "/makers/{id}" in PageLayout {
   }
   <section>
     <h2>"Members' ties"</h2>
-    if @is_only_a_partner { <dl class="stats"><TiedMembers maker={@page.summary}/></dl> }
+    if @is_only_a_partner {
+      <dl class="stats"><TiedMembers maker={@page.summary}/></dl>
+    }
     <TieTable ties={@page.ties} without="maker"/>
   </section>
 }
