@@ -2,6 +2,8 @@
 
 A keyboard club's reviews of switches and keycaps. Members declare their gifts and jobs from makers, including those that are still going, and any review within a year of such a tie is marked, even if the tie is declared later. Visitors see each product's rating with and without the marked reviews, and which products drop most in the ranking.
 
+A member ends a tie that's still going by giving its last day, which may be in the past. A day so early that it would clear one of their marks is refused.
+
 A product can also have partners: its vendors, factory and designers, each with optional dates. A tie to one marks reviews of just that product, within a year of those dates.
 
 A review that's deleted or taken down leaves only its days, which its author's next review of that product takes over, so posting it again doesn't clear a mark. Reviews that were removed before this rule came in (saved/0004) left nothing, and their authors start afresh.
@@ -21,7 +23,8 @@ The admin is the first moderator, and names others under People. Moderators can 
 
 **Marks**
 - A review is marked exactly when its author has a tie to the product's maker or to one of its partners, within a calendar year of a day on which it was written or edited, whenever the tie was declared. For a partner, that same day has to be within a year of its dates too. A tie that's still going has no end to its reach, and a partner's missing day leaves that side open.
-- No change by an ordinary member, in any number of steps, turns their marked review of a product into an independent one. That includes editing it, deleting it and writing again, and ending the tie, and any mutation that's added later.
+- No change by an ordinary member, in any number of steps, turns their marked review of a product into an independent one. That includes editing it, deleting it and writing again, and ending the tie with any day, and any mutation that's added later.
+- Ending a tie saves just the day that its member gave, and no review gains or loses a mark by it, even a moderator's.
 - A review that's written within 365 days of a tie to the maker never enters the independent rating. Nor does one within 365 days of both a tie to a partner and that partner's dates. A member with no tie to the maker or a partner is never left out of it, and no tie marks an unedited review that's over 366 days away.
 - A product's screen and a member's are sent all of their reviews. Each is shown as marked just when the independent rating leaves it out, with just the ties that mark it, or the first five and a count of the rest. Each of those comes with its own company, and that company's role. The unmarked ones on a product's screen add up to its independent rating.
 - The server tells the review form to warn just when a new review would be marked, counting the days of any earlier one. A tie's preview names just the products whose reviews that tie would mark, and declaring it changes no other mark.
@@ -37,7 +40,7 @@ The admin is the first moderator, and names others under People. Moderators can 
 **Changes.** No mutation, including one that's added later, can:
 - declare a tie or write a review in someone else's name, date a declaration any day but today, or declare a tie as still going before it has begun;
 - date a new review with anything but today and every day of its author's removed reviews of that product, or drop those days while the product is listed;
-- change a tie, unless its member ends one that's still going, as of today, or remove one unless a moderator does it and logs it;
+- change a tie, unless its member ends one that's still going, with a last day from its first to today and no other change, or remove one unless a moderator does it and logs it;
 - edit someone else's review, erase one of a review's days, or remove someone else's review unless a moderator does it and logs it;
 - let anyone but a moderator change the catalog, or rename a maker or a product or change a product's maker without logging it;
 - add, change or remove a listed product's partner unless a moderator does it and logs it, with a reason for a change or a removal;
@@ -51,11 +54,11 @@ The admin is the first moderator, and names others under People. Moderators can 
 - The ranking, and the screen of any listed product, maker or member, is never refused.
 - A review of a listed product, by a member who has none of it, is saved with their stars and words.
 - A tie to a listed maker, with dates from 1970 to today, is saved with those dates, or as still going. That leaves out a member who has declared 50 that day, or has a tie to that maker from the same first day.
-- A member can end their tie that's still going, unless the server's clock has been set back to before its first day or a review's.
+- A member can end their tie that's still going with today, or with any earlier day of it that clears no mark, counting a removed review's days. That leaves out a server whose clock has been set back to before the tie's first day or a review's.
 - A moderator can remove any tie, and no other tie goes with it.
 - A moderator's new partner is saved just when it and the product are listed, it isn't the product's maker or already its partner, the product has fewer than 20, and its dates are from 1970 to a year from today. A change keeps to those dates too.
 
-**Privacy.** A request to remove a tie, and its answer, make no difference to any query's reply or refusal, for a visitor or for another member. Nor do a removed review's days, for anyone, apart from the warning on its author's own form. That covers the queries that are listed in src/privacy.stet, which today is all that read the tables and aren't just for moderators. Apart from the rules about changes, one function can open a request, and does so only for its owner or a moderator.
+**Privacy.** A request to remove a tie, and its answer, make no difference to any query's reply or refusal, for a visitor or for another member. Nor do a removed review's days, for anyone, apart from the warning on its author's own form. That covers the queries that are listed in src/privacy.stet, which today is all that read the tables and aren't just for moderators. It doesn't cover mutations, and a removed review's days can get its author's last day for a tie refused. Apart from the rules about changes, one function can open a request, and does so only for its owner or a moderator.
 
 ### Where the proofs stop
 - They end at what the server's queries return. Nothing in site/ is proved.
@@ -75,10 +78,11 @@ The admin is the first moderator, and names others under People. Moderators can 
 - The lists of ties, the log as it's shown, and the names, words and dates that are shown with a review or a tie. So too the order of a mark's ties and of a product's partners, the company that a warning names, and which reviews are on a partner's row of a timeline.
 - That the other things that members and moderators should be able to do work, such as editing a review, declaring a promised sample, or changing or removing a partner, and that they get a clear refusal otherwise. Generated histories are also played on the real server, against a plain record.
 - That a partner's form shows its counts before it can be sent, and that the log has the reason that was typed.
+- That the form for ending a tie suggests the server's today, and says why a day is refused. The server refuses a call that gives no day.
 - That the form makes a member choose how long a job lasted. The server refuses a declaration that doesn't say.
 - Which names count as the same, and that an admin who is added by the settings is never refused.
 - That only moderators can see email addresses, and only admins give out roles.
-- That one member's reviews and ties don't multiply what a query has to read or send. Their own screen still compares each review with each tie, which took 0.1 s for 500 reviews and a year of 50 ties a day, or 0.15 s if those are to a partner.
+- That one member's reviews and ties don't multiply what a query has to read or send. Their own screen still compares each review with each tie, which took 0.1 s for 500 reviews and a year of 50 ties a day, or 0.15 s if those are to a partner. Ending a tie reads every tie once, and took 3 ms with 1,000 of them and 500 reviews by its member.
 - That no name or note turns a screen's words backward, and that the longest of each fits a desktop's window and a phone's. The tests of what fits need Chromium.
 - That no mutation's reply gives away a request, and no query that's missing from src/privacy.stet. src/access.tests finds each by itself.
 - That data folders which two earlier releases saved still open, with the same marks and ratings (test/old_data.py, which needs Python).
