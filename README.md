@@ -19,49 +19,57 @@ Open http://127.0.0.1:8081, sign in, and list some makers and products under Cat
 The admin is the first moderator, and names others under People. Moderators can invite and disable members. Admins can also demote or disable each other.
 
 ## What's proved
-`stet prove` shows these for any input, and any saved rows that a release will start on.
+`stet prove` shows these of the server, for any input and any saved data that it will start on. The page is only tested. A review's *days* are those on which it was written or edited.
 
 **Marks**
-- A review is marked exactly when its author has a tie to the product's maker or to one of its partners, within a calendar year of a day on which it was written or edited, whenever the tie was declared. For a partner, that same day has to be within a year of its dates too. A tie that's still going has no end to its reach, and a partner's missing day leaves that side open.
-- No change by an ordinary member, in any number of steps, turns their marked review of a product into an independent one. That includes editing it, deleting it and writing again, and ending the tie with any day, and any mutation that's added later.
-- Ending a tie saves just the day that its member gave, and no review gains or loses a mark by it, even a moderator's.
-- A review that's written within 365 days of a tie to the maker never enters the independent rating. Nor does one within 365 days of both a tie to a partner and that partner's dates. A member with no tie to the maker or a partner is never left out of it, and no tie marks an unedited review that's over 366 days away.
-- A product's screen and a member's are sent all of their reviews. Each is shown as marked just when the independent rating leaves it out, with just the ties that mark it, or the first five and a count of the rest. Each of those comes with its own company, and that company's role. The unmarked ones on a product's screen add up to its independent rating.
+- A review is marked exactly when its author has a tie to the product's maker, or to one of its partners, within a calendar year of one of the review's days. It doesn't matter when the tie was declared, and one that's still going counts for every later day.
+- For a partner, that same day also has to be within a year of the partner's dates. A missing first or last day sets no limit on that side.
+- Nothing that an ordinary member does by themselves, in any number of steps, turns their marked review of a product into an independent one. That includes editing it, deleting it and writing again, ending the tie, and any feature that's added later. It says nothing of what a moderator does.
+- Ending a tie saves just the day that its member gave, and changes the mark of no review that's already written. A day that would clear one is refused, even for a moderator. A review that's written afterward goes by the new dates, so an early last day can leave that one independent.
+- Counted in plain days, a review that's written within 365 days of a tie to the maker never enters the independent rating. Nor does one within 365 days of both a tie to a partner and that partner's dates.
+- A member with no tie to the maker or a partner is never left out of the independent rating, and no tie marks an unedited review that's over 366 days away.
+- A product's screen and a member's are sent all of their reviews, each marked just when the independent rating leaves it out. The unmarked ones on a product's screen add up to its independent rating.
+- A mark names just the ties that cause it, or the first five and a count of the rest, each with its company and that company's role.
 - The server tells the review form to warn just when a new review would be marked, counting the days of any earlier one. A tie's preview names just the products whose reviews that tie would mark, and declaring it changes no other mark.
-- The counts that a moderator is sent before adding, changing or removing a partner are just the reviews that this would newly mark and would clear, if nothing else changed meanwhile. Saving it changes no other partner or product, and adding one never clears a mark.
+- Before a moderator adds, changes or removes a partner, the counts that they're sent are just the reviews that this would newly mark and would clear, if nothing else changed meanwhile. Saving it changes no other partner or product, and adding one never clears a mark.
 
 **The figures that visitors are sent**
 - A product's overall rating is the average of all its reviews, and its independent rating is that of just the unmarked ones, to the nearest hundredth. That holds in the ranking, on its own screen and on its maker's.
 - The ranking has each product once, or each of the chosen kind, with the best first. A product's place is one more than the number that are rated higher.
-- The drops are just the products whose independent place is worse, with the longest fall first. If no review is marked, nothing falls or rises.
+- The drops are just the products whose independent place is worse, with the longest fall first. One whose reviews are all marked has no independent place, so it isn't among them. If no review is marked, nothing falls or rises.
 - A maker's counts of products, reviews and marked reviews, and its two averages, cover all of the products that it makes and no others.
 - A product's screen is sent each of its partners once, with its role and dates. A company's is sent each product that it's a partner in once, with its role, both ratings, and the number of reviews that ties to it mark. The list of makers has the number of those products.
 
-**Changes.** No mutation, including one that's added later, can:
+**Changes.** No change to the saved data, even by a feature that's added later, can:
 - declare a tie or write a review in someone else's name, date a declaration any day but today, or declare a tie as still going before it has begun;
 - date a new review with anything but today and every day of its author's removed reviews of that product, or drop those days while the product is listed;
-- change a tie, unless its member ends one that's still going, with a last day from its first to today and no other change, or remove one unless a moderator does it and logs it;
+- change a tie, except that its member can give one that's still going a last day, from its first day to today;
+- remove a tie, unless a moderator does it and logs it;
 - edit someone else's review, erase one of a review's days, or remove someone else's review unless a moderator does it and logs it;
 - let anyone but a moderator change the catalog, or rename a maker or a product or change a product's maker without logging it;
 - add, change or remove a listed product's partner unless a moderator does it and logs it, with a reason for a change or a removal;
 - set someone else's name, unless a moderator does it for an invitee who hasn't accepted, or remove it while they have an account;
-- give anyone another account's name, apart from an admin's own first name, which is how the settings add one;
-- let anyone but a tie's member write a request's reason, or anyone but a moderator write its answer, or keep an answer under a new reason;
-- change or remove a log entry, or add one that's untrue. An entry has the moderator, the day, and the member, maker, product, dates, stars or names of what that same change removed, moved or renamed. A partner's has the product, its maker, and the partner's role and dates before and after, which have to differ. Makers and products go by their names at that moment;
+- give anyone another account's name, unless it's an admin getting a name for the first time, as when the settings add one. Which names count as the same is only tested, and some that look the same don't (see REVIEWS.md);
+- let anyone but a tie's member write the reason in a request to remove it, or anyone but a moderator write the answer, or keep an old answer under a new reason;
+- change or remove a log entry, or add one that's untrue. An entry has the moderator, the day and the facts of what was done, such as whose tie it was, or a partner's role and dates before and after. Makers and products go by their names at that moment;
 - give a member two reviews of a product, or leave a row that refers to a missing product, maker, partner or tie.
 
 **Valid requests are accepted**
 - The ranking, and the screen of any listed product, maker or member, is never refused.
 - A review of a listed product, by a member who has none of it, is saved with their stars and words.
-- A tie to a listed maker, with dates from 1970 to today, is saved with those dates, or as still going. That leaves out a member who has declared 50 that day, or has a tie to that maker from the same first day.
-- A member can end their tie that's still going with today, or with any earlier day of it that clears no mark, counting a removed review's days. That leaves out a server whose clock has been set back to before the tie's first day or a review's.
+- A tie to a listed maker, with dates from 1970 to today, is saved with those dates, or as still going. This isn't proved for a member who has declared 50 that day, or already has a tie to that maker from the same first day.
+- A member can end their tie that's still going with today, or with any earlier day of it that clears no mark, counting a removed review's days. This assumes that the server's clock hasn't been set back to before the tie began or a review was written or edited.
 - A moderator can remove any tie, and no other tie goes with it.
-- A moderator's new partner is saved just when it and the product are listed, it isn't the product's maker or already its partner, the product has fewer than 20, and its dates are from 1970 to a year from today. A change keeps to those dates too.
+- A moderator's new partner is saved just when it and the product are listed, it isn't the product's maker or already its partner, the product has fewer than 20, and its dates are from 1970 to a year from today. A partner can't be changed to dates outside those either.
 
-**Privacy.** A request to remove a tie, and its answer, make no difference to any query's reply or refusal, for a visitor or for another member. Nor do a removed review's days, for anyone, apart from the warning on its author's own form. That covers the queries that are listed in src/privacy.stet, which today is all that read the tables and aren't just for moderators. It doesn't cover mutations, and a removed review's days can get its author's last day for a tie refused. Apart from the rules about changes, one function can open a request, and does so only for its owner or a moderator.
+**Privacy**
+- Nothing that a visitor or another member can look up shows a request to remove a tie, its answer, or even that there is one. The one function that opens a request for a screen does so only for its member or a moderator.
+- Until its author writes again, nothing that a visitor or a member can look up shows a removed review's days, apart from the warning on that author's own form.
+- Both cover the queries in src/privacy.stet, which today are all those that read the club's data and aren't just for moderators. They don't cover the reply to a change. For example, a removed review's days can get its author's last day for a tie refused.
 
 ### Where the proofs stop
-- They end at what the server's queries return. Nothing in site/ is proved.
+- They end at what the server sends. Nothing in site/ is proved, so neither is what a screen draws from that, or how it searches and sorts.
+- They don't say that an edit to a review, a product or a partner saves what was typed.
 - They take the word of Stet's libraries for how rows are kept and indexed, who is calling, their role, who is still an invitee, and what day it is.
 - They say nothing of a call that panics, or of how long one takes.
 - The rules about changes don't cover rows that another release saved.
