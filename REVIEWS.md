@@ -36,3 +36,44 @@ None of these breaks a rule in NOTES.md. I saw each one.
 - **An abusive name stays for good.** Someone joins as "Ann is a crook". Disabling them leaves their reviews and ties up, and removing their tie puts that name in the log. Nobody can rename them.
 - **A takedown can be undone at once,** by posting the same words again, though its form says that the review leaves "for good".
 - **East of UTC, a job that begins today can be refused** until the day has begun in UTC too. The form says "A tie that's still going has to have begun", and doesn't mention UTC.
+
+## January 9, 2027, a second look, at 698bfc8
+
+The code is as it was, so the bugs above still stand. Again I found no wrong mark, rating or place, no lost data and no leak. There are four more bugs, all small: three in how a screen is drawn, and a tie that's taken twice.
+
+### What I tried
+All of it was on the built server, with its page in Chromium.
+- **Forms, by real keys and clicks:** half-typed dates and February 31 for a partner, a review with no stars, declaring a tie in the middle of a review, changing a tie's kind and length, and a takedown while the author edits.
+- **Privacy:** a visitor's open page is sent nothing when a member asks to remove a tie. A demoted moderator's open tabs lose People and the requests. After a sign-out, neither Back nor the next member's form shows anything private.
+- **Accounts and mail:** two admins who demote each other at once, 150 times, and one was always left; an invitee who joins by the form; a moderator who invites an invited admin again; odd addresses; and a relay that refuses, defers or hangs on some addresses, which held up no others.
+- **The data folder:** the server refuses a journal that has lost writes, and a second server waits for the first.
+- **Size:** with 5,000 products, 20,040 reviews and 1,800 ties, the slowest query that I timed took 0.16 s, and no screen that I opened stalled for over 0.3 s.
+- **Looks:** the dark theme, narrow phones, dialogs with the longest names, five other browser languages, right-to-left names, stacked accents, and products that share a name.
+
+### Bugs, worst first
+1. **A review of blank lines buries its own mark, and every earlier review.**
+   - Input: a member with a tie to Acme gives Caps 5 stars, with "Great.", 3,990 line breaks and a full stop.
+   - Right: a card of a size that can be read, or a refusal. src/screens.tests says that what one person types mustn't spoil a screen for everyone else.
+   - Seen: the card is 80,105 pixels high, or a hundred windows. A visitor sees the stars and "Great.", in an orange border. The words that say it's tied, the other reviews and a moderator's Take down button all come after the blank.
+2. **A maker's name in Hebrew scrambles the words beside it.**
+   - Input: list the maker "מקלדת", and its keycaps Harbor, with the summary "140 keys, 1.5 mm walls". Review them.
+   - Right: "Keycaps by", the maker, and then "140 keys". README.md says that no name turns a screen's words backward.
+   - Seen: from left to right, Harbor's screen has "Keycaps by 140 ·", the maker, and then "keys, 1.5 mm walls". In a browser that's set to British English, the reviewer's screen splits the review's date too, as "9 ·", the maker, and "Jan 2027". Only a picture shows this, since the page's text is in the right order.
+3. **The same tie can be declared twice, with a stray space.**
+   - Input: in the form, declare a gift from Acme on December 1, 2026, with the note "Base kit". Declare it again with a space after "kit", as a phone's keyboard often leaves.
+   - Right: "You've already declared that tie", as without the space. NOTES.md says that the same tie can't be declared twice.
+   - Seen: both are saved and listed, and only a moderator can remove one. No note, a note of one space and a note of just U+202E make three rows that are exactly alike. A member also gets twins by declaring a job that's still going again with its dates, and then ending the first with the same last day.
+4. **Long names are cut off in dialogs, and the first screen is too wide for a narrow phone.**
+   - Input: a member named with 100 W's has a tie that's still going to a maker named with 60. Open Remove or Keep on /ties, or End or Mistake? on the member's screen, in a window 1,280 wide. Or remove a product with such a name from the catalog. Separately, open the rankings 320 or 344 wide.
+   - Right: they fit. README.md says that the longest of each name fits a desktop's window and a phone's, and the dialog for a takedown does wrap them.
+   - Seen: the title runs off the dialog, which is 430 wide and holds up to 1,601. Remove and Keep do it at 390 too. The buttons stay in view. The rankings are 352 wide, with the Marked total sticking out.
+
+The first review's bug 2 reaches reasons too. A moderator can remove a tie with a reason of just U+202E or U+3164, and the log shows empty quotes, though U+200B is refused.
+
+### For the owner to decide
+None of these breaks a rule in NOTES.md. I saw each one.
+- **Products that share a name can't be told apart, even in the log.** Acme and Bolt each make a Red, as many real makers do. Taking down Bo's review of either is logged as "Admin took down Bo's 3-star review of Red", with no maker or link, for good. The entries for renames and partners do name the maker. The chart and the cards of biggest drops also say just "Red".
+- **An abusive note can only go with its tie.** A member declares a real sample with the note "Ann is a crook", which is then shown in the mark on their review. A moderator can't hide the note or declare the tie again. Removing the tie makes the review independent, so a member can force that choice.
+- **Five small ties hide a job from a mark.** Bo declares five discounts from a maker, and then paid work for it since 2024, still going. His mark lists the discounts and "And 1 more tie". The job is a click away, on his screen. Should a mark name jobs first?
+- **A moderator can take a product out of a ranking, unlogged,** by changing its kind. Silent, made into keycaps, left the ranking of switches, and the log had no new entry.
+- **Someone whose invitation is lost can't join like anyone else.** The form takes their code, and then tells them to ask to be invited again. The site gives them no way to ask.
