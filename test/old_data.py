@@ -9,6 +9,10 @@
 # That's the folder of saved/0002, and the release of saved/0006 went on from it. The other Ann
 # declared a job with Acme that's still going, and Ann reviewed Green and deleted that. The admin
 # listed Quay and renamed it Dock, and Bo declared a sample from Dock.
+#
+# The release of saved/0007 began afresh with the club of src/club.tests, and added names, reasons
+# and notes that differ only by what's invisible. A twin of Ann gave Red 1*, and a member with no
+# visible name gave Blue 3. Bo ended a job with Bolt, which marks his review of Blue.
 import json, os, pathlib, shutil, subprocess, time, urllib.request, uuid
 
 
@@ -49,7 +53,7 @@ def standing(name):
 
 def expect_figures(name, ratings, marks):
     product = standing(name)
-    expect((product["all"]["rating"], product["independent"]["rating"]), ratings)
+    expect((product["all"]["rating"], product["independent"].get("rating")), ratings)
     reviews = new_client()("products/page", id=product["id"])["reviews"]
     expect([review["is_marked"] for review in reviews], marks)
 
@@ -116,7 +120,47 @@ def check_0006():
     expect(visitor("ties/register")[3], {**job, "period": {**job["period"], "last": "2026-01-09"}})
 
 
-for fixture, check in [("saved-0002", check_0002), ("saved-0006", check_0006)]:
+def check_0007():
+    visitor, admin = new_client(), signed_in("admin")
+    expect_figures("Red", (3.5, 4.0), [True, True, False, True])
+    expect_figures("Blue", (3.5, 3.5), [False, True, True, False])
+    expect_figures("Caps", (4.0, 3.0), [False, True])
+    expect_figures("Silent", (5.0, None), [True])
+
+    ties = visitor("ties/register")
+    expect([(tie["member"]["name"], tie["note"]) for tie in ties], [
+        ("Ann", "Ninety switches"), ("Ann\u2800", ""), ("", ""), ("Cy", "Base kit "),
+        ("Cy", "Base kit"), ("Bo", ""), ("Cy", ""), ("Bo", ""),
+    ])
+    expect(ties[7]["period"], {"first": "2025-01-01", "last": "2026-06-30"})
+    expect(visitor("moderation/log")[0]["action"]["removed_tie"]["reason"], "\u3164")
+
+    for member, name in [("twin", "Ann\u2800"), ("nameless", "")]:
+        call = signed_in(member)
+        expect(call("account/my_name"), name)
+        call("reviews/write", product_id=standing("Unseen")["id"], opinion={"stars": 4, "text": "Hm."})
+
+    [request] = admin("requests/waiting")
+    expect(request["reason"], "\u2800")
+    admin("requests/decline", seen=request, answer="Say why.")
+
+    # A product that keeps its name can be edited, whatever that name is.
+    listings = admin("catalog/products")
+    expect({it["details"]["name"] for it in listings},
+           {"Red", "Red\ufffc", "\u3164", "Blue", "Caps", "Silent", "Unseen"})
+    for it in listings:
+        change = {"was": it["details"], "now": {**it["details"], "color": "pink"}}
+        admin("catalog/edit_product", id=it["id"], change=change)
+
+    makers = {it["name"]: it["id"] for it in visitor("makers/list")}
+    for was, now in [("Acme\u2800", "Dock"), ("\u2800", "Etch")]:
+        admin("catalog/rename_maker", id=makers[was], name={"was": was, "now": now})
+    expect([it["name"] for it in visitor("makers/list")], ["Acme", "Bolt", "Dock", "Etch"])
+
+
+for fixture, check in [
+    ("saved-0002", check_0002), ("saved-0006", check_0006), ("saved-0007", check_0007),
+]:
     shutil.rmtree("data", ignore_errors=True)
     os.mkdir("data", 0o700)
     archive = pathlib.Path(__file__).parent / f"fixtures/{fixture}.tar.gz"
