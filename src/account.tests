@@ -12,9 +12,13 @@ import ./people { invited }
 // `shown_as` is for a name that can't be part of an email address.
 pub fn joined(name: Str, shown_as: Str? = none) -> TestClient {
   if not anyone_may_join { return invited(name, shown_as: shown_as).0 }
+  as_user(name).with_login(join_with_code(name, shown_as))
+}
+
+pub fn join_with_code(name: Str, shown_as: Str?) -> Reply {
   since = checkpoint()
   _ = post_join(name, none, shown_as)
-  as_user(name).with_login(post_join(name, mailed_code(name, since), shown_as))
+  post_join(name, mailed_code(name, since), shown_as)
 }
 
 fn post_join(name: Str, code: Text?, shown_as: Str? = none) -> Reply {
