@@ -41,6 +41,15 @@ pub State is saved_state.Stored {
       tx.keeps_rule("nobody takes another account's name", new_names_are_free(before, after, actor))
     proved require kept_apart
 
+    kept_listings_apart = tx.keeps_rule(
+      "no maker takes another's name, and no product that of another by its maker",
+      listed_names_are_free(before, after),
+    )
+    proved require kept_listings_apart
+
+    kept_named = tx.keeps_rule("a new name can be seen", new_names_are_visible(before, after))
+    proved require kept_named
+
     kept_catalog = tx.keeps_rule(
       "only a moderator can change the catalog",
       catalog_is_moderated(before, after, actor),
@@ -98,6 +107,19 @@ pub State is saved_state.Stored {
       }),
     )
     proved require kept_writers
+
+    kept_reasons = tx.keeps_rule(
+      "a new reason can be seen, in the log or in a request",
+      logged_reasons_are_visible(before, after)
+        and after.requests.all_changes(before.requests, (_, _, new_row) => {
+          row = new_row else return true
+          request = row.read(private_rows.read_as(row.owner)) else never
+
+          // By the rule above, a change that saves an answer leaves the reason as it was.
+          not appearance.is_empty(request.answer else request.reason)
+        }),
+    )
+    proved require kept_reasons
 
     kept_makers =
       tx.keeps_rule("changing a product's maker is logged", new_makers_are_logged(before, after))
@@ -202,10 +224,37 @@ fn names_are_own(
 fn new_names_are_free(before: State, after: State, actor: Actor) -> Bool {
   after.names.all_changes(before.names, (id, old_name, new_name) => {
     name = new_name else return true
-    (old_name is some(previous) and name_key(previous) == name_key(name))
+    old_name == name
       or (old_name is none and id == actor.id and actor.is_admin)
-      or after.names.count_by(it => it.name, name_key(name)) <= 1
+      or not has_namesake(after, id, name)
   })
+}
+
+// Namesakes that an earlier release saved may stay as they are, and so may its invisible names.
+fn listed_names_are_free(before: State, after: State) -> Bool {
+  after.makers.all_changes(before.makers, (id, old_maker, new_maker) => {
+    maker = new_maker else return true
+    old_maker?.name == maker.name or other_maker_named(after, id, maker.name) is none
+  })
+    and after.products.all_changes(before.products, (id, old_product, new_product) => {
+      product = new_product else return true
+      (old_product?.name == product.name and old_product?.maker_id == product.maker_id)
+        or other_product_named(after, id, product.maker_id, product.name) is none
+    })
+}
+
+fn new_names_are_visible(before: State, after: State) -> Bool {
+  after.names.all_new_values(before.names, it => it, name => not appearance.is_empty(name))
+    and after.makers.all_new_values(
+      before.makers,
+      it => it.name,
+      name => not appearance.is_empty(name),
+    )
+    and after.products.all_new_values(
+      before.products,
+      it => it.name,
+      name => not appearance.is_empty(name),
+    )
 }
 
 fn catalog_is_moderated(before: State, after: State, actor: Actor) -> Bool {
@@ -361,6 +410,18 @@ fn log_only_grows(before: State, after: State, actor: Actor) -> Bool {
   after.log.all_changes(before.log, (_, old_entry, new_entry) => {
     (none, some(entry)) = (old_entry, new_entry) else return false
     actor.is_moderator and entry.moderator_id == actor.id and entry.on == actor.today
+  })
+}
+
+fn logged_reasons_are_visible(before: State, after: State) -> Bool {
+  after.log.all_changes(before.log, (_, _, new_entry) => {
+    entry = new_entry else return true
+    match entry.action {
+      :removed_tie(it) => not appearance.is_empty(it.reason)
+      :removed_review(it) => not appearance.is_empty(it.reason)
+      :changed_partner(it) => it.reason is not some(reason) or not appearance.is_empty(reason)
+      :changed_maker(_) | :renamed_maker(_) | :renamed_product(_) => true
+    }
   })
 }
 

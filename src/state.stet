@@ -1,6 +1,7 @@
 // What the server saves. rules.stet says how it may change. Rows are held in memory, and each
 // change is synced to a log on disk before the reply is sent.
 part rules
+part namesakes
 part lasting_marks
 
 import time { Date }
@@ -9,6 +10,7 @@ import server/members
 import server/private_rows { Private }
 import server/saved_state
 import server/store
+import ../share/appearance
 import ../share/period { Period }
 import ../share/vocabulary { Category, Color, max_partners, PartnerRole, TieKind }
 import ./marks { is_tied }
@@ -33,19 +35,25 @@ pub fn name_key(name: Str) -> Text {
 }
 
 // The index isn't unique, since namesakes that an earlier release saved have to stay.
-pub data NameIndexes { name: store.Index<Text> }
+pub data NameIndexes { name: store.Index<Text>, look: store.Index<Text> }
 
 pub NameIndexes is store.Indexes<Text, UserName> {
-  fn add_keys(edit self, _id: Text, name: UserName) { @name.add(name_key(name)) }
+  fn add_keys(edit self, _id: Text, name: UserName) {
+    @name.add(name_key(name))
+    @look.add(appearance.key(name))
+  }
 }
 
 // ## The catalog
 
 pub data Maker { name: Name }
-pub data MakerIndexes { name: store.Index<Text> }
+pub data MakerIndexes { name: store.Index<Text>, look: store.Index<Text> }
 
 pub MakerIndexes is store.Indexes<Text, Maker> {
-  fn add_keys(edit self, _id: Text, maker: Maker) { @name.add_unique(name_key(maker.name)) }
+  fn add_keys(edit self, _id: Text, maker: Maker) {
+    @name.add_unique(name_key(maker.name))
+    @look.add(appearance.key(maker.name))
+  }
 }
 
 // What a partner does for a product, and when. A missing day leaves that side open.
@@ -65,6 +73,7 @@ pub data Product {
 pub data ProductIndexes {
   maker: store.Index<Text>,
   maker_and_name: store.Index<(Text, Text)>,
+  maker_and_look: store.Index<(Text, Text)>,
   partner: store.Index<Text>,
 }
 
@@ -79,12 +88,18 @@ pub ProductIndexes is store.Indexes<Text, Product> {
         == (old @maker_and_name.has(key) or key == (product.maker_id, name_key(product.name)))
     }
 
+    claim every key: (Text, Text) {
+      @maker_and_look.has(key)
+        == (old @maker_and_look.has(key) or key == (product.maker_id, appearance.key(product.name)))
+    }
+
     claim every id: Text {
       @partner.has(id) == (old @partner.has(id) or product.partners.has(id))
     }
 
     @maker.add(product.maker_id)
     @maker_and_name.add_unique((product.maker_id, name_key(product.name)))
+    @maker_and_look.add((product.maker_id, appearance.key(product.name)))
     for partner_id, _ in product.partners { @partner.add(partner_id) }
   }
 }

@@ -143,6 +143,40 @@ test "nobody takes another account's name, but an admin who is added by the sett
   expect is_allowed(user, db => db.names.put(user, "Cy K"))
 }
 
+const visible_names = "a new name can be seen"
+
+test "no name is another's with an invisible character, or is nothing else" {
+  hidden = each("\u{2800}", "\u{fffc}", "\u{3164}", "\u{202e}")
+  apart = "no maker takes another's name, and no product that of another by its maker"
+  expect broken_rule("ann", db => db.names.put("ann", UserName("C{hidden}y")))
+    == "nobody takes another account's name"
+  expect broken_rule("mod", db => db.makers.put("new", Maker { name: Name("Acme{hidden}") }))
+    == apart
+  expect broken_rule("mod", db => db.makers.put("cog", Maker { name: Name("Acme{hidden}") }))
+    == apart
+  expect broken_rule("mod", db => db.products.put("new", switch_by("acme", Name("Red{hidden}"))))
+    == apart
+  expect is_allowed("mod", db => db.products.put("new", switch_by("cog", Name("Red{hidden}"))))
+
+  expect broken_rule("ann", db => db.names.put("ann", UserName(hidden))) == visible_names
+  expect broken_rule("mod", db => db.makers.put("new", Maker { name: Name(hidden) }))
+    == visible_names
+  expect broken_rule("mod", db => db.products.put("new", switch_by("acme", Name(hidden))))
+    == visible_names
+}
+
+test "a product keeps a name that's already saved, but can't take it to a maker that has it" {
+  var before = sample_state()
+  before.products.insert("twin", switch_by("acme", "Red\u{2800}"))
+  before.products.insert("nameless", switch_by("acme", "\u{2800}"))
+  before.products.insert("cog's", switch_by("cog"))
+  var after = copy before
+  _ = after.products.update(each("red", "twin", "nameless"), it => { it.color = :pink })
+  expect rule_broken_by("mod", before, after) is none
+  _ = after.products.update("twin", it => { it.maker_id = "cog" })
+  expect not listed_names_are_free(before, after)
+}
+
 test "only a moderator can change the catalog" {
   user = each("ann", "mod")
   refusal = if user == "mod" { none } else { some("only a moderator can change the catalog") }
@@ -399,6 +433,23 @@ test "an entry can't get any of its facts wrong" {
   }) == truth
 }
 
+const visible_reasons = "a new reason can be seen, in the log or in a request"
+
+test "an entry's reason can't be invisible" {
+  (subject, action) = each(
+    ("tie", Action.removed_tie(RemovedTie { ..anns_tie, reason: "\u{3164}" })),
+    ("ann's", Action.removed_review(RemovedReview { ..anns_review, reason: "\u{202e}" })),
+  )
+
+  expect broken_rule("mod", db => {
+    moderate(edit db, subject)
+    db.log.put((subject, "new"), entry_by("mod", action: action))
+  }) == visible_reasons
+
+  unseen = ChangedPartner { ..docks_change(as_vendor, none), reason: "\u{2800}" }
+  expect broken_by_dock("mod", as_vendor, none, unseen) == visible_reasons
+}
+
 test "an entry can't tell of something that didn't happen" {
   (subject, action) = each(
     ("tie", true_action("tie")),
@@ -592,6 +643,13 @@ test "only its member writes a request's reason, and only a moderator its answer
 
   user = each("ann", "bo", "mod")
   expect may_save(user, saved, request) == (user == writer)
+}
+
+test "a request's reason and its answer can't be invisible, but one that's saved can be answered" {
+  unseen = Request { reason: "\u{2800}" }
+  expect not may_save("ann", none, unseen)
+  expect not may_save("mod", asked, Request { ..asked, answer: "\u{2800}" })
+  expect may_save("mod", unseen, Request { ..unseen, answer: "Say why." })
 }
 
 test "every request has a tie" {

@@ -1,0 +1,35 @@
+// Finds who else has a name. Each `id` is that of the row which has the name, or is to be given it.
+part of state
+
+pub fn has_namesake(db: State, id: Str, name: Str) -> Bool {
+  claim result == any other_id: Text {
+    other_id != id and db.names.row(other_id) is some(other) and appearance.is_same(other, name)
+  }
+
+  rows = db.names.all_with_key(it => it.look, appearance.key(name)).to_list()
+  rows.any(row => row.0 != id and appearance.is_same(row.1, name))
+}
+
+pub fn other_maker_named(db: State, id: Str, name: Str) -> Maker? {
+  claim (result is not none) == any other_id: Text {
+    other_id != id
+      and db.makers.row(other_id) is some(other)
+      and appearance.is_same(other.name, name)
+  }
+
+  rows = db.makers.all_with_key(it => it.look, appearance.key(name)).to_list()
+  rows.first_where(row => row.0 != id and appearance.is_same(row.1.name, name))?.1
+}
+
+pub fn other_product_named(db: State, id: Str, maker_id: Str, name: Str) -> Product? {
+  claim (result is not none) == any other_id: Text {
+    other_id != id
+      and db.products.row(other_id) is some(other)
+      and other.maker_id == maker_id
+      and appearance.is_same(other.name, name)
+  }
+
+  key = (Text(maker_id), appearance.key(name))
+  rows = db.products.all_with_key(it => it.maker_and_look, key).to_list()
+  rows.first_where(row => row.0 != id and appearance.is_same(row.1.name, name))?.1
+}
