@@ -14,6 +14,7 @@ Who may do what:
 - Only its author can edit a review. Its author can delete it at any time, unlogged, and a moderator can take it down.
 - Only the member and the moderators can read a request to remove a tie. Only the member writes its reason, and only a moderator writes its answer. Asking again clears the old answer.
 - Nobody can join or be invited under another account's name, compared as the catalog's names are. An admin who is added by the settings is never refused, and namesakes that are already saved stay.
+- Nobody can take another's name by adding invisible characters, or go without one. README.md lists those characters.
 - Nobody changes another member's name once they've joined. Until then, a moderator can invite them again under a new one.
 - Only moderators can see email addresses. An admin is a moderator who also gives out roles.
 
@@ -34,7 +35,7 @@ The record:
 - No maker or product changes its name without a true entry in the public log. It has the moderator, the day and both names, and a product's also names its maker. No reason is asked for.
 - No listed product gains, changes or loses a partner without a true entry in the public log. It has the moderator, the day, the product and its maker, the partner, and its role and dates before and after. A change or a removal also has a reason.
 - Each entry in the log says just what was done, by the names of that moment, and nobody can change the log.
-- Everything that an earlier release saved still opens, with the same marks and ratings.
+- Everything that an earlier release saved still opens, with the same marks and ratings, even names, reasons and ties that would now be refused.
 - A product that has reviews can't be removed, and nor can a maker that has products or ties, or is a partner.
 - A product has one maker and up to 20 partners. Each is another listed maker, once at most, with one role: vendor, factory or designer. So a product's maker can't be changed to one of its partners.
 
@@ -66,6 +67,9 @@ The record:
 - A product with no marked review can be a drop, if another rises past it.
 - Switches and keycaps are ranked together, and each kind can be ranked by itself.
 - Two makers can't have the same name, and nor can two of a maker's products, whatever the capitals, the kind and number of spaces, or any invisible characters.
+- A plain space between two words does count, so "Ann A" isn't "Anna". But if either name has any other invisible character, spaces are ignored, since that one may be drawn as a space or as nothing.
+- A maker's or a product's name with nothing visible is refused as an empty one is. So is such a reason, whether it's for the log, a request to remove a tie or the answer to one.
+- A name that's already saved is shown as it was, even if it's invisible or another's. A product can be edited under such a name, and an invitee can be invited again under a namesake's, so long as it isn't changed at all.
 - Any change to a name is a rename, even of its capitals. An edit that also changes the product's maker is logged as the rename, under the old maker, and then the change of maker.
 - The log leaves out a removed tie's note and a removed review's words.
 - The author of a review that's taken down may write another. One that's written again has its old place in the lists.

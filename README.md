@@ -10,6 +10,16 @@ A review that's deleted or taken down leaves only its days, which its author's n
 
 Only a moderator can remove a tie. A member who declared one by mistake can ask them to, in private, and each removal goes in a public log, as does each rename of a maker or a product, and each change to a product's partners. NOTES.md has all the rules.
 
+## Names
+Nobody can join under another member's name, and no maker or product can be listed twice, whatever the capitals or invisible characters. A name or a reason with nothing else in it is refused. These count as invisible:
+- Unicode's white space and its default ignorable characters, such as U+200B, U+202E and U+3164;
+- control characters, and code points that Unicode 17 hasn't assigned;
+- U+2800 (the blank Braille cell), U+FFF9 to U+FFFC, U+13430 to U+13442, U+16FE4 and U+1D159.
+
+A plain space between two words does count, so "Ann A" isn't "Anna".
+
+**Look-alike letters from another alphabet are allowed,** so "Аnn" with a Cyrillic А can join beside Ann. Names that an earlier release saved stay too, even if they'd now be refused. A moderator can rename such a maker or product, but not a member.
+
 ## Starting it
 
     ADMIN_EMAIL=you@example.com ADMIN_PASSWORD=… stet run --watch
@@ -49,7 +59,9 @@ The admin is the first moderator, and names others under People. Moderators can 
 - let anyone but a moderator change the catalog, or rename a maker or a product or change a product's maker without logging it;
 - add, change or remove a listed product's partner unless a moderator does it and logs it, with a reason for a change or a removal;
 - set someone else's name, unless a moderator does it for an invitee who hasn't accepted, or remove it while they have an account;
-- give anyone another account's name, unless it's an admin getting a name for the first time, as when the settings add one. Which names count as the same is only tested, and some that look the same don't (see REVIEWS.md);
+- give anyone another account's name, unless it's an admin getting a name for the first time, as when the settings add one;
+- give a maker another's name, or a product that of another by the same maker;
+- give a member, a maker or a product a name with nothing visible in it, or save such a reason, in the log, a request or its answer. For all three of these, which characters are invisible and which names are the same is only tested;
 - let anyone but a tie's member write the reason in a request to remove it, or anyone but a moderator write the answer, or keep an old answer under a new reason;
 - change or remove a log entry, or add one that's untrue. An entry has the moderator, the day and the facts of what was done, such as whose tie it was, or a partner's role and dates before and after. Makers and products go by their names at that moment;
 - give a member two reviews of a product, or leave a row that refers to a missing product, maker, partner or tie.
@@ -77,8 +89,7 @@ The admin is the first moderator, and names others under People. Moderators can 
 ## What's checked as it runs
 - That a visitor changes nothing. A change that broke this, or any of the proved rules under Changes, wouldn't be saved.
 - That a product has at most 20 partners and its maker isn't one, and that a partner's last day isn't before its first. Those are part of the saved types.
-- That no two makers have the same name, and no two of a maker's products.
-- A new release doesn't start on rows that refer to something missing, that have two reviews of a product by one member, counting a removed one's days, or that have such a pair of names. Rename one of the pair in the release that's running. Members who share a name don't stop it.
+- A new release doesn't start on rows that refer to something missing, or that have two reviews of a product by one member, counting a removed one's days. Names that are shared or invisible don't stop it.
 
 ## What's only tested
 - Every screen's figures, lists and drawings, against answers that were worked out by hand.
@@ -88,12 +99,12 @@ The admin is the first moderator, and names others under People. Moderators can 
 - That a partner's form shows its counts before it can be sent, and that the log has the reason that was typed.
 - That the form for ending a tie suggests the server's today, and says why a day is refused. The server refuses a call that gives no day.
 - That the form makes a member choose how long a job lasted. The server refuses a declaration that doesn't say.
-- Which names count as the same, and that an admin who is added by the settings is never refused.
+- Which characters are invisible, which names count as the same, and that an admin who is added by the settings is never refused.
 - That only moderators can see email addresses, and only admins give out roles.
 - That one member's reviews and ties don't multiply what a query has to read or send. Their own screen still compares each review with each tie, which took 0.1 s for 500 reviews and a year of 50 ties a day, or 0.15 s if those are to a partner. Ending a tie reads every tie once, and took 3 ms with 1,000 of them and 500 reviews by its member.
 - That no name or note turns a screen's words backward, and that the longest of each fits a desktop's window and a phone's. The tests of what fits need Chromium.
 - That no mutation's reply gives away a request, and no query that's missing from src/privacy.stet. src/access.tests finds each by itself.
-- That data folders which two earlier releases saved still open, with the same marks and ratings (test/old_data.py, which needs Python).
+- That data folders which three earlier releases saved still open, with the same marks and ratings (test/old_data.py, which needs Python).
 - People acting at once, screens that are out of date, lost replies, crashes and restarts.
 
 Nothing can find a tie that nobody declares, or a member with two accounts.

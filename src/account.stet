@@ -6,7 +6,7 @@ import ../share/joining { anyone_may_join }
 import ./access
 import ./account_mail
 import ./roles { Role }
-import ./state { database, name_key, State }
+import ./state { database, has_namesake, State }
 
 pub type UserName = state.UserName
 
@@ -48,9 +48,7 @@ export mutation join(
 
 // Someone who is invited again may keep their name, even if they have a namesake.
 pub fn give_name(edit db: State, id: Str, name: UserName) {
-  key = name_key(name)
-  is_own = db.names.get(id) is some(own) and name_key(own) == key
-  if not is_own and db.names.count_by(it => it.name, key) > 0 {
+  if db.names.get(id) != name and has_namesake(db, id, name) {
     fail error.with_field(
       error.bad_request("Someone already has that name. Choose another."),
       "name",

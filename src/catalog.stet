@@ -1,17 +1,23 @@
 // How moderators list the products and who makes them.
 import calls { Edit, Seen }
 import server/backend { Staff, Tx }
+import ../share/appearance
 import ../share/vocabulary { Category, Color }
 import ./access
 import ./direction
 import ./makers { Named }
 import ./moderation
 import ./state {
-  ChangedMaker, Maker, Name, name_key, Note, Product, RenamedMaker, RenamedProduct, State,
+  ChangedMaker, Maker, Name, Note, other_maker_named, other_product_named, Product, RenamedMaker,
+  RenamedProduct, sort_key, State,
 }
 
 // The log copies these names, and can't be corrected.
-fn check_direction(name: Str) {
+fn check_name(name: Str, saved: Name?) {
+  if name != saved and appearance.is_empty(name) {
+    fail calls.invalid("Enter a name of up to 60 characters.", field: "name")
+  }
+
   if direction.without_codes(name) != name {
     fail calls.invalid("That name has a hidden change of direction. Type it in again.")
   }
@@ -46,8 +52,9 @@ export mutation rename_maker(
 }
 
 fn checked_maker(db: State, id: Str, name: Name) -> Maker {
-  check_direction(name)
-  if db.makers.find(it => it.name, name_key(name)) is some((other_id, other)) and other_id != id {
+  saved_name = db.makers.get(id)?.name
+  check_name(name, saved_name)
+  if name != saved_name and other_maker_named(db, id, name) is some(other) {
     fail calls.invalid("{other.name} is already listed.")
   }
 
@@ -94,7 +101,7 @@ fn details_of(product: Product) -> Details {
 export query products(_: Staff, db: State) -> List<Listing> {
   listings =
     db.products.all().map(row => Listing { id: row.key(), details: details_of(row.value()) })
-  listings.sorted_by(listing => name_key(listing.details.name))
+  listings.sorted_by(listing => sort_key(listing.details.name))
 }
 
 export mutation add_product(_: Staff, edit db: State, edit tx: Tx, details: Details) -> Text {
@@ -137,14 +144,17 @@ export mutation edit_product(
 
 fn checked_product(db: State, id: Str, details: Details) -> Product {
   Details { name, maker_id, category, color, summary } = details
-  check_direction(name)
+  saved = db.products.get(id)
+  check_name(name, saved?.name)
   maker = access.maker(db, maker_id)
-  namesake = db.products.find(it => it.maker_and_name, (maker_id, name_key(name)))
-  if namesake is some((other_id, other)) and other_id != id {
+
+  // It may have a namesake that an earlier release saved, and both can still be edited.
+  is_new_name = name != saved?.name or maker_id != saved?.maker_id
+  if is_new_name and other_product_named(db, id, maker_id, name) is some(other) {
     fail calls.invalid("{maker.name} already has a product called {other.name}.")
   }
 
-  partners = db.products.get(id)?.partners else Map()
+  partners = saved?.partners else Map()
   if partners.has(maker_id) {
     fail calls.invalid("{maker.name} is a partner in this product, so it can't be its maker too.")
   }

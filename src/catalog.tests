@@ -1,5 +1,4 @@
 import test_tabs { css, open_tab }
-import unicode
 import server/scenarios { TestClient, anonymous }
 import ./account { joined, signed_in }
 import ./main { play }
@@ -42,29 +41,6 @@ test "a name that's pasted with an odd space or an invisible mark is still the s
     expect listed(admin, acme, pasted) fails e
       and e.message == "Acme Keys already has a product called Acme Keys."
   })
-}
-
-// Every character that has the Unicode property.
-fn chars_with(property: Str) -> List<Char> {
-  var chars = List<Char>()
-  for range in (unicode.property_ranges(property) else panic("no such property")).chunks(2) {
-    for code in range[0]..=range[1] { chars.push(Char.of(code) else never) }
-  }
-
-  chars
-}
-
-test "no space or invisible character makes a name new, but a letter does" {
-  key = name_key("Acme Keys")
-  for space in chars_with("White_Space") {
-    expect name_key("{space}Acme{space}{space}Keys{space}") == key
-  }
-
-  for unseen in chars_with("Default_Ignorable_Code_Point") {
-    expect name_key("{unseen}Ac{unseen}me {unseen} Keys {unseen}") == key
-  }
-
-  expect name_key(each("Acme Key", "Acmé Keys", "Acme Keys 2")) != key
 }
 
 test "a product needs a listed maker, and a name that's new for that maker" {

@@ -8,7 +8,7 @@ import ./rankings { Standing }
 import ./ratings { average, counted, Counting, Rating, Tallies }
 import ./reaches { Reaches }
 import ./shown { ShownTie }
-import ./state { name_key, Product, Review, State }
+import ./state { sort_key, Product, Review, State }
 
 pub data Named { key id: Text, name: Text }
 
@@ -21,7 +21,7 @@ fn alphabetical(db: State) -> List<Named> {
   claim is_permutation(result.map(it => it.id), db.makers.entries().map(row => row.0))
 
   makers = db.makers.all().to_list().map(((id, maker)) => Named { id, name: maker.name })
-  makers.sorted_by(maker => name_key(maker.name))
+  makers.sorted_by(maker => sort_key(maker.name))
 }
 
 // The averages are of reviews, across all of the products that it makes.

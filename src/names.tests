@@ -5,7 +5,6 @@ import ./account { joined, signed_in }
 import ./catalog { listed }
 import ./club { club }
 import ./main { play }
-import ./state { Name }
 import ./makers
 import ./moderation
 import ./people
@@ -80,7 +79,11 @@ test "so do the forms for a maker and a product, whether it's new or renamed" {
     if opener == "Add a product" { tab.type("Maker", "Acme") }
     tab.type(field, name)
     tab.click(button)
-    expect errors(tab) == ["Enter a name of up to 60 characters."]
+
+    // A draft of a single text has no field for the server to name, so that's at the form's end.
+    is_at_end = opener == "Rename Acme" and name != " "
+    expect tab.texts(css(if is_at_end { ".form-error" } else { ".field-error" }))
+      == ["Enter a name of up to 60 characters."]
     expect admin.send(Server.makers.list()).map(it => it.name) == ["Acme"]
     expect admin.send(Server.catalog.products()).map(it => it.details.name) == ["Red"]
   })

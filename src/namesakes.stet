@@ -6,7 +6,7 @@ pub fn has_namesake(db: State, id: Str, name: Str) -> Bool {
     other_id != id and db.names.row(other_id) is some(other) and appearance.is_same(other, name)
   }
 
-  rows = db.names.all_with_key(it => it.look, appearance.key(name)).to_list()
+  rows = db.names.all_with_key(it => it.name, appearance.key(name)).to_list()
   rows.any(row => row.0 != id and appearance.is_same(row.1, name))
 }
 
@@ -17,7 +17,7 @@ pub fn other_maker_named(db: State, id: Str, name: Str) -> Maker? {
       and appearance.is_same(other.name, name)
   }
 
-  rows = db.makers.all_with_key(it => it.look, appearance.key(name)).to_list()
+  rows = db.makers.all_with_key(it => it.name, appearance.key(name)).to_list()
   rows.first_where(row => row.0 != id and appearance.is_same(row.1.name, name))?.1
 }
 
@@ -30,6 +30,7 @@ pub fn other_product_named(db: State, id: Str, maker_id: Str, name: Str) -> Prod
   }
 
   key = (Text(maker_id), appearance.key(name))
-  rows = db.products.all_with_key(it => it.maker_and_look, key).to_list()
+  rows = db.products.all_with_key(it => it.maker_and_name, key).to_list()
+  prove every (other_id, _) in rows { db.products.row(other_id)?.maker_id == maker_id }
   rows.first_where(row => row.0 != id and appearance.is_same(row.1.name, name))?.1
 }

@@ -11,7 +11,7 @@ import ./marks { is_tied }
 import ./moderation
 import ./ratings { counted }
 import ./reaches { Reaches }
-import ./state { ChangedPartner, name_key, Product, Reason, Review, State, Terms }
+import ./state { ChangedPartner, sort_key, Product, Reason, Review, State, Terms }
 
 pub data ShownPartner { product_id: Text, company: Named, terms: Terms }
 
@@ -22,7 +22,7 @@ pub fn of_product(db: State, product_id: Str, product: Product) -> List<ShownPar
 
   product.partners
     .map((id, terms) => ShownPartner { product_id, company: makers.named(db, id), terms })
-    .sorted_by(it => name_key(it.company.name))
+    .sorted_by(it => sort_key(it.company.name))
 }
 
 export mutation add(

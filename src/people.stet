@@ -14,6 +14,8 @@ import ./roles
 import ./roles { Role }
 import ./state { database, State }
 
+const admin_name: UserName = "Admin"
+
 // If the role went to whoever joined first, a stranger could take over a new server. If no admin
 // can sign in, a new ADMIN_EMAIL adds another, who can then disable the old ones.
 pub fn add_first_admin() {
@@ -25,7 +27,7 @@ pub fn add_first_admin() {
     (draft, admin) => {
       // The rules only let an admin share a name, and a proof doesn't know who this change is for.
       if draft.tx.role < Role.admin.rank() { panic("the admin is added as an admin") }
-      draft.state.names.insert(admin.id, "Admin")
+      draft.state.names.insert(admin.id, admin_name)
     },
   )
 }

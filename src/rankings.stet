@@ -4,7 +4,7 @@ import ./makers { Named }
 import ./marks { is_tied }
 import ./ratings { average, counted, Counting, hundredths, Rating, Tallies, Tally }
 import ./reaches { Reaches }
-import ./state { name_key, Product, State }
+import ./state { sort_key, Product, State }
 
 // With no reviews, there's no rating and no place.
 pub data Score { count: Int, rating: Rating?, place: Int? }
@@ -79,7 +79,7 @@ pub fn standings(db: State, category: Category?) -> List<Standing> {
     })
   }
 
-  ranked.sorted_by(it => (it.all.place is none, it.all.place else 0, name_key(it.name)))
+  ranked.sorted_by(it => (it.all.place is none, it.all.place else 0, sort_key(it.name)))
 }
 
 fn scores(tallies: [Tally]) -> List<Score> {

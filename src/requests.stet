@@ -6,9 +6,9 @@ import server/private_rows { Private }
 import ./access
 import ./lookups
 import ./shown { ShownTie }
-import ./state { Reason, Request, State, Tie }
+import ./state { Reason, Request, SavedReason, State, Tie }
 
-pub data ShownRequest { tie: ShownTie, reason: Reason, answer: Reason? }
+pub data ShownRequest { tie: ShownTie, reason: SavedReason, answer: SavedReason? }
 
 export query mine(user: User, db: State) -> List<ShownRequest> {
   readable(db, user, lookups.ties_of(db, user.id))

@@ -16,44 +16,47 @@ import ../share/vocabulary { Category, Color, max_partners, PartnerRole, TieKind
 import ./marks { is_tied }
 import ./roles { Role }
 
-// A form shows the message that follows each `where`.
-pub type UserName = Text
-  where not it.is_blank() and it.char_count() <= 100, "Enter a name of up to 100 characters."
+// A form shows the message that follows each `where`. An earlier release saved names and reasons
+// that can't be seen, so the saved types allow those, and the rules refuse new ones.
+pub type SavedUserName = Text where not it.is_blank() and it.char_count() <= 100
 
+pub type UserName = Text
+  where not it.is_blank() and it.char_count() <= 100 and not appearance.is_empty(it),
+    "Enter a name of up to 100 characters."
+
+// A form that edits one sends the saved name too, so it's catalog.stet that tests a new one.
 pub type Name = Text
   where not it.is_blank() and it.char_count() <= 60, "Enter a name of up to 60 characters."
 
 pub type Note = Text where it.char_count() <= 300, "Keep this to 300 characters."
 
-pub type Reason = Text
-  where not it.is_blank() and it.char_count() <= 300, "Give a reason, in up to 300 characters."
+pub type SavedReason = Text where not it.is_blank() and it.char_count() <= 300
 
-// Names that differ only in capitals, spacing or invisible characters have the same key.
-pub fn name_key(name: Str) -> Text {
+pub type Reason = Text
+  where not it.is_blank() and it.char_count() <= 300 and not appearance.is_empty(it),
+    "Give a reason, in up to 300 characters."
+
+// Lists are in this order, which ignores capitals and spacing. It doesn't say which names are the
+// same, as `appearance.is_same` does.
+pub fn sort_key(name: Str) -> Text {
   visible = unicode.split_where(name, unicode.is_default_ignorable).join("")
   unicode.words(unicode.name_key(visible)).join(" ")
 }
 
-// The index isn't unique, since namesakes that an earlier release saved have to stay.
-pub data NameIndexes { name: store.Index<Text>, look: store.Index<Text> }
+// No index of names is unique, since namesakes that an earlier release saved have to stay.
+pub data NameIndexes { name: store.Index<Text> }
 
-pub NameIndexes is store.Indexes<Text, UserName> {
-  fn add_keys(edit self, _id: Text, name: UserName) {
-    @name.add(name_key(name))
-    @look.add(appearance.key(name))
-  }
+pub NameIndexes is store.Indexes<Text, SavedUserName> {
+  fn add_keys(edit self, _id: Text, name: SavedUserName) { @name.add(appearance.key(name)) }
 }
 
 // ## The catalog
 
 pub data Maker { name: Name }
-pub data MakerIndexes { name: store.Index<Text>, look: store.Index<Text> }
+pub data MakerIndexes { name: store.Index<Text> }
 
 pub MakerIndexes is store.Indexes<Text, Maker> {
-  fn add_keys(edit self, _id: Text, maker: Maker) {
-    @name.add_unique(name_key(maker.name))
-    @look.add(appearance.key(maker.name))
-  }
+  fn add_keys(edit self, _id: Text, maker: Maker) { @name.add(appearance.key(maker.name)) }
 }
 
 // What a partner does for a product, and when. A missing day leaves that side open.
@@ -73,7 +76,6 @@ pub data Product {
 pub data ProductIndexes {
   maker: store.Index<Text>,
   maker_and_name: store.Index<(Text, Text)>,
-  maker_and_look: store.Index<(Text, Text)>,
   partner: store.Index<Text>,
 }
 
@@ -85,12 +87,7 @@ pub ProductIndexes is store.Indexes<Text, Product> {
 
     claim every key: (Text, Text) {
       @maker_and_name.has(key)
-        == (old @maker_and_name.has(key) or key == (product.maker_id, name_key(product.name)))
-    }
-
-    claim every key: (Text, Text) {
-      @maker_and_look.has(key)
-        == (old @maker_and_look.has(key) or key == (product.maker_id, appearance.key(product.name)))
+        == (old @maker_and_name.has(key) or key == (product.maker_id, appearance.key(product.name)))
     }
 
     claim every id: Text {
@@ -98,8 +95,7 @@ pub ProductIndexes is store.Indexes<Text, Product> {
     }
 
     @maker.add(product.maker_id)
-    @maker_and_name.add_unique((product.maker_id, name_key(product.name)))
-    @maker_and_look.add((product.maker_id, appearance.key(product.name)))
+    @maker_and_name.add((product.maker_id, appearance.key(product.name)))
     for partner_id, _ in product.partners { @partner.add(partner_id) }
   }
 }
@@ -161,7 +157,7 @@ pub TieIndexes is store.Indexes<Text, Tie> {
 }
 
 // A member's plea to remove their tie. `answer` is why a moderator kept it.
-pub data Request { reason: Reason, answer: Reason? = none }
+pub data Request { reason: SavedReason, answer: SavedReason? = none }
 
 // ## The moderators' log
 // All of it is public. It has the names of makers and products, since those may be removed later.
@@ -176,8 +172,15 @@ pub type Action =
   | renamed_product(RenamedProduct)
   | changed_partner(ChangedPartner)
 
-pub data RemovedTie { member_id: Text, maker: Text, kind: TieKind, period: Period, reason: Reason }
-pub data RemovedReview { member_id: Text, product: Text, stars: Stars, reason: Reason }
+pub data RemovedTie {
+  member_id: Text,
+  maker: Text,
+  kind: TieKind,
+  period: Period,
+  reason: SavedReason,
+}
+
+pub data RemovedReview { member_id: Text, product: Text, stars: Stars, reason: SavedReason }
 pub data ChangedMaker { product: Text, from: Text, to: Text }
 pub data RenamedMaker { from: Text, to: Text }
 
@@ -192,14 +195,14 @@ pub data ChangedPartner {
   partner: Text,
   from: Terms?,
   to: Terms?,
-  reason: Reason?,
+  reason: SavedReason?,
 }
 
 // ## The store
 
 pub type State {
   // By user id. Show these to others, and not email addresses.
-  pub names: store.Table<Text, UserName, store.InMemory, NameIndexes> = store.Table(),
+  pub names: store.Table<Text, SavedUserName, store.InMemory, NameIndexes> = store.Table(),
   pub makers: store.Table<Text, Maker, store.InMemory, MakerIndexes> = store.Table(),
   pub products: store.Table<Text, Product, store.InMemory, ProductIndexes> = store.Table(),
   pub reviews: store.Table<Text, Review, store.InMemory, ReviewIndexes> = store.Table(),

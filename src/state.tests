@@ -132,12 +132,13 @@ test "only a moderator can set someone else's name, and only until they've joine
 }
 
 test "nobody changes another member's name once they've joined" {
-  name = UserName.of(each("Zed", "CY")) else never
+  name = SavedUserName.of(each("Zed", "CY")) else never
   expect not is_allowed(each("admin", "mod", "bo"), db => db.names.put("cy", name))
 }
 
 test "nobody takes another account's name, but an admin who is added by the settings" {
-  (user, name) = (each("ann", "mod", "admin"), UserName.of(each("Cy", " cY\u{200b}")) else never)
+  (user, name) =
+    (each("ann", "mod", "admin"), SavedUserName.of(each("Cy", " cY\u{200b}")) else never)
   refusal = if user == "admin" { none } else { some("nobody takes another account's name") }
   expect broken_rule(user, db => db.names.put(user, name)) == refusal
   expect is_allowed(user, db => db.names.put(user, "Cy K"))
@@ -148,7 +149,7 @@ const visible_names = "a new name can be seen"
 test "no name is another's with an invisible character, or is nothing else" {
   hidden = each("\u{2800}", "\u{fffc}", "\u{3164}", "\u{202e}")
   apart = "no maker takes another's name, and no product that of another by its maker"
-  expect broken_rule("ann", db => db.names.put("ann", UserName("C{hidden}y")))
+  expect broken_rule("ann", db => db.names.put("ann", SavedUserName("C{hidden}y")))
     == "nobody takes another account's name"
   expect broken_rule("mod", db => db.makers.put("new", Maker { name: Name("Acme{hidden}") }))
     == apart
@@ -158,7 +159,7 @@ test "no name is another's with an invisible character, or is nothing else" {
     == apart
   expect is_allowed("mod", db => db.products.put("new", switch_by("cog", Name("Red{hidden}"))))
 
-  expect broken_rule("ann", db => db.names.put("ann", UserName(hidden))) == visible_names
+  expect broken_rule("ann", db => db.names.put("ann", SavedUserName(hidden))) == visible_names
   expect broken_rule("mod", db => db.makers.put("new", Maker { name: Name(hidden) }))
     == visible_names
   expect broken_rule("mod", db => db.products.put("new", switch_by("acme", Name(hidden))))
