@@ -3,7 +3,7 @@ import calls { Seen }
 import test_tabs { BrowserTab, css, open_tab }
 import server/scenarios { TestClient, anonymous, kill, start }
 import ../share/period { Period }
-import ./account { sign_in_by_form, signed_in }
+import ./account { joined, sign_in_by_form, signed_in }
 import ./club { Club, club, id_of, skip_to, table_rows }
 import ./main { day, play }
 import ./partners { as_vendor, marked, vendor_for }
@@ -62,7 +62,7 @@ test "a job that's ended late has its real dates on every screen, even after a r
     tab = open_tab("/products/{it.blue}", browser: "visitor")
     expect tab.texts(css(".mark p"))[1] == "Bolt (maker) · Paid work, Jan 1, 2025 to Apr 15, 2027"
     expect figures(tab) == ["3.67", "3 reviews", "4.00", "1 review"]
-    row = "Paid work | Jan 1, 2025 to Apr 15, 2027 | Jan 1, 2024 to Apr 15, 2028 | Mar 1, 2027"
+    row = "Paid work | Jan 1, 2025 to Apr 15, 2027 Last day given on Jun 1, 2027 | Jan 1, 2024 to Apr 15, 2028 | Mar 1, 2027"
     for address in ["/ties", "/makers/{it.bolt}", "/members/{id_of(bo)}"] {
       tab.visit(address)
       expect table_rows(tab).count(found => found.ends_with(row)) == 1
@@ -70,6 +70,36 @@ test "a job that's ended late has its real dates on every screen, even after a r
 
     expect tab.is_visible(css(".lane [data-tip='Paid work, Jan 1, 2025 to Apr 15, 2027']"))
     expect anonymous().send(Server.moderation.log()).is_empty()
+  })
+}
+
+test "a job that's cut short shows when that was done, and one declared with its dates doesn't" {
+  play(() => {
+    (it, di) = (club(), joined("Di"))
+    end(di, hired(di, it.bolt, "2020-01-01"), "2020-01-01")
+    _ = reviewed(di, it.blue, 5)
+    tab = open_tab("/products/{it.blue}", browser: "visitor")
+    expect figures(tab) == ["4.00", "4 reviews", "4.67", "3 reviews"]
+    for address in ["/ties", "/members/{id_of(di)}", "/makers/{it.bolt}"] {
+      tab.visit(address)
+      expect table_rows(tab).count(row => row.contains("Last day given")) == 1
+      expect table_rows(tab)
+        .any(row => row.contains("Paid work | Jan 1, 2020 Last day given on Mar 1, 2027 |"))
+    }
+
+    expect table_rows(tab)[0].starts_with("Cy | Paid work | Jun 1, 2025 to Mar 1, 2026 |")
+    expect anonymous().send(Server.moderation.log()).is_empty()
+  })
+}
+
+test "a job that has been ended is the same tie as one that's declared with those dates" {
+  play(() => {
+    (it, job) = club_with_job()
+    skip_to("2027-06-01")
+    bo = signed_in("Bo")
+    end(bo, job, "2027-04-15")
+    expect declared(bo, it.bolt, "2025-01-01", until: "2027-04-15", kind: :paid_work) fails e
+      and e.message == "You've already declared that tie."
   })
 }
 
@@ -160,7 +190,7 @@ test "a tie that's ended with its first day is one of a day, and keeps its kind 
     tab = open_form(it.ann, "Bolt")
     send_form(tab, "2027-02-10")
     expect table_rows(tab)[0]
-      == "Bolt | Sponsorship “A video” | Feb 10, 2027 | Feb 10, 2026 to Feb 10, 2028 | Mar 1, 2027 | Mistake?"
+      == "Bolt | Sponsorship “A video” | Feb 10, 2027 Last day given on Mar 1, 2027 | Feb 10, 2026 to Feb 10, 2028 | Mar 1, 2027 | Mistake?"
     tab.visit("/products/{it.blue}")
     expect tab.is_visible("Marked (3)") and tab.texts(css("dd.figure")) == ["3.67", "–"]
   })
