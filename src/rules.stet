@@ -333,6 +333,7 @@ fn ties_are_own(before: State, after: State, actor: Actor) -> Bool {
     (none, some(tie)) = (old_tie, new_tie) else return true
     tie.member_id == actor.id
       and tie.declared_on == actor.today
+      and tie.last_day_given_on is none
       and (tie.period.last is not none or tie.period.first <= actor.today)
   })
 }
@@ -348,13 +349,14 @@ fn ties_stay(before: State, after: State, actor: Actor) -> Bool {
   })
 }
 
-// A tie that was still going gets a last day, today or earlier, and nothing else about it changes.
+// A tie that was still going gets a last day, today or earlier, and says that it was given today.
+// Nothing else about it changes.
 fn is_ended_by(today: Date, previous: Tie, ended: Tie) -> Bool {
   previous.period.last is none
     and ended.period.last is some(last)
     and last <= today
     and ended.period.first == previous.period.first
-    and ended == Tie { ..previous, period: ended.period }
+    and ended == Tie { ..previous, period: ended.period, last_day_given_on: today }
 }
 
 fn requests_are_own(before: State, after: State, actor: Actor) -> Bool {

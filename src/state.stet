@@ -145,6 +145,9 @@ pub data Tie {
   period: Period,
   note: Note,
   declared_on: Date,
+
+  // The day on which its member ended it. Earlier releases didn't keep that.
+  last_day_given_on: Date? = none,
 }
 
 pub data TieIndexes { member: store.Index<Text>, maker: store.Index<Text> }

@@ -304,7 +304,11 @@ const ties_stay_rule =
   "a tie stays as it is, unless its member ends it, or a moderator removes it and logs that"
 
 fn job_until(last: Str?, first: Str = "2023-05-01") -> Tie {
-  Tie { ..tie_of("ann", "2026-01-01"), period: Period { first: day(first), last: last.map(day) } }
+  Tie {
+    ..tie_of("ann", "2026-01-01"),
+    period: Period { first: day(first), last: last.map(day) },
+    last_day_given_on: last.map(_ => day(today)),
+  }
 }
 
 test "only its member can end a tie, only with today or an earlier day, and only if it's still going" {
@@ -329,6 +333,21 @@ test "only its member can end a tie, only with today or an earlier day, and only
   for dated in [job_until(today, first: "2025-05-05"), job_until(none, first: "2025-05-05")] {
     expect broken_rule(user, db => db.ties.put("tie", dated)) == ties_stay_rule
   }
+}
+
+test "nobody can leave out, choose, change or erase the day on which a tie was ended" {
+  given_on = each(none, some(day("2027-02-28")), some(day("2027-03-02")), some(day(today)))
+  ended = Tie { ..job_until("2023-05-01"), last_day_given_on: given_on }
+  expect is_allowed("ann", db => db.ties.put("job", ended)) == (given_on == day(today))
+
+  declared = Tie { ..tie_of("bo", today), last_day_given_on: given_on }
+  expect is_allowed("bo", db => db.ties.put("new", declared)) == (given_on is none)
+
+  var before = sample_state()
+  before.ties.put("job", Tie { ..ended, last_day_given_on: day("2026-06-01") })
+  var after = copy before
+  after.ties.put("job", ended)
+  expect rule_broken_by(each("ann", "mod"), before, after) == ties_stay_rule
 }
 
 test "nobody can move a tie, and only a moderator can remove one" {
