@@ -1,16 +1,16 @@
 # Notes
 
 ## Open questions
-- **May a member give a last day that would clear a mark?** For now, no. Say that Bo reviewed Blue in March 2027, and then ends his job with a day in 2025. The ticket would save that day, but his review would become independent, and nothing that a member does may clear a mark. That rule wins, so just those days are refused. If the day is true, he can declare the tie again with its real dates, and ask a moderator to remove the first. The alternative is to save the day, which lets a member clear their own marks, unlogged.
-- **Does a removed review count for that?** For now, yes, or he could delete it, end the job and post it again. So the refusal is one more trace of a removed review. Only its author sees it, and it names no review or product.
+There are none.
 
 ## Rules that always hold
 Who may do what:
 - A visitor can read every product, rating, review and tie, and the moderators' log. They can change nothing.
 - A member can also review products and declare ties, but only in their own name.
 - Only a moderator can list, change or remove makers and products, or add, change or remove a product's partners.
-- Only a moderator can remove a tie. Its member alone can end one that's still going, once, and nothing but its last day changes. Nobody can change a tie in any other way.
+- Only a moderator can remove a tie. Its member alone can end one that's still going, once. That changes only its last day, and records the server's day of ending, which nobody can choose, change or erase. Nobody can change a tie in any other way.
 - The last day that's saved is the one that the member gave, and is never before the first day or after the day of ending.
+- A last day is refused if one of the member's marked reviews would then be marked by no tie. A removed review's days count for that, or they could delete it, end the tie and post it again.
 - Only its author can edit a review. Its author can delete it at any time, unlogged, and a moderator can take it down.
 - Only the member and the moderators can read a request to remove a tie. Only the member writes its reason, and only a moderator writes its answer. Asking again clears the old answer.
 - Nobody can join or be invited under another account's name, compared as the catalog's names are. An admin who is added by the settings is never refused, and namesakes that are already saved stay.
@@ -41,11 +41,12 @@ The record:
 
 ## Other rules
 - A year is a calendar year, counted from the tie, and the anniversary is within it. A year from a tie on February 29 is February 28, in either direction. A tie on February 28 doesn't reach the next year's February 29.
-- The days of reviews and declarations are those of UTC.
+- The days of reviews, declarations and endings are those of UTC.
 - A tie is for one day, until a date, or still going. The form suggests one day, but for paid work and sponsorship the member has to choose.
 - A tie reaches from a year before its first day to a year after its last. One that's still going begins today or earlier, reaches on with no end, and is shown everywhere as still going.
 - The form for ending a tie asks for its last day, and suggests today, by the server's clock. If the day is missing or refused, the form says why, and the tie is still going.
-- A last day is refused if one of the member's marked reviews would then be marked by no tie, counting a removed review's days. It's accepted if another tie marks that review, or if this one still reaches another of its days.
+- A last day doesn't clear a mark if another tie marks that review, or if this one still reaches another of its days. The refusal names no review or product. If the day is true, the member can declare the tie again with its real dates, and ask a moderator to remove the first.
+- The list of ties, the member's screen and the company's show the day of ending under the tie's dates, as "Last day given on Mar 1, 2027". A tie that was declared with its dates has no such words, and nor does one that an earlier release ended. That day goes with the tie if a moderator removes it, and isn't in the log's entry.
 - Ending a tie isn't logged. A tie that was declared with its dates can't be ended, even if its last day is still to come. Nor can one be while the server's clock is so far behind that its reach would stop short of the member's reviews of a product that the company makes or is a partner in.
 - A job that was saved as one day keeps its dates, and nothing prompts its member. To correct it, they declare it again as still going, and may ask for the old tie to be removed.
 - A tie's dates can be from 1970 up to a year from today, so a promised sample can be declared.

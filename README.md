@@ -2,7 +2,7 @@
 
 A keyboard club's reviews of switches and keycaps. Members declare their gifts and jobs from makers, including those that are still going, and any review within a year of such a tie is marked, even if the tie is declared later. Visitors see each product's rating with and without the marked reviews, and which products drop most in the ranking.
 
-A member ends a tie that's still going by giving its last day, which may be in the past. A day so early that it would clear one of their marks is refused.
+A member ends a tie that's still going by giving its last day, which may be in the past. A day so early that it would clear one of their marks is refused. **The site can't tell whether a last day is true,** and an early one can leave a later review independent. So the lists of ties say when it was given, as in "Last day given on Mar 1, 2027". Ties that were ended before that day was kept show only their dates.
 
 A product can also have partners: its vendors, factory and designers, each with optional dates. A tie to one marks reviews of just that product, within a year of those dates.
 
@@ -35,7 +35,7 @@ The admin is the first moderator, and names others under People. Moderators can 
 - A review is marked exactly when its author has a tie to the product's maker, or to one of its partners, within a calendar year of one of the review's days. It doesn't matter when the tie was declared, and one that's still going counts for every later day.
 - For a partner, that same day also has to be within a year of the partner's dates. A missing first or last day sets no limit on that side.
 - Nothing that an ordinary member does by themselves, in any number of steps, turns their marked review of a product into an independent one. That includes editing it, deleting it and writing again, ending the tie, and any feature that's added later. It says nothing of what a moderator does.
-- Ending a tie saves just the day that its member gave, and changes the mark of no review that's already written. A day that would clear one is refused, even for a moderator. A review that's written afterward goes by the new dates, so an early last day can leave that one independent.
+- Ending a tie saves just the last day that its member gave and the server's day of ending, and changes the mark of no review that's already written. A day that would clear one is refused, even for a moderator. A review that's written afterward goes by the new dates, so an early last day can leave that one independent.
 - Counted in plain days, a review that's written within 365 days of a tie to the maker never enters the independent rating. Nor does one within 365 days of both a tie to a partner and that partner's dates.
 - A member with no tie to the maker or a partner is never left out of the independent rating, and no tie marks an unedited review that's over 366 days away.
 - A product's screen and a member's are sent all of their reviews, each marked just when the independent rating leaves it out. The unmarked ones on a product's screen add up to its independent rating.
@@ -54,6 +54,7 @@ The admin is the first moderator, and names others under People. Moderators can 
 - declare a tie or write a review in someone else's name, date a declaration any day but today, or declare a tie as still going before it has begun;
 - date a new review with anything but today and every day of its author's removed reviews of that product, or drop those days while the product is listed;
 - change a tie, except that its member can give one that's still going a last day, from its first day to today;
+- end a tie without recording today as the day of ending, give a tie such a day in any other way, or change or erase it while the tie is on the record;
 - remove a tie, unless a moderator does it and logs it;
 - edit someone else's review, erase one of a review's days, or remove someone else's review unless a moderator does it and logs it;
 - let anyone but a moderator change the catalog, or rename a maker or a product or change a product's maker without logging it;

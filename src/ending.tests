@@ -87,7 +87,7 @@ test "a job that's cut short shows when that was done, and one declared with its
         .any(row => row.contains("Paid work | Jan 1, 2020 Last day given on Mar 1, 2027 |"))
     }
 
-    expect table_rows(tab)[0].starts_with("Cy | Paid work | Jun 1, 2025 to Mar 1, 2026 |")
+    expect table_rows(tab)[0].contains("Cy | Paid work | Jun 1, 2025 to Mar 1, 2026 |")
     expect anonymous().send(Server.moderation.log()).is_empty()
   })
 }

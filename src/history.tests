@@ -45,7 +45,7 @@ type Step =
 
 // Every day is in June, and is written as a number in which a year is 100.
 data PlainReview { id: Text, who: Who, part: Part, stars: Stars }
-data PlainTie { id: Text, who: Who, firm: Firm, first: Int, last: Int? }
+data PlainTie { id: Text, who: Who, firm: Firm, first: Int, last: Int?, ended: Int? = none }
 
 // With two firms, a part's partner can only be the one that doesn't make it.
 data PlainPartner { first: Int?, last: Int? }
@@ -304,7 +304,7 @@ fn World.declare(edit self, who: Who, firm: Firm, first: Int, length: Length) {
 // Any day from the first to today will do, unless a mark would go, even a removed review's.
 fn World.end_tie(edit self, who: Who, at: Int, last: Int) {
   (tie, were_marked) = (copy @ties[at], @marked_writers())
-  @ties[at].last = last
+  @ties[at] = PlainTie { ..tie, last, ended: @today }
   is_allowed = tie.who == who
     and tie.last is none
     and tie.first <= last <= @today
@@ -380,9 +380,9 @@ fn World.expect_agreement(self) {
   visitor = anonymous()
   expect visitor.send(Server.moderation.log()).size == @log_size
   expect visitor.send(Server.ties.register())
-      .map(it => (it.id, it.period.last))
+      .map(it => (it.id, it.period.last, it.last_day_given_on))
       .sorted_by(it => it.0)
-    == @ties.map(it => (it.id, it.last.map(date))).sorted_by(it => it.0)
+    == @ties.map(it => (it.id, it.last.map(date), it.ended.map(date))).sorted_by(it => it.0)
 
   for part in Part.all {
     page = visitor.send(Server.products.page(@part_ids[Int(part)]))

@@ -19,6 +19,7 @@ pub data ShownTie {
   period: Period,
   note: Text,
   declared_on: Date,
+  last_day_given_on: Date?,
 }
 
 // `role` is none if the tie is to the product's maker.
@@ -47,6 +48,7 @@ pub fn tie(db: State, id: Str, saved: Tie) -> ShownTie {
     period: saved.period,
     note: direction.without_codes(saved.note),
     declared_on: saved.declared_on,
+    last_day_given_on: saved.last_day_given_on,
   }
 }
 

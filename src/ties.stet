@@ -67,7 +67,7 @@ export mutation declare(user: User, edit db: State, edit tx: Tx, declaration: De
   tie = Tie { member_id: tx.user_id, maker_id, kind, period, note, declared_on: today }
 
   earlier = lookups.ties_of(db, user.id).map(row => row.1)
-  if earlier.any(other => tie == Tie { ..other, declared_on: today }) {
+  if earlier.any(other => tie == Tie { ..other, declared_on: today, last_day_given_on: none }) {
     fail calls.invalid("You've already declared that tie.")
   }
 
@@ -112,7 +112,8 @@ fn checked_period(first: Date, length: Length, today: Date) -> Period {
 // The server's today, since a device's own clock and zone may give another.
 export query suggested_last_day(_: User, now: Now) -> Date { time.date(now) }
 
-// Gives a last day to a tie that's still going.
+// Gives a last day to a tie that's still going. Nobody can tell whether that's true, so the record
+// says when it was given.
 export mutation end(user: User, edit db: State, edit tx: Tx, id: Text, last_day: Date) {
   spec ending_day = time.date((old tx).now)
 
@@ -132,7 +133,7 @@ export mutation end(user: User, edit db: State, edit tx: Tx, id: Text, last_day:
       and tie.member_id == user.id
       and tie.period.last is none
       and tie.period.first <= last_day <= ending_day
-      and db.ties.row(id) == ended_on(last_day, tie)
+      and db.ties.row(id) == Tie { ..ended_on(last_day, tie), last_day_given_on: ending_day }
   }
 
   // Whatever the day, and even for a moderator, no review gains or loses a mark.
@@ -158,7 +159,7 @@ export mutation end(user: User, edit db: State, edit tx: Tx, id: Text, last_day:
     fail calls.invalid("A tie can't end before it begins.", field: "last_day")
   }
 
-  db.ties.put(id, Tie { ..tie, period: Period { first, last: last_day } })
+  db.ties.put(id, Tie { ..tie, period: Period { first, last: last_day }, last_day_given_on: today })
 
   // The only marks that can have gone are this tie's.
   prove every review: Review {

@@ -169,7 +169,9 @@ test "only its member is offered to end a tie, even if they're a moderator" with
     tab.set_network(:lost_reply(1), only: "/_calls/ties/end")
     tab.click("End the tie")
     wait(45s)
-    expect table_rows(tab)[3].contains("May 1, 2023 to Mar 1, 2027 Last day given on Mar 1, 2027 | May 1, 2022 to Mar 1, 2028")
+    expect table_rows(tab)[3].contains(
+      "May 1, 2023 to Mar 1, 2027 Last day given on Mar 1, 2027 | May 1, 2022 to Mar 1, 2028"
+    )
     expect not tab.is_visible("End your tie to Acme") and not tab.screen().contains("already")
   })
 }

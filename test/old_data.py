@@ -38,6 +38,10 @@ def expect(found, wanted):
     assert found == wanted, f"found {found}, and not {wanted}"
 
 
+def utc_day():
+    return time.strftime("%Y-%m-%d", time.gmtime())
+
+
 def wait_for(server):
     for _ in range(600):
         assert server.poll() is None, "the server didn't start"
@@ -116,8 +120,11 @@ def check_0006():
     except urllib.error.HTTPError as refusal:
         expect(json.load(refusal)["field"], "last_day")
 
+    today = utc_day()
     ann("ties/end", id=job["id"], last_day="2026-01-09")
-    expect(visitor("ties/register")[3], {**job, "period": {**job["period"], "last": "2026-01-09"}})
+    ended = visitor("ties/register")[3]
+    assert ended.pop("last_day_given_on") in [today, utc_day()], "that isn't the server's day"
+    expect(ended, {**job, "period": {**job["period"], "last": "2026-01-09"}})
 
 
 def check_0007():
@@ -133,6 +140,7 @@ def check_0007():
         ("Cy", "Base kit"), ("Bo", ""), ("Cy", ""), ("Bo", ""),
     ])
     expect(ties[7]["period"], {"first": "2025-01-01", "last": "2026-06-30"})
+    expect([tie for tie in ties if "last_day_given_on" in tie], [])
     expect(visitor("moderation/log")[0]["action"]["removed_tie"]["reason"], "\u3164")
 
     for member, name in [("twin", "Ann\u2800"), ("nameless", "")]:

@@ -16,6 +16,7 @@ data Row {
   kind: Text,
   note: Text,
   began: Date,
+  ending: Text?,
   declared: Date,
   tie: ShownTie,
 }
@@ -29,6 +30,7 @@ fn row_of(tie: ShownTie) -> Row {
     kind: tie.kind.label,
     note: tie.note,
     began: tie.period.first,
+    ending: tie.last_day_given_on.map(day => "Last day given on {locale.date(day)}"),
     declared: tie.declared_on,
     tie,
   }
@@ -63,7 +65,10 @@ pub view TieTable(ties: List<ShownTie>, without: Str = "") {
           {row.kind}
           if not row.note.is_blank() { <small>"“{row.note}”"</small> }
         </div>
-        "began" => "{period_text(row.tie.period)}"
+        "began" => <div>
+          {period_text(row.tie.period)}
+          if row.ending is some(ending) { <small>{ending}</small> }
+        </div>
         "reach" => <span class="muted">{reach_text(row.tie.period)}</span>
         "actions" => <div class="buttons">
           is_mine = row.tie.member.id == @my_id
