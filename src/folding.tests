@@ -1,0 +1,84 @@
+// However tall a review's words are, its mark and a moderator's button stay close by.
+import calls { Edit }
+import test_tabs { BrowserTab, css, open_tab }
+import server/scenarios { anonymous }
+import ./club { Club, club, id_of }
+import ./main { play }
+import ./reviews { Opinion, ReviewContent, reviewed }
+import ./state { ReviewText }
+import ./ties { declared }
+import ./products
+
+with scenarios, test_tabs
+
+// Cy's marked review of Caps is the newest, so it's the first on that screen and on hers.
+fn club_with_review(words: Str) -> (Club, ReviewContent) {
+  it = club()
+  _ = declared(it.cy, it.acme, "2027-02-01")
+  (it, reviewed(it.cy, it.caps, 5, ReviewText(words)))
+}
+
+const card = "article:first-of-type"
+
+fn expect_a_short_card(tab: BrowserTab) {
+  box = tab.bounding_box(css(card))
+  expect box.height < 800.0
+  for part in [css("{card} .mark"), "Take down Cy's review of Caps"] {
+    inner = tab.bounding_box(part)
+    expect tab.is_visible(part) and box.y < inner.y and inner.y + inner.height < box.y + box.height
+  }
+}
+
+fn is_read_to_the_end(tab: BrowserTab) -> Bool {
+  (words, text) = (tab.bounding_box(css("{card} .words")), tab.bounding_box(css("{card} .words p")))
+  text.y + text.height <= words.y + words.height + 1.0
+}
+
+const blank_lines: Text = "Great.{"\n".repeat(3_990)}."
+const short_lines: Text = "a\n".repeat(2_000)
+const sentences: Text = "They feel thick, and sound deep enough. ".repeat(100)
+
+test "a tall review is folded above its mark, and its words are saved as they were" {
+  set_time_limit(2m)
+  play(() => {
+    (it, review) = club_with_review(blank_lines)
+    tab = it.admin.open_tab("/products/{it.caps}")
+    expect tab.texts(css("dl.all dd"))[..2] == ["4.33", "3 reviews"]
+    expect tab.texts(css("dl.independent dd"))[..2] == ["3.00", "1 review"]
+
+    var saved = review.opinion
+    for words in [blank_lines, short_lines, sentences] {
+      changed = Opinion { stars: 5, text: ReviewText(words) }
+      saved = it.cy.send(Server.reviews.change(review.id, Edit.of(saved, changed)))
+      expect anonymous().send(Server.products.page(it.caps)).reviews[0].content.opinion == changed
+      for address in ["/products/{it.caps}", "/members/{id_of(it.cy)}"] {
+        tab.visit(address)
+        for width in [1280, 390] {
+          tab.resize(width, 800)
+          expect_a_short_card(tab)
+        }
+      }
+    }
+  })
+}
+
+test "a visitor opens a long review, reads it to the end, and folds it again" {
+  play(() => {
+    (it, _) = club_with_review(sentences)
+    tab = open_tab("/products/{it.caps}")
+    tab.resize(each(1280, 390), 800)
+    tab.click("Read more")
+    expect is_read_to_the_end(tab) and tab.texts(css("{card} .words")) == [sentences.trim()]
+    tab.click("Show less")
+    expect not is_read_to_the_end(tab) and 0.0 <= tab.bounding_box("Read more").y < 800.0
+  })
+}
+
+test "a short review is shown whole, with nothing to open" {
+  play(() => {
+    (it, _) = club_with_review("They're thick.\n\nThey sound deep.\n\nI'd buy them again.")
+    tab = open_tab("/products/{it.caps}")
+    tab.resize(each(1280, 390), 800)
+    expect is_read_to_the_end(tab) and tab.count(css("article button")) == 0
+  })
+}
