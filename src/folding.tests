@@ -30,8 +30,9 @@ fn expect_a_short_card(tab: BrowserTab) {
 }
 
 fn is_read_to_the_end(tab: BrowserTab) -> Bool {
-  (words, text) = (tab.bounding_box(css("{card} .words")), tab.bounding_box(css("{card} .words p")))
-  text.y + text.height <= words.y + words.height + 1.0
+  frame = tab.bounding_box(css("{card} > .byline + *"))
+  words = tab.bounding_box(css("{card} .words"))
+  words.y + words.height <= frame.y + frame.height + 1.0
 }
 
 const blank_lines: Text = "Great.{"\n".repeat(3_990)}."
@@ -80,5 +81,52 @@ test "a short review is shown whole, with nothing to open" {
     tab = open_tab("/products/{it.caps}")
     tab.resize(each(1280, 390), 800)
     expect is_read_to_the_end(tab) and tab.count(css("article button")) == 0
+  })
+}
+
+// The ways to fill a line. U+FDFD is one character that's as wide as a dozen.
+table Filler | text: Str {
+  line_break | "\n"
+  carriage   | "\r\n"
+  paragraph  | "A short one.\n\n"
+  sentence   | "It has a deep sound. "
+  letter     | "W"
+  ideograph  | "明"
+  ligature   | "\u{fdfd}"
+  blank_cell | "\u{2800} "
+}
+
+type Run = Int where 1 <= it <= 4_000
+
+fn filled(runs: [(Filler, Run)]) -> Text {
+  typed = runs.map(((filler, count)) => filler.text.repeat(count)).join("")
+  var words = "<"
+  for c in typed.chars.list()[..min(typed.char_count(), 3_998)] { words.push_char(c) }
+  words + ">"
+}
+
+test "whatever its words, a card is short, and offers more just when some are out of sight" (
+  drafts: [[(Filler, Run); 2]; 4],
+) {
+  set_time_limit(2m)
+  play(() => {
+    (it, review) = club_with_review("Great.")
+    tab = it.admin.open_tab("/products/{it.caps}")
+    var saved = review.opinion
+    for runs in drafts {
+      changed = Opinion { stars: 5, text: ReviewText(filled(runs)) }
+      saved = it.cy.send(Server.reviews.change(review.id, Edit.of(saved, changed)))
+      test_tabs.wait(10s)  // The open screen follows the edit, and then the window's width.
+      for width in [1280, 390] {
+        tab.resize(width, 800)
+        expect_a_short_card(tab)
+        expect tab.is_visible("Read more") != is_read_to_the_end(tab)
+        if tab.is_visible("Read more") {
+          tab.click("Read more")
+          expect is_read_to_the_end(tab)
+          tab.click("Show less")
+        }
+      }
+    }
   })
 }
