@@ -53,6 +53,7 @@ The record:
 - A partner may have a first day, a last day, both or neither, from 1970 up to a year from today, and the last isn't before the first. It reaches a year on either side, counted as a tie does, and a missing day leaves that side open.
 - Before a moderator adds, changes or removes a partner, they're told how many reviews would become marked, and how many independent. That leaves out a review that another company's tie marks anyway, and a removed review's days.
 - Adding a partner asks for no reason. Saving one as it was needs none, and logs nothing.
+- A review's words are folded if they take more than 15 lines in the reader's window, with a button that opens the rest. Its mark and Take down are never folded, and its saved words don't change.
 - A mark names the first five of its ties to be declared, across all companies, each with its company and that company's role. It counts the rest, which are on the member's screen.
 - A mark lists its ties by company, in the order that the first of each was declared, and within a company the most recent first.
 - A partner's row on a timeline has all of the member's reviews of the products that it's a partner in, whatever its dates. Each is drawn as marked if any company's tie marks it.

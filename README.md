@@ -103,7 +103,8 @@ The admin is the first moderator, and names others under People. Moderators can 
 - Which characters are invisible, which names count as the same, and that an admin who is added by the settings is never refused.
 - That only moderators can see email addresses, and only admins give out roles.
 - That one member's reviews and ties don't multiply what a query has to read or send. Their own screen still compares each review with each tie, which took 0.1 s for 500 reviews and a year of 50 ties a day, or 0.15 s if those are to a partner. Ending a tie reads every tie once, and took 3 ms with 1,000 of them and 500 reviews by its member.
-- That no name or note turns a screen's words backward, and that the longest of each fits a desktop's window and a phone's. The tests of what fits need Chromium.
+- That no name or note turns a screen's words backward, and that the longest of each fits a desktop's window and a phone's.
+- That a review's words are folded just when they're too tall, and can be read to the end. Since they're measured, every test that shows a review needs Chromium, as do those of what fits.
 - That no mutation's reply gives away a request, and no query that's missing from src/privacy.stet. src/access.tests finds each by itself.
 - That data folders which three earlier releases saved still open, with the same marks and ratings (test/old_data.py, which needs Python).
 - People acting at once, screens that are out of date, lost replies, crashes and restarts.
@@ -120,7 +121,7 @@ Nothing can find a tie that nobody declares, or a member with two accounts.
 - site/src/ is the page, and share/ is what both sides use.
 - src/club.tests has the club that most tests begin with, and src/showcase.tests a larger one for screenshots.
 
-The page uses Stet's look, data_table, dialog, menus, tabs, toasts, tooltips, avatar and icons. It leaves out combobox, since a club's makers fit in a plain select, which is easier on a phone. Stet has no part for charts, so those are drawn here.
+The page uses Stet's look, data_table, dialog, menus, tabs, toasts, tooltips, avatar and icons. It leaves out combobox, since a club's makers fit in a plain select, which is easier on a phone. Stet has no part for charts or for folding a text, so those are done here.
 
 ## Putting it online
 Stet's pages are experimental, and `stet doc KNOWN.pages` lists their known bugs.

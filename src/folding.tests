@@ -48,7 +48,7 @@ test "a tall review is folded above its mark, and its words are saved as they we
     expect tab.texts(css("dl.independent dd"))[..2] == ["3.00", "1 review"]
 
     var saved = review.opinion
-    for words in [blank_lines, short_lines, sentences] {
+    for words in [blank_lines, short_lines, sentences, "W".repeat(4_000)] {
       changed = Opinion { stars: 5, text: ReviewText(words) }
       saved = it.cy.send(Server.reviews.change(review.id, Edit.of(saved, changed)))
       expect anonymous().send(Server.products.page(it.caps)).reviews[0].content.opinion == changed
@@ -84,6 +84,22 @@ test "a short review is shown whole, with nothing to open" {
   })
 }
 
+test "the sixteenth line is the first to be folded, even if it comes or goes while that's on show" {
+  play(() => {
+    (it, review) = club_with_review("{"a\n".repeat(14)}z")
+    tab = open_tab("/products/{it.caps}")
+    expect is_read_to_the_end(tab) and tab.count(css("article button")) == 0
+
+    longer = Opinion { stars: 5, text: ReviewText("a\n{review.opinion.text}") }
+    _ = it.cy.send(Server.reviews.change(review.id, Edit.of(review.opinion, longer)))
+    test_tabs.wait(10s)
+    tab.click("Read more")
+    _ = it.cy.send(Server.reviews.change(review.id, Edit.of(longer, review.opinion)))
+    test_tabs.wait(10s)
+    expect is_read_to_the_end(tab) and tab.count(css("article button")) == 0
+  })
+}
+
 // The ways to fill a line. U+FDFD is one character that's as wide as a dozen.
 table Filler | text: Str {
   line_break | "\n"
@@ -106,27 +122,19 @@ fn filled(runs: [(Filler, Run)]) -> Text {
 }
 
 test "whatever its words, a card is short, and offers more just when some are out of sight" (
-  drafts: [[(Filler, Run); 2]; 4],
+  runs: [(Filler, Run); 2],
 ) {
   set_time_limit(2m)
   play(() => {
-    (it, review) = club_with_review("Great.")
+    (it, _) = club_with_review(filled(runs))
     tab = it.admin.open_tab("/products/{it.caps}")
-    var saved = review.opinion
-    for runs in drafts {
-      changed = Opinion { stars: 5, text: ReviewText(filled(runs)) }
-      saved = it.cy.send(Server.reviews.change(review.id, Edit.of(saved, changed)))
-      test_tabs.wait(10s)  // The open screen follows the edit, and then the window's width.
-      for width in [1280, 390] {
-        tab.resize(width, 800)
-        expect_a_short_card(tab)
-        expect tab.is_visible("Read more") != is_read_to_the_end(tab)
-        if tab.is_visible("Read more") {
-          tab.click("Read more")
-          expect is_read_to_the_end(tab)
-          tab.click("Show less")
-        }
-      }
+    for width in [1280, 390] {
+      tab.resize(width, 800)
+      expect_a_short_card(tab)
+      expect tab.is_visible("Read more") != is_read_to_the_end(tab)
     }
+
+    if tab.is_visible("Read more") { tab.click("Read more") }
+    expect is_read_to_the_end(tab)
   })
 }

@@ -9,4 +9,3 @@ h3 a:hover { text-decoration: underline }
 .stars { color: var(--independent); font-size: 1.15rem; letter-spacing: 1px; white-space: nowrap }
 .marked .stars { color: var(--tied) }
 .unlit { color: var(--accent) }
-.words { white-space: pre-line }

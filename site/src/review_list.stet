@@ -6,6 +6,7 @@ import extra/data_table/pagination { Pagination }
 import widgets/tabs
 import ../../src/account
 import ../../src/shown { ShownReview }
+import ./folded_words { FoldedWords }
 import ./moderator_buttons { TakeDownButton }
 import ./wording { company_text, period_text }
 
@@ -82,7 +83,7 @@ view ReviewCard(review: ShownReview, by_product: Bool, is_moderator: Bool) {
         <span class="unlit">{"★".repeat(5 - @stars)}</span>
       </span>
     </div>
-    <p class="words">{review.content.opinion.text}</p>
+    <FoldedWords text={review.content.opinion.text}/>
     if review.is_marked { <Mark review={review}/> }
     if is_moderator { <div><TakeDownButton review={review}/></div> }
   </article>
