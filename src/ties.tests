@@ -1,5 +1,5 @@
 import calls { Seen }
-import test_tabs { css, open_tab }
+import test_tabs { BrowserTab, css, open_tab }
 import server/scenarios { TestClient, anonymous, wait }
 import ./account { joined, signed_in }
 import ./club { club, id_of, skip_to, table_rows }
@@ -298,5 +298,30 @@ test "a visitor reads and searches every tie, with the latest first" with test_t
     expect not tab.is_visible("Declare a tie")
     tab.type("Search ties", "ninety")
     expect tab.texts(css("tbody a")) == ["Ann", "Acme"]
+  })
+}
+
+// The member and the maker of each tie that the search finds.
+fn found_by(tab: BrowserTab, search: Str) -> List<Text> {
+  tab.type("Search ties", search)
+  tab.texts(css("tbody a"))
+}
+
+test "a search finds a tie by its dates, as the When column shows them" with test_tabs {
+  play(() => {
+    it = club()
+    job = hired(it.bo, it.bolt, "2025-01-01")
+    tab = open_tab("/ties")
+    expect found_by(tab, "still going") == ["Bo", "Bolt"]
+    expect found_by(tab, "Bolt 2026") == ["Cy", "Bolt"]
+    expect found_by(tab, "Jun 1, 2025 to Mar 1, 2026") == ["Cy", "Bolt"]
+    expect found_by(tab, "Jan 15") == ["Ann", "Acme"]
+    tab.type("Search ties", "")
+    expect tab.texts(css("tbody td:nth-child(4)"))
+      == ["Jan 15, 2027", "Feb 28, 2026", "Jun 1, 2025 to Mar 1, 2026", "Jan 1, 2025, still going"]
+
+    it.bo.send(Server.ties.end(job, day("2027-03-01")))
+    wait(10s)
+    expect found_by(tab, "still going") == [] and found_by(tab, "last day given") == ["Bo", "Bolt"]
   })
 }
