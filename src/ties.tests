@@ -325,3 +325,40 @@ test "a search finds a tie by its dates, as the When column shows them" with tes
     expect found_by(tab, "still going") == [] and found_by(tab, "last day given") == ["Bo", "Bolt"]
   })
 }
+
+type DaysAgo = Int where 0 <= it <= 900
+type Shape = one_day | dated | still_going | ended
+
+test "whatever a tie's dates, a search for a cell finds just the rows that show its words" (
+  drawn: [(Shape, DaysAgo, DaysAgo); 3],
+) with test_tabs {
+  set_time_limit(2m)
+  play(() => {
+    (maker, ann) = (acme(), joined("ann"))
+    for i, (shape, a, b) in drawn {
+      first_day = day("2027-03-01").plus_days(-max(a, b)) else never
+      last_day = day("2027-03-01").plus_days(-min(a, b)) else never
+      length = match shape {
+        :one_day => Length.one_day
+        :dated => :until(last_day)
+        :still_going | :ended => :still_going
+      }
+
+      declaration = Declaration { maker_id: maker, kind: TieKind.all[i], first_day, length }
+      id = ann.send(Server.ties.declare(declaration))
+      if shape is :ended { ann.send(Server.ties.end(id, last_day)) }
+    }
+
+    // The days that a tie marks aren't searched, or a year would find the ties on either side.
+    (tab, searched) = (open_tab("/ties"), css("tbody td:not(:nth-child(5))"))
+    cells = tab.texts(searched)
+    for search in Set.of(cells) {
+      tab.type("Search ties", search)
+      showing = cells.chunks(5).filter(row => {
+        search.lower_ascii().words().list().all(word => row.join(" ").lower_ascii().contains(word))
+      })
+
+      expect tab.texts(searched) == showing.flat_map(row => row.map(it => it))
+    }
+  })
+}
