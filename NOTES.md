@@ -47,6 +47,7 @@ The record:
 - The form for ending a tie asks for its last day, and suggests today, by the server's clock. If the day is missing or refused, the form says why, and the tie is still going.
 - A last day doesn't clear a mark if another tie marks that review, or if this one still reaches another of its days. The refusal names no review or product. If the day is true, the member can declare the tie again with its real dates, and ask a moderator to remove the first.
 - The list of ties, the member's screen and the company's show the day of ending under the tie's dates, as "Last day given on Mar 1, 2027". A tie that was declared with its dates has no such words, and nor does one that an earlier release ended. That day goes with the tie if a moderator removes it, and isn't in the log's entry.
+- The search of ties finds all that the When column shows, including the day of ending, and that column sorts by first day. It doesn't look at "Marks reviews from", where a year would find the ties on either side of it.
 - Ending a tie isn't logged. A tie that was declared with its dates can't be ended, even if its last day is still to come. Nor can one be while the server's clock is so far behind that its reach would stop short of the member's reviews of a product that the company makes or is a partner in.
 - A job that was saved as one day keeps its dates, and nothing prompts its member. To correct it, they declare it again as still going, and may ask for the old tie to be removed.
 - A tie's dates can be from 1970 up to a year from today, so a promised sample can be declared.

@@ -96,6 +96,7 @@ The admin is the first moderator, and names others under People. Moderators can 
 - Every screen's figures, lists and drawings, against answers that were worked out by hand.
 - The order of products that share a place or fall equally far, and a maker's count of members with ties. These and the proved figures are compared with a plain version, on generated clubs.
 - The lists of ties, the log as it's shown, and the names, words and dates that are shown with a review or a tie. So too the order of a mark's ties and of a product's partners, the company that a warning names, and which reviews are on a partner's row of a timeline.
+- That the search of ties finds just the rows that show its words, in any column but "Marks reviews from".
 - That the other things that members and moderators should be able to do work, such as editing a review, declaring a promised sample, or changing or removing a partner, and that they get a clear refusal otherwise. Generated histories are also played on the real server, against a plain record.
 - That a partner's form shows its counts before it can be sent, and that the log has the reason that was typed.
 - That the form for ending a tie suggests the server's today, and says why a day is refused. The server refuses a call that gives no day.

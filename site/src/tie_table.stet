@@ -16,6 +16,7 @@ data Row {
   kind: Text,
   note: Text,
   began: Date,
+  dates: Text,
   ending: Text?,
   declared: Date,
   tie: ShownTie,
@@ -30,6 +31,7 @@ fn row_of(tie: ShownTie) -> Row {
     kind: tie.kind.label,
     note: tie.note,
     began: tie.period.first,
+    dates: period_text(tie.period),
     ending: tie.last_day_given_on.map(day => "Last day given on {locale.date(day)}"),
     declared: tie.declared_on,
     tie,
@@ -47,7 +49,7 @@ pub view TieTable(ties: List<ShownTie>, without: Str = "") {
     data_table.column("member", "Member"),
     data_table.column("maker", "Maker"),
     data_table.column("kind", "Tie", cell_class: "wrap", also_shows: ["note"]),
-    data_table.column("began", "When"),
+    data_table.column("began", "When", also_shows: ["dates", "ending"]),
     data_table.column("reach", "Marks reviews from", has_data: false),
     data_table.column("declared", "Declared"),
     data_table.actions_column("Actions", width: 100),
@@ -66,7 +68,7 @@ pub view TieTable(ties: List<ShownTie>, without: Str = "") {
           if not row.note.is_blank() { <small>"“{row.note}”"</small> }
         </div>
         "began" => <div>
-          {period_text(row.tie.period)}
+          {row.dates}
           if row.ending is some(ending) { <small>{ending}</small> }
         </div>
         "reach" => <span class="muted">{reach_text(row.tie.period)}</span>
