@@ -92,6 +92,57 @@ test "the same tie can't be declared twice, even on another day" {
   })
 }
 
+test "notes are compared as names are, and one with nothing visible is the same as none" {
+  play(() => {
+    it = club()
+    for (note, is_new) in [
+      ("Base kit", true),
+      ("Base kit ", false),
+      ("base  KIT", false),
+      ("Novelties", true),
+      ("", true),
+      (" ", false),
+      ("\u{202e}", false),
+    ] {
+      declaring = Server.ties.declare(Declaration {
+        maker_id: it.acme,
+        kind: :gift,
+        first_day: day("2026-12-01"),
+        length: :one_day,
+        note: Note(note),
+      })
+
+      if is_new {
+        _ = it.cy.send(declaring)
+      } else {
+        expect it.cy.send(declaring) fails e and e.message == "You've already declared that tie."
+      }
+    }
+
+    gifts =
+      anonymous().send(Server.ties.register()).filter(tie => tie.period.first == day("2026-12-01"))
+    expect gifts.map(tie => tie.note) == ["", "Novelties", "Base kit"]
+  })
+}
+
+test "a note with nothing visible isn't shown as empty quotes" with test_tabs {
+  play(() => {
+    _ = declared(joined("ann"), acme(), "2027-01-01", note: "\u{2800}")
+    expect open_tab("/ties").texts(css("tbody td:nth-child(3)")) == ["Free sample"]
+  })
+}
+
+test "ending a tie isn't refused for leaving two alike" {
+  play(() => {
+    (maker, ann) = (acme(), joined("ann"))
+    job = hired(ann, maker, "2025-01-01")
+    _ = declared(ann, maker, "2025-01-01", until: "2026-06-30", kind: :paid_work)
+    ann.send(Server.ties.end(job, day("2026-06-30")))
+    expect anonymous().send(Server.ties.register()).count(it => it.period.last == day("2026-06-30"))
+      == 2
+  })
+}
+
 test "a member can declare 50 ties in a day, and more on the next" {
   play(() => {
     (maker, ann) = (acme(), joined("ann"))
