@@ -80,6 +80,10 @@ pub State is saved_state.Stored {
     )
     proved require kept_declarers
 
+    kept_single =
+      tx.keeps_rule("the same tie isn't declared twice", new_ties_are_new(before, after))
+    proved require kept_single
+
     kept_ties = tx.keeps_rule(
       "a tie stays as it is, unless its member ends it, or a moderator removes it and logs that",
       ties_stay(before, after, actor),
@@ -335,6 +339,14 @@ fn ties_are_own(before: State, after: State, actor: Actor) -> Bool {
       and tie.declared_on == actor.today
       and tie.last_day_given_on is none
       and (tie.period.last is not none or tie.period.first <= actor.today)
+  })
+}
+
+// Ending a tie may leave two alike, and an earlier release may have saved some.
+fn new_ties_are_new(before: State, after: State) -> Bool {
+  after.ties.all_changes(before.ties, (id, old_tie, new_tie) => {
+    (none, some(tie)) = (old_tie, new_tie) else return true
+    not has_twin(after, id, tie)
   })
 }
 

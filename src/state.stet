@@ -1,7 +1,7 @@
 // What the server saves. rules.stet says how it may change. Rows are held in memory, and each
 // change is synced to a log on disk before the reply is sent.
 part rules
-part namesakes
+part twins
 part lasting_marks
 
 import time { Date }
@@ -148,6 +148,15 @@ pub data Tie {
 
   // The day on which its member ended it. Earlier releases didn't keep that.
   last_day_given_on: Date? = none,
+}
+
+// Whether a reader would take the two for one tie, whenever each was declared or ended.
+pub fn Tie.is_same_as(self, other: Tie) -> Bool {
+  @member_id == other.member_id
+    and @maker_id == other.maker_id
+    and @kind == other.kind
+    and @period == other.period
+    and appearance.is_same(@note, other.note)
 }
 
 pub data TieIndexes { member: store.Index<Text>, maker: store.Index<Text> }

@@ -300,6 +300,25 @@ test "a tie isn't declared as still going before it has begun" {
   expect is_allowed("bo", db => db.ties.put("new", job)) == (first == today)
 }
 
+test "the same tie isn't declared twice, but one that differs in any way that shows is new" {
+  again = tie_of("ann", today)
+  for note in ["", " ", "\u{202e}\u{2800}"] {
+    expect broken_rule("ann", db => db.ties.put("new", Tie { ..again, note: Note(note) }))
+      == "the same tie isn't declared twice"
+  }
+
+  for other in [
+    Tie { ..again, note: "Caps" },
+    Tie { ..again, kind: :sample },
+    Tie { ..again, maker_id: "acme" },
+    Tie { ..again, member_id: "bo" },
+    Tie { ..again, period: Period { ..again.period, last: none } },
+    Tie { ..again, period: Period { first: day("2025-05-04"), last: again.period.last } },
+  ] {
+    expect is_allowed(other.member_id, db => db.ties.put("new", other))
+  }
+}
+
 const ties_stay_rule =
   "a tie stays as it is, unless its member ends it, or a moderator removes it and logs that"
 

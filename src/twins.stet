@@ -1,4 +1,5 @@
-// Finds who else has a name. Each `id` is that of the row which has the name, or is to be given it.
+// Finds another row that a reader would take for this one. Each `id` is this one's, which may not
+// be saved yet.
 part of state
 
 pub fn has_namesake(db: State, id: Str, name: Str) -> Bool {
@@ -33,4 +34,13 @@ pub fn other_product_named(db: State, id: Str, maker_id: Str, name: Str) -> Prod
   rows = db.products.all_with_key(it => it.maker_and_name, key).to_list()
   prove every (other_id, _) in rows { db.products.row(other_id)?.maker_id == maker_id }
   rows.first_where(row => row.0 != id and appearance.is_same(row.1.name, name))?.1
+}
+
+pub fn has_twin(db: State, id: Str, tie: Tie) -> Bool {
+  claim result == any other_id: Text {
+    other_id != id and db.ties.row(other_id) is some(other) and other.is_same_as(tie)
+  }
+
+  rows = db.ties.all_with_key(it => it.member, tie.member_id).to_list()
+  rows.any(row => row.0 != id and row.1.is_same_as(tie))
 }
