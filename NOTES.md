@@ -63,7 +63,9 @@ The record:
 - A maker's counts and averages cover just the products that it makes, whichever company's tie marked a review. Those that it's a partner in are counted and listed apart, each with the reviews that ties to this company mark, even if another's do too.
 - The screen of a company that's a partner but makes nothing begins with the products that it's a partner in. Of a maker's figures, it has only the count of members with ties, and it has no table of its own products.
 - The ranking's chart shows how many reviews each rating rests on.
-- The same tie can't be declared twice, and a member can declare 50 in a day.
+- The same tie can't be declared twice. It's the same if it has the same company, kind, dates and note, whenever it was declared or ended. Notes are compared as names are, and one with nothing visible is the same as none, and isn't shown.
+- Ending a tie is never refused for leaving two alike.
+- A member can declare 50 ties in a day.
 - A rating is the plain average of 1 to 5 stars, rounded to two decimals, with a half going up. Products whose ratings read the same share a place, as in 1, 2, 2, 4.
 - Products that share a place are listed by name, and equal falls in the ranking's order. But in the chart's independent column, those that share a place keep their order from the other column.
 - A product whose reviews are all marked has no independent rating or place. It's named as dropping out, apart from those that drop most, and those below it move up.

@@ -52,6 +52,7 @@ The admin is the first moderator, and names others under People. Moderators can 
 
 **Changes.** No change to the saved data, even by a feature that's added later, can:
 - declare a tie or write a review in someone else's name, date a declaration any day but today, or declare a tie as still going before it has begun;
+- declare a tie that its member already has, with the same company, kind, dates and note. Notes are compared as names are;
 - date a new review with anything but today and every day of its author's removed reviews of that product, or drop those days while the product is listed;
 - change a tie, except that its member can give one that's still going a last day, from its first day to today;
 - end a tie without recording today as the day of ending, give a tie such a day in any other way, or change or erase it while the tie is on the record;
@@ -62,7 +63,7 @@ The admin is the first moderator, and names others under People. Moderators can 
 - set someone else's name, unless a moderator does it for an invitee who hasn't accepted, or remove it while they have an account;
 - give anyone another account's name, unless it's an admin getting a name for the first time, as when the settings add one;
 - give a maker another's name, or a product that of another by the same maker;
-- give a member, a maker or a product a name with nothing visible in it, or save such a reason, in the log, a request or its answer. For all three of these, which characters are invisible and which names are the same is only tested;
+- give a member, a maker or a product a name with nothing visible in it, or save such a reason, in the log, a request or its answer. For all of these, which characters are invisible and which names or notes are the same is only tested;
 - let anyone but a tie's member write the reason in a request to remove it, or anyone but a moderator write the answer, or keep an old answer under a new reason;
 - change or remove a log entry, or add one that's untrue. An entry has the moderator, the day and the facts of what was done, such as whose tie it was, or a partner's role and dates before and after. Makers and products go by their names at that moment;
 - give a member two reviews of a product, or leave a row that refers to a missing product, maker, partner or tie.
@@ -70,7 +71,7 @@ The admin is the first moderator, and names others under People. Moderators can 
 **Valid requests are accepted**
 - The ranking, and the screen of any listed product, maker or member, is never refused.
 - A review of a listed product, by a member who has none of it, is saved with their stars and words.
-- A tie to a listed maker, with dates from 1970 to today, is saved with those dates, or as still going. This isn't proved for a member who has declared 50 that day, or already has a tie to that maker from the same first day.
+- A tie to a listed maker, with dates from 1970 to today, is saved with those dates, or as still going. That's unless its member has declared 50 that day, or already has the same tie.
 - A member can end their tie that's still going with today, or with any earlier day of it that clears no mark, counting a removed review's days. This assumes that the server's clock hasn't been set back to before the tie began or a review was written or edited.
 - A moderator can remove any tie, and no other tie goes with it.
 - A moderator's new partner is saved just when it and the product are listed, it isn't the product's maker or already its partner, the product has fewer than 20, and its dates are from 1970 to a year from today. A partner can't be changed to dates outside those either.

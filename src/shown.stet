@@ -1,5 +1,6 @@
 // Reviews and ties, as anyone may see them.
 import time { Date }
+import ../share/appearance
 import ../share/period { Period }
 import ../share/vocabulary { PartnerRole, TieKind }
 import ./access
@@ -46,7 +47,7 @@ pub fn tie(db: State, id: Str, saved: Tie) -> ShownTie {
     maker: makers.named(db, saved.maker_id),
     kind: saved.kind,
     period: saved.period,
-    note: direction.without_codes(saved.note),
+    note: if appearance.is_empty(saved.note) { "" } else { direction.without_codes(saved.note) },
     declared_on: saved.declared_on,
     last_day_given_on: saved.last_day_given_on,
   }

@@ -3,6 +3,7 @@
 import calls
 import time { Date }
 import server/backend { Now, Tx, User }
+import ../share/appearance
 import ../share/period { Period }
 import ../share/vocabulary { TieKind }
 import ./access
@@ -39,7 +40,10 @@ export mutation declare(user: User, edit db: State, edit tx: Tx, declaration: De
       and every (_, other) in (old db).ties.entries() {
         other.member_id != user.id
           or other.maker_id != declaration.maker_id
+          or other.kind != declaration.kind
           or other.period.first != declaration.first_day
+          or other.period.last != declaration.last_day()
+          or not appearance.is_same(other.note, declaration.note)
       } {
     succeeds
   }
@@ -67,7 +71,7 @@ export mutation declare(user: User, edit db: State, edit tx: Tx, declaration: De
   tie = Tie { member_id: tx.user_id, maker_id, kind, period, note, declared_on: today }
 
   earlier = lookups.ties_of(db, user.id).map(row => row.1)
-  if earlier.any(other => tie == Tie { ..other, declared_on: today, last_day_given_on: none }) {
+  if earlier.any(other => other.is_same_as(tie)) {
     fail calls.invalid("You've already declared that tie.")
   }
 
