@@ -12,12 +12,12 @@ fn is_invisible(c: Char) -> Bool {
     or c is '\u{16fe4}' | '\u{1d159}'  // the Khitan filler, and the null notehead
 }
 
-fn visible_part(text: Str) -> Text { unicode.split_where(text, is_invisible).join("") }
-
-pub fn is_empty(text: Str) -> Bool { visible_part(text).is_empty() }
+pub fn is_empty(text: Str) -> Bool { text.chars.all(c => is_invisible(c)) }
 
 // Texts that are the same have the same key, so an index can find them. So do "Ann A" and "Anna".
-pub fn key(text: Str) -> Text { unicode.name_key(visible_part(text)) }
+pub fn key(text: Str) -> Text {
+  unicode.name_key(unicode.split_where(text, is_invisible).join(""))
+}
 
 // Capitals and invisible characters make no difference, but a plain space between two words does.
 // How wide any other invisible character is depends on the font, so in a text that has one, there's
