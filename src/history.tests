@@ -9,7 +9,7 @@ import ./catalog { Details, listed, listing }
 import ./club { skip_to }
 import ./main { play }
 import ./reviews { Opinion, ReviewContent }
-import ./state { Stars, Terms }
+import ./state { Note, Stars, Terms }
 import ./ties { Declaration, Length }
 import ./moderation
 import ./partners { Effect, partners_of }
@@ -291,6 +291,7 @@ fn World.declare(edit self, who: Who, firm: Firm, first: Int, length: Length) {
     kind: :gift,
     first_day: date(first),
     length,
+    note: Note(" \u{2800}".repeat(@ties.size)),  // These all differ, but each is the same as none.
   })
 
   if first > latest

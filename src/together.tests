@@ -188,6 +188,26 @@ test "of those who take a name at the same time, one gets it" {
   })
 }
 
+test "of two ties or two makers that look the same and are sent at once, one is saved" {
+  play(() => {
+    it = club()
+    simulate(only: [], () => {
+      worked = race([
+        it.cy.new_call(Server.ties.declare(Declaration { ..gift_from(it.acme), note: "Base kit" })),
+        it.cy.new_call(Server.ties.declare(Declaration {
+          ..gift_from(it.acme),
+          note: "base kit ",
+        })),
+        it.admin.new_call(Server.catalog.add_maker("Dock")),
+        it.admin.new_call(Server.catalog.add_maker("Dock\u{2800}")),
+      ])
+      expect worked[0] != worked[1] and worked[2] != worked[3]
+      expect anonymous().send(Server.ties.register()).size == 4
+        and anonymous().send(Server.makers.list()).size == 3
+    })
+  })
+}
+
 test "a tie is removed and logged together, even if the server crashes or its disk fails" {
   play(() => {
     it = club()
