@@ -104,8 +104,8 @@ The admin is the first moderator, and names others under People. Moderators can 
 - That the form makes a member choose how long a job lasted. The server refuses a declaration that doesn't say.
 - Which characters are invisible, which names count as the same, and that an admin who is added by the settings is never refused.
 - That only moderators can see email addresses, and only admins give out roles.
-- That one member's reviews and ties don't multiply what a query has to read or send. Their own screen still compares each review with each tie, which took 0.1 s for 500 reviews and a year of 50 ties a day, or 0.15 s if those are to a partner. Ending a tie reads every tie once, and took 3 ms with 1,000 of them and 500 reviews by its member.
-- That no name or note turns a screen's words backward, and that the longest of each fits a desktop's window and a phone's.
+- That one member's reviews and ties don't multiply what a query has to read or send. Their own screen still compares each review with each tie, which took 0.1 s for 500 reviews and a year of 50 ties a day, or 0.15 s if those are to a partner. Declaring a tie compares its note with those of the member's ties that are otherwise the same, which took 1.3 ms with up to 50 of the longest, and would take about 0.5 s with a year of 50 a day. Ending a tie reads every tie once, and took 3 ms with 1,000 of them and 500 reviews by its member.
+- That no name or note brings a hidden change of direction to a screen, and that the longest of each fits every screen in a window 1,280 or 390 wide. A name in Hebrew can still reorder the words beside it, and some dialogs cut off the longest names (see REVIEWS.md).
 - That a review's words are folded just when they're too tall, and can be read to the end. Since they're measured, every test that shows a review needs Chromium, as do those of what fits.
 - That no mutation's reply gives away a request, and no query that's missing from src/privacy.stet. src/access.tests finds each by itself.
 - That data folders which three earlier releases saved still open, with the same marks and ratings (test/old_data.py, which needs Python).
@@ -118,6 +118,7 @@ Nothing can find a tie that nobody declares, or a member with two accounts.
 ## Reading the code
 - src/state.stet has the saved data, src/rules.stet how it may change, src/lasting_marks.stet what it means that a mark lasts, and src/access.stet who may see what.
 - src/marks.stet, src/ratings.stet and src/rankings.stet are the heart of it. Marks aren't saved, but worked out from the ties at each read, and src/reaches.stet does that for many reviews at once. With 500 products, 10,000 reviews and 1,000 ties, a ranking took 13 ms, or 23 ms with 20 partners on every product.
+- share/appearance.stet says which characters are invisible and which texts are the same, and src/twins.stet finds a name or a tie that's already there.
 - src/partners.stet is how moderators change a product's partners, which are saved in its own row.
 - The claims are on the functions that they're about, and each file ends with the spec functions that say what's right. src/lookups.stet ties the indexes to the rows.
 - site/src/ is the page, and share/ is what both sides use.

@@ -1,5 +1,7 @@
 # Reviews
 
+Of the bugs below, the first review's 1 to 3 and the second's 1 and 3 have since been fixed, and a job that's cut short now shows when that was done. The rest are open.
+
 ## January 9, 2027, at d9c7d49
 
 I found no wrong mark, rating or place, and no lost data. There are four bugs, in names, the search and an order. "The club" is the one in src/club.tests, on March 1, 2027.
