@@ -8,7 +8,7 @@ import ./main { play }
 import ./makers
 import ./moderation
 import ./people
-import ./ties
+import ./ties { declared }
 
 with scenarios, test_tabs
 
@@ -26,6 +26,14 @@ test "nobody joins or is invited as another member with a blank or a hidden char
     for i, name in ["Anna", "דנה", "小明", "Ann A", "MaryAnn", "\u{410}nn"] {
       expect joined("new{i}", shown_as: name).send(Server.account.my_name()) == name
     }
+  })
+}
+
+test "a name that's typed backward isn't turned round into another's" {
+  play(() => {
+    (it, _) = (club(), joined("dana", shown_as: "דנה"))
+    _ = declared(joined("eve", shown_as: "ה\u{200e}נ\u{200e}ד"), it.acme, "2027-02-01")
+    expect open_tab("/ties").texts(css("tbody a"))[0] == "הנד"
   })
 }
 
