@@ -27,7 +27,7 @@ pub data Declaration {
   note: Note = "",
 }
 
-export mutation declare(user: User, edit db: State, edit tx: Tx, declaration: Declaration) -> Text {
+export mutation declare(_: User, edit db: State, edit tx: Tx, declaration: Declaration) -> Text {
   // Its dates may be any from 1970 to today. Only a repeat or the day's limit stands in its way.
   claim if db.makers.row(declaration.maker_id) is not none
       and declaration.first_day.year >= 1970
@@ -35,10 +35,10 @@ export mutation declare(user: User, edit db: State, edit tx: Tx, declaration: De
         <= (declaration.last_day() else declaration.first_day)
         <= time.date(tx.now)
       and (old db).ties.entries()
-          .count(row => row.1.member_id == user.id and row.1.declared_on == time.date(tx.now))
+          .count(row => row.1.member_id == tx.user_id and row.1.declared_on == time.date(tx.now))
         < 50
       and every (_, other) in (old db).ties.entries() {
-        other.member_id != user.id
+        other.member_id != tx.user_id
           or other.maker_id != declaration.maker_id
           or other.kind != declaration.kind
           or other.period.first != declaration.first_day
@@ -70,10 +70,13 @@ export mutation declare(user: User, edit db: State, edit tx: Tx, declaration: De
   period = checked_period(first_day, length, today)
   tie = Tie { member_id: tx.user_id, maker_id, kind, period, note, declared_on: today }
 
-  earlier = lookups.ties_of(db, user.id).map(row => row.1)
+  earlier = lookups.ties_of(db, tx.user_id).map(row => row.1)
   if earlier.any(other => other.is_same_as(tie)) {
     fail calls.invalid("You've already declared that tie.")
   }
+
+  // No other member's tie can be the same, so there's none in the whole table.
+  prove every (_, other) in db.ties.entries() { not other.is_same_as(tie) }
 
   if earlier.count(other => other.declared_on == today) >= max_ties_a_day {
     fail calls.invalid("You've declared {max_ties_a_day} ties today. Add the rest tomorrow.")
