@@ -74,7 +74,7 @@ The record:
 - Two makers can't have the same name, and nor can two of a maker's products, whatever the capitals, the kind and number of spaces, or any invisible characters.
 - A plain space between two words does count, so "Ann A" isn't "Anna". But if either name has any other invisible character, spaces are ignored, since that one may be drawn as a space or as nothing.
 - A maker's or a product's name with nothing visible is refused as an empty one is. So is such a reason, whether it's for the log, a request to remove a tie or the answer to one.
-- A name that's already saved is shown as it was, even if it's invisible or another's. A product can be edited under such a name, and an invitee can be invited again under a namesake's, so long as it isn't changed at all.
+- A name that's already saved stays, even if it's invisible or another's. A product can be edited under such a name, and an invitee can be invited again under a namesake's, so long as it isn't changed at all.
 - Any change to a name is a rename, even of its capitals. An edit that also changes the product's maker is logged as the rename, under the old maker, and then the change of maker.
 - The log leaves out a removed tie's note and a removed review's words.
 - The author of a review that's taken down may write another. One that's written again has its old place in the lists.
@@ -85,3 +85,4 @@ The record:
 - A name is taken from the moment of an invitation until that's withdrawn, and stays taken if its member is disabled. Someone who joins learns that when they enter their code, which then still works.
 - A member whose request is turned down may ask again. The tie keeps marking reviews while they wait.
 - The invisible characters that change a paragraph's direction are left out of a member's name and a tie's note, and refused in a maker's or a product's name.
+- A member's name that has right-to-left letters is shown without its invisible characters, apart from spaces, joiners and the parts of an emoji, since they could reorder it into another's. That isn't done for the names that moderators give to makers and products.

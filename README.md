@@ -105,6 +105,7 @@ The admin is the first moderator, and names others under People. Moderators can 
 - Which characters are invisible, which names count as the same, and that an admin who is added by the settings is never refused.
 - That only moderators can see email addresses, and only admins give out roles.
 - That one member's reviews and ties don't multiply what a query has to read or send. Their own screen still compares each review with each tie, which took 0.1 s for 500 reviews and a year of 50 ties a day, or 0.15 s if those are to a partner. Declaring a tie compares its note with those of the member's ties that are otherwise the same, which took 1.3 ms with up to 50 of the longest, and would take about 0.5 s with a year of 50 a day. Ending a tie reads every tie once, and took 3 ms with 1,000 of them and 500 reviews by its member.
+- That nothing invisible reorders the letters of a member's name.
 - That no name or note brings a hidden change of direction to a screen, and that the longest of each fits every screen in a window 1,280 or 390 wide. A name in Hebrew can still reorder the words beside it, and some dialogs cut off the longest names (see REVIEWS.md).
 - That a review's words are folded just when they're too tall, and can be read to the end. Since they're measured, every test that shows a review needs Chromium, as do those of what fits.
 - That no mutation's reply gives away a request, and no query that's missing from src/privacy.stet. src/access.tests finds each by itself.

@@ -2,7 +2,7 @@
 import unicode
 
 // It's drawn as nothing or as a blank, in some font at least. README.md lists these for people.
-fn is_invisible(c: Char) -> Bool {
+pub fn is_invisible(c: Char) -> Bool {
   c.is_space()
     or unicode.is_default_ignorable(c)
     or unicode.category(c) is :control | :unassigned

@@ -12,7 +12,7 @@ pub fn is_moderator(user: User) -> Bool { user.role >= Role.moderator.rank() }
 // ## What anyone may read
 
 pub fn name_of(db: State, member_id: Str) -> Text {
-  direction.without_codes(db.names.get(member_id) else "")
+  direction.in_typed_order(db.names.get(member_id) else "")
 }
 
 pub fn maker(db: State, id: Str) -> Maker {
