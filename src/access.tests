@@ -3,16 +3,18 @@ import server/access_test { Customer }
 import server/scenarios { TestClient, anonymous }
 import server/two_worlds
 import ../share/period { Period }
-import ./account { joined, signed_in }
-import ./catalog { listed, listing }
-import ./club { id_of }
+import ./actions {
+  as_vendor, change_stars, declared, hired, invited, joined, listed, reviewed, signed_in,
+  vendor_for,
+}
+import ./catalog
 import ./main { day, play }
-import ./partners { as_vendor, partners_of, vendor_for }
-import ./people { invited }
-import ./reviews { change_stars, reviewed }
-import ./state { Terms }
-import ./ties { declared, hired }
+import ./partners
+import ./people
+import ./readings { id_of, listing, partners_of }
 import ./requests
+import ./state { Terms }
+import ./ties
 
 // This fails if a user can see or change what's another's, or use what's only for staff. It finds
 // each export by itself, so keep it when you replace the example. If the app is meant to share

@@ -1,18 +1,10 @@
 import test_tabs { css, open_tab }
-import server/scenarios { TestClient, anonymous }
-import ./account { joined, signed_in }
+import server/scenarios { anonymous }
+import ./actions { joined, listed, signed_in }
 import ./main { play }
+import ./readings { listing }
 
 with scenarios
-
-// Lists a switch, and returns its id.
-pub fn listed(moderator: TestClient, maker_id: Str, name: Name) -> Text {
-  moderator.send(Server.catalog.add_product(Details { name, maker_id }))
-}
-
-pub fn listing(moderator: TestClient, id: Str) -> Listing {
-  moderator.send(Server.catalog.products()).first_where(it => it.id == id) else panic("not listed")
-}
 
 test "two makers can't have the same name, whatever the capitals or spacing" {
   play(() => {

@@ -1,11 +1,8 @@
 // The club that most scenes begin with. Its figures have been worked out by hand.
-import test_tabs { BrowserTab, css }
-import server/scenarios { TestClient, move_clock }
-import ./account { joined, signed_in }
-import ./catalog { Details, listed }
-import ./main { day }
-import ./reviews { reviewed }
-import ./ties { declared }
+import server/scenarios { TestClient }
+import ./actions { as_vendor, declared, joined, listed, reviewed, signed_in }
+import ./catalog { Details }
+import ./partners
 
 pub data Club {
   admin: TestClient,
@@ -69,21 +66,17 @@ pub fn club_with_drops() -> Club {
   it
 }
 
-// Each row of the screen's tables, with a bar between its cells.
-pub fn table_rows(tab: BrowserTab, within: Str = "main") -> List<Text> {
-  var rows = List<Text>()
-  for number in 1..=tab.count(css("{within} tbody tr")) {
-    rows.push(tab.texts(css("{within} tbody tr:nth-child({number}) td")).join(" | "))
-  }
-
-  rows
+// The usual club, and Dock, which makes nothing. Bo has had a sample from it.
+pub fn club_with_dock() -> (Club, Text) {
+  it = club()
+  dock = it.admin.send(Server.catalog.add_maker("Dock"))
+  _ = declared(it.bo, dock, "2027-02-01")
+  (it, dock)
 }
 
-// Moves the server's clock to noon on that day. Sessions end after a month, so sign in again.
-pub fn skip_to(date: Str) {
-  move_clock(day(date).start_of_day() + 12h - Moment.from_ms(scenarios.checkpoint().at))
-}
-
-pub fn id_of(member: TestClient) -> Text {
-  member.send(Server.account.me())?.id else panic("signed out")
+// The same, once Dock is a vendor of Blue.
+pub fn club_with_vendor() -> (Club, Text) {
+  (it, dock) = club_with_dock()
+  it.admin.send(Server.partners.add(it.blue, dock, as_vendor))
+  (it, dock)
 }

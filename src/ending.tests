@@ -3,16 +3,20 @@ import calls { Seen }
 import test_tabs { BrowserTab, css, open_tab }
 import server/scenarios { TestClient, anonymous, kill, start }
 import ../share/period { Period }
-import ./account { joined, sign_in_by_form, signed_in }
-import ./club { Club, club, id_of, skip_to, table_rows }
+import ./actions {
+  as_vendor, change_stars, declared, hired, joined, reviewed, sign_in_by_form, signed_in, skip_to,
+  vendor_for,
+}
+import ./catalog
+import ./club { Club, club }
 import ./main { day, play }
-import ./partners { as_vendor, marked, vendor_for }
-import ./reviews { change_stars, reviewed }
-import ./ties { Declaration, declared, hired }
 import ./moderation
+import ./partners
 import ./products
 import ./profiles
-import ./catalog
+import ./readings { figures, id_of, marked, period_of, table_rows }
+import ./reviews
+import ./ties { Declaration }
 
 with scenarios, test_tabs
 
@@ -27,11 +31,6 @@ fn end(member: TestClient, tie_id: Str, last_day: Str) {
   member.send(Server.ties.end(tie_id, day(last_day)))
 }
 
-fn period_of(tie_id: Str) -> Period {
-  ties = anonymous().send(Server.ties.register())
-  (ties.first_where(tie => tie.id == tie_id) else panic("no such tie")).period
-}
-
 fn open_form(member: TestClient, company: Str) -> BrowserTab {
   tab = member.open_tab("/members/{id_of(member)}")
   tab.click("End your tie to {company}")
@@ -41,11 +40,6 @@ fn open_form(member: TestClient, company: Str) -> BrowserTab {
 fn send_form(tab: BrowserTab, last_day: Str) {
   tab.type("Last day", last_day)
   tab.click("End the tie")
-}
-
-// The rating and the count on a product's screen, with every review and then without the marked.
-fn figures(tab: BrowserTab) -> List<Text> {
-  tab.texts(css("dl.all dd"))[..2] + tab.texts(css("dl.independent dd"))[..2]
 }
 
 test "a job that's ended late has its real dates on every screen, even after a restart" {

@@ -2,12 +2,13 @@
 import calls { Edit }
 import test_tabs { BrowserTab, css, open_tab }
 import server/scenarios { anonymous }
-import ./club { Club, club, id_of }
+import ./actions { declared, reviewed }
+import ./club { Club, club }
 import ./main { play }
-import ./reviews { Opinion, ReviewContent, reviewed }
-import ./state { ReviewText }
-import ./ties { declared }
 import ./products
+import ./readings { id_of }
+import ./reviews { Opinion, ReviewContent }
+import ./state { ReviewText }
 
 with scenarios, test_tabs
 

@@ -4,16 +4,16 @@
 import calls { Edit, Seen }
 import time { Date }
 import server/scenarios { Call, TestClient, anonymous, kill, start }
-import ./account { joined, signed_in }
-import ./catalog { Details, listed, listing }
-import ./club { skip_to }
+import ./actions { joined, listed, signed_in, skip_to }
+import ./catalog { Details }
 import ./main { play }
+import ./moderation
+import ./partners { Effect }
+import ./products
+import ./readings { listing, partners_of }
 import ./reviews { Opinion, ReviewContent }
 import ./state { Note, Stars, Terms }
 import ./ties { Declaration, Length }
-import ./moderation
-import ./partners { Effect, partners_of }
-import ./products
 
 type Who = ann | bo | admin
 type Part = red | blue

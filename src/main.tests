@@ -2,7 +2,7 @@
 import time { Date }
 import server/scenarios
 
-import ./account { joined, signed_in }  // so that stet eval has it
+import ./actions { joined, signed_in }  // so that stet eval has it
 import ./showcase { showcase }          // so that stet eval has it
 
 // Starts the server and runs a scene. Put any settings that the server needs here, as in "LIMIT=5".

@@ -1,12 +1,13 @@
 import test_tabs { css, open_tab }
 import server/scenarios
-import ./club { club, table_rows }
-import ./main { day, play }
-import ./partners { as_vendor, club_with_vendor }
-import ./reviews { reviewed }
-import ./state { Terms }
-import ./ties { declared, hired }
+import ./actions { as_vendor, declared, hired, reviewed }
 import ./catalog
+import ./club { club, club_with_vendor }
+import ./main { day, play }
+import ./partners
+import ./readings { table_rows }
+import ./state { Terms }
+import ./ties
 
 with scenarios, test_tabs
 

@@ -1,28 +1,9 @@
 import ../share/period { Period }
 import ./main { day }
-
-pub fn tie_on(member_id: Str, maker_id: Str, first: Str, last: Str? = none) -> Tie {
-  period = Period { first: day(first), last: day(last else first) }
-  Tie { member_id, maker_id, kind: :sample, period, note: "", declared_on: day("2040-01-01") }
-}
-
-pub fn review_on(author_id: Str, written: Str, edited: [Str] = []) -> Review {
-  Review {
-    product_id: "red",
-    author_id,
-    stars: 5,
-    text: "Nice.",
-    written_on: day(written),
-    edited_on: edited.map(day),
-  }
-}
-
-pub fn by(maker_id: Str) -> Product {
-  Product { name: "Red", maker_id, category: :switch, color: :red, summary: "" }
-}
+import ./rows { by, review_on, tie_on }
 
 // Acme makes it, and Dock sells it.
-pub fn sold_by_dock(first: Str? = none, last: Str? = none) -> Product {
+fn sold_by_dock(first: Str? = none, last: Str? = none) -> Product {
   var product = by("acme")
   product.partners["dock"] = Terms { role: :vendor, first: first.map(day), last: last.map(day) }
   product

@@ -1,19 +1,15 @@
 import calls { Edit }
 import test_tabs { css, open_tab }
 import server/scenarios { anonymous }
-import ./catalog { Details, listing }
+import ./actions { change_stars, declared, hired, invited, reviewed }
+import ./catalog { Details }
 import ./club { Club, club }
 import ./main { play }
-import ./people { invited }
-import ./rankings { ranking }
-import ./reviews { change_stars, reviewed }
-import ./state { ChangedMaker }
-import ./ties { declared, hired }
 import ./products
+import ./readings { listing, log_size, ranking }
+import ./state { ChangedMaker }
 
 with scenarios
-
-fn log_size() -> Int { anonymous().send(Server.moderation.log()).size }
 
 test "only a moderator can remove a tie, and its reviews then count again" {
   play(() => {

@@ -1,14 +1,16 @@
 // Nobody takes another's name by adding invisible characters, or goes without a name or a reason.
-import test_tabs { BrowserTab, css, open_tab }
+import test_tabs { css, open_tab }
 import server/scenarios { anonymous }
-import ./account { joined, signed_in }
-import ./catalog { listed }
+import ./account
+import ./actions { declared, join_with_code, joined, listed, signed_in }
+import ./catalog
 import ./club { club }
 import ./main { play }
 import ./makers
 import ./moderation
 import ./people
-import ./ties { declared }
+import ./readings { field_errors }
+import ./ties
 
 with scenarios, test_tabs
 
@@ -18,7 +20,7 @@ test "nobody joins or is invited as another member with a blank or a hidden char
   play(() => {
     (admin, _) = (club().admin, joined("mary", shown_as: "Mary Ann"))
     for i, name in ["Ann\u{2800}", "Admin\u{fffc}", "Admin\u{fff9}", "Mary\u{2800}Ann"] {
-      expect account.join_with_code("eve{i}", name).contains(taken)
+      expect join_with_code("eve{i}", name).contains(taken)
       expect admin.send(Server.people.invite(name, "di@example.com", :member)) fails e
         and e.message == taken
     }
@@ -47,8 +49,6 @@ test "a maker or a product isn't listed twice that way" {
   })
 }
 
-fn errors(tab: BrowserTab) -> List<Text> { tab.texts(css(".field-error")) }
-
 test "a member's form asks for a name, if nothing in it can be seen" {
   name = each(" ", "\u{202e}", "\u{2800}", "\u{3164}")
   play(() => {
@@ -58,14 +58,15 @@ test "a member's form asks for a name, if nothing in it can be seen" {
     tab.type("Name", name)
     tab.type("Password", "a-password")
     tab.click("Join")
-    expect errors(tab) == ["Enter a name of up to 100 characters."] and not tab.is_visible("Code")
+    expect field_errors(tab) == ["Enter a name of up to 100 characters."]
+      and not tab.is_visible("Code")
 
     admin = signed_in("admin")
     office = admin.open_tab("/people")
     office.type("Their name", name)
     office.type("Their email", "eve@example.com")
     office.click("Invite")
-    expect errors(office) == ["Enter a name of up to 100 characters."]
+    expect field_errors(office) == ["Enter a name of up to 100 characters."]
     expect admin.send(Server.people.list()).size == 1
   })
 }
@@ -104,7 +105,7 @@ test "a tie isn't removed for a reason that can't be seen" {
     tab.click("Remove Ann's tie to Acme")
     tab.type("Reason", each(" ", "\u{202e}", "\u{3164}"))
     tab.click("Remove the tie")
-    expect errors(tab) == ["Give a reason, in up to 300 characters."]
+    expect field_errors(tab) == ["Give a reason, in up to 300 characters."]
     expect anonymous().send(Server.ties.register()).any(tie => tie.id == it.anns_tie)
     expect anonymous().send(Server.moderation.log()).is_empty()
   })

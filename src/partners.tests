@@ -1,50 +1,18 @@
 import test_tabs { BrowserTab, css, open_tab }
 import server/scenarios { anonymous, kill, start }
-import ./account { signed_in }
-import ./catalog { Details, listing }
-import ./club { Club, club, skip_to }
+import ./actions {
+  as_vendor, change_stars, declared, hired, reviewed, signed_in, skip_to, vendor_for,
+}
+import ./catalog { Details }
+import ./club { club, club_with_dock, club_with_vendor }
 import ./main { day, play }
-import ./rankings { ranking }
-import ./reviews { change_stars, reviewed, Warning }
-import ./state { Name }
-import ./ties { declared, hired }
 import ./products
+import ./readings { listing, log_size, marked, partner_log, partners_of, ranking }
+import ./reviews { Warning }
+import ./state { Name }
+import ./ties
 
 with scenarios
-
-pub const as_vendor = Terms { role: :vendor }
-
-// The usual club, and Dock, which makes nothing. Bo has had a sample from it.
-pub fn club_with_dock() -> (Club, Text) {
-  it = club()
-  dock = it.admin.send(Server.catalog.add_maker("Dock"))
-  _ = declared(it.bo, dock, "2027-02-01")
-  (it, dock)
-}
-
-// The same, once Dock is a vendor of Blue.
-pub fn club_with_vendor() -> (Club, Text) {
-  (it, dock) = club_with_dock()
-  it.admin.send(Server.partners.add(it.blue, dock, as_vendor))
-  (it, dock)
-}
-
-pub fn vendor_for(first: Str? = none, last: Str? = none) -> Terms {
-  Terms { role: :vendor, first: first.map(day), last: last.map(day) }
-}
-
-pub fn partners_of(product_id: Str) -> List<ShownPartner> {
-  anonymous().send(Server.products.page(product_id)).partners
-}
-
-// What the log says about partners, with the newest first.
-pub fn logged() -> List<ChangedPartner> {
-  anonymous()
-    .send(Server.moderation.log())
-    .filter_map(entry => if entry.action is :changed_partner(it) { some(it) } else { none })
-}
-
-fn log_size() -> Int { anonymous().send(Server.moderation.log()).size }
 
 test "only a moderator adds, changes or removes a partner" {
   play(() => {
@@ -62,7 +30,7 @@ test "only a moderator adds, changes or removes a partner" {
     }
 
     expect partners_of(it.blue) == [seen.value] and partners_of(it.red).is_empty()
-    expect logged() == [
+    expect partner_log() == [
       ChangedPartner {
         product: "Blue",
         maker: "Bolt",
@@ -101,7 +69,7 @@ test "a product keeps its partners when it's renamed or changes its maker" {
     (details, before) = (listing(it.admin, it.blue).details, partners_of(it.blue))
     moving = Edit.of(details, Details { ..details, name: "Navy", maker_id: it.acme })
     _ = it.admin.send(Server.catalog.edit_product(it.blue, moving))
-    expect partners_of(it.blue) == before and logged().map(entry => entry.product) == ["Blue"]
+    expect partners_of(it.blue) == before and partner_log().map(entry => entry.product) == ["Blue"]
   })
 }
 
@@ -119,7 +87,7 @@ test "a partner can't be removed from the makers until its product has gone" {
     it.admin.send(Server.catalog.remove_product(Seen.of(unseen)))
     it.admin.send(removing)
     expect log_size() == 1
-      and logged().map(entry => (entry.product, entry.partner)) == [("Unseen", "Etch")]
+      and partner_log().map(entry => (entry.product, entry.partner)) == [("Unseen", "Etch")]
   })
 }
 
@@ -226,12 +194,6 @@ test "a partner isn't changed or removed from a screen that's out of date" {
 
 // ## Marks
 
-// Whose reviews of the product are marked, with the newest first.
-pub fn marked(product_id: Str) -> List<Text> {
-  reviews = anonymous().send(Server.products.page(product_id)).reviews
-  reviews.filter(review => review.is_marked).map(review => review.author.name)
-}
-
 fn on(date: Str) -> Period { Period { first: day(date), last: day(date) } }
 
 test "a sample from a product's vendor marks that product's review, and no other" {
@@ -282,7 +244,7 @@ test "a partner's dates decide whether it reaches a review" {
     _ = it.admin.send(Server.partners.change(it.blue, dock, Edit.of(early, later), "A day out"))
     _ = it.admin.send(Server.partners.change(it.blue, dock, Edit.of(later, later), "Again"))
     expect marked(it.blue) == ["Cy", "Bo"]
-    expect logged().map(entry => (entry.from, entry.to))
+    expect partner_log().map(entry => (entry.from, entry.to))
       == [(some(early), some(later)), (none, some(early))]
 
     promised = vendor_for(first: "2028-03-01")
@@ -459,10 +421,10 @@ test "a moderator is told what a partner marks, and adds it, and a visitor follo
     expect tab.texts(css("dialog option"))[..3] == ["Choose a company", "Acme", "Dock"]
     tab.type("Company", "Dock")
     tab.type("Role", "Vendor")
-    expect told(tab) == ["This newly marks 1 review, and clears 0."] and logged().is_empty()
+    expect told(tab) == ["This newly marks 1 review, and clears 0."] and partner_log().is_empty()
     tab.click("Save partner")
     expect marked(it.blue) == ["Cy", "Bo"]
-      and logged().size == 1
+      and partner_log().size == 1
       and not tab.is_visible(css("dialog"))
 
     it.admin.send(Server.partners.add(it.blue, it.acme, Terms {
@@ -512,7 +474,7 @@ test "a moderator changes a partner's dates in its form" with test_tabs {
     expect told(tab) == ["This newly marks 0 reviews, and clears 0."]
     tab.click("Save partner")
     expect tab.texts(css(".partners small")) == ["Vendor, from Mar 1, 2028"]
-    expect logged().map(entry => entry.reason else "") == ["Next year", "A day out", ""]
+    expect partner_log().map(entry => entry.reason else "") == ["Next year", "A day out", ""]
   })
 }
 
@@ -560,7 +522,7 @@ test "writing again doesn't escape a partner's mark, and removing the partner cl
 
     kill()
     start([])
-    expect logged().map(entry => (entry.from, entry.to, entry.reason else ""))
+    expect partner_log().map(entry => (entry.from, entry.to, entry.reason else ""))
       == [(some(as_vendor), none, "Wrong product"), (none, some(as_vendor), "")]
   })
 }

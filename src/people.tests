@@ -1,24 +1,12 @@
-import test_tabs { open_tab }
-import server/scenarios { TestClient, anonymous, checkpoint }
-import ./account { joined, mailed_code, signed_in }
+import test_tabs
+import server/scenarios { anonymous, checkpoint }
+import ./account
+import ./actions { invited, joined, mailed_code, signed_in }
 import ./club { club }
 import ./main { admin_settings, play, play_with }
 import ./people
+import ./readings { id_by_email }
 import ./reset
-import ./roles { Role }
-
-// Returns someone whom the admin has invited, and their account's id.
-pub fn invited(name: Str, role: Role = :member, shown_as: Str? = none) -> (TestClient, Text) {
-  (admin, since) = (signed_in("admin"), checkpoint())
-  admin.send(Server.people.invite(shown_as else name, "{name}@example.com", role))
-  anonymous().send(Server.reset.set_password(mailed_code(name, since), "a-password"))
-  (signed_in(name), id_of(admin, name))
-}
-
-fn id_of(staff: TestClient, name: Str) -> Text {
-  everyone = staff.send(Server.people.list())
-  copy (everyone.first_where(it => it.email == "{name}@example.com") else panic("not listed")).id
-}
 
 test "an admin invites a moderator, demotes them, and disables them" with scenarios, test_tabs {
   play(() => {
@@ -54,7 +42,7 @@ test "a moderator can't give a role, or change their equals or an admin" with sc
 test "an admin can disable another, even the first, but not themselves" with scenarios {
   play(() => {
     ((ann, ann_id), first) = (invited("ann", :admin), signed_in("admin"))
-    ann.send(Server.people.set_disabled(id_of(ann, "admin"), true))
+    ann.send(Server.people.set_disabled(id_by_email(ann, "admin"), true))
     expect first.send(Server.people.list()) fails e and e.kind is :signed_out
     expect ann.send(Server.people.set_disabled(ann_id, true)) fails e and e.kind is :forbidden
   })
@@ -89,7 +77,7 @@ test "an invitation holds its name, and can be sent again under it" with scenari
 
     namesake = Server.people.invite("Di", "other@example.com", :member)
     expect admin.send(namesake) fails _
-    admin.send(Server.people.withdraw(id_of(admin, "di")))
+    admin.send(Server.people.withdraw(id_by_email(admin, "di")))
     admin.send(namesake)
     expect admin.send(Server.people.list()).map(it => it.name).sorted() == ["Admin", "Di"]
   })

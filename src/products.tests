@@ -1,10 +1,8 @@
 import test_tabs { css, open_tab }
 import server/scenarios
-import ./account { joined, signed_in }
-import ./club { club, skip_to }
+import ./actions { change_stars, declared, joined, reviewed, skip_to }
+import ./club { club }
 import ./main { play }
-import ./reviews { change_stars, reviewed }
-import ./ties { declared }
 
 with scenarios, test_tabs
 

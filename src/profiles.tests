@@ -1,9 +1,10 @@
 import test_tabs { css, open_tab }
 import server/scenarios
-import ./club { club, id_of, table_rows }
+import ./actions { as_vendor, declared, hired, vendor_for }
+import ./club { club, club_with_vendor }
 import ./main { play }
-import ./partners { as_vendor, club_with_vendor, vendor_for }
-import ./ties { declared, hired }
+import ./partners
+import ./readings { id_of, table_rows }
 
 with scenarios, test_tabs
 

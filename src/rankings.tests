@@ -1,29 +1,16 @@
 import calls { Edit }
-import test_tabs { BrowserTab, css, open_tab }
+import test_tabs { css, open_tab }
 import server/scenarios { anonymous }
-import ./account { signed_in }
-import ./catalog { Details, listed, listing }
-import ./club { club, club_with_drops, id_of, skip_to, table_rows }
+import ./actions { change_stars, declared, listed, reviewed, signed_in, skip_to }
+import ./catalog { Details }
+import ./club { club, club_with_drops, club_with_vendor }
 import ./main { play }
-import ./partners { club_with_vendor }
-import ./reviews { change_stars, reviewed }
-import ./state { Name }
-import ./ties { declared }
 import ./people
 import ./profiles
+import ./readings { id_of, listing, ranking, table_rows }
+import ./state { Name }
 
 with scenarios
-
-// Each product, with its rating and place by every review, and then by the independent ones.
-pub fn ranking(category: Category? = none) -> List<Text> {
-  anonymous()
-    .send(Server.rankings.board(category)).standings
-    .map(it => "{it.name} {described(it.all)} / {described(it.independent)}")
-}
-
-fn described(score: Score) -> Text {
-  if score.rating is some(rating) { "{rating} #{score.place else 0}" } else { "none" }
-}
 
 fn drops() -> List<Text> {
   anonymous().send(Server.rankings.board(none)).drops.map(it => "{it.name} {it.places_lost else 0}")

@@ -1,4 +1,4 @@
-import ./marks { by, review_on, tie_on }
+import ./rows { by, review_on, tie_on }
 
 expect Tally {}.rating() is none
 expect Tally { count: 3, stars: 13 }.rating() == some(4.33)

@@ -1,4 +1,4 @@
-import ./marks { by, review_on, tie_on }
+import ./rows { by, review_on, tie_on }
 
 test "a tie that bridges two others joins them, and a gap stays unmarked" {
   var db = State {}

@@ -1,9 +1,9 @@
 import test_tabs { css }
 import server/scenarios { becomes_true }
-import ./club { club, id_of }
+import ./club { club }
 import ./main { play }
-import ./rankings { ranking }
 import ./moderation
+import ./readings { id_of, ranking }
 
 with scenarios
 

@@ -1,34 +1,19 @@
 import test_tabs { BrowserTab, css, open_tab }
 import server/scenarios { TestClient, anonymous, kill, start, wait }
 import ../share/period { Period }
-import ./account { joined, sign_in_by_form, signed_in }
-import ./catalog { listed, listing }
-import ./club { club, id_of, skip_to }
+import ./actions {
+  change_stars, declared, joined, listed, plain_words, reviewed, sign_in_by_form, signed_in,
+  skip_to,
+}
+import ./catalog
+import ./club { club }
 import ./main { day, play }
-import ./rankings { ranking }
-import ./ties { declared }
 import ./moderation
 import ./products
+import ./readings { id_of, listing, ranking }
+import ./ties
 
 with scenarios
-
-const plain_words = "It types."
-
-// Writes a review, and returns it as a page would show it.
-pub fn reviewed(
-  member: TestClient,
-  product_id: Str,
-  stars: Stars,
-  text: ReviewText = plain_words,
-) -> ReviewContent {
-  opinion = Opinion { stars, text }
-  ReviewContent { id: member.send(Server.reviews.write(product_id, opinion)), opinion }
-}
-
-pub fn change_stars(member: TestClient, review: ReviewContent, stars: Stars) {
-  changed = Opinion { ..review.opinion, stars }
-  _ = member.send(Server.reviews.change(review.id, Edit.of(review.opinion, changed)))
-}
 
 fn own_review(member: TestClient, product_id: Str) -> Seen<ReviewContent> {
   (author, page) = (id_of(member), member.send(Server.products.page(product_id)))

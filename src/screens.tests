@@ -2,16 +2,15 @@
 import calls { Edit }
 import test_tabs { css, open_tab }
 import server/scenarios { TestClient }
-import ./account { joined }
-import ./catalog { Details, listed }
-import ./club { club, id_of }
+import ./actions { as_vendor, declared, joined, listed, reviewed, vendor_for }
+import ./catalog { Details }
+import ./club { club }
 import ./main { play }
-import ./partners { as_vendor, vendor_for }
-import ./reviews { reviewed }
-import ./state { Name, Note, Reason, ReviewText, Terms }
-import ./ties { declared }
 import ./moderation
+import ./partners
+import ./readings { id_of }
 import ./requests
+import ./state { Name, Note, Reason, ReviewText, Terms }
 
 with scenarios, test_tabs
 

@@ -4,13 +4,10 @@
 import test_tabs { css, open_tab }
 import server/scenarios
 import ../share/vocabulary { Category, Color, TieKind }
-import ./account { joined, signed_in }
+import ./actions { declared, joined, reviewed, signed_in, skip_to }
 import ./catalog { Details }
-import ./club { skip_to }
 import ./main { play }
-import ./reviews { reviewed }
 import ./state { Name, Note, ReviewText, Stars }
-import ./ties { declared }
 
 const members: List<Text> = ["Mara", "Devon", "Priya", "Tomasz", "Yuki", "Olu", "Hannah", "Luis"]
 

@@ -2,12 +2,12 @@
 // costs has to grow with those rows, and not with their reviews times their ties.
 import sim
 import server/backend { Now }
-import ./marks { review_on, tie_on }
 import ./makers
 import ./partners
 import ./products
 import ./profiles
 import ./rankings
+import ./rows { review_on, tie_on }
 import ./state { Maker, Name, Product, Review, State, Terms, Tie }
 import ./ties { has_lost_a_mark }
 

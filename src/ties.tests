@@ -1,35 +1,17 @@
 import calls { Seen }
 import test_tabs { BrowserTab, css, open_tab }
 import server/scenarios { TestClient, anonymous, wait }
-import ./account { joined, signed_in }
-import ./club { club, id_of, skip_to, table_rows }
+import ./actions { declared, hired, joined, listed, reviewed, signed_in, skip_to }
+import ./catalog
+import ./club { club }
 import ./main { day, play }
 import ./makers { Named }
-import ./catalog { listed }
 import ./moderation
 import ./products
-import ./reviews { reviewed }
+import ./readings { id_of, table_rows }
+import ./reviews
 
 with scenarios
-
-// Declares a tie, and returns its id.
-pub fn declared(
-  member: TestClient,
-  maker_id: Str,
-  on: Str,
-  until: Str? = none,
-  kind: TieKind = :sample,
-  note: Note = "",
-) -> Text {
-  length = if until is some(last) { Length.until(day(last)) } else { Length.one_day }
-  member.send(Server.ties.declare(Declaration { maker_id, kind, first_day: day(on), length, note }))
-}
-
-// Declares paid work that's still going, and returns its id.
-pub fn hired(member: TestClient, maker_id: Str, on: Str) -> Text {
-  declaration = Declaration { maker_id, kind: :paid_work, first_day: day(on), length: :still_going }
-  member.send(Server.ties.declare(declaration))
-}
 
 fn acme() -> Text { signed_in("admin").send(Server.catalog.add_maker("Acme")) }
 

@@ -2,20 +2,21 @@
 import calls { Edit, Seen }
 import tasks
 import server/scenarios { Call, anonymous, checkpoint, kill, power_loss, start }
-import ./account { mailed_code }
-import ./catalog { Details, listed, listing }
-import ./club { club }
+import ./account
+import ./actions { as_vendor, hired, invited, listed, mailed_code }
+import ./catalog { Details }
+import ./club { club, club_with_dock }
 import ./main { day, play }
 import ./makers { Named }
 import ./moderation
-import ./partners { as_vendor, club_with_dock, logged, marked, partners_of }
-import ./people { invited }
-import ./rankings { ranking }
+import ./partners
+import ./people
+import ./products
+import ./readings { listing, marked, partner_log, partners_of, ranking }
 import ./requests
 import ./reviews { Opinion }
 import ./state { Name }
-import ./ties { Declaration, hired }
-import ./products
+import ./ties { Declaration }
 
 with scenarios
 
@@ -133,7 +134,7 @@ test "a company that's added twice, made the maker and removed at once ends up a
       ])
       expect worked.count(did => did) == 1
       added = worked[..2].count(did => did)
-      expect partners_of(it.blue).size == added and logged().size == added
+      expect partners_of(it.blue).size == added and partner_log().size == added
     })
   })
 }
@@ -155,7 +156,7 @@ test "two moderators add a 20th partner while the product is edited, and it keep
         }))),
       ])
       expect worked[0] != worked[1] and worked[2]
-      expect partners_of(it.blue).size == 20 and logged().size == 20
+      expect partners_of(it.blue).size == 20 and partner_log().size == 20
     })
   })
 }
@@ -166,9 +167,9 @@ test "a partner is added and logged together, even if the server crashes or its 
     adding = Server.partners.add(it.blue, dock, as_vendor)
     same_call = it.admin.with_header("idempotency-key", "adding")
     _ = simulate(() => same_call.post_call(adding))
-    expect partners_of(it.blue).size == logged().size
+    expect partners_of(it.blue).size == partner_log().size
     same_call.send(adding)
-    expect logged().size == 1 and marked(it.blue) == ["Cy", "Bo"]
+    expect partner_log().size == 1 and marked(it.blue) == ["Cy", "Bo"]
   })
 }
 
