@@ -1,9 +1,10 @@
-import test_tabs { BrowserTab, css, open_tab }
+import test_tabs { BrowserTab, open_tab }
 import server/scenarios { anonymous, checkpoint }
 import ./actions { invited, joined, mailed_code, post_join, sign_in_by_form, signed_in }
 import ./club { club }
 import ./main { play }
 import ./people
+import ./readings { field_errors }
 
 fn join_by_form(tab: BrowserTab, name: Str) {
   if not anyone_may_join {
@@ -59,7 +60,7 @@ test "someone who joins under another account's name is asked for another"
     tab.type("Code", mailed_code("eve", since))
     tab.click("Join")
     expect admin.send(Server.people.list()).size == 4
-    expect tab.texts(css(".field-error")) == ["Someone already has that name. Choose another."]
+    expect field_errors(tab) == ["Someone already has that name. Choose another."]
 
     tab.type("Name", "Ann K")  // The same code still works.
     tab.click("Join")

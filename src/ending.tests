@@ -1,5 +1,4 @@
 // A member says which day their tie ended.
-import calls { Seen }
 import test_tabs { BrowserTab, css, open_tab }
 import server/scenarios { TestClient, anonymous, kill, start }
 import ../share/period { Period }
@@ -12,9 +11,8 @@ import ./club { Club, club }
 import ./main { day, play }
 import ./moderation
 import ./partners
-import ./products
 import ./profiles
-import ./readings { figures, id_of, marked, period_of, table_rows }
+import ./readings { figures, id_of, log_size, marked, period_of, seen_review, table_rows }
 import ./reviews
 import ./ties { Declaration }
 
@@ -63,7 +61,7 @@ test "a job that's ended late has its real dates on every screen, even after a r
     }
 
     expect tab.is_visible(css(".lane [data-tip='Paid work, Jan 1, 2025 to Apr 15, 2027']"))
-    expect anonymous().send(Server.moderation.log()).is_empty()
+    expect log_size() == 0
   })
 }
 
@@ -82,7 +80,7 @@ test "a job that's cut short shows when that was done, and one declared with its
     }
 
     expect table_rows(tab)[0].contains("Cy | Paid work | Jun 1, 2025 to Mar 1, 2026 |")
-    expect anonymous().send(Server.moderation.log()).is_empty()
+    expect log_size() == 0
   })
 }
 
@@ -258,7 +256,7 @@ test "a day is refused just if it would clear a mark, and the form says so" {
 test "removing the review first is no way around that, and the refusal doesn't name it" {
   play(() => {
     (it, job) = club_with_job()
-    seen = Seen.of(anonymous().send(Server.products.page(it.blue)).reviews[1].content)
+    seen = seen_review(it.blue, by: "Bo")
     if each(true, false) {
       it.bo.send(Server.reviews.delete(seen))
     } else {

@@ -1,12 +1,11 @@
 // However tall a review's words are, its mark and a moderator's button stay close by.
 import calls { Edit }
 import test_tabs { BrowserTab, css, open_tab }
-import server/scenarios { anonymous }
+import server/scenarios
 import ./actions { declared, reviewed }
 import ./club { Club, club }
 import ./main { play }
-import ./products
-import ./readings { id_of }
+import ./readings { figures, id_of, review_of }
 import ./reviews { Opinion, ReviewContent }
 import ./state { ReviewText }
 
@@ -45,14 +44,13 @@ test "a tall review is folded above its mark, and its words are saved as they we
   play(() => {
     (it, review) = club_with_review(blank_lines)
     tab = it.admin.open_tab("/products/{it.caps}")
-    expect tab.texts(css("dl.all dd"))[..2] == ["4.33", "3 reviews"]
-    expect tab.texts(css("dl.independent dd"))[..2] == ["3.00", "1 review"]
+    expect figures(tab) == ["4.33", "3 reviews", "3.00", "1 review"]
 
     var saved = review.opinion
     for words in [blank_lines, short_lines, sentences, "W".repeat(4_000)] {
       changed = Opinion { stars: 5, text: ReviewText(words) }
       saved = it.cy.send(Server.reviews.change(review.id, Edit.of(saved, changed)))
-      expect anonymous().send(Server.products.page(it.caps)).reviews[0].content.opinion == changed
+      expect review_of(it.caps, by: "Cy").content.opinion == changed
       for address in ["/products/{it.caps}", "/members/{id_of(it.cy)}"] {
         tab.visit(address)
         for width in [1280, 390] {

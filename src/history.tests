@@ -10,7 +10,7 @@ import ./main { play }
 import ./moderation
 import ./partners { Effect }
 import ./products
-import ./readings { listing, partners_of }
+import ./readings { listing, log_size, partners_of }
 import ./reviews { Opinion, ReviewContent }
 import ./state { Note, Stars, Terms }
 import ./ties { Declaration, Length }
@@ -379,7 +379,7 @@ fn World.is_marked(self, review: PlainReview) -> Bool {
 
 fn World.expect_agreement(self) {
   visitor = anonymous()
-  expect visitor.send(Server.moderation.log()).size == @log_size
+  expect log_size() == @log_size
   expect visitor.send(Server.ties.register())
       .map(it => (it.id, it.period.last, it.last_day_given_on))
       .sorted_by(it => it.0)

@@ -5,8 +5,7 @@ import ./actions { change_stars, declared, hired, invited, reviewed }
 import ./catalog { Details }
 import ./club { Club, club }
 import ./main { play }
-import ./products
-import ./readings { listing, log_size, ranking }
+import ./readings { listing, log_size, ranking, seen_review }
 import ./state { ChangedMaker }
 
 with scenarios
@@ -46,8 +45,7 @@ test "a moderator can take down a review, but only as they saw it" {
     expect it.admin.send(Server.moderation.take_down_review(Seen.of(review), "Spam.")) fails e
       and e.code == "changed_elsewhere"
 
-    current = anonymous().send(Server.products.page(it.silent)).reviews[0].content
-    taking_down = Server.moderation.take_down_review(Seen.of(current), "Spam.")
+    taking_down = Server.moderation.take_down_review(seen_review(it.silent, by: "Bo"), "Spam.")
     expect it.ann.send(taking_down) fails e and e.kind is :forbidden
     it.admin.send(taking_down)
     expect ranking().has("Silent 5.00 #1 / none") and log_size() == 1

@@ -7,9 +7,8 @@ import ./catalog
 import ./club { club }
 import ./main { play }
 import ./makers
-import ./moderation
 import ./people
-import ./readings { field_errors }
+import ./readings { field_errors, log_size }
 import ./ties
 
 with scenarios, test_tabs
@@ -107,6 +106,6 @@ test "a tie isn't removed for a reason that can't be seen" {
     tab.click("Remove the tie")
     expect field_errors(tab) == ["Give a reason, in up to 300 characters."]
     expect anonymous().send(Server.ties.register()).any(tie => tie.id == it.anns_tie)
-    expect anonymous().send(Server.moderation.log()).is_empty()
+    expect log_size() == 0
   })
 }

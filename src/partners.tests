@@ -7,7 +7,9 @@ import ./catalog { Details }
 import ./club { club, club_with_dock, club_with_vendor }
 import ./main { day, play }
 import ./products
-import ./readings { listing, log_size, marked, partner_log, partners_of, ranking }
+import ./readings {
+  figures, listing, log_size, marked, partner_log, partners_of, ranking, review_of, seen_review,
+}
 import ./reviews { Warning }
 import ./state { Name }
 import ./ties
@@ -260,7 +262,7 @@ test "a review with one day in the tie's reach and another in the partner's stay
     (admin, bo) = (signed_in("admin"), signed_in("Bo"))
     admin.send(Server.partners.add(it.blue, dock, vendor_for(first: "2029-06-01")))
     expect bo.send(Server.reviews.warning(it.blue)) is none
-    change_stars(bo, bo.send(Server.products.page(it.blue)).reviews[1].content, 3)
+    change_stars(bo, review_of(it.blue, by: "Bo").content, 3)
     blue = anonymous().send(Server.products.page(it.blue)).standing.independent
     expect blue.count == 2 and blue.rating == 3.50 and marked(it.blue) == ["Cy"]
 
@@ -360,9 +362,7 @@ test "the review form's warning names the partner, and the tie form says that pa
 test "the warning names a company whose tie reaches today, before one that only reached an earlier review" {
   play(() => {
     (it, dock) = club_with_vendor()
-    it.cy.send(
-      Server.reviews.delete(Seen.of(it.cy.send(Server.products.page(it.blue)).reviews[0].content))
-    )
+    it.cy.send(Server.reviews.delete(seen_review(it.blue, by: "Cy")))
     skip_to("2027-03-02")
     expect it.cy.send(Server.reviews.warning(it.blue))
       == Warning { cause: :tie_near_earlier_review, company: "Bolt", role: none }
@@ -497,9 +497,7 @@ test "writing again doesn't escape a partner's mark, and removing the partner cl
     (it, dock) = club_with_vendor()
     skip_to("2028-02-02")
     (admin, bo) = (signed_in("admin"), signed_in("Bo"))
-    bo.send(
-      Server.reviews.delete(Seen.of(bo.send(Server.products.page(it.blue)).reviews[1].content))
-    )
+    bo.send(Server.reviews.delete(seen_review(it.blue, by: "Bo")))
     expect admin.send(Server.partners.effect(it.blue, dock, none))
       == Effect { marked: 0, cleared: 0 }
 
@@ -517,7 +515,7 @@ test "writing again doesn't escape a partner's mark, and removing the partner cl
     expect partners_of(it.blue).size == 1
     tab.type("Reason", "Wrong product")
     tab.click("Remove partner")
-    expect tab.texts(css("dl.independent dd"))[..2] == ["4.50", "2 reviews"]
+    expect figures(tab)[2..] == ["4.50", "2 reviews"]
     expect not tab.is_visible(css("dialog"))
 
     kill()

@@ -1,4 +1,5 @@
 // What a scene reads back, from the server or from a screen.
+import calls { Seen }
 import test_tabs { BrowserTab, css }
 import server/scenarios { TestClient, anonymous }
 import ../share/period { Period }
@@ -10,6 +11,8 @@ import ./partners { ShownPartner }
 import ./people
 import ./products
 import ./rankings { Score }
+import ./reviews { ReviewContent }
+import ./shown { ShownReview }
 import ./state { ChangedPartner }
 import ./ties
 
@@ -48,6 +51,17 @@ fn described(score: Score) -> Text {
 pub fn marked(product_id: Str) -> List<Text> {
   reviews = anonymous().send(Server.products.page(product_id)).reviews
   reviews.filter(review => review.is_marked).map(review => review.author.name)
+}
+
+// The review of the product by the member who has that name.
+pub fn review_of(product_id: Str, by: Str) -> ShownReview {
+  reviews = anonymous().send(Server.products.page(product_id)).reviews
+  reviews.first_where(review => review.author.name == by) else panic("no such review")
+}
+
+// The same, as it's passed to delete it or take it down.
+pub fn seen_review(product_id: Str, by: Str) -> Seen<ReviewContent> {
+  Seen.of(review_of(product_id, by).content)
 }
 
 pub fn period_of(tie_id: Str) -> Period {

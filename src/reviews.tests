@@ -1,5 +1,5 @@
 import test_tabs { BrowserTab, css, open_tab }
-import server/scenarios { TestClient, anonymous, kill, start, wait }
+import server/scenarios { anonymous, kill, start, wait }
 import ../share/period { Period }
 import ./actions {
   change_stars, declared, joined, listed, plain_words, reviewed, sign_in_by_form, signed_in,
@@ -10,15 +10,10 @@ import ./club { club }
 import ./main { day, play }
 import ./moderation
 import ./products
-import ./readings { id_of, listing, ranking }
+import ./readings { id_of, listing, log_size, ranking, seen_review }
 import ./ties
 
 with scenarios
-
-fn own_review(member: TestClient, product_id: Str) -> Seen<ReviewContent> {
-  (author, page) = (id_of(member), member.send(Server.products.page(product_id)))
-  Seen.of((page.reviews.first_where(it => it.author.id == author) else panic("no review")).content)
-}
 
 fn red_switch() -> Text {
   admin = signed_in("admin")
@@ -79,7 +74,7 @@ test "a review that's written again is marked by a tie that's declared for its f
     (ann, cy, admin) = (signed_in("Ann"), signed_in("Cy"), signed_in("admin"))
     sample_day = day("2027-02-01")
     previewing = Server.ties.preview(it.bolt, Period { first: sample_day, last: sample_day })
-    ann.send(Server.reviews.delete(own_review(ann, it.blue)))
+    ann.send(Server.reviews.delete(seen_review(it.blue, by: "Ann")))
     expect ann.send(previewing).is_empty() and ann.send(Server.reviews.warning(it.blue)) is none
     _ = reviewed(ann, it.blue, 4)
     expect ranking().has("Blue 3.67 #4 / 4.50 #1") and ann.send(previewing) == ["Blue"]
@@ -88,7 +83,7 @@ test "a review that's written again is marked by a tie that's declared for its f
     expect ranking().has("Blue 3.67 #4 / 5.00 #1")
     expect ann.send(Server.products.page(it.blue)).standing.independent.count == 1
 
-    cy.send(Server.reviews.delete(own_review(cy, it.silent)))
+    cy.send(Server.reviews.delete(seen_review(it.silent, by: "Cy")))
     admin.send(Server.catalog.remove_product(Seen.of(listing(admin, it.silent))))
     expect ranking().size == 4
   })
@@ -173,14 +168,14 @@ test "a marked review that's removed and written again after the year is still m
     (it, is_taken_down) = (club(), each(false, true))
     skip_to("2028-01-16")
     ann = signed_in("Ann")
-    first = own_review(ann, it.caps)
+    first = seen_review(it.caps, by: "Ann")
     if is_taken_down {
       signed_in("admin").send(Server.moderation.take_down_review(first, "Rude."))
     } else {
       ann.send(Server.reviews.delete(first))
     }
 
-    expect anonymous().send(Server.moderation.log()).is_empty() == not is_taken_down
+    expect log_size() == if is_taken_down { 1 } else { 0 }
     kill()
     start([])
     tab = ann.open_tab("/products/{it.caps}")

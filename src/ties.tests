@@ -1,14 +1,12 @@
 import calls { Seen }
 import test_tabs { BrowserTab, css, open_tab }
-import server/scenarios { TestClient, anonymous, wait }
+import server/scenarios { anonymous, wait }
 import ./actions { declared, hired, joined, listed, reviewed, signed_in, skip_to }
 import ./catalog
 import ./club { club }
 import ./main { day, play }
 import ./makers { Named }
-import ./moderation
-import ./products
-import ./readings { id_of, table_rows }
+import ./readings { field_errors, figures, id_of, log_size, period_of, review_of, table_rows }
 import ./reviews
 
 with scenarios
@@ -135,11 +133,6 @@ test "a member can declare 50 ties in a day, and more on the next" {
   })
 }
 
-fn is_marked_by(member: TestClient, product_id: Str) -> Bool {
-  (author, page) = (id_of(member), anonymous().send(Server.products.page(product_id)))
-  (page.reviews.first_where(it => it.author.id == author) else panic("no review")).is_marked
-}
-
 test "its member alone ends a tie, once, and it then reaches for another year" {
   play(() => {
     it = club()
@@ -153,10 +146,9 @@ test "its member alone ends a tie, once, and it then reaches for another year" {
 
     expect anonymous().send(ending) fails e and e.kind is :signed_out
     bo.send(ending)
-    expect anonymous().send(Server.ties.register()).first_where(tie => tie.id == job)?.period
-      == Period { first: day("2023-05-01"), last: day("2030-06-10") }
-    expect is_marked_by(bo, it.red) and is_marked_by(bo, it.caps)
-    expect anonymous().send(Server.moderation.log()).is_empty()
+    expect period_of(job) == Period { first: day("2023-05-01"), last: day("2030-06-10") }
+    expect review_of(it.red, by: "Bo").is_marked and review_of(it.caps, by: "Bo").is_marked
+    expect log_size() == 0
 
     for id in [job, declared(bo, it.bolt, "2030-01-01", until: "2030-12-31")] {
       expect bo.send(Server.ties.end(id, day("2030-06-10"))) fails e
@@ -167,7 +159,7 @@ test "its member alone ends a tie, once, and it then reaches for another year" {
       skip_to(date)
       later = signed_in("Bo")
       _ = reviewed(later, product, 5)
-      expect is_marked_by(later, product) == is_marked
+      expect review_of(product, by: "Bo").is_marked == is_marked
     }
   })
 }
@@ -222,7 +214,7 @@ test "a member sees what a tie will mark, and then declares it" with test_tabs {
     tab.type("How long", "Until a date")
     tab.type("Until", "2024-06-30")
     tab.click("Declare")
-    expect tab.texts(css(".field-error")) == ["A tie can't end before it begins."]
+    expect field_errors(tab) == ["A tie can't end before it begins."]
     tab.type("Until", "2026-06-30")
     expect tab.texts(css("form .mark")) == [
       "This marks your Acme reviews from Jan 1, 2024 to Jun 30, 2027. So far that's Red and Caps.",
@@ -251,7 +243,7 @@ test "someone who still works for a maker isn't independent" with test_tabs {
     expect tab.texts(css("form .mark"))
       == ["This marks your Acme reviews from May 1, 2022, with no end. So far that's Red and Caps."]
     tab.click("Declare")
-    expect tab.texts(css("dl.independent dd"))[..2] == ["4.00", "1 review"]
+    expect figures(tab)[2..] == ["4.00", "1 review"]
     expect tab.texts(css("dd.figure")) == ["4.33", "4.00"] and tab.is_visible("All (3)")
 
     visitor = open_tab("/products/{it.caps}")
@@ -311,7 +303,7 @@ test "a mistaken date is explained, and a lost reply doesn't declare twice" with
     tab.type("Kind of tie", "Gift")
     tab.type("Date", "2072-01-01")
     tab.click("Declare")
-    expect tab.texts(css(".field-error")) == ["That's over a year from now."]
+    expect field_errors(tab) == ["That's over a year from now."]
 
     tab.type("Date", "2027-01-01")
     tab.set_network(:lost_reply(1), only: "/_calls/ties/declare")

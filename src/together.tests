@@ -12,7 +12,7 @@ import ./moderation
 import ./partners
 import ./people
 import ./products
-import ./readings { listing, marked, partner_log, partners_of, ranking }
+import ./readings { listing, log_size, marked, partner_log, partners_of, period_of, ranking }
 import ./requests
 import ./reviews { Opinion }
 import ./state { Name }
@@ -54,8 +54,7 @@ test "two moderators remove a tie while its member asks them to, and it's logged
       asking = Server.requests.ask(it.anns_tie, "I paid.")
       worked = race([it.admin.new_call(removing), mo.new_call(removing), it.ann.new_call(asking)])
       expect worked[0] != worked[1]
-      expect mo.send(Server.moderation.log()).size == 1
-        and mo.send(Server.requests.waiting()).is_empty()
+      expect log_size() == 1 and mo.send(Server.requests.waiting()).is_empty()
     })
   })
 }
@@ -81,8 +80,7 @@ test "of two last days that are sent at once, the one that's accepted is saved" 
     (job, days) = (hired(it.bo, it.bolt, "2025-01-01"), [day("2027-02-01"), day("2027-02-15")])
     simulate(only: [], () => {
       worked = race(days.map(last => it.bo.new_call(Server.ties.end(job, last))))
-      saved = anonymous().send(Server.ties.register()).first_where(tie => tie.id == job)
-      expect worked[0] != worked[1] and saved?.period.last == days[if worked[0] { 0 } else { 1 }]
+      expect worked[0] != worked[1] and period_of(job).last == days[if worked[0] { 0 } else { 1 }]
     })
   })
 }
@@ -215,12 +213,9 @@ test "a tie is removed and logged together, even if the server crashes or its di
     removing = Server.moderation.remove_tie(it.anns_tie, "She paid.")
     same_call = it.admin.with_header("idempotency-key", "removal")
     _ = simulate(() => same_call.post_call(removing))
-    expect anonymous().send(Server.ties.register()).size
-        + anonymous().send(Server.moderation.log()).size
-      == 3
+    expect anonymous().send(Server.ties.register()).size + log_size() == 3
     same_call.send(removing)
-    expect anonymous().send(Server.moderation.log()).size == 1
-      and ranking().has("Red 4.33 #2 / 4.33 #2")
+    expect log_size() == 1 and ranking().has("Red 4.33 #2 / 4.33 #2")
   })
 }
 
