@@ -1,10 +1,7 @@
 import test_tabs { BrowserTab, open_tab }
 import server/scenarios { anonymous, checkpoint }
-import ./actions { invited, joined, mailed_code, post_join, sign_in_by_form, signed_in }
-import ./club { club }
+import ./actions { invited, joined, mailed_code, post_join, sign_in_by_form }
 import ./main { play }
-import ./people
-import ./readings { field_errors }
 
 fn join_by_form(tab: BrowserTab, name: Str) {
   if not anyone_may_join {
@@ -44,27 +41,6 @@ test "nobody joins without the code that was mailed to their address" with scena
     refusal = if anyone_may_join { "That code is wrong" } else { "You need an invitation" }
     expect post_join("bo", code).contains(refusal)
     expect anonymous().send(Server.account.sign_in("bo@example.com", "a-password")) fails _
-  })
-}
-
-test "someone who joins under another account's name is asked for another"
-    with scenarios, test_tabs {
-  play(() => {
-    (admin, tab) = (club().admin, open_tab("/sign-in"))
-    tab.click("Create an account")
-    tab.type("Email", "eve@example.com")
-    tab.type("Name", each("admin", "A\u{200b}nn"))
-    tab.type("Password", "a-password")
-    since = checkpoint()
-    tab.click("Join")
-    tab.type("Code", mailed_code("eve", since))
-    tab.click("Join")
-    expect admin.send(Server.people.list()).size == 4
-    expect field_errors(tab) == ["Someone already has that name. Choose another."]
-
-    tab.type("Name", "Ann K")  // The same code still works.
-    tab.click("Join")
-    expect tab.is_visible("My ties") and signed_in("eve").send(Server.account.my_name()) == "Ann K"
   })
 }
 

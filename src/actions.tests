@@ -80,6 +80,9 @@ pub fn listed(moderator: TestClient, maker_id: Str, name: Name) -> Text {
   moderator.send(Server.catalog.add_product(Details { name, maker_id }))
 }
 
+// For a scene that needs just one maker, and not the whole club.
+pub fn listed_acme() -> Text { signed_in("admin").send(Server.catalog.add_maker("Acme")) }
+
 pub const as_vendor = Terms { role: :vendor }
 
 pub fn vendor_for(first: Str? = none, last: Str? = none) -> Terms {

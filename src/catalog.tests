@@ -6,43 +6,9 @@ import ./readings { listing }
 
 with scenarios
 
-test "two makers can't have the same name, whatever the capitals or spacing" {
+test "a product needs a listed maker" {
   play(() => {
     admin = signed_in("admin")
-    acme = admin.send(Server.catalog.add_maker("Acme Keys"))
-    bolt = admin.send(Server.catalog.add_maker("Bolt"))
-    expect admin.send(Server.catalog.add_maker(" acme  KEYS")) fails e
-      and e.message == "Acme Keys is already listed."
-    expect admin.send(Server.catalog.rename_maker(bolt, Edit.of("Bolt", "acme keys"))) fails e
-      and e.message == "Acme Keys is already listed."
-
-    _ = admin.send(Server.catalog.rename_maker(acme, Edit.of("Acme Keys", "acme keys")))
-    expect anonymous().send(Server.makers.list()).map(it => it.name) == ["acme keys", "Bolt"]
-  })
-}
-
-test "a name that's pasted with an odd space or an invisible mark is still the same name" {
-  play(() => {
-    admin = signed_in("admin")
-    acme = admin.send(Server.catalog.add_maker("Acme Keys"))
-    _ = listed(admin, acme, "Acme Keys")
-    pasted: Name =
-      each("Acme\u{a0}Keys", "Acme\u{3000}Keys", "Acme Keys\u{200b}", "Ac\u{ad}me Keys")
-    expect admin.send(Server.catalog.add_maker(pasted)) fails e
-      and e.message == "Acme Keys is already listed."
-    expect listed(admin, acme, pasted) fails e
-      and e.message == "Acme Keys already has a product called Acme Keys."
-  })
-}
-
-test "a product needs a listed maker, and a name that's new for that maker" {
-  play(() => {
-    admin = signed_in("admin")
-    acme = admin.send(Server.catalog.add_maker("Acme"))
-    _ = listed(admin, acme, "Red")
-    _ = listed(admin, admin.send(Server.catalog.add_maker("Bolt")), "Red")
-    expect listed(admin, acme, "RED") fails e
-      and e.message == "Acme already has a product called Red."
     expect listed(admin, "nobody", "Blue") fails e and e.message == "That maker isn't listed."
   })
 }

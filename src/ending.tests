@@ -1,18 +1,21 @@
 // A member says which day their tie ended.
+import calls { Seen }
 import test_tabs { BrowserTab, css, open_tab }
-import server/scenarios { TestClient, anonymous, kill, start }
+import server/scenarios { TestClient, anonymous, kill, start, wait }
 import ../share/period { Period }
 import ./actions {
-  as_vendor, change_stars, declared, hired, joined, reviewed, sign_in_by_form, signed_in, skip_to,
-  vendor_for,
+  as_vendor, change_stars, declared, hired, joined, listed, listed_acme, reviewed, sign_in_by_form,
+  signed_in, skip_to, vendor_for,
 }
 import ./catalog
-import ./club { Club, club }
+import ./club { Club, club, club_with_vendor }
 import ./main { day, play }
 import ./moderation
 import ./partners
 import ./profiles
-import ./readings { figures, id_of, log_size, marked, period_of, seen_review, table_rows }
+import ./readings {
+  figures, id_of, log_size, marked, period_of, review_of, seen_review, table_rows,
+}
 import ./reviews
 import ./ties { Declaration }
 
@@ -92,6 +95,17 @@ test "a job that has been ended is the same tie as one that's declared with thos
     end(bo, job, "2027-04-15")
     expect declared(bo, it.bolt, "2025-01-01", until: "2027-04-15", kind: :paid_work) fails e
       and e.message == "You've already declared that tie."
+  })
+}
+
+test "ending a tie isn't refused for leaving two alike" {
+  play(() => {
+    (maker, ann) = (listed_acme(), joined("ann"))
+    job = hired(ann, maker, "2025-01-01")
+    _ = declared(ann, maker, "2025-01-01", until: "2026-06-30", kind: :paid_work)
+    end(ann, job, "2026-06-30")
+    expect anonymous().send(Server.ties.register()).count(it => it.period.last == day("2026-06-30"))
+      == 2
   })
 }
 
@@ -198,7 +212,7 @@ test "nobody else can give a tie its last day, and nobody can give it another" {
     expect end(anonymous(), job, "2027-02-01") fails e and e.kind is :signed_out
     left_open = open_form(it.bo, "Bolt")
     end(it.bo, job, "2027-02-01")
-    test_tabs.wait(10s)
+    wait(10s)
     send_form(left_open, "2027-02-15")
     expect left_open.texts(css("dialog .form-error")) == ["That tie already has a last day."]
     expect period_of(job).last == day("2027-02-01")
@@ -207,6 +221,54 @@ test "nobody else can give a tie its last day, and nobody can give it another" {
     expect end(it.cy, cys_job, "2027-03-01") fails e
       and e.message == "That tie already has a last day."
     expect period_of(cys_job).last == day("2026-03-01")
+  })
+}
+
+test "its member alone ends a tie, once, and it then reaches for another year" {
+  play(() => {
+    it = club()
+    (green, gray) = (listed(it.admin, it.acme, "Green"), listed(it.admin, it.acme, "Gray"))
+    job = hired(it.bo, it.acme, "2023-05-01")
+    skip_to("2030-06-10")
+    (bo, ending) = (signed_in("Bo"), Server.ties.end(job, day("2030-06-10")))
+    for other in [signed_in("Ann"), signed_in("admin")] {
+      expect other.send(ending) fails e and e.message == "That isn't your tie."
+    }
+
+    expect anonymous().send(ending) fails e and e.kind is :signed_out
+    bo.send(ending)
+    expect period_of(job) == Period { first: day("2023-05-01"), last: day("2030-06-10") }
+    expect review_of(it.red, by: "Bo").is_marked and review_of(it.caps, by: "Bo").is_marked
+    expect log_size() == 0
+
+    for id in [job, declared(bo, it.bolt, "2030-01-01", until: "2030-12-31")] {
+      expect end(bo, id, "2030-06-10") fails e and e.message == "That tie already has a last day."
+    }
+
+    for (date, product, is_marked) in [("2031-06-10", green, true), ("2031-06-11", gray, false)] {
+      skip_to(date)
+      later = signed_in("Bo")
+      _ = reviewed(later, product, 5)
+      expect review_of(product, by: "Bo").is_marked == is_marked
+    }
+  })
+}
+
+test "only its member is offered to end a tie, even if they're a moderator" {
+  play(() => {
+    it = club()
+    (member, other) = if each(true, false) { (it.bo, it.admin) } else { (it.admin, it.bo) }
+    _ = hired(member, it.acme, "2023-05-01")
+    expect not other.open_tab("/ties", browser: "other").is_visible("End your tie to Acme")
+    tab = member.open_tab("/ties")
+    tab.click("End your tie to Acme")
+    tab.set_network(:lost_reply(1), only: "/_calls/ties/end")
+    tab.click("End the tie")
+    wait(45s)
+    expect table_rows(tab)[3].contains(
+      "May 1, 2023 to Mar 1, 2027 Last day given on Mar 1, 2027 | May 1, 2022 to Mar 1, 2028"
+    )
+    expect not tab.is_visible("End your tie to Acme") and not tab.screen().contains("already")
   })
 }
 
@@ -316,5 +378,42 @@ test "a member with the real day can have a moderator put the record right" {
     expect is_refused_for_a_mark(it.bo, job, "2025-06-30")
     it.admin.send(Server.moderation.remove_tie(job, "It ended in 2025."))
     expect marked(it.blue) == ["Cy"]
+  })
+}
+
+// ## A clock that has been set back
+
+test "a clock that has been set back doesn't let a member end a tie to clear a mark" {
+  play(() => {
+    (maker, ann) = (listed_acme(), joined("ann"))
+    (red, job) = (listed(signed_in("admin"), maker, "Red"), hired(ann, maker, "2023-05-01"))
+    review = reviewed(ann, red, 5)
+    if each(false, true) { ann.send(Server.reviews.delete(Seen.of(review))) }
+    for date in ["2023-04-30", "2026-02-28"] {
+      skip_to(date)
+      expect end(signed_in("ann"), job, date) fails e and e.message.contains("date is behind")
+    }
+
+    skip_to("2026-03-01")
+    end(signed_in("ann"), job, "2026-03-01")
+  })
+}
+
+test "a clock that's set back doesn't let a member end a tie to a partner and clear a mark" {
+  play(() => {
+    (it, dock) = club_with_vendor()
+    it.admin.send(Server.partners.add(it.silent, dock, as_vendor))
+    job = hired(it.ann, dock, "2023-05-01")
+    skip_to("2030-01-01")
+    review = reviewed(signed_in("Ann"), it.silent, 5)
+    if each(false, true) {
+      signed_in("Ann").send(Server.reviews.delete(Seen.of(review)))
+    }
+
+    skip_to("2028-12-31")
+    expect end(signed_in("Ann"), job, "2028-12-31") fails e
+      and e.message == "The server's date is behind, so that tie can't be ended yet."
+    skip_to("2029-01-01")
+    end(signed_in("Ann"), job, "2029-01-01")
   })
 }

@@ -1,19 +1,56 @@
-// Nobody takes another's name by adding invisible characters, or goes without a name or a reason.
+// Nobody takes another's name, even by adding invisible characters, or goes without a name or a
+// reason.
+import calls { Edit }
 import test_tabs { css, open_tab }
-import server/scenarios { anonymous }
+import server/scenarios { anonymous, checkpoint }
 import ./account
-import ./actions { declared, join_with_code, joined, listed, signed_in }
+import ./actions { declared, join_with_code, joined, listed, mailed_code, signed_in }
 import ./catalog
 import ./club { club }
-import ./main { play }
+import ./main { admin_settings, play, play_with }
 import ./makers
 import ./people
-import ./readings { field_errors, log_size }
+import ./readings { field_errors, id_by_email, log_size }
+import ./state { Name }
 import ./ties
 
 with scenarios, test_tabs
 
+// ## Members' names
+
 const taken = "Someone already has that name. Choose another."
+
+test "someone who joins under another account's name is asked for another" {
+  play(() => {
+    (admin, tab) = (club().admin, open_tab("/sign-in"))
+    tab.click("Create an account")
+    tab.type("Email", "eve@example.com")
+    tab.type("Name", each("admin", "A\u{200b}nn"))
+    tab.type("Password", "a-password")
+    since = checkpoint()
+    tab.click("Join")
+    tab.type("Code", mailed_code("eve", since))
+    tab.click("Join")
+    expect admin.send(Server.people.list()).size == 4
+    expect field_errors(tab) == [taken]
+
+    tab.type("Name", "Ann K")  // The same code still works.
+    tab.click("Join")
+    expect tab.is_visible("My ties") and signed_in("eve").send(Server.account.my_name()) == "Ann K"
+  })
+}
+
+test "nobody is invited under another account's name" {
+  play(() => {
+    (admin, since) = (club().admin, checkpoint())
+    expect admin.send(Server.people.invite(" BO ", "di@example.com", :member)) fails e
+      and e.field == "name"
+      and e.message == taken
+    scenarios.wait(1m)
+    expect admin.send(Server.people.list()).size == 4
+    expect since.outgoing_calls("MAIL di@example.com").is_empty()
+  })
+}
 
 test "nobody joins or is invited as another member with a blank or a hidden character" {
   play(() => {
@@ -38,7 +75,85 @@ test "a name that's typed backward isn't turned round into another's" {
   })
 }
 
-test "a maker or a product isn't listed twice that way" {
+test "inviting someone who has joined doesn't rename them" {
+  play(() => {
+    it = club()
+    expect it.admin.send(Server.people.invite("Zed", "ann@example.com", :member)) fails _
+    expect it.ann.send(Server.account.my_name()) == "Ann"
+  })
+}
+
+test "an invitation holds its name, and can be sent again under it" {
+  play(() => {
+    admin = signed_in("admin")
+    admin.send(Server.people.invite("Di", "di@example.com", :member))
+    admin.send(Server.people.invite("Di", "di@example.com", :member))
+    expect admin.send(Server.people.invite("Admin", "di@example.com", :member)) fails _
+
+    namesake = Server.people.invite("Di", "other@example.com", :member)
+    expect admin.send(namesake) fails _
+    admin.send(Server.people.withdraw(id_by_email(admin, "di")))
+    admin.send(namesake)
+    expect admin.send(Server.people.list()).map(it => it.name).sorted() == ["Admin", "Di"]
+  })
+}
+
+test "an admin who is added by the settings isn't refused, and both namesakes carry on" {
+  play_with([], () => {
+    _ = joined("eve", shown_as: "Admin")
+    for _ in 0..2 {
+      scenarios.kill()
+      scenarios.start(admin_settings)
+      for name in ["admin", "eve"] {
+        expect signed_in(name).send(Server.account.my_name()) == "Admin"
+      }
+    }
+  })
+}
+
+// ## Makers' and products' names
+
+test "two makers can't have the same name, whatever the capitals or spacing" {
+  play(() => {
+    admin = signed_in("admin")
+    acme = admin.send(Server.catalog.add_maker("Acme Keys"))
+    bolt = admin.send(Server.catalog.add_maker("Bolt"))
+    expect admin.send(Server.catalog.add_maker(" acme  KEYS")) fails e
+      and e.message == "Acme Keys is already listed."
+    expect admin.send(Server.catalog.rename_maker(bolt, Edit.of("Bolt", "acme keys"))) fails e
+      and e.message == "Acme Keys is already listed."
+
+    _ = admin.send(Server.catalog.rename_maker(acme, Edit.of("Acme Keys", "acme keys")))
+    expect anonymous().send(Server.makers.list()).map(it => it.name) == ["acme keys", "Bolt"]
+  })
+}
+
+test "a product needs a name that's new for its maker" {
+  play(() => {
+    admin = signed_in("admin")
+    acme = admin.send(Server.catalog.add_maker("Acme"))
+    _ = listed(admin, acme, "Red")
+    _ = listed(admin, admin.send(Server.catalog.add_maker("Bolt")), "Red")
+    expect listed(admin, acme, "RED") fails e
+      and e.message == "Acme already has a product called Red."
+  })
+}
+
+test "a name that's pasted with an odd space or an invisible mark is still the same name" {
+  play(() => {
+    admin = signed_in("admin")
+    acme = admin.send(Server.catalog.add_maker("Acme Keys"))
+    _ = listed(admin, acme, "Acme Keys")
+    pasted: Name =
+      each("Acme\u{a0}Keys", "Acme\u{3000}Keys", "Acme Keys\u{200b}", "Ac\u{ad}me Keys")
+    expect admin.send(Server.catalog.add_maker(pasted)) fails e
+      and e.message == "Acme Keys is already listed."
+    expect listed(admin, acme, pasted) fails e
+      and e.message == "Acme Keys already has a product called Acme Keys."
+  })
+}
+
+test "a maker or a product isn't listed twice with a blank or a hidden character" {
   play(() => {
     it = club()
     expect it.admin.send(Server.catalog.add_maker("Acme\u{2800}")) fails e
@@ -47,6 +162,8 @@ test "a maker or a product isn't listed twice that way" {
       and e.message == "Acme already has a product called Red."
   })
 }
+
+// ## Names and reasons with nothing visible
 
 test "a member's form asks for a name, if nothing in it can be seen" {
   name = each(" ", "\u{202e}", "\u{2800}", "\u{3164}")

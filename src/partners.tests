@@ -274,25 +274,6 @@ test "a review with one day in the tie's reach and another in the partner's stay
   })
 }
 
-test "a clock that's set back doesn't let a member end a tie to a partner and clear a mark" {
-  play(() => {
-    (it, dock) = club_with_vendor()
-    it.admin.send(Server.partners.add(it.silent, dock, as_vendor))
-    job = hired(it.ann, dock, "2023-05-01")
-    skip_to("2030-01-01")
-    review = reviewed(signed_in("Ann"), it.silent, 5)
-    if each(false, true) {
-      signed_in("Ann").send(Server.reviews.delete(Seen.of(review)))
-    }
-
-    skip_to("2028-12-31")
-    expect signed_in("Ann").send(Server.ties.end(job, day("2028-12-31"))) fails e
-      and e.message == "The server's date is behind, so that tie can't be ended yet."
-    skip_to("2029-01-01")
-    signed_in("Ann").send(Server.ties.end(job, day("2029-01-01")))
-  })
-}
-
 // ## What a mark and a warning say
 
 test "a mark names a vendor as that, and doesn't name the maker" with test_tabs {

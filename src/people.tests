@@ -1,9 +1,7 @@
 import test_tabs
 import server/scenarios { anonymous, checkpoint }
-import ./account
-import ./actions { invited, joined, mailed_code, signed_in }
-import ./club { club }
-import ./main { admin_settings, play, play_with }
+import ./actions { invited, mailed_code, signed_in }
+import ./main { play }
 import ./people
 import ./readings { id_by_email }
 import ./reset
@@ -45,54 +43,5 @@ test "an admin can disable another, even the first, but not themselves" with sce
     ann.send(Server.people.set_disabled(id_by_email(ann, "admin"), true))
     expect first.send(Server.people.list()) fails e and e.kind is :signed_out
     expect ann.send(Server.people.set_disabled(ann_id, true)) fails e and e.kind is :forbidden
-  })
-}
-
-test "nobody is invited under another account's name" with scenarios {
-  play(() => {
-    (admin, since) = (club().admin, checkpoint())
-    expect admin.send(Server.people.invite(" BO ", "di@example.com", :member)) fails e
-      and e.field == "name"
-      and e.message == "Someone already has that name. Choose another."
-    scenarios.wait(1m)
-    expect admin.send(Server.people.list()).size == 4
-    expect since.outgoing_calls("MAIL di@example.com").is_empty()
-  })
-}
-
-test "inviting someone who has joined doesn't rename them" with scenarios {
-  play(() => {
-    it = club()
-    expect it.admin.send(Server.people.invite("Zed", "ann@example.com", :member)) fails _
-    expect it.ann.send(Server.account.my_name()) == "Ann"
-  })
-}
-
-test "an invitation holds its name, and can be sent again under it" with scenarios {
-  play(() => {
-    admin = signed_in("admin")
-    admin.send(Server.people.invite("Di", "di@example.com", :member))
-    admin.send(Server.people.invite("Di", "di@example.com", :member))
-    expect admin.send(Server.people.invite("Admin", "di@example.com", :member)) fails _
-
-    namesake = Server.people.invite("Di", "other@example.com", :member)
-    expect admin.send(namesake) fails _
-    admin.send(Server.people.withdraw(id_by_email(admin, "di")))
-    admin.send(namesake)
-    expect admin.send(Server.people.list()).map(it => it.name).sorted() == ["Admin", "Di"]
-  })
-}
-
-test "an admin who is added by the settings isn't refused, and both namesakes carry on"
-    with scenarios {
-  play_with([], () => {
-    _ = joined("eve", shown_as: "Admin")
-    for _ in 0..2 {
-      scenarios.kill()
-      scenarios.start(admin_settings)
-      for name in ["admin", "eve"] {
-        expect signed_in(name).send(Server.account.my_name()) == "Admin"
-      }
-    }
   })
 }

@@ -2,8 +2,8 @@ import test_tabs { BrowserTab, css, open_tab }
 import server/scenarios { anonymous, kill, start, wait }
 import ../share/period { Period }
 import ./actions {
-  change_stars, declared, joined, listed, plain_words, reviewed, sign_in_by_form, signed_in,
-  skip_to,
+  change_stars, declared, joined, listed, listed_acme, plain_words, reviewed, sign_in_by_form,
+  signed_in, skip_to,
 }
 import ./catalog
 import ./club { club }
@@ -15,10 +15,7 @@ import ./ties
 
 with scenarios
 
-fn red_switch() -> Text {
-  admin = signed_in("admin")
-  listed(admin, admin.send(Server.catalog.add_maker("Acme")), "Red")
-}
+fn red_switch() -> Text { listed(signed_in("admin"), listed_acme(), "Red") }
 
 test "a member has one review of a product at a time" {
   play(() => {

@@ -1,21 +1,18 @@
 import calls { Seen }
 import test_tabs { BrowserTab, css, open_tab }
 import server/scenarios { anonymous, wait }
-import ./actions { declared, hired, joined, listed, reviewed, signed_in, skip_to }
+import ./actions { declared, hired, joined, listed, listed_acme, reviewed, signed_in }
 import ./catalog
 import ./club { club }
 import ./main { day, play }
 import ./makers { Named }
-import ./readings { field_errors, figures, id_of, log_size, period_of, review_of, table_rows }
-import ./reviews
+import ./readings { field_errors, figures, id_of, table_rows }
 
 with scenarios
 
-fn acme() -> Text { signed_in("admin").send(Server.catalog.add_maker("Acme")) }
-
 test "a tie can be from 1970 up to a year from today" {
   play(() => {
-    (maker, ann) = (acme(), joined("ann"))
+    (maker, ann) = (listed_acme(), joined("ann"))
     _ = declared(ann, maker, "1970-01-01", until: "2028-03-01")
     _ = declared(ann, maker, "2028-03-01")
     expect declared(ann, maker, "1969-12-31") fails e and e.message == "Check the year."
@@ -29,7 +26,7 @@ test "a tie can be from 1970 up to a year from today" {
 
 test "a tie that's still going begins today or earlier" {
   play(() => {
-    (maker, ann) = (acme(), joined("ann"))
+    (maker, ann) = (listed_acme(), joined("ann"))
     _ = hired(ann, maker, "2027-03-01")
     expect hired(ann, maker, "2027-03-02") fails e and e.field == "first_day"
     expect hired(ann, maker, "1969-12-31") fails e and e.message == "Check the year."
@@ -38,7 +35,7 @@ test "a tie that's still going begins today or earlier" {
 
 test "a caller who skips the page still has to say how long a job lasted" {
   play(() => {
-    (maker, ann) = (acme(), joined("ann"))
+    (maker, ann) = (listed_acme(), joined("ann"))
     for (length, status) in [("", 400), (`,"length":null`, 400), (`,"length":"still_going"`, 200)] {
       body = `{"declaration":{"maker_id":"ID","kind":"paid_work","first_day":"2023-05-01"LENGTH}}`
         .replace("LENGTH", length)
@@ -50,7 +47,7 @@ test "a caller who skips the page still has to say how long a job lasted" {
 
 test "a tie needs a member and a listed maker, which then can't be removed" {
   play(() => {
-    (maker, ann) = (acme(), joined("ann"))
+    (maker, ann) = (listed_acme(), joined("ann"))
     expect declared(anonymous(), maker, "2027-01-01") fails e and e.kind is :signed_out
     expect declared(ann, "nobody", "2027-01-01") fails e and e.message == "That maker isn't listed."
     _ = declared(ann, maker, "2027-01-01")
@@ -62,7 +59,7 @@ test "a tie needs a member and a listed maker, which then can't be removed" {
 
 test "the same tie can't be declared twice, even on another day" {
   play(() => {
-    (maker, ann) = (acme(), joined("ann"))
+    (maker, ann) = (listed_acme(), joined("ann"))
     _ = declared(ann, maker, "2027-01-01")
     wait(24h)
     expect declared(ann, maker, "2027-01-01") fails e
@@ -107,25 +104,14 @@ test "notes are compared as names are, and one with nothing visible is the same 
 
 test "a note with nothing visible isn't shown as empty quotes" with test_tabs {
   play(() => {
-    _ = declared(joined("ann"), acme(), "2027-01-01", note: "\u{2800}")
+    _ = declared(joined("ann"), listed_acme(), "2027-01-01", note: "\u{2800}")
     expect open_tab("/ties").texts(css("tbody td:nth-child(3)")) == ["Free sample"]
-  })
-}
-
-test "ending a tie isn't refused for leaving two alike" {
-  play(() => {
-    (maker, ann) = (acme(), joined("ann"))
-    job = hired(ann, maker, "2025-01-01")
-    _ = declared(ann, maker, "2025-01-01", until: "2026-06-30", kind: :paid_work)
-    ann.send(Server.ties.end(job, day("2026-06-30")))
-    expect anonymous().send(Server.ties.register()).count(it => it.period.last == day("2026-06-30"))
-      == 2
   })
 }
 
 test "a member can declare 50 ties in a day, and more on the next" {
   play(() => {
-    (maker, ann) = (acme(), joined("ann"))
+    (maker, ann) = (listed_acme(), joined("ann"))
     for year in 1971..=2020 { _ = declared(ann, maker, "{year}-01-01") }
     expect declared(ann, maker, "2027-01-01") fails e and e.message.contains("the rest tomorrow")
     wait(24h)
@@ -133,73 +119,7 @@ test "a member can declare 50 ties in a day, and more on the next" {
   })
 }
 
-test "its member alone ends a tie, once, and it then reaches for another year" {
-  play(() => {
-    it = club()
-    (green, gray) = (listed(it.admin, it.acme, "Green"), listed(it.admin, it.acme, "Gray"))
-    job = hired(it.bo, it.acme, "2023-05-01")
-    skip_to("2030-06-10")
-    (bo, ending) = (signed_in("Bo"), Server.ties.end(job, day("2030-06-10")))
-    for other in [signed_in("Ann"), signed_in("admin")] {
-      expect other.send(ending) fails e and e.message == "That isn't your tie."
-    }
-
-    expect anonymous().send(ending) fails e and e.kind is :signed_out
-    bo.send(ending)
-    expect period_of(job) == Period { first: day("2023-05-01"), last: day("2030-06-10") }
-    expect review_of(it.red, by: "Bo").is_marked and review_of(it.caps, by: "Bo").is_marked
-    expect log_size() == 0
-
-    for id in [job, declared(bo, it.bolt, "2030-01-01", until: "2030-12-31")] {
-      expect bo.send(Server.ties.end(id, day("2030-06-10"))) fails e
-        and e.message == "That tie already has a last day."
-    }
-
-    for (date, product, is_marked) in [("2031-06-10", green, true), ("2031-06-11", gray, false)] {
-      skip_to(date)
-      later = signed_in("Bo")
-      _ = reviewed(later, product, 5)
-      expect review_of(product, by: "Bo").is_marked == is_marked
-    }
-  })
-}
-
-test "a clock that has been set back doesn't let a member end a tie to clear a mark" {
-  play(() => {
-    (maker, ann) = (acme(), joined("ann"))
-    (red, job) = (listed(signed_in("admin"), maker, "Red"), hired(ann, maker, "2023-05-01"))
-    review = reviewed(ann, red, 5)
-    if each(false, true) { ann.send(Server.reviews.delete(Seen.of(review))) }
-    for date in ["2023-04-30", "2026-02-28"] {
-      skip_to(date)
-      expect signed_in("ann").send(Server.ties.end(job, day(date))) fails e
-        and e.message.contains("date is behind")
-    }
-
-    skip_to("2026-03-01")
-    signed_in("ann").send(Server.ties.end(job, day("2026-03-01")))
-  })
-}
-
 // ## Through the page
-
-test "only its member is offered to end a tie, even if they're a moderator" with test_tabs {
-  play(() => {
-    it = club()
-    (member, other) = if each(true, false) { (it.bo, it.admin) } else { (it.admin, it.bo) }
-    _ = hired(member, it.acme, "2023-05-01")
-    expect not other.open_tab("/ties", browser: "other").is_visible("End your tie to Acme")
-    tab = member.open_tab("/ties")
-    tab.click("End your tie to Acme")
-    tab.set_network(:lost_reply(1), only: "/_calls/ties/end")
-    tab.click("End the tie")
-    wait(45s)
-    expect table_rows(tab)[3].contains(
-      "May 1, 2023 to Mar 1, 2027 Last day given on Mar 1, 2027 | May 1, 2022 to Mar 1, 2028"
-    )
-    expect not tab.is_visible("End your tie to Acme") and not tab.screen().contains("already")
-  })
-}
 
 test "a member sees what a tie will mark, and then declares it" with test_tabs {
   play(() => {
@@ -275,7 +195,7 @@ test "a tie lasts as long as its member says, and a job's length is never guesse
   set_time_limit(2m)
   play(() => {
     ann = joined("ann")
-    _ = reviewed(ann, listed(signed_in("admin"), acme(), "Red"), 5)
+    _ = reviewed(ann, listed(signed_in("admin"), listed_acme(), "Red"), 5)
     tab = ann.open_tab("/members/{id_of(ann)}")
     tab.click("Declare a tie")
     tab.type("Maker", "Acme")
@@ -295,7 +215,7 @@ test "a tie lasts as long as its member says, and a job's length is never guesse
 
 test "a mistaken date is explained, and a lost reply doesn't declare twice" with test_tabs {
   play(() => {
-    _ = acme()
+    _ = listed_acme()
     tab = joined("ann").open_tab("/")
     tab.click("My ties")
     tab.click("Declare a tie")
@@ -359,7 +279,7 @@ test "whatever a tie's dates, a search for a cell finds just the rows that show 
 ) with test_tabs {
   set_time_limit(2m)
   play(() => {
-    (maker, ann) = (acme(), joined("ann"))
+    (maker, ann) = (listed_acme(), joined("ann"))
     for i, (shape, a, b) in drawn {
       first_day = day("2027-03-01").plus_days(-max(a, b)) else never
       last_day = day("2027-03-01").plus_days(-min(a, b)) else never
