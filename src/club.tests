@@ -15,6 +15,7 @@ pub data Club {
   blue: Text,
   caps: Text,
   silent: Text,
+  unseen: Text,
   anns_tie: Text,
 }
 
@@ -39,7 +40,7 @@ pub fn club() -> Club {
     category: :keycaps,
   }))
 
-  _ = listed(admin, bolt, "Unseen")
+  unseen = listed(admin, bolt, "Unseen")
 
   _ = (reviewed(ann, red, 5), reviewed(ann, caps, 5), reviewed(ann, blue, 4))
   _ = (reviewed(bo, red, 4), reviewed(bo, caps, 3), reviewed(bo, blue, 5))
@@ -48,7 +49,7 @@ pub fn club() -> Club {
   anns_tie = declared(ann, acme, "2027-01-15", note: "Ninety switches")
   _ = declared(bo, acme, "2026-02-28", kind: :gift)
   _ = declared(cy, bolt, "2025-06-01", until: "2026-03-01", kind: :paid_work)
-  Club { admin, ann, bo, cy, acme, bolt, red, blue, caps, silent, anns_tie }
+  Club { admin, ann, bo, cy, acme, bolt, red, blue, caps, silent, unseen, anns_tie }
 }
 
 // The same club later on, when three products fall.

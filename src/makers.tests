@@ -77,6 +77,31 @@ test "a partner's screen counts each review that its ties mark once, even if the
   })
 }
 
+test "a product's row and its screen follow it from no reviews to a marked one" {
+  play(() => {
+    it = club()
+    (tab, partner_in) = (open_tab("/"), "table[aria-label='Partner in']")
+    it.admin.send(Server.partners.add(it.unseen, it.acme, as_vendor))
+    tab.visit("/makers/{it.acme}")
+    expect table_rows(tab, within: partner_in) == ["Unseen | Bolt | Vendor | No reviews | – | –"]
+    tab.click("Unseen")
+    expect tab.is_visible("Nobody has reviewed Unseen yet.")
+
+    _ = reviewed(it.bo, it.unseen, 4)
+    tab.reload()
+    expect tab.is_visible("None of its reviews is marked, so the two ratings are the same.")
+    tab.click("Marked (0)")
+    expect tab.is_visible("None of these reviews is marked.")
+
+    _ = reviewed(it.ann, it.unseen, 4)
+    tab.reload()
+    expect tab.is_visible("Without 1 marked review, its rating is the same.")
+    tab.visit("/makers/{it.acme}")
+    expect table_rows(tab, within: partner_in)
+      == ["Unseen | Bolt | Vendor | 1 of 2 | 4.00 #3 | 4.00 #2"]
+  })
+}
+
 test "a company that's only a partner begins with those products, which a phone shows at once" {
   play(() => {
     it = club()

@@ -4,15 +4,18 @@ import calls { Edit }
 import test_tabs { css, open_tab }
 import server/scenarios { anonymous, checkpoint }
 import ./account
-import ./actions { declared, join_with_code, joined, listed, mailed_code, signed_in }
+import ./actions { as_vendor, declared, join_with_code, joined, listed, mailed_code, signed_in }
 import ./catalog
 import ./club { club }
 import ./main { admin_settings, play, play_with }
 import ./makers
 import ./people
-import ./readings { field_errors, id_by_email, log_size }
+import ./readings { field_errors, id_by_email, id_of, log_size }
 import ./state { Name }
 import ./ties
+import ./partners
+import ./profiles
+import ./requests
 
 with scenarios, test_tabs
 
@@ -95,6 +98,26 @@ test "an invitation holds its name, and can be sent again under it" {
     admin.send(Server.people.withdraw(id_by_email(admin, "di")))
     admin.send(namesake)
     expect admin.send(Server.people.list()).map(it => it.name).sorted() == ["Admin", "Di"]
+  })
+}
+
+test "a disabled member keeps their name, and deleting an invitation frees one" {
+  play(() => {
+    office = club().admin.open_tab("/people")
+    signing_in = Server.account.sign_in("bo@example.com", "a-password")
+    office.click("Disable Bo@example.com")
+    expect anonymous().send(signing_in) fails _
+    expect join_with_code("eve", "Bo").contains(taken)
+    office.click("Enable Bo@example.com")
+    expect signed_in("Bo").send(Server.account.my_name()) == "Bo"
+
+    office.type("Their name", "Di")
+    office.type("Their email", "di@example.com")
+    office.click("Invite")
+    expect join_with_code("flo", "Di").contains(taken)
+    office.click("Delete di@example.com")
+    expect joined("gus", shown_as: "Di").send(Server.account.my_name()) == "Di"
+    expect log_size() == 0
   })
 }
 
@@ -224,5 +247,45 @@ test "a tie isn't removed for a reason that can't be seen" {
     expect field_errors(tab) == ["Give a reason, in up to 300 characters."]
     expect anonymous().send(Server.ties.register()).any(tie => tie.id == it.anns_tie)
     expect log_size() == 0
+  })
+}
+
+test "nor is a review taken down, a partner removed, or a request made or answered" {
+  play(() => {
+    it = club()
+    it.admin.send(Server.partners.add(it.red, it.bolt, as_vendor))
+    cys_job = anonymous().send(Server.profiles.page(id_of(it.cy))).ties[0].id
+    it.cy.send(Server.requests.ask(cys_job, "A slip."))
+    for (member, address, opener, button) in [
+      (it.admin, "/products/{it.red}", "Take down Bo's review of Red", "Take it down"),
+      (it.admin, "/products/{it.red}", "Remove Bolt", "Remove partner"),
+      (it.ann, "/ties", "Ask to remove your tie to Acme", "Send request"),
+      (it.admin, "/ties", "Keep Cy's tie to Bolt", "Keep the tie"),
+    ] {
+      tab = member.open_tab(address, browser: opener)
+      tab.click(opener)
+      tab.type("Reason", "\u{3164}")
+      tab.click(button)
+      expect field_errors(tab) == ["Give a reason, in up to 300 characters."]
+    }
+
+    expect log_size() == 1 and it.admin.send(Server.requests.waiting()).size == 1
+  })
+}
+
+// ## The order of names
+
+test "names are listed without regard to capitals or a hidden mark, but a space counts" {
+  play(() => {
+    it = club()
+    for name in ["bolt 2", "ab", "B\u{200b}ay", "A Z"] {
+      company = it.admin.send(Server.catalog.add_maker(Name(name)))
+      it.admin.send(Server.partners.add(it.red, company, as_vendor))
+    }
+
+    tab = open_tab("/makers")
+    expect tab.texts(css("tbody a")) == ["A Z", "ab", "Acme", "B\u{200b}ay", "Bolt", "bolt 2"]
+    tab.visit("/products/{it.red}")
+    expect tab.texts(css(".partners a")) == ["A Z", "ab", "B\u{200b}ay", "bolt 2"]
   })
 }

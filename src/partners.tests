@@ -79,9 +79,7 @@ test "a partner can't be removed from the makers until its product has gone" {
   play(() => {
     it = club()
     etch = it.admin.send(Server.catalog.add_maker("Etch"))
-    unseen = it.admin.send(Server.catalog.products())
-        .first_where(row => row.details.name == "Unseen")
-      else never
+    unseen = listing(it.admin, it.unseen)
     it.admin.send(Server.partners.add(unseen.id, etch, Terms { role: :designer }))
     removing = Server.catalog.remove_maker(Seen.of(Named { id: etch, name: "Etch" }))
     expect it.admin.send(removing) fails e
@@ -138,6 +136,21 @@ test "a partner's days are from 1970 to a year from today" {
     it.admin.send(Server.partners.add(it.red, dock, vendor_for("1970-01-01", "2028-03-01")))
     it.admin.send(Server.partners.add(it.caps, dock, vendor_for("2028-03-01", "2028-03-01")))
     expect log_size() == 3
+  })
+}
+
+test "on February 29, a partner's days can run to the next February 28" {
+  play(() => {
+    (it, dock) = club_with_dock()
+    skip_to("2028-02-29")
+    admin = signed_in("admin")
+    for terms in [vendor_for(first: "2029-03-01"), vendor_for(last: "2029-03-01")] {
+      expect admin.send(Server.partners.add(it.red, dock, terms)) fails e
+        and e.message == "That's over a year from now."
+    }
+
+    admin.send(Server.partners.add(it.red, dock, vendor_for(first: "2029-02-28")))
+    admin.send(Server.partners.add(it.caps, dock, vendor_for(last: "2029-02-28")))
   })
 }
 

@@ -1,10 +1,10 @@
 import test_tabs { css, open_tab }
 import server/scenarios
-import ./actions { as_vendor, declared, hired, vendor_for }
+import ./actions { as_vendor, change_stars, declared, hired, signed_in, skip_to, vendor_for }
 import ./club { club, club_with_vendor }
 import ./main { play }
 import ./partners
-import ./readings { id_of, table_rows }
+import ./readings { id_of, review_of, table_rows }
 
 with scenarios, test_tabs
 
@@ -53,6 +53,25 @@ test "the timeline puts each tie, its reach and its reviews at their dates" {
     tab.visit("/members/{id_of(it.bo)}")
     expect tab.attribute(css(".lane .reach"), "style") == "left: 0%; right: 61.25%;"
     expect tab.count(css(".lane .dot")) == 2 and tab.count(css(".lane .dot.marked")) == 0
+  })
+}
+
+test "a review that's edited twice has both days on its card, and a dot for each" {
+  play(() => {
+    it = club()
+    for (date, stars) in [("2027-03-09", 2), ("2027-04-02", 3)] {
+      skip_to(date)
+      change_stars(signed_in("Bo"), review_of(it.red, by: "Bo").content, stars)
+    }
+
+    tab = open_tab("/products/{it.red}")
+    expect tab.texts(css(".review small"))[1] == "Mar 1, 2027 · edited Mar 9, 2027 and Apr 2, 2027"
+    expect tab.texts(css("dd.figure")) == ["4.00", "3.50"]
+    tab.click("Bo")
+    expect tab.count(css(".lane .dot")) == 4 and tab.count(css(".lane .dot.marked")) == 0
+    for label in ["Red, edited Mar 9, 2027", "Red, edited Apr 2, 2027"] {
+      expect tab.count(css(".lane .dot[aria-label='{label}']")) == 1
+    }
   })
 }
 

@@ -1,9 +1,11 @@
 import test_tabs { css }
 import server/scenarios { becomes_true }
+import ./actions { hired }
 import ./club { club }
-import ./main { play }
+import ./main { day, play }
 import ./moderation
-import ./readings { id_of, ranking }
+import ./readings { figures, id_of, log_size, ranking }
+import ./ties
 
 with scenarios
 
@@ -62,6 +64,30 @@ test "a member asks, is turned down, and asks again until the tie is removed" wi
     office.click("Remove the tie")
     expect becomes_true(15s, () => ann.is_visible("3 reviews, 0 marked · 0 ties"))
     expect ann.count(css(".request")) == 0
+  })
+}
+
+test "a tie that's ended while its request waits is shown and logged with its new dates"
+    with test_tabs {
+  play(() => {
+    it = club()
+    job = hired(it.bo, it.bolt, "2025-01-01")
+    it.bo.send(Server.requests.ask(job, "A slip."))
+    it.bo.send(Server.ties.end(job, day("2027-02-01")))
+    office = it.admin.open_tab("/ties")
+    expect office.texts(css(".request > div p"))
+      == ["Paid work, Jan 1, 2025 to Feb 1, 2027 · “A slip.”"]
+
+    office.click(css(".request button", text: "Remove"))
+    office.type("Reason", "Agreed.")
+    office.click("Remove the tie")
+    expect it.admin.send(Server.requests.waiting()).is_empty()
+    office.visit("/log")
+    expect office.texts(css("main li small"))
+      == ["Paid work, Jan 1, 2025 to Feb 1, 2027 · “Agreed.”"]
+    expect log_size() == 1 and not office.screen().contains("Last day given on")
+    office.visit("/products/{it.blue}")
+    expect figures(office)[2..] == ["4.50", "2 reviews"]
   })
 }
 

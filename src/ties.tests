@@ -1,7 +1,7 @@
 import calls { Seen }
 import test_tabs { BrowserTab, css, open_tab }
 import server/scenarios { anonymous, wait }
-import ./actions { declared, hired, joined, listed, listed_acme, reviewed, signed_in }
+import ./actions { declared, hired, joined, listed, listed_acme, reviewed, signed_in, skip_to }
 import ./catalog
 import ./club { club }
 import ./main { day, play }
@@ -21,6 +21,32 @@ test "a tie can be from 1970 up to a year from today" {
       and e.field == "length.until"
     expect declared(ann, maker, "2027-01-02", until: "2027-01-01") fails e
       and e.message == "A tie can't end before it begins."
+  })
+}
+
+test "on February 29, a tie can run to the next February 28" {
+  play(() => {
+    it = club()
+    skip_to("2028-02-29")
+    bo = signed_in("Bo")
+    _ = declared(bo, it.bolt, "2029-02-28")
+    _ = declared(bo, it.bolt, "2028-01-01", until: "2029-02-28")
+    expect declared(bo, it.bolt, "2029-03-01") fails e
+      and e.message == "That's over a year from now."
+    expect declared(bo, it.bolt, "2028-01-01", until: "2029-03-01") fails e
+      and e.message == "That's over a year from now."
+  })
+}
+
+test "a day that's wrong in two ways gets the more telling refusal" {
+  play(() => {
+    it = club()
+    expect declared(it.bo, it.bolt, "2027-01-01", until: "1969-12-31") fails e
+      and e.message == "A tie can't end before it begins."
+    expect hired(it.bo, it.bolt, "2028-03-02") fails e
+      and e.message == "That's over a year from now."
+    expect hired(it.bo, it.bolt, "2028-03-01") fails e
+      and e.message == "A tie that's still going has to have begun."
   })
 }
 
