@@ -3,7 +3,7 @@
 import calls
 import server/backend { User }
 import server/private_rows { Private }
-import ./direction
+import ../share/appearance
 import ./roles { Role }
 import ./state { Maker, Product, Request, Review, State, Terms, Tie }
 
@@ -12,7 +12,7 @@ pub fn is_moderator(user: User) -> Bool { user.role >= Role.moderator.rank() }
 // ## What anyone may read
 
 pub fn name_of(db: State, member_id: Str) -> Text {
-  direction.in_typed_order(db.names.get(member_id) else "")
+  appearance.in_typed_order(db.names.get(member_id) else "")
 }
 
 pub fn maker(db: State, id: Str) -> Maker {

@@ -4,12 +4,11 @@ import server/backend { Staff, Tx }
 import ../share/appearance
 import ../share/vocabulary { Category, Color }
 import ./access
-import ./direction
 import ./makers { Named }
 import ./moderation
 import ./state {
   ChangedMaker, Maker, Name, Note, other_maker_named, other_product_named, Product, RenamedMaker,
-  RenamedProduct, sort_key, State,
+  RenamedProduct, State,
 }
 
 // The log copies these names, and can't be corrected.
@@ -18,7 +17,7 @@ fn check_name(name: Str, saved: Name?) {
     fail calls.invalid("Enter a name of up to 60 characters.", field: "name")
   }
 
-  if direction.without_codes(name) != name {
+  if appearance.without_direction_codes(name) != name {
     fail calls.invalid("That name has a hidden change of direction. Type it in again.")
   }
 }
@@ -97,11 +96,11 @@ fn details_of(product: Product) -> Details {
   Details { name, maker_id, category, color, summary }
 }
 
-// In alphabetical order.
+// In the order of their names.
 export query products(_: Staff, db: State) -> List<Listing> {
   listings =
     db.products.all().map(row => Listing { id: row.key(), details: details_of(row.value()) })
-  listings.sorted_by(listing => sort_key(listing.details.name))
+  listings.sorted_by(listing => appearance.sort_key(listing.details.name))
 }
 
 export mutation add_product(_: Staff, edit db: State, edit tx: Tx, details: Details) -> Text {

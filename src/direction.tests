@@ -1,3 +1,4 @@
+// A member's name is shown with its letters in the order that they were typed.
 import ./access
 import ./state { SavedUserName, State }
 

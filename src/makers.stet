@@ -1,5 +1,6 @@
 // The makers, as anyone may see them.
 import fields
+import ../share/appearance
 import ../share/vocabulary { PartnerRole }
 import ./access
 import ./lookups
@@ -8,20 +9,20 @@ import ./rankings { Standing }
 import ./ratings { average, counted, Counting, Rating, Tallies }
 import ./reaches { Reaches }
 import ./shown { ShownTie }
-import ./state { sort_key, Product, Review, State }
+import ./state { Product, Review, State }
 
 pub data Named { key id: Text, name: Text }
 
 pub fn named(db: State, id: Str) -> Named { Named { id, name: access.maker(db, id).name } }
 
-// In alphabetical order.
-export query list(db: State) -> List<Named> by anyone { alphabetical(db) }
+// In the order of their names.
+export query list(db: State) -> List<Named> by anyone { by_name(db) }
 
-fn alphabetical(db: State) -> List<Named> {
+fn by_name(db: State) -> List<Named> {
   claim is_permutation(result.map(it => it.id), db.makers.entries().map(row => row.0))
 
   makers = db.makers.all().to_list().map(((id, maker)) => Named { id, name: maker.name })
-  makers.sorted_by(maker => sort_key(maker.name))
+  makers.sorted_by(maker => appearance.sort_key(maker.name))
 }
 
 // The averages are of reviews, across all of the products that it makes.
@@ -44,7 +45,7 @@ export query summaries(db: State) -> List<Summary> by anyone {
   claim succeeds and every it in result { it.is_right(db) }
 
   reaches = Reaches.of(db)
-  alphabetical(db).map(maker => summary(db, reaches, maker))
+  by_name(db).map(maker => summary(db, reaches, maker))
 }
 
 fn summary(db: State, reaches: Reaches, maker: Named) -> Summary {

@@ -2,6 +2,7 @@
 import calls { Edit, Seen }
 import time { Date }
 import server/backend { Staff, Tx }
+import ../share/appearance
 import ../share/period { Period }
 import ../share/vocabulary { max_partners }
 import ./access
@@ -11,18 +12,18 @@ import ./marks { is_tied }
 import ./moderation
 import ./ratings { counted }
 import ./reaches { Reaches }
-import ./state { ChangedPartner, sort_key, Product, Reason, Review, State, Terms }
+import ./state { ChangedPartner, Product, Reason, Review, State, Terms }
 
 pub data ShownPartner { product_id: Text, company: Named, terms: Terms }
 
-// In alphabetical order.
+// In the order of their names.
 pub fn of_product(db: State, product_id: Str, product: Product) -> List<ShownPartner> {
   claim if every id, _ in product.partners { db.makers.row(id) is not none } { succeeds }
   claim if succeeds { are_shown(result, product) }
 
   product.partners
     .map((id, terms) => ShownPartner { product_id, company: makers.named(db, id), terms })
-    .sorted_by(it => sort_key(it.company.name))
+    .sorted_by(it => appearance.sort_key(it.company.name))
 }
 
 export mutation add(

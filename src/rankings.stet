@@ -1,10 +1,11 @@
 // The products' places with every review, and with only the independent ones.
+import ../share/appearance
 import ../share/vocabulary { Category, Color }
 import ./makers { Named }
 import ./marks { is_tied }
 import ./ratings { average, counted, Counting, hundredths, Rating, Tallies, Tally }
 import ./reaches { Reaches }
-import ./state { sort_key, Product, State }
+import ./state { Product, State }
 
 // With no reviews, there's no rating and no place.
 pub data Score { count: Int, rating: Rating?, place: Int? }
@@ -79,7 +80,7 @@ pub fn standings(db: State, category: Category?) -> List<Standing> {
     })
   }
 
-  ranked.sorted_by(it => (it.all.place is none, it.all.place else 0, sort_key(it.name)))
+  ranked.sorted_by(it => (it.all.place is none, it.all.place else 0, appearance.sort_key(it.name)))
 }
 
 fn scores(tallies: [Tally]) -> List<Score> {

@@ -4,7 +4,6 @@ import ../share/appearance
 import ../share/period { Period }
 import ../share/vocabulary { PartnerRole, TieKind }
 import ./access
-import ./direction
 import ./lookups
 import ./makers { Named }
 import ./marks { is_tied, should_mark }
@@ -47,7 +46,11 @@ pub fn tie(db: State, id: Str, saved: Tie) -> ShownTie {
     maker: makers.named(db, saved.maker_id),
     kind: saved.kind,
     period: saved.period,
-    note: if appearance.is_empty(saved.note) { "" } else { direction.without_codes(saved.note) },
+    note: if appearance.is_empty(saved.note) {
+      ""
+    } else {
+      appearance.without_direction_codes(saved.note)
+    },
     declared_on: saved.declared_on,
     last_day_given_on: saved.last_day_given_on,
   }

@@ -5,7 +5,6 @@ part twins
 part lasting_marks
 
 import time { Date }
-import unicode
 import server/members
 import server/private_rows { Private }
 import server/saved_state
@@ -35,13 +34,6 @@ pub type SavedReason = Text where not it.is_blank() and it.char_count() <= 300
 pub type Reason = Text
   where not it.is_blank() and it.char_count() <= 300 and not appearance.is_empty(it),
     "Give a reason, in up to 300 characters."
-
-// Lists are in this order, which ignores capitals and spacing. It doesn't say which names are the
-// same, as `appearance.is_same` does.
-pub fn sort_key(name: Str) -> Text {
-  visible = unicode.split_where(name, unicode.is_default_ignorable).join("")
-  unicode.words(unicode.name_key(visible)).join(" ")
-}
 
 // No index of names is unique, since namesakes that an earlier release saved have to stay.
 pub data NameIndexes { name: store.Index<Text> }
