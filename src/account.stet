@@ -1,14 +1,12 @@
 // Joining, signing in, and a user's own account.
 import calls
-import error
 import server/backend { Password, Session, User }
 import ../share/joining { anyone_may_join }
 import ./access
 import ./account_mail
+import ./names
 import ./roles { Role }
-import ./state { database, has_namesake, State }
-
-pub type UserName = state.UserName
+import ./state { database, State, UserName }
 
 pub data Me { id: Text, name: Text, is_moderator: Bool }
 
@@ -42,20 +40,8 @@ export mutation join(
   if not anyone_may_join { fail calls.forbidden("You need an invitation to join.") }
   account_mail.check_can_send()
   backend.sign_up_with_code(edit session, email, password, code, database, (draft, user) => {
-    give_name(edit draft.state, user.id, name)
+    names.give_to_member(edit draft.state, user.id, name)
   })
-}
-
-// Someone who is invited again may keep their name, even if they have a namesake.
-pub fn give_name(edit db: State, id: Str, name: UserName) {
-  if db.names.get(id) != name and has_namesake(db, id, name) {
-    fail error.with_field(
-      error.bad_request("Someone already has that name. Choose another."),
-      "name",
-    )
-  }
-
-  db.names.put(id, name)
 }
 
 export mutation sign_in(edit session: Session, email: Text, password: Password) by anyone {

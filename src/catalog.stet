@@ -6,27 +6,17 @@ import ../share/vocabulary { Category, Color }
 import ./access
 import ./makers { Named }
 import ./moderation
+import ./names
 import ./state {
-  ChangedMaker, Maker, Name, Note, other_maker_named, other_product_named, Product, RenamedMaker,
-  RenamedProduct, State,
-}
-
-// The log copies these names, and can't be corrected.
-fn check_name(name: Str, saved: Name?) {
-  if name != saved and appearance.is_empty(name) {
-    fail calls.invalid("Enter a name of up to 60 characters.", field: "name")
-  }
-
-  if appearance.without_direction_codes(name) != name {
-    fail calls.invalid("That name has a hidden change of direction. Type it in again.")
-  }
+  ChangedMaker, Maker, Name, Note, Product, RenamedMaker, RenamedProduct, SavedName, State,
 }
 
 // ## Makers
 
 export mutation add_maker(_: Staff, edit db: State, edit tx: Tx, name: Name) -> Text {
   id = tx.new_id()
-  db.makers.insert(id, checked_maker(db, id, name))
+  names.check_in_catalog(db, :maker, id, name)
+  db.makers.insert(id, Maker { name })
   id
 }
 
@@ -35,11 +25,12 @@ export mutation rename_maker(
   edit db: State,
   edit tx: Tx,
   id: Text,
-  name: Edit<Name>,
-) -> Name {
+  name: Edit<SavedName>,
+) -> SavedName {
   old_name = access.maker(db, id).name
   new_name = name.over(old_name)
-  db.makers.put(id, checked_maker(db, id, new_name))
+  names.check_in_catalog(db, :maker, id, new_name)
+  db.makers.put(id, Maker { name: new_name })
   if new_name != old_name {
     moderation.record(edit db, edit tx, id, :renamed_maker(RenamedMaker {
       from: old_name,
@@ -48,16 +39,6 @@ export mutation rename_maker(
   }
 
   new_name
-}
-
-fn checked_maker(db: State, id: Str, name: Name) -> Maker {
-  saved_name = db.makers.get(id)?.name
-  check_name(name, saved_name)
-  if name != saved_name and other_maker_named(db, id, name) is some(other) {
-    fail calls.invalid("{other.name} is already listed.")
-  }
-
-  Maker { name }
 }
 
 export mutation remove_maker(_: Staff, edit db: State, seen: Seen<Named>) {
@@ -82,7 +63,7 @@ export mutation remove_maker(_: Staff, edit db: State, seen: Seen<Named>) {
 // ## Products
 
 pub data Details {
-  name: Name,
+  name: SavedName,
   maker_id: Text,
   category: Category = :switch,
   color: Color = :red,
@@ -143,17 +124,9 @@ export mutation edit_product(
 
 fn checked_product(db: State, id: Str, details: Details) -> Product {
   Details { name, maker_id, category, color, summary } = details
-  saved = db.products.get(id)
-  check_name(name, saved?.name)
+  names.check_in_catalog(db, :product(maker_id), id, name)
   maker = access.maker(db, maker_id)
-
-  // It may have a namesake that an earlier release saved, and both can still be edited.
-  is_new_name = name != saved?.name or maker_id != saved?.maker_id
-  if is_new_name and other_product_named(db, id, maker_id, name) is some(other) {
-    fail calls.invalid("{maker.name} already has a product called {other.name}.")
-  }
-
-  partners = saved?.partners else Map()
+  partners = db.products.get(id)?.partners else Map()
   if partners.has(maker_id) {
     fail calls.invalid("{maker.name} is a partner in this product, so it can't be its maker too.")
   }

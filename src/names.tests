@@ -9,13 +9,13 @@ import ./catalog
 import ./club { club }
 import ./main { admin_settings, play, play_with }
 import ./makers
-import ./people
-import ./readings { field_errors, id_by_email, id_of, log_size }
-import ./state { Name }
-import ./ties
 import ./partners
+import ./people
 import ./profiles
+import ./readings { field_errors, id_by_email, id_of, log_size }
 import ./requests
+import ./state { SavedUserName }
+import ./ties
 
 with scenarios, test_tabs
 
@@ -67,14 +67,6 @@ test "nobody joins or is invited as another member with a blank or a hidden char
     for i, name in ["Anna", "דנה", "小明", "Ann A", "MaryAnn", "\u{410}nn"] {
       expect joined("new{i}", shown_as: name).send(Server.account.my_name()) == name
     }
-  })
-}
-
-test "a name that's typed backward isn't turned round into another's" {
-  play(() => {
-    (it, _) = (club(), joined("dana", shown_as: "דנה"))
-    _ = declared(joined("eve", shown_as: "ה\u{200e}נ\u{200e}ד"), it.acme, "2027-02-01")
-    expect open_tab("/ties").texts(css("tbody a"))[0] == "הנד"
   })
 }
 
@@ -288,4 +280,36 @@ test "names are listed without regard to capitals or a hidden mark, but a space 
     tab.visit("/products/{it.red}")
     expect tab.texts(css(".partners a")) == ["A Z", "ab", "B\u{200b}ay", "bolt 2"]
   })
+}
+
+// ## How a member's name is shown
+
+test "a name that's typed backward isn't turned round into another's" {
+  play(() => {
+    (it, _) = (club(), joined("dana", shown_as: "דנה"))
+    _ = declared(joined("eve", shown_as: "ה\u{200e}נ\u{200e}ד"), it.acme, "2027-02-01")
+    expect open_tab("/ties").texts(css("tbody a"))[0] == "הנד"
+  })
+}
+
+fn as_shown(name: Str) -> Text {
+  var db = State {}
+  db.names.insert("eve", SavedUserName(name))
+  access.name_of(db, "eve")
+}
+
+// The invisible characters whose Bidi_Class in Unicode's data is L, R or AL, or a separator of
+// paragraphs or segments, and one of each direction that's unassigned.
+const directed: Text = "\u{61c}\u{200e}\u{200f}\u{115f}\u{1160}\u{3164}\u{ffa0}\u{2800}\u{13430}"
+  + "\u{13441}\u{1d159}\t\n\u{b}\r\u{1c}\u{1d}\u{1e}\u{1f}\u{85}\u{2029}\u{378}\u{fb37}"
+
+test "nothing invisible changes the order in which a name's letters or words are drawn" {
+  (first, second) = each(("כהן", "דנה"), ("علي", "رضا"), ("ދިވެހި", "ބަސް"), ("𞤀𞤣", "𞤤𞤢"))
+  for c in directed.chars { expect as_shown("{first}{c}{second}") == "{first}{second}" }
+  expect as_shown("\u{200f}2 1 Ann") == "2 1 Ann"
+}
+
+test "a name keeps its spaces, and what joins its letters or makes up an emoji" {
+  name = each("דנה כהן", "علی\u{200c}رضا", "דנה\u{a0}❤\u{fe0f}", "דנה 👩\u{200d}💻", "Ann\u{2800}")
+  expect as_shown(name) == name
 }

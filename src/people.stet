@@ -8,11 +8,11 @@ import server/backend { After, Staff, Tx }
 import server/members
 import server/password_reset
 import ./access
-import ./account { UserName }
 import ./account_mail
+import ./names
 import ./roles
 import ./roles { Role }
-import ./state { database, State }
+import ./state { database, State, UserName }
 
 const admin_name: UserName = "Admin"
 
@@ -73,7 +73,7 @@ Invitation is backend.Change {
 
     // The library sees to this, but the proof of the rule on names needs to be told.
     if tx.members.get(member.id)?.invited != true { panic("only an invitee is invited again") }
-    account.give_name(edit db, member.id, @name)
+    names.give_to_member(edit db, member.id, @name)
   }
 }
 

@@ -230,7 +230,7 @@ fn new_names_are_free(before: State, after: State, actor: Actor) -> Bool {
     name = new_name else return true
     old_name == name
       or (old_name is none and id == actor.id and actor.is_admin)
-      or not has_namesake(after, id, name)
+      or other_member_named(after, id, name) is none
   })
 }
 

@@ -15,25 +15,37 @@ import ../share/vocabulary { Category, Color, max_partners, PartnerRole, TieKind
 import ./marks { is_tied }
 import ./roles { Role }
 
-// A form shows the message that follows each `where`. An earlier release saved names and reasons
-// that can't be seen, so the saved types allow those, and the rules refuse new ones.
-pub type SavedUserName = Text where not it.is_blank() and it.char_count() <= 100
+// ## What people type
+// A form shows the message that follows each `where`.
+//
+// A new name or reason has to have something visible. An earlier release saved some that don't, so
+// each of those types has a `Saved` twin that allows them.
 
+// A member's.
 pub type UserName = Text
   where not it.is_blank() and it.char_count() <= 100 and not appearance.is_empty(it),
     "Enter a name of up to 100 characters."
 
-// A form that edits one sends the saved name too, so it's catalog.stet that tests a new one.
+pub type SavedUserName = Text where not it.is_blank() and it.char_count() <= 100
+
+// A maker's or a product's.
 pub type Name = Text
+  where not it.is_blank() and it.char_count() <= 60 and not appearance.is_empty(it),
+    "Enter a name of up to 60 characters."
+
+// This twin has a message too, since a form that edits a name has to be able to send the saved one.
+pub type SavedName = Text
   where not it.is_blank() and it.char_count() <= 60, "Enter a name of up to 60 characters."
-
-pub type Note = Text where it.char_count() <= 300, "Keep this to 300 characters."
-
-pub type SavedReason = Text where not it.is_blank() and it.char_count() <= 300
 
 pub type Reason = Text
   where not it.is_blank() and it.char_count() <= 300 and not appearance.is_empty(it),
     "Give a reason, in up to 300 characters."
+
+pub type SavedReason = Text where not it.is_blank() and it.char_count() <= 300
+
+pub type Note = Text where it.char_count() <= 300, "Keep this to 300 characters."
+
+// ## Members
 
 // No index of names is unique, since namesakes that an earlier release saved have to stay.
 pub data NameIndexes { name: store.Index<Text> }
@@ -44,7 +56,7 @@ pub NameIndexes is store.Indexes<Text, SavedUserName> {
 
 // ## The catalog
 
-pub data Maker { name: Name }
+pub data Maker { name: SavedName }
 pub data MakerIndexes { name: store.Index<Text> }
 
 pub MakerIndexes is store.Indexes<Text, Maker> {
@@ -57,7 +69,7 @@ pub data Terms { role: PartnerRole, first: Date? = none, last: Date? = none }
     "The last day can't be before the first."
 
 pub data Product {
-  name: Name,
+  name: SavedName,
   maker_id: Text,
   category: Category,
   color: Color,

@@ -79,7 +79,7 @@ fn remove_anns(edit db: State, kept: KeptDays = anns_days) {
   db.kept_days.put(("red", "ann"), kept)
 }
 
-fn switch_by(maker_id: Str, name: Name = "Red") -> Product {
+fn switch_by(maker_id: Str, name: SavedName = "Red") -> Product {
   Product { name, maker_id, category: :switch, color: :red, summary: "" }
 }
 
@@ -151,18 +151,20 @@ test "no name is another's with an invisible character, or is nothing else" {
   apart = "no maker takes another's name, and no product that of another by its maker"
   expect broken_rule("ann", db => db.names.put("ann", SavedUserName("C{hidden}y")))
     == "nobody takes another account's name"
-  expect broken_rule("mod", db => db.makers.put("new", Maker { name: Name("Acme{hidden}") }))
+  expect broken_rule("mod", db => db.makers.put("new", Maker { name: SavedName("Acme{hidden}") }))
     == apart
-  expect broken_rule("mod", db => db.makers.put("cog", Maker { name: Name("Acme{hidden}") }))
+  expect broken_rule("mod", db => db.makers.put("cog", Maker { name: SavedName("Acme{hidden}") }))
     == apart
-  expect broken_rule("mod", db => db.products.put("new", switch_by("acme", Name("Red{hidden}"))))
-    == apart
-  expect is_allowed("mod", db => db.products.put("new", switch_by("cog", Name("Red{hidden}"))))
+  expect broken_rule(
+    "mod",
+    db => db.products.put("new", switch_by("acme", SavedName("Red{hidden}"))),
+  ) == apart
+  expect is_allowed("mod", db => db.products.put("new", switch_by("cog", SavedName("Red{hidden}"))))
 
   expect broken_rule("ann", db => db.names.put("ann", SavedUserName(hidden))) == visible_names
-  expect broken_rule("mod", db => db.makers.put("new", Maker { name: Name(hidden) }))
+  expect broken_rule("mod", db => db.makers.put("new", Maker { name: SavedName(hidden) }))
     == visible_names
-  expect broken_rule("mod", db => db.products.put("new", switch_by("acme", Name(hidden))))
+  expect broken_rule("mod", db => db.products.put("new", switch_by("acme", SavedName(hidden))))
     == visible_names
 }
 

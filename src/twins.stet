@@ -2,13 +2,13 @@
 // be saved yet.
 part of state
 
-pub fn has_namesake(db: State, id: Str, name: Str) -> Bool {
-  claim result == any other_id: Text {
+pub fn other_member_named(db: State, id: Str, name: Str) -> SavedUserName? {
+  claim (result is not none) == any other_id: Text {
     other_id != id and db.names.row(other_id) is some(other) and appearance.is_same(other, name)
   }
 
   rows = db.names.all_with_key(it => it.name, appearance.key(name)).to_list()
-  rows.any(row => row.0 != id and appearance.is_same(row.1, name))
+  rows.first_where(row => row.0 != id and appearance.is_same(row.1, name))?.1
 }
 
 pub fn other_maker_named(db: State, id: Str, name: Str) -> Maker? {

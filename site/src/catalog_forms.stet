@@ -4,7 +4,7 @@ import widgets/dialog
 import ../../share/vocabulary { Category, Color }
 import ../../src/catalog { Details, Listing }
 import ../../src/makers { Named }
-import ../../src/state { Name }
+import ../../src/state { SavedName }
 import ./layout { Field }
 import ./part_picture { PartPicture }
 
@@ -22,7 +22,7 @@ pub view NewMakerForm() {
 }
 
 pub view RenameMakerForm(maker: Named, on.close) {
-  var draft = Draft<Name>.of(maker.name)
+  var draft = Draft<SavedName>.of(maker.name)
 
   <form
     class="row"
