@@ -3,9 +3,9 @@ import calls { Edit, Seen }
 import time { Date }
 import server/backend { Staff, Tx }
 import ../share/appearance
-import ../share/period { Period }
 import ../share/vocabulary { max_partners }
 import ./access
+import ./days
 import ./lookups
 import ./makers { Named }
 import ./marks { is_tied }
@@ -149,14 +149,8 @@ pub fn effect_of(db: State, product_id: Str, partner_id: Str, terms: Terms?) -> 
 }
 
 fn check_dates(terms: Terms, today: Date) {
-  latest = Period { first: today, last: today }.reach().last
-  for (field, given) in [("first", terms.first), ("last", terms.last)] {
-    day = given else continue
-    if day.year < 1970 { fail calls.invalid("Check the year.", field: field) }
-    if day > latest {
-      fail calls.invalid("That's over a year from now.", field: field)
-    }
-  }
+  if terms.first is some(day) { days.check(day, today, "first") }
+  if terms.last is some(day) { days.check(day, today, "last") }
 }
 
 fn save(

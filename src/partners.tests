@@ -1,5 +1,6 @@
 import test_tabs { BrowserTab, css, open_tab }
 import server/scenarios { anonymous, kill, start }
+import ../share/period { Period }
 import ./actions {
   as_vendor, change_stars, declared, hired, reviewed, signed_in, skip_to, vendor_for,
 }

@@ -4,9 +4,10 @@ import calls
 import time { Date }
 import server/backend { Now, Tx, User }
 import ../share/appearance
-import ../share/period { Period }
+import ../share/period { Period, year_after }
 import ../share/vocabulary { TieKind }
 import ./access
+import ./days
 import ./lookups
 import ./marks { is_tied, should_mark }
 import ./reaches { Reaches }
@@ -87,33 +88,26 @@ export mutation declare(_: User, edit db: State, edit tx: Tx, declaration: Decla
   id
 }
 
-// The limits catch a mistyped year, which the member couldn't take back.
 fn checked_period(first: Date, length: Length, today: Date) -> Period {
-  latest = Period { first: today, last: today }.reach().last
-  if first.year < 1970 { fail calls.invalid("Check the year.", field: "first_day") }
-  if first > latest {
-    fail calls.invalid("That's over a year from now.", field: "first_day")
-  }
+  days.check(first, today, "first_day")
+  match length {
+    :one_day => Period { first, last: first }
+    :until(last) => {
+      if last < first {
+        fail calls.invalid("A tie can't end before it begins.", field: "length.until")
+      }
 
-  if length is :still_going and first > today {
-    fail calls.invalid("A tie that's still going has to have begun.", field: "first_day")
-  }
+      days.check(last, today, "length.until")
+      Period { first, last }
+    }
+    :still_going => {
+      if first > today {
+        fail calls.invalid("A tie that's still going has to have begun.", field: "first_day")
+      }
 
-  last = match length {
-    :one_day => first
-    :until(day) => day
-    :still_going => return Period { first, last: none }
+      Period { first, last: none }
+    }
   }
-
-  if last > latest {
-    fail calls.invalid("That's over a year from now.", field: "length.until")
-  }
-
-  if last < first {
-    fail calls.invalid("A tie can't end before it begins.", field: "length.until")
-  }
-
-  Period { first, last }
 }
 
 // The server's today, since a device's own clock and zone may give another.
@@ -154,7 +148,7 @@ export mutation end(user: User, edit db: State, edit tx: Tx, id: Text, last_day:
   // These only happen if the server's clock has been set back.
   (first, today) = (tie.period.first, time.date(tx.now))
   written = written_by(db, user.id)
-  if today < first or is_any_after(db, written, tie, Period { first, last: today }.reach().last) {
+  if today < first or is_any_after(db, written, tie, year_after(today)) {
     fail calls.invalid("The server's date is behind, so that tie can't be ended yet.")
   }
 

@@ -2,7 +2,7 @@
 // makes or is a partner in.
 import locale
 import time { Date }
-import ../../share/period { Period, Span }
+import ../../share/period { Period, Span, year_after, year_before }
 import ../../src/makers { Named }
 import ../../src/profiles { Profile }
 import ./wording { period_text, terms_text }
@@ -89,10 +89,9 @@ view Band(days: Span, span: Span, ...i) {
 // Whole years, from the one before the first review to the one after this.
 fn years_around(profile: Profile) -> Span {
   earliest = profile.reviews.map(review => review.written_on).min() else profile.today
-  reach = Period { first: min(earliest, profile.today), last: profile.today }.reach()
   Span {
-    first: Date { year: reach.first.year, month: 1, day: 1 },
-    last: Date { year: reach.last.year, month: 12, day: 31 },
+    first: Date { year: year_before(min(earliest, profile.today)).year, month: 1, day: 1 },
+    last: Date { year: year_after(profile.today).year, month: 12, day: 31 },
   }
 }
 
