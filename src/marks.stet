@@ -1,7 +1,7 @@
 // Which reviews are marked. Nothing here is saved, so a tie that's declared late marks the reviews
 // that came before it, and a tie that's removed marks nothing.
 import time { Date }
-import ../share/period { reach_between, Span }
+import ../share/period { Period, reach_between, Span }
 import ./state { Product, Review, State, Terms, Tie }
 
 // The days on which a tie to this company counts for the product. For its maker, that's all of
@@ -20,22 +20,47 @@ pub fn company_reach(product: Product, company_id: Str) -> Span? {
 pub fn marks(tie: Tie, review: Review, product: Product) -> Bool {
   claim result == should_mark(tie, review, product)
 
-  if tie.member_id != review.author_id { return false }
-  company_days = company_reach(product, tie.maker_id) else return false
-  tie_days = tie.period.reach()
-  (tie_days.has(review.written_on) and company_days.has(review.written_on))
-    or review.edited_on.any(day => tie_days.has(day) and company_days.has(day))
+  tie.member_id == review.author_id
+    and marks_days(tie.maker_id, tie.period, product, review.written_on, review.edited_on)
 }
 
-// The first to be declared of the ties that mark it.
-pub fn first_tie(db: State, review: Review, product: Product) -> Tie? {
-  claim (result is not none) == should_be_marked(db, review, product)
-  claim if result is some(tie) {
-    should_mark(tie, review, product) and any id: Text { db.ties.row(id) == tie }
+// Whether a tie to this company, for this period, marks what its member wrote about the product on
+// these days. Neither the tie nor the review has to be saved.
+pub fn marks_days(
+  company_id: Str,
+  period: Period,
+  product: Product,
+  written_on: Date,
+  edited_on: [Date],
+) -> Bool {
+  company_days = company_reach(product, company_id) else return false
+  tie_days = period.reach()
+  (tie_days.has(written_on) and company_days.has(written_on))
+    or edited_on.any(day => tie_days.has(day) and company_days.has(day))
+}
+
+// The first to be declared of the member's ties that would mark a review with these days.
+pub fn first_tie(
+  db: State,
+  member_id: Str,
+  product: Product,
+  written_on: Date,
+  edited_on: [Date] = [],
+) -> Tie? {
+  claim (result is not none) == any id: Text {
+    db.ties.row(id) is some(tie)
+      and tie.member_id == member_id
+      and should_mark_days(tie, product, written_on, edited_on)
   }
 
-  authors_ties = db.ties.all_with_key(it => it.member, review.author_id).values()
-  authors_ties.first_where(tie => marks(tie, review, product))
+  claim if result is some(tie) {
+    tie.member_id == member_id
+      and should_mark_days(tie, product, written_on, edited_on)
+      and any id: Text { db.ties.row(id) == tie }
+  }
+
+  ties = db.ties.all_with_key(it => it.member, member_id).values()
+  ties.first_where(tie => marks_days(tie.maker_id, tie.period, product, written_on, edited_on))
 }
 
 // A member may have any number of ties, and each of their reviews would repeat them all.
@@ -88,8 +113,11 @@ pub spec fn should_be_marked_through(
 
 pub spec fn should_mark(tie: Tie, review: Review, product: Product) -> Bool {
   tie.member_id == review.author_id
-    and (marks_day(tie, product, review.written_on)
-      or any day in review.edited_on { marks_day(tie, product, day) })
+    and should_mark_days(tie, product, review.written_on, review.edited_on)
+}
+
+spec fn should_mark_days(tie: Tie, product: Product, written_on: Date, edited_on: [Date]) -> Bool {
+  marks_day(tie, product, written_on) or any day in edited_on { marks_day(tie, product, day) }
 }
 
 // One and the same day has to be in both reaches.

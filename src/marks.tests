@@ -58,8 +58,8 @@ test "one tie among several is enough, and the gap between two isn't marked" {
   var db = State {}
   db.ties.insert("1", tie_on("ann", "acme", "2020-01-01"))
   db.ties.insert("2", tie_on("ann", "acme", "2030-01-01"))
-  expect first_tie(db, review_on("ann", each("2020-06-01", "2029-06-01")), by("acme")) is not none
-  expect first_tie(db, review_on("ann", "2025-01-01"), by("acme")) is none
+  expect first_tie(db, "ann", by("acme"), day(each("2020-06-01", "2029-06-01"))) is not none
+  expect first_tie(db, "ann", by("acme"), day("2025-01-01")) is none
 }
 
 // ## Partners

@@ -41,23 +41,47 @@ pub fn Reaches.of(db: State) -> Reaches {
 
 // Whether this review of that product is marked.
 pub fn Reaches.mark(self, review: Review, product: Product) -> Bool {
-  @mark_through(review, product, product.maker_id)
-    or product.partners.any((id, _) => @mark_through(review, product, id))
+  @mark_days(review.author_id, product, review.written_on, review.edited_on)
 }
 
-// Whether a tie to this one company marks it.
+// Whether the member's review of the product would be marked, if it had these days.
+pub fn Reaches.mark_days(
+  self,
+  member_id: Text,
+  product: Product,
+  written_on: Date,
+  edited_on: [Date],
+) -> Bool {
+  @mark_days_through(member_id, product, product.maker_id, written_on, edited_on)
+    or product.partners.any(
+      (id, _) => @mark_days_through(member_id, product, id, written_on, edited_on)
+    )
+}
+
+// Whether a tie to this one company marks the review.
 pub fn Reaches.mark_through(self, review: Review, product: Product, company_id: Str) -> Bool {
+  @mark_days_through(review.author_id, product, company_id, review.written_on, review.edited_on)
+}
+
+fn Reaches.mark_days_through(
+  self,
+  member_id: Text,
+  product: Product,
+  company_id: Str,
+  written_on: Date,
+  edited_on: [Date],
+) -> Bool {
   claim result
-    == ((@have(review.author_id, Text(company_id), review.written_on)
-        and counts_on(product, company_id, review.written_on))
-      or any day in review.edited_on {
-        @have(review.author_id, Text(company_id), day) and counts_on(product, company_id, day)
+    == ((@have(member_id, Text(company_id), written_on)
+        and counts_on(product, company_id, written_on))
+      or any day in edited_on {
+        @have(member_id, Text(company_id), day) and counts_on(product, company_id, day)
       })
 
-  spans = @by_member_and_maker.get((review.author_id, Text(company_id))) else return false
+  spans = @by_member_and_maker.get((member_id, Text(company_id))) else return false
   company_days = marks.company_reach(product, company_id) else return false
-  (covers(spans, review.written_on) and company_days.has(review.written_on))
-    or review.edited_on.any(day => covers(spans, day) and company_days.has(day))
+  (covers(spans, written_on) and company_days.has(written_on))
+    or edited_on.any(day => covers(spans, day) and company_days.has(day))
 }
 
 pub spec fn Reaches.are_of(self, db: State) -> Bool {

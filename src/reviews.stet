@@ -99,15 +99,17 @@ export query warning(user: User, db: State, now: Now, product_id: Text) -> Warni
     }
   }
 
-  (product, today) = (access.product(db, product_id), time.date(now))
-  next = new_review(db, product_id, user.id, Opinion { stars: 5, text: "Not saved." }, today)
-  on_any_day = try marks.first_tie(db, next, product)
-  on_today = marks.first_tie(db, Review { ..next, written_on: today, edited_on: [] }, product)
-  company_id = (on_today else on_any_day).maker_id
+  product = access.product(db, product_id)
+  near_today = marks.first_tie(db, user.id, product, time.date(now))
+  tie = near_today else {
+    kept = try db.kept_days.get((product_id, user.id))
+    try marks.first_tie(db, user.id, product, kept.written_on, kept.edited_on)
+  }
+
   Warning {
-    cause: if on_today is none { :tie_near_earlier_review } else { :tie_near_today },
-    company: access.maker(db, company_id).name,
-    role: product.partners.get(company_id)?.role,
+    cause: if near_today is none { :tie_near_earlier_review } else { :tie_near_today },
+    company: access.maker(db, tie.maker_id).name,
+    role: product.partners.get(tie.maker_id)?.role,
   }
 }
 

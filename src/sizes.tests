@@ -9,7 +9,7 @@ import ./profiles
 import ./rankings
 import ./rows { review_on, tie_on }
 import ./state { Maker, Name, Product, Review, State, Terms, Tie }
-import ./ties { has_lost_a_mark }
+import ./ties { has_lost_a_mark, written_by }
 
 // Acme makes this many products.
 const catalog_size = 100
@@ -74,7 +74,7 @@ fn cost(screen: Screen, db: State) -> Int {
       :every_maker => _ = makers.summaries(db)
       :member => _ = profiles.page(db, now, "ann")
       :effect => _ = partners.effect_of(db, "0", "dock", none)
-      :ending => _ = has_lost_a_mark(db, db.reviews.all().values(), db.ties.get("0") else never)
+      :ending => _ = has_lost_a_mark(db, written_by(db, "ann"), db.ties.get("0") else never)
     }
   })
 }

@@ -12,7 +12,7 @@ import ./lookups
 import ./marks { is_tied, should_mark }
 import ./reaches { Reaches }
 import ./shown { ShownTie }
-import ./state { Note, Review, State, Tie }
+import ./state { KeptDays, Note, Review, State, Tie, with_days }
 
 // Only a moderator can remove a tie, so this keeps one member from burying them in work.
 const max_ties_a_day = 50
@@ -179,52 +179,62 @@ export mutation end(user: User, edit db: State, edit tx: Tx, id: Text, last_day:
 // This names no review, since it may be one that has been removed.
 const clears_a_mark = "That day would clear the mark on something that you've written, which only a moderator can do. If it's the real day, declare the tie again with its dates, and ask for this one to be removed."
 
-// The member's reviews, and a stand-in for each that was removed, since writing it again would
+// When a member wrote about a product. That's all that a mark depends on.
+pub data Writing { product_id: Text, written_on: Date, edited_on: List<Date> }
+
+// One for each of the member's reviews, and for each that was removed, since writing it again would
 // bring back its days.
-fn written_by(db: State, member_id: Str) -> List<Review> {
+pub fn written_by(db: State, member_id: Str) -> List<Writing> {
   claim every (_, review) in db.reviews.entries() {
-    if review.author_id == member_id { result.has(review) }
+    if review.author_id == member_id { result.has(writing_of(review)) }
   }
 
   claim every (key, kept) in db.kept_days.entries() {
-    if key.1 == member_id { result.has(state.with_days(key, kept)) }
+    if key.1 == member_id { result.has(writing_of(with_days(key, kept))) }
   }
 
-  claim every review in result {
-    (any (_, saved) in db.reviews.entries() { review == saved })
-      or any (key, kept) in db.kept_days.entries() { review == state.with_days(key, kept) }
+  claim every it in result {
+    (any (_, review) in db.reviews.entries() {
+      review.author_id == member_id and it == writing_of(review)
+    })
+      or any (key, kept) in db.kept_days.entries() {
+        key.1 == member_id and it == writing_of(with_days(key, kept))
+      }
   }
 
   removed = db.kept_days.all().to_list().filter(row => row.0.1 == member_id)
-  lookups.reviews_by(db, member_id).map(row => row.1)
-    + removed.map((((product_id, author_id), kept)) => Review {
+  lookups.reviews_by(db, member_id).map(row => writing_of(row.1))
+    + removed.map((((product_id, _), kept)) => Writing {
       product_id,
-      author_id,
-      stars: 5,
-      text: "Gone.",
       written_on: kept.written_on,
       edited_on: kept.edited_on,
     })
 }
 
-// Whether that tie, as it was, marked one of these that no tie marks now.
-pub fn has_lost_a_mark(db: State, written: [Review], earlier: Tie) -> Bool {
-  claim result
-    == any review in written { would_mark(db, earlier, review) and not is_tied(db, review) }
+fn writing_of(review: Review) -> Writing {
+  Review { product_id, written_on, edited_on, .. } = review
+  Writing { product_id, written_on, edited_on }
+}
+
+// Whether that tie, as it was, marked one of its member's writings that no tie marks now.
+pub fn has_lost_a_mark(db: State, written: [Writing], earlier: Tie) -> Bool {
+  claim result == any it in written {
+    would_mark(db, earlier, it.by(earlier.member_id)) and not is_tied(db, it.by(earlier.member_id))
+  }
 
   reaches = Reaches.of(db)
-  written.any(review => {
-    db.products.get(review.product_id) is some(product)
-      and marks.marks(earlier, review, product)
-      and not reaches.mark(review, product)
+  written.any(it => {
+    db.products.get(it.product_id) is some(product)
+      and marks.marks_days(earlier.maker_id, earlier.period, product, it.written_on, it.edited_on)
+      and not reaches.mark_days(earlier.member_id, product, it.written_on, it.edited_on)
   })
 }
 
 // Whether one of these is about a product of the tie's company, and was written after that day.
-fn is_any_after(db: State, written: [Review], tie: Tie, day: Date) -> Bool {
-  written.any(review => {
-    has_part_in(db, review.product_id, tie.maker_id)
-      and (review.written_on > day or review.edited_on.any(edited => edited > day))
+fn is_any_after(db: State, written: [Writing], tie: Tie, day: Date) -> Bool {
+  written.any(it => {
+    has_part_in(db, it.product_id, tie.maker_id)
+      and (it.written_on > day or it.edited_on.any(edited => edited > day))
   })
 }
 
@@ -245,25 +255,31 @@ export query preview(user: User, db: State, maker_id: Text, period: Period) -> L
     }
   }
 
-  tie = Tie {
-    member_id: user.id,
-    maker_id,
-    kind: :other,
-    period,
-    note: "",
-    declared_on: period.first,
-  }
-
-  marked = lookups.reviews_by(db, user.id).filter(row => {
-    db.products.get(row.1.product_id) is some(product) and marks.marks(tie, row.1, product)
-  })
-
-  proof lookups.have_the_same_rows(marked, db.reviews.entries(), row => would_mark(db, tie, row.1))
+  marked = lookups.reviews_by(db, user.id).filter(row => would_reach(db, maker_id, period, row.1))
+  proof lookups.have_the_same_rows(
+    marked,
+    db.reviews.entries(),
+    row => row.1.author_id == user.id and would_reach(db, maker_id, period, row.1),
+  )
   marked.map(row => Text(access.product(db, row.1.product_id).name))
+}
+
+fn would_reach(db: State, company_id: Str, period: Period, review: Review) -> Bool {
+  db.products.get(review.product_id) is some(product)
+    and marks.marks_days(company_id, period, product, review.written_on, review.edited_on)
 }
 
 spec fn ended_on(last_day: Date, tie: Tie) -> Tie {
   Tie { ..tie, period: Period { first: tie.period.first, last: max(tie.period.first, last_day) } }
+}
+
+// The rule of marks is about reviews, so this is one that the member wrote on those days.
+spec fn Writing.by(self, member_id: Text) -> Review {
+  with_days((@product_id, member_id), KeptDays {
+    review_id: "",
+    written_on: @written_on,
+    edited_on: @edited_on,
+  })
 }
 
 // With that last day for the tie, each marked review would still be, and so would a removed one's
@@ -271,7 +287,7 @@ spec fn ended_on(last_day: Date, tie: Tie) -> Tie {
 spec fn all_stay_marked(db: State, id: Text, last_day: Date) -> Bool {
   (every (_, review) in db.reviews.entries() { stays_marked(db, id, last_day, review) })
     and every (key, kept) in db.kept_days.entries() {
-      stays_marked(db, id, last_day, state.with_days(key, kept))
+      stays_marked(db, id, last_day, with_days(key, kept))
     }
 }
 
