@@ -33,6 +33,12 @@ pub fn marks_days(
   written_on: Date,
   edited_on: [Date],
 ) -> Bool {
+  claim every tie: Tie {
+    if tie.maker_id == company_id and tie.period == period {
+      result == should_mark_days(tie, product, written_on, edited_on)
+    }
+  }
+
   company_days = company_reach(product, company_id) else return false
   tie_days = period.reach()
   (tie_days.has(written_on) and company_days.has(written_on))
@@ -60,6 +66,10 @@ pub fn first_tie(
   }
 
   ties = db.ties.all_with_key(it => it.member, member_id).values()
+  prove every tie in ties {
+    tie.member_id == member_id and any id: Text { db.ties.row(id) == tie }
+  }
+
   ties.first_where(tie => marks_days(tie.maker_id, tie.period, product, written_on, edited_on))
 }
 
