@@ -1,6 +1,7 @@
 // What the server saves. rules.stet says how it may change. Rows are held in memory, and each
 // change is synced to a log on disk before the reply is sent.
 part rules
+part rules/names, rules/catalog, rules/reviews, rules/ties, rules/requests, rules/log
 part twins
 part lasting_marks
 

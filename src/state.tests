@@ -116,6 +116,8 @@ test "a visitor can change nothing, even in their own empty name" {
   expect is_allowed("", _ => {})
 }
 
+// ## Names
+
 test "only a moderator can set someone else's name, and only until they've joined" {
   expect is_allowed("ann", db => db.names.put("ann", "Ann"))
   expect not is_allowed("bo", db => db.names.put("ann", "Ann"))
@@ -180,6 +182,8 @@ test "a product keeps a name that's already saved, but can't take it to a maker 
   expect not listed_names_are_free(before, after)
 }
 
+// ## The catalog
+
 test "only a moderator can change the catalog" {
   user = each("ann", "mod")
   refusal = if user == "mod" { none } else { some("only a moderator can change the catalog") }
@@ -195,6 +199,8 @@ test "every product and tie has a maker" {
   expect not is_allowed("bo", db => db.ties.put("new", Tie { ..tie_of("bo", today), maker_id: "" }))
 }
 
+// ## Reviews
+
 test "only its author can write, edit or delete a review" {
   user = each("ann", "bo", "mod")
   expect is_allowed(user, db => db.reviews.put("new", review_by("bo", today))) == (user == "bo")
@@ -202,6 +208,16 @@ test "only its author can write, edit or delete a review" {
   expect is_allowed(user, db => db.reviews.put("ann's", edited)) == (user == "ann")
   expect is_allowed(user, db => remove_anns(edit db)) == (user == "ann")
   expect not is_allowed(user, db => db.reviews.put("ann's", Review { ..edited, author_id: "bo" }))
+}
+
+test "a moderator can take down a review if they log that, and can't edit it even so" {
+  expect is_allowed_if_logged("mod", "ann's", db => remove_anns(edit db))
+  expect not is_allowed_if_logged("bo", "ann's", db => remove_anns(edit db))
+  edited = review_by("ann", "2026-01-01", ["2026-02-02", today])
+  expect broken_rule("mod", db => {
+    db.reviews.put("ann's", edited)
+    db.log.put(("ann's", "new"), entry_by("mod", action: true_action("ann's")))
+  }) == "a review is its author's, unless a moderator takes it down and logs that"
 }
 
 test "a member has at most one review of a product" {
@@ -281,7 +297,7 @@ test "a product can't be removed and leave kept days behind" {
   after.products.remove("red")
   expect not kept_days_are_waiting(before, after) and not kept_days_are_waiting(State {}, after)
   after.kept_days.remove(("red", "cy"))
-  expect kept_days_are_waiting(before, after) and days_are_kept(before, after)
+  expect kept_days_are_waiting(before, after) and removed_reviews_leave_days(before, after)
 }
 
 test "every review has a product" {
@@ -289,6 +305,8 @@ test "every review has a product" {
   expect not is_allowed("bo", db => db.reviews.put("new", stray))
   expect not is_allowed("mod", db => db.products.remove("red"))
 }
+
+// ## Ties
 
 test "a tie is declared by its own member, and dated that day" {
   user = each("ann", "bo", "mod")
@@ -389,15 +407,7 @@ test "a member can't escape a tie by declaring another over it" {
   })) == ties_stay_rule
 }
 
-test "a moderator can take down a review if they log that, and can't edit it even so" {
-  expect is_allowed_if_logged("mod", "ann's", db => remove_anns(edit db))
-  expect not is_allowed_if_logged("bo", "ann's", db => remove_anns(edit db))
-  edited = review_by("ann", "2026-01-01", ["2026-02-02", today])
-  expect broken_rule("mod", db => {
-    db.reviews.put("ann's", edited)
-    db.log.put(("ann's", "new"), entry_by("mod", action: true_action("ann's")))
-  }) == "a review is its author's, unless a moderator takes it down and logs that"
-}
+// ## The log
 
 test "removing a tie or changing a product's maker is logged" {
   expect broken_rule("mod", db => {
@@ -474,7 +484,7 @@ test "an entry can't get any of its facts wrong" {
   }) == truth
 }
 
-const visible_reasons = "a new reason can be seen, in the log or in a request"
+const visible_reasons = "a new entry's reason can be seen"
 
 test "an entry's reason can't be invisible" {
   (subject, action) = each(
@@ -635,7 +645,7 @@ test "every partner is a listed maker" {
   var after = copy before
   after.makers.remove("dock")
   expect rule_broken_by("mod", before, after) == "every partner is a listed maker"
-  expect partners_exist(State {}, before) and not partners_exist(State {}, after)
+  expect partners_are_listed(State {}, before) and not partners_are_listed(State {}, after)
 }
 
 // ## Requests
@@ -705,9 +715,9 @@ test "every request has a tie" {
 test "a release doesn't start on a request that has no tie" {
   var stored = sample_state()
   stored.requests.put("tie", request_by("ann"))
-  expect ties_exist(State {}, stored)
+  expect requests_have_ties(State {}, stored)
   stored.requests.put("gone", request_by("ann"))
-  expect not ties_exist(State {}, stored)
+  expect not requests_have_ties(State {}, stored)
 }
 
 test "a tie can't be removed and leave its request behind" {
@@ -715,7 +725,7 @@ test "a tie can't be removed and leave its request behind" {
   before.requests.put("tie", request_by("ann"))
   var after = copy before
   after.ties.remove("tie")
-  expect not ties_exist(before, after)
+  expect not requests_have_ties(before, after)
   after.requests.remove("tie")
-  expect ties_exist(before, after)
+  expect requests_have_ties(before, after)
 }
