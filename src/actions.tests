@@ -5,7 +5,6 @@ import server/scenarios {
   Checkpoint, Reply, TestClient, anonymous, as_user, becomes_true, checkpoint, last_as_reply,
   move_clock,
 }
-import ../share/joining { anyone_may_join }
 import ../share/vocabulary { TieKind }
 import ./account
 import ./catalog { Details }
@@ -29,7 +28,6 @@ pub fn skip_to(date: Str) {
 // the result, or fails as it would on the page. `post_call` returns the whole reply.
 // `shown_as` is for a name that can't be part of an email address.
 pub fn joined(name: Str, shown_as: Str? = none) -> TestClient {
-  if not anyone_may_join { return invited(name, shown_as: shown_as).0 }
   as_user(name).with_login(join_with_code(name, shown_as))
 }
 
@@ -60,9 +58,9 @@ pub fn signed_in(name: Str) -> TestClient {
 }
 
 // Returns someone whom the admin has invited, and their account's id.
-pub fn invited(name: Str, role: Role = :member, shown_as: Str? = none) -> (TestClient, Text) {
+pub fn invited(name: Str, role: Role = :member) -> (TestClient, Text) {
   (admin, since) = (signed_in("admin"), checkpoint())
-  admin.send(Server.people.invite(shown_as else name, "{name}@example.com", role))
+  admin.send(Server.people.invite(name, "{name}@example.com", role))
   anonymous().send(Server.reset.set_password(mailed_code(name, since), "a-password"))
   (signed_in(name), id_by_email(admin, name))
 }

@@ -5,7 +5,7 @@ import server/scenarios
 import ./actions { joined, signed_in }  // so that stet eval has it
 import ./showcase { showcase }          // so that stet eval has it
 
-// Starts the server and runs a scene. Put any settings that the server needs here, as in "LIMIT=5".
+// Starts the server with an admin and a mail relay, and runs a scene.
 pub fn play(scene: fn()) { play_with(admin_settings, scene) }
 
 pub const admin_settings: List<Text> = [

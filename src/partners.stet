@@ -8,7 +8,7 @@ import ./access
 import ./days
 import ./lookups
 import ./makers { Named }
-import ./marks { is_tied }
+import ./marks { is_tied, should_be_marked }
 import ./moderation
 import ./ratings { counted }
 import ./reaches { Reaches }
@@ -123,25 +123,20 @@ export query effect(
     }
   }
 
-  effect_of(db, product_id, partner_id, terms)
-}
-
-pub fn effect_of(db: State, product_id: Str, partner_id: Str, terms: Terms?) -> Effect {
-  claim every after: State {
-    if succeeds and is_saved(db, after, product_id, partner_id, terms) {
-      result.is_between(db, after, product_id)
-    }
-  }
-
   product = access.product(db, product_id)
   changed = with_partner(db, product, partner_id, terms)
-  (reaches, rows) = (Reaches.of(db), lookups.reviews_of(db, product_id))
   prove every after: State, review: Review {
     if is_saved(db, after, product_id, partner_id, terms) and review.product_id == product_id {
-      is_tied(after, review) == reaches.mark(review, changed)
+      is_tied(after, review) == should_be_marked(db, review, changed)
     }
   }
 
+  compare_marks(db, product_id, product, changed)
+}
+
+// This is `pub` for sizes.tests, which can't make the `Staff` that the query takes.
+pub fn compare_marks(db: State, product_id: Str, product: Product, changed: Product) -> Effect {
+  (reaches, rows) = (Reaches.of(db), lookups.reviews_of(db, product_id))
   Effect {
     marked: rows.count(row => reaches.mark(row.1, changed) and not reaches.mark(row.1, product)),
     cleared: rows.count(row => reaches.mark(row.1, product) and not reaches.mark(row.1, changed)),

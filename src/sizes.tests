@@ -73,7 +73,10 @@ fn cost(screen: Screen, db: State) -> Int {
       :partner => _ = makers.page(db, "dock")
       :every_maker => _ = makers.summaries(db)
       :member => _ = profiles.page(db, now, "ann")
-      :effect => _ = partners.effect_of(db, "0", "dock", none)
+      :effect => {
+        product = db.products.get("0") else never
+        _ = partners.compare_marks(db, "0", product, Product { ..product, partners: Map() })
+      }
       :ending => _ = has_lost_a_mark(db, written_by(db, "ann"), db.ties.get("0") else never)
     }
   })
