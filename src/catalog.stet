@@ -4,9 +4,9 @@ import server/backend { Staff, Tx }
 import ../share/appearance
 import ../share/vocabulary { Category, Color }
 import ./access
-import ./makers { Named }
 import ./moderation
 import ./names
+import ./shown { Named }
 import ./state {
   ChangedMaker, Maker, Name, Note, Product, RenamedMaker, RenamedProduct, SavedName, State,
 }

@@ -3,6 +3,7 @@ import server/scenarios { anonymous }
 import ./actions { joined, listed, signed_in }
 import ./main { play }
 import ./readings { listing }
+import ./makers
 
 with scenarios
 

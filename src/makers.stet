@@ -8,12 +8,8 @@ import ./marks { should_be_marked_through }
 import ./rankings { Standing }
 import ./ratings { average, counted, Counting, Rating, Tallies }
 import ./reaches { Reaches }
-import ./shown { ShownTie }
+import ./shown { Named, ShownTie }
 import ./state { Product, Review, State }
-
-pub data Named { key id: Text, name: Text }
-
-pub fn named(db: State, id: Str) -> Named { Named { id, name: access.maker(db, id).name } }
 
 // In the order of their names.
 export query list(db: State) -> List<Named> by anyone { by_name(db) }
@@ -105,7 +101,7 @@ export query page(db: State, id: Text) -> MakerPage by anyone {
     ) and every it in result.partnerships { it.is_right(db, id) }
   }
 
-  maker = named(db, id)
+  maker = shown.maker(db, id)
   ranked = rankings.standings(db, none)
   reaches = Reaches.of(db)
   proof own_standings(db, ranked, product => product.maker_id == id)

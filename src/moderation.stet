@@ -3,9 +3,8 @@ import calls { Seen }
 import time { Date }
 import server/backend { Staff, Tx }
 import ./access
-import ./makers { Named }
 import ./reviews { ReviewContent }
-import ./shown
+import ./shown { Named }
 import ./state { Action, LogEntry, Reason, RemovedReview, RemovedTie, State }
 
 // A tie can only be ended, which is no reason to keep it. So its id is all that the moderator has

@@ -7,11 +7,11 @@ import ../share/vocabulary { max_partners }
 import ./access
 import ./days
 import ./lookups
-import ./makers { Named }
 import ./marks { is_tied, should_be_marked }
 import ./moderation
 import ./ratings { counted }
 import ./reaches { Reaches }
+import ./shown { Named }
 import ./state { ChangedPartner, Product, Reason, Review, State, Terms }
 
 pub data ShownPartner { product_id: Text, company: Named, terms: Terms }
@@ -22,7 +22,7 @@ pub fn of_product(db: State, product_id: Str, product: Product) -> List<ShownPar
   claim if succeeds { are_shown(result, product) }
 
   product.partners
-    .map((id, terms) => ShownPartner { product_id, company: makers.named(db, id), terms })
+    .map((id, terms) => ShownPartner { product_id, company: shown.maker(db, id), terms })
     .sorted_by(it => appearance.sort_key(it.company.name))
 }
 
@@ -102,7 +102,7 @@ export mutation remove(
 
   (product_id, partner_id) = (seen.value.product_id, seen.value.company.id)
   terms = access.partner(db, product_id, partner_id)
-  seen.check_unchanged(ShownPartner { product_id, company: makers.named(db, partner_id), terms })
+  seen.check_unchanged(ShownPartner { product_id, company: shown.maker(db, partner_id), terms })
   save(edit db, edit tx, product_id, partner_id, none, reason)
 }
 

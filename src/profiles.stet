@@ -4,7 +4,6 @@ import time { Date }
 import server/backend { Now }
 import ./access
 import ./lookups
-import ./makers
 import ./partners { ShownPartner }
 import ./shown { are_shown, ShownReview, ShownTie }
 import ./state { State }
@@ -39,5 +38,5 @@ fn partners_among(db: State, product_id: Text, companies: Set<Text>) -> List<Sho
 
   access.product(db, product_id).partners
     .filter((id, _) => companies.has(id))
-    .map((id, terms) => ShownPartner { product_id, company: makers.named(db, id), terms })
+    .map((id, terms) => ShownPartner { product_id, company: shown.maker(db, id), terms })
 }

@@ -1,10 +1,10 @@
 // The products' places with every review, and with only the independent ones.
 import ../share/appearance
 import ../share/vocabulary { Category, Color }
-import ./makers { Named }
 import ./marks { is_tied }
 import ./ratings { average, counted, Counting, hundredths, Rating, Tallies, Tally }
 import ./reaches { Reaches }
+import ./shown { Named }
 import ./state { Product, State }
 
 // With no reviews, there's no rating and no place.
@@ -71,7 +71,7 @@ pub fn standings(db: State, category: Category?) -> List<Standing> {
     ranked.push(Standing {
       id,
       name: product.name,
-      maker: makers.named(db, product.maker_id),
+      maker: shown.maker(db, product.maker_id),
       category: product.category,
       color: product.color,
       all,

@@ -1,15 +1,20 @@
-// Reviews and ties, as anyone may see them.
+// Reviews and ties, and those that they name, as anyone may see them.
 import time { Date }
 import ../share/appearance
 import ../share/period { Period }
 import ../share/vocabulary { PartnerRole, TieKind }
 import ./access
 import ./lookups
-import ./makers { Named }
 import ./marks { is_tied, should_mark }
 import ./ratings
 import ./reviews { ReviewContent }
 import ./state { Product, Review, State, Tie }
+
+// A member, a maker or a product, with what it takes to link to it.
+pub data Named { key id: Text, name: Text }
+
+pub fn member(db: State, id: Str) -> Named { Named { id, name: access.name_of(db, id) } }
+pub fn maker(db: State, id: Str) -> Named { Named { id, name: access.maker(db, id).name } }
 
 pub data ShownTie {
   key id: Text,
@@ -37,13 +42,11 @@ pub data ShownReview {
   more_ties: Int,  // how many others mark it too
 }
 
-pub fn member(db: State, id: Str) -> Named { Named { id, name: access.name_of(db, id) } }
-
 pub fn tie(db: State, id: Str, saved: Tie) -> ShownTie {
   ShownTie {
     id,
     member: member(db, saved.member_id),
-    maker: makers.named(db, saved.maker_id),
+    maker: maker(db, saved.maker_id),
     kind: saved.kind,
     period: saved.period,
     note: if appearance.is_empty(saved.note) {
@@ -114,7 +117,7 @@ fn review(db: State, id: Str, saved: Review, authors_ties: [(Text, Tie)]) -> Sho
     content: reviews.content_of(id, saved),
     author: member(db, saved.author_id),
     product: Named { id: saved.product_id, name: product.name },
-    maker: makers.named(db, product.maker_id),
+    maker: maker(db, product.maker_id),
     written_on: saved.written_on,
     edited_on: saved.edited_on,
     is_marked: marking.count > 0,

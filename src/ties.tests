@@ -5,8 +5,8 @@ import ./actions { declared, hired, joined, listed, listed_acme, reviewed, signe
 import ./catalog
 import ./club { club }
 import ./main { day, play }
-import ./makers { Named }
 import ./readings { field_errors, figures, id_of, table_rows }
+import ./shown { Named }
 
 with scenarios
 

@@ -7,7 +7,7 @@ import ./actions { as_vendor, hired, invited, listed, mailed_code }
 import ./catalog { Details }
 import ./club { club, club_with_dock }
 import ./main { day, play }
-import ./makers { Named }
+import ./makers
 import ./moderation
 import ./partners
 import ./people
@@ -15,6 +15,7 @@ import ./products
 import ./readings { listing, log_size, marked, partner_log, partners_of, period_of, ranking }
 import ./requests
 import ./reviews { Opinion }
+import ./shown { Named }
 import ./state { Name }
 import ./ties { Declaration }
 

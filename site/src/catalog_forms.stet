@@ -3,7 +3,7 @@ import editing { Draft }
 import widgets/dialog
 import ../../share/vocabulary { Category, Color }
 import ../../src/catalog { Details, Listing }
-import ../../src/makers { Named }
+import ../../src/shown { Named }
 import ../../src/state { SavedName }
 import ./layout { Field }
 import ./part_picture { PartPicture }

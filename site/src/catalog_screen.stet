@@ -5,7 +5,8 @@ import icons { Icon }
 import extra/data_table
 import widgets/dialog
 import ../../src/catalog { Listing }
-import ../../src/makers { Named }
+import ../../src/makers
+import ../../src/shown { Named }
 import ./catalog_forms { NewMakerForm, ProductDialog, RenameMakerForm }
 import ./layout { IconButton, PageLayout }
 import ./part_picture { PartPicture }

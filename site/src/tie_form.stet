@@ -8,8 +8,8 @@ import widgets/dialog
 import widgets/toasts
 import ../../share/period { Period }
 import ../../share/vocabulary { TieKind }
-import ../../src/makers { Named }
-import ../../src/shown { ShownTie }
+import ../../src/makers
+import ../../src/shown { Named, ShownTie }
 import ../../src/ties { Declaration, Length }
 import ./layout { Field }
 import ./wording { period_text, reach_text }

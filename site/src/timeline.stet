@@ -3,8 +3,8 @@
 import locale
 import time { Date }
 import ../../share/period { Period, Span, year_after, year_before }
-import ../../src/makers { Named }
 import ../../src/profiles { Profile }
+import ../../src/shown { Named }
 import ./wording { period_text, terms_text }
 
 pub view Timeline(profile: Profile) {
