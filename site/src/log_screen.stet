@@ -4,7 +4,7 @@ import locale
 import ../../src/moderation { ShownEntry }
 import ../../src/state { ChangedPartner }
 import ./layout { PageLayout }
-import ./wording { period_text, terms_text }
+import ./wording { terms_text, tie_text }
 
 view LogScreen() at "/log" in PageLayout {
   live entries = await Server.moderation.log()
@@ -40,7 +40,7 @@ view Entry(entry: ShownEntry) {
         <Icon name={icons.unlink}/>
         <div>
           <p>"{@who} removed {@whose} tie to {tie.maker}"</p>
-          <small>"{tie.kind.label}, {period_text(tie.period)} · “{tie.reason}”"</small>
+          <small>"{tie_text(tie.kind, tie.period)} · “{tie.reason}”"</small>
         </div>
       }
       :removed_review(review) => {

@@ -3,7 +3,7 @@ import calls
 import ../../src/moderation
 import ../../src/shown { ShownReview, ShownTie }
 import ./reason_button { ReasonButton }
-import ./wording { period_text }
+import ./wording { tie_text }
 
 pub view RemoveTieButton(tie: ShownTie) {
   <ReasonButton
@@ -13,7 +13,7 @@ pub view RemoveTieButton(tie: ShownTie) {
     is_destructive={true}
     on.accept={await Server.moderation.remove_tie(tie.id, value.reason)}
   >
-    "{tie.kind.label}, {period_text(tie.period)}. Reviews that no other tie reaches will count as independent. Your name and your reason go in the public log."
+    "{tie_text(tie.kind, tie.period)}. Reviews that no other tie reaches will count as independent. Your name and your reason go in the public log."
   </ReasonButton>
 }
 

@@ -4,8 +4,7 @@ import extra/data_table
 import ../../src/makers { Partnership }
 import ../../src/rankings { Standing }
 import ../../src/ratings { Rating }
-import ./part_picture { PartPicture }
-import ./standings_table { ScoreCell }
+import ./standing_cell { StandingCell }
 
 data Row {
   name: Text,
@@ -51,21 +50,8 @@ pub view PartnershipTable(partnerships: List<Partnership>) {
   <data_table.Table table={@table} label="Partner in">
     view cell(row, field) {
       match field {
-        "name" => <a class="row-link pictured" href="/products/{row.standing.id}">
-          <PartPicture category={row.standing.category} color={row.standing.color} size={26}/>
-          <span class="name">{row.name}</span>
-        </a>
-        "maker" => <span class="name">{row.maker}</span>
-        "marked" => if row.rating is none {
-          <span class="muted">"No reviews"</span>
-        } else {
-          "{row.marked} of {row.standing.all.count}"
-        }
-        "rating" => <ScoreCell score={row.standing.all}/>
-        "independent" => <span class="independent">
-          <ScoreCell score={row.standing.independent}/>
-        </span>
-        else => "{@table.cell_text(row, field)}"
+        "role" => "{row.role}"
+        else => <StandingCell standing={row.standing} marked={row.marked} field={field}/>
       }
     }
   </data_table.Table>

@@ -4,6 +4,7 @@ import widgets/tabs
 import ../../share/vocabulary { Category }
 import ../../src/account
 import ../../src/rankings { Board, Standing }
+import ./figures { marked_count }
 import ./layout { PageLayout }
 import ./part_picture { PartPicture }
 import ./slope_chart { SlopeChart }
@@ -69,7 +70,7 @@ view Totals(standings: List<Standing>) {
   <dl class="totals">
     <div><dt>"Reviews"</dt><dd>{@total.with_commas()}</dd></div>
     <div class="independent"><dt>"Independent"</dt><dd>{@independent.with_commas()}</dd></div>
-    <div class="tied"><dt>"Marked"</dt><dd>{(@total - @independent).with_commas()}</dd></div>
+    <div class="tied"><dt>"Marked"</dt><dd>{standings.sum(marked_count).with_commas()}</dd></div>
   </dl>
 }
 
@@ -97,7 +98,7 @@ view Drops(board: Board) {
 }
 
 view DropCard(standing: Standing) {
-  live marked = standing.all.count - standing.independent.count
+  live marked = marked_count(standing)
 
   <a class="card drop" href="/products/{standing.id}">
     <PartPicture category={standing.category} color={standing.color} size={44}/>

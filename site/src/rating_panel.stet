@@ -1,6 +1,7 @@
 // A product's two ratings side by side, and where its stars came from.
 import ../../src/rankings { Score, Standing }
 import ../../src/shown { ShownReview }
+import ./figures { marked_count }
 import ./wording { rating_text, reviews_text }
 
 pub view RatingPanel(standing: Standing, reviews: List<ShownReview>) {
@@ -30,7 +31,7 @@ view ScoreFigure(label: Str, score: Score, ...dl) {
 }
 
 fn verdict(standing: Standing) -> Text {
-  marked = standing.all.count - standing.independent.count
+  marked = marked_count(standing)
   if marked == 0 {
     return "None of its reviews is marked, so the two ratings are the same."
   }

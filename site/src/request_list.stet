@@ -5,7 +5,7 @@ import ../../src/requests { ShownRequest }
 import ../../src/shown { ShownTie }
 import ./moderator_buttons { RemoveTieButton }
 import ./reason_button { ReasonButton }
-import ./wording { period_text }
+import ./wording { tie_text }
 
 pub view AskButton(tie: ShownTie) {
   <ReasonButton
@@ -66,9 +66,7 @@ view WaitingRequest(request: ShownRequest) {
 }
 
 view Grounds(request: ShownRequest) {
-  <p class="muted">
-    "{request.tie.kind.label}, {period_text(request.tie.period)} · “{request.reason}”"
-  </p>
+  <p class="muted">"{tie_text(request.tie.kind, request.tie.period)} · “{request.reason}”"</p>
 }
 
 // How many are waiting, for a moderator's menu.

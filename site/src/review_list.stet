@@ -8,7 +8,7 @@ import ../../src/account
 import ../../src/shown { ShownReview }
 import ./folded_words { FoldedWords }
 import ./moderator_buttons { TakeDownButton }
-import ./wording { company_text, period_text }
+import ./wording { company_text, tie_text }
 
 const page_size = 20
 
@@ -101,7 +101,7 @@ view Mark(review: ShownReview) {
       for marking in review.marked_by key marking.tie.id {
         tie = marking.tie
         <p>
-          "{company_text(tie.maker.name, marking.role)} · {tie.kind.label}, {period_text(tie.period)}"
+          "{company_text(tie.maker.name, marking.role)} · {tie_text(tie.kind, tie.period)}"
           if not tie.note.is_blank() { " · “{tie.note}”" }
           if tie.declared_on > review.written_on {
             " · declared later, on {locale.date(tie.declared_on)}"

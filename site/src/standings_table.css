@@ -1,4 +1,2 @@
-.independent { color: var(--independent) }
-.place { display: inline-block; min-width: 1.75rem; margin-inline-start: 0.2rem; text-align: start; color: var(--muted-foreground) }
 .badge.down { background: var(--tied-soft); color: var(--tied-text) }
 .badge.up { background: var(--selected); color: var(--primary-text) }

@@ -1,10 +1,11 @@
 // Products with both of their ratings, to sort and search.
 import fields
 import extra/data_table
-import ../../src/rankings { Score, Standing }
+import ../../src/rankings { Standing }
 import ../../src/ratings { Rating }
-import ./part_picture { PartPicture }
-import ./wording { change_text, rating_text }
+import ./figures { marked_count, rating_change }
+import ./standing_cell { StandingCell }
+import ./wording { change_text }
 
 // A column sorts by the field that has its name.
 data Row {
@@ -28,13 +29,9 @@ fn row_of(standing: Standing) -> Row {
     independent: standing.independent.rating,
     change: rating_change(standing),
     places_lost: standing.places_lost,
-    marked: standing.all.count - standing.independent.count,
+    marked: marked_count(standing),
     standing,
   }
-}
-
-fn rating_change(standing: Standing) -> Rating? {
-  (try standing.independent.rating) - (try standing.all.rating)
 }
 
 pub view StandingsTable(standings: List<Standing>, of_one_maker: Bool = false) {
@@ -60,35 +57,13 @@ pub view StandingsTable(standings: List<Standing>, of_one_maker: Bool = false) {
   <data_table.Table table={@table} label="Products" empty="No products have been listed yet.">
     view cell(row, field) {
       match field {
-        "name" => <a class="row-link pictured" href="/products/{row.standing.id}">
-          <PartPicture category={row.standing.category} color={row.standing.color} size={26}/>
-          <span class="name">{row.name}</span>
-        </a>
-        "maker" => <span class="name">{row.maker}</span>
-        "marked" => if row.rating is none {
-          <span class="muted">"No reviews"</span>
-        } else {
-          "{row.marked} of {row.standing.all.count}"
-        }
-        "rating" => <ScoreCell score={row.standing.all}/>
-        "independent" => <span class="independent">
-          <ScoreCell score={row.standing.independent}/>
-        </span>
         "change" => if row.change is some(change) { {change_text(change)} } else { "–" }
         "places_lost" => <Movement standing={row.standing}/>
-        else => "{@table.cell_text(row, field)}"
+        else => <StandingCell standing={row.standing} marked={row.marked} field={field}/>
       }
     }
   </data_table.Table>
   if @table.page_count > 1 { <data_table.Footer table={@table}/> }
-}
-
-pub view ScoreCell(score: Score) {
-  <strong>{rating_text(score.rating)}</strong>
-  " "
-  <small class="place">
-    if score.place is some(place) { "#{place}" }
-  </small>
 }
 
 view Movement(standing: Standing) {

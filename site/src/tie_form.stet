@@ -12,7 +12,7 @@ import ../../src/makers
 import ../../src/shown { Named, ShownTie }
 import ../../src/ties { Declaration, Length }
 import ./layout { Field }
-import ./wording { period_text, reach_text }
+import ./wording { reach_text, tie_text }
 
 // The form starts with `maker_id` chosen.
 pub view DeclareButton(maker_id: Text? = none, ...button) {
@@ -175,7 +175,7 @@ view EndDialog(tie: ShownTie, title: Str, on.close) {
       >
         <h2>{title}</h2>
         <p class="muted">
-          "{tie.kind.label}, {period_text(tie.period)}. It marks what you write until a year after its last day. This can't be undone."
+          "{tie_text(tie.kind, tie.period)}. It marks what you write until a year after its last day. This can't be undone."
         </p>
         <Field label="Last day" name="last_day" type="date" value={today} required autofocus/>
         <footer>

@@ -5,7 +5,7 @@ import time { Date }
 import ../../share/period { Period, Span, year_after, year_before }
 import ../../src/profiles { Profile }
 import ../../src/shown { Named }
-import ./wording { period_text, terms_text }
+import ./wording { terms_text, tie_text }
 
 pub view Timeline(profile: Profile) {
   live span = years_around(profile)
@@ -45,7 +45,7 @@ view Lane(profile: Profile, maker: Named, span: Span) {
         class="swatch tied"
         days={days_of(tie.period)}
         span={span}
-        data-tip="{tie.kind.label}, {period_text(tie.period)}"
+        data-tip={tie_text(tie.kind, tie.period)}
       />
     }
     <i class="today" style.left="{percent(profile.today, span)}%"></i>

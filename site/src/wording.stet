@@ -1,7 +1,7 @@
 // How the screens write figures and dates.
 import locale
 import ../../share/period { Period }
-import ../../share/vocabulary { PartnerRole }
+import ../../share/vocabulary { PartnerRole, TieKind }
 import ../../src/ratings { Rating }
 import ../../src/state { Terms }
 
@@ -21,6 +21,9 @@ pub fn period_text(period: Period) -> Text {
   if period.first == last { return locale.date(last) }
   "{locale.date(period.first)} to {locale.date(last)}"
 }
+
+// A tie's kind and dates.
+pub fn tie_text(kind: TieKind, period: Period) -> Text { "{kind.label}, {period_text(period)}" }
 
 // The days on which a tie marks reviews.
 pub fn reach_text(period: Period) -> Text {

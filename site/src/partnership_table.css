@@ -1,1 +1,0 @@
-.independent { color: var(--independent) }
