@@ -2,10 +2,10 @@
 import extra/data_table
 import ../../src/account
 import ../../src/makers { Summary }
+import ./declare_form { DeclareButton }
 import ./layout { PageLayout }
 import ./partnership_table { PartnershipTable }
 import ./standings_table { StandingsTable }
-import ./tie_form { DeclareButton }
 import ./tie_table { TieTable }
 import ./wording { rating_text }
 
@@ -83,7 +83,7 @@ view MakerScreen(id: Text) at "/makers/{id}" in PageLayout {
     if @is_only_a_partner {
       <dl class="stats"><TiedMembers maker={@page.summary}/></dl>
     }
-    <TieTable ties={@page.ties} without="maker"/>
+    <TieTable ties={@page.ties} scope={:one_maker}/>
   </section>
 }
 

@@ -2,10 +2,10 @@
 import avatar { Avatar }
 import ../../src/account
 import ../../src/profiles
+import ./declare_form { DeclareButton }
 import ./layout { PageLayout }
 import ./request_list { OwnRequests }
 import ./review_list { ReviewList }
-import ./tie_form { DeclareButton }
 import ./tie_table { TieTable }
 import ./timeline { Timeline }
 import ./wording { reviews_text }
@@ -40,7 +40,7 @@ view MemberScreen(id: Text) at "/members/{id}" in PageLayout {
       </p>
     } else {
       <Timeline profile={@profile}/>
-      <TieTable ties={@profile.ties} without="member"/>
+      <TieTable ties={@profile.ties} scope={:one_member}/>
       if @me?.id == id { <OwnRequests/> }
     }
   </section>

@@ -2,6 +2,7 @@
 import icons { Icon }
 import ../../src/account
 import ../../src/products
+import ./declare_form { DeclareButton }
 import ./layout { PageLayout }
 import ./part_picture { PartPicture }
 import ./partner_list { PartnerList }
@@ -9,7 +10,6 @@ import ./rating_panel { RatingPanel }
 import ./review_form { ReviewForm }
 import ./review_list { ReviewList }
 import ./sign_in { SignInForm }
-import ./tie_form { DeclareButton }
 
 // A visitor who is sent to `writing` signs in first, and comes back to the form.
 view ProductScreen(id: Text, edit writing: Bool = false) at "/products/{id}" in PageLayout {

@@ -5,9 +5,9 @@ import time { Date }
 import extra/data_table
 import ../../src/account
 import ../../src/shown { ShownTie }
+import ./end_form { EndButton }
 import ./moderator_buttons { RemoveTieButton }
 import ./request_list { AskButton }
-import ./tie_form { EndButton }
 import ./wording { period_text, reach_text }
 
 data Row {
@@ -38,9 +38,14 @@ fn row_of(tie: ShownTie) -> Row {
   }
 }
 
-// `without` names a column that would be the same in every row. A table that has them all also has
-// a search.
-pub view TieTable(ties: List<ShownTie>, without: Str = "") {
+// Whose ties a table has. It leaves out a column that would be the same in every row.
+pub table Scope | has_member: Bool | has_maker: Bool | has_search: Bool {
+  whole_club    | true             | true            | true
+  one_member    | false            | true            | false
+  one_maker     | true             | false           | false
+}
+
+pub view TieTable(ties: List<ShownTie>, scope: Scope) {
   live me = Server.account.me()
   live is_moderator = (@me else none)?.is_moderator == true
   live my_id = (@me else none)?.id
@@ -53,11 +58,16 @@ pub view TieTable(ties: List<ShownTie>, without: Str = "") {
     data_table.column("reach", "Marks reviews from", has_data: false),
     data_table.column("declared", "Declared"),
     data_table.actions_column("Actions", width: 100),
-  ].filter(column => column.field != without and (@has_buttons or not column.is_actions))
+  ].filter(column => match column.field {
+    "member" => scope.has_member
+    "maker" => scope.has_maker
+    else => @has_buttons or not column.is_actions
+  })
+
   live table =
     data_table.table(ties.map(row_of), row => row.tie.id, @columns, default_sort: "-began")
 
-  if without.is_empty() { <data_table.Search table={@table} label="Search ties"/> }
+  if scope.has_search { <data_table.Search table={@table} label="Search ties"/> }
   <data_table.Table table={@table} label="Ties" empty="There are no ties on record.">
     view cell(row, field) {
       match field {

@@ -1,9 +1,9 @@
 // Every tie on record.
 import ../../src/account
 import ../../src/ties
+import ./declare_form { DeclareButton }
 import ./layout { PageLayout }
 import ./request_list { WaitingRequests }
-import ./tie_form { DeclareButton }
 import ./tie_table { TieTable }
 
 view TiesScreen() at "/ties" in PageLayout {
@@ -22,5 +22,5 @@ view TiesScreen() at "/ties" in PageLayout {
     if @me is not none { <DeclareButton class="primary"/> }
   </header>
   if @me?.is_moderator == true { <WaitingRequests/> }
-  <TieTable ties={@register}/>
+  <TieTable ties={@register} scope={:whole_club}/>
 }
