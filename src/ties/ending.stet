@@ -66,6 +66,11 @@ export mutation end(user: User, edit db: State, edit tx: Tx, id: Text, last_day:
     }
   }
 
+  // What's true of the member's reviews is true of their writings.
+  prove if all_stay_marked(old db, id, last_day) {
+    every it in written { stays_marked(old db, id, last_day, it.by(user.id)) }
+  }
+
   if has_lost_a_mark(db, written, tie) { fail calls.invalid(clears_a_mark, field: "last_day") }
 }
 
