@@ -83,6 +83,16 @@ test "a short review is shown whole, with nothing to open" {
   })
 }
 
+test "signing out from a screen that has reviews doesn't measure them once they've gone" {
+  play(() => {
+    it = club()
+    tab = it.ann.open_tab("/products/{it.red}")
+    tab.click(css("button[aria-label=Ann]"))
+    tab.click("Sign out")
+    expect tab.address() == "/" and tab.is_visible("Sign in")
+  })
+}
+
 test "the sixteenth line is the first to be folded, even if it comes or goes while that's on show" {
   play(() => {
     (it, review) = club_with_review("{"a\n".repeat(14)}z")

@@ -6,6 +6,9 @@ const max_lines = 15
 
 // How many lines they take depends on the window and the font, so they're measured.
 fn is_too_tall(words: HTMLElement) -> Bool {
+  // Signing out takes them off the page, which counts as a change of size, and they have no style.
+  if not words.is_connected { return false }
+
   line_height = window.get_computed_style(words).get_property_value("line-height")
   pixels = line_height.strip_suffix("px")?.to_float() else panic("the look sets a line's height")
   words.get_bounding_client_rect().height > F64(max_lines) * pixels + 1.0
