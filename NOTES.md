@@ -42,7 +42,6 @@ The record:
 
 ## Other rules
 Days:
-- The days of reviews, declarations and endings are those of UTC.
 - A tie or a partner reaches from a calendar year before its first day to a year after its last, including both anniversaries. A missing day leaves that side open. A year from February 29 is February 28, in either direction, and a tie on February 28 doesn't reach the next year's February 29.
 - The dates of a tie or a partner are from 1970 up to a year from today, so a promised sample can be declared, and the last isn't before the first. A partner may have both, either or neither.
 
@@ -51,12 +50,12 @@ Declaring and ending ties:
 - A member can declare 50 ties in a day, but not one that they already have, with the same company, kind, dates and note. Ending a tie may still leave two alike.
 - The form for ending a tie suggests the server's today, and says why a day is refused. If that's for clearing a mark, it names no review or product, and tells the member to declare the tie again with its real dates and ask for the first to be removed.
 - A tie that was declared with its dates can't be ended, even if its last day is still to come. Nor can one be while the server's clock is so far behind that its reach would stop short of the member's reviews of a product that the company makes or is a partner in.
-- The day of ending isn't logged, but every list of ties shows it under the tie's dates, as "Last day given on Mar 1, 2027". A tie that was ended before that day was kept has no such words.
+- Ending a tie isn't logged, but every list of ties shows the day of ending under the tie's dates, as "Last day given on Mar 1, 2027". A tie that was ended before that day was kept has no such words.
 - The search of ties finds all that the When column shows, and that column sorts by first day. It doesn't look at "Marks reviews from", where a year would find the ties on either side of it.
 - A tie keeps marking reviews while a request to remove it waits, and a member who is turned down may ask again.
 
 Reviews and their marks:
-- A mark names the first five of its ties to be declared, each with its company and that company's role, and counts the rest. It lists them by company, in the order that the first of each was declared, and within a company the most recent first.
+- The five ties that a mark names are the first to be declared. It gives each one's company and that company's role, and counts the rest. It lists them by company, in the order that the first of each was declared, and within a company the most recent first.
 - The review form's warning names one company: that of the first tie to be declared that would mark today, or else an earlier review's day.
 - A review's words are folded if they take more than 15 lines in the reader's window, with a button that opens the rest. Its mark and Take down are never folded.
 - A partner's row on a timeline has all of the member's reviews of the products that it's a partner in, whatever its dates. Each is drawn as marked if any company's tie marks it.

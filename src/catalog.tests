@@ -2,8 +2,8 @@ import test_tabs { css, open_tab }
 import server/scenarios { anonymous }
 import ./actions { joined, listed, signed_in }
 import ./main { play }
-import ./readings { listing }
 import ./makers
+import ./readings { listing }
 
 with scenarios
 
